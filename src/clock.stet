@@ -1,0 +1,38 @@
+// Times on the hotel's wall clock. The records name no zone, so each is kept as if it were UTC.
+import time
+
+// The hotel day that's being closed. It lasts 24 hours, from the cutoff on its date.
+pub data Hours { start: Moment }
+
+pub fn Hours.end(self) -> Moment { @start + 24h }
+
+pub fn Hours.has(self, at: Moment) -> Bool { @start <= at < @end() }
+
+pub fn Hours.date(self) -> time.Date { time.date(@start) }
+
+// The midnight that this day's night runs through.
+pub fn Hours.midnight(self) -> Moment { @date().start_of_day() + 24h }
+
+// A time of day is enough within these hours. Any other gets its date, as in "Jan 8 11:00".
+pub fn Hours.show(self, at: Moment) -> Text {
+  if @has(at) { return hour_and_minute(at) }
+  date = time.date(at)
+  "{time.month_names[date.month - 1].first_bytes(3)} {date.day} {hour_and_minute(at)}"
+}
+
+pub fn hour_and_minute(at: Moment) -> Text {
+  of_day = time.time_of_day(at)
+  "{of_day.hour.zero_pad(2)}:{of_day.minute.zero_pad(2)}"
+}
+
+pub fn in_full(at: Moment) -> Text { "{time.date(at)} {hour_and_minute(at)}" }
+
+// Reads a time such as "2027-01-07 14:30".
+pub fn parse(text: Str) -> Moment? {
+  (date, of_day) = text.cut(' ')
+  (try time.Date.parse(date)).at(try time.TimeOfDay.parse(try of_day))
+}
+
+expect parse("2027-01-07 14:30").map(at => in_full(at)) == "2027-01-07 14:30"
+expect parse("2027-01-07 14:30:59").map(at => in_full(at)) == "2027-01-07 14:30"
+expect parse(each("", "14:30", "2027-01-07", "2027-02-30 10:00", "2027-01-07 25:00")) is none

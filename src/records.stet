@@ -1,0 +1,84 @@
+// What the desk, housekeeping and billing have recorded, gathered by room.
+import ./clock { Hours }
+
+pub type Money = Decimal(2)
+
+// The bound leaves room to add up millions of amounts.
+pub type Amount = Money where -10_000_000_000 <= it <= 10_000_000_000
+
+pub type RoomNumber = Text
+
+pub type StayKind = night | day | crew
+
+pub data Booking { id: Text, guest: Text, kind: StayKind, arrives: Moment, rate: Amount }
+
+// The time that a booking spends in one room. A room move makes two stays of one booking, and the
+// first of them `has_moved_on`.
+pub data Stay { booking: Booking, from: Moment, until: Moment, has_moved_on: Bool = false }
+
+// A room with luggage in it is occupied, even while its guest is out.
+pub type RoomState = occupied | empty
+
+pub data Report { at: Moment, state: RoomState }
+
+pub data Charge { id: Text, at: Moment, item: Text, amount: Amount }
+
+pub data Room { stays: List<Stay> = [], reports: List<Report> = [], charges: List<Charge> = [] }
+
+pub data Day { hours: Hours, rooms: Map<RoomNumber, Room> }
+
+// The item that pays for the room itself. Any other is an extra.
+pub const room_item = "room"
+
+// How far the desk's times may be from what really happened.
+const usual_leeway = 1h
+
+// A crew's pickup follows its flight, and not the time that the desk was given.
+const crew_leeway = 3h
+
+fn Stay.leaving_leeway(self) -> Duration {
+  if @booking.kind is :crew and not @has_moved_on { crew_leeway } else { usual_leeway }
+}
+
+// Whether this stay accounts for a sign of life in its room.
+pub fn Stay.may_cover(self, at: Moment) -> Bool {
+  @from - usual_leeway <= at <= @until + @leaving_leeway()
+}
+
+// Whether an empty room would contradict this stay.
+pub fn Stay.surely_covers(self, at: Moment) -> Bool {
+  @from + usual_leeway <= at < @until - @leaving_leeway()
+}
+
+pub fn Stay.clashes_with(self, other: Stay) -> Bool {
+  both_settled = max(@from, other.from) + usual_leeway
+  @surely_covers(both_settled) and other.surely_covers(both_settled)
+}
+
+// Whether this stay owes a room charge for the day. A guest who moves pays in the last room.
+pub fn Stay.is_due(self, hours: Hours) -> Bool {
+  arrives = @booking.arrives
+  if @has_moved_on or arrives >= hours.end() { return false }
+  if arrives >= hours.start { return true }
+
+  match @booking.kind {
+    :day => false
+    :night => @until >= hours.midnight()
+    :crew => {
+      until_renewal = Duration.from_ms((arrives - hours.start).ms().floor_mod(24h.ms()))
+      @until > hours.start + until_renewal
+    }
+  }
+}
+
+// A credit against the room isn't a night's charge, so it counts as an extra.
+pub fn Charge.is_for_room(self) -> Bool { @item == room_item and @amount > 0 }
+
+// The stays that should each have one room charge. A free stay needs none.
+pub fn Room.due_stays(self, hours: Hours) -> List<Stay> {
+  @stays.filter(stay => stay.is_due(hours) and stay.booking.rate > 0)
+}
+
+pub fn Room.total(self) -> Money { @charges.sum(charge => Money(charge.amount)) }
+
+pub fn Day.total(self) -> Money { @rooms.values().sum(room => room.total()) }
