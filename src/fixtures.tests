@@ -1,6 +1,6 @@
 // Short ways to write the records of 7 January 2027.
 import ./clock { Hours }
-import ./records { Amount, Booking, Stay, StayKind }
+import ./records { Amount, Booking, Charge, Day, Report, Room, Stay, StayKind }
 
 pub fn today() -> Hours { Hours { start: at("03:00") } }
 
@@ -13,4 +13,26 @@ pub fn at(text: Str) -> Moment {
 pub fn stay(guest: Str, kind: StayKind, from: Str, until: Str, rate: Amount = 129) -> Stay {
   booking = Booking { id: "B-{guest}", guest, kind, arrives: at(from), rate }
   Stay { booking, from: at(from), until: at(until) }
+}
+
+pub fn overnight(guest: Str, rate: Amount = 129) -> Stay {
+  stay(guest, :night, "15:00", "08 11:00", rate)
+}
+
+pub fn occupied(time: Str) -> Report { Report { at: at(time), state: :occupied } }
+
+pub fn empty(time: Str) -> Report { Report { at: at(time), state: :empty } }
+
+pub fn room_charge(id: Str, amount: Amount = 129, time: Str = "02:00") -> Charge {
+  Charge { id, at: at(time), item: "room", amount }
+}
+
+pub fn extra(id: Str, time: Str, amount: Amount = 18.50) -> Charge {
+  Charge { id, at: at(time), item: "bar", amount }
+}
+
+pub fn day_of(rooms: [(Str, Room)]) -> Day {
+  var day = Day { hours: today(), rooms: Map() }
+  for (number, room) in rooms { day.rooms[number] = room }
+  day
 }

@@ -40,6 +40,10 @@ fn Stay.leaving_leeway(self) -> Duration {
   if @booking.kind is :crew and not @has_moved_on { crew_leeway } else { usual_leeway }
 }
 
+pub fn Stay.covers(self, at: Moment) -> Bool { @from <= at <= @until }
+
+pub fn Stay.overlaps(self, hours: Hours) -> Bool { @from < hours.end() and hours.start < @until }
+
 // Whether this stay accounts for a sign of life in its room.
 pub fn Stay.may_cover(self, at: Moment) -> Bool {
   @from - usual_leeway <= at <= @until + @leaving_leeway()
@@ -79,6 +83,12 @@ pub fn Room.due_stays(self, hours: Hours) -> List<Stay> {
   @stays.filter(stay => stay.is_due(hours) and stay.booking.rate > 0)
 }
 
+pub fn Room.may_be_occupied(self, at: Moment) -> Bool { @stays.any(stay => stay.may_cover(at)) }
+
 pub fn Room.total(self) -> Money { @charges.sum(charge => Money(charge.amount)) }
+
+pub fn Day.room(self, number: Str) -> read Room {
+  @rooms.get(number) else panic("a room's number comes from the day's records")
+}
 
 pub fn Day.total(self) -> Money { @rooms.values().sum(room => room.total()) }

@@ -1,0 +1,88 @@
+// Works out what each of a room's charges is for.
+import ./clock { Hours }
+import ./records { Charge, Stay }
+
+// The same extra, rung up again after longer than this, is a second purchase.
+const repeat_window = 10m
+
+// Leaves out each credit that exactly reverses an earlier charge, along with that charge.
+pub fn unreversed(charges: [Charge]) -> List<Charge> {
+  var standing = charges.filter(charge => charge.amount != 0).sorted_by(charge => charge.at)
+  for credit in standing.filter(charge => charge.amount < 0) {
+    reversed = standing.find_last_where(charge => reverses(credit, charge)) else continue
+    _ = standing.remove(reversed)
+    standing.retain(charge => charge != credit)
+  }
+
+  standing
+}
+
+fn reverses(credit: Charge, charge: Charge) -> Bool {
+  credit.amount + charge.amount == 0 and credit.item == charge.item and charge.at <= credit.at
+}
+
+pub data Pairing { pairs: List<(Stay, Charge)>, unbilled: List<Stay>, surplus: List<Charge> }
+
+// Gives each due stay one room charge. Those are often posted in one batch at night, long after a
+// daytime guest has gone, so the amount counts for more than the time.
+pub fn pair_up(due: [Stay], charges: [Charge]) -> Pairing {
+  surplus = charges.filter(charge => charge.is_for_room())
+  var pairing = Pairing { pairs: [], unbilled: due, surplus }
+  pairing.pair((stay, charge) => is_at_rate(stay, charge) and stay.may_cover(charge.at))
+  pairing.pair(is_at_rate)
+  pairing.pair((stay, charge) => stay.may_cover(charge.at))
+  pairing.pair((_, _) => true)
+  pairing
+}
+
+fn is_at_rate(stay: Stay, charge: Charge) -> Bool { charge.amount == stay.booking.rate }
+
+fn Pairing.pair(edit self, fits: fn(Stay, Charge) -> Bool) {
+  for stay in replace(edit @unbilled, []) {
+    if @surplus.find_where(charge => fits(stay, charge)) is some(index) {
+      @pairs.push((stay, @surplus.remove(index)))
+    } else {
+      @unbilled.push(stay)
+    }
+  }
+}
+
+// Whether the two were posted during two separate stays.
+pub spec fn in_separate_stays(stays: [Stay], a: Charge, b: Charge) -> Bool {
+  any one in stays {
+    any other in stays {
+      one != other and one.from <= a.at <= one.until and other.from <= b.at <= other.until
+    }
+  }
+}
+
+fn are_twins(stays: [Stay], a: Charge, b: Charge) -> Bool {
+  claim result
+    == (a.amount == b.amount
+      and a.item == b.item
+      and a.id != b.id
+      and not in_separate_stays(stays, a, b))
+
+  if a.amount != b.amount or a.item != b.item or a.id == b.id { return false }
+  not stays.any(one => one.covers(a.at) and stays.any(other => other != one and other.covers(b.at)))
+}
+
+// Whether `charge` is a second entry of another of `charges`.
+pub fn is_repeat(charge: Charge, charges: [Charge], stays: [Stay], hours: Hours) -> Bool {
+  if not charge.is_for_room() {
+    return charges.any(first => follows_closely(charge, first) and are_twins(stays, first, charge))
+  }
+
+  // One night's batch may hold equal charges for several stays, so only an excess can be a repeat.
+  owed = stays.count(stay => stay.is_due(hours) and stay.booking.rate == charge.amount)
+  billed = charges.count(each => each.item == charge.item and each.amount == charge.amount)
+  0 < owed < billed and charges.any(other => are_twins(stays, other, charge))
+}
+
+fn follows_closely(second: Charge, first: Charge) -> Bool {
+  if first.at == second.at {
+    first.id < second.id
+  } else {
+    first.at < second.at <= first.at + repeat_window
+  }
+}

@@ -1,0 +1,79 @@
+// Finds where the desk, housekeeping and billing disagree. A room's problems depend on its own
+// records alone, so a correction only has to be tried on the rooms that it touches.
+import ./billing
+import ./clock { Hours }
+import ./records { Booking, Charge, Day, Report, Room, RoomNumber }
+
+pub type Problem =
+  | no_booking(Report)  // It was occupied, and the desk has nobody there.
+  | found_empty(Booking, Report)
+  | double_booked(Booking, Booking)
+  | unbilled(Booking)
+  | wrong_rate(Booking, Charge)
+  | stray(Charge)  // No stay accounts for it.
+  | repeated(Charge)
+
+pub data Mismatch { room: RoomNumber, problem: Problem }
+
+// Lists the day's mismatches in the order of their rooms.
+pub fn find(day: Day) -> List<Mismatch> {
+  numbers = day.rooms.keys().sorted_by(number => (number.size, number[..]))
+  numbers.flat_map(number => in_room(number, day.room(number), day.hours))
+}
+
+pub fn in_room(number: Str, room: Room, hours: Hours) -> List<Mismatch> {
+  problems(room, hours).map(problem => Mismatch { room: number, problem })
+}
+
+pub fn problems(room: Room, hours: Hours) -> List<Problem> {
+  clashes(room, hours)
+    + room.reports.flat_map(report => contradictions(room, report))
+    + billing_problems(room, hours)
+}
+
+fn clashes(room: Room, hours: Hours) -> List<Problem> {
+  var found = List<Problem>()
+  for index, stay in room.stays {
+    for other in room.stays[..index] {
+      if stay.clashes_with(other) and stay.overlaps(hours) and other.overlaps(hours) {
+        found.push(:double_booked(other.booking, stay.booking))
+      }
+    }
+  }
+
+  found
+}
+
+fn contradictions(room: Room, report: Report) -> List<Problem> {
+  match report.state {
+    :occupied if room.may_be_occupied(report.at) => []
+    :occupied => [:no_booking(report)]
+    :empty => {
+      missing = room.stays.filter(stay => stay.surely_covers(report.at))
+      missing.map(stay => Problem.found_empty(stay.booking, report))
+    }
+  }
+}
+
+fn billing_problems(room: Room, hours: Hours) -> List<Problem> {
+  charges = billing.unreversed(room.charges)
+  pairing = billing.pair_up(room.due_stays(hours), charges)
+  var found = pairing.unbilled.map(stay => Problem.unbilled(stay.booking))
+  for (stay, charge) in pairing.pairs {
+    if charge.amount != stay.booking.rate { found.push(:wrong_rate(stay.booking, charge)) }
+  }
+
+  for charge in charges {
+    if charge.is_for_room() {
+      if not pairing.surplus.has(charge) { continue }
+      is_repeat = billing.is_repeat(charge, charges, room.stays, hours)
+      found.push(if is_repeat { :repeated(charge) } else { :stray(charge) })
+    } else if not room.may_be_occupied(charge.at) {
+      found.push(:stray(charge))
+    } else if billing.is_repeat(charge, charges, room.stays, hours) {
+      found.push(:repeated(charge))
+    }
+  }
+
+  found
+}

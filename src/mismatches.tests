@@ -1,0 +1,96 @@
+import ./fixtures { day_of, empty, extra, occupied, overnight, room_charge, stay, today }
+import ./records { Stay }
+
+fn problems_of(stays: [Stay], charges: [Charge], reports: [Report] = []) -> List<Problem> {
+  problems(Room { stays, reports, charges }, today())
+}
+
+test "records that agree have no problems" {
+  charges = [room_charge("C1"), extra("C2", "20:00")]
+  expect problems_of([overnight("Ito")], charges, [empty("12:00"), occupied("21:00")]) == []
+}
+
+test "a room is occupied but unbilled" {
+  ito = overnight("Ito")
+  expect problems_of([ito], [], [occupied("21:00")]) == [:unbilled(ito.booking)]
+  expect problems_of([], [], [occupied("21:00")]) == [:no_booking(occupied("21:00"))]
+}
+
+test "a room is billed but empty" {
+  ito = overnight("Ito")
+  charge = room_charge("C1")
+  expect problems_of([ito], [charge], [empty("21:00")])
+    == [:found_empty(ito.booking, empty("21:00"))]
+  expect problems_of([], [charge], [empty("21:00")]) == [:stray(charge)]
+  expect problems_of([ito], [charge, extra("C2", "09:00")]) == [:stray(extra("C2", "09:00"))]
+}
+
+test "a charge differs from the rate" {
+  ito = overnight("Ito")
+  charge = room_charge("C1", 129.01)
+  expect problems_of([ito], [charge]) == [:wrong_rate(ito.booking, charge)]
+}
+
+test "two free stays need no charge, but can't share a room" {
+  (ito, roy) = (overnight("Ito", 0), overnight("Roy", 0))
+  expect problems_of([ito, roy], []) == [:double_booked(ito.booking, roy.booking)]
+}
+
+test "a daytime guest and a crew are rightly billed for rooms that are empty by night" {
+  gone = each(stay("Ito", :day, "09:00", "16:00"), stay("Crew", :crew, "09:00", "01:30"))
+  expect problems_of([gone], [room_charge("C1")], [occupied("12:00"), empty("23:00")]) == []
+}
+
+test "two stays in one room aren't duplicates, whenever they're billed" {
+  stays = [stay("Ito", each(:day, :crew), "06:00", "14:00"), overnight("Roy")]
+  first = room_charge("C1", time: each("06:00", "14:30", "15:00", "02:00"))
+  second = room_charge("C2", time: each("06:00", "14:30", "15:00", "02:00"))
+  expect problems_of(stays, [first, second]) == []
+}
+
+test "a stay that's billed at the next guest's rate isn't a duplicate" {
+  ito = stay("Ito", :day, "06:00", "14:00", 79)
+  expect problems_of([ito, overnight("Roy")], [room_charge("C1"), room_charge("C2")])
+    == [:wrong_rate(ito.booking, room_charge("C2"))]
+}
+
+test "a charge to this morning's guest isn't a duplicate of tonight's" {
+  stays = [stay("Ito", :night, "06 15:00", "11:00"), overnight("Roy")]
+  morning = room_charge("C1", time: "10:50")
+  expect problems_of(stays, [morning, room_charge("C2")]) == [:stray(morning)]
+}
+
+test "two guests may buy the same thing minutes apart" {
+  stays = [stay("Ito", :day, "06:00", "15:00", 0), overnight("Roy", 0)]
+  expect problems_of(stays, [extra("C1", "14:58"), extra("C2", "15:03")]) == []
+}
+
+test "a third charge for two stays is a repeat" {
+  stays = [stay("Ito", :day, "06:00", "14:00"), overnight("Roy")]
+  again = room_charge("C2", time: "06:01")
+  expect problems_of(stays, [room_charge("C3"), again, room_charge("C1", time: "06:00")])
+    == [:repeated(again)]
+}
+
+test "an extra is a repeat only within ten minutes" {
+  stays = [overnight("Ito", 0)]
+  again = extra("C2", each("20:00", "20:10"))
+  expect problems_of(stays, [again, extra("C1", "20:00")]) == [:repeated(again)]
+  expect problems_of(stays, [extra("C1", "20:00"), extra("C2", "20:11")]) == []
+}
+
+test "a charge that billing has already reversed isn't reported" {
+  charges = [room_charge("C1"), room_charge("C2"), room_charge("C3", -129, "02:10")]
+  expect problems_of([overnight("Ito")], charges) == []
+}
+
+test "a refund doesn't cancel a later charge" {
+  expect problems_of([overnight("Ito")], [room_charge("C1", -129, "16:00"), room_charge("C2")])
+    == []
+}
+
+test "mismatches are listed in the order of their rooms" {
+  room = Room { reports: [occupied("21:00")] }
+  day = day_of([("1001", room), ("305", room), ("214", room)])
+  expect find(day).map(mismatch => mismatch.room) == ["214", "305", "1001"]
+}
