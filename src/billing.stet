@@ -1,6 +1,6 @@
 // Works out what each of a room's charges is for.
 import ./clock { Hours }
-import ./records { Charge, Stay }
+import ./records { Charge, Room, Stay }
 
 // The same extra, rung up again after longer than this, is a second purchase.
 const repeat_window = 10m
@@ -48,7 +48,7 @@ fn Pairing.pair(edit self, fits: fn(Stay, Charge) -> Bool) {
 }
 
 // Whether the two were posted during two separate stays.
-pub spec fn in_separate_stays(stays: [Stay], a: Charge, b: Charge) -> Bool {
+spec fn in_separate_stays(stays: [Stay], a: Charge, b: Charge) -> Bool {
   any one in stays {
     any other in stays {
       one != other and one.from <= a.at <= one.until and other.from <= b.at <= other.until
@@ -67,16 +67,41 @@ fn are_twins(stays: [Stay], a: Charge, b: Charge) -> Bool {
   not stays.any(one => one.covers(a.at) and stays.any(other => other != one and other.covers(b.at)))
 }
 
-// Whether `charge` is a second entry of another of `charges`.
-pub fn is_repeat(charge: Charge, charges: [Charge], stays: [Stay], hours: Hours) -> Bool {
+// What has to be true before one of a room's `charges` is called a duplicate. There's another like
+// it that wasn't posted during a separate stay, and without it every stay can still have its own.
+pub spec fn is_spare(charge: Charge, charges: [Charge], room: Room, hours: Hours) -> Bool {
+  opaque
+  has_twin = any other in charges {
+    other.id != charge.id
+      and other.item == charge.item
+      and other.amount == charge.amount
+      and not in_separate_stays(room.stays, other, charge)
+  }
+
+  due = room.due_stays(hours)
+  alike = charges.count(other => other.item == charge.item and other.amount == charge.amount)
+  leaves_enough = charges.count(other => other.is_for_room()) - 1 >= due.size
+    and alike - 1 >= due.count(stay => stay.booking.rate == charge.amount)
+  has_twin and (leaves_enough or not charge.is_for_room())
+}
+
+// Whether `charge` is a second entry of another of the room's unreversed `charges`.
+pub fn is_repeat(charge: Charge, charges: [Charge], room: Room, hours: Hours) -> Bool {
+  claim if result { is_spare(charge, charges, room, hours) }
+
   if not charge.is_for_room() {
-    return charges.any(first => follows_closely(charge, first) and are_twins(stays, first, charge))
+    return charges.any(
+      first => follows_closely(charge, first) and are_twins(room.stays, first, charge)
+    )
   }
 
   // One night's batch may hold equal charges for several stays, so only an excess can be a repeat.
-  owed = stays.count(stay => stay.is_due(hours) and stay.booking.rate == charge.amount)
-  billed = charges.count(each => each.item == charge.item and each.amount == charge.amount)
-  0 < owed < billed and charges.any(other => are_twins(stays, other, charge))
+  due = room.due_stays(hours)
+  owed = due.count(stay => stay.booking.rate == charge.amount)
+  billed = charges.count(other => other.item == charge.item and other.amount == charge.amount)
+  0 < owed < billed
+    and due.size < charges.count(other => other.is_for_room())
+    and charges.any(other => are_twins(room.stays, other, charge))
 }
 
 fn follows_closely(second: Charge, first: Charge) -> Bool {

@@ -25,13 +25,28 @@ pub fn in_room(number: Str, room: Room, hours: Hours) -> List<Mismatch> {
   problems(room, hours).map(problem => Mismatch { room: number, problem })
 }
 
+// Two separate stays in one room aren't treated as duplicates.
+pub spec fn repeats_are_spare(found: [Problem], room: Room, hours: Hours) -> Bool {
+  every problem in found {
+    if problem is :repeated(charge) { is_spare(charge, room, hours) }
+  }
+}
+
+pub spec fn is_spare(charge: Charge, room: Room, hours: Hours) -> Bool {
+  billing.is_spare(charge, billing.unreversed(room.charges), room, hours)
+}
+
 pub fn problems(room: Room, hours: Hours) -> List<Problem> {
+  claim repeats_are_spare(result, room, hours)
+
   clashes(room, hours)
     + room.reports.flat_map(report => contradictions(room, report))
     + billing_problems(room, hours)
 }
 
 fn clashes(room: Room, hours: Hours) -> List<Problem> {
+  claim every problem in result { problem is :double_booked(_, _) }
+
   var found = List<Problem>()
   for index, stay in room.stays {
     for other in room.stays[..index] {
@@ -56,6 +71,8 @@ fn contradictions(room: Room, report: Report) -> List<Problem> {
 }
 
 fn billing_problems(room: Room, hours: Hours) -> List<Problem> {
+  claim repeats_are_spare(result, room, hours)
+
   charges = billing.unreversed(room.charges)
   pairing = billing.pair_up(room.due_stays(hours), charges)
   var found = pairing.unbilled.map(stay => Problem.unbilled(stay.booking))
@@ -66,11 +83,11 @@ fn billing_problems(room: Room, hours: Hours) -> List<Problem> {
   for charge in charges {
     if charge.is_for_room() {
       if not pairing.surplus.has(charge) { continue }
-      is_repeat = billing.is_repeat(charge, charges, room.stays, hours)
+      is_repeat = billing.is_repeat(charge, charges, room, hours)
       found.push(if is_repeat { :repeated(charge) } else { :stray(charge) })
     } else if not room.may_be_occupied(charge.at) {
       found.push(:stray(charge))
-    } else if billing.is_repeat(charge, charges, room.stays, hours) {
+    } else if billing.is_repeat(charge, charges, room, hours) {
       found.push(:repeated(charge))
     }
   }
