@@ -85,10 +85,21 @@ pub fn Room.due_stays(self, hours: Hours) -> List<Stay> {
 
 pub fn Room.may_be_occupied(self, at: Moment) -> Bool { @stays.any(stay => stay.may_cover(at)) }
 
-pub fn Room.total(self) -> Money { @charges.sum(charge => Money(charge.amount)) }
+pub spec fn Room.cents(self) -> Int { @charges.sum(charge => charge.amount.units) }
 
 pub fn Day.room(self, number: Str) -> read Room {
   @rooms.get(number) else panic("a room's number comes from the day's records")
 }
 
-pub fn Day.total(self) -> Money { @rooms.values().sum(room => room.total()) }
+pub spec fn Day.cents(self) -> Int { @rooms.values().sum(room => room.cents()) }
+
+pub fn Day.total(self) -> Money {
+  claim result.units == @cents()
+
+  var total: Money = 0
+  for _, room in @rooms {
+    total += Money.units(room.charges.sum(charge => charge.amount.units))
+  }
+
+  total
+}

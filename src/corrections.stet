@@ -1,0 +1,131 @@
+// Changes to the records, and what each does to the day's total.
+import ./records { Amount, Booking, Charge, Day, Money, Report, Room, RoomNumber, Stay }
+
+pub type Correction =
+  | move_charge(Charge)
+  | move_report(Report)
+  | move_stay(Stay, Moment)  // from that time on
+  | change_departure(Stay, Moment)
+  | cancel_stay(Stay)
+  | void_charge(Charge)
+  | post_charge(Booking, Moment)
+  | change_amount(Charge, Amount)
+
+// Corrections to the room `from` that are made together. Whatever they move goes to the room `to`.
+pub data Fix { from: RoomNumber, to: RoomNumber, corrections: List<Correction> }
+
+// How much this adds to the day's total.
+pub fn Correction.change(self) -> Money {
+  match self {
+    :void_charge(charge) => -charge.amount
+    :post_charge(booking, _) => booking.rate
+    :change_amount(charge, amount) => amount - charge.amount
+    :move_charge(_)
+      | :move_report(_)
+      | :move_stay(_, _)
+      | :change_departure(_, _)
+      | :cancel_stay(_) => 0
+  }
+}
+
+pub spec fn Fix.cents(self) -> Int { @corrections.sum(correction => correction.change().units) }
+
+pub fn Fix.change(self) -> Money {
+  claim result.units == @cents()
+
+  Money.units(@corrections.sum(correction => correction.change().units))
+}
+
+pub spec fn Fix.only_moves(self) -> Bool {
+  every correction in @corrections {
+    correction is :move_charge(_) | :move_report(_) | :move_stay(_, _)
+  }
+}
+
+// The day once the fix is made, or none if it names a room or a record that isn't there.
+pub fn apply(day: Day, fix: Fix) -> Day? {
+  claim if result is some(fixed) { fixed.cents() == day.cents() + fix.cents() }
+
+  // Moving a charge never changes the day's total by a cent.
+  claim if result is some(fixed) and fix.only_moves() { fixed.cents() == day.cents() }
+
+  (source, target) = try preview(day, fix)
+  var rooms = day.rooms
+  rooms[fix.from] = source
+  rooms[fix.to] = target
+  Day { hours: day.hours, rooms }
+}
+
+// The rooms `from` and `to` as `apply` would leave them.
+pub fn preview(day: Day, fix: Fix) -> (Room, Room)? {
+  claim if result is some((source, target)) {
+    day.rooms.get(fix.from) is some(from)
+      and day.rooms.get(fix.to) is some(to)
+      and if fix.from == fix.to {
+        source == target and target.cents() == to.cents() + fix.cents()
+      } else {
+        source.cents() + target.cents() == from.cents() + to.cents() + fix.cents()
+      }
+  }
+
+  var source = try day.rooms.get(fix.from), moved = Room {}
+  spec opening = source.cents()
+  for done, correction in fix.corrections {
+    invariant source.cents() + moved.cents()
+      == opening + fix.corrections[..done].sum(made => made.change().units)
+
+    if not correct(edit source, correction, edit moved) { return none }
+  }
+
+  if fix.to == fix.from { return (joined(source, moved), joined(source, moved)) }
+  (source, joined(try day.rooms.get(fix.to), moved))
+}
+
+fn joined(room: Room, moved: Room) -> Room {
+  Room {
+    stays: room.stays + moved.stays,
+    reports: room.reports + moved.reports,
+    charges: room.charges + moved.charges,
+  }
+}
+
+// Returns false if the room doesn't have the record.
+fn correct(edit room: Room, correction: Correction, edit moved: Room) -> Bool {
+  claim if result {
+    room.cents() + moved.cents()
+      == (old room).cents() + (old moved).cents() + correction.change().units
+  }
+
+  match correction {
+    :move_charge(charge) => {
+      moved.charges.push(room.charges.remove(room.charges.find(charge) else return false))
+    }
+    :move_report(report) => {
+      moved.reports.push(room.reports.remove(room.reports.find(report) else return false))
+    }
+    :move_stay(stay, at) => {
+      _ = room.stays.remove(room.stays.find(stay) else return false)
+      if at > stay.from {
+        room.stays.push(Stay { ..stay, until: at, has_moved_on: true })
+      }
+
+      moved.stays.push(Stay { ..stay, from: at })
+    }
+    :change_departure(stay, at) => room.stays[room.stays.find(stay) else return false].until = at
+    :cancel_stay(stay) => _ = room.stays.remove(room.stays.find(stay) else return false)
+    :void_charge(charge) => _ = room.charges.remove(room.charges.find(charge) else return false)
+    :post_charge(booking, at) => {
+      room.charges.push(Charge {
+        id: "audit-{booking.id}",
+        at,
+        item: records.room_item,
+        amount: booking.rate,
+      })
+    }
+    :change_amount(charge, amount) => {
+      room.charges[room.charges.find(charge) else return false].amount = amount
+    }
+  }
+
+  true
+}
