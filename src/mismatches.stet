@@ -15,6 +15,16 @@ pub type Problem =
 
 pub data Mismatch { room: RoomNumber, problem: Problem }
 
+// The housekeeping report that the desk's records contradict.
+pub fn Problem.report(self) -> Report? {
+  if self is :no_booking(report) | :found_empty(_, report) { report } else { none }
+}
+
+// The charge that no stay in the room needs.
+pub fn Problem.loose_charge(self) -> Charge? {
+  if self is :stray(charge) | :repeated(charge) { charge } else { none }
+}
+
 // Lists the day's mismatches in the order of their rooms.
 pub fn find(day: Day) -> List<Mismatch> {
   numbers = day.rooms.keys().sorted_by(number => (number.size, number[..]))
