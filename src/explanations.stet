@@ -1,7 +1,7 @@
 // Tries each proposal, and offers only those that do what they say.
 import ./corrections { Fix }
 import ./mismatches { Mismatch, Problem }
-import ./proposals { Findings, Proposal }
+import ./proposals { Cause, Findings, Proposal }
 import ./records { Day }
 
 pub data Explanation { proposal: Proposal, clears: List<Mismatch> }
@@ -16,7 +16,7 @@ pub fn offer(day: Day, mismatch: Mismatch) -> List<Explanation> {
   })
 
   sound = proposed.filter_map(proposal => try_out(day, proposal))
-  best_first(sound.filter(explanation => explanation.clears.has(mismatch)))
+  best_first(sound.filter(each => each.clears.has(mismatch) and each.has_evidence()))
 }
 
 // Returns none if the fix would clear nothing, or create a mismatch.
@@ -36,11 +36,33 @@ fn cleared(day: Day, number: Str, fixed: records.Room) -> List<Mismatch>? {
   before.filter(mismatch => not after.has(mismatch))
 }
 
+// Any guest could have moved to any free room, so a move has to account for something in both. And
+// a mistyped charge alone is no reason to think that the guest is in another room.
+fn Explanation.has_evidence(self) -> Bool {
+  fix = @proposal.fix
+  match @proposal.cause {
+    :room_move(_) =>
+      @clears.any(each => each.room == fix.from) and @clears.any(each => each.room == fix.to)
+    :swapped_booking(_) => @clears.any(
+      each => each.problem is :no_booking(_) | :found_empty(_, _) | :double_booked(_, _)
+    )
+    else => true
+  }
+}
+
+// Keeps one explanation for each cause: the first that was proposed of those that clear the most.
 fn best_first(found: [Explanation]) -> List<Explanation> {
-  found.sorted_by(each => (-each.clears.size, is_far_fetched(each.proposal.fix)))
+  ranked = found.sorted_by(each => (-each.clears.size, remoteness(each.proposal.fix)))
+  var best = List<Explanation>(), seen = Set<(Cause, Text, Text)>()
+  for explanation in ranked {
+    fix = explanation.proposal.fix
+    if seen.add((explanation.proposal.cause, fix.from, fix.to)) { best.push(explanation) }
+  }
+
+  best
 }
 
 // Two rooms may match by chance, unless their numbers are a slip of the fingers apart.
-fn is_far_fetched(fix: Fix) -> Bool {
-  fix.from != fix.to and not proposals.is_digit_swap(fix.from, fix.to)
+fn remoteness(fix: Fix) -> Int {
+  if fix.from == fix.to { 0 } else if proposals.is_digit_swap(fix.from, fix.to) { 1 } else { 2 }
 }

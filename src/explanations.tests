@@ -1,4 +1,4 @@
-import ./fixtures { day_of, empty, extra, occupied, overnight, room_charge, stay }
+import ./fixtures { at, day_of, empty, extra, occupied, overnight, room_charge, stay }
 import ./proposals { Cause }
 import ./records { Money, Room }
 
@@ -79,4 +79,86 @@ test "housekeeping swapped a room's digits" {
 
   day = day_of([("412", Room { reports: [occupied("21:00")] }), ("421", ito)])
   expect_best(day, :swapped_report(occupied("21:00")), clears: 1)
+}
+
+test "an unrecorded move clears both rooms, and takes the later charges along" {
+  ito = overnight("Ito")
+  (early, late) = (extra("C1", "16:00"), extra("C2", "23:00"))
+  left = Room {
+    stays: [ito],
+    reports: [occupied("17:00"), empty("21:00")],
+    charges: [early, late, room_charge("C3")],
+  }
+
+  entered = Room { reports: [empty("17:05"), occupied("21:10")], charges: [extra("C4", "19:00")] }
+  day = day_of([("214", left), ("305", entered)])
+  expect_best(day, :room_move(ito.booking), clears: 3)
+  expect offered(day)[0].proposal.fix.corrections
+    == [:move_stay(ito, at("19:00")), :move_charge(late), :move_charge(room_charge("C3"))]
+}
+
+test "a move isn't offered if it would create a mismatch, or nobody was seen there" {
+  left = Room { stays: [overnight("Ito")], reports: [empty("18:00")], charges: [room_charge("C1")] }
+  entered = each(
+    Room { reports: [occupied("18:10"), empty("23:00")] },
+    Room { stays: [stay("Roy", :night, "22:00", "08 11:00", 0)], reports: [occupied("18:10")] },
+    Room { reports: [occupied("09:00")] },
+  )
+  expect not causes(day_of([("214", left), ("305", entered)])).any(cause => cause is :room_move(_))
+}
+
+test "the desk swapped a room's digits" {
+  ito = overnight("Ito")
+  day = day_of([
+    ("412", Room { stays: [ito], reports: [empty("21:00")] }),
+    ("421", Room { reports: [occupied("21:10")], charges: [room_charge("C1")] }),
+  ])
+  expect_best(day, :swapped_booking(ito.booking), clears: 4)
+}
+
+test "a guest who never came isn't billed" {
+  ito = overnight("Ito")
+  room = Room {
+    stays: [ito],
+    reports: [empty("18:00"), empty("23:00")],
+    charges: [room_charge("C1")],
+  }
+
+  expect_best(day_of([("214", room)]), :no_show(ito.booking), clears: 2, change: -129)
+}
+
+test "a guest who bought something isn't a no-show, and still pays" {
+  ito = overnight("Ito")
+  room = Room {
+    stays: [ito],
+    reports: [empty("23:00")],
+    charges: [extra("C1", "16:00"), room_charge("C2")],
+  }
+
+  expect causes(day_of([("214", room)])).size == 1
+  expect_best(day_of([("214", room)]), :left_early(ito.booking), clears: 1)
+}
+
+test "a no-show doesn't take the charge of the room's other guest" {
+  ito = stay("Ito", :day, "06:00", "14:00")
+  charges = [room_charge("C1", time: each("14:30", "02:00"))]
+  room = Room { stays: [ito, overnight("Roy")], reports: [empty("10:00")], charges }
+  expect_best(day_of([("214", room)]), :no_show(ito.booking), clears: 2)
+}
+
+test "a guest who left a day early isn't billed for the night" {
+  ito = stay("Ito", :night, "05 15:00", "08 11:00")
+  room = Room {
+    stays: [ito],
+    reports: [empty("10:00"), empty("21:00")],
+    charges: [room_charge("C1")],
+  }
+
+  expect_best(day_of([("214", room)]), :left_early(ito.booking), clears: 2, change: -129)
+}
+
+test "a guest who stayed on is billed for the night" {
+  ito = stay("Ito", :night, "05 15:00", "11:00")
+  room = Room { stays: [ito], reports: [occupied("21:00")], charges: [extra("C1", "20:00")] }
+  expect_best(day_of([("214", room)]), :stayed_on(ito.booking), clears: 2, change: 129)
 }

@@ -1,9 +1,10 @@
 // Guesses at what went wrong. A guess may be bad, since explanations.stet tries each one before
 // it's offered.
+import ./billing
 import ./clock { Hours }
 import ./corrections { Correction, Fix }
 import ./mismatches { Problem }
-import ./records { Booking, Charge, Day, Report, Room, RoomNumber }
+import ./records { Booking, Charge, Day, Report, Room, RoomNumber, Stay }
 
 pub type Cause =
   | entered_twice(Charge)
@@ -11,7 +12,13 @@ pub type Cause =
   | wrong_amount(Booking, Charge)
   | wrong_room(List<Charge>)
   | swapped_report(Report)
+  | swapped_booking(Booking)
+  | room_move(Booking)
+  | no_show(Booking)
+  | left_early(Booking)
+  | stayed_on(Booking)
 
+// Several proposals may have one cause, and differ in its time or in the charges that go with it.
 pub data Proposal { cause: Cause, fix: Fix }
 
 // A room with its problems, which are worked out once for all the rooms that it's compared with.
@@ -56,6 +63,7 @@ pub fn is_digit_swap(a: Str, b: Str) -> Bool {
 
 fn inside(findings: Findings) -> List<Guess> {
   findings.problems.filter_map(problem => billing_slip(problem, findings.hours))
+    + findings.room.stays.flat_map(stay => absences(findings, stay) + extensions(findings, stay))
 }
 
 fn billing_slip(problem: Problem, hours: Hours) -> Guess? {
@@ -77,10 +85,11 @@ fn billing_slip(problem: Problem, hours: Hours) -> Guess? {
 }
 
 fn across(source: Findings, target: Findings) -> List<Guess> {
+  moves = source.room.stays.flat_map(stay => room_moves(source, stay, target))
   if is_digit_swap(source.number, target.number) {
-    swapped_charges(source) + swapped_reports(source)
+    swapped_charges(source) + swapped_bookings(source) + swapped_reports(source) + moves
   } else {
-    misposted_charges(source, target)
+    misposted_charges(source, target) + moves
   }
 }
 
@@ -113,6 +122,103 @@ fn swapped_reports(source: Findings) -> List<Guess> {
   doubted.map(report => Guess {
     cause: :swapped_report(report),
     corrections: [:move_report(report)],
+  })
+}
+
+fn swapped_bookings(source: Findings) -> List<Guess> {
+  source.room.stays.flat_map(
+    stay => moving(source, stay, stay.from, :swapped_booking(stay.booking))
+  )
+}
+
+// A guest who is missing from one room may be whoever turned up in the other. Nobody recorded when,
+// so each sign of the move is tried as its time, the latest first.
+fn room_moves(source: Findings, stay: Stay, target: Findings) -> List<Guess> {
+  missed = source.times_missed(stay)
+  if missed.is_empty() or target.problems.is_empty() { return [] }
+  signs = missed + target.signs_of_a_guest()
+  times = signs.filter(at => stay.from < at < stay.until and missed.any(gone => at <= gone))
+  (times.sorted().reversed() + [stay.from]).flat_map(
+    at => moving(source, stay, at, :room_move(stay.booking))
+  )
+}
+
+// A stay takes its extras from then on. Its room charge may have to stay behind for another guest.
+fn moving(source: Findings, stay: Stay, at: Moment, cause: Cause) -> List<Guess> {
+  extras = source.extras_of(stay).filter(charge => at == stay.from or at <= charge.at)
+  corrections =
+    [Correction.move_stay(stay, at)] + extras.map(charge => Correction.move_charge(charge))
+  room_charge = source.room_charge_of(stay).map(charge => Correction.move_charge(charge))
+  without_and_with(Guess { cause, corrections }, room_charge)
+}
+
+// A guest whose room was found empty may have never come, or may have left without checking out.
+fn absences(findings: Findings, stay: Stay) -> List<Guess> {
+  missed = findings.times_missed(stay)
+  if missed.is_empty() or stay.has_moved_on { return [] }
+
+  var guesses = missed.map(at => Guess {
+    cause: :left_early(stay.booking),
+    corrections: [:change_departure(stay, at)],
+  })
+
+  if stay.from == stay.booking.arrives and findings.hours.has(stay.from) {
+    guesses.insert(0, Guess { cause: :no_show(stay.booking), corrections: [:cancel_stay(stay)] })
+  }
+
+  refund = findings.room_charge_of(stay).map(charge => Correction.void_charge(charge))
+  guesses.flat_map(guess => without_and_with(guess, refund))
+}
+
+// A guest who was due to leave today may be staying for another night.
+fn extensions(findings: Findings, stay: Stay) -> List<Guess> {
+  if stay.has_moved_on or stay.booking.kind is :day or not findings.hours.has(stay.until) {
+    return []
+  }
+
+  if not findings.signs_of_a_guest().any(at => at > stay.until) { return [] }
+  guess = Guess {
+    cause: :stayed_on(stay.booking),
+    corrections: [:change_departure(stay, stay.until + 24h)],
+  }
+
+  without_and_with(guess, Correction.post_charge(stay.booking, stay.until))
+}
+
+fn without_and_with(guess: Guess, optional: Correction?) -> List<Guess> {
+  correction = optional else return [guess]
+  [guess, Guess { ..guess, corrections: guess.corrections + [correction] }]
+}
+
+fn Findings.times_missed(self, stay: Stay) -> List<Moment> {
+  @problems.filter_map(problem => {
+    if problem is :found_empty(booking, report) and booking == stay.booking {
+      report.at
+    } else {
+      none
+    }
+  })
+}
+
+fn Findings.signs_of_a_guest(self) -> List<Moment> {
+  @problems.filter_map(problem => match problem {
+    :no_booking(report) => report.at
+    :stray(charge) => charge.at
+    else => none
+  })
+}
+
+fn Findings.room_charge_of(self, stay: Stay) -> Charge? {
+  pairing = billing.pair_up(@room.due_stays(@hours), billing.unreversed(@room.charges))
+  pairing.pairs.first_where(pair => pair.0 == stay).map(pair => pair.1)
+}
+
+// The extras that can only be this stay's.
+fn Findings.extras_of(self, stay: Stay) -> List<Charge> {
+  @room.charges.filter(charge => {
+    charge.item != records.room_item
+      and stay.may_cover(charge.at)
+      and not @room.stays.any(other => other != stay and other.covers(charge.at))
   })
 }
 
