@@ -6,8 +6,20 @@ import ./records { Day }
 
 pub data Explanation { proposal: Proposal, clears: List<Mismatch> }
 
+// Applying it removes just the mismatches that it names, and creates none in any room.
+pub spec fn Explanation.is_sound(self, day: Day) -> Bool {
+  corrections.apply(day, @proposal.fix) is some(fixed)
+    and (every named in @clears { mismatches.is_in(day, named) })
+    and every mismatch: Mismatch {
+      mismatches.is_in(fixed, mismatch)
+        == (mismatches.is_in(day, mismatch) and not @clears.has(mismatch))
+    }
+}
+
 // The explanations that clear this mismatch, with the one that clears the most first.
 pub fn offer(day: Day, mismatch: Mismatch) -> List<Explanation> {
+  claim every offered in result { offered.is_sound(day) and offered.clears.has(mismatch) }
+
   here = Findings(day, mismatch.room)
   proposed = day.rooms.keys().flat_map(number => {
     if number == here.number { return proposals.between(here, here) }
@@ -21,6 +33,8 @@ pub fn offer(day: Day, mismatch: Mismatch) -> List<Explanation> {
 
 // Returns none if the fix would clear nothing, or create a mismatch.
 fn try_out(day: Day, proposal: Proposal) -> Explanation? {
+  claim if result is some(tried) { tried.proposal == proposal and tried.is_sound(day) }
+
   fix = proposal.fix
   (source, target) = try corrections.preview(day, fix)
   var clears = try cleared(day, fix.from, source)
@@ -30,6 +44,15 @@ fn try_out(day: Day, proposal: Proposal) -> Explanation? {
 
 // The mismatches that go if a room's records become `fixed`, or none if any would appear.
 fn cleared(day: Day, number: Str, fixed: records.Room) -> List<Mismatch>? {
+  claim if result is some(gone) {
+    every mismatch: Mismatch {
+      was = mismatch.room == number and mismatches.is_in(day, mismatch)
+      remains =
+        mismatch.room == number and mismatches.problems(fixed, day.hours).has(mismatch.problem)
+      gone.has(mismatch) == (was and not remains) and (was or not remains)
+    }
+  }
+
   before = mismatches.in_room(number, day.room(number), day.hours)
   after = mismatches.in_room(number, fixed, day.hours)
   if after.any(mismatch => not before.has(mismatch)) { return none }
@@ -52,6 +75,8 @@ fn Explanation.has_evidence(self) -> Bool {
 
 // Keeps one explanation for each cause: the first that was proposed of those that clear the most.
 fn best_first(found: [Explanation]) -> List<Explanation> {
+  claim every kept in result { found.has(kept) }
+
   ranked = found.sorted_by(each => (-each.clears.size, remoteness(each.proposal.fix)))
   var best = List<Explanation>(), seen = Set<(Cause, Text, Text)>()
   for explanation in ranked {

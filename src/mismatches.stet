@@ -25,13 +25,24 @@ pub fn Problem.loose_charge(self) -> Charge? {
   if self is :stray(charge) | :repeated(charge) { charge } else { none }
 }
 
+pub spec fn is_in(day: Day, mismatch: Mismatch) -> Bool {
+  day.rooms.get(mismatch.room) is some(room) and problems(room, day.hours).has(mismatch.problem)
+}
+
 // Lists the day's mismatches in the order of their rooms.
 pub fn find(day: Day) -> List<Mismatch> {
+  claim every mismatch: Mismatch { result.has(mismatch) == is_in(day, mismatch) }
+
   numbers = day.rooms.keys().sorted_by(number => (number.size, number[..]))
   numbers.flat_map(number => in_room(number, day.room(number), day.hours))
 }
 
 pub fn in_room(number: Str, room: Room, hours: Hours) -> List<Mismatch> {
+  claim every mismatch: Mismatch {
+    result.has(mismatch)
+      == (mismatch.room == number and problems(room, hours).has(mismatch.problem))
+  }
+
   problems(room, hours).map(problem => Mismatch { room: number, problem })
 }
 
