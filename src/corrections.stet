@@ -36,8 +36,8 @@ pub fn Fix.change(self) -> Money {
   Money.units(@corrections.sum(correction => correction.change().units))
 }
 
-pub spec fn Fix.only_moves(self) -> Bool {
-  every correction in @corrections {
+pub spec fn only_moves(made: [Correction]) -> Bool {
+  every correction in made {
     correction is :move_charge(_) | :move_report(_) | :move_stay(_, _)
   }
 }
@@ -47,7 +47,7 @@ pub fn apply(day: Day, fix: Fix) -> Day? {
   claim if result is some(fixed) { fixed.cents() == day.cents() + fix.cents() }
 
   // Moving a charge never changes the day's total by a cent.
-  claim if result is some(fixed) and fix.only_moves() { fixed.cents() == day.cents() }
+  claim if result is some(fixed) and only_moves(fix.corrections) { fixed.cents() == day.cents() }
 
   (source, target) = try preview(day, fix)
   var rooms = day.rooms

@@ -20,15 +20,46 @@ pub spec fn Explanation.is_sound(self, day: Day) -> Bool {
 pub fn offer(day: Day, mismatch: Mismatch) -> List<Explanation> {
   claim every offered in result { offered.is_sound(day) and offered.clears.has(mismatch) }
 
-  here = Findings(day, mismatch.room)
-  proposed = day.rooms.keys().flat_map(number => {
-    if number == here.number { return proposals.between(here, here) }
-    there = Findings(day, number)
-    proposals.between(here, there) + proposals.between(there, here)
-  })
+  // Two separate stays in one room aren't treated as duplicates.
+  claim every offered in result {
+    fix = offered.proposal.fix
+    if offered.proposal.cause is :entered_twice(charge) {
+      fix.corrections == [:void_charge(charge)]
+        and day.rooms.get(fix.from) is some(room)
+        and mismatches.is_spare(charge, room, day.hours)
+    }
+  }
 
-  sound = proposed.filter_map(proposal => try_out(day, proposal))
+  // An explanation that moves a charge doesn't change the day's total by a cent.
+  claim every offered in result {
+    fix = offered.proposal.fix
+    if fix.corrections.any(correction => correction is :move_charge(_)) {
+      corrections.apply(day, fix) is some(fixed) and fixed.cents() == day.cents()
+    }
+  }
+
+  sound = proposed_for(day, mismatch.room).filter_map(proposal => try_out(day, proposal))
   best_first(sound.filter(each => each.clears.has(mismatch) and each.has_evidence()))
+}
+
+spec fn is_fair(proposal: Proposal, day: Day) -> Bool {
+  day.rooms.get(proposal.fix.from) is some(room)
+    and proposals.is_fair(proposal.cause, proposal.fix.corrections, room, day.hours)
+}
+
+// Every proposal that touches this room.
+fn proposed_for(day: Day, number: Str) -> List<Proposal> {
+  claim every proposal in result { is_fair(proposal, day) }
+
+  here = Findings(day, number)
+  var proposed = proposals.between(here, here)
+  for other, _ in day.rooms {
+    if other == number { continue }
+    there = Findings(day, other)
+    proposed += proposals.between(here, there) + proposals.between(there, here)
+  }
+
+  proposed
 }
 
 // Returns none if the fix would clear nothing, or create a mismatch.

@@ -162,3 +162,89 @@ test "a guest who stayed on is billed for the night" {
   room = Room { stays: [ito], reports: [occupied("21:00")], charges: [extra("C1", "20:00")] }
   expect_best(day_of([("214", room)]), :stayed_on(ito.booking), clears: 2, change: 129)
 }
+
+type Slot = Int where 0 <= it < 3
+
+// A generated hotel has few rooms, times and rates, so that its records often collide.
+type Hour = Int where 0 <= it < 24
+
+type Record =
+  | booked(Slot, records.StayKind, from: Hour, length: Hour, rate: Slot)
+  | seen(Slot, Hour, records.RoomState)
+  | charged(Slot, Hour, is_for_room: Bool, amount: Slot)
+
+const numbers: [Str; 3] = ["412", "421", "305"]
+const rates: [records.Amount; 3] = [129, 79, 0]
+const amounts: [records.Amount; 3] = [129, 79, -129]
+
+fn generated_day(entries: [Record]) -> Day {
+  var day = day_of(numbers.map(number => (number, Room {})))
+  start = day.hours.start
+  for id, entry in entries.first_items(14) {
+    match entry {
+      :booked(slot, kind, hour, length, rate) => {
+        from = start + 2h * (hour - 12)
+        booking = records.Booking {
+          id: "B{id}",
+          guest: "Ito",
+          kind,
+          arrives: from,
+          rate: rates[rate],
+        }
+
+        day.rooms[numbers[slot]].stays.push(records.Stay {
+          booking,
+          from,
+          until: from + 2h * (length + 1),
+        })
+      }
+      :seen(slot, hour, state) => {
+        _ = day.rooms[numbers[slot]].reports.push_unique(records.Report {
+          at: start + 1h * hour,
+          state,
+        })
+      }
+      :charged(slot, hour, is_for_room, amount) => {
+        item = if is_for_room { "room" } else { "bar" }
+        day.rooms[numbers[slot]].charges.push(records.Charge {
+          id: "C{id}",
+          at: start + 1h * hour,
+          item,
+          amount: amounts[amount],
+        })
+      }
+    }
+  }
+
+  day
+}
+
+test "on any day, each explanation in a series removes just what it names" (
+  entries: List<Record>,
+  choices: [u8; 6],
+) {
+  var day = generated_day(entries)
+  for choice in choices {
+    before = mismatches.find(day)
+    if before.is_empty() { return }
+    found = offer(day, before[choice % before.size])
+    if found.is_empty() { continue }
+    chosen = found[choice % found.size]
+    day = corrections.apply(day, chosen.proposal.fix) else panic("it was refused")
+    expect Set.of(mismatches.find(day)) == Set.of(before).difference(Set.of(chosen.clears))
+  }
+}
+
+test "stays that each have one charge are never offered a double entry" (
+  stays: List<(Slot, Slot, Hour)>,
+) {
+  var entries = List<Record>()
+  for index, (rate, amount, hour) in stays.first_items(4) {
+    entries += [:booked(0, :day, 12 + 3 * index, 1, rate % 2), :charged(0, hour, true, amount % 2)]
+  }
+
+  day = generated_day(entries)
+  for mismatch in mismatches.find(day) {
+    expect offer(day, mismatch).all(each => each.proposal.cause is :wrong_amount(_, _))
+  }
+}

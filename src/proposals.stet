@@ -28,6 +28,7 @@ pub type Findings {
   pub readonly hours: Hours,
   pub readonly problems: List<Problem>,
 }
+  claim mismatches.repeats_are_spare(@problems, @room, @hours)
 
 pub fn Findings.new(day: Day, number: Str) -> Findings {
   room = day.room(number)
@@ -36,9 +37,30 @@ pub fn Findings.new(day: Day, number: Str) -> Findings {
 
 data Guess { cause: Cause, corrections: List<Correction> }
 
+// A double entry voids one spare charge and no more, and a fix that moves a charge only moves
+// things.
+pub spec fn is_fair(cause: Cause, made: [Correction], room: Room, hours: Hours) -> Bool {
+  if cause is :entered_twice(charge) {
+    made == [:void_charge(charge)] and mismatches.is_spare(charge, room, hours)
+  } else {
+    corrections.only_moves(made) or every correction in made { correction is not :move_charge(_) }
+  }
+}
+
+spec fn are_fair(guesses: [Guess], findings: Findings) -> Bool {
+  every guess in guesses {
+    is_fair(guess.cause, guess.corrections, findings.room, findings.hours)
+  }
+}
+
 // Proposes fixes that move records from `source` to `target`, or stay inside it if they're the
 // same.
 pub fn between(source: Findings, target: Findings) -> List<Proposal> {
+  claim every proposal in result {
+    proposal.fix.from == source.number
+      and is_fair(proposal.cause, proposal.fix.corrections, source.room, source.hours)
+  }
+
   guesses = if source.number == target.number { inside(source) } else { across(source, target) }
   guesses.map(guess => Proposal {
     cause: guess.cause,
@@ -62,6 +84,8 @@ pub fn is_digit_swap(a: Str, b: Str) -> Bool {
 }
 
 fn inside(findings: Findings) -> List<Guess> {
+  claim are_fair(result, findings)
+
   findings.problems.filter_map(problem => billing_slip(problem, findings.hours))
     + findings.room.stays.flat_map(stay => absences(findings, stay) + extensions(findings, stay))
 }
@@ -85,6 +109,8 @@ fn billing_slip(problem: Problem, hours: Hours) -> Guess? {
 }
 
 fn across(source: Findings, target: Findings) -> List<Guess> {
+  claim are_fair(result, source)
+
   moves = source.room.stays.flat_map(stay => room_moves(source, stay, target))
   if is_digit_swap(source.number, target.number) {
     swapped_charges(source) + swapped_bookings(source) + swapped_reports(source) + moves
@@ -95,6 +121,8 @@ fn across(source: Findings, target: Findings) -> List<Guess> {
 
 // The charges that don't belong may have been mistyped all together, or just one of them.
 fn swapped_charges(source: Findings) -> List<Guess> {
+  claim are_fair(result, source)
+
   loose = source.problems.filter_map(problem => problem.loose_charge())
   singly = loose.map(charge => wrong_room([charge]))
   if loose.size > 1 { singly + [wrong_room(loose)] } else { singly }
@@ -102,6 +130,8 @@ fn swapped_charges(source: Findings) -> List<Guess> {
 
 // Between unrelated numbers, the only evidence is a room charge that the other room lacks.
 fn misposted_charges(source: Findings, target: Findings) -> List<Guess> {
+  claim are_fair(result, source)
+
   source.problems.filter_map(problem => {
     :stray(charge) = problem else return none
     is_lacked =
@@ -118,6 +148,8 @@ fn wrong_room(charges: [Charge]) -> Guess {
 }
 
 fn swapped_reports(source: Findings) -> List<Guess> {
+  claim are_fair(result, source)
+
   doubted = source.problems.filter_map(problem => problem.report())
   doubted.map(report => Guess {
     cause: :swapped_report(report),
@@ -126,6 +158,8 @@ fn swapped_reports(source: Findings) -> List<Guess> {
 }
 
 fn swapped_bookings(source: Findings) -> List<Guess> {
+  claim are_fair(result, source)
+
   source.room.stays.flat_map(
     stay => moving(source, stay, stay.from, :swapped_booking(stay.booking))
   )
@@ -134,6 +168,8 @@ fn swapped_bookings(source: Findings) -> List<Guess> {
 // A guest who is missing from one room may be whoever turned up in the other. Nobody recorded when,
 // so each sign of the move is tried as its time, the latest first.
 fn room_moves(source: Findings, stay: Stay, target: Findings) -> List<Guess> {
+  claim are_fair(result, source)
+
   missed = source.times_missed(stay)
   if missed.is_empty() or target.problems.is_empty() { return [] }
   signs = missed + target.signs_of_a_guest()
@@ -145,15 +181,19 @@ fn room_moves(source: Findings, stay: Stay, target: Findings) -> List<Guess> {
 
 // A stay takes its extras from then on. Its room charge may have to stay behind for another guest.
 fn moving(source: Findings, stay: Stay, at: Moment, cause: Cause) -> List<Guess> {
+  require cause is :room_move(_) | :swapped_booking(_)
+  claim are_fair(result, source)
+
   extras = source.extras_of(stay).filter(charge => at == stay.from or at <= charge.at)
-  corrections =
-    [Correction.move_stay(stay, at)] + extras.map(charge => Correction.move_charge(charge))
+  moves = [Correction.move_stay(stay, at)] + extras.map(charge => Correction.move_charge(charge))
   room_charge = source.room_charge_of(stay).map(charge => Correction.move_charge(charge))
-  without_and_with(Guess { cause, corrections }, room_charge)
+  without_and_with(Guess { cause, corrections: moves }, room_charge)
 }
 
 // A guest whose room was found empty may have never come, or may have left without checking out.
 fn absences(findings: Findings, stay: Stay) -> List<Guess> {
+  claim are_fair(result, findings)
+
   missed = findings.times_missed(stay)
   if missed.is_empty() or stay.has_moved_on { return [] }
 
@@ -172,6 +212,8 @@ fn absences(findings: Findings, stay: Stay) -> List<Guess> {
 
 // A guest who was due to leave today may be staying for another night.
 fn extensions(findings: Findings, stay: Stay) -> List<Guess> {
+  claim are_fair(result, findings)
+
   if stay.has_moved_on or stay.booking.kind is :day or not findings.hours.has(stay.until) {
     return []
   }
