@@ -1,5 +1,6 @@
 // Short ways to write the records of 7 January 2027.
 import ./clock { Hours }
+import ./exports { Exports }
 import ./records { Amount, Booking, Charge, Day, Report, Room, Stay, StayKind }
 
 pub fn today() -> Hours { Hours { start: at("03:00") } }
@@ -36,3 +37,9 @@ pub fn day_of(rooms: [(Str, Room)]) -> Day {
   for (number, room) in rooms { day.rooms[number] = room }
   day
 }
+
+const bookings: Str = embed "../sample/bookings.csv"
+const housekeeping: Str = embed "../sample/housekeeping.csv"
+const charges: Str = embed "../sample/charges.csv"
+
+pub fn sample() -> Exports { Exports { bookings, housekeeping, charges } }

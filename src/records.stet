@@ -62,7 +62,7 @@ pub fn Stay.clashes_with(self, other: Stay) -> Bool {
 // Whether this stay owes a room charge for the day. A guest who moves pays in the last room.
 pub fn Stay.is_due(self, hours: Hours) -> Bool {
   arrives = @booking.arrives
-  if @has_moved_on or arrives >= hours.end() { return false }
+  if @has_moved_on or @from >= hours.end() { return false }
   if arrives >= hours.start { return true }
 
   match @booking.kind {

@@ -1,0 +1,159 @@
+// Reads the three CSV files that the hotel's systems export.
+import csv
+import printf
+import ./clock { Hours }
+import ./records {
+  Amount, Booking, Charge, Day, Money, Report, Room, RoomNumber, RoomState, Stay, StayKind,
+}
+
+pub data Exports { bookings: Text, housekeeping: Text, charges: Text }
+
+// `left_out` counts the reports and charges that belong to other days.
+pub data Imported { day: Day, left_out: Int = 0 }
+
+pub data BadExport { message: Text }
+
+pub fn read(exports: Exports, hours: Hours) -> Imported {
+  var day = Day { hours, rooms: Map() }, left_out = 0
+  for (number, stay) in read_stays(exports.bookings, hours) {
+    edit room = day.rooms.get_or_insert(number, Room {})
+    if stay.overlaps(hours) or stay.may_cover(hours.start) or stay.may_cover(hours.end()) {
+      room.stays.push(stay)
+    }
+  }
+
+  for (number, report) in read_reports(exports.housekeeping) {
+    edit room = day.rooms.get_or_insert(number, Room {})
+    if hours.has(report.at) { _ = room.reports.push_unique(report) } else { left_out += 1 }
+  }
+
+  for (number, charge) in read_charges(exports.charges) {
+    edit room = day.rooms.get_or_insert(number, Room {})
+    if hours.has(charge.at) { room.charges.push(charge) } else { left_out += 1 }
+  }
+
+  Imported { day, left_out }
+}
+
+fn read_stays(text: Str, hours: Hours) -> List<(RoomNumber, Stay)> {
+  var stays = Set<(RoomNumber, Stay)>()
+  for row in rows("bookings.csv", text, [
+    "booking", "guest", "room", "kind", "arrives", "leaves", "rate",
+  ]) {
+    kind =
+      StayKind.from_name(row.word("kind")) else fail row.error("kind must be night, day or crew")
+    booking = Booking {
+      id: row.cell("booking"),
+      guest: row.cell("guest"),
+      kind,
+      arrives: row.time("arrives"),
+      rate: row.amount("rate"),
+    }
+
+    stay = Stay { booking, from: booking.arrives, until: row.time("leaves") }
+    if booking.rate < 0 { fail row.error("rate can't be negative") }
+    if stay.until <= stay.from { fail row.error("leaves must be after arrives") }
+    if not stays.add((row.room(), stay)) { fail row.error("booking {booking.id} is listed twice") }
+  }
+
+  with_moves_linked(stays.keys(), hours)
+}
+
+// A move that the desk did record is two rows of a booking, where one ends as the next begins.
+fn with_moves_linked(stays: [(RoomNumber, Stay)], hours: Hours) -> List<(RoomNumber, Stay)> {
+  var linked = stays.sorted_by(((_, stay)) => stay.from)
+  var by_end = Map<(Text, Text, Moment), List<Size>>()
+  for index in 0..linked.size {
+    Stay { booking, from, until, .. } = copy linked[index].1
+    if from < hours.end()
+        and by_end.get_or_insert((booking.id, booking.guest, from), []).pop() is some(previous) {
+      linked[previous].1.has_moved_on = true
+      linked[index].1.booking.arrives = linked[previous].1.booking.arrives
+    }
+
+    by_end.get_or_insert((booking.id, booking.guest, until), []).push(index)
+  }
+
+  linked
+}
+
+fn read_reports(text: Str) -> List<(RoomNumber, Report)> {
+  reports = rows("housekeeping.csv", text, ["room", "time", "state"]).map(row => {
+    state =
+      RoomState.from_name(row.word("state")) else fail row.error("state must be occupied or empty")
+    (row.room(), Report { at: row.time("time"), state })
+  })
+
+  reports.sorted_by(((_, report)) => report.at)
+}
+
+fn read_charges(text: Str) -> List<(RoomNumber, Charge)> {
+  var ids = Set<Text>(), charges = List<(RoomNumber, Charge)>()
+  for row in rows("charges.csv", text, ["charge", "room", "time", "item", "amount"]) {
+    id = row.cell("charge")
+    if not ids.add(id) { fail row.error("charge {id} is listed twice") }
+    charges.push(
+      (
+        row.room(),
+        Charge { id, at: row.time("time"), item: row.word("item"), amount: row.amount("amount") },
+      )
+    )
+  }
+
+  charges
+}
+
+type Row { file: Text, line: Int, cells: Map<Text, Text> }
+
+fn rows(file: Str, text: Str, columns: [Str]) -> List<Row> {
+  var found = List<Row>()
+  {
+    var reader = csv.named_reader(text, ',')
+    reader.rename_columns(name => name.trim().lower_ascii())
+    for column in columns {
+      if not reader.names.has(column) {
+        fail BadExport { message: "{file} has no column named {column}" }
+      }
+    }
+
+    while reader.next() {
+      var row = Row { file, line: reader.line, cells: Map() }
+      for index, name in reader.names {
+        row.cells[name] = printf.replace_control_chars(reader.row[index].trim())
+      }
+
+      found.push(row)
+    }
+  } catch csv.ParseError(e) {
+    fail BadExport { message: "{file}, line {e.line}: {e.kind.message()}" }
+  }
+
+  found
+}
+
+fn Row.error(self, reason: Str) -> BadExport {
+  BadExport { message: "{@file}, line {@line}: {reason}" }
+}
+
+fn Row.cell(self, column: Str) -> Text {
+  if @cells[column].is_empty() { fail @error("{column} is blank") }
+  @cells[column]
+}
+
+fn Row.word(self, column: Str) -> Text { @cell(column).lower_ascii() }
+
+// The three systems may spell one room as 012a and 12A.
+fn Row.room(self) -> RoomNumber {
+  number = @cell("room").upper_ascii()
+  zeros = number.skip(0, "0")
+  if zeros == number.size { "0" } else { number[zeros..] }
+}
+
+fn Row.time(self, column: Str) -> Moment {
+  clock.parse(@cell(column)) else fail @error("{column} must be like 2027-01-07 14:30")
+}
+
+fn Row.amount(self, column: Str) -> Amount {
+  money = Money.read(@cell(column)) else fail @error("{column} must be like 129.50")
+  Amount.of(money) else fail @error("{column} is beyond ten billion")
+}

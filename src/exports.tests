@@ -1,0 +1,75 @@
+import ./fixtures { at, sample, today }
+import ./mismatches
+
+fn read_rows(bookings: Str = "", reports: Str = "", charges: Str = "") -> Imported {
+  exports = Exports {
+    bookings: "booking,guest,room,kind,arrives,leaves,rate\n{bookings}",
+    housekeeping: "\u{feff}Room, Time ,State,Attendant\r\n{reports}",
+    charges: "charge,room,time,item,amount\n{charges}",
+  }
+
+  read(exports, today())
+}
+
+fn refusal(bookings: Str = "", reports: Str = "", charges: Str = "") -> Text {
+  _ = read_rows(bookings, reports, charges) catch e { return e.message }
+  "accepted"
+}
+
+test "the sample has mismatches only where they were planted" {
+  day = read(sample(), today()).day
+  expect day.total() == 1664.10
+  expect Set.of(mismatches.find(day).map(mismatch => mismatch.room)).keys()
+    == ["214", "220", "226", "233", "305", "318", "412", "421", "440"]
+}
+
+test "spellings of one room, and copies of one report, are merged" {
+  day = read_rows(reports: "012a,2027-01-07 10:00,Empty,Jo\n 12A ,2027-01-07 10:00,empty,Al").day
+  expect day.rooms.keys() == ["12A"] and day.room("12A").reports.size == 1
+}
+
+test "another day's records are counted and left out" {
+  imported = read_rows(
+    reports: "1,2027-01-07 02:59,empty,Jo",
+    charges: "C1,1,2027-01-07 03:00,bar,5\nC2,1,2027-01-08 03:00,bar,7",
+  )
+  expect imported.left_out == 2 and imported.day.total() == 5
+}
+
+test "a recorded move is billed once, in the room that the guest has when the day ends" {
+  (moved, billed) = each(("06 20:00", "2"), ("07 20:00", "2"), ("08 03:00", "1"), ("08 20:00", "1"))
+  day = read_rows(
+    "B1,Ito,2,night,2027-01-{moved},2027-01-09 11:00,129\nB1,Ito,1,night,2027-01-06 15:00,2027-01-{moved},129"
+  ).day
+  expect mismatches.find(day).map(mismatch => mismatch.room) == [billed]
+}
+
+test "a crew may have several rooms on one booking" {
+  times = "crew,2027-01-07 06:00,2027-01-07 20:00,89"
+  expect mismatches.find(read_rows("B1,Crew,1,{times}\nB1,Crew,2,{times}").day).size == 2
+}
+
+test "a bad row is refused, with its place" {
+  good = "B1,Ito,1,night,2027-01-07 15:00,2027-01-08 11:00,129"
+  expect refusal("{good}\n{good}") == "bookings.csv, line 3: booking B1 is listed twice"
+  expect refusal(good.replace("night", "week")).ends_with("kind must be night, day or crew")
+  expect refusal(good.replace("01-08", "01-07")).ends_with("leaves must be after arrives")
+  expect refusal(good.replace("129", "-1")).ends_with("rate can't be negative")
+  expect refusal(good.replace("Ito", " ")).ends_with("guest is blank")
+  expect refusal(reports: "1,10:00,empty,Jo").ends_with("time must be like 2027-01-07 14:30")
+  expect refusal(reports: "1,2027-01-07 10:00,dirty,Jo").ends_with("occupied or empty")
+  expect refusal(charges: "C1,1").starts_with("charges.csv, line 2")
+}
+
+test "a charge is never rounded, and its id is its own" {
+  row = "C1,1,2027-01-07 10:00,bar"
+  expect refusal(charges: "{row},1.005").ends_with("amount must be like 129.50")
+  expect refusal(charges: "{row},10000000000.01").ends_with("amount is beyond ten billion")
+  expect refusal(charges: "{row},1\n{row},2") == "charges.csv, line 3: charge C1 is listed twice"
+}
+
+test "an empty file isn't taken for a day without charges" {
+  expect read(Exports { ..sample(), charges: "" }, today()) fails BadExport {
+    message: "charges.csv has no column named charge",
+  }
+}
