@@ -43,7 +43,7 @@ pub spec fn only_moves(made: [Correction]) -> Bool {
 }
 
 // The day once the fix is made, or none if it names a room or a record that isn't there.
-pub fn apply(day: Day, fix: Fix) -> Day? {
+pub fn apply(take day: Day, fix: Fix) -> Day? {
   claim if result is some(fixed) { fixed.cents() == day.cents() + fix.cents() }
 
   // Moving a charge never changes the day's total by a cent.

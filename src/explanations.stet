@@ -42,6 +42,22 @@ pub fn offer(day: Day, mismatch: Mismatch) -> List<Explanation> {
   best_first(sound.filter(each => each.clears.has(mismatch) and each.has_evidence()))
 }
 
+// Returns none unless this day's records bear the proposal out.
+pub fn confirm(day: Day, proposal: Proposal) -> Explanation? {
+  claim if result is some(confirmed) {
+    confirmed.proposal == proposal and confirmed.is_sound(day) and is_fair(proposal, day)
+  }
+
+  fix = proposal.fix
+  if not day.rooms.has(fix.from) or not day.rooms.has(fix.to) { return none }
+  if not proposals.between(Findings(day, fix.from), Findings(day, fix.to)).has(proposal) {
+    return none
+  }
+
+  explanation = try try_out(day, proposal)
+  if explanation.has_evidence() { explanation } else { none }
+}
+
 spec fn is_fair(proposal: Proposal, day: Day) -> Bool {
   day.rooms.get(proposal.fix.from) is some(room)
     and proposals.is_fair(proposal.cause, proposal.fix.corrections, room, day.hours)

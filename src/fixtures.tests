@@ -43,3 +43,7 @@ const housekeeping: Str = embed "../sample/housekeeping.csv"
 const charges: Str = embed "../sample/charges.csv"
 
 pub fn sample() -> Exports { Exports { bookings, housekeeping, charges } }
+
+pub fn sample_day() -> Day {
+  (exports.read(sample(), today()).day) catch _ { panic("the sample is valid") }
+}

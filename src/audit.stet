@@ -1,0 +1,72 @@
+// One night's audit: the records as they were exported, and what the auditor has decided since.
+import ./corrections
+import ./explanations { Explanation }
+import ./mismatches { Mismatch }
+import ./proposals { Proposal }
+import ./records { Day }
+
+pub table Department | title: Str {
+  housekeeping       | "Housekeeping"
+  desk               | "Desk"
+  billing            | "Billing"
+}
+
+pub data Check { by: Department, about: List<Mismatch> }
+
+pub type Decision = accept(Proposal) | request(Check) | note(Text)
+
+// Everything after `decisions` follows from them and `opening`.
+pub type Audit {
+  pub readonly opening: Day,
+  pub readonly decisions: List<Decision> = [],
+  pub readonly day: Day,
+  pub readonly accepted: List<Explanation> = [],
+  // These were accepted before the records were exported again, and no longer fit them.
+  pub readonly lapsed: List<Proposal> = [],
+  pub readonly checks: Map<Mismatch, Department> = Map(),
+  pub readonly notes: List<Text> = [],
+}
+  // The corrections account for every cent between the opening total and the present one.
+  claim @day.cents() == @opening.cents() + @accepted.sum(each => each.proposal.fix.cents())
+
+pub fn Audit.new(take opening: Day, decisions: [Decision] = []) -> Audit {
+  var audit = Audit { opening, day: opening }
+  for decision in decisions { audit.decide(decision) }
+  audit
+}
+
+pub fn Audit.decide(edit self, decision: Decision) {
+  // No decision creates a mismatch, even one that was saved for other records.
+  claim every mismatch: Mismatch {
+    if mismatches.is_in(@day, mismatch) { mismatches.is_in(old @day, mismatch) }
+  }
+
+  @decisions.push(decision)
+  match decision {
+    :accept(proposal) => {
+      explanation = explanations.confirm(@day, proposal) else return @lapsed.push(proposal)
+      @day = corrections.apply(@day, proposal.fix) else panic("a confirmed fix applies")
+      @accepted.push(explanation)
+    }
+    :request(check) => for mismatch in check.about { @checks[mismatch] = check.by }
+    :note(text) => @notes.push(text)
+  }
+}
+
+pub fn Audit.undo(edit self) {
+  if @decisions.is_empty() { return }
+  self = Audit(@opening, @decisions[..@decisions.size - 1])
+}
+
+// Every mismatch that remains has been handed to somebody.
+pub spec fn Audit.is_settled(self) -> Bool {
+  every mismatch: Mismatch {
+    if mismatches.is_in(@day, mismatch) { @checks.has(mismatch) }
+  }
+}
+
+pub fn Audit.can_close(self) -> Bool {
+  claim result == @is_settled()
+
+  mismatches.find(@day).all(mismatch => @checks.has(mismatch))
+}
