@@ -1,0 +1,61 @@
+import ./audit { Check }
+import ./explanations
+import ./fixtures { day_of, sample_day }
+
+fn finished_sample() -> Audit {
+  var night = Audit(sample_day())
+  while explanations.offer(night.day, mismatches.find(night.day)[0]).first() is some(best) {
+    night.decide(:accept(best.proposal))
+  }
+
+  night.decide(:request(Check { by: :housekeeping, about: mismatches.find(night.day) }))
+  night.decide(:note("Lift 2 is out"))
+  night
+}
+
+// The CSV writer quotes any row that has a negative number.
+test "the correction list has every change to the total" {
+  expect correction_list(finished_sample()) == """
+    room,correction,change,explanation
+    214,Move Ngozi Okafor (B104) from 214 to 305 as of 20:15,0.00,Unrecorded room move from 214 to 305
+    214,Move room charge 149.00 (C212) from 214 to 305,0.00,Unrecorded room move from 214 to 305
+    "220","Void restaurant 46.80 (C205) in 220","-46.80","Charge entered twice in 220"
+    226,Set the departure of Sofia Marin (B106) from 226 to Jan 8 11:00,0.00,Sofia Marin stayed on in 226
+    226,Post room charge 119.00 to 226 for Sofia Marin (B106),119.00,Sofia Marin stayed on in 226
+    "233","Change room charge 193.00 (C214) in 233 to 139.00","-54.00","Swapped digits in the amount for 233"
+    318,Mark Luc Moreau (B108) in 318 as a no-show,0.00,No-show: Luc Moreau never came to 318
+    "318","Void room charge 129.00 (C215) in 318","-129.00","No-show: Luc Moreau never came to 318"
+    412,Move parking 24.00 (C202) from 412 to 421,0.00,Swapped digits: billing typed 412 for 421
+    412,Move room charge 159.00 (C216) from 412 to 421,0.00,Swapped digits: billing typed 412 for 421
+
+    """
+}
+
+test "the handover begins with the totals, the checks and the notes" {
+  expect handover(finished_sample(), 2).starts_with("""
+    Night audit, 2027-01-07 03:00 to 2027-01-08 03:00
+    Posted 1664.10, corrections -110.80, total 1553.30
+    Left out, as timed outside this day: 2 reports or charges
+
+    Housekeeping to check
+    - 440: Occupied at 09:40, but nobody is booked
+
+    Notes
+    - Lift 2 is out
+
+    Corrections to make
+    - Unrecorded room move from 214 to 305
+    """)
+}
+
+test "nobody is sent to check what was explained afterward" {
+  about = mismatches.find(sample_day()).filter(mismatch => mismatch.room == "214")
+  decisions = [audit.Decision.request(Check { by: :desk, about })] + finished_sample().decisions
+  expect not handover(Audit(sample_day(), decisions), 0).contains("Desk to check")
+}
+
+test "a lapsed explanation is in the handover, and not in the correction list" {
+  night = Audit(day_of([]), finished_sample().decisions)
+  expect correction_list(night).lines().size == 1
+  expect handover(night, 0).contains("records changed\n- Unrecorded room move from 214 to 305")
+}
