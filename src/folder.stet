@@ -1,0 +1,51 @@
+// The folder that holds the hotel's exports. What we write there is named after the day, so that
+// the same folder can serve every night.
+import io
+import json { Json }
+import time
+import ./audit { Audit, Decision }
+import ./documents
+import ./exports { Exports }
+
+pub data Folder { path: Path, date: time.Date }
+
+pub data Progress { decisions: List<Decision>, is_closed: Bool }
+
+Progress is Json { is_saved = true }
+
+pub fn Folder.read_exports(self) -> Exports {
+  Exports {
+    bookings: io.read_text("{@path}/bookings.csv"),
+    housekeeping: io.read_text("{@path}/housekeeping.csv"),
+    charges: io.read_text("{@path}/charges.csv"),
+  }
+}
+
+pub fn Folder.progress_file(self) -> Path { "{@path}/{@date}-audit.json" }
+
+pub fn Folder.corrections_file(self) -> Path { "{@path}/{@date}-corrections.csv" }
+
+pub fn Folder.handover_file(self) -> Path { "{@path}/{@date}-handover.txt" }
+
+pub fn Folder.read_progress(self) -> Progress {
+  saved = io.read(@progress_file()) catch io.Error { reason: :missing, .. } {
+    return Progress { decisions: [], is_closed: false }
+  }
+
+  json.decode_saved<Progress>(saved)
+}
+
+pub fn Folder.save(self, decisions: [Decision]) {
+  io.save(@progress_file(), json.encode(Progress { decisions, is_closed: false }))
+}
+
+pub fn Folder.close(self, night: Audit, left_out: Int) {
+  // The day doesn't close while a mismatch is neither explained nor handed over.
+  proved require night.is_settled()
+
+  io.save(@corrections_file(), documents.correction_list(night))
+  io.save(@handover_file(), documents.handover(night, left_out))
+
+  // This comes last, so that a closed day always has its documents.
+  io.save(@progress_file(), json.encode(Progress { decisions: night.decisions, is_closed: true }))
+}

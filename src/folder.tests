@@ -1,0 +1,24 @@
+import system { FakeDisk }
+import ./fixtures { day_of, today }
+
+with Fs, Disk, FileInfo, FileControl = FakeDisk.new()
+
+fn here() -> Folder { Folder { path: ".", date: today().date() } }
+
+test "decisions are kept for their own day" {
+  here().save([:note("Lift 2 is out")])
+  expect here().read_progress()
+    == Progress { decisions: [:note("Lift 2 is out")], is_closed: false }
+  expect Folder { ..here(), date: time.date(today().end()) }.read_progress().decisions == []
+}
+
+test "damaged progress isn't taken for a fresh start" {
+  io.save(here().progress_file(), each("", `{}`, `{"decisions":[`))
+  expect here().read_progress() fails json.Error { .. }
+}
+
+test "closing writes both documents" {
+  here().close(Audit(day_of([])), 0)
+  expect here().read_progress().is_closed
+  expect io.exists("2027-01-07-corrections.csv") and io.exists("2027-01-07-handover.txt")
+}
