@@ -1,11 +1,14 @@
 // Where the auditor is in the queue, and what she can do there.
-import ./audit { Audit, Decision }
+import printf
+import ./audit { Audit, Check, Decision, Department }
 import ./explanations { Explanation }
 import ./folder { Folder }
 import ./mismatches { Mismatch }
 import ./wording
 
 pub data Notice { text: Text = "", is_warning: Bool = false }
+
+pub type Dialog = check | note | closing
 
 // The screen copies this at every key, so its large parts are Frozen.
 pub type App {
@@ -18,6 +21,9 @@ pub type App {
   pub readonly offers: Frozen<List<Explanation>>,
   pub readonly shown: Size = 0,
   pub readonly notice: Notice = Notice {},
+  pub readonly is_closed: Bool = false,
+  pub dialog: Dialog? = none,
+  pub typed_note: Text = "",
 }
 
 pub fn App.new(folder: Folder, take night: Audit, left_out: Int) -> App {
@@ -62,7 +68,32 @@ pub fn App.show_another(edit self, step: Int) {
 
 pub fn App.accept(edit self) {
   explanation = @explanation() else return
-  @decide(:accept(explanation.proposal))
+  _ = @decide(:accept(explanation.proposal))
+}
+
+// Whoever looks into a room looks into all of its mismatches.
+pub fn App.request_check(edit self, by: Department) {
+  @dialog = none
+  mismatch = @mismatch() else return
+  _ = @decide(:request(Check { by, about: @queue.filter(other => other.room == mismatch.room) }))
+}
+
+// A note that couldn't be saved is still there when the dialog is opened again.
+pub fn App.save_note(edit self) {
+  @dialog = none
+  note = printf.replace_control_chars(@typed_note.trim())
+  if note.is_empty() or @decide(:note(note)) { @typed_note.clear() }
+}
+
+pub fn App.close_day(edit self) {
+  @dialog = none
+  if not @night.can_close() { return }
+  @folder.close(@night, @left_out) catch e {
+    @notice = Notice { text: "Not closed, so try again: {e}", is_warning: true }
+    return
+  }
+
+  @is_closed = true
 }
 
 pub fn App.undo(edit self) {
@@ -75,13 +106,14 @@ pub fn App.undo(edit self) {
   }
 }
 
-fn App.decide(edit self, decision: Decision) {
+// Returns false if it couldn't be saved.
+fn App.decide(edit self, decision: Decision) -> Bool {
   var night: Audit = @night
   night.decide(decision)
   passed = Set.of(@queue.first_items(@selected))
-  if @adopt(night, "Saved: {described(decision)}") {
-    @go_to(@next_open(@queue.count(mismatch => passed.has(mismatch))))
-  }
+  if not @adopt(night, "Saved: {described(decision)}") { return false }
+  @go_to(@next_open(@queue.count(mismatch => passed.has(mismatch))))
+  true
 }
 
 // The first open mismatch from this row on, or else from the top.

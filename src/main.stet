@@ -12,6 +12,7 @@ import extra/term_ui as ui
 import ./app { App }
 import ./audit { Audit }
 import ./clock { Hours }
+import ./documents
 import ./exports { BadExport }
 import ./folder { Folder }
 import ./view
@@ -22,6 +23,7 @@ data Options {
   folder: cli.File,
   date: time.Date,
   cutoff: time.TimeOfDay = three_in_the_morning,  // when one hotel day ends and the next begins
+  reopen: Bool,                                   // go back into a day that has been closed
 }
 
 Options is cli.Cli {
@@ -58,9 +60,22 @@ fn run(folder: Folder, options: Options) -> ui.Ending {
   }
 
   progress = folder.read_progress()
+  if progress.is_closed and not options.reopen {
+    fail Failure { message: "that day is closed. To go back into it, add --reopen" }
+  }
+
   imported = exports.read(folder.read_exports(), Hours { start: options.date.at(options.cutoff) })
   var app = App(folder, Audit(imported.day, progress.decisions), imported.left_out)
-  run_on_screen(edit app)
+  ending = run_on_screen(edit app)
+  if app.is_closed {
+    Console.print("{folder.date} is closed. {documents.totals(app.night)}")
+    Console.print("Correction list: {folder.corrections_file().display()}")
+    Console.print("Handover notes: {folder.handover_file().display()}")
+  } else if not folder.read_progress().is_closed {
+    Console.print("{folder.date} is still open. Run this again to carry on.")
+  }
+
+  ending
 }
 
 fn main() -> u8 {

@@ -86,3 +86,38 @@ test "it says what keeps it from starting" with scenarios {
     expect read_file("hotel/2027-01-07-audit.json") == "shopping list"
   })
 }
+
+const whole_night = "aaaaaachxy"
+
+test "a closed day stays closed until it's reopened" with scenarios {
+  at_the_hotel(() => {
+    expect audit_until(whole_night, "2027-01-07 is closed").wait_for_exit(1s) == 0
+    expect refusal().contains("that day is closed")
+    _ = audit_until("uq", "is still open", "{tonight} --reopen")
+  })
+}
+
+test "whatever fails, the exports are untouched, and a closed day has its documents"
+    with scenarios {
+  at_the_hotel(() => {
+    first = audit_until("aaaaaaq", "is still open")
+    _ = first.wait_for_exit(1s)
+    simulate(() => {
+      program = start_command(tonight, has_terminal: true)
+      program.type_text("chxy\x03")
+      _ = program.wait_for_exit(1m)
+    })
+
+    scenarios.power_loss()
+    expect read_file("hotel/bookings.csv") == sample().bookings
+    expect read_file("hotel/housekeeping.csv") == sample().housekeeping
+    expect read_file("hotel/charges.csv") == sample().charges
+    saved = read_file("hotel/2027-01-07-audit.json") else panic("the decisions are gone")
+    progress = json.decode_saved<folder.Progress>(saved)
+    expect progress.decisions.count(decision => decision is :accept(_)) == 6
+    if progress.is_closed {
+      expect read_file("hotel/2027-01-07-corrections.csv") is some(list) and list.lines().size == 11
+      expect read_file("hotel/2027-01-07-handover.txt") is some(notes) and notes.contains("- 440")
+    }
+  })
+}

@@ -15,6 +15,9 @@ const caution = Style { color: :yellow }
 const alarm = Style { color: :red, bold: true }
 
 pub fn show(edit app: App) {
+  // A key that was typed ahead mustn't change a closed day.
+  if app.is_closed { return }
+
   header(app)
   ui.row(height: :fill, () => {
     ui.panel("Queue: {app.open_count()} open", width: :fixed(23), () => queue(edit app))
@@ -24,6 +27,13 @@ pub fn show(edit app: App) {
   ui.label(app.notice.text, style: if app.notice.is_warning { alarm } else { good })
   shortcuts(edit app)
   ui.key_help()
+
+  match app.dialog {
+    none => {}
+    some(:check) => check_dialog(edit app)
+    some(:note) => note_dialog(edit app)
+    some(:closing) => closing_dialog(edit app)
+  }
 }
 
 fn header(app: App) {
@@ -49,17 +59,23 @@ fn shortcuts(edit app: App) {
   if app.offers.size > 1 and ui.is_pressed(:char('o'), help: "other") { app.show_another(1) }
   if ui.is_pressed(:right) { app.show_another(1) }
   if ui.is_pressed(:left) { app.show_another(-1) }
+  if app.queue.size > 0 and ui.is_pressed(:char('c'), help: "check") { app.dialog = :check }
+  if ui.is_pressed(:char('n'), help: "note") { app.dialog = :note }
   if app.night.decisions.size > 0 and ui.is_pressed(:char('u'), help: "undo") { app.undo() }
+  if ui.is_pressed(:char('x'), help: "close day") { app.dialog = :closing }
   if ui.is_pressed(:char('q'), help: "quit") { ui.quit() }
 }
 
-// A dot marks what the explanation on the screen would clear.
+// A dot marks what the explanation on the screen would clear, and a question mark what's to be
+// checked.
 fn queue(edit app: App) {
   clears = app.explanation()?.clears else []
   row = ui.list("queue", app.queue.size, app.selected, index => {
     mismatch = app.queue[index]
-    mark = if clears.has(mismatch) { "•" } else { " " }
-    ui.label("{mark} {mismatch.room.pad_end(4)} {wording.tag(mismatch.problem)}")
+    mark = if not app.is_open(mismatch) { "?" } else if clears.has(mismatch) { "•" } else { " " }
+    ui.label("{mark} {mismatch.room.pad_end(4)} {wording.tag(mismatch.problem)}", style: Style {
+      dim: not app.is_open(mismatch),
+    })
   })
 
   app.select(row)
@@ -72,12 +88,20 @@ fn detail_title(app: App) -> Text {
 }
 
 fn detail(app: App) {
+  if app.open_count() == 0 {
+    ui.text("Nothing is left open. Press x to close the day.\n", style: bold)
+  }
+
   mismatch =
     app.mismatch() else return ui.text("The desk, housekeeping and billing agree.", style: good)
 
   // Each name has its own position, so a new explanation starts at its top.
   name = "detail {app.night.decisions.size} {app.selected} {app.shown}"
   ui.scroll(name, () => {
+    if app.night.checks.get(mismatch) is some(by) {
+      ui.text("{by.title} will check this.", style: good)
+    }
+
     if app.explanation() is some(explanation) {
       explained(app, explanation)
     } else {
@@ -112,7 +136,52 @@ fn explained(app: App, explanation: Explanation) {
 
 fn unexplained(app: App, mismatch: Mismatch) {
   ui.text(wording.problem(mismatch.problem, app.night.day.hours), style: bold)
-  ui.text("No explanation fits.", style: caution)
+  if app.is_open(mismatch) {
+    ui.text("No explanation fits. Press c to request a check.", style: caution)
+  }
+}
+
+fn check_dialog(edit app: App) {
+  ui.dialog("check", "Who should check this room?", width: :fixed(56), () => {
+    ui.text("The request goes in the handover notes.")
+    if ui.is_pressed(:char('h'), help: "housekeeping") { app.request_check(:housekeeping) }
+    if ui.is_pressed(:char('d'), help: "desk") { app.request_check(:desk) }
+    if ui.is_pressed(:char('b'), help: "billing") { app.request_check(:billing) }
+    dialog_footer(edit app)
+  })
+}
+
+fn note_dialog(edit app: App) {
+  ui.dialog("note", "A note for the morning shift", width: :fixed(64), () => {
+    if ui.text_input("text", edit app.typed_note, "Type it, and press Enter") { app.save_note() }
+    dialog_footer(edit app)
+  })
+}
+
+fn closing_dialog(edit app: App) {
+  ui.dialog("closing", "Close the day with this handover?", width: :fill, height: :fill, () => {
+    handover = documents.handover(app.night, app.left_out)
+    rows = handover.lines()
+    ui.scroll_list("handover", rows.size, row => ui.text(rows[row]))
+    open = app.open_count()
+    if open > 0 {
+      ui.text(
+        "Not yet: {open.with_noun("mismatch needs", "mismatches need")} an explanation or a check.",
+        style: alarm,
+      )
+    } else if ui.is_pressed(:char('y'), help: "close the day") {
+      app.close_day()
+      if app.is_closed { ui.quit() }
+    }
+
+    dialog_footer(edit app)
+  })
+}
+
+fn dialog_footer(edit app: App) {
+  if ui.is_pressed(:escape, help: "back") { app.dialog = none }
+  ui.separator()
+  ui.key_help()
 }
 
 fn section(title: Str) {

@@ -50,3 +50,41 @@ test "a decision that can't be saved isn't made" {
   screen = screen_after("a")
   expect screen.contains("Not saved") and screen.contains("Queue: 13 open")
 }
+
+test "the day doesn't close while a mismatch is open" {
+  expect screen_after("aaaaaaxy").contains("Not yet: 1 mismatch needs an explanation or a check.")
+  expect not here().read_progress().is_closed
+}
+
+test "a check covers its room, and can be canceled or undone" {
+  expect screen_after("jjcd").contains("Queue: 11 open")
+  expect screen_after("jjcdk").contains("Desk will check this.")
+  expect screen_after(each("jjc\x1b", "jjcdu")).contains("Queue: 13 open")
+}
+
+test "the letters of a note aren't taken as commands" {
+  screen = screen_after("na quick check\rx")
+  expect screen.contains("- a quick check") and screen.contains("13 mismatches need")
+}
+
+test "keys after the closing change nothing" {
+  _ = screen_after("aaaaaachxyuu")
+  expect here().read_progress().is_closed and here().read_progress().decisions.size == 7
+}
+
+test "whatever is pressed, the saved decisions give the audit on the screen" (
+  choices: List<u8>,
+  width: u8,
+) {
+  var app = App(here(), Audit(sample_day()), 0), session = ui.Session.new((Int(width), 24))
+  keys = "aaajjkochdbn\r\x1buxy\t"
+  for choice in choices.first_items(20) {
+    session.send_keys("{Char(keys[choice % keys.size])}", uses_alt: false)
+  }
+
+  _ = render(edit session, edit app)
+  resumed = Audit(sample_day(), here().read_progress().decisions)
+  expect resumed.lapsed == [] and resumed.day == app.night.day
+  expect documents.handover(resumed, 0) == documents.handover(app.night, 0)
+  expect app.queue.is_empty() or app.selected < app.queue.size
+}
