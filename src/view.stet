@@ -5,6 +5,7 @@ import ./app { App }
 import ./documents
 import ./explanations { Explanation }
 import ./mismatches { Mismatch }
+import ./timeline
 import ./wording
 
 const bold = Style { bold: true }
@@ -13,6 +14,8 @@ const heading = Style { color: :cyan }
 const good = Style { color: :green }
 const caution = Style { color: :yellow }
 const alarm = Style { color: :red, bold: true }
+
+const scroll_rows = 8
 
 pub fn show(edit app: App) {
   // A key that was typed ahead mustn't change a closed day.
@@ -62,6 +65,8 @@ fn shortcuts(edit app: App) {
   if app.queue.size > 0 and ui.is_pressed(:char('c'), help: "check") { app.dialog = :check }
   if ui.is_pressed(:char('n'), help: "note") { app.dialog = :note }
   if app.night.decisions.size > 0 and ui.is_pressed(:char('u'), help: "undo") { app.undo() }
+  if ui.is_pressed(:char(' '), help: "more") { ui.scroll_by(detail_name(app), scroll_rows) }
+  if ui.is_pressed(:backspace) { ui.scroll_by(detail_name(app), -scroll_rows) }
   if ui.is_pressed(:char('x'), help: "close day") { app.dialog = :closing }
   if ui.is_pressed(:char('q'), help: "quit") { ui.quit() }
 }
@@ -87,6 +92,11 @@ fn detail_title(app: App) -> Text {
   "Room {mismatch.room}: explanation {app.shown + 1} of {app.offers.size}"
 }
 
+// Each name has its own scroll position, so a new explanation starts at its top.
+fn detail_name(app: App) -> Text {
+  "detail {app.night.decisions.size} {app.selected} {app.shown}"
+}
+
 fn detail(app: App) {
   if app.open_count() == 0 {
     ui.text("Nothing is left open. Press x to close the day.\n", style: bold)
@@ -95,9 +105,7 @@ fn detail(app: App) {
   mismatch =
     app.mismatch() else return ui.text("The desk, housekeeping and billing agree.", style: good)
 
-  // Each name has its own position, so a new explanation starts at its top.
-  name = "detail {app.night.decisions.size} {app.selected} {app.shown}"
-  ui.scroll(name, () => {
+  ui.scroll(detail_name(app), takes_focus: false, () => {
     if app.night.checks.get(mismatch) is some(by) {
       ui.text("{by.title} will check this.", style: good)
     }
@@ -115,7 +123,7 @@ fn explained(app: App, explanation: Explanation) {
   fix = explanation.proposal.fix
   ui.text(wording.title(explanation.proposal), style: bold)
   if app.offers.count(other => other.clears.size >= explanation.clears.size) > 1 {
-    ui.text("Another clears as much. Press o to compare.", style: caution)
+    ui.text("Another clears as much or more. Press o to compare.", style: caution)
   }
 
   section("Clears {explanation.clears.size.with_noun("mismatch", "mismatches")}")
@@ -132,12 +140,25 @@ fn explained(app: App, explanation: Explanation) {
     }
   )
   for correction in fix.corrections { item("-", wording.correction(correction, fix, hours)) }
+
+  room_records(app, fix.from)
+  if fix.to != fix.from { room_records(app, fix.to) }
 }
 
 fn unexplained(app: App, mismatch: Mismatch) {
   ui.text(wording.problem(mismatch.problem, app.night.day.hours), style: bold)
   if app.is_open(mismatch) {
     ui.text("No explanation fits. Press c to request a check.", style: caution)
+  }
+
+  room_records(app, mismatch.room)
+}
+
+fn room_records(app: App, number: Str) {
+  day = app.night.day
+  section("Records of {number}")
+  for event in timeline.of(day.room(number)) {
+    item("{day.hours.show(event.at)} {event.source.title}".pad_end(18), event.text)
   }
 }
 

@@ -88,3 +88,10 @@ test "whatever is pressed, the saved decisions give the audit on the screen" (
   expect documents.handover(resumed, 0) == documents.handover(app.night, 0)
   expect app.queue.is_empty() or app.selected < app.queue.size
 }
+
+test "Space scrolls to the second room's records" {
+  expect screen_after("").contains("Records of 214")
+    and not screen_after("").contains("Records of 305")
+  expect screen_after(" ").contains("Records of 305")
+  expect screen_after(" \x7f") == screen_after("")
+}

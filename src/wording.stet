@@ -75,7 +75,7 @@ pub fn signed(change: Money) -> Text {
 
 fn guest(booking: Booking) -> Text { "{booking.guest} ({booking.id})" }
 
-fn named(charge: Charge) -> Text {
+pub fn named(charge: Charge) -> Text {
   item = if charge.is_for_room() { "room charge" } else { charge.item[..] }
   "{item} {charge.amount} ({charge.id})"
 }
