@@ -47,24 +47,27 @@ fn Pairing.pair(edit self, fits: fn(Stay, Charge) -> Bool) {
   }
 }
 
-// Whether the two were posted during two separate stays.
+spec fn is_within_an_hour(charge: Charge, stay: Stay) -> Bool {
+  stay.from - 1h <= charge.at <= stay.until + 1h
+}
+
+// Whether the two may belong to separate stays. A guest is often billed a little after leaving.
 spec fn in_separate_stays(stays: [Stay], a: Charge, b: Charge) -> Bool {
   any one in stays {
     any other in stays {
-      one != other and one.from <= a.at <= one.until and other.from <= b.at <= other.until
+      one != other and is_within_an_hour(a, one) and is_within_an_hour(b, other)
     }
   }
 }
 
 fn are_twins(stays: [Stay], a: Charge, b: Charge) -> Bool {
-  claim result
-    == (a.amount == b.amount
-      and a.item == b.item
-      and a.id != b.id
-      and not in_separate_stays(stays, a, b))
+  claim if result { a.amount == b.amount and a.item == b.item and a.id != b.id }
+  claim if result { not in_separate_stays(stays, a, b) }
 
   if a.amount != b.amount or a.item != b.item or a.id == b.id { return false }
-  not stays.any(one => one.covers(a.at) and stays.any(other => other != one and other.covers(b.at)))
+  not stays.any(
+    one => one.may_cover(a.at) and stays.any(other => other != one and other.may_cover(b.at))
+  )
 }
 
 // What has to be true before one of a room's `charges` is called a duplicate. There's another like

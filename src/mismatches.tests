@@ -56,13 +56,13 @@ test "a stay that's billed at the next guest's rate isn't a duplicate" {
 
 test "a charge to this morning's guest isn't a duplicate of tonight's" {
   stays = [stay("Ito", :night, "06 15:00", "11:00"), overnight("Roy")]
-  morning = room_charge("C1", time: "10:50")
+  morning = room_charge("C1", time: each("10:50", "11:30"))
   expect problems_of(stays, [morning, room_charge("C2")]) == [:stray(morning)]
 }
 
 test "two guests may buy the same thing minutes apart" {
   stays = [stay("Ito", :day, "06:00", "15:00", 0), overnight("Roy", 0)]
-  expect problems_of(stays, [extra("C1", "14:58"), extra("C2", "15:03")]) == []
+  expect problems_of(stays, [extra("C1", each("14:58", "15:01")), extra("C2", "15:03")]) == []
 }
 
 test "a third charge for two stays is a repeat" {
