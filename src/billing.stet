@@ -37,6 +37,12 @@ pub fn pair_up(due: [Stay], charges: [Charge]) -> Pairing {
 
 fn is_at_rate(stay: Stay, charge: Charge) -> Bool { charge.amount == stay.booking.rate }
 
+// Whether the charge comes to the stay's rate, by itself or with a credit that billing has given.
+pub fn comes_to_rate(charge: Charge, stay: Stay, charges: [Charge]) -> Bool {
+  excess = Charge { ..charge, amount: charge.amount - stay.booking.rate }
+  excess.amount == 0 or charges.any(credit => credit.amount < 0 and reverses(credit, excess))
+}
+
 fn Pairing.pair(edit self, fits: fn(Stay, Charge) -> Bool) {
   for stay in replace(edit @unbilled, []) {
     if @surplus.find_where(charge => fits(stay, charge)) is some(index) {

@@ -98,7 +98,9 @@ fn billing_problems(room: Room, hours: Hours) -> List<Problem> {
   pairing = billing.pair_up(room.due_stays(hours), charges)
   var found = pairing.unbilled.map(stay => Problem.unbilled(stay.booking))
   for (stay, charge) in pairing.pairs {
-    if charge.amount != stay.booking.rate { found.push(:wrong_rate(stay.booking, charge)) }
+    if not billing.comes_to_rate(charge, stay, charges) {
+      found.push(:wrong_rate(stay.booking, charge))
+    }
   }
 
   for charge in charges {

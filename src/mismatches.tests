@@ -84,6 +84,11 @@ test "a charge that billing has already reversed isn't reported" {
   expect problems_of([overnight("Ito")], charges) == []
 }
 
+test "an overcharge that billing has already credited isn't corrected again" {
+  charges = [room_charge("C1", 192), room_charge("C2", -63, "02:10")]
+  expect problems_of([overnight("Ito")], charges) == []
+}
+
 test "a refund doesn't cancel a later charge" {
   expect problems_of([overnight("Ito")], [room_charge("C1", -129, "16:00"), room_charge("C2")])
     == []

@@ -255,10 +255,10 @@ fn Findings.room_charge_of(self, stay: Stay) -> Charge? {
   pairing.pairs.first_where(pair => pair.0 == stay).map(pair => pair.1)
 }
 
-// The extras that can only be this stay's.
+// The extras and credits from this stay's time, unless another guest had the room by then.
 fn Findings.extras_of(self, stay: Stay) -> List<Charge> {
-  @room.charges.filter(charge => {
-    charge.item != records.room_item
+  billing.unreversed(@room.charges).filter(charge => {
+    not charge.is_for_room()
       and stay.may_cover(charge.at)
       and not @room.stays.any(other => other != stay and other.covers(charge.at))
   })
