@@ -112,7 +112,10 @@ fn App.decide(edit self, decision: Decision) -> Bool {
   night.decide(decision)
   passed = Set.of(@queue.first_items(@selected))
   if not @adopt(night, "Saved: {described(decision)}") { return false }
-  @go_to(@next_open(@queue.count(mismatch => passed.has(mismatch))))
+  if decision is not :note(_) {
+    @go_to(@next_open(@queue.count(mismatch => passed.has(mismatch))))
+  }
+
   true
 }
 

@@ -95,3 +95,7 @@ test "Space scrolls to the second room's records" {
   expect screen_after(" ").contains("Records of 305")
   expect screen_after(" \x7f") == screen_after("")
 }
+
+test "a note leaves the same explanation on the screen" {
+  expect screen_after("onask Jo\r").contains("Room 214: explanation 2 of 3")
+}
