@@ -24,7 +24,7 @@ data Options {
   date: time.Date,
   cutoff: time.TimeOfDay = three_in_the_morning,  // when one hotel day ends and the next begins
   reopen: Bool,                                   // go back into a day that has been closed
-}
+} where cutoff.hour < 12, "--cutoff must be before noon"
 
 Options is cli.Cli {
   folder as "FOLDER", date as "DATE", cutoff as "--cutoff HH:MM"

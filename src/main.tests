@@ -78,6 +78,7 @@ test "it warns of charges that the cutoff leaves out" with scenarios {
 test "it says what keeps it from starting" with scenarios {
   at_the_hotel(() => {
     expect refusal().contains("can't use the terminal")
+    expect run_command("{tonight} --cutoff 23:00").stderr.contains("must be before noon")
     expect refusal("motel 2027-01-07").contains("no such file or folder")
     write_file("hotel/charges.csv", sample().charges.replace("21.00", "21,00"))
     expect refusal().starts_with("night-audit: charges.csv, line 2: ")
