@@ -17,8 +17,12 @@ pub fn unreversed(charges: [Charge]) -> List<Charge> {
   standing
 }
 
+fn credits(credit: Charge, charge: Charge) -> Bool {
+  credit.amount < 0 and credit.item == charge.item and charge.at <= credit.at
+}
+
 fn reverses(credit: Charge, charge: Charge) -> Bool {
-  credit.amount + charge.amount == 0 and credit.item == charge.item and charge.at <= credit.at
+  credit.amount + charge.amount == 0 and credits(credit, charge)
 }
 
 pub data Pairing { pairs: List<(Stay, Charge)>, unbilled: List<Stay>, surplus: List<Charge> }
@@ -39,8 +43,10 @@ fn is_at_rate(stay: Stay, charge: Charge) -> Bool { charge.amount == stay.bookin
 
 // Whether the charge comes to the stay's rate, by itself or with a credit that billing has given.
 pub fn comes_to_rate(charge: Charge, stay: Stay, charges: [Charge]) -> Bool {
-  excess = Charge { ..charge, amount: charge.amount - stay.booking.rate }
-  excess.amount == 0 or charges.any(credit => credit.amount < 0 and reverses(credit, excess))
+  is_at_rate(stay, charge)
+    or charges.any(
+      credit => credits(credit, charge) and charge.amount + credit.amount == stay.booking.rate
+    )
 }
 
 fn Pairing.pair(edit self, fits: fn(Stay, Charge) -> Bool) {

@@ -101,8 +101,8 @@ fn cleared(day: Day, number: Str, fixed: records.Room) -> List<Mismatch>? {
   }
 
   before = mismatches.in_room(number, day.room(number), day.hours)
-  after = mismatches.in_room(number, fixed, day.hours)
-  if after.any(mismatch => not before.has(mismatch)) { return none }
+  after = Set.of(mismatches.in_room(number, fixed, day.hours))
+  if not Set.of(before).has_all(after) { return none }
   before.filter(mismatch => not after.has(mismatch))
 }
 

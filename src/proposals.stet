@@ -171,9 +171,10 @@ fn room_moves(source: Findings, stay: Stay, target: Findings) -> List<Guess> {
   claim are_fair(result, source)
 
   missed = source.times_missed(stay)
-  if missed.is_empty() or target.problems.is_empty() { return [] }
-  signs = missed + target.signs_of_a_guest()
-  times = signs.filter(at => stay.from < at < stay.until and missed.any(gone => at <= gone))
+  signs = target.signs_of_a_guest()
+  if missed.is_empty() or signs.is_empty() { return [] }
+  times =
+    (missed + signs).filter(at => stay.from < at < stay.until and missed.any(gone => at <= gone))
   (times.sorted().reversed() + [stay.from]).flat_map(
     at => moving(source, stay, at, :room_move(stay.booking))
   )
