@@ -5,6 +5,8 @@
   hotel export them?
 - How are crews billed? We assume one charge for each 24 hours begun, counted from their arrival.
 - Does a no-show pay? We assume not, so that explanation voids the room charge, and says so.
+- Does billing export accounts that aren't rooms, such as the restaurant's till? We assume not. One
+  would need a booking at a rate of 0, or each of its charges is a mismatch.
 
 ## Rules that must always hold
 1. An explanation that I'm offered removes every mismatch that it names, and creates no other.
@@ -13,3 +15,33 @@
 4. The correction list accounts for every cent between the opening and the closing total.
 5. The day doesn't close while a mismatch is neither explained nor handed over for a check.
 6. A decision that the screen shows as made is saved, and the hotel's own files are never changed.
+
+## Other rules
+- Times are on the hotel's wall clock, and a change to or from summer time is ignored.
+- The cutoff is before noon. Reports and charges outside the day are left out, and the screen and
+  the handover say how many.
+- Every stay owes one room charge on the hotel day that it arrives, unless its rate is 0. A night
+  stay owes another on each later day whose midnight it reaches, and a crew for each 24 hours begun.
+- The desk's times may be an hour off either way, and a crew's departure three hours.
+- Room charges are matched to stays by amount first, and then by time. An extra needs a guest in the
+  room at its time.
+- An extra is a duplicate if the same item and amount was posted up to ten minutes before it. No two
+  charges are duplicates if their times could put them in separate stays.
+- A credit cancels an earlier charge of the same item and amount, or settles a room charge that it
+  brings down to the rate. Any other credit is treated as an extra.
+- Two rows of one booking and guest, where one ends as the next begins, are a recorded room move.
+  The last room of the day pays.
+- Room numbers ignore case and leading zeros. Only a room that some file names can be proposed.
+- "Swapped digits" means two neighboring digits.
+- A room move is proposed only if the old room was found empty, and the new one has a report or a
+  charge that nobody accounts for. A mistyped booking needs more evidence than a charge.
+- Explanations that clear more come first. Of equals, one inside a room comes before one between
+  swapped numbers, and then the rest. A tie is pointed out.
+- A check covers the mismatches that its room has at the time. They can still be explained later.
+- The exports are read at the start. If they've changed, an accepted explanation that no longer fits
+  is dropped, and the screen and the handover say so.
+- A reopened day is open from its first new decision or undo. Its old documents stay until it's
+  closed again.
+- One bad row, a repeated charge id or an amount beyond ten billion stops the program at the start,
+  with the file and the line.
+- One audit at a time can use a folder.
