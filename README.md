@@ -46,8 +46,8 @@ Checked for each explanation before it's offered, by trying it on the rooms that
 Proved, for any records once they've been read:
 - An explanation that moves a charge doesn't change the day's total by a cent.
 - A charge is called a duplicate only if it has a twin, and the two weren't posted during, or within
-  an hour of, two separate stays. Without it, the room still has as many room charges as stays that
-  owe one. Which stays owe one, and which charges a credit has reversed, are only tested.
+  an hour of, two separate stays. If it's a room charge, the room has enough without it for every
+  stay that owes one. Which stays owe one, and which charges a credit has reversed, are only tested.
 - The closing total is the opening total plus the accepted corrections.
 - The day closes only if a check has been requested for every mismatch that remains.
 - The screen takes up a decision only after saving it has succeeded.
