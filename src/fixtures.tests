@@ -32,6 +32,14 @@ pub fn extra(id: Str, time: Str, amount: Amount = 18.50) -> Charge {
   Charge { id, at: at(time), item: "bar", amount }
 }
 
+pub fn tax(id: Str, amount: Amount = 9.90, time: Str = "02:00") -> Charge {
+  Charge { id, at: at(time), item: "tax", amount }
+}
+
+pub fn levy(id: Str, time: Str = "02:00") -> Charge {
+  Charge { id, at: at(time), item: "city levy", amount: 4 }
+}
+
 pub fn day_of(rooms: [(Str, Room)]) -> Day {
   var day = Day { hours: today(), rooms: Map() }
   for (number, room) in rooms { day.rooms[number] = room }

@@ -1,0 +1,75 @@
+import ./audit { Audit }
+import ./explanations
+import ./fixtures { day_of, extra, levy, room_charge, stay, tax, today }
+import ./mismatches { Problem }
+import ./records { Money }
+
+fn day_guest() -> Stay { stay("Ito", :day, "08:30", "15:00", 99) }
+
+fn night_guest() -> Stay { stay("Roy", :night, "19:45", "08 06:00", 99) }
+
+fn batch(number: Int, time: Str = "02:00") -> List<Charge> {
+  [room_charge("R{number}", 99, time), tax("T{number}", time: time)]
+}
+
+fn problems_of(stays: [Stay], charges: [Charge]) -> List<Problem> {
+  mismatches.problems(Room { stays, charges }, today())
+}
+
+// Expects the queue to hold just these duplicates, and the day to close once they're voided.
+fn expect_close(stays: [Stay], charges: [Charge], total: Money, voiding: [Charge] = []) {
+  expect problems_of(stays, charges) == voiding.map(charge => Problem.repeated(charge))
+  var night = Audit(day_of([("108", Room { stays, charges })]))
+  for charge in voiding {
+    best = explanations.offer(night.day, mismatches.find(night.day)[0])[0].proposal
+    expect best.cause == :entered_twice(charge) and best.fix.corrections == [:void_charge(charge)]
+    night.decide(:accept(best))
+  }
+
+  expect night.can_close()
+  expect night.day.total() == total
+}
+
+test "each of two stays in a room has its own tax" {
+  expect_close([day_guest(), night_guest()], batch(1) + batch(2), total: 217.80)
+}
+
+test "a tax within a minute of its room charge isn't stray, though the guest has left" {
+  charges = [room_charge("R1", 99), tax("T1", time: each("02:00", "01:59", "02:01"))]
+  expect_close([day_guest()], charges, total: 108.90)
+}
+
+test "a tax that's further from its room charge is an ordinary extra" {
+  far = tax("T1", time: each("02:02", "01:58", "08 02:01:01"))
+  expect problems_of([day_guest()], [room_charge("R1", 99), far]) == [:stray(far)]
+}
+
+test "two crews each pay a flat levy, minutes apart" {
+  crews = [
+    stay("Air A", :crew, "06:15", "17:00", 89),
+    stay("Air B", :crew, "20:30", "08 14:00", 95),
+  ]
+  charges = [room_charge("R1", 89), levy("L1"), room_charge("R2", 95, "02:05"), levy("L2", "02:05")]
+  expect_close(crews, charges, total: 192)
+}
+
+test "a third tax for two stays is a duplicate, wherever it's listed" {
+  var charges = batch(1) + batch(2)
+  charges.insert(each(0..5), tax("T3"))
+  expect_close([day_guest(), night_guest()], charges, total: 217.80, voiding: [tax("T3")])
+}
+
+test "a second tax for one stay is a duplicate" {
+  guest = each(night_guest(), day_guest())
+  expect_close([guest], batch(2) + [tax("T3")], total: 108.90, voiding: [tax("T3")])
+}
+
+test "an ordinary extra is still a duplicate in a room with two stays" {
+  (first, again) = (extra("E1", "21:00", 12), extra("E2", "21:01", 12))
+  charges = batch(1) + batch(2) + [first, again]
+  expect_close([day_guest(), night_guest()], charges, total: 229.80, voiding: [again])
+}
+
+test "a tax beside a room charge that has no stay is stray" {
+  expect problems_of([], batch(1)) == [:stray(room_charge("R1", 99)), :stray(tax("T1"))]
+}
