@@ -126,3 +126,24 @@ fn follows_closely(second: Charge, first: Charge) -> Bool {
     first.at < second.at <= first.at + repeat_window
   }
 }
+
+spec fn is_within_a_minute(a: Charge, b: Charge) -> Bool { a.at <= b.at + 1m and b.at <= a.at + 1m }
+
+// Where extras like this one go with several stays, there are enough for them all without it, and
+// each stay that it goes with has another.
+pub spec fn leaves_one_each(extra: Charge, charges: [Charge], pairs: [(Stay, Charge)]) -> Bool {
+  opaque
+  alike = charges.filter(other => {
+    other.item == extra.item
+      and other.amount == extra.amount
+      and pairs.any(pair => is_within_a_minute(other, pair.1))
+  })
+
+  stays = pairs.count(pair => alike.any(other => is_within_a_minute(other, pair.1)))
+  every pair in pairs {
+    if stays > 1 and is_within_a_minute(extra, pair.1) {
+      alike.size - 1 >= stays
+        and alike.any(other => other != extra and is_within_a_minute(other, pair.1))
+    }
+  }
+}

@@ -1,8 +1,9 @@
+import random
 import ./audit { Audit }
 import ./explanations
-import ./fixtures { day_of, extra, levy, room_charge, stay, tax, today }
+import ./fixtures { at, day_of, extra, levy, room_charge, stay, tax, today }
 import ./mismatches { Problem }
-import ./records { Money }
+import ./records { Amount, Booking, Money, StayKind }
 
 fn day_guest() -> Stay { stay("Ito", :day, "08:30", "15:00", 99) }
 
@@ -72,4 +73,77 @@ test "an ordinary extra is still a duplicate in a room with two stays" {
 
 test "a tax beside a room charge that has no stay is stray" {
   expect problems_of([], batch(1)) == [:stray(room_charge("R1", 99)), :stray(tax("T1"))]
+}
+
+// Generated stays have few rates and posting times, so that their charges often look alike.
+type Minute = Int where 0 <= it <= 4
+type Skew = Int where -1 <= it <= 1
+type Length = Int where 1 <= it <= 4
+type Posting = in_batch(Minute) | on_arrival | in_the_morning
+
+data Visit {
+  kind: StayKind,
+  hours_before: Length,
+  hours: Length,
+  is_cheap: Bool,
+  posting: Posting,
+  tax_skew: Skew,
+  levy_skew: Skew,
+}
+
+type Visits = List<Visit> where 1 <= it.size <= 3
+
+// One stay after another, each rightly charged for its room, a tax and a flat levy.
+fn faultless_room(visits: Visits) -> Room {
+  var room = Room {}, vacated = at("06:00")
+  for id, visit in visits {
+    from = vacated + 1h * visit.hours_before
+    vacated = from + 1h * visit.hours
+    rate: Amount = if visit.is_cheap { 79 } else { 99 }
+    its_tax: Amount = if visit.is_cheap { 7.90 } else { 9.90 }
+    posted = match visit.posting {
+      :in_batch(minute) => at("02:00") + 1m * minute
+      :on_arrival => from
+      :in_the_morning => at("04:00")
+    }
+
+    booking = Booking { id: "B{id}", guest: "Ito", kind: visit.kind, arrives: from, rate }
+    room.stays.push(Stay { booking, from, until: vacated })
+    room.charges += [
+      Charge { ..room_charge("R{id}", rate), at: posted },
+      Charge { ..tax("T{id}", its_tax), at: posted + 1m * visit.tax_skew },
+      Charge { ..levy("L{id}"), at: posted + 1m * visit.levy_skew },
+    ]
+  }
+
+  room
+}
+
+test "records that agree have an empty queue, with any stays' taxes" (visits: Visits, seed: u64) {
+  var room = faultless_room(visits), rng = random.new(seed)
+  rng.shuffle(edit room.stays)
+  rng.shuffle(edit room.charges)
+  expect problems_of(room.stays, room.charges) == []
+}
+
+test "a levy that's entered twice is found, and every stay keeps one of its own" (
+  visits: Visits,
+  choice: u8,
+) {
+  var room = faultless_room(visits)
+  again = Charge { ..room.charges[3 * (choice % visits.size) + 2], id: each("A", "Z") }
+  room.charges.push(again)
+  found = problems_of(room.stays, room.charges)
+
+  // Nothing is called a duplicate around a change of guests.
+  around =
+    room.stays.count(each => each.may_cover(again.at - 10m) or each.may_cover(again.at + 10m))
+  if found.is_empty() and around > 1 { return }
+
+  [:repeated(voided)] = found else panic("expected one duplicate, and found {found}")
+  levies = room.charges.filter(charge => charge.item == again.item and charge != voided)
+  levied = levies.map(charge => charge.at).sorted()
+  billed = room.charges.filter(charge => charge.item == "room").map(charge => charge.at).sorted()
+  expect levied.size == billed.size
+  for index, time in billed { expect time - 1m <= levied[index] <= time + 1m }
 }

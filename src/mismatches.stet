@@ -54,7 +54,10 @@ pub spec fn repeats_are_spare(found: [Problem], room: Room, hours: Hours) -> Boo
 }
 
 pub spec fn is_spare(charge: Charge, room: Room, hours: Hours) -> Bool {
-  billing.is_spare(charge, billing.unreversed(room.charges), room, hours)
+  charges = billing.unreversed(room.charges)
+  pairs = billing.pair_up(room.due_stays(hours), charges).pairs
+  billing.is_spare(charge, charges, room, hours)
+    and (charge.is_for_room() or billing.leaves_one_each(charge, charges, pairs))
 }
 
 pub fn problems(room: Room, hours: Hours) -> List<Problem> {
