@@ -7,14 +7,20 @@
 - Does a no-show pay? We assume not, so that explanation voids the room charge, and says so.
 - Does billing export accounts that aren't rooms, such as the restaurant's till? We assume not. One
   would need a booking at a rate of 0, or each of its charges is a mismatch.
+- Do the earliest taxes stand even if both go with one stay, and a later stay's only tax would then
+  be the duplicate? We assume not, as that breaks rule 2. The first stay's second is the duplicate.
+- Is one extra allowed for a stay even if no other stay has its like? We assume not while that guest
+  is in the room, so a drink rung up at 01:55, and again beside the room charge, is a duplicate.
 
 ## Rules that must always hold
 1. An explanation that I'm offered removes every mismatch that it names, and creates no other.
-2. Two separate stays in one room are never treated as duplicates.
+2. Two separate stays in one room are never treated as duplicates, in their room charges or in what
+   goes with them.
 3. Moving a charge never changes the day's total by a cent.
 4. The correction list accounts for every cent between the opening and the closing total.
 5. The day doesn't close while a mismatch is neither explained nor handed over for a check.
 6. A decision that the screen shows as made is saved, and the hotel's own files are never changed.
+7. A night whose records agree has an empty queue, even when each room charge is posted with its tax.
 
 ## Other rules
 - Times are on the hotel's wall clock, and a change to or from summer time is ignored.
@@ -24,9 +30,10 @@
   stay owes another on each later day whose midnight it reaches, and a crew for each 24 hours begun.
 - The desk's times may be an hour off either way, and a crew's departure three hours.
 - Room charges are matched to stays by amount first, and then by time. An extra needs a guest in the
-  room at its time.
-- An extra is a duplicate if the same item and amount was posted up to ten minutes before it. No two
-  charges are duplicates if their times could put them in separate stays.
+  room at its time, unless it goes with a stay, as README.md describes.
+- An extra is a duplicate if the same item and amount was posted up to ten minutes before it, unless
+  it's the one that a stay may have. No two charges are duplicates if their times could put them in
+  separate stays.
 - A credit cancels an earlier charge of the same item and amount, or settles a room charge that it
   brings down to the rate. Any other credit is treated as an extra.
 - Two rows of one booking and guest, where one ends as the next begins, are a recorded room move.

@@ -38,6 +38,20 @@ writes DATE-corrections.csv, to key into the hotel's systems, and DATE-handover.
 The day runs from 03:00 on DATE to 03:00 the next morning. `--cutoff 04:00` changes that, and
 `--reopen` goes back into a closed day. NOTES.md has the rules for what counts as a mismatch.
 
+## Taxes and levies
+A charge doesn't say whose it is. So an extra **goes with** a stay if it's posted to the room at most
+one minute before or after the room charge that's matched to that stay. Its name doesn't matter, nor
+whether the room charge is at the right rate.
+
+- An extra that goes with a stay is never stray, even if the guest has left or hasn't yet come.
+- Where extras of the same item and amount go with several stays, each stay may have one, and only
+  those beyond that number can be called duplicates. The earliest stand, and of equal times, those
+  whose ids come first. But no stay loses its only one to another's second.
+- Any other extra is an ordinary one, even beside a room charge that's matched to no stay.
+
+The limit is that a tax posted further from its room charge is taken for an ordinary extra, so it
+may be called stray or a duplicate.
+
 ## How sure is it?
 Checked for each explanation before it's offered, by trying it on the rooms that it touches:
 - It removes just the mismatches that it names, and creates none. It's proved that no offer skips
@@ -47,7 +61,10 @@ Proved, for any records once they've been read:
 - An explanation that moves a charge doesn't change the day's total by a cent.
 - A charge is called a duplicate only if it has a twin, and the two weren't posted during, or within
   an hour of, two separate stays. If it's a room charge, the room has enough without it for every
-  stay that owes one. Which stays owe one, and which charges a credit has reversed, are only tested.
+  stay that owes one. If it goes with a stay, and extras like it go with several, there are enough
+  without it for them all, and each stay that it goes with has another beside its room charge. Which
+  stays owe a room charge, which is matched to each, and which charges a credit has reversed, are
+  only tested.
 - The closing total is the opening total plus the accepted corrections.
 - The day closes only if a check has been requested for every mismatch that remains.
 - The screen takes up a decision only after saving it has succeeded.

@@ -5,6 +5,9 @@ import ./records { Charge, Room, Stay }
 // The same extra, rung up again after longer than this, is a second purchase.
 const repeat_window = 10m
 
+// An extra that's posted this close to a stay's room charge, as its tax is, goes with that stay.
+const batch_window = 1m
+
 // Leaves out each credit that exactly reverses an earlier charge, along with that charge.
 pub fn unreversed(charges: [Charge]) -> List<Charge> {
   var standing = charges.filter(charge => charge.amount != 0).sorted_by(charge => charge.at)
@@ -57,6 +60,19 @@ fn Pairing.pair(edit self, fits: fn(Stay, Charge) -> Bool) {
       @unbilled.push(stay)
     }
   }
+}
+
+fn is_beside(extra: Charge, room_charge: Charge) -> Bool {
+  room_charge.at - batch_window <= extra.at <= room_charge.at + batch_window
+}
+
+pub fn Pairing.goes_with_a_stay(self, charge: Charge) -> Bool {
+  not charge.is_for_room() and @pairs.any(pair => is_beside(charge, pair.1))
+}
+
+// The stays that any of these extras go with, each with its room charge.
+fn Pairing.beside(self, extras: [Charge]) -> List<(Stay, Charge)> {
+  @pairs.filter(pair => extras.any(extra => is_beside(extra, pair.1)))
 }
 
 spec fn is_within_an_hour(charge: Charge, stay: Stay) -> Bool {
@@ -133,12 +149,18 @@ spec fn is_within_a_minute(a: Charge, b: Charge) -> Bool { a.at <= b.at + 1m and
 // each stay that it goes with has another.
 pub spec fn leaves_one_each(extra: Charge, charges: [Charge], pairs: [(Stay, Charge)]) -> Bool {
   opaque
-  alike = charges.filter(other => {
+  suffice_without(extra, alike_in_batches(extra, charges, pairs), pairs)
+}
+
+spec fn alike_in_batches(extra: Charge, charges: [Charge], pairs: [(Stay, Charge)]) -> [Charge] {
+  charges.filter(other => {
     other.item == extra.item
       and other.amount == extra.amount
       and pairs.any(pair => is_within_a_minute(other, pair.1))
   })
+}
 
+spec fn suffice_without(extra: Charge, alike: [Charge], pairs: [(Stay, Charge)]) -> Bool {
   stays = pairs.count(pair => alike.any(other => is_within_a_minute(other, pair.1)))
   every pair in pairs {
     if stays > 1 and is_within_a_minute(extra, pair.1) {
@@ -146,4 +168,86 @@ pub spec fn leaves_one_each(extra: Charge, charges: [Charge], pairs: [(Stay, Cha
         and alike.any(other => other != extra and is_within_a_minute(other, pair.1))
     }
   }
+}
+
+// The extras that can't be duplicates, because each stay may have one of any item and amount.
+pub fn Pairing.allowed_extras(self, charges: [Charge]) -> List<Charge> {
+  claim every extra in charges {
+    extra.is_for_room() or result.has(extra) or leaves_one_each(extra, charges, @pairs)
+  }
+
+  batch = charges.filter(charge => @goes_with_a_stay(charge))
+  groups = batch.group_by(extra => (extra.item[..], extra.amount))
+  prove every extra in batch {
+    groups.get((extra.item[..], extra.amount)) is some(alike)
+      and identical(alike, alike_in_batches(extra, charges, @pairs))
+  } by {
+    group_is_alike(self, extra, charges)
+  }
+
+  prove every extra in batch {
+    groups.values().has(alike_in_batches(extra, charges, @pairs))
+  }
+
+  prove every extra in batch { alike_in_batches(extra, charges, @pairs).has(extra) }
+  prove every extra in batch {
+    any alike in groups.values() {
+      alike.has(extra) and identical(alike, alike_in_batches(extra, charges, @pairs))
+    }
+  }
+
+  allowed = groups.values().flat_map(alike => @one_each(alike))
+  prove every extra in batch {
+    allowed.has(extra) or leaves_one_each(extra, charges, @pairs)
+  }
+
+  allowed
+}
+
+proof fn group_is_alike(pairing: Pairing, extra: Charge, charges: [Charge]) {
+  require not extra.is_for_room()
+  claim identical(
+    charges
+      .filter(charge => pairing.goes_with_a_stay(charge))
+      .filter(other => (other.item[..], other.amount) == (extra.item[..], extra.amount)),
+    alike_in_batches(extra, charges, pairing.pairs),
+  )
+}
+
+// The earliest of these equal extras stand, but not so that a stay loses its own to another's
+// second.
+fn Pairing.one_each(self, alike: [Charge]) -> List<Charge> {
+  claim every extra in alike { result.has(extra) or suffice_without(extra, alike, @pairs) }
+
+  stays = @beside(alike).sorted_by(pair => pair.1.at)
+  prove stays.size == @pairs.count(pair => alike.any(other => is_within_a_minute(other, pair.1)))
+
+  // A lone guest's purchase may still be rung up again just as the room is charged.
+  if stays is [(only, _)] and alike.all(extra => only.may_cover(extra.at)) { return [] }
+
+  var rest = alike.sorted_by(extra => (extra.at, extra.id[..])), own = List<Charge>()
+  for done, (_, room_charge) in stays {
+    invariant own.size <= done and own.size + rest.size == alike.size
+    invariant every extra in alike { own.has(extra) or rest.has(extra) }
+    invariant every extra in own { alike.has(extra) }
+    invariant every extra in rest { alike.has(extra) }
+    invariant every pair in stays[..done] { own.any(extra => is_within_a_minute(extra, pair.1)) }
+
+    if rest.find_where(extra => is_beside(extra, room_charge)) is some(index) {
+      own.push(rest.remove(index))
+    }
+  }
+
+  prove every pair in @pairs {
+    if alike.any(extra => is_within_a_minute(extra, pair.1)) { stays.has(pair) }
+  }
+
+  prove every pair in @pairs {
+    if alike.any(extra => is_within_a_minute(extra, pair.1)) {
+      alike.any(extra => own.has(extra) and is_within_a_minute(extra, pair.1))
+    }
+  }
+
+  prove every extra in own { (own + rest.first_items(stays.size - own.size)).has(extra) }
+  own + rest.first_items(stays.size - own.size)
 }

@@ -1,8 +1,10 @@
 import random
 import ./audit { Audit }
+import ./corrections { Fix }
 import ./explanations
 import ./fixtures { at, day_of, extra, levy, room_charge, stay, tax, today }
 import ./mismatches { Problem }
+import ./proposals { Proposal }
 import ./records { Amount, Booking, Money, StayKind }
 
 fn day_guest() -> Stay { stay("Ito", :day, "08:30", "15:00", 99) }
@@ -73,6 +75,55 @@ test "an ordinary extra is still a duplicate in a room with two stays" {
 
 test "a tax beside a room charge that has no stay is stray" {
   expect problems_of([], batch(1)) == [:stray(room_charge("R1", 99)), :stray(tax("T1"))]
+}
+
+test "a tax goes with a room charge at the wrong rate, but not with a spare or a reversed one" {
+  wrong = room_charge("R1", 89)
+  expect problems_of([day_guest()], [wrong, tax("T1")]) == [:wrong_rate(day_guest().booking, wrong)]
+
+  (spare, its_tax) = (room_charge("R2", 99, "02:05"), tax("T2", time: "02:05"))
+  charges = batch(1) + [spare, its_tax]
+  expect problems_of([day_guest()], charges) == [:repeated(spare), :stray(its_tax)]
+  expect problems_of([night_guest()], charges) == [:repeated(spare), :repeated(its_tax)]
+  expect problems_of([day_guest()], charges + [room_charge("R3", -99, "02:30")])
+    == [:stray(its_tax)]
+}
+
+test "the earliest taxes stand, whatever their ids" {
+  charges = batch(1) + batch(2) + [tax("T3", time: "01:59")]
+  expect_close([day_guest(), night_guest()], charges, total: 217.80, voiding: [tax("T2")])
+}
+
+test "one stay's second tax doesn't make a later stay's only tax the duplicate" {
+  charges = batch(1) + [tax("T3")] + batch(2, each("02:05", "02:30"))
+  expect_close([day_guest(), night_guest()], charges, total: 217.80, voiding: [tax("T3")])
+}
+
+test "three taxes that go with three stays all stand, however they're spread" {
+  stays = [day_guest(), stay("Air A", :crew, "15:30", "19:00", 99), night_guest()]
+  charges = batch(1) + [room_charge("R2", 99), tax("T2", time: "02:05")] + batch(3, "02:05")
+  expect_close(stays, charges, total: 326.70)
+}
+
+test "a lone guest's purchase is a duplicate even if one entry falls beside the room charge" {
+  (first, second) = each(("01:55", "02:00"), ("02:00", "02:05"))
+  again = extra("E2", second, 12)
+  charges = batch(2) + [extra("E1", first, 12), again]
+  expect_close([night_guest()], charges, total: 120.90, voiding: [again])
+}
+
+test "a departed guest's tax isn't a duplicate of a stray one" {
+  early = tax("T0", time: "01:55")
+  expect problems_of([day_guest()], batch(1) + [early]) == [:stray(early)]
+}
+
+test "a saved decision to void the second stay's tax lapses" {
+  day = day_of([
+    ("108", Room { stays: [day_guest(), night_guest()], charges: batch(1) + batch(2) }),
+  ])
+  fix = Fix { from: "108", to: "108", corrections: [:void_charge(tax("T2"))] }
+  night = Audit(day, [:accept(Proposal { cause: :entered_twice(tax("T2")), fix })])
+  expect night.day == day and night.lapsed.size == 1
 }
 
 // Generated stays have few rates and posting times, so that their charges often look alike.

@@ -106,14 +106,15 @@ fn billing_problems(room: Room, hours: Hours) -> List<Problem> {
     }
   }
 
+  allowed = pairing.allowed_extras(charges)
   for charge in charges {
     if charge.is_for_room() {
       if not pairing.surplus.has(charge) { continue }
       is_repeat = billing.is_repeat(charge, charges, room, hours)
       found.push(if is_repeat { :repeated(charge) } else { :stray(charge) })
-    } else if not room.may_be_occupied(charge.at) {
+    } else if not room.may_be_occupied(charge.at) and not pairing.goes_with_a_stay(charge) {
       found.push(:stray(charge))
-    } else if billing.is_repeat(charge, charges, room, hours) {
+    } else if not allowed.has(charge) and billing.is_repeat(charge, charges, room, hours) {
       found.push(:repeated(charge))
     }
   }
