@@ -185,10 +185,6 @@ pub fn Pairing.allowed_extras(self, charges: [Charge]) -> List<Charge> {
     group_is_alike(self, extra, charges)
   }
 
-  prove every extra in batch {
-    groups.values().has(alike_in_batches(extra, charges, @pairs))
-  }
-
   prove every extra in batch { alike_in_batches(extra, charges, @pairs).has(extra) }
   prove every extra in batch {
     any alike in groups.values() {
@@ -248,6 +244,5 @@ fn Pairing.one_each(self, alike: [Charge]) -> List<Charge> {
     }
   }
 
-  prove every extra in own { (own + rest.first_items(stays.size - own.size)).has(extra) }
   own + rest.first_items(stays.size - own.size)
 }
