@@ -70,5 +70,5 @@ Proved, for any records once they've been read:
 - The screen takes up a decision only after saving it has succeeded.
 
 Only tested: reading the files, what counts as a mismatch, that the right explanation is found and
-comes first, the text of the screen and of both documents, that the exports are left alone, and
-recovery from a crash or a failing disk.
+comes first, which extras are moved or voided with a room charge, the text of the screen and of both
+documents, that the exports are left alone, and recovery from a crash or a failing disk.

@@ -246,3 +246,30 @@ fn Pairing.one_each(self, alike: [Charge]) -> List<Charge> {
 
   own + rest.first_items(stays.size - own.size)
 }
+
+// Whose each extra is, so that it can be moved or voided with that stay's room charge. One that
+// goes with several stays is left out, unless they have one each. The surest rule comes last.
+pub fn Pairing.owners(self, charges: [Charge]) -> Map<Charge, Stay> {
+  var batch = charges.filter(charge => @goes_with_a_stay(charge)), owners = Map<Charge, Stay>()
+  batch.sort_by(extra => (extra.amount, extra.at, extra.id[..]))
+  for _, extras in batch.group_by(extra => extra.item[..]) {
+    deal_out(extras, @beside(extras).sorted_by(pair => (pair.1.amount, pair.1.at)), edit owners)
+  }
+
+  for _, alike in batch.group_by(extra => (extra.item[..], extra.amount)) {
+    deal_out(alike, @beside(alike).sorted_by(pair => (pair.1.at, pair.1.id[..])), edit owners)
+  }
+
+  for extra in batch {
+    if @beside([extra]) is [(only, _)] { owners[extra] = only }
+  }
+
+  owners
+}
+
+fn deal_out(extras: [Charge], stays: [(Stay, Charge)], edit owners: Map<Charge, Stay>) {
+  if extras.size != stays.size { return }
+  for index, (stay, room_charge) in stays {
+    if is_beside(extras[index], room_charge) { owners[extras[index]] = stay }
+  }
+}

@@ -1,6 +1,6 @@
-import ./fixtures { at, day_of, empty, extra, occupied, overnight, room_charge, stay }
+import ./fixtures { at, day_of, empty, extra, levy, occupied, overnight, room_charge, stay, tax }
 import ./proposals { Cause }
-import ./records { Money, Room }
+import ./records { Amount, Money, Room }
 
 // What's offered for the day's first mismatch.
 fn offered(day: Day) -> List<Explanation> { offer(day, mismatches.find(day)[0]) }
@@ -161,6 +161,93 @@ test "a guest who stayed on is billed for the night" {
   ito = stay("Ito", :night, "05 15:00", "11:00")
   room = Room { stays: [ito], reports: [occupied("21:00")], charges: [extra("C1", "20:00")] }
   expect_best(day_of([("214", room)]), :stayed_on(ito.booking), clears: 2, change: 129)
+}
+
+// A daytime guest's room, which goes to a night guest at 129. Both are billed in one batch.
+fn shared_room(day_rate: Amount, day_tax: Amount, found_empty: Str) -> Room {
+  Room {
+    stays: [stay("Ito", :day, "06:00", "14:00", day_rate), overnight("Roy")],
+    reports: [empty(found_empty)],
+    charges: [
+      room_charge("R1", day_rate),
+      tax("T1", day_tax),
+      levy("L1"),
+      room_charge("R2"),
+      tax("T2", 12.90),
+      levy("L2"),
+    ],
+  }
+}
+
+const day_prices: [(Amount, Amount); 3] = [(79, 7.90), (129, 12.90), (149, 14.90)]
+
+// What the room has been billed once the best explanation is accepted.
+fn billed_after(day: Day, number: Str) -> List<Amount> {
+  fixed = corrections.apply(day, offered(day)[0].proposal.fix) else panic("it was refused")
+  fixed.room(number).charges.map(charge => charge.amount)
+}
+
+test "a guest who moves takes their own tax and levy, and not the other guest's" {
+  (day_rate, day_tax) = each(day_prices)
+  (guest, time) = each((0, "10:00"), (1, "21:00"))
+  left = shared_room(day_rate, day_tax, found_empty: time)
+  day = day_of([("214", left), ("305", Room { reports: [occupied(time)] })])
+  expect_best(day, :room_move(left.stays[guest].booking), clears: 2)
+  expect billed_after(day, "305")
+    == if guest == 0 { [day_tax, 4, day_rate] } else { [12.90, 4, 129] }
+}
+
+test "a no-show's tax and levy are voided, and not the other guest's" {
+  (day_rate, day_tax) = each(day_prices)
+  (guest, time) = each((0, "10:00"), (1, "21:00"))
+  room = shared_room(day_rate, day_tax, found_empty: time)
+  refund: Money = if guest == 0 { day_rate + day_tax + 4 } else { 145.90 }
+  expect_best(
+    day_of([("214", room)]),
+    :no_show(room.stays[guest].booking),
+    clears: 1,
+    change: -refund,
+  )
+}
+
+test "an extra that could be either guest's isn't voided with a no-show" {
+  var room = shared_room(79, 7.90, found_empty: "10:00")
+  room.charges.push(extra("E1", "02:00"))
+  expect_best(day_of([("214", room)]), :no_show(room.stays[0].booking), clears: 1, change: -90.90)
+}
+
+test "a no-show is refunded each of two taxes that have one name" {
+  var room = shared_room(129, 12.90, found_empty: "10:00")
+  room.charges += [tax("T3", 2), tax("T4", 2)]
+  expect_best(day_of([("214", room)]), :no_show(room.stays[0].booking), clears: 1, change: -147.90)
+}
+
+test "a guest who left a day early isn't taxed for the night" {
+  ito = stay("Ito", :night, "05 15:00", "08 11:00")
+  room = Room {
+    stays: [ito],
+    reports: [empty("10:00")],
+    charges: [room_charge("R1"), tax("T1", 12.90)],
+  }
+
+  expect_best(day_of([("214", room)]), :left_early(ito.booking), clears: 1, change: -141.90)
+}
+
+test "a room charge that stays behind for another guest keeps its tax" {
+  left = Room { ..shared_room(129, 12.90, "21:00"), charges: [room_charge("R1"), tax("T1", 12.90)] }
+  entered = Room { reports: [occupied("21:00")], charges: [room_charge("R2"), tax("T2", 12.90)] }
+  day = day_of([("214", left), ("305", entered)])
+  expect_best(day, :room_move(overnight("Roy").booking), clears: 5)
+  expect billed_after(day, "305") == [129, 12.90]
+}
+
+test "a move takes a tax from before the guest came, but not from their time in the old room" {
+  time = each("04:00", "15:00")
+  charges = [room_charge("R1", time: time), tax("T1", 12.90, time)]
+  left = Room { stays: [overnight("Ito")], reports: [occupied("17:00"), empty("21:00")], charges }
+  day = day_of([("214", left), ("305", Room { reports: [occupied("21:00")] })])
+  expect_best(day, :room_move(overnight("Ito").booking), clears: 2)
+  expect billed_after(day, "305").has(12.90) == (time == "04:00")
 }
 
 type Slot = Int where 0 <= it < 3

@@ -180,15 +180,22 @@ fn room_moves(source: Findings, stay: Stay, target: Findings) -> List<Guess> {
   )
 }
 
-// A stay takes its extras from then on. Its room charge may have to stay behind for another guest.
+// A stay takes its extras, except those from its time in the old room. Its room charge, and what
+// goes with that, may have to stay behind for another guest.
 fn moving(source: Findings, stay: Stay, at: Moment, cause: Cause) -> List<Guess> {
   require cause is :room_move(_) | :swapped_booking(_)
   claim are_fair(result, source)
 
-  extras = source.extras_of(stay).filter(charge => at == stay.from or at <= charge.at)
-  moves = [Correction.move_stay(stay, at)] + extras.map(charge => Correction.move_charge(charge))
-  room_charge = source.room_charge_of(stay).map(charge => Correction.move_charge(charge))
-  without_and_with(Guess { cause, corrections: moves }, room_charge)
+  extras = source.extras_of(stay)
+    .filter(charge => at == stay.from or at <= charge.at or not stay.may_cover(charge.at))
+  bill = source.bill_of(stay)
+  var choices: List<List<Charge>> = [extras.filter(charge => not bill.has(charge))]
+  if bill.first() is some(room_charge) { choices.push(extras + [room_charge]) }
+  choices.map(charges => Guess {
+    cause,
+    corrections: [Correction.move_stay(stay, at)]
+      + charges.map(charge => Correction.move_charge(charge)),
+  })
 }
 
 // A guest whose room was found empty may have never come, or may have left without checking out.
@@ -207,7 +214,7 @@ fn absences(findings: Findings, stay: Stay) -> List<Guess> {
     guesses.insert(0, Guess { cause: :no_show(stay.booking), corrections: [:cancel_stay(stay)] })
   }
 
-  refund = findings.room_charge_of(stay).map(charge => Correction.void_charge(charge))
+  refund = findings.bill_of(stay).map(charge => Correction.void_charge(charge))
   guesses.flat_map(guess => without_and_with(guess, refund))
 }
 
@@ -225,12 +232,12 @@ fn extensions(findings: Findings, stay: Stay) -> List<Guess> {
     corrections: [:change_departure(stay, stay.until + 24h)],
   }
 
-  without_and_with(guess, Correction.post_charge(stay.booking, stay.until))
+  without_and_with(guess, [:post_charge(stay.booking, stay.until)])
 }
 
-fn without_and_with(guess: Guess, optional: Correction?) -> List<Guess> {
-  correction = optional else return [guess]
-  [guess, Guess { ..guess, corrections: guess.corrections + [correction] }]
+fn without_and_with(guess: Guess, optional: [Correction]) -> List<Guess> {
+  if optional.is_empty() { return [guess] }
+  [guess, Guess { ..guess, corrections: guess.corrections + optional }]
 }
 
 fn Findings.times_missed(self, stay: Stay) -> List<Moment> {
@@ -251,14 +258,22 @@ fn Findings.signs_of_a_guest(self) -> List<Moment> {
   })
 }
 
-fn Findings.room_charge_of(self, stay: Stay) -> Charge? {
-  pairing = billing.pair_up(@room.due_stays(@hours), billing.unreversed(@room.charges))
-  pairing.pairs.first_where(pair => pair.0 == stay).map(pair => pair.1)
+// The stay's room charge, if it has one, and then its share of the extras that go with it.
+fn Findings.bill_of(self, stay: Stay) -> List<Charge> {
+  charges = billing.unreversed(@room.charges)
+  pairing = billing.pair_up(@room.due_stays(@hours), charges)
+  (_, room_charge) = pairing.pairs.first_where(pair => pair.0 == stay) else return []
+  owners = pairing.owners(charges)
+  [room_charge] + charges.filter(charge => owners.get(charge) == stay)
 }
 
-// The extras and credits from this stay's time, unless another guest had the room by then.
+// That share, and the other extras and credits from this stay's time, unless another guest had the
+// room by then.
 fn Findings.extras_of(self, stay: Stay) -> List<Charge> {
-  billing.unreversed(@room.charges).filter(charge => {
+  charges = billing.unreversed(@room.charges)
+  owners = billing.pair_up(@room.due_stays(@hours), charges).owners(charges)
+  charges.filter(charge => {
+    if owners.get(charge) is some(owner) { return owner == stay }
     not charge.is_for_room()
       and stay.may_cover(charge.at)
       and not @room.stays.any(other => other != stay and other.covers(charge.at))
