@@ -50,7 +50,7 @@ whether the room charge is at the right rate.
 - Any other extra is an ordinary one, even beside a room charge that's matched to no stay.
 
 The limit is that a tax posted further from its room charge is taken for an ordinary extra, so it
-may be called stray or a duplicate.
+may be called stray or a duplicate. So may a tax whose room charge was never posted.
 
 ## How sure is it?
 Checked for each explanation before it's offered, by trying it on the rooms that it touches:

@@ -62,19 +62,6 @@ fn Pairing.pair(edit self, fits: fn(Stay, Charge) -> Bool) {
   }
 }
 
-fn is_beside(extra: Charge, room_charge: Charge) -> Bool {
-  room_charge.at - batch_window <= extra.at <= room_charge.at + batch_window
-}
-
-pub fn Pairing.goes_with_a_stay(self, charge: Charge) -> Bool {
-  not charge.is_for_room() and @pairs.any(pair => is_beside(charge, pair.1))
-}
-
-// The stays that any of these extras go with, each with its room charge.
-fn Pairing.beside(self, extras: [Charge]) -> List<(Stay, Charge)> {
-  @pairs.filter(pair => extras.any(extra => is_beside(extra, pair.1)))
-}
-
 spec fn is_within_an_hour(charge: Charge, stay: Stay) -> Bool {
   stay.from - 1h <= charge.at <= stay.until + 1h
 }
@@ -141,6 +128,19 @@ fn follows_closely(second: Charge, first: Charge) -> Bool {
   } else {
     first.at < second.at <= first.at + repeat_window
   }
+}
+
+fn is_beside(extra: Charge, room_charge: Charge) -> Bool {
+  room_charge.at - batch_window <= extra.at <= room_charge.at + batch_window
+}
+
+pub fn Pairing.goes_with_a_stay(self, charge: Charge) -> Bool {
+  not charge.is_for_room() and @pairs.any(pair => is_beside(charge, pair.1))
+}
+
+// The stays that any of these extras go with, each with its room charge.
+fn Pairing.beside(self, extras: [Charge]) -> List<(Stay, Charge)> {
+  @pairs.filter(pair => extras.any(extra => is_beside(extra, pair.1)))
 }
 
 spec fn is_within_a_minute(a: Charge, b: Charge) -> Bool { a.at <= b.at + 1m and b.at <= a.at + 1m }
@@ -248,14 +248,18 @@ fn Pairing.one_each(self, alike: [Charge]) -> List<Charge> {
 }
 
 // Whose each extra is, so that it can be moved or voided with that stay's room charge. One that
-// goes with several stays is left out, unless they have one each. The surest rule comes last.
+// goes with several stays is left out, unless they have one each.
+// Each rule overrides those before it.
 pub fn Pairing.owners(self, charges: [Charge]) -> Map<Charge, Stay> {
   var batch = charges.filter(charge => @goes_with_a_stay(charge)), owners = Map<Charge, Stay>()
   batch.sort_by(extra => (extra.amount, extra.at, extra.id[..]))
+
+  // A higher rate pays a higher tax.
   for _, extras in batch.group_by(extra => extra.item[..]) {
     deal_out(extras, @beside(extras).sorted_by(pair => (pair.1.amount, pair.1.at)), edit owners)
   }
 
+  // Equal extras are posted in the order of their room charges.
   for _, alike in batch.group_by(extra => (extra.item[..], extra.amount)) {
     deal_out(alike, @beside(alike).sorted_by(pair => (pair.1.at, pair.1.id[..])), edit owners)
   }
