@@ -185,7 +185,6 @@ pub fn Pairing.allowed_extras(self, charges: [Charge]) -> List<Charge> {
     group_is_alike(self, extra, charges)
   }
 
-  prove every extra in batch { alike_in_batches(extra, charges, @pairs).has(extra) }
   prove every extra in batch {
     any alike in groups.values() {
       alike.has(extra) and identical(alike, alike_in_batches(extra, charges, @pairs))
