@@ -28,7 +28,10 @@ fn reverses(credit: Charge, charge: Charge) -> Bool {
   credit.amount + charge.amount == 0 and credits(credit, charge)
 }
 
-pub data Pairing { pairs: List<(Stay, Charge)>, unbilled: List<Stay>, surplus: List<Charge> }
+// A stay, and the room charge that's matched to it.
+pub data Pair { stay: Stay, charge: Charge }
+
+pub data Pairing { pairs: List<Pair>, unbilled: List<Stay>, surplus: List<Charge> }
 
 // Gives each due stay one room charge. Those are often posted in one batch at night, long after a
 // daytime guest has gone, so the amount counts for more than the time.
@@ -55,7 +58,7 @@ pub fn comes_to_rate(charge: Charge, stay: Stay, charges: [Charge]) -> Bool {
 fn Pairing.pair(edit self, fits: fn(Stay, Charge) -> Bool) {
   for stay in replace(edit @unbilled, []) {
     if @surplus.find_where(charge => fits(stay, charge)) is some(index) {
-      @pairs.push((stay, @surplus.remove(index)))
+      @pairs.push(Pair { stay, charge: @surplus.remove(index) })
     } else {
       @unbilled.push(stay)
     }
@@ -135,37 +138,37 @@ fn is_beside(extra: Charge, room_charge: Charge) -> Bool {
 }
 
 pub fn Pairing.goes_with_a_stay(self, charge: Charge) -> Bool {
-  not charge.is_for_room() and @pairs.any(pair => is_beside(charge, pair.1))
+  not charge.is_for_room() and @pairs.any(pair => is_beside(charge, pair.charge))
 }
 
 // The stays that any of these extras go with, each with its room charge.
-fn Pairing.beside(self, extras: [Charge]) -> List<(Stay, Charge)> {
-  @pairs.filter(pair => extras.any(extra => is_beside(extra, pair.1)))
+fn Pairing.beside(self, extras: [Charge]) -> List<Pair> {
+  @pairs.filter(pair => extras.any(extra => is_beside(extra, pair.charge)))
 }
 
 spec fn is_within_a_minute(a: Charge, b: Charge) -> Bool { a.at <= b.at + 1m and b.at <= a.at + 1m }
 
 // Where extras like this one go with several stays, there are enough for them all without it, and
 // each stay that it goes with has another.
-pub spec fn leaves_one_each(extra: Charge, charges: [Charge], pairs: [(Stay, Charge)]) -> Bool {
+pub spec fn leaves_one_each(extra: Charge, charges: [Charge], pairs: [Pair]) -> Bool {
   opaque
   suffice_without(extra, alike_in_batches(extra, charges, pairs), pairs)
 }
 
-spec fn alike_in_batches(extra: Charge, charges: [Charge], pairs: [(Stay, Charge)]) -> [Charge] {
+spec fn alike_in_batches(extra: Charge, charges: [Charge], pairs: [Pair]) -> [Charge] {
   charges.filter(other => {
     other.item == extra.item
       and other.amount == extra.amount
-      and pairs.any(pair => is_within_a_minute(other, pair.1))
+      and pairs.any(pair => is_within_a_minute(other, pair.charge))
   })
 }
 
-spec fn suffice_without(extra: Charge, alike: [Charge], pairs: [(Stay, Charge)]) -> Bool {
-  stays = pairs.count(pair => alike.any(other => is_within_a_minute(other, pair.1)))
+spec fn suffice_without(extra: Charge, alike: [Charge], pairs: [Pair]) -> Bool {
+  stays = pairs.count(pair => alike.any(other => is_within_a_minute(other, pair.charge)))
   every pair in pairs {
-    if stays > 1 and is_within_a_minute(extra, pair.1) {
+    if stays > 1 and is_within_a_minute(extra, pair.charge) {
       alike.size - 1 >= stays
-        and alike.any(other => other != extra and is_within_a_minute(other, pair.1))
+        and alike.any(other => other != extra and is_within_a_minute(other, pair.charge))
     }
   }
 }
@@ -214,32 +217,35 @@ proof fn group_is_alike(pairing: Pairing, extra: Charge, charges: [Charge]) {
 fn Pairing.one_each(self, alike: [Charge]) -> List<Charge> {
   claim every extra in alike { result.has(extra) or suffice_without(extra, alike, @pairs) }
 
-  stays = @beside(alike).sorted_by(pair => pair.1.at)
-  prove stays.size == @pairs.count(pair => alike.any(other => is_within_a_minute(other, pair.1)))
+  stays = @beside(alike).sorted_by(pair => pair.charge.at)
+  prove stays.size
+    == @pairs.count(pair => alike.any(other => is_within_a_minute(other, pair.charge)))
 
   // A lone guest's purchase may still be rung up again just as the room is charged.
-  if stays is [(only, _)] and alike.all(extra => only.may_cover(extra.at)) { return [] }
+  if stays is [only] and alike.all(extra => only.stay.may_cover(extra.at)) { return [] }
 
   var rest = alike.sorted_by(extra => (extra.at, extra.id[..])), own = List<Charge>()
-  for done, (_, room_charge) in stays {
+  for done, next in stays {
     invariant own.size <= done and own.size + rest.size == alike.size
     invariant every extra in alike { own.has(extra) or rest.has(extra) }
     invariant every extra in own { alike.has(extra) }
     invariant every extra in rest { alike.has(extra) }
-    invariant every pair in stays[..done] { own.any(extra => is_within_a_minute(extra, pair.1)) }
+    invariant every pair in stays[..done] {
+      own.any(extra => is_within_a_minute(extra, pair.charge))
+    }
 
-    if rest.find_where(extra => is_beside(extra, room_charge)) is some(index) {
+    if rest.find_where(extra => is_beside(extra, next.charge)) is some(index) {
       own.push(rest.remove(index))
     }
   }
 
   prove every pair in @pairs {
-    if alike.any(extra => is_within_a_minute(extra, pair.1)) { stays.has(pair) }
+    if alike.any(extra => is_within_a_minute(extra, pair.charge)) { stays.has(pair) }
   }
 
   prove every pair in @pairs {
-    if alike.any(extra => is_within_a_minute(extra, pair.1)) {
-      alike.any(extra => own.has(extra) and is_within_a_minute(extra, pair.1))
+    if alike.any(extra => is_within_a_minute(extra, pair.charge)) {
+      alike.any(extra => own.has(extra) and is_within_a_minute(extra, pair.charge))
     }
   }
 
@@ -255,24 +261,32 @@ pub fn Pairing.owners(self, charges: [Charge]) -> Map<Charge, Stay> {
 
   // A higher rate pays a higher tax.
   for _, extras in batch.group_by(extra => extra.item[..]) {
-    deal_out(extras, @beside(extras).sorted_by(pair => (pair.1.amount, pair.1.at)), edit owners)
+    deal_out(
+      extras,
+      @beside(extras).sorted_by(pair => (pair.charge.amount, pair.charge.at)),
+      edit owners,
+    )
   }
 
   // Equal extras are posted in the order of their room charges.
   for _, alike in batch.group_by(extra => (extra.item[..], extra.amount)) {
-    deal_out(alike, @beside(alike).sorted_by(pair => (pair.1.at, pair.1.id[..])), edit owners)
+    deal_out(
+      alike,
+      @beside(alike).sorted_by(pair => (pair.charge.at, pair.charge.id[..])),
+      edit owners,
+    )
   }
 
   for extra in batch {
-    if @beside([extra]) is [(only, _)] { owners[extra] = only }
+    if @beside([extra]) is [only] { owners[extra] = only.stay }
   }
 
   owners
 }
 
-fn deal_out(extras: [Charge], stays: [(Stay, Charge)], edit owners: Map<Charge, Stay>) {
+fn deal_out(extras: [Charge], stays: [Pair], edit owners: Map<Charge, Stay>) {
   if extras.size != stays.size { return }
-  for index, (stay, room_charge) in stays {
-    if is_beside(extras[index], room_charge) { owners[extras[index]] = stay }
+  for index, pair in stays {
+    if is_beside(extras[index], pair.charge) { owners[extras[index]] = pair.stay }
   }
 }

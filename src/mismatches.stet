@@ -100,7 +100,7 @@ fn billing_problems(room: Room, hours: Hours) -> List<Problem> {
   charges = billing.unreversed(room.charges)
   pairing = billing.pair_up(room.due_stays(hours), charges)
   var found = pairing.unbilled.map(stay => Problem.unbilled(stay.booking))
-  for (stay, charge) in pairing.pairs {
+  for billing.Pair { stay, charge } in pairing.pairs {
     if not billing.comes_to_rate(charge, stay, charges) {
       found.push(:wrong_rate(stay.booking, charge))
     }

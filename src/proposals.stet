@@ -262,9 +262,9 @@ fn Findings.signs_of_a_guest(self) -> List<Moment> {
 fn Findings.bill_of(self, stay: Stay) -> List<Charge> {
   charges = billing.unreversed(@room.charges)
   pairing = billing.pair_up(@room.due_stays(@hours), charges)
-  (_, room_charge) = pairing.pairs.first_where(pair => pair.0 == stay) else return []
+  own = pairing.pairs.first_where(pair => pair.stay == stay) else return []
   owners = pairing.owners(charges)
-  [room_charge] + charges.filter(charge => owners.get(charge) == stay)
+  [own.charge] + charges.filter(charge => owners.get(charge) == stay)
 }
 
 // That share, and the other extras and credits from this stay's time, unless another guest had the
