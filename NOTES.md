@@ -35,8 +35,9 @@
 - An extra is a duplicate if the same item and amount was posted up to ten minutes before it, unless
   it's the one that a stay may have. No two charges are duplicates if their times could put them in
   separate stays.
-- A credit cancels an earlier charge of the same item and amount, or settles a room charge that it
-  brings down to the rate. Any other credit is treated as an extra.
+- A credit cancels an earlier charge of the same item and amount, or settles one earlier room charge
+  that it brings down to the rate. Either way it's never stray or a duplicate. Any other credit is
+  treated as an extra.
 - Two rows of one booking and guest, where one ends as the next begins, are a recorded room move.
   The last room of the day pays.
 - Room numbers ignore case and leading zeros. Only a room that some file names can be proposed.

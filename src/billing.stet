@@ -28,41 +28,77 @@ fn reverses(credit: Charge, charge: Charge) -> Bool {
   credit.amount + charge.amount == 0 and credits(credit, charge)
 }
 
-// A stay, and the room charge that's matched to it.
-pub data Pair { stay: Stay, charge: Charge }
+// Whether the credit brings a room charge down to the stay's rate.
+fn settles(credit: Charge, charge: Charge, stay: Stay) -> Bool {
+  credits(credit, charge) and charge.amount + credit.amount == stay.booking.rate
+}
 
-pub data Pairing { pairs: List<Pair>, unbilled: List<Stay>, surplus: List<Charge> }
+// A stay, the room charge that's matched to it, and the credit that settles that, if one does.
+pub data Pair { stay: Stay, charge: Charge, credit: Charge? }
+
+pub fn Pair.comes_to_rate(self) -> Bool {
+  @charge.amount == @stay.booking.rate or @credit is not none
+}
+
+pub data Pairing {
+  pairs: List<Pair>,
+  unbilled: List<Stay>,
+  surplus: List<Charge>,
+  unused_credits: List<Charge>,
+}
 
 // Gives each due stay one room charge. Those are often posted in one batch at night, long after a
 // daytime guest has gone, so the amount counts for more than the time.
 pub fn pair_up(due: [Stay], charges: [Charge]) -> Pairing {
-  surplus = charges.filter(charge => charge.is_for_room())
-  var pairing = Pairing { pairs: [], unbilled: due, surplus }
-  pairing.pair((stay, charge) => is_at_rate(stay, charge) and stay.may_cover(charge.at))
-  pairing.pair(is_at_rate)
-  pairing.pair((stay, charge) => stay.may_cover(charge.at))
-  pairing.pair((_, _) => true)
+  var pairing = Pairing {
+    pairs: [],
+    unbilled: due,
+    surplus: charges.filter(charge => charge.is_for_room()),
+    unused_credits: charges.filter(charge => charge.amount < 0),
+  }
+
+  // Of two equal credits, the one that's left over has to be the one that `is_repeat` would name.
+  pairing.unused_credits.sort_by(credit => (credit.at, credit.id[..]))
+  for price in Price.all {
+    pairing.pair(price, in_time: true)
+    pairing.pair(price, in_time: false)
+  }
+
   pairing
 }
 
-fn is_at_rate(stay: Stay, charge: Charge) -> Bool { charge.amount == stay.booking.rate }
+// How a room charge has to compare with a stay's rate.
+type Price = exact | credited | any_price
 
-// Whether the charge comes to the stay's rate, by itself or with a credit that billing has given.
-pub fn comes_to_rate(charge: Charge, stay: Stay, charges: [Charge]) -> Bool {
-  is_at_rate(stay, charge)
-    or charges.any(
-      credit => credits(credit, charge) and charge.amount + credit.amount == stay.booking.rate
-    )
-}
-
-fn Pairing.pair(edit self, fits: fn(Stay, Charge) -> Bool) {
+// With `in_time`, the charge also has to be posted while the guest may be in the room.
+fn Pairing.pair(edit self, price: Price, in_time: Bool) {
   for stay in replace(edit @unbilled, []) {
-    if @surplus.find_where(charge => fits(stay, charge)) is some(index) {
-      @pairs.push(Pair { stay, charge: @surplus.remove(index) })
+    found = @surplus.find_where(
+      charge => (not in_time or stay.may_cover(charge.at)) and @has_price(charge, stay, price)
+    )
+
+    if found is some(index) {
+      charge = @surplus.remove(index)
+      settling = @unused_credits.find_where(credit => settles(credit, charge, stay))
+      credit: Charge? = if settling is some(at) { @unused_credits.remove(at) } else { none }
+      @pairs.push(Pair { stay, charge, credit })
     } else {
       @unbilled.push(stay)
     }
   }
+}
+
+fn Pairing.has_price(self, charge: Charge, stay: Stay, price: Price) -> Bool {
+  match price {
+    :exact => charge.amount == stay.booking.rate
+    :credited => @unused_credits.any(credit => settles(credit, charge, stay))
+    :any_price => true
+  }
+}
+
+// Such a credit is part of its stay's room charge, and not an extra.
+pub fn Pairing.is_settling(self, credit: Charge) -> Bool {
+  @pairs.any(pair => pair.credit == credit)
 }
 
 spec fn is_within_an_hour(charge: Charge, stay: Stay) -> Bool {

@@ -2,7 +2,7 @@ import random
 import ./audit { Audit }
 import ./corrections { Fix }
 import ./explanations
-import ./fixtures { at, day_of, extra, levy, room_charge, stay, tax, today }
+import ./fixtures { at, credit, day_of, extra, levy, room_charge, stay, tax, today }
 import ./mismatches { Problem }
 import ./proposals { Proposal }
 import ./records { Amount, Booking, Money, StayKind }
@@ -124,6 +124,41 @@ test "a saved decision to void the second stay's tax lapses" {
   fix = Fix { from: "108", to: "108", corrections: [:void_charge(tax("T2"))] }
   night = Audit(day, [:accept(Proposal { cause: :entered_twice(tax("T2")), fix })])
   expect night.day == day and night.lapsed.size == 1
+}
+
+test "a credit that settles a room charge isn't stray, though the guest has left" {
+  expect_close([day_guest()], [room_charge("R1", 129), credit("K1", 30)], total: 99)
+}
+
+test "a credit settles only an earlier room charge, and only if it comes to the cent" {
+  charge = room_charge("R1", 129)
+  other = each(credit("K1", 29.99), credit("K1", 30.01), credit("K1", 30, "08 01:59:59"))
+  expect problems_of([night_guest()], [charge, other])
+    == [:wrong_rate(night_guest().booking, charge)]
+}
+
+fn both_overcharged() -> List<Charge> { [room_charge("R1", 129), room_charge("R2", 129)] }
+
+test "two stays' credits aren't duplicates" {
+  charges = both_overcharged() + [credit("K1", 30), credit("K2", 30, "02:11")]
+  expect_close([day_guest(), night_guest()], charges, total: 198)
+}
+
+test "one credit doesn't settle two stays' overcharges" {
+  expect problems_of([day_guest(), night_guest()], both_overcharged() + [credit("K1", 30)])
+    == [:wrong_rate(day_guest().booking, room_charge("R2", 129))]
+}
+
+test "a credit that's entered twice is a duplicate, wherever it's listed" {
+  var charges: List<Charge> = [room_charge("R1", 129), credit("K1", 30)]
+  charges.insert(each(0..3), credit("K2", 30))
+  expect_close([night_guest()], charges, total: 99, voiding: [credit("K2", 30)])
+}
+
+test "a credited room charge is matched by what it comes to, before its time" {
+  stays = [stay("Ito", :day, "08:30", "15:00", 79), night_guest()]
+  charges = [room_charge("R1", 89), credit("K1", 10), room_charge("R2", 129), credit("K2", 30)]
+  expect_close(stays, charges, total: 178)
 }
 
 // Generated stays have few rates and posting times, so that their charges often look alike.

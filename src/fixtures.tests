@@ -28,6 +28,11 @@ pub fn room_charge(id: Str, amount: Amount = 129, time: Str = "02:00") -> Charge
   Charge { id, at: at(time), item: "room", amount }
 }
 
+// Billing takes this much off an earlier room charge.
+pub fn credit(id: Str, amount: Amount, time: Str = "02:10") -> Charge {
+  room_charge(id, -amount, time)
+}
+
 pub fn extra(id: Str, time: Str, amount: Amount = 18.50) -> Charge {
   Charge { id, at: at(time), item: "bar", amount }
 }

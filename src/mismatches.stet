@@ -100,14 +100,13 @@ fn billing_problems(room: Room, hours: Hours) -> List<Problem> {
   charges = billing.unreversed(room.charges)
   pairing = billing.pair_up(room.due_stays(hours), charges)
   var found = pairing.unbilled.map(stay => Problem.unbilled(stay.booking))
-  for billing.Pair { stay, charge } in pairing.pairs {
-    if not billing.comes_to_rate(charge, stay, charges) {
-      found.push(:wrong_rate(stay.booking, charge))
-    }
+  for pair in pairing.pairs {
+    if not pair.comes_to_rate() { found.push(:wrong_rate(pair.stay.booking, pair.charge)) }
   }
 
   allowed = pairing.allowed_extras(charges)
   for charge in charges {
+    if pairing.is_settling(charge) { continue }
     if charge.is_for_room() {
       if not pairing.surplus.has(charge) { continue }
       is_repeat = billing.is_repeat(charge, charges, room, hours)
