@@ -44,8 +44,9 @@
 - "Swapped digits" means two neighboring digits.
 - A room move is proposed only if the old room was found empty, and the new one has a report or a
   charge that nobody accounts for. A mistyped booking needs more evidence than a charge.
-- When a stay's room charge is voided or moves with it, so do the extras that go with that stay. But
-  a move leaves those that were posted while the guest was in the old room.
+- When a stay's room charge is voided or moves with it, so do the credit that settles it and the
+  extras that go with that stay. But a move leaves the extras that were posted while the guest was
+  in the old room.
 - Stays that were billed together each take one of an item, and the higher room charge takes the
   higher amount. If there isn't one each, none is voided, and a move goes by their time.
 - Explanations that clear more come first. Of equals, one inside a room comes before one between

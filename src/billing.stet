@@ -40,6 +40,10 @@ pub fn Pair.comes_to_rate(self) -> Bool {
   @charge.amount == @stay.booking.rate or @credit is not none
 }
 
+pub fn Pair.charges(self) -> List<Charge> {
+  if @credit is some(credit) { [@charge, credit] } else { [@charge] }
+}
+
 pub data Pairing {
   pairs: List<Pair>,
   unbilled: List<Stay>,
@@ -292,7 +296,8 @@ fn Pairing.one_each(self, alike: [Charge]) -> List<Charge> {
 // goes with several stays is left out, unless they have one each.
 // Each rule overrides those before it.
 pub fn Pairing.owners(self, charges: [Charge]) -> Map<Charge, Stay> {
-  var batch = charges.filter(charge => @goes_with_a_stay(charge)), owners = Map<Charge, Stay>()
+  var batch = charges.filter(charge => @goes_with_a_stay(charge) and not @is_settling(charge))
+  var owners = Map<Charge, Stay>()
   batch.sort_by(extra => (extra.amount, extra.at, extra.id[..]))
 
   // A higher rate pays a higher tax.

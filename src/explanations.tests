@@ -1,4 +1,6 @@
-import ./fixtures { at, day_of, empty, extra, levy, occupied, overnight, room_charge, stay, tax }
+import ./fixtures {
+  at, credit, day_of, empty, extra, levy, occupied, overnight, room_charge, stay, tax,
+}
 import ./proposals { Cause }
 import ./records { Amount, Money, Room }
 
@@ -248,6 +250,33 @@ test "a move takes a tax from before the guest came, but not from their time in 
   day = day_of([("214", left), ("305", Room { reports: [occupied("21:00")] })])
   expect_best(day, :room_move(overnight("Ito").booking), clears: 2)
   expect billed_after(day, "305").has(12.90) == (time == "04:00")
+}
+
+// Both guests' rate is 129, and the daytime guest was charged 159 on arrival and credited since.
+fn credited_room(credited: Str, found_empty: Str) -> Room {
+  Room {
+    stays: [stay("Ito", :day, "06:00", "14:00"), overnight("Roy")],
+    reports: [empty(found_empty)],
+    charges: [room_charge("R1", 159, "06:00"), credit("K1", 30, credited), room_charge("R2")],
+  }
+}
+
+const credit_times: [Str; 4] = ["06:00", "07:00", "22:00", "02:00"]
+
+test "a no-show's credit is voided with its room charge, and not with the other guest's" {
+  (guest, time) = each((0, "10:00"), (1, "21:00"))
+  room = credited_room(each(credit_times), found_empty: time)
+  day = day_of([("214", room)])
+  expect_best(day, :no_show(room.stays[guest].booking), clears: 1, change: -129)
+  expect billed_after(day, "214") == if guest == 0 { [129] } else { [159, -30] }
+}
+
+test "a credit moves with its room charge, whenever it was given" {
+  (guest, time) = each((0, "10:00"), (1, "21:00"))
+  left = credited_room(each(credit_times), found_empty: time)
+  day = day_of([("214", left), ("305", Room { reports: [occupied(time)] })])
+  expect_best(day, :room_move(left.stays[guest].booking), clears: 2)
+  expect billed_after(day, "305") == if guest == 0 { [159, -30] } else { [129] }
 }
 
 type Slot = Int where 0 <= it < 3

@@ -186,11 +186,15 @@ fn moving(source: Findings, stay: Stay, at: Moment, cause: Cause) -> List<Guess>
   require cause is :room_move(_) | :swapped_booking(_)
   claim are_fair(result, source)
 
-  extras = source.extras_of(stay)
-    .filter(charge => at == stay.from or at <= charge.at or not stay.may_cover(charge.at))
+  all_extras = source.extras_of(stay)
+  extras =
+    all_extras.filter(charge => at == stay.from or at <= charge.at or not stay.may_cover(charge.at))
   bill = source.bill_of(stay)
   var choices: List<List<Charge>> = [extras.filter(charge => not bill.has(charge))]
-  if bill.first() is some(room_charge) { choices.push(extras + [room_charge]) }
+  if not bill.is_empty() {
+    choices.push(extras + bill.filter(charge => not all_extras.has(charge)))
+  }
+
   choices.map(charges => Guess {
     cause,
     corrections: [Correction.move_stay(stay, at)]
@@ -258,23 +262,26 @@ fn Findings.signs_of_a_guest(self) -> List<Moment> {
   })
 }
 
-// The stay's room charge, if it has one, and then its share of the extras that go with it.
+// The stay's room charge, if it has one, any credit that settles that, and then its share of the
+// extras that go with it.
 fn Findings.bill_of(self, stay: Stay) -> List<Charge> {
   charges = billing.unreversed(@room.charges)
   pairing = billing.pair_up(@room.due_stays(@hours), charges)
   own = pairing.pairs.first_where(pair => pair.stay == stay) else return []
   owners = pairing.owners(charges)
-  [own.charge] + charges.filter(charge => owners.get(charge) == stay)
+  own.charges() + charges.filter(charge => owners.get(charge) == stay)
 }
 
 // That share, and the other extras and credits from this stay's time, unless another guest had the
 // room by then.
 fn Findings.extras_of(self, stay: Stay) -> List<Charge> {
   charges = billing.unreversed(@room.charges)
-  owners = billing.pair_up(@room.due_stays(@hours), charges).owners(charges)
+  pairing = billing.pair_up(@room.due_stays(@hours), charges)
+  owners = pairing.owners(charges)
   charges.filter(charge => {
     if owners.get(charge) is some(owner) { return owner == stay }
     not charge.is_for_room()
+      and not pairing.is_settling(charge)
       and stay.may_cover(charge.at)
       and not @room.stays.any(other => other != stay and other.covers(charge.at))
   })
