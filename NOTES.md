@@ -48,7 +48,8 @@
   extras that go with that stay. But a move leaves the extras that were posted while the guest was
   in the old room.
 - Stays that were billed together each take one of an item, and the higher room charge takes the
-  higher amount. If there isn't one each, none is voided, and a move goes by their time.
+  higher amount if their times allow it. If there isn't one each, none that could be another stay's
+  is voided, and a move goes by their time.
 - Explanations that clear more come first. Of equals, one inside a room comes before one between
   swapped numbers, and then the rest. A tie is pointed out.
 - A check covers the mismatches that its room has at the time. They can still be explained later.

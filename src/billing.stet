@@ -298,15 +298,19 @@ fn Pairing.one_each(self, alike: [Charge]) -> List<Charge> {
 pub fn Pairing.owners(self, charges: [Charge]) -> Map<Charge, Stay> {
   var batch = charges.filter(charge => @goes_with_a_stay(charge) and not @is_settling(charge))
   var owners = Map<Charge, Stay>()
-  batch.sort_by(extra => (extra.amount, extra.at, extra.id[..]))
+
+  // Each room charge is followed by its tax, and of those posted together the higher pays more.
+  batch.sort_by(extra => (extra.at, extra.amount, extra.id[..]))
+  for _, extras in batch.group_by(extra => extra.item[..]) {
+    stays = @beside(extras).sorted_by(pair => (pair.charge.at, pair.charge.amount))
+    deal_out(extras, stays, edit owners)
+  }
 
   // A higher rate pays a higher tax.
+  batch.sort_by(extra => (extra.amount, extra.at, extra.id[..]))
   for _, extras in batch.group_by(extra => extra.item[..]) {
-    deal_out(
-      extras,
-      @beside(extras).sorted_by(pair => (pair.charge.amount, pair.charge.at)),
-      edit owners,
-    )
+    stays = @beside(extras).sorted_by(pair => (pair.charge.amount, pair.charge.at))
+    deal_out(extras, stays, edit owners)
   }
 
   // Equal extras are posted in the order of their room charges.
@@ -325,9 +329,13 @@ pub fn Pairing.owners(self, charges: [Charge]) -> Map<Charge, Stay> {
   owners
 }
 
+// Gives each stay the extra in the same position, or gives none unless all of them fit. Half a deal
+// could give one stay's only tax to another that has its own.
 fn deal_out(extras: [Charge], stays: [Pair], edit owners: Map<Charge, Stay>) {
   if extras.size != stays.size { return }
   for index, pair in stays {
-    if is_beside(extras[index], pair.charge) { owners[extras[index]] = pair.stay }
+    if not is_beside(extras[index], pair.charge) { return }
   }
+
+  for index, pair in stays { owners[extras[index]] = pair.stay }
 }

@@ -218,6 +218,20 @@ test "an extra that could be either guest's isn't voided with a no-show" {
   expect_best(day_of([("214", room)]), :no_show(room.stays[0].booking), clears: 1, change: -90.90)
 }
 
+test "a no-show doesn't take the only tax of a guest who pays more and is taxed less" {
+  (guest, time) = each((0, "10:00"), (1, "21:00"))
+  refund: Money = if guest == 0 { 86.90 } else { 134 }
+  charges = [
+    room_charge("R2"),
+    tax("T2", 5, "02:01"),
+    room_charge("R1", 79, "02:02"),
+    tax("T1", 7.90, "02:03"),
+  ]
+
+  room = Room { ..shared_room(79, 7.90, found_empty: time), charges }
+  expect_best(day_of([("214", room)]), :no_show(room.stays[guest].booking), 1, change: -refund)
+}
+
 test "a no-show is refunded each of two taxes that have one name" {
   var room = shared_room(129, 12.90, found_empty: "10:00")
   room.charges += [tax("T3", 2), tax("T4", 2)]
