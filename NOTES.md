@@ -30,8 +30,10 @@
 - Every stay owes one room charge on the hotel day that it arrives, unless its rate is 0. A night
   stay owes another on each later day whose midnight it reaches, and a crew for each 24 hours begun.
 - The desk's times may be an hour off either way, and a crew's departure three hours.
-- Room charges are matched to stays by amount first, and then by time. An extra needs a guest in the
-  room at its time, unless it goes with a stay, as README.md describes.
+- Room charges are matched to stays by amount first, and then by time. A charge at one stay's rate
+  goes to a cheaper stay with a credit only if more stays then come to their rates. In a room with
+  more than three stays or three credits, not every such match may be tried.
+- An extra needs a guest in the room at its time, unless it goes with a stay, as README.md describes.
 - An extra is a duplicate if the same item and amount was posted up to ten minutes before it, unless
   it's the one that a stay may have. No two charges are duplicates if their times could put them in
   separate stays.

@@ -8,6 +8,9 @@ const repeat_window = 10m
 // An extra that's posted this close to a stay's room charge, as its tax is, goes with that stay.
 const batch_window = 1m
 
+// Three stays with three credits can be settled in 34 ways. This keeps a far busier room quick.
+const max_ways_to_settle = 64
+
 // Leaves out each credit that exactly reverses an earlier charge, along with that charge.
 pub fn unreversed(charges: [Charge]) -> List<Charge> {
   var standing = charges.filter(charge => charge.amount != 0).sorted_by(charge => charge.at)
@@ -63,12 +66,43 @@ pub fn pair_up(due: [Stay], charges: [Charge]) -> Pairing {
 
   // Of two equal credits, the one that's left over has to be the one that `is_repeat` would name.
   pairing.unused_credits.sort_by(credit => (credit.at, credit.id[..]))
-  for price in Price.all {
-    pairing.pair(price, in_time: true)
-    pairing.pair(price, in_time: false)
+
+  // A charge at one stay's rate may be a cheaper stay's that has been credited, so compare.
+  ways = ways_to_settle(pairing).map(way => completed(way))
+  ways.min_by(way => way.unbilled.size + way.pairs.count(pair => not pair.comes_to_rate()))
+    else panic("the first way settles nothing")
+}
+
+// The ways in which the credits could settle some of the stays, beginning with none of them.
+fn ways_to_settle(unmatched: Pairing) -> List<Pairing> {
+  var ways: List<Pairing> = [unmatched]
+  for credit in unmatched.unused_credits {
+    if ways.size >= max_ways_to_settle { break }
+    ways += ways.flat_map(way => way.unbilled.filter_map(stay => way.settled(stay, credit)))
   }
 
-  pairing
+  ways
+}
+
+fn Pairing.settled(self, stay: Stay, credit: Charge) -> Pairing? {
+  index = try @surplus.find_where(charge => settles(credit, charge, stay))
+  var way = self
+  way.pairs.push(Pair {
+    stay: way.unbilled.remove(try @unbilled.find(stay)),
+    charge: way.surplus.remove(index),
+    credit: way.unused_credits.remove(try @unused_credits.find(credit)),
+  })
+
+  way
+}
+
+fn completed(take way: Pairing) -> Pairing {
+  for price in Price.all {
+    way.pair(price, in_time: true)
+    way.pair(price, in_time: false)
+  }
+
+  way
 }
 
 // How a room charge has to compare with a stay's rate.

@@ -161,6 +161,19 @@ test "a credited room charge is matched by what it comes to, before its time" {
   expect_close(stays, charges, total: 178)
 }
 
+test "a charge at another stay's rate is matched to the stay that its credit is for" {
+  stays = [stay("Air A", :crew, "06:00", "08:00", 79), day_guest()]
+  charges = [room_charge("R1", 99, "08:00"), credit("K1", 20, "08:10"), room_charge("R2", 99)]
+  expect_close(stays, charges, total: 178)
+}
+
+test "a goodwill credit doesn't take a stay's charge to a cheaper stay" {
+  cheap = stay("Air A", :crew, "06:00", "08:00", 79)
+  charges = [room_charge("R2", 99), credit("K1", 20)]
+  expect problems_of([cheap, night_guest()], charges) == [:unbilled(cheap.booking)]
+  expect_close([cheap, night_guest()], charges + [room_charge("R1", 79)], total: 158)
+}
+
 // Generated stays have few rates and posting times, so that their charges often look alike.
 type Minute = Int where 0 <= it <= 4
 type Skew = Int where -1 <= it <= 1
@@ -207,6 +220,37 @@ fn faultless_room(visits: Visits) -> Room {
 
 test "records that agree have an empty queue, with any stays' taxes" (visits: Visits, seed: u64) {
   var room = faultless_room(visits), rng = random.new(seed)
+  rng.shuffle(edit room.stays)
+  rng.shuffle(edit room.charges)
+  expect problems_of(room.stays, room.charges) == []
+}
+
+// Twenty too much makes the cheap rate look like the other one.
+table Overcharge | amount: Amount {
+  by_twenty      | 20
+  by_forty       | 40
+}
+
+table Delay    | length: Duration {
+  at_once      | 0s
+  a_minute     | 1m
+  ten_minutes  | 10m
+  half_an_hour | 30m
+}
+
+test "records that agree have an empty queue, with any stays' overcharges credited" (
+  visits: Visits,
+  slips: [(Overcharge, Delay)?; 3],
+  seed: u64,
+) {
+  var room = faultless_room(visits), rng = random.new(seed)
+  for id in 0..visits.size {
+    (overcharge, delay) = slips[id] else continue
+    room.charges[3 * id].amount += overcharge.amount
+    given = room.charges[3 * id].at + delay.length
+    room.charges.push(Charge { ..credit("K{id}", overcharge.amount), at: given })
+  }
+
   rng.shuffle(edit room.stays)
   rng.shuffle(edit room.charges)
   expect problems_of(room.stays, room.charges) == []
