@@ -1,3 +1,4 @@
+import ./drawn
 import ./fixtures {
   at, credit, day_of, empty, extra, levy, occupied, overnight, room_charge, stay, tax,
 }
@@ -376,5 +377,26 @@ test "stays that each have one charge are never offered a double entry" (
   day = generated_day(entries)
   for mismatch in mismatches.find(day) {
     expect offer(day, mismatch).all(each => each.proposal.cause is :wrong_amount(_, _))
+  }
+}
+
+test "on a drawn night, every offer removes just what it names, and a move costs nothing" (
+  night: drawn.Night,
+  choices: [u8; 4],
+) {
+  var day = night.day()
+  for choice in choices {
+    before = mismatches.find(day)
+    offers = before.flat_map(mismatch => offer(day, mismatch))
+    if offers.is_empty() { return }
+    for explanation in offers {
+      fix = explanation.proposal.fix
+      fixed = corrections.apply(day, fix) else panic("it was refused")
+      expect Set.of(mismatches.find(fixed)) == Set.of(before).difference(Set.of(explanation.clears))
+      expect fixed.total() == day.total() + if fix.from == fix.to { fix.change() } else { 0 }
+      expect confirm(day, explanation.proposal) == explanation
+    }
+
+    day = corrections.apply(day, offers[choice % offers.size].proposal.fix) else panic("refused")
   }
 }
