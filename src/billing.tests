@@ -4,8 +4,8 @@ import ./corrections { Fix }
 import ./explanations
 import ./fixtures { at, credit, day_of, extra, levy, room_charge, stay, tax, today }
 import ./mismatches { Problem }
-import ./proposals { Proposal }
-import ./records { Amount, Booking, Money, StayKind }
+import ./proposals { Cause, Proposal }
+import ./records { Amount, Booking, Money, Report, StayKind }
 
 fn day_guest() -> Stay { stay("Ito", :day, "08:30", "15:00", 99) }
 
@@ -238,22 +238,62 @@ table Delay    | length: Duration {
   half_an_hour | 30m
 }
 
-test "records that agree have an empty queue, with any stays' overcharges credited" (
-  visits: Visits,
-  slips: [(Overcharge, Delay)?; 3],
-  seed: u64,
-) {
+type Slips = [(Overcharge, Delay)?; 3]
+
+// Each charge's id ends with the number of its visit, and each tax is a tenth of its room charge.
+fn credited_room(visits: Visits, slips: Slips, seed: u64) -> Room {
   var room = faultless_room(visits), rng = random.new(seed)
   for id in 0..visits.size {
     (overcharge, delay) = slips[id] else continue
     room.charges[3 * id].amount += overcharge.amount
+    room.charges[3 * id + 1].amount += Money.units(overcharge.amount.units / 10)
     given = room.charges[3 * id].at + delay.length
     room.charges.push(Charge { ..credit("K{id}", overcharge.amount), at: given })
   }
 
   rng.shuffle(edit room.stays)
   rng.shuffle(edit room.charges)
+  room
+}
+
+test "records that agree have an empty queue, with any stays' overcharges credited" (
+  visits: Visits,
+  slips: Slips,
+  seed: u64,
+) {
+  room = credited_room(visits, slips, seed)
   expect problems_of(room.stays, room.charges) == []
+}
+
+fn prices(charges: [Charge]) -> List<(Text, Amount)> {
+  charges.map(charge => (charge.item, charge.amount)).sorted()
+}
+
+test "a no-show is refunded one whole bill, and a mistyped booking takes one along" (
+  visits: Visits,
+  slips: Slips,
+  seed: u64,
+) {
+  room = credited_room(visits, slips, seed)
+  for guest in room.stays.filter(each => each.surely_covers(each.from + 1h)) {
+    // Nothing tells apart the bills of two stays at one rate.
+    bills = room.stays
+      .filter(other => other.booking.rate == guest.booking.rate)
+      .map(other => prices(room.charges.filter(charge => charge.id[1..] == other.booking.id[1..])))
+
+    day = day_of([
+      ("108", Room { ..room, reports: [Report { at: guest.from + 1h, state: :empty }] }),
+      ("180", Room { reports: [Report { at: guest.from, state: :occupied }] }),
+    ])
+    offered = explanations.offer(day, mismatches.find(day)[0]).map(each => each.proposal)
+    cause = each(Cause.no_show(guest.booking), :swapped_booking(guest.booking))
+    proposal = offered.first_where(each => each.cause == cause) else panic("no {cause}")
+    taken = proposal.fix.corrections.filter_map(made => {
+      if made is :void_charge(charge) | :move_charge(charge) { charge } else { none }
+    })
+
+    expect bills.has(prices(taken))
+  }
 }
 
 test "a levy that's entered twice is found, and every stay keeps one of its own" (

@@ -52,7 +52,7 @@ pub type Slip =
   | missed(u8, seen_in: Slot?)
 
 pub type Visits = List<Visit> where 1 <= it.size <= 4
-pub type Slips = List<Slip> where 1 <= it.size <= 6
+pub type Slips = List<Slip> where it.size <= 6
 
 pub data Night { visits: Visits, slips: Slips }
 
@@ -75,10 +75,10 @@ pub fn Night.day(self) -> Day {
 
 fn Hotel.book(edit self, id: Int, visit: Visit) {
   last_room = visit.moves_to else visit.room
-  free = max(@vacated[visit.room], @vacated[last_room])
-  arrives = if visit.came_yesterday and id == 0 { at("06 15:00") } else { free + 30m }
-  leaves = free + 30m + 2h * visit.length
-  moves = free + 30m + 1h * visit.length
+  begins = max(@vacated[visit.room], @vacated[last_room]) + 30m
+  (moves, leaves) = (begins + 1h * visit.length, begins + 2h * visit.length)
+  if moves >= today().end() { return }
+  arrives = if visit.came_yesterday and id == 0 { at("06 15:00") } else { begins }
   rate = rates[visit.rate]
   rows: List<(Slot, Moment, Moment)> = if last_room == visit.room {
     [(visit.room, arrives, leaves)]
@@ -95,10 +95,14 @@ fn Hotel.book(edit self, id: Int, visit: Visit) {
   }
 
   @guests.push((last_room, moves + 30m * visit.length))
-  if rate == 0 { return }
+  owes = arrives == begins
+    or (visit.kind is :night and leaves >= at("00:00"))
+    or (visit.kind is :crew and leaves > at("15:00"))
+  if rate == 0 or not owes { return }
+
   posted = match visit.posting {
     :in_batch(minute) => at("02:00") + 1m * minute
-    :on_arrival => free + 30m
+    :on_arrival => begins
   }
 
   @post(last_room, Charge { id: "R{id}", at: posted, item: "room", amount: rate })

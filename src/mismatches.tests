@@ -1,3 +1,4 @@
+import ./drawn
 import ./fixtures { day_of, empty, extra, occupied, overnight, room_charge, stay, today }
 import ./records { Stay }
 
@@ -98,4 +99,71 @@ test "mismatches are listed in the order of their rooms" {
   room = Room { reports: [occupied("21:00")] }
   day = day_of([("1001", room), ("305", room), ("214", room)])
   expect find(day).map(mismatch => mismatch.room) == ["214", "305", "1001"]
+}
+
+// What follows is a plain model of NOTES.md's windows, in seconds. It mustn't use the real helpers.
+fn seconds_from(earlier: Moment, later: Moment) -> Int { (later - earlier).seconds() }
+
+fn leaving_leeway(guest: Stay) -> Int {
+  if guest.booking.kind is :crew and not guest.has_moved_on { 10_800 } else { 3600 }
+}
+
+fn may_be_in(guest: Stay, time: Moment) -> Bool {
+  seconds_from(time, guest.from) <= 3600
+    and seconds_from(guest.until, time) <= leaving_leeway(guest)
+}
+
+fn must_be_in(guest: Stay, time: Moment) -> Bool {
+  seconds_from(guest.from, time) >= 3600 and seconds_from(time, guest.until) > leaving_leeway(guest)
+}
+
+fn looks_entered_again(room: Room, first: Charge, second: Charge) -> Bool {
+  guests = room.stays.filter(guest => may_be_in(guest, first.at) or may_be_in(guest, second.at))
+  could_be_separate = guests.size > 1
+    and guests.any(guest => may_be_in(guest, first.at))
+    and guests.any(guest => may_be_in(guest, second.at))
+  (first.item, first.amount) == (second.item, second.amount)
+    and (first.at, first.id) < (second.at, second.id)
+    and seconds_from(first.at, second.at) <= 600
+    and not could_be_separate
+}
+
+test "on a drawn night, each extra is judged by the windows, to the second" (night: drawn.Night) {
+  for _, room in night.day().rooms {
+    found = problems(room, today())
+    standing = billing.unreversed(room.charges)
+    pairs = billing.pair_up(room.due_stays(today()), standing).pairs
+    for charge in standing.filter(charge => charge.item != "room" or charge.amount < 0) {
+      is_stray = found.has(:stray(charge))
+      is_repeated = found.has(:repeated(charge))
+      is_again = standing.any(first => looks_entered_again(room, first, charge))
+      if pairs.any(pair => pair.credit == charge) {
+        expect not is_stray and not is_repeated
+      } else if pairs.any(pair => seconds_from(pair.charge.at, charge.at).abs() <= 60) {
+        expect not is_stray and (is_again or not is_repeated)
+      } else if room.stays.any(guest => may_be_in(guest, charge.at)) {
+        expect not is_stray and is_repeated == is_again
+      } else {
+        expect is_stray and not is_repeated
+      }
+    }
+  }
+}
+
+test "on a drawn night, each report is judged by the desk's leeway, to the second" (
+  night: drawn.Night,
+) {
+  for _, room in night.day().rooms {
+    found = problems(room, today())
+    for report in room.reports {
+      is_unbooked = not room.stays.any(guest => may_be_in(guest, report.at))
+      expect found.has(:no_booking(report)) == (report.state is :occupied and is_unbooked)
+      missing = room.stays.count(guest => report.state is :empty and must_be_in(guest, report.at))
+      expect found.count(problem => problem is :found_empty(_, it) and it == report) == missing
+    }
+  }
+}
+
+test "a drawn night without its slips has an empty queue" (visits: drawn.Visits) {
+  expect find(drawn.Night { visits, slips: [] }.day()) == []
 }
