@@ -11,7 +11,14 @@ pub fn Hours.has(self, at: Moment) -> Bool { @start <= at < @end() }
 pub fn Hours.date(self) -> time.Date { time.date(@start) }
 
 // The midnight that this day's night runs through.
-pub fn Hours.midnight(self) -> Moment { @date().start_of_day() + 24h }
+pub fn Hours.midnight(self) -> Moment {
+  // This covers any date of four digits.
+  claim if @start.seconds().abs() < 300_000_000_000 {
+    @start < result <= @start + 24h and result.micros().floor_mod(86_400_000_000) == 0
+  }
+
+  @start.round_down(24h) + 24h
+}
 
 // A time of day is enough within these hours. Any other gets its date, as in "Jan 8 11:00".
 pub fn Hours.show(self, at: Moment) -> Text {

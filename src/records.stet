@@ -59,8 +59,26 @@ pub fn Stay.clashes_with(self, other: Stay) -> Bool {
   @surely_covers(both_settled) and other.surely_covers(both_settled)
 }
 
-// Whether this stay owes a room charge for the day. A guest who moves pays in the last room.
+// How many periods of 24 hours have begun between a crew's arrival and `time`.
+spec fn periods_begun(arrives: Moment, time: Moment) -> Int {
+  (time.micros() - arrives.micros()).ceil_div(86_400_000_000)
+}
+
+// A booking owes a room charge on the day that it arrives. After that a night stay owes one for
+// each midnight that it reaches, and a crew for each 24 hours begun. Only its last room pays.
+pub spec fn Stay.owes(self, hours: Hours) -> Bool {
+  arrives = @booking.arrives
+  is_last_room = not @has_moved_on and @from < hours.start + 24h
+  is_last_room
+    and (arrives >= hours.start
+      or (@booking.kind is :night and @until >= hours.midnight())
+      or (@booking.kind is :crew
+        and periods_begun(arrives, @until) > periods_begun(arrives, hours.start)))
+}
+
 pub fn Stay.is_due(self, hours: Hours) -> Bool {
+  claim result == @owes(hours)
+
   arrives = @booking.arrives
   if @has_moved_on or @from >= hours.end() { return false }
   if arrives >= hours.start { return true }
@@ -69,17 +87,23 @@ pub fn Stay.is_due(self, hours: Hours) -> Bool {
     :day => false
     :night => @until >= hours.midnight()
     :crew => {
-      until_renewal = Duration.from_ms((arrives - hours.start).ms().floor_mod(24h.ms()))
+      until_renewal = (arrives - hours.start).micros().floor_mod(24h.micros()) * 1us
       @until > hours.start + until_renewal
     }
   }
 }
 
 // A credit against the room isn't a night's charge, so it counts as an extra.
-pub fn Charge.is_for_room(self) -> Bool { @item == room_item and @amount > 0 }
+pub fn Charge.is_for_room(self) -> Bool {
+  claim result == (@item == "room" and @amount.units >= 1)
+
+  @item == room_item and @amount > 0
+}
 
 // The stays that should each have one room charge. A free stay needs none.
 pub fn Room.due_stays(self, hours: Hours) -> List<Stay> {
+  claim result == @stays.filter(stay => stay.owes(hours) and stay.booking.rate > 0)
+
   @stays.filter(stay => stay.is_due(hours) and stay.booking.rate > 0)
 }
 
