@@ -11,13 +11,66 @@ const batch_window = 1m
 // Three stays with three credits can be settled in 34 ways. This keeps a far busier room quick.
 const max_ways_to_settle = 64
 
+spec fn cancels(credit: Charge, charge: Charge) -> Bool {
+  charge.amount > 0
+    and credit.amount.units == -charge.amount.units
+    and credit.item == charge.item
+    and credit.at >= charge.at
+}
+
+// How many more times an item was charged at this price than it was credited.
+spec fn net_count(charges: [Charge], item: Str, cents: Int) -> Int {
+  charges.count(charge => charge.item == item and charge.amount.units == cents)
+    - charges.count(charge => charge.item == item and charge.amount.units == -cents)
+}
+
 // Leaves out each credit that exactly reverses an earlier charge, along with that charge.
 pub fn unreversed(charges: [Charge]) -> List<Charge> {
+  // Nothing is invented, and a credit takes just one charge with it.
+  claim every charge: Charge { result.count_of(charge) <= charges.count_of(charge) }
+  claim every like: Charge {
+    net_count(result, like.item, like.amount.units)
+      == net_count(charges, like.item, like.amount.units)
+  }
+
+  // Nothing goes without a reason, and nothing that could be reversed remains.
+  claim every gone in charges {
+    result.has(gone)
+      or gone.amount == 0
+      or charges.any(other => cancels(other, gone) or cancels(gone, other))
+  }
+
+  claim every credit in result { not result.any(charge => cancels(credit, charge)) }
+
   var standing = charges.filter(charge => charge.amount != 0).sorted_by(charge => charge.at)
-  for credit in standing.filter(charge => charge.amount < 0) {
+  given = standing.filter(charge => charge.amount < 0)
+  for done, credit in given {
+    invariant every charge: Charge { standing.count_of(charge) <= charges.count_of(charge) }
+    invariant every like: Charge {
+      net_count(standing, like.item, like.amount.units)
+        == net_count(charges, like.item, like.amount.units)
+    }
+
+    invariant every gone in charges {
+      standing.has(gone)
+        or gone.amount == 0
+        or charges.any(other => cancels(other, gone) or cancels(gone, other))
+    }
+
+    invariant every charge in standing { charges.has(charge) }
+    invariant every left in standing {
+      if standing.any(charge => cancels(left, charge)) {
+        standing.count_of(left) <= given[done..].count_of(left)
+      }
+    }
+
     reversed = standing.find_last_where(charge => reverses(credit, charge)) else continue
-    _ = standing.remove(reversed)
-    standing.retain(charge => charge != credit)
+    reversing = standing.find(credit) else panic("a credit stands until its turn")
+    spec (before, partner) = (standing, standing[reversed])
+    prove cancels(credit, partner) and charges.has(credit) and charges.has(partner)
+    _ = standing.remove(max(reversed, reversing))
+    _ = standing.remove(min(reversed, reversing))
+    prove every kept in before { kept == credit or kept == partner or standing.has(kept) }
   }
 
   standing
