@@ -1,4 +1,6 @@
 // Works out what each of a room's charges is for.
+part matching, owners
+
 import ./clock { Hours }
 import ./records { Charge, Room, Stay }
 
@@ -7,9 +9,6 @@ const repeat_window = 10m
 
 // An extra that's posted this close to a stay's room charge, as its tax is, goes with that stay.
 const batch_window = 1m
-
-// Three stays with three credits can be settled in 34 ways. This keeps a far busier room quick.
-const max_ways_to_settle = 64
 
 spec fn cancels(credit: Charge, charge: Charge) -> Bool {
   charge.amount > 0
@@ -82,114 +81,6 @@ fn credits(credit: Charge, charge: Charge) -> Bool {
 
 fn reverses(credit: Charge, charge: Charge) -> Bool {
   credit.amount + charge.amount == 0 and credits(credit, charge)
-}
-
-// Whether the credit brings a room charge down to the stay's rate.
-fn settles(credit: Charge, charge: Charge, stay: Stay) -> Bool {
-  credits(credit, charge) and charge.amount + credit.amount == stay.booking.rate
-}
-
-// A stay, the room charge that's matched to it, and the credit that settles that, if one does.
-pub data Pair { stay: Stay, charge: Charge, credit: Charge? }
-
-pub fn Pair.comes_to_rate(self) -> Bool {
-  @charge.amount == @stay.booking.rate or @credit is not none
-}
-
-pub fn Pair.charges(self) -> List<Charge> {
-  if @credit is some(credit) { [@charge, credit] } else { [@charge] }
-}
-
-pub data Pairing {
-  pairs: List<Pair>,
-  unbilled: List<Stay>,
-  surplus: List<Charge>,
-  unused_credits: List<Charge>,
-}
-
-// Gives each due stay one room charge. Those are often posted in one batch at night, long after a
-// daytime guest has gone, so the amount counts for more than the time.
-pub fn pair_up(due: [Stay], charges: [Charge]) -> Pairing {
-  var pairing = Pairing {
-    pairs: [],
-    unbilled: due,
-    surplus: charges.filter(charge => charge.is_for_room()),
-    unused_credits: charges.filter(charge => charge.amount < 0),
-  }
-
-  // Of two equal credits, the one that's left over has to be the one that `is_repeat` would name.
-  pairing.unused_credits.sort_by(credit => (credit.at, credit.id[..]))
-
-  // A charge at one stay's rate may be a cheaper stay's that has been credited, so compare.
-  ways = ways_to_settle(pairing).map(way => completed(way))
-  ways.min_by(way => way.unbilled.size + way.pairs.count(pair => not pair.comes_to_rate()))
-    else panic("the first way settles nothing")
-}
-
-// The ways in which the credits could settle some of the stays, beginning with none of them.
-fn ways_to_settle(unmatched: Pairing) -> List<Pairing> {
-  var ways: List<Pairing> = [unmatched]
-  for credit in unmatched.unused_credits {
-    if ways.size >= max_ways_to_settle { break }
-    ways += ways.flat_map(way => way.unbilled.filter_map(stay => way.settled(stay, credit)))
-  }
-
-  ways
-}
-
-fn Pairing.settled(self, stay: Stay, credit: Charge) -> Pairing? {
-  index = try @surplus.find_where(charge => settles(credit, charge, stay))
-  var way = self
-  way.pairs.push(Pair {
-    stay: way.unbilled.remove(try @unbilled.find(stay)),
-    charge: way.surplus.remove(index),
-    credit: way.unused_credits.remove(try @unused_credits.find(credit)),
-  })
-
-  way
-}
-
-fn completed(take way: Pairing) -> Pairing {
-  for price in Price.all {
-    way.pair(price, in_time: true)
-    way.pair(price, in_time: false)
-  }
-
-  way
-}
-
-// How a room charge has to compare with a stay's rate.
-type Price = exact | credited | any_price
-
-// With `in_time`, the charge also has to be posted while the guest may be in the room.
-fn Pairing.pair(edit self, price: Price, in_time: Bool) {
-  for stay in replace(edit @unbilled, []) {
-    found = @surplus.find_where(
-      charge => (not in_time or stay.may_cover(charge.at)) and @has_price(charge, stay, price)
-    )
-
-    if found is some(index) {
-      charge = @surplus.remove(index)
-      settling = @unused_credits.find_where(credit => settles(credit, charge, stay))
-      credit: Charge? = if settling is some(at) { @unused_credits.remove(at) } else { none }
-      @pairs.push(Pair { stay, charge, credit })
-    } else {
-      @unbilled.push(stay)
-    }
-  }
-}
-
-fn Pairing.has_price(self, charge: Charge, stay: Stay, price: Price) -> Bool {
-  match price {
-    :exact => charge.amount == stay.booking.rate
-    :credited => @unused_credits.any(credit => settles(credit, charge, stay))
-    :any_price => true
-  }
-}
-
-// Such a credit is part of its stay's room charge, and not an extra.
-pub fn Pairing.is_settling(self, credit: Charge) -> Bool {
-  @pairs.any(pair => pair.credit == credit)
 }
 
 spec fn is_within_an_hour(charge: Charge, stay: Stay) -> Bool {
@@ -377,52 +268,4 @@ fn Pairing.one_each(self, alike: [Charge]) -> List<Charge> {
   }
 
   own + rest.first_items(stays.size - own.size)
-}
-
-// Whose each extra is, so that it can be moved or voided with that stay's room charge. One that
-// goes with several stays is left out, unless they have one each.
-// Each rule overrides those before it.
-pub fn Pairing.owners(self, charges: [Charge]) -> Map<Charge, Stay> {
-  var batch = charges.filter(charge => @goes_with_a_stay(charge) and not @is_settling(charge))
-  var owners = Map<Charge, Stay>()
-
-  // Each room charge is followed by its tax, and of those posted together the higher pays more.
-  batch.sort_by(extra => (extra.at, extra.amount, extra.id[..]))
-  for _, extras in batch.group_by(extra => extra.item[..]) {
-    stays = @beside(extras).sorted_by(pair => (pair.charge.at, pair.charge.amount))
-    deal_out(extras, stays, edit owners)
-  }
-
-  // A higher rate pays a higher tax.
-  batch.sort_by(extra => (extra.amount, extra.at, extra.id[..]))
-  for _, extras in batch.group_by(extra => extra.item[..]) {
-    stays = @beside(extras).sorted_by(pair => (pair.charge.amount, pair.charge.at))
-    deal_out(extras, stays, edit owners)
-  }
-
-  // Equal extras are posted in the order of their room charges.
-  for _, alike in batch.group_by(extra => (extra.item[..], extra.amount)) {
-    deal_out(
-      alike,
-      @beside(alike).sorted_by(pair => (pair.charge.at, pair.charge.id[..])),
-      edit owners,
-    )
-  }
-
-  for extra in batch {
-    if @beside([extra]) is [only] { owners[extra] = only.stay }
-  }
-
-  owners
-}
-
-// Gives each stay the extra in the same position, or gives none unless all of them fit. Half a deal
-// could give one stay's only tax to another that has its own.
-fn deal_out(extras: [Charge], stays: [Pair], edit owners: Map<Charge, Stay>) {
-  if extras.size != stays.size { return }
-  for index, pair in stays {
-    if not is_beside(extras[index], pair.charge) { return }
-  }
-
-  for index, pair in stays { owners[extras[index]] = pair.stay }
 }
