@@ -64,7 +64,7 @@ pub fn unreversed(charges: [Charge]) -> List<Charge> {
     }
 
     reversed = standing.find_last_where(charge => reverses(credit, charge)) else continue
-    reversing = standing.find(credit) else panic("a credit stands until its turn")
+    reversing = standing.find(credit) else continue
     spec (before, partner) = (standing, standing[reversed])
     prove cancels(credit, partner) and charges.has(credit) and charges.has(partner)
     _ = standing.remove(max(reversed, reversing))

@@ -27,9 +27,72 @@ pub data Pairing {
   unused_credits: List<Charge>,
 }
 
+// Each due stay and each room charge is matched once or left over, and no credit is used twice.
+pub spec fn Pairing.accounts_for(self, due: [Stay], charges: [Charge]) -> Bool {
+  (every stay: Stay { @times_listed(stay) == due.count_of(stay) })
+    and @accounts_for_charges(charges)
+}
+
+spec fn Pairing.times_listed(self, stay: Stay) -> Int {
+  @pairs.count(pair => pair.stay == stay) + @unbilled.count_of(stay)
+}
+
+spec fn Pairing.accounts_for_charges(self, charges: [Charge]) -> Bool {
+  (every charge: Charge {
+    @pairs.count(pair => pair.charge == charge) + @surplus.count_of(charge)
+      == if charge.is_for_room() { charges.count_of(charge) } else { 0 }
+  })
+    and (every credit: Charge {
+      @pairs.count(pair => pair.credit == credit) + @unused_credits.count_of(credit)
+        == if credit.amount < 0 { charges.count_of(credit) } else { 0 }
+    })
+}
+
+spec fn brings_to_rate(credit: Charge, pair: Pair) -> Bool {
+  credit.amount < 0
+    and credit.item == pair.charge.item
+    and credit.at >= pair.charge.at
+    and pair.charge.amount.units + credit.amount.units == pair.stay.booking.rate.units
+}
+
+// A pair's credit brings it to its rate, and it goes without one only if none that's left would.
+spec fn Pairing.credits_settle(self) -> Bool {
+  every pair in @pairs {
+    if pair.credit is some(credit) {
+      brings_to_rate(credit, pair)
+    } else {
+      every credit in @unused_credits { not brings_to_rate(credit, pair) }
+    }
+  }
+}
+
+// How badly a room charge fits a stay. The amount counts for more than the time.
+spec fn misfit(stay: Stay, charge: Charge) -> Int {
+  2 * Int(charge.amount != stay.booking.rate) + Int(not stay.may_cover(charge.at))
+}
+
+spec fn Pair.misfit(self) -> Int {
+  if @credit is none { misfit(@stay, @charge) } else { 0 }
+}
+
+// No stay and room charge fit each other better than both of them fit what they were given.
+spec fn Pairing.is_stable(self) -> Bool {
+  every pair in @pairs {
+    (every other in @pairs {
+      misfit(pair.stay, other.charge) >= min(pair.misfit(), other.misfit())
+    })
+      and (every charge in @surplus { misfit(pair.stay, charge) >= pair.misfit() })
+      and (every stay in @unbilled { misfit(stay, pair.charge) >= pair.misfit() })
+  }
+}
+
 // Gives each due stay one room charge. Those are often posted in one batch at night, long after a
 // daytime guest has gone, so the amount counts for more than the time.
 pub fn pair_up(due: [Stay], charges: [Charge]) -> Pairing {
+  claim result.accounts_for(due, charges)
+  claim result.credits_settle() and result.is_stable()
+  claim result.unbilled.is_empty() or result.surplus.is_empty()
+
   var pairing = Pairing {
     pairs: [],
     unbilled: due,
@@ -46,10 +109,33 @@ pub fn pair_up(due: [Stay], charges: [Charge]) -> Pairing {
     else panic("the first way settles nothing")
 }
 
+// Both hold the same stays, room charges and credits, however those are matched.
+spec fn Pairing.rearranges(self, other: Pairing) -> Bool {
+  (every stay: Stay { @times_listed(stay) == other.times_listed(stay) }) and @has_charges_of(other)
+}
+
+spec fn Pairing.has_charges_of(self, other: Pairing) -> Bool {
+  every charge: Charge {
+    @pairs.count(pair => pair.charge == charge) + @surplus.count_of(charge)
+        == other.pairs.count(pair => pair.charge == charge) + other.surplus.count_of(charge)
+      and @pairs.count(pair => pair.credit == charge) + @unused_credits.count_of(charge)
+        == other.pairs.count(pair => pair.credit == charge) + other.unused_credits.count_of(charge)
+  }
+}
+
+spec fn Pairing.is_all_credited(self) -> Bool {
+  every pair in @pairs { pair.credit is some(credit) and brings_to_rate(credit, pair) }
+}
+
 // The ways in which the credits could settle some of the stays, beginning with none of them.
 fn ways_to_settle(unmatched: Pairing) -> List<Pairing> {
+  require unmatched.pairs.is_empty()
+  claim every way in result { way.rearranges(unmatched) and way.is_all_credited() }
+
   var ways: List<Pairing> = [unmatched]
   for credit in unmatched.unused_credits {
+    invariant every way in ways { way.rearranges(unmatched) and way.is_all_credited() }
+
     if ways.size >= max_ways_to_settle { break }
     ways += ways.flat_map(way => way.unbilled.filter_map(stay => way.settled(stay, credit)))
   }
@@ -58,6 +144,10 @@ fn ways_to_settle(unmatched: Pairing) -> List<Pairing> {
 }
 
 fn Pairing.settled(self, stay: Stay, credit: Charge) -> Pairing? {
+  claim if result is some(next) {
+    next.rearranges(self) and (next.is_all_credited() or not @is_all_credited())
+  }
+
   index = try @surplus.find_where(charge => settles(credit, charge, stay))
   var way = self
   way.pairs.push(Pair {
@@ -69,10 +159,20 @@ fn Pairing.settled(self, stay: Stay, credit: Charge) -> Pairing? {
   way
 }
 
-fn completed(take way: Pairing) -> Pairing {
-  for price in Price.all {
-    way.pair(price, in_time: true)
-    way.pair(price, in_time: false)
+fn completed(start: Pairing) -> Pairing {
+  claim result.rearranges(start)
+  claim if start.is_all_credited() { result.credits_settle() and result.is_stable() }
+  claim result.unbilled.is_empty() or result.surplus.is_empty()
+
+  var way = start
+  way.pair(:exact, in_time: true)
+  way.pair(:exact, in_time: false)
+  way.pair(:credited, in_time: true)
+  way.pair(:credited, in_time: false)
+  way.pair(:any_price, in_time: true)
+  way.pair(:any_price, in_time: false)
+  prove if way.unbilled.first() is some(stay) and way.surplus.first() is some(charge) {
+    misfit(stay, charge) >= 4
   }
 
   way
@@ -81,9 +181,54 @@ fn completed(take way: Pairing) -> Pairing {
 // How a room charge has to compare with a stay's rate.
 type Price = exact | credited | any_price
 
+// The worst misfit of the pairs that a pass makes.
+spec fn worst_misfit(price: Price, in_time: Bool) -> Int {
+  match price {
+    :exact => Int(not in_time)
+    :credited => 0
+    :any_price => 2 + Int(not in_time)
+  }
+}
+
+spec fn misfits_by(stays: [Stay], charges: [Charge], least: Int) -> Bool {
+  every stay in stays {
+    every charge in charges { misfit(stay, charge) >= least }
+  }
+}
+
 // With `in_time`, the charge also has to be posted while the guest may be in the room.
 fn Pairing.pair(edit self, price: Price, in_time: Bool) {
-  for stay in replace(edit @unbilled, []) {
+  spec worst = worst_misfit(price, in_time)
+  proved require misfits_by(@unbilled, @surplus, worst)
+  claim @rearranges(old self)
+  claim if (old self).credits_settle() { @credits_settle() }
+  claim if (old self).is_stable() { @is_stable() }
+  claim every stay in @unbilled { (old @unbilled).has(stay) }
+  claim every charge in @surplus { (old @surplus).has(charge) }
+  claim price is :credited or misfits_by(@unbilled, @surplus, worst + 1)
+
+  waiting = replace(edit @unbilled, [])
+  for done, stay in waiting {
+    invariant every each: Stay {
+      @times_listed(each) + waiting[done..].count_of(each) == (old self).times_listed(each)
+    }
+
+    invariant @has_charges_of(old self)
+    invariant if (old self).credits_settle() { @credits_settle() }
+    invariant if (old self).is_stable() {
+      every pair in @pairs {
+        (every other in @pairs {
+          misfit(pair.stay, other.charge) >= min(pair.misfit(), other.misfit())
+        })
+          and (every charge in @surplus { misfit(pair.stay, charge) >= pair.misfit() })
+          and (every each in waiting { misfit(each, pair.charge) >= pair.misfit() })
+      }
+    }
+
+    invariant every each in @unbilled { waiting.has(each) }
+    invariant every charge in @surplus { (old @surplus).has(charge) }
+    invariant price is :credited or misfits_by(@unbilled, @surplus, worst + 1)
+
     found = @surplus.find_where(
       charge => (not in_time or stay.may_cover(charge.at)) and @has_price(charge, stay, price)
     )
