@@ -1,38 +1,92 @@
 // Works out which stay an extra belongs to.
 part of billing
 
+spec fn Pairing.is_extra(self, charge: Charge) -> Bool {
+  not charge.is_for_room() and every pair in @pairs { pair.credit != charge }
+}
+
+spec fn owns_one(owners: Map<Charge, Stay>, pair: Pair, item: Str) -> Bool {
+  any extra: Charge {
+    owners.get(extra) == pair.stay and extra.item == item and is_within_a_minute(extra, pair.charge)
+  }
+}
+
+// Each of these extras goes with its owner, and every stay that it goes with owns one of that item.
+spec fn Pairing.is_fair_deal(self, owners: Map<Charge, Stay>) -> Bool {
+  every extra: Charge {
+    if owners.get(extra) is some(owner) {
+      @pairs.any(pair => pair.stay == owner and is_within_a_minute(extra, pair.charge))
+        and every pair in @pairs {
+          if is_within_a_minute(extra, pair.charge) { owns_one(owners, pair, extra.item) }
+        }
+    }
+  }
+}
+
+spec fn Pairing.goes_with_one_stay(self, extra: Charge) -> Bool {
+  @pairs.count(pair => is_within_a_minute(extra, pair.charge)) == 1
+}
+
 // Whose each extra is, so that it can be moved or voided with that stay's room charge. One that
 // goes with several stays is left out, unless they have one each.
-// Each rule overrides those before it.
 pub fn Pairing.owners(self, charges: [Charge]) -> Map<Charge, Stay> {
+  claim @is_fair_deal(result)
+  claim every extra: Charge {
+    if result.has(extra) { charges.has(extra) and @is_extra(extra) }
+  }
+
+  claim every extra in charges {
+    if @is_extra(extra) and @goes_with_one_stay(extra) { result.has(extra) }
+  }
+
   var batch = charges.filter(charge => @goes_with_a_stay(charge) and not @is_settling(charge))
   var owners = Map<Charge, Stay>()
 
-  // Each room charge is followed by its tax, and of those posted together the higher pays more.
+  // Each deal overrides those before it. A room charge is followed by its tax, and of those posted
+  // together the higher pays more.
   batch.sort_by(extra => (extra.at, extra.amount, extra.id[..]))
   for _, extras in batch.group_by(extra => extra.item[..]) {
+    invariant @is_fair_deal(owners) and every extra: Charge {
+      if owners.has(extra) { batch.has(extra) }
+    }
+
     stays = @beside(extras).sorted_by(pair => (pair.charge.at, pair.charge.amount))
-    deal_out(extras, stays, edit owners)
+    @deal_out(extras, stays, edit owners)
   }
 
   // A higher rate pays a higher tax.
   batch.sort_by(extra => (extra.amount, extra.at, extra.id[..]))
   for _, extras in batch.group_by(extra => extra.item[..]) {
+    invariant @is_fair_deal(owners) and every extra: Charge {
+      if owners.has(extra) { batch.has(extra) }
+    }
+
     stays = @beside(extras).sorted_by(pair => (pair.charge.amount, pair.charge.at))
-    deal_out(extras, stays, edit owners)
+    @deal_out(extras, stays, edit owners)
   }
 
   // Equal extras are posted in the order of their room charges.
   for _, alike in batch.group_by(extra => (extra.item[..], extra.amount)) {
-    deal_out(
-      alike,
-      @beside(alike).sorted_by(pair => (pair.charge.at, pair.charge.id[..])),
-      edit owners,
-    )
+    invariant @is_fair_deal(owners) and every extra: Charge {
+      if owners.has(extra) { batch.has(extra) }
+    }
+
+    stays = @beside(alike).sorted_by(pair => (pair.charge.at, pair.charge.id[..]))
+    @deal_out(alike, stays, edit owners)
   }
 
-  for extra in batch {
-    if @beside([extra]) is [only] { owners[extra] = only.stay }
+  for done, extra in batch {
+    invariant @is_fair_deal(owners) and every each: Charge {
+      if owners.has(each) { batch.has(each) }
+    }
+
+    invariant every each in batch[..done] {
+      if @goes_with_one_stay(each) { owners.has(each) }
+    }
+
+    stays = @beside([extra])
+    prove stays.size == @pairs.count(pair => is_within_a_minute(extra, pair.charge))
+    @deal_out([extra], stays, edit owners)
   }
 
   owners
@@ -40,11 +94,53 @@ pub fn Pairing.owners(self, charges: [Charge]) -> Map<Charge, Stay> {
 
 // Gives each stay the extra in the same position, or gives none unless all of them fit. Half a deal
 // could give one stay's only tax to another that has its own.
-fn deal_out(extras: [Charge], stays: [Pair], edit owners: Map<Charge, Stay>) {
-  if extras.size != stays.size { return }
-  for index, pair in stays {
-    if not is_beside(extras[index], pair.charge) { return }
+fn Pairing.deal_out(self, extras: [Charge], stays: [Pair], edit owners: Map<Charge, Stay>) {
+  proved require every extra in extras { extra.item == extras[0].item }
+  proved require every pair: Pair {
+    stays.has(pair)
+      == (@pairs.has(pair) and extras.any(extra => is_within_a_minute(extra, pair.charge)))
   }
 
-  for index, pair in stays { owners[extras[index]] = pair.stay }
+  claim if @is_fair_deal(old owners) { @is_fair_deal(owners) }
+  claim every extra: Charge {
+    if (old owners).has(extra) { owners.has(extra) }
+  }
+
+  claim every extra: Charge {
+    if owners.has(extra) { (old owners).has(extra) or extras.has(extra) }
+  }
+
+  claim if extras is [extra] and stays.size == 1 { owners.has(extra) }
+
+  if extras.size != stays.size { return }
+  prove every pair in stays { extras.any(extra => is_within_a_minute(extra, pair.charge)) }
+  for index, pair in stays {
+    invariant every i in 0..index { is_within_a_minute(extras[i], stays[i].charge) }
+    invariant every i in 0..index {
+      every j in 0..i { extras[i] != extras[j] }
+    }
+
+    // The map couldn't give two copies of one charge to different stays.
+    extra = extras[index]
+    if not is_beside(extra, pair.charge) or extras[..index].has(extra) { return }
+  }
+
+  for index, pair in stays {
+    invariant every i in 0..index { owners.get(extras[i]) == stays[i].stay }
+    invariant every other: Charge {
+      extras[..index].has(other) or owners.get(other) == (old owners).get(other)
+    }
+
+    owners[extras[index]] = pair.stay
+  }
+
+  prove every i in 0..stays.size {
+    owners.get(extras[i]) == stays[i].stay and owns_one(owners, stays[i], extras[0].item)
+  }
+
+  prove every pair in @pairs {
+    every item: Text {
+      if owns_one(old owners, pair, item) { owns_one(owners, pair, item) }
+    }
+  }
 }
