@@ -16,7 +16,7 @@ pub fn Pair.comes_to_rate(self) -> Bool {
   @charge.amount == @stay.booking.rate or @credit is not none
 }
 
-pub fn Pair.charges(self) -> List<Charge> {
+fn Pair.charges(self) -> List<Charge> {
   if @credit is some(credit) { [@charge, credit] } else { [@charge] }
 }
 

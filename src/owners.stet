@@ -1,8 +1,128 @@
-// Works out which stay an extra belongs to.
+// Works out which charges are a stay's own, so that they can be moved or voided with it.
 part of billing
 
 spec fn Pairing.is_extra(self, charge: Charge) -> Bool {
   not charge.is_for_room() and every pair in @pairs { pair.credit != charge }
+}
+
+spec fn Pairing.goes_with_one_stay(self, extra: Charge) -> Bool {
+  @pairs.count(pair => is_within_a_minute(extra, pair.charge)) == 1
+}
+
+// Another stay that the extra goes with is left one of that item when these are taken away.
+spec fn Pairing.leaves_others_one(
+  self,
+  extra: Charge,
+  stay: Stay,
+  taken: [Charge],
+  charges: [Charge],
+) -> Bool {
+  every pair in @pairs {
+    if pair.stay != stay and is_within_a_minute(extra, pair.charge) {
+      any kept in charges {
+        kept.item == extra.item and is_within_a_minute(kept, pair.charge) and not taken.has(kept)
+      }
+    }
+  }
+}
+
+// The charge is the stay's room charge, the credit that settles that, or an extra that goes with
+// it.
+pub spec fn Pairing.is_own(
+  self,
+  charge: Charge,
+  stay: Stay,
+  taken: [Charge],
+  charges: [Charge],
+) -> Bool {
+  any pair in @pairs {
+    pair.stay == stay
+      and (pair.charge == charge
+        or pair.credit == charge
+        or (@is_extra(charge)
+          and is_within_a_minute(charge, pair.charge)
+          and @leaves_others_one(charge, stay, taken, charges)))
+  }
+}
+
+// An extra from a time when nobody else had the room, which doesn't go with just one stay.
+pub spec fn Pairing.is_purchase(self, charge: Charge, stay: Stay, stays: [Stay]) -> Bool {
+  @is_extra(charge)
+    and not @goes_with_one_stay(charge)
+    and stay.may_cover(charge.at)
+    and every other in stays {
+      other == stay or charge.at < other.from or charge.at > other.until
+    }
+}
+
+// These are one stay's room charge, its credit, and every extra that goes with that stay alone.
+pub spec fn Pairing.is_whole_bill(self, taken: [Charge], stay: Stay, charges: [Charge]) -> Bool {
+  any pair in @pairs {
+    pair.stay == stay
+      and taken.has(pair.charge)
+      and (if pair.credit is some(credit) { taken.has(credit) })
+      and every extra in charges {
+        if @is_extra(extra)
+            and @goes_with_one_stay(extra)
+            and is_within_a_minute(extra, pair.charge) {
+          taken.has(extra)
+        }
+      }
+  }
+}
+
+// A stay's own charges, and which others it takes along if it moves.
+pub data Folio {
+  // Its room charge and any credit that settles that.
+  for_room: List<Charge>,
+  // Its share of the extras that go with it.
+  share: List<Charge>,
+  // That share, and the other extras and credits from its time in the room.
+  extras: List<Charge>,
+}
+
+pub fn Pairing.folio(self, stay: Stay, stays: [Stay], charges: [Charge]) -> Folio {
+  proved require every pair in @pairs { pair.charge.is_for_room() }
+  claim every charge in result.for_room + result.share {
+    @is_own(charge, stay, result.for_room + result.extras, charges)
+  }
+
+  claim every charge in result.share { result.extras.has(charge) }
+  claim every charge in result.extras {
+    result.share.has(charge) or @is_purchase(charge, stay, stays)
+  }
+
+  claim if result.for_room.is_empty() {
+    result.share.is_empty()
+  } else {
+    @is_whole_bill(result.for_room + result.share, stay, charges)
+  }
+
+  owners = @owners(charges)
+  own = @pairs.first_where(pair => pair.stay == stay)
+  folio = Folio {
+    for_room: own?.charges() else [],
+    share: charges.filter(charge => owners.get(charge) == stay),
+    extras: charges.filter(charge => {
+      if owners.get(charge) is some(owner) { return owner == stay }
+      not charge.is_for_room()
+        and not @is_settling(charge)
+        and stay.may_cover(charge.at)
+        and not stays.any(other => other != stay and other.covers(charge.at))
+    }),
+  }
+
+  prove every kept: Charge {
+    if owners.get(kept) is some(owner) and owner != stay {
+      charges.has(kept) and not (folio.for_room + folio.extras).has(kept)
+    }
+  }
+
+  prove every extra in folio.share {
+    @leaves_others_one(extra, stay, folio.for_room + folio.extras, charges)
+  }
+
+  folio
 }
 
 spec fn owns_one(owners: Map<Charge, Stay>, pair: Pair, item: Str) -> Bool {
@@ -23,13 +143,9 @@ spec fn Pairing.is_fair_deal(self, owners: Map<Charge, Stay>) -> Bool {
   }
 }
 
-spec fn Pairing.goes_with_one_stay(self, extra: Charge) -> Bool {
-  @pairs.count(pair => is_within_a_minute(extra, pair.charge)) == 1
-}
-
 // Whose each extra is, so that it can be moved or voided with that stay's room charge. One that
 // goes with several stays is left out, unless they have one each.
-pub fn Pairing.owners(self, charges: [Charge]) -> Map<Charge, Stay> {
+fn Pairing.owners(self, charges: [Charge]) -> Map<Charge, Stay> {
   claim @is_fair_deal(result)
   claim every extra: Charge {
     if result.has(extra) { charges.has(extra) and @is_extra(extra) }

@@ -186,15 +186,12 @@ fn moving(source: Findings, stay: Stay, at: Moment, cause: Cause) -> List<Guess>
   require cause is :room_move(_) | :swapped_booking(_)
   claim are_fair(result, source)
 
-  all_extras = source.extras_of(stay)
-  extras =
-    all_extras.filter(charge => at == stay.from or at <= charge.at or not stay.may_cover(charge.at))
-  bill = source.bill_of(stay)
-  var choices: List<List<Charge>> = [extras.filter(charge => not bill.has(charge))]
-  if not bill.is_empty() {
-    choices.push(extras + bill.filter(charge => not all_extras.has(charge)))
-  }
-
+  folio = source.folio(stay)
+  extras = folio.extras.filter(
+    charge => at == stay.from or at <= charge.at or not stay.may_cover(charge.at)
+  )
+  var choices: List<List<Charge>> = [extras.filter(charge => not folio.share.has(charge))]
+  if not folio.for_room.is_empty() { choices.push(extras + folio.for_room) }
   choices.map(charges => Guess {
     cause,
     corrections: [Correction.move_stay(stay, at)]
@@ -218,7 +215,8 @@ fn absences(findings: Findings, stay: Stay) -> List<Guess> {
     guesses.insert(0, Guess { cause: :no_show(stay.booking), corrections: [:cancel_stay(stay)] })
   }
 
-  refund = findings.bill_of(stay).map(charge => Correction.void_charge(charge))
+  folio = findings.folio(stay)
+  refund = (folio.for_room + folio.share).map(charge => Correction.void_charge(charge))
   guesses.flat_map(guess => without_and_with(guess, refund))
 }
 
@@ -262,29 +260,9 @@ fn Findings.signs_of_a_guest(self) -> List<Moment> {
   })
 }
 
-// The stay's room charge, if it has one, any credit that settles that, and then its share of the
-// extras that go with it.
-fn Findings.bill_of(self, stay: Stay) -> List<Charge> {
+fn Findings.folio(self, stay: Stay) -> billing.Folio {
   charges = billing.unreversed(@room.charges)
-  pairing = billing.pair_up(@room.due_stays(@hours), charges)
-  own = pairing.pairs.first_where(pair => pair.stay == stay) else return []
-  owners = pairing.owners(charges)
-  own.charges() + charges.filter(charge => owners.get(charge) == stay)
-}
-
-// That share, and the other extras and credits from this stay's time, unless another guest had the
-// room by then.
-fn Findings.extras_of(self, stay: Stay) -> List<Charge> {
-  charges = billing.unreversed(@room.charges)
-  pairing = billing.pair_up(@room.due_stays(@hours), charges)
-  owners = pairing.owners(charges)
-  charges.filter(charge => {
-    if owners.get(charge) is some(owner) { return owner == stay }
-    not charge.is_for_room()
-      and not pairing.is_settling(charge)
-      and stay.may_cover(charge.at)
-      and not @room.stays.any(other => other != stay and other.covers(charge.at))
-  })
+  billing.pair_up(@room.due_stays(@hours), charges).folio(stay, @room.stays, charges)
 }
 
 expect is_digit_swap("412", each("421", "142"))
