@@ -30,6 +30,13 @@ pub fn offer(day: Day, mismatch: Mismatch) -> List<Explanation> {
     }
   }
 
+  // A stay that's cut short or moved takes no other stay's charges with it.
+  claim every offered in result {
+    Proposal { cause, fix } = offered.proposal
+    day.rooms.get(fix.from) is some(room)
+      and proposals.takes_no_others(cause, fix.corrections, room, day.hours)
+  }
+
   // An explanation that moves a charge doesn't change the day's total by a cent.
   claim every offered in result {
     fix = offered.proposal.fix

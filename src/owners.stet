@@ -45,6 +45,19 @@ pub spec fn Pairing.is_own(
   }
 }
 
+pub proof fn taking_fewer_is_fair(
+  pairing: Pairing,
+  stay: Stay,
+  fewer: [Charge],
+  more: [Charge],
+  charges: [Charge],
+) {
+  require every charge in fewer { more.has(charge) }
+  claim every charge in fewer {
+    if pairing.is_own(charge, stay, more, charges) { pairing.is_own(charge, stay, fewer, charges) }
+  }
+}
+
 // An extra from a time when nobody else had the room, which doesn't go with just one stay.
 pub spec fn Pairing.is_purchase(self, charge: Charge, stay: Stay, stays: [Stay]) -> Bool {
   @is_extra(charge)

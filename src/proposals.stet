@@ -37,13 +37,55 @@ pub fn Findings.new(day: Day, number: Str) -> Findings {
 
 data Guess { cause: Cause, corrections: List<Correction> }
 
-// A double entry voids one spare charge and no more, and a fix that moves a charge only moves
-// things.
+// A double entry voids one spare charge and no more, a fix that moves a charge only moves things,
+// and a stay takes only its own charges with it.
 pub spec fn is_fair(cause: Cause, made: [Correction], room: Room, hours: Hours) -> Bool {
   if cause is :entered_twice(charge) {
     made == [:void_charge(charge)] and mismatches.is_spare(charge, room, hours)
   } else {
-    corrections.only_moves(made) or every correction in made { correction is not :move_charge(_) }
+    (corrections.only_moves(made) or every correction in made { correction is not :move_charge(_) })
+      and takes_no_others(cause, made, room, hours)
+  }
+}
+
+// The charges that are voided or moved out of the room.
+spec fn taken_by(made: [Correction]) -> [Charge] {
+  made.flat_map(correction => {
+    if correction is :void_charge(charge) | :move_charge(charge) { [charge] } else { [] }
+  })
+}
+
+// Whatever the corrections void or move belongs to the stay that the cause names, or to no stay.
+pub spec fn takes_no_others(cause: Cause, made: [Correction], room: Room, hours: Hours) -> Bool {
+  taken = taken_by(made)
+  match cause {
+    :no_show(booking) | :left_early(booking) => made.first()
+        is some(:cancel_stay(stay) | :change_departure(stay, _))
+      and stay.booking == booking
+      and (taken.is_empty() or is_refund(taken, stay, room, hours))
+    :room_move(booking) | :swapped_booking(booking) => made.first() is some(:move_stay(stay, _))
+      and stay.booking == booking
+      and may_move_with(taken, stay, room, hours)
+    :entered_twice(_) | :wrong_room(_) => true
+    :never_posted(_) | :wrong_amount(_, _) | :swapped_report(_) | :stayed_on(_) => taken.is_empty()
+  }
+}
+
+// These are the stay's whole bill, and nothing else.
+spec fn is_refund(taken: [Charge], stay: Stay, room: Room, hours: Hours) -> Bool {
+  opaque
+  charges = billing.unreversed(room.charges)
+  pairing = billing.pair_up(room.due_stays(hours), charges)
+  pairing.is_whole_bill(taken, stay, charges)
+    and every charge in taken { pairing.is_own(charge, stay, taken, charges) }
+}
+
+spec fn may_move_with(taken: [Charge], stay: Stay, room: Room, hours: Hours) -> Bool {
+  opaque
+  charges = billing.unreversed(room.charges)
+  pairing = billing.pair_up(room.due_stays(hours), charges)
+  every charge in taken {
+    pairing.is_own(charge, stay, taken, charges) or pairing.is_purchase(charge, stay, room.stays)
   }
 }
 
@@ -183,7 +225,7 @@ fn room_moves(source: Findings, stay: Stay, target: Findings) -> List<Guess> {
 // A stay takes its extras, except those from its time in the old room. Its room charge, and what
 // goes with that, may have to stay behind for another guest.
 fn moving(source: Findings, stay: Stay, at: Moment, cause: Cause) -> List<Guess> {
-  require cause is :room_move(_) | :swapped_booking(_)
+  require cause is :room_move(booking) | :swapped_booking(booking) and booking == stay.booking
   claim are_fair(result, source)
 
   folio = source.folio(stay)
@@ -192,11 +234,15 @@ fn moving(source: Findings, stay: Stay, at: Moment, cause: Cause) -> List<Guess>
   )
   var choices: List<List<Charge>> = [extras.filter(charge => not folio.share.has(charge))]
   if not folio.for_room.is_empty() { choices.push(extras + folio.for_room) }
-  choices.map(charges => Guess {
-    cause,
-    corrections: [Correction.move_stay(stay, at)]
-      + charges.map(charge => Correction.move_charge(charge)),
-  })
+  prove every charges in choices { may_move_with(charges, stay, source.room, source.hours) }
+  choices.map(charges => Guess { cause, corrections: moved_with(stay, at, charges) })
+}
+
+fn moved_with(stay: Stay, at: Moment, charges: [Charge]) -> List<Correction> {
+  claim result.first() == :move_stay(stay, at) and corrections.only_moves(result)
+  claim identical(taken_by(result), charges)
+
+  [Correction.move_stay(stay, at)] + charges.map(charge => Correction.move_charge(charge))
 }
 
 // A guest whose room was found empty may have never come, or may have left without checking out.
@@ -216,7 +262,10 @@ fn absences(findings: Findings, stay: Stay) -> List<Guess> {
   }
 
   folio = findings.folio(stay)
-  refund = (folio.for_room + folio.share).map(charge => Correction.void_charge(charge))
+  bill = folio.for_room + folio.share
+  refund = bill.map(charge => Correction.void_charge(charge))
+  prove identical(taken_by(refund), bill)
+  prove every guess in guesses { identical(taken_by(guess.corrections + refund), bill) }
   guesses.flat_map(guess => without_and_with(guess, refund))
 }
 
@@ -261,8 +310,30 @@ fn Findings.signs_of_a_guest(self) -> List<Moment> {
 }
 
 fn Findings.folio(self, stay: Stay) -> billing.Folio {
+  claim every taken: List<Charge> {
+    if taken.all(charge => result.for_room.has(charge) or result.extras.has(charge)) {
+      may_move_with(taken, stay, @room, @hours)
+    }
+  }
+
+  claim (result.for_room + result.share).is_empty()
+    or is_refund(result.for_room + result.share, stay, @room, @hours)
+
   charges = billing.unreversed(@room.charges)
-  billing.pair_up(@room.due_stays(@hours), charges).folio(stay, @room.stays, charges)
+  pairing = billing.pair_up(@room.due_stays(@hours), charges)
+  folio = pairing.folio(stay, @room.stays, charges)
+  spec (bill, everything) = (folio.for_room + folio.share, folio.for_room + folio.extras)
+  prove every taken: List<Charge> {
+    if taken.all(charge => everything.has(charge)) { may_move_with(taken, stay, @room, @hours) }
+  } by {
+    billing.taking_fewer_is_fair(pairing, stay, taken, everything, charges)
+    prove every charge in taken {
+      (folio.for_room + folio.share).has(charge) or pairing.is_purchase(charge, stay, @room.stays)
+    }
+  }
+
+  proof billing.taking_fewer_is_fair(pairing, stay, bill, everything, charges)
+  folio
 }
 
 expect is_digit_swap("412", each("421", "142"))
