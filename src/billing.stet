@@ -83,7 +83,7 @@ fn reverses(credit: Charge, charge: Charge) -> Bool {
   credit.amount + charge.amount == 0 and credits(credit, charge)
 }
 
-spec fn is_within_an_hour(charge: Charge, stay: Stay) -> Bool {
+pub spec fn is_within_an_hour(charge: Charge, stay: Stay) -> Bool {
   stay.from - 1h <= charge.at <= stay.until + 1h
 }
 
@@ -164,7 +164,9 @@ fn Pairing.beside(self, extras: [Charge]) -> List<Pair> {
   @pairs.filter(pair => extras.any(extra => is_beside(extra, pair.charge)))
 }
 
-spec fn is_within_a_minute(a: Charge, b: Charge) -> Bool { a.at <= b.at + 1m and b.at <= a.at + 1m }
+pub spec fn is_within_a_minute(a: Charge, b: Charge) -> Bool {
+  a.at <= b.at + 1m and b.at <= a.at + 1m
+}
 
 // Where extras like this one go with several stays, there are enough for them all without it, and
 // each stay that it goes with has another.

@@ -46,22 +46,42 @@ pub fn in_room(number: Str, room: Room, hours: Hours) -> List<Mismatch> {
   problems(room, hours).map(problem => Mismatch { room: number, problem })
 }
 
-// Two separate stays in one room aren't treated as duplicates.
-pub spec fn repeats_are_spare(found: [Problem], room: Room, hours: Hours) -> Bool {
+// Two separate stays in one room aren't treated as duplicates, and no stay's charge is called
+// stray.
+pub spec fn loose_charges_are_spare(found: [Problem], room: Room, hours: Hours) -> Bool {
   every problem in found {
-    if problem is :repeated(charge) { is_spare(charge, room, hours) }
+    match problem {
+      :repeated(charge) => is_spare(charge, room, hours)
+      :stray(charge) => is_unmatched(charge, room, hours) and is_nobodys(charge, room, hours)
+      else => true
+    }
   }
+}
+
+// It's a room charge that's left over once every stay has one, or an extra that settles none.
+pub spec fn is_unmatched(charge: Charge, room: Room, hours: Hours) -> Bool {
+  pairing = billing.pair_up(room.due_stays(hours), billing.unreversed(room.charges))
+  pairing.surplus.has(charge) or pairing.is_extra(charge)
+}
+
+// If it's an extra, no guest can have been in the room, and it goes with no stay.
+spec fn is_nobodys(charge: Charge, room: Room, hours: Hours) -> Bool {
+  pairs = billing.pair_up(room.due_stays(hours), billing.unreversed(room.charges)).pairs
+  charge.is_for_room()
+    or (not room.stays.any(stay => billing.is_within_an_hour(charge, stay))
+      and not pairs.any(pair => billing.is_within_a_minute(charge, pair.charge)))
 }
 
 pub spec fn is_spare(charge: Charge, room: Room, hours: Hours) -> Bool {
   charges = billing.unreversed(room.charges)
   pairs = billing.pair_up(room.due_stays(hours), charges).pairs
   billing.is_spare(charge, charges, room, hours)
+    and is_unmatched(charge, room, hours)
     and (charge.is_for_room() or billing.leaves_one_each(charge, charges, pairs))
 }
 
 pub fn problems(room: Room, hours: Hours) -> List<Problem> {
-  claim repeats_are_spare(result, room, hours)
+  claim loose_charges_are_spare(result, room, hours)
 
   clashes(room, hours)
     + room.reports.flat_map(report => contradictions(room, report))
@@ -95,7 +115,7 @@ fn contradictions(room: Room, report: Report) -> List<Problem> {
 }
 
 fn billing_problems(room: Room, hours: Hours) -> List<Problem> {
-  claim repeats_are_spare(result, room, hours)
+  claim loose_charges_are_spare(result, room, hours)
 
   charges = billing.unreversed(room.charges)
   pairing = billing.pair_up(room.due_stays(hours), charges)

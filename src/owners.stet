@@ -1,7 +1,8 @@
 // Works out which charges are a stay's own, so that they can be moved or voided with it.
 part of billing
 
-spec fn Pairing.is_extra(self, charge: Charge) -> Bool {
+// It isn't a room charge, or a credit that settles one.
+pub spec fn Pairing.is_extra(self, charge: Charge) -> Bool {
   not charge.is_for_room() and every pair in @pairs { pair.credit != charge }
 }
 

@@ -28,7 +28,7 @@ pub type Findings {
   pub readonly hours: Hours,
   pub readonly problems: List<Problem>,
 }
-  claim mismatches.repeats_are_spare(@problems, @room, @hours)
+  claim mismatches.loose_charges_are_spare(@problems, @room, @hours)
 
 pub fn Findings.new(day: Day, number: Str) -> Findings {
   room = day.room(number)
@@ -40,12 +40,12 @@ data Guess { cause: Cause, corrections: List<Correction> }
 // A double entry voids one spare charge and no more, a fix that moves a charge only moves things,
 // and a stay takes only its own charges with it.
 pub spec fn is_fair(cause: Cause, made: [Correction], room: Room, hours: Hours) -> Bool {
-  if cause is :entered_twice(charge) {
-    made == [:void_charge(charge)] and mismatches.is_spare(charge, room, hours)
-  } else {
-    (corrections.only_moves(made) or every correction in made { correction is not :move_charge(_) })
-      and takes_no_others(cause, made, room, hours)
-  }
+  takes_no_others(cause, made, room, hours)
+    and if cause is :entered_twice(charge) {
+      made == [:void_charge(charge)] and mismatches.is_spare(charge, room, hours)
+    } else {
+      corrections.only_moves(made) or every correction in made { correction is not :move_charge(_) }
+    }
 }
 
 // The charges that are voided or moved out of the room.
@@ -55,7 +55,8 @@ spec fn taken_by(made: [Correction]) -> [Charge] {
   })
 }
 
-// Whatever the corrections void or move belongs to the stay that the cause names, or to no stay.
+// Whatever the corrections void or move belongs to the stay that the cause names, or else is no
+// stay's room charge or credit.
 pub spec fn takes_no_others(cause: Cause, made: [Correction], room: Room, hours: Hours) -> Bool {
   taken = taken_by(made)
   match cause {
@@ -66,7 +67,9 @@ pub spec fn takes_no_others(cause: Cause, made: [Correction], room: Room, hours:
     :room_move(booking) | :swapped_booking(booking) => made.first() is some(:move_stay(stay, _))
       and stay.booking == booking
       and may_move_with(taken, stay, room, hours)
-    :entered_twice(_) | :wrong_room(_) => true
+    :entered_twice(_) | :wrong_room(_) => every charge in taken {
+      mismatches.is_unmatched(charge, room, hours)
+    }
     :never_posted(_) | :wrong_amount(_, _) | :swapped_report(_) | :stayed_on(_) => taken.is_empty()
   }
 }
@@ -183,6 +186,9 @@ fn misposted_charges(source: Findings, target: Findings) -> List<Guess> {
 }
 
 fn wrong_room(charges: [Charge]) -> Guess {
+  claim result.cause is :wrong_room(_) and corrections.only_moves(result.corrections)
+  claim identical(taken_by(result.corrections), charges)
+
   Guess {
     cause: :wrong_room(charges),
     corrections: charges.map(charge => Correction.move_charge(charge)),
