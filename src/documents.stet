@@ -1,25 +1,72 @@
 // The correction list and the handover notes.
 import csv
 import ./audit { Audit, Department }
-import ./clock
+import ./clock { Hours }
+import ./corrections { Correction }
 import ./mismatches
+import ./proposals { Proposal }
+import ./records { Money }
 import ./wording
 
+const columns: List<Text> = ["room", "correction", "change", "explanation"]
+
+// The amount that somebody would read in a row's `change` column.
+spec fn cents_in(row: [Text]) -> Int? {
+  [_, _, change, _] = row else return none
+  Money.read(change)?.units
+}
+
 // One row for each correction, in the order that they have to be made.
+pub fn correction_rows(night: Audit) -> List<List<Text>> {
+  // The correction list accounts for every cent between the opening and the closing total.
+  claim every row in result { cents_in(row) is not none }
+  claim result.sum(row => cents_in(row) else 0) == night.day.cents() - night.opening.cents()
+  claim result.size == night.accepted.sum(each => each.proposal.fix.corrections.size)
+
+  var rows = List<List<Text>>()
+  for done, explanation in night.accepted {
+    invariant every row in rows { cents_in(row) is not none }
+    invariant rows.sum(row => cents_in(row) else 0)
+      == night.accepted[..done].sum(each => each.proposal.fix.cents())
+    invariant rows.size == night.accepted[..done].sum(each => each.proposal.fix.corrections.size)
+
+    rows += rows_for(explanation.proposal, night.day.hours)
+  }
+
+  rows
+}
+
+fn rows_for(proposal: Proposal, hours: Hours) -> List<List<Text>> {
+  claim result.size == proposal.fix.corrections.size
+  claim every index, row in result {
+    cents_in(row) == proposal.fix.corrections[index].change().units
+  }
+
+  claim result.sum(row => cents_in(row) else 0) == proposal.fix.cents()
+
+  proposal.fix.corrections.map(correction => row_for(correction, proposal, hours))
+}
+
+fn row_for(correction: Correction, proposal: Proposal, hours: Hours) -> List<Text> {
+  claim cents_in(result) == correction.change().units
+
+  instruction = wording.correction(correction, proposal.fix, hours)
+  [proposal.fix.from, instruction, correction.change().text(), wording.title(proposal)]
+}
+
 pub fn correction_list(night: Audit) -> Text {
+  // Read as CSV, the text has just these rows, whatever is in a guest's name.
+  claim csv.is_written_table(result, [columns] + correction_rows(night), ',', true)
+
+  rows = [columns] + correction_rows(night)
   var writer = csv.Writer.for_people(',', line_ending: :lf)
-  writer.write_row(["room", "correction", "change", "explanation"])
-  for explanation in night.accepted {
-    fix = explanation.proposal.fix
-    for correction in fix.corrections {
-      instruction = wording.correction(correction, fix, night.day.hours)
-      writer.write_row([
-        fix.from,
-        instruction,
-        "{correction.change()}",
-        wording.title(explanation.proposal),
-      ])
-    }
+  for done, row in rows {
+    invariant writer.escapes_formulas() and writer.separator_byte() == ','
+    invariant csv.is_written_table(writer.pending_text(), rows[..done], ',', true)
+
+    spec before = writer.pending_text()
+    writer.write_row(row)
+    proof csv.written_table_grows(writer.pending_text(), before, rows, done, writer)
   }
 
   writer.take_text()

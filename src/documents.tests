@@ -1,6 +1,9 @@
+import json
 import ./audit { Check }
+import ./drawn
 import ./explanations
-import ./fixtures { day_of, sample_day }
+import ./fixtures { day_of, overnight, sample_day }
+import ./folder { Progress }
 
 fn finished_sample() -> Audit {
   var night = Audit(sample_day())
@@ -58,4 +61,41 @@ test "a lapsed explanation is in the handover, and not in the correction list" {
   night = Audit(day_of([]), finished_sample().decisions)
   expect correction_list(night).lines().size == 1
   expect handover(night, 0).contains("records changed\n- Unrecorded room move from 214 to 305")
+}
+
+// Adds up the `change` column, as whoever keys the list in would.
+fn listed_change(night: Audit) -> Money {
+  var total: Money = 0, reader = csv.named_reader(correction_list(night), ',')
+  while reader.next() {
+    total += Money.read(reader.get("change") else "") else panic("that isn't an amount")
+  }
+
+  total
+}
+
+test "a guest's name can't add a row to the list, or shift its columns" {
+  guest = each("Ito, Ken", "Ito\",\"-5.00", "=1+1", "Ito\n214,Void,-129.00,")
+  day = day_of([("214", records.Room { stays: [overnight(guest)] })])
+  night = Audit(day, [:accept(explanations.offer(day, mismatches.find(day)[0])[0].proposal)])
+  expect csv.rows(correction_list(night), ',').size == 2 and listed_change(night) == 129
+}
+
+test "a drawn night's list comes to the change in the total, and survives a restart" (
+  drawn_night: drawn.Night,
+  choices: [u8; 5],
+) {
+  var night = Audit(drawn_night.day())
+  for choice in choices {
+    offers = mismatches.find(night.day).flat_map(each => explanations.offer(night.day, each))
+    if offers.is_empty() { break }
+    night.decide(:accept(offers[choice % offers.size].proposal))
+    if choice % 7 == 6 { night.undo() }
+  }
+
+  expect night.lapsed == []
+  expect listed_change(night) == night.day.total() - night.opening.total()
+
+  saved = json.encode(Progress { decisions: night.decisions, is_closed: false })
+  resumed = Audit(drawn_night.day(), json.decode_saved<Progress>(saved).decisions)
+  expect correction_list(resumed) == correction_list(night)
 }

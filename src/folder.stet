@@ -43,6 +43,12 @@ pub fn Folder.close(self, night: Audit, left_out: Int) {
   // The day doesn't close while a mismatch is neither explained nor handed over.
   proved require night.is_settled()
 
+  claim if succeeds {
+    any io.save(path, saved, _) returned _ {
+      path == @corrections_file() and saved == documents.correction_list(night).bytes
+    }
+  }
+
   io.save(@corrections_file(), documents.correction_list(night))
   io.save(@handover_file(), documents.handover(night, left_out))
 
