@@ -36,12 +36,25 @@ pub fn Folder.read_progress(self) -> Progress {
 }
 
 pub fn Folder.save(self, decisions: [Decision]) {
+  claim never uses files except [io.save]
+  claim before io.save(path, _, _) { path == @progress_file() }
+  claim if succeeds {
+    any io.save(_, saved, _) returned _ {
+      saved == json.encode(Progress { decisions, is_closed: false }).bytes
+    }
+  }
+
   io.save(@progress_file(), json.encode(Progress { decisions, is_closed: false }))
 }
 
 pub fn Folder.close(self, night: Audit, left_out: Int) {
   // The day doesn't close while a mismatch is neither explained nor handed over.
   proved require night.is_settled()
+
+  claim never uses files except [io.save]
+  claim before io.save(path, _, _) {
+    path == @corrections_file() or path == @handover_file() or path == @progress_file()
+  }
 
   claim if succeeds {
     any io.save(path, saved, _) returned _ {

@@ -17,6 +17,9 @@ import ./exports { BadExport }
 import ./folder { Folder }
 import ./view
 
+// The hotel's own files are never changed, since these two save only the audit's three.
+claim never uses files except [files.read, io.lock, Folder.save, Folder.close]
+
 // Audits the hotel day DATE, such as 2027-01-07, from bookings.csv, housekeeping.csv and
 // charges.csv in FOLDER.
 data Options {
