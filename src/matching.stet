@@ -6,7 +6,7 @@ const max_ways_to_settle = 64
 
 // Whether the credit brings a room charge down to the stay's rate.
 fn settles(credit: Charge, charge: Charge, stay: Stay) -> Bool {
-  credits(credit, charge) and charge.amount + credit.amount == stay.booking.rate
+  charge.amount + credit.amount == stay.booking.rate and credits(credit, charge)
 }
 
 // A stay, the room charge that's matched to it, and the credit that settles that, if one does.
@@ -100,13 +100,32 @@ pub fn pair_up(due: [Stay], charges: [Charge]) -> Pairing {
     unused_credits: charges.filter(charge => charge.amount < 0),
   }
 
+  if pairing.unused_credits.is_empty() { return completed(pairing) }
+
   // Of two equal credits, the one that's left over has to be the one that `is_repeat` would name.
   pairing.unused_credits.sort_by(credit => (credit.at, credit.id[..]))
 
-  // A charge at one stay's rate may be a cheaper stay's that has been credited, so compare.
-  ways = ways_to_settle(pairing).map(way => completed(way))
-  ways.min_by(way => way.unbilled.size + way.pairs.count(pair => not pair.comes_to_rate()))
-    else panic("the first way settles nothing")
+  // A charge at one stay's rate may be a cheaper stay's that has been credited. So if a stay is
+  // left off its rate that some charge would pay, the credits are tried first.
+  var best = completed(pairing)
+  if not best.off_rate().any(stay => pairing.could_pay(stay)) { return best }
+  for way in take ways_to_settle(pairing) {
+    invariant best.rearranges(pairing) and best.credits_settle() and best.is_stable()
+    invariant best.unbilled.is_empty() or best.surplus.is_empty()
+
+    other = completed(way)
+    if other.off_rate().size < best.off_rate().size { best = other }
+  }
+
+  best
+}
+
+fn Pairing.off_rate(self) -> List<Stay> {
+  @unbilled + @pairs.filter(pair => not pair.comes_to_rate()).map(pair => pair.stay)
+}
+
+fn Pairing.could_pay(self, stay: Stay) -> Bool {
+  @surplus.any(charge => @has_price(charge, stay, :exact) or @has_price(charge, stay, :credited))
 }
 
 // Both hold the same stays, room charges and credits, however those are matched.
@@ -159,12 +178,11 @@ fn Pairing.settled(self, stay: Stay, credit: Charge) -> Pairing? {
   way
 }
 
-fn completed(start: Pairing) -> Pairing {
-  claim result.rearranges(start)
-  claim if start.is_all_credited() { result.credits_settle() and result.is_stable() }
+fn completed(take way: Pairing) -> Pairing {
+  claim result.rearranges(old way)
+  claim if (old way).is_all_credited() { result.credits_settle() and result.is_stable() }
   claim result.unbilled.is_empty() or result.surplus.is_empty()
 
-  var way = start
   way.pair(:exact, in_time: true)
   way.pair(:exact, in_time: false)
   way.pair(:credited, in_time: true)
@@ -207,8 +225,8 @@ fn Pairing.pair(edit self, price: Price, in_time: Bool) {
   claim every charge in @surplus { (old @surplus).has(charge) }
   claim price is :credited or misfits_by(@unbilled, @surplus, worst + 1)
 
-  waiting = replace(edit @unbilled, [])
-  for done, stay in waiting {
+  spec waiting = @unbilled
+  for done, stay in replace(edit @unbilled, []) {
     invariant every each: Stay {
       @times_listed(each) + waiting[done..].count_of(each) == (old self).times_listed(each)
     }
