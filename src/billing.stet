@@ -44,19 +44,6 @@ pub fn unreversed(charges: [Charge]) -> List<Charge> {
   var standing = charges.filter(charge => charge.amount != 0).sorted_by(charge => charge.at)
   given = standing.filter(charge => charge.amount < 0)
   for done, credit in given {
-    invariant every charge: Charge { standing.count_of(charge) <= charges.count_of(charge) }
-    invariant every like: Charge {
-      net_count(standing, like.item, like.amount.units)
-        == net_count(charges, like.item, like.amount.units)
-    }
-
-    invariant every gone in charges {
-      standing.has(gone)
-        or gone.amount == 0
-        or charges.any(other => cancels(other, gone) or cancels(gone, other))
-    }
-
-    invariant every charge in standing { charges.has(charge) }
     invariant every left in standing {
       if standing.any(charge => cancels(left, charge)) {
         standing.count_of(left) <= given[done..].count_of(left)

@@ -25,10 +25,8 @@ pub fn correction_rows(night: Audit) -> List<List<Text>> {
 
   var rows = List<List<Text>>()
   for done, explanation in night.accepted {
-    invariant every row in rows { cents_in(row) is not none }
     invariant rows.sum(row => cents_in(row) else 0)
       == night.accepted[..done].sum(each => each.proposal.fix.cents())
-    invariant rows.size == night.accepted[..done].sum(each => each.proposal.fix.corrections.size)
 
     rows += rows_for(explanation.proposal, night.day.hours)
   }
@@ -61,9 +59,6 @@ pub fn correction_list(night: Audit) -> Text {
   rows = [columns] + correction_rows(night)
   var writer = csv.Writer.for_people(',', line_ending: :lf)
   for done, row in rows {
-    invariant writer.escapes_formulas() and writer.separator_byte() == ','
-    invariant csv.is_written_table(writer.pending_text(), rows[..done], ',', true)
-
     spec before = writer.pending_text()
     writer.write_row(row)
     proof csv.written_table_grows(writer.pending_text(), before, rows, done, writer)

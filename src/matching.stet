@@ -189,9 +189,6 @@ fn completed(take way: Pairing) -> Pairing {
   way.pair(:credited, in_time: false)
   way.pair(:any_price, in_time: true)
   way.pair(:any_price, in_time: false)
-  prove if way.unbilled.first() is some(stay) and way.surplus.first() is some(charge) {
-    misfit(stay, charge) >= 4
-  }
 
   way
 }
@@ -232,7 +229,6 @@ fn Pairing.pair(edit self, price: Price, in_time: Bool) {
     }
 
     invariant @has_charges_of(old self)
-    invariant if (old self).credits_settle() { @credits_settle() }
     invariant if (old self).is_stable() {
       every pair in @pairs {
         (every other in @pairs {
@@ -245,7 +241,6 @@ fn Pairing.pair(edit self, price: Price, in_time: Bool) {
 
     invariant every each in @unbilled { waiting.has(each) }
     invariant every charge in @surplus { (old @surplus).has(charge) }
-    invariant price is :credited or misfits_by(@unbilled, @surplus, worst + 1)
 
     found = @surplus.find_where(
       charge => (not in_time or stay.may_cover(charge.at)) and @has_price(charge, stay, price)

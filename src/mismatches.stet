@@ -34,7 +34,17 @@ pub fn find(day: Day) -> List<Mismatch> {
   claim every mismatch: Mismatch { result.has(mismatch) == is_in(day, mismatch) }
 
   numbers = day.rooms.keys().sorted_by(number => (number.size, number[..]))
-  numbers.flat_map(number => in_room(number, day.room(number), day.hours))
+  found = numbers.flat_map(number => in_room(number, day.room(number), day.hours))
+
+  // A mismatch is listed with the room that it names.
+  prove every mismatch: Mismatch {
+    if is_in(day, mismatch) {
+      numbers.has(mismatch.room)
+        and in_room(mismatch.room, day.room(mismatch.room), day.hours).has(mismatch)
+    }
+  }
+
+  found
 }
 
 pub fn in_room(number: Str, room: Room, hours: Hours) -> List<Mismatch> {
@@ -60,12 +70,14 @@ pub spec fn loose_charges_are_spare(found: [Problem], room: Room, hours: Hours) 
 
 // It's a room charge that's left over once every stay has one, or an extra that settles none.
 pub spec fn is_unmatched(charge: Charge, room: Room, hours: Hours) -> Bool {
+  opaque
   pairing = billing.pair_up(room.due_stays(hours), billing.unreversed(room.charges))
   pairing.surplus.has(charge) or pairing.is_extra(charge)
 }
 
 // If it's an extra, no guest can have been in the room, and it goes with no stay.
 spec fn is_nobodys(charge: Charge, room: Room, hours: Hours) -> Bool {
+  opaque
   pairs = billing.pair_up(room.due_stays(hours), billing.unreversed(room.charges)).pairs
   charge.is_for_room()
     or (not room.stays.any(stay => billing.is_within_an_hour(charge, stay))

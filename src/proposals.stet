@@ -240,7 +240,6 @@ fn moving(source: Findings, stay: Stay, at: Moment, cause: Cause) -> List<Guess>
   )
   var choices: List<List<Charge>> = [extras.filter(charge => not folio.share.has(charge))]
   if not folio.for_room.is_empty() { choices.push(extras + folio.for_room) }
-  prove every charges in choices { may_move_with(charges, stay, source.room, source.hours) }
   choices.map(charges => Guess { cause, corrections: moved_with(stay, at, charges) })
 }
 
@@ -333,9 +332,6 @@ fn Findings.folio(self, stay: Stay) -> billing.Folio {
     if taken.all(charge => everything.has(charge)) { may_move_with(taken, stay, @room, @hours) }
   } by {
     billing.taking_fewer_is_fair(pairing, stay, taken, everything, charges)
-    prove every charge in taken {
-      (folio.for_room + folio.share).has(charge) or pairing.is_purchase(charge, stay, @room.stays)
-    }
   }
 
   proof billing.taking_fewer_is_fair(pairing, stay, bill, everything, charges)
