@@ -12,6 +12,9 @@
   be the duplicate? We assume not, as that breaks rule 2. The first stay's second is the duplicate.
 - Is one extra allowed for a stay even if no other stay has its like? We assume not while that guest
   is in the room, so a drink rung up at 01:55, and again beside the room charge, is a duplicate.
+- Does billing ever settle an overcharge with several credits, or credit part of a tax? We assume
+  not. Such credits count as extras, so the room charge is still at the wrong rate, and correcting
+  it leaves them standing.
 
 ## Rules that must always hold
 1. An explanation that I'm offered removes every mismatch that it names, and creates no other.
@@ -22,6 +25,7 @@
 5. The day doesn't close while a mismatch is neither explained nor handed over for a check.
 6. A decision that the screen shows as made is saved, and the hotel's own files are never changed.
 7. A night whose records agree has an empty queue, even when each room charge is posted with its tax.
+8. A no-show, an early departure or a move never takes a charge that's another stay's alone.
 
 ## Other rules
 - Times are on the hotel's wall clock, and a change to or from summer time is ignored.

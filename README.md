@@ -62,13 +62,38 @@ Proved, for any records once they've been read:
 - A charge is called a duplicate only if it has a twin, and the two weren't posted during, or within
   an hour of, two separate stays. If it's a room charge, the room has enough without it for every
   stay that owes one. If it goes with a stay, and extras like it go with several, there are enough
-  without it for them all, and each stay that it goes with has another beside its room charge. Which
-  stays owe a room charge, which is matched to each, and which charges a credit has reversed, are
-  only tested.
-- The closing total is the opening total plus the accepted corrections.
+  without it for them all, and each stay that it goes with has another beside its room charge.
+- A stay's room charge, and the credit that settles it, are never called stray or a duplicate, or
+  moved as posted to the wrong room. Nor is an extra called stray if it goes with a stay, or was
+  posted within an hour of one.
+- A no-show or an early departure voids nothing, or else that stay's room charge, its credit, and
+  every extra that goes with that stay alone. It voids an extra that also goes with another stay
+  only if that one keeps one of the same item, and it voids nothing else.
+- A move takes only charges that could be voided in that way, and other extras from the guest's time
+  that were posted while nobody else was booked in the room. Those never include one that goes with
+  another stay alone.
+- The rules above rest on these three, which are proved too:
+  - The stays that owe a room charge are the ones that NOTES.md names.
+  - A credit reverses just one charge, of the same item and amount, and it isn't left standing with
+    an earlier charge that it would reverse.
+  - No room charge or credit is matched twice, and a stay goes without a room charge only if none is
+    left. No stay and room charge fit each other better, by amount and then by time, than both fit
+    what they were given. A charge that a credit brings to the rate counts as a perfect fit.
+- The closing total is the opening total plus the accepted corrections. The correction list that's
+  saved at closing has one CSV row for each of them, and its `change` column adds up to that
+  difference.
 - The day closes only if a check has been requested for every mismatch that remains.
-- The screen takes up a decision only after saving it has succeeded.
+- The screen takes up a decision only after saving it has succeeded, and the program saves no file
+  but its decisions and its two documents.
 
-Only tested: reading the files, what counts as a mismatch, that the right explanation is found and
-comes first, which extras are moved or voided with a room charge, the text of the screen and of both
-documents, that the exports are left alone, and recovery from a crash or a failing disk.
+A charge doesn't say whose it is, so "that stay's" means the one that it's matched to. Where two
+bills look alike, no proof can say that the match is what billing meant. The proofs also say nothing
+of a run that stops with a panic.
+
+Only tested: reading the files, the desk's leeway and the ten-minute window, that every real
+mismatch is found, that a night whose records agree has an empty queue, which of several equal
+charges a credit reverses or settles, that the right explanation is found and comes first, that a
+move leaves behind nothing that it should take, which stay gets which of two shared taxes, the words
+on the screen and in both documents, that the saved files' names aren't the exports', and recovery
+from a crash or a failing disk. Many of those tests use generated nights, with taxes, partial
+credits, recorded moves, and times on and a second past the edge of each window.

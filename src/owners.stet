@@ -27,8 +27,7 @@ spec fn Pairing.leaves_others_one(
   }
 }
 
-// The charge is the stay's room charge, the credit that settles that, or an extra that goes with
-// it.
+// It's the stay's room charge, the credit that settles that, or an extra that goes with the stay.
 pub spec fn Pairing.is_own(
   self,
   charge: Charge,
