@@ -174,6 +174,17 @@ test "a goodwill credit doesn't take a stay's charge to a cheaper stay" {
   expect_close([cheap, night_guest()], charges + [room_charge("R1", 79)], total: 158)
 }
 
+test "a credit is for the drink that was rung up twice, and not for a later one" {
+  drinks = [extra("E1", "20:00", 8), extra("E2", "20:01", 8), extra("E3", "21:30", 8)]
+  expect_close([night_guest()], batch(1) + drinks + [extra("K1", "22:00", -8)], total: 124.90)
+}
+
+test "a batch that's run again and reversed leaves two stays their taxes" {
+  stays = [day_guest(), stay("Air A", :crew, "15:30", "19:00", 99)]
+  again = batch(3, "02:20") + [credit("K1", 99, "02:30"), tax("K2", -9.90, "02:30")]
+  expect_close(stays, batch(1) + batch(2, each("02:00", "02:05")) + again, total: 217.80)
+}
+
 // Generated stays have few rates and posting times, so that their charges often look alike.
 type Minute = Int where 0 <= it <= 4
 type Skew = Int where -1 <= it <= 1

@@ -294,6 +294,37 @@ test "a credit moves with its room charge, whenever it was given" {
   expect billed_after(day, "305") == if guest == 0 { [159, -30] } else { [129] }
 }
 
+// What's offered for any of the day's mismatches.
+fn all_causes(day: Day) -> List<Cause> {
+  offers = mismatches.find(day).flat_map(mismatch => offer(day, mismatch))
+  offers.map(explanation => explanation.proposal.cause)
+}
+
+test "a charge that billing has adjusted in parts is left for a check" {
+  charges: List<records.Charge> = each(
+    [room_charge("R1", 192), credit("K1", 30), credit("K2", 33, "02:20")],
+    [room_charge("R1", 189), credit("K1", 30), credit("K2", 30)],
+    [room_charge("R1", 192), credit("K1", 30)],
+    [room_charge("R1"), room_charge("R2"), credit("K1", 100), credit("K2", 29)],
+    [room_charge("R1", 100), room_charge("R2", 29, "02:10")],
+  )
+  day = day_of([("214", Room { stays: [overnight("Ito")], charges })])
+  expect mismatches.find(day) != [] and all_causes(day) == []
+}
+
+test "a no-show isn't refunded a tax that billing has partly credited" {
+  var room = credited_room("22:00", found_empty: "10:00")
+  room.charges += [tax("T1", 15.90, "06:00"), tax("K2", -3, "22:00")]
+  expect all_causes(day_of([("214", room)])) == [:left_early(room.stays[0].booking)]
+}
+
+test "a credit for something else doesn't hold up a correction" {
+  wrong = room_charge("R1", 192)
+  other = each(extra("K1", "02:10", -5), credit("K1", 30, "22:00"))
+  day = day_of([("214", Room { stays: [overnight("Ito")], charges: [wrong, other] })])
+  expect_best(day, :wrong_amount(overnight("Ito").booking, wrong), clears: 1, change: -63)
+}
+
 type Slot = Int where 0 <= it < 3
 
 // A generated hotel has few rooms, times and rates, so that its records often collide.
