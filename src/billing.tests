@@ -328,3 +328,63 @@ test "a levy that's entered twice is found, and every stay keeps one of its own"
   expect levied.size == billed.size
   for index, time in billed { expect time - 1m <= levied[index] <= time + 1m }
 }
+
+type Mistake = overcharged | undercharged | billed_twice | rung_up_twice(buys_again: Bool)
+
+// Billing adjusts a mistake by these many quarters at a time, and may stop before it's all mended.
+type Quarters = Int where 1 <= it <= 4
+type Adjustments = List<(Quarters, Delay)> where it.size <= 4
+
+// Returns the entry that's wrong, and by how much.
+fn make_mistake(edit room: Room, visit: Size, mistake: Mistake) -> (Charge, Amount) {
+  if mistake is :rung_up_twice(buys_again) {
+    drink = Charge { id: "E1", at: room.stays[visit].from + 20m, item: "bar", amount: 8 }
+    room.charges += [drink, Charge { ..drink, id: "E2", at: drink.at + 1m }]
+    if buys_again {
+      room.charges.push(Charge { ..drink, id: "E3", at: drink.at + 20m })
+    }
+
+    return (Charge { ..drink, at: drink.at + 20m }, 8)
+  }
+
+  charge = copy room.charges[3 * visit]
+  if mistake is :billed_twice {
+    room.charges.push(Charge { ..charge, id: "R9" })
+    return (charge, charge.amount)
+  }
+
+  error: Amount = if mistake is :overcharged { 20 } else { -20 }
+  room.charges[3 * visit].amount += error
+  (charge, error)
+}
+
+test "whatever billing has adjusted, no correction takes the total past what the guests owe" (
+  visits: Visits,
+  mistake: Mistake,
+  adjustments: Adjustments,
+  choices: [u8; 4],
+) {
+  var room = faultless_room(visits)
+  var owed = day_of([("108", room)]).total()
+  if mistake is :rung_up_twice(buys_again) {
+    owed += if buys_again { 16 } else { 8 }
+  }
+
+  (wrong, error) = make_mistake(edit room, choices[0] % visits.size, mistake)
+  var mended = 0
+  for id, (quarters, delay) in adjustments {
+    mended += quarters
+    if mended > 4 { break }
+    amount = Money.units(-error.units * quarters / 4)
+    room.charges.push(Charge { ..wrong, id: "K{id}", at: wrong.at + delay.length, amount })
+  }
+
+  var night = Audit(day_of([("108", room)]))
+  for choice in choices[1..] {
+    offers = mismatches.find(night.day).flat_map(each => explanations.offer(night.day, each))
+    if offers.is_empty() { return }
+    before = night.day.total()
+    night.decide(:accept(offers[choice % offers.size].proposal))
+    expect min(before, owed) <= night.day.total() <= max(before, owed)
+  }
+}
