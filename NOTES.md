@@ -12,9 +12,8 @@
   be the duplicate? We assume not, as that breaks rule 2. The first stay's second is the duplicate.
 - Is one extra allowed for a stay even if no other stay has its like? We assume not while that guest
   is in the room, so a drink rung up at 01:55, and again beside the room charge, is a duplicate.
-- Does billing ever settle an overcharge with several credits, or credit part of a tax? We assume
-  not. Such credits count as extras, so the room charge is still at the wrong rate, and correcting
-  it leaves them standing.
+- Does billing often mend a charge with several credits, or with a top-up? We assume not. The room
+  stays in the queue, even if the entries add up to its rate, and needs a check.
 
 ## Rules that must always hold
 1. An explanation that I'm offered removes every mismatch that it names, and creates no other.
@@ -26,6 +25,7 @@
 6. A decision that the screen shows as made is saved, and the hotel's own files are never changed.
 7. A night whose records agree has an empty queue, even when each room charge is posted with its tax.
 8. A no-show, an early departure or a move never takes a charge that's another stay's alone.
+9. A correction doesn't refund or charge again what billing has already adjusted.
 
 ## Other rules
 - Times are on the hotel's wall clock, and a change to or from summer time is ignored.
@@ -43,7 +43,10 @@
   separate stays.
 - A credit cancels an earlier charge of the same item and amount, or settles one earlier room charge
   that it brings down to the rate. Either way it's never stray or a duplicate. Any other credit is
-  treated as an extra.
+  treated as an extra. Of equal charges, it cancels one that was rung up twice, or else the latest.
+- No explanation lowers or voids a charge and leaves a later credit of that item that's matched to
+  nothing. Nor is a room charge raised, or a leftover one voided, if the two together are within the
+  rate. Those need a check.
 - Two rows of one booking and guest, where one ends as the next begins, are a recorded room move.
   The last room of the day pays.
 - Room numbers ignore case and leading zeros. Only a room that some file names can be proposed.

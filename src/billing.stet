@@ -50,7 +50,7 @@ pub fn unreversed(charges: [Charge]) -> List<Charge> {
       }
     }
 
-    reversed = standing.find_last_where(charge => reverses(credit, charge)) else continue
+    reversed = reversed_by(credit, standing) else continue
     reversing = standing.find(credit) else continue
     spec (before, partner) = (standing, standing[reversed])
     prove cancels(credit, partner) and charges.has(credit) and charges.has(partner)
@@ -62,7 +62,31 @@ pub fn unreversed(charges: [Charge]) -> List<Charge> {
   standing
 }
 
-fn credits(credit: Charge, charge: Charge) -> Bool {
+// Of equal charges, a credit is likeliest to be for one that was rung up twice, or else the latest.
+fn reversed_by(credit: Charge, charges: [Charge]) -> Size? {
+  claim if result is some(index) {
+    index < charges.size and cancels(credit, charges[index])
+  } else {
+    not charges.any(charge => cancels(credit, charge))
+  }
+
+  charges.find_last_where(charge => reverses(credit, charge) and is_rung_up_again(charge, charges))
+    else charges.find_last_where(charge => reverses(credit, charge))
+}
+
+// Equal entries within ten minutes don't count while each could have come with a room charge.
+fn is_rung_up_again(charge: Charge, charges: [Charge]) -> Bool {
+  earlier = charges.count(
+    first => first.item == charge.item
+      and first.amount == charge.amount
+      and follows_closely(charge, first)
+  )
+  (from, until) = (charge.at - repeat_window - batch_window, charge.at + batch_window)
+  earlier > 0
+    and earlier >= charges.count(other => other.is_for_room() and from <= other.at <= until)
+}
+
+pub fn credits(credit: Charge, charge: Charge) -> Bool {
   credit.amount < 0 and credit.item == charge.item and charge.at <= credit.at
 }
 

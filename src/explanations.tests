@@ -312,6 +312,22 @@ test "a charge that billing has adjusted in parts is left for a check" {
   expect mismatches.find(day) != [] and all_causes(day) == []
 }
 
+test "a credit holds up the correction of an equal charge that came after it" {
+  stays = [stay("Ito", :day, "06:00", "08:00"), stay("Air A", :crew, "09:00", "12:00", 79)]
+  charges = [room_charge("R1", time: "09:00"), credit("K1", 5, "09:00"), room_charge("R2")]
+  day = day_of([("214", Room { stays, charges })])
+  expect mismatches.find(day)
+    == [Mismatch { room: "214", problem: :wrong_rate(stays[1].booking, charges[2]) }]
+  expect all_causes(day) == []
+}
+
+test "an undercharge that's been topped up isn't voided as the other stay's duplicate" {
+  stays = [stay("Air A", :crew, "07:00", "08:00", 79), stay("Ito", :day, "09:00", "10:00", 99)]
+  charges = [room_charge("R1", 79), room_charge("R2", 79, "09:00"), room_charge("R3", 20, "09:00")]
+  day = day_of([("214", Room { stays, charges })])
+  expect mismatches.find(day) != [] and all_causes(day) == []
+}
+
 test "a no-show isn't refunded a tax that billing has partly credited" {
   var room = credited_room("22:00", found_empty: "10:00")
   room.charges += [tax("T1", 15.90, "06:00"), tax("K2", -3, "22:00")]

@@ -1,5 +1,6 @@
 // Guesses at what went wrong. A guess may be bad, since explanations.stet tries each one before
 // it's offered.
+import ./adjustments
 import ./billing
 import ./clock { Hours }
 import ./corrections { Correction, Fix }
@@ -131,8 +132,14 @@ pub fn is_digit_swap(a: Str, b: Str) -> Bool {
 fn inside(findings: Findings) -> List<Guess> {
   claim are_fair(result, findings)
 
-  findings.problems.filter_map(problem => billing_slip(problem, findings.hours))
-    + findings.room.stays.flat_map(stay => absences(findings, stay) + extensions(findings, stay))
+  room = findings.room
+  guesses = findings.problems.filter_map(problem => billing_slip(problem, findings.hours))
+    + room.stays.flat_map(stay => absences(findings, stay) + extensions(findings, stay))
+  charges = billing.unreversed(room.charges)
+  pairing = billing.pair_up(room.due_stays(findings.hours), charges)
+  guesses.filter(
+    guess => not adjustments.interfere(guess.corrections, findings.problems, charges, pairing)
+  )
 }
 
 fn billing_slip(problem: Problem, hours: Hours) -> Guess? {

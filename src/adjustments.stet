@@ -1,0 +1,42 @@
+// Billing may mend a charge itself in several entries, or only in part. Those entries are matched
+// to nothing, and may be for something else, so only billing can say what's left to correct.
+import ./billing { Pairing }
+import ./corrections { Correction }
+import ./mismatches { Problem }
+import ./records { Amount, Charge }
+
+// Whether these corrections might do again, or undo, what billing has already done.
+pub fn interfere(
+  made: [Correction],
+  problems: [Problem],
+  charges: [Charge],
+  pairing: Pairing,
+) -> Bool {
+  standing = pairing.unused_credits.filter(credit => not made.has(:void_charge(credit)))
+  made.any(correction => match correction {
+    :change_amount(charge, rate) if rate > charge.amount =>
+      pairing.surplus.any(other => may_top_up(other, charge, rate))
+    :change_amount(charge, _) => standing.any(credit => may_refund(credit, charge, charges))
+    // Two equal credits may be two parts of one refund.
+    :void_charge(credit) if pairing.unused_credits.has(credit) => problems.any(problem => {
+      problem is :wrong_rate(_, charge) | :repeated(charge) | :stray(charge)
+        and may_refund(credit, charge, charges)
+        and not made.has(:void_charge(charge))
+    })
+    :void_charge(charge) => standing.any(credit => may_refund(credit, charge, charges))
+      or (pairing.surplus.has(charge)
+        and pairing.pairs.any(pair => may_top_up(charge, pair.charge, pair.stay.booking.rate)))
+    else => false
+  })
+}
+
+fn may_top_up(leftover: Charge, charge: Charge, rate: Amount) -> Bool {
+  charge.amount + leftover.amount <= rate
+}
+
+// Equal charges may have been matched the wrong way round, so a credit after any of them counts.
+fn may_refund(credit: Charge, charge: Charge, charges: [Charge]) -> Bool {
+  charge.amount > 0
+    and credit.item == charge.item
+    and charges.any(equal => equal.amount == charge.amount and billing.credits(credit, equal))
+}
