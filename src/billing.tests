@@ -5,7 +5,7 @@ import ./explanations
 import ./fixtures { at, credit, day_of, extra, levy, room_charge, stay, tax, today }
 import ./mismatches { Problem }
 import ./proposals { Cause, Proposal }
-import ./records { Amount, Booking, Money, Report, StayKind }
+import ./records { Amount, Booking, Day, Money, Report, StayKind }
 
 fn day_guest() -> Stay { stay("Ito", :day, "08:30", "15:00", 99) }
 
@@ -183,6 +183,34 @@ test "a batch that's run again and reversed leaves two stays their taxes" {
   stays = [day_guest(), stay("Air A", :crew, "15:30", "19:00", 99)]
   again = batch(3, "02:20") + [credit("K1", 99, "02:30"), tax("K2", -9.90, "02:30")]
   expect_close(stays, batch(1) + batch(2, each("02:00", "02:05")) + again, total: 217.80)
+}
+
+// Accepts the best explanation of any mismatch until there's none, and returns the day that's left.
+fn explained(room: Room) -> Day {
+  var night = Audit(day_of([("108", room)]))
+  while mismatches.find(night.day).flat_map(each => explanations.offer(night.day, each)).first()
+      is some(best) {
+    night.decide(:accept(best.proposal))
+  }
+
+  night.day
+}
+
+test "a stay keeps its tax when its room charge is missing, entered twice or posted afresh" {
+  charges: List<Charge> = each(
+    [tax("T1")] + batch(2),
+    [room_charge("R0", 99, "08:30")] + batch(1) + batch(2),
+    [room_charge("R0", 99)] + batch(1) + batch(2, "02:05"),
+    [room_charge("R0", 129), tax("T1"), credit("K0", 129), room_charge("R1", 99, "02:10")]
+      + batch(2),
+  )
+  expect explained(Room { stays: [day_guest(), night_guest()], charges }).total() == 217.80
+}
+
+test "a free stay keeps its levy" {
+  stays = [stay("Ito", :day, "08:30", "15:00", 0), night_guest()]
+  charges = [levy("L1"), room_charge("R2", 99), levy("L2")]
+  expect explained(Room { stays, charges }).total() == 107
 }
 
 // Generated stays have few rates and posting times, so that their charges often look alike.
