@@ -219,6 +219,14 @@ type Skew = Int where -1 <= it <= 1
 type Length = Int where 1 <= it <= 4
 type Posting = in_batch(Minute) | on_arrival | in_the_morning
 
+fn Posting.time(self, arrives: Moment) -> Moment {
+  match self {
+    :in_batch(minute) => at("02:00") + 1m * minute
+    :on_arrival => arrives
+    :in_the_morning => at("04:00")
+  }
+}
+
 data Visit {
   kind: StayKind,
   hours_before: Length,
@@ -239,12 +247,7 @@ fn faultless_room(visits: Visits) -> Room {
     vacated = from + 1h * visit.hours
     rate: Amount = if visit.is_cheap { 79 } else { 99 }
     its_tax: Amount = if visit.is_cheap { 7.90 } else { 9.90 }
-    posted = match visit.posting {
-      :in_batch(minute) => at("02:00") + 1m * minute
-      :on_arrival => from
-      :in_the_morning => at("04:00")
-    }
-
+    posted = visit.posting.time(from)
     booking = Booking { id: "B{id}", guest: "Ito", kind: visit.kind, arrives: from, rate }
     room.stays.push(Stay { booking, from, until: vacated })
     room.charges += [
@@ -414,5 +417,30 @@ test "whatever billing has adjusted, no correction takes the total past what the
     before = night.day.total()
     night.decide(:accept(offers[choice % offers.size].proposal))
     expect min(before, owed) <= night.day.total() <= max(before, owed)
+  }
+}
+
+type RoomSlip = never_posted | entered_again(Posting) | posted_afresh(Posting)
+
+test "whatever befalls a room charge, no correction voids a stay's only tax or levy" (
+  visits: Visits,
+  slip: RoomSlip,
+  choices: [u8; 5],
+) {
+  var room = faultless_room(visits)
+  visit = choices[0] % visits.size
+  charge = copy room.charges[3 * visit]
+  if slip is :entered_again(posting) | :posted_afresh(posting) {
+    room.charges.push(Charge { ..charge, id: "R9", at: posting.time(room.stays[visit].from) })
+  }
+
+  if slip is not :entered_again(_) { _ = room.charges.remove(3 * visit) }
+
+  var night = Audit(day_of([("108", room)]))
+  for choice in choices[1..] {
+    offers = mismatches.find(night.day).flat_map(each => explanations.offer(night.day, each))
+    if offers.is_empty() { return }
+    night.decide(:accept(offers[choice % offers.size].proposal))
+    expect night.day.room("108").charges.count(each => each.item != "room") == 2 * visits.size
   }
 }
