@@ -41,6 +41,8 @@
 - An extra is a duplicate if the same item and amount was posted up to ten minutes before it, unless
   it's the one that a stay may have. No two charges are duplicates if their times could put them in
   separate stays.
+- If an item goes with a stay, and the room has no more of it than stays that are due, free ones
+  included, a duplicate of it isn't offered for voiding. It may be another stay's, and needs a check.
 - A credit cancels an earlier charge of the same item and amount, or settles one earlier room charge
   that it brings down to the rate. Either way it's never stray or a duplicate. Any other credit is
   treated as an extra. Of equal charges, it cancels one that was rung up twice, or else the latest.

@@ -170,6 +170,13 @@ pub fn Pairing.goes_with_a_stay(self, charge: Charge) -> Bool {
   not charge.is_for_room() and @pairs.any(pair => is_beside(charge, pair.charge))
 }
 
+// Whether the extra is of an item that goes with a stay, and the room has no more of those than it
+// has stays. Then it may be the tax of a stay whose room charge is missing or isn't beside it.
+pub fn Pairing.is_one_per_stay(self, extra: Charge, charges: [Charge], stays: Int) -> Bool {
+  alike = charges.filter(charge => charge.item == extra.item and charge.amount > 0)
+  alike.has(extra) and alike.size <= stays and alike.any(charge => @goes_with_a_stay(charge))
+}
+
 // The stays that any of these extras go with, each with its room charge.
 fn Pairing.beside(self, extras: [Charge]) -> List<Pair> {
   @pairs.filter(pair => extras.any(extra => is_beside(extra, pair.charge)))

@@ -133,10 +133,14 @@ fn inside(findings: Findings) -> List<Guess> {
   claim are_fair(result, findings)
 
   room = findings.room
-  guesses = findings.problems.filter_map(problem => billing_slip(problem, findings.hours))
-    + room.stays.flat_map(stay => absences(findings, stay) + extensions(findings, stay))
   charges = billing.unreversed(room.charges)
   pairing = billing.pair_up(room.due_stays(findings.hours), charges)
+  stays = room.stays.count(stay => stay.is_due(findings.hours))
+  slips = findings.problems.filter(
+    problem => not (problem is :repeated(extra) and pairing.is_one_per_stay(extra, charges, stays))
+  )
+  guesses = slips.filter_map(problem => billing_slip(problem, findings.hours))
+    + room.stays.flat_map(stay => absences(findings, stay) + extensions(findings, stay))
   guesses.filter(
     guess => not adjustments.interfere(guess.corrections, findings.problems, charges, pairing)
   )
