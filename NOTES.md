@@ -46,9 +46,11 @@
 - A credit cancels an earlier charge of the same item and amount, or settles one earlier room charge
   that it brings down to the rate. Either way it's never stray or a duplicate. Any other credit is
   treated as an extra. Of equal charges, it cancels one that was rung up twice, or else the latest.
-- No explanation lowers or voids a charge and leaves a later credit of that item that's matched to
-  nothing. Nor is a room charge raised, or a leftover one voided, if the two together are within the
-  rate. Those need a check.
+- A credit that's matched to nothing may be part of a refund of an earlier charge of that item. So
+  that charge isn't lowered, and neither is voided without the other. But a duplicate credit against
+  a room charge that already comes to its rate may be.
+- A leftover room charge may be a top-up, if it and a stay's charge are together within the rate. So
+  it isn't voided, and the stay's charge isn't raised.
 - Two rows of one booking and guest, where one ends as the next begins, are a recorded room move.
   The last room of the day pays.
 - Room numbers ignore case and leading zeros. Only a room that some file names can be proposed.

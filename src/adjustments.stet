@@ -2,26 +2,20 @@
 // to nothing, and may be for something else, so only billing can say what's left to correct.
 import ./billing { Pairing }
 import ./corrections { Correction }
-import ./mismatches { Problem }
 import ./records { Amount, Charge }
 
 // Whether these corrections might do again, or undo, what billing has already done.
-pub fn interfere(
-  made: [Correction],
-  problems: [Problem],
-  charges: [Charge],
-  pairing: Pairing,
-) -> Bool {
+pub fn interfere(made: [Correction], charges: [Charge], pairing: Pairing) -> Bool {
   standing = pairing.unused_credits.filter(credit => not made.has(:void_charge(credit)))
   made.any(correction => match correction {
     :change_amount(charge, rate) if rate > charge.amount =>
       pairing.surplus.any(other => may_top_up(other, charge, rate))
     :change_amount(charge, _) => standing.any(credit => may_refund(credit, charge, charges))
-    // Two equal credits may be two parts of one refund.
-    :void_charge(credit) if pairing.unused_credits.has(credit) => problems.any(problem => {
-      problem is :wrong_rate(_, charge) | :repeated(charge) | :stray(charge)
-        and may_refund(credit, charge, charges)
+    // Two equal credits may be two parts of one refund, unless the charge is known to be right.
+    :void_charge(credit) if pairing.unused_credits.has(credit) => charges.any(charge => {
+      may_refund(credit, charge, charges)
         and not made.has(:void_charge(charge))
+        and not pairing.pairs.any(pair => pair.charge == charge and pair.comes_to_rate())
     })
     :void_charge(charge) => standing.any(credit => may_refund(credit, charge, charges))
       or (pairing.surplus.has(charge)

@@ -328,6 +328,12 @@ test "an undercharge that's been topped up isn't voided as the other stay's dupl
   expect mismatches.find(day) != [] and all_causes(day) == []
 }
 
+test "a purchase that's refunded in two equal parts keeps both" {
+  refund = [extra("E1", "20:00", 8), extra("K1", "21:00", -2), extra("K2", "21:00", -2)]
+  day = day_of([("214", Room { stays: [overnight("Ito", 0)], charges: refund })])
+  expect mismatches.find(day) != [] and all_causes(day) == []
+}
+
 test "a no-show isn't refunded a tax that billing has partly credited" {
   var room = credited_room("22:00", found_empty: "10:00")
   room.charges += [tax("T1", 15.90, "06:00"), tax("K2", -3, "22:00")]

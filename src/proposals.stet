@@ -141,9 +141,7 @@ fn inside(findings: Findings) -> List<Guess> {
   )
   guesses = slips.filter_map(problem => billing_slip(problem, findings.hours))
     + room.stays.flat_map(stay => absences(findings, stay) + extensions(findings, stay))
-  guesses.filter(
-    guess => not adjustments.interfere(guess.corrections, findings.problems, charges, pairing)
-  )
+  guesses.filter(guess => not adjustments.interfere(guess.corrections, charges, pairing))
 }
 
 fn billing_slip(problem: Problem, hours: Hours) -> Guess? {
