@@ -49,6 +49,22 @@ test "a crew may have several rooms on one booking" {
   expect mismatches.find(read_rows("B1,Crew,1,{times}\nB1,Crew,2,{times}").day).size == 2
 }
 
+fn back_to_back(first: Str, second: Str) -> Text {
+  "B1,Ito,1,{first},2027-01-07 06:00,2027-01-07 18:00,89\nB1,Ito,1,{second},2027-01-07 18:00,2027-01-08 06:00,89"
+}
+
+const a_charge = "R1,1,2027-01-08 02:00,room,89"
+
+test "two stays of one booking in one room aren't a move, and each pays" {
+  (first, second) = each(("day", "night"), ("crew", "crew"), ("day", "day"))
+  charges = "{a_charge}\n{a_charge.replace("R1", "R2")}"
+  expect mismatches.find(read_rows(back_to_back(first, second), charges: charges).day) == []
+}
+
+test "a night stay that's split into two rows pays once" {
+  expect mismatches.find(read_rows(back_to_back("night", "night"), charges: a_charge).day) == []
+}
+
 test "a bad row is refused, with its place" {
   good = "B1,Ito,1,night,2027-01-07 15:00,2027-01-08 11:00,129"
   expect refusal("{good}\n{good}") == "bookings.csv, line 3: booking B1 is listed twice"
