@@ -65,6 +65,35 @@ test "a night stay that's split into two rows pays once" {
   expect mismatches.find(read_rows(back_to_back("night", "night"), charges: a_charge).day) == []
 }
 
+type Shifts = early | late | both
+
+test "in a block of rooms on one booking, only a room that's given up goes unbilled" (
+  block: [Shifts; 4],
+  kind: StayKind,
+) {
+  var rows = List<Text>()
+  for number, shifts in block {
+    if shifts is not :late {
+      rows.push("B1,Air A,{number},crew,2027-01-07 06:00,2027-01-07 18:00,89")
+    }
+
+    if shifts is not :early {
+      rows.push("B1,Air A,{number},{kind.name},2027-01-07 18:00,2027-01-08 06:00,89")
+    }
+  }
+
+  day = read_rows(rows.join("\n")).day
+  for number, shifts in block {
+    due = day.room("{number}").due_stays(today()).size
+    if shifts is not :early {
+      expect due == if shifts is :both { 2 } else { 1 }
+    }
+  }
+
+  moves = min(block.count(shifts => shifts is :early), block.count(shifts => shifts is :late))
+  expect mismatches.find(day).size == rows.size - moves
+}
+
 test "a bad row is refused, with its place" {
   good = "B1,Ito,1,night,2027-01-07 15:00,2027-01-08 11:00,129"
   expect refusal("{good}\n{good}") == "bookings.csv, line 3: booking B1 is listed twice"
