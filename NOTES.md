@@ -4,6 +4,8 @@
 - SPEC.md names no hotel system, so the records are three CSV files of our own design. Can the
   hotel export them?
 - How are crews billed? We assume one charge for each 24 hours begun, counted from their arrival.
+- Can the desk extend a crew's or a daytime stay by adding a second row in the same room? We assume
+  not, since two crews may share a booking. Each row then owes a room charge.
 - Does a no-show pay? We assume not, so that explanation voids the room charge and the extras that
   go with it, and says so.
 - Does billing export accounts that aren't rooms, such as the restaurant's till? We assume not. One
@@ -52,7 +54,7 @@
 - A leftover room charge may be a top-up, if it and a stay's charge are together within the rate. So
   it isn't voided, and the stay's charge isn't raised.
 - Two rows of one booking and guest, where one ends as the next begins, are a recorded room move.
-  The last room of the day pays.
+  The last room of the day pays. But in one room they're separate stays, unless both are nights.
 - Room numbers ignore case and leading zeros. Only a room that some file names can be proposed.
 - "Swapped digits" means two neighboring digits.
 - A room move is proposed only if the old room was found empty, and the new one has a report or a

@@ -59,22 +59,42 @@ fn read_stays(text: Str, hours: Hours) -> List<(RoomNumber, Stay)> {
   with_moves_linked(stays.keys(), hours)
 }
 
+// The moment at which a booking's row begins or ends in a room.
+data Boundary { booking: Text, guest: Text, at: Moment, room: RoomNumber? }
+
+fn boundary(number: RoomNumber, stay: Stay, at: Moment) -> Boundary {
+  Boundary { booking: stay.booking.id, guest: stay.booking.guest, at, room: number }
+}
+
 // A move that the desk did record is two rows of a booking, where one ends as the next begins.
+// Two such rows in one room are separate stays, unless they're parts of one night stay.
 fn with_moves_linked(stays: [(RoomNumber, Stay)], hours: Hours) -> List<(RoomNumber, Stay)> {
+  begins = Set.of(stays.map(((number, stay)) => boundary(number, stay, stay.from)))
+  ends = Set.of(stays.map(((number, stay)) => boundary(number, stay, stay.until)))
+  kept = begins.intersection(ends)
+
   var linked = stays.sorted_by(((_, stay)) => stay.from)
-  var by_end = Map<(Text, Text, Moment), List<Size>>()
+  var by_end = Map<Boundary, List<Size>>()
   for index in 0..linked.size {
-    Stay { booking, from, until, .. } = copy linked[index].1
-    if from < hours.end()
-        and by_end.get_or_insert((booking.id, booking.guest, from), []).pop() is some(previous) {
+    (number, stay) = copy linked[index]
+    begin = boundary(number, stay, stay.from)
+    if stay.from < hours.end()
+        and by_end.get_or_insert(meeting_point(begin, kept), []).pop() is some(previous)
+        and (not kept.has(begin)
+          or (linked[previous].1.booking.kind is :night and stay.booking.kind is :night)) {
       linked[previous].1.has_moved_on = true
       linked[index].1.booking.arrives = linked[previous].1.booking.arrives
     }
 
-    by_end.get_or_insert((booking.id, booking.guest, until), []).push(index)
+    by_end.get_or_insert(meeting_point(boundary(number, stay, stay.until), kept), []).push(index)
   }
 
   linked
+}
+
+// Nobody moves into or out of a room that the booking keeps, so its rows only meet each other.
+fn meeting_point(edge: Boundary, kept: Set<Boundary>) -> Boundary {
+  if kept.has(edge) { edge } else { Boundary { ..edge, room: none } }
 }
 
 fn read_reports(text: Str) -> List<(RoomNumber, Report)> {
