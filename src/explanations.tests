@@ -250,6 +250,18 @@ test "a guest who left a day early isn't taxed for the night" {
   expect_best(day_of([("214", room)]), :left_early(ito.booking), clears: 1, change: -141.90)
 }
 
+test "a guest who left early but owes the night keeps the tax, though billed twice" {
+  bill = [room_charge("R1"), tax("T1", 12.90), room_charge("R2")]
+  room = Room {
+    stays: [overnight("Ito")],
+    reports: [occupied("21:00"), empty("01:00")],
+    charges: if each(false, true) { bill + [tax("T2", 12.90)] } else { bill },
+  }
+
+  expect offered(day_of([("214", room)])).map(explanation => explanation.proposal.fix.corrections)
+    == [[:change_departure(overnight("Ito"), at("01:00"))]]
+}
+
 test "a room charge that stays behind for another guest keeps its tax" {
   left = Room { ..shared_room(129, 12.90, "21:00"), charges: [room_charge("R1"), tax("T1", 12.90)] }
   entered = Room { reports: [occupied("21:00")], charges: [room_charge("R2"), tax("T2", 12.90)] }
