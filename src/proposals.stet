@@ -57,14 +57,15 @@ spec fn taken_by(made: [Correction]) -> [Charge] {
 }
 
 // Whatever the corrections void or move belongs to the stay that the cause names, or else is no
-// stay's room charge or credit.
+// stay's room charge or credit. A stay is refunded only if it no longer owes.
 pub spec fn takes_no_others(cause: Cause, made: [Correction], room: Room, hours: Hours) -> Bool {
   taken = taken_by(made)
   match cause {
     :no_show(booking) | :left_early(booking) => made.first()
         is some(:cancel_stay(stay) | :change_departure(stay, _))
       and stay.booking == booking
-      and (taken.is_empty() or is_refund(taken, stay, room, hours))
+      and (taken.is_empty()
+        or (is_refund(taken, stay, room, hours) and not still_owes(made[0], hours)))
     :room_move(booking) | :swapped_booking(booking) => made.first() is some(:move_stay(stay, _))
       and stay.booking == booking
       and may_move_with(taken, stay, room, hours)
@@ -73,6 +74,10 @@ pub spec fn takes_no_others(cause: Cause, made: [Correction], room: Room, hours:
     }
     :never_posted(_) | :wrong_amount(_, _) | :swapped_report(_) | :stayed_on(_) => taken.is_empty()
   }
+}
+
+spec fn still_owes(made: Correction, hours: Hours) -> Bool {
+  made is :change_departure(stay, at) and Stay { ..stay, until: at }.owes(hours)
 }
 
 // These are the stay's whole bill, and nothing else.
