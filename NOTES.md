@@ -59,6 +59,7 @@
 - "Swapped digits" means two neighboring digits.
 - A room move is proposed only if the old room was found empty, and the new one has a report or a
   charge that nobody accounts for. A mistyped booking needs more evidence than a charge.
+- An early departure voids nothing if the shortened stay still owes its room charge.
 - When a stay's room charge is voided or moves with it, so do the credit that settles it and the
   extras that go with that stay. But a move leaves the extras that were posted while the guest was
   in the old room.

@@ -137,16 +137,23 @@ pub fn is_digit_swap(a: Str, b: Str) -> Bool {
 fn inside(findings: Findings) -> List<Guess> {
   claim are_fair(result, findings)
 
-  room = findings.room
+  guesses = findings.problems.filter_map(problem => billing_slip(problem, findings.hours))
+    + findings.room.stays.flat_map(stay => absences(findings, stay) + extensions(findings, stay))
+  without_doubtful(guesses, findings.room, findings.hours)
+}
+
+// A guess could clear its mismatch and still leave a guest's bill wrong. Those need a check.
+fn without_doubtful(guesses: [Guess], room: Room, hours: Hours) -> List<Guess> {
+  claim every kept in result { guesses.has(kept) }
+
   charges = billing.unreversed(room.charges)
-  pairing = billing.pair_up(room.due_stays(findings.hours), charges)
-  stays = room.stays.count(stay => stay.is_due(findings.hours))
-  slips = findings.problems.filter(
-    problem => not (problem is :repeated(extra) and pairing.is_one_per_stay(extra, charges, stays))
-  )
-  guesses = slips.filter_map(problem => billing_slip(problem, findings.hours))
-    + room.stays.flat_map(stay => absences(findings, stay) + extensions(findings, stay))
-  guesses.filter(guess => not adjustments.interfere(guess.corrections, charges, pairing))
+  pairing = billing.pair_up(room.due_stays(hours), charges)
+  stays = room.stays.count(stay => stay.is_due(hours))
+  guesses.filter(guess => {
+    may_be_anothers =
+      guess.cause is :entered_twice(extra) and pairing.is_one_per_stay(extra, charges, stays)
+    not may_be_anothers and not adjustments.interfere(guess.corrections, charges, pairing)
+  })
 }
 
 fn billing_slip(problem: Problem, hours: Hours) -> Guess? {
@@ -285,7 +292,11 @@ fn absences(findings: Findings, stay: Stay) -> List<Guess> {
   refund = bill.map(charge => Correction.void_charge(charge))
   prove identical(taken_by(refund), bill)
   prove every guess in guesses { identical(taken_by(guess.corrections + refund), bill) }
-  guesses.flat_map(guess => without_and_with(guess, refund))
+  guesses.flat_map(guess => {
+    is_due = guess.corrections[0] is :change_departure(_, at)
+      and Stay { ..stay, until: at }.is_due(findings.hours)
+    if is_due { [guess] } else { without_and_with(guess, refund) }
+  })
 }
 
 // A guest who was due to leave today may be staying for another night.
