@@ -58,6 +58,32 @@ test "swapped digits come before a double entry that would leave a room unbilled
   expect causes(day) == [:wrong_room([room_charge("C2")]), :entered_twice(room_charge("C2"))]
 }
 
+// Rooms 412 and 421 are both let and billed, and 412 has these extras too.
+fn neighbors(extras: [records.Charge]) -> Day {
+  day_of([
+    ("412", Room { stays: [overnight("Roy")], charges: [room_charge("R1")] + extras }),
+    ("421", Room { stays: [overnight("Ito")], charges: [room_charge("R2")] }),
+  ])
+}
+
+test "a bill of two lines that's rung up twice isn't passed to the room with swapped digits" {
+  dinner = [extra("E1", "20:00", 40), extra("E2", "20:00", 4)]
+  again = [extra("E3", "20:01", 40), extra("E4", "20:01", 4)]
+  expect causes(neighbors(dinner[..] + again))[0] == :entered_twice(again[0])
+}
+
+test "a levy that looks repeated goes along with a room charge under swapped digits" {
+  misposted = [room_charge("R2", 159), levy("L2")]
+  day = day_of([
+    (
+      "412",
+      Room { stays: [overnight("Roy")], charges: [room_charge("R1"), levy("L1")][..] + misposted },
+    ),
+    ("421", Room { stays: [overnight("Ito", 159)] }),
+  ])
+  expect_best(day, :wrong_room(misposted), clears: 3)
+}
+
 test "swapped digits come before a room that merely has the same rate" {
   day = day_of([
     ("412", Room { charges: [room_charge("C1")] }),
