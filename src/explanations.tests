@@ -72,6 +72,26 @@ test "a bill of two lines that's rung up twice isn't passed to the room with swa
   expect causes(neighbors(dinner[..] + again))[0] == :entered_twice(again[0])
 }
 
+type Purchase = once | twice | before_arrival
+
+test "whatever else is wrong with the extras, a purchase that's rung up twice is best voided" (
+  purchases: [Purchase; 4],
+) {
+  var extras = List<records.Charge>(), repeats = List<records.Charge>()
+  for id, purchase in purchases {
+    time = if purchase is :before_arrival { "1{id}:00" } else { "2{id}:00" }
+    extras.push(extra("E{id}", time))
+    if purchase is :twice { repeats.push(extra("F{id}", time)) }
+  }
+
+  var day = neighbors(extras + repeats)
+  day.rooms["421"].stays[0].from = at("08:00")
+  for charge in repeats {
+    best = offer(day, Mismatch { room: "412", problem: :repeated(charge) })[0]
+    expect best.proposal.cause == :entered_twice(charge)
+  }
+}
+
 test "a levy that looks repeated goes along with a room charge under swapped digits" {
   misposted = [room_charge("R2", 159), levy("L2")]
   day = day_of([
