@@ -57,6 +57,8 @@
   The last room of the day pays. But in one room they're separate stays, unless both are nights.
 - Room numbers ignore case and leading zeros. Only a room that some file names can be proposed.
 - "Swapped digits" means two neighboring digits.
+- Charges under swapped digits move singly or all together. Duplicate extras are left out of that,
+  unless a room charge moves too.
 - A room move is proposed only if the old room was found empty, and the new one has a report or a
   charge that nobody accounts for. A mistyped booking needs more evidence than a charge.
 - An early departure voids nothing if the shortened stay still owes its room charge.

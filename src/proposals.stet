@@ -185,13 +185,16 @@ fn across(source: Findings, target: Findings) -> List<Guess> {
   }
 }
 
-// The charges that don't belong may have been mistyped all together, or just one of them.
+// The charges that don't belong may have been mistyped all together, or just one of them. But
+// a repeated extra only joins the others if it could be the tax of a room charge among them.
 fn swapped_charges(source: Findings) -> List<Guess> {
   claim are_fair(result, source)
 
   loose = source.problems.filter_map(problem => problem.loose_charge())
   singly = loose.map(charge => wrong_room([charge]))
-  if loose.size > 1 { singly + [wrong_room(loose)] } else { singly }
+  has_room_charge = loose.any(charge => charge.is_for_room())
+  together = loose.filter(charge => has_room_charge or source.problems.has(:stray(charge)))
+  if together.size > 1 { singly + [wrong_room(together)] } else { singly }
 }
 
 // Between unrelated numbers, the only evidence is a room charge that the other room lacks.
