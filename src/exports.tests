@@ -1,3 +1,4 @@
+import ./explanations
 import ./fixtures { at, sample, today }
 import ./mismatches
 
@@ -26,6 +27,19 @@ test "the sample has mismatches only where they were planted" {
 test "spellings of one room, and copies of one report, are merged" {
   day = read_rows(reports: "012a,2027-01-07 10:00,Empty,Jo\n 12A ,2027-01-07 10:00,empty,Al").day
   expect day.rooms.keys() == ["12A"] and day.room("12A").reports.size == 1
+}
+
+// Whether a drink that was posted to room `typed` is moved to the guest in room `meant`.
+fn finds_room(typed: Str, meant: Str) -> Bool {
+  day = read_rows(
+    "B1,Ito,{meant},night,2027-01-07 15:00,2027-01-08 11:00,0",
+    charges: "C1,{typed},2027-01-07 21:00,bar,8",
+  ).day
+  explanations.offer(day, mismatches.find(day)[0]).any(each => each.proposal.fix.to == meant)
+}
+
+test "swapped digits are found when a zero comes to the front" {
+  expect finds_room(typed: "013", meant: "103")
 }
 
 test "another day's records are counted and left out" {
