@@ -42,6 +42,16 @@ test "swapped digits are found when a zero comes to the front" {
   expect finds_room(typed: "013", meant: "103")
 }
 
+test "any two neighboring digits of any room may be swapped, however zeros are written" (
+  room: u16,
+  choice: u8,
+) {
+  meant = "{room}".pad_start(3, '0')
+  left = choice % (meant.size - 1)
+  typed = meant[..left] + meant[left + 1..left + 2] + meant[left..left + 1] + meant[left + 2..]
+  if typed != meant { expect finds_room(typed, "{room}") }
+}
+
 test "another day's records are counted and left out" {
   imported = read_rows(
     reports: "1,2027-01-07 02:59,empty,Jo",
