@@ -56,7 +56,7 @@
 - Two rows of one booking and guest, where one ends as the next begins, are a recorded room move.
   The last room of the day pays. But in one room they're separate stays, unless both are nights.
 - Room numbers ignore case and leading zeros. Only a room that some file names can be proposed.
-- "Swapped digits" means two neighboring digits.
+- "Swapped digits" means two neighboring digits, as in 013 for 103.
 - Charges under swapped digits move singly or all together. Duplicate extras are left out of that,
   unless a room charge moves too.
 - A room move is proposed only if the old room was found empty, and the new one has a report or a

@@ -119,8 +119,11 @@ pub fn between(source: Findings, target: Findings) -> List<Proposal> {
   })
 }
 
-// Whether swapping two neighboring digits turns one into the other.
+// Whether swapping two neighboring digits turns one into the other. A zero that came to the front
+// has been dropped, so 13 may be 013.
 pub fn is_digit_swap(a: Str, b: Str) -> Bool {
+  if a.size + 1 == b.size { return is_digit_swap("0{a}", b) }
+  if b.size + 1 == a.size { return is_digit_swap(a, "0{b}") }
   if a.size != b.size { return false }
   for at in 1..a.size {
     if a[at - 1] == b[at - 1] { continue }
