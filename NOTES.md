@@ -58,7 +58,7 @@
 - Room numbers ignore case and leading zeros. Only a room that some file names can be proposed.
 - "Swapped digits" means two neighboring digits, as in 013 for 103.
 - Charges under swapped digits move singly or all together. Duplicate extras are left out of that,
-  unless a room charge moves too.
+  unless a room charge moves too. One that can't be voided without a check can't be moved either.
 - A room move is proposed only if the old room was found empty, and the new one has a report or a
   charge that nobody accounts for. A mistyped booking needs more evidence than a charge.
 - An early departure voids nothing if the shortened stay still owes its room charge.

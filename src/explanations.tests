@@ -72,6 +72,15 @@ test "a bill of two lines that's rung up twice isn't passed to the room with swa
   expect causes(neighbors(dinner[..] + again))[0] == :entered_twice(again[0])
 }
 
+test "a duplicate that needs a check isn't passed to the room with swapped digits instead" {
+  partly_refunded = [extra("E1", "20:00", 40), extra("E2", "20:01", 40), extra("K1", "21:00", -30)]
+  expect causes(neighbors(partly_refunded)) == []
+
+  var day = neighbors([tax("T1"), tax("T2")])
+  day.rooms["412"].stays.push(stay("Air A", :crew, "06:00", "10:00", 0))
+  expect causes(day) == []
+}
+
 type Purchase = once | twice | before_arrival
 
 test "whatever else is wrong with the extras, a purchase that's rung up twice is best voided" (

@@ -20,11 +20,6 @@ pub fn Problem.report(self) -> Report? {
   if self is :no_booking(report) | :found_empty(_, report) { report } else { none }
 }
 
-// The charge that no stay in the room needs.
-pub fn Problem.loose_charge(self) -> Charge? {
-  if self is :stray(charge) | :repeated(charge) { charge } else { none }
-}
-
 pub spec fn is_in(day: Day, mismatch: Mismatch) -> Bool {
   day.rooms.get(mismatch.room) is some(room) and problems(room, day.hours).has(mismatch.problem)
 }

@@ -193,11 +193,26 @@ fn across(source: Findings, target: Findings) -> List<Guess> {
 fn swapped_charges(source: Findings) -> List<Guess> {
   claim are_fair(result, source)
 
-  loose = source.problems.filter_map(problem => problem.loose_charge())
+  loose = source.movable_charges()
   singly = loose.map(charge => wrong_room([charge]))
   has_room_charge = loose.any(charge => charge.is_for_room())
   together = loose.filter(charge => has_room_charge or source.problems.has(:stray(charge)))
   if together.size > 1 { singly + [wrong_room(together)] } else { singly }
+}
+
+// A repeated extra that's too doubtful to void isn't passed to another guest either.
+fn Findings.movable_charges(self) -> List<Charge> {
+  claim every charge in result {
+    @problems.has(:stray(charge)) or @problems.has(:repeated(charge))
+  }
+
+  slips = @problems.filter_map(problem => billing_slip(problem, @hours))
+  voidable = Set.of(without_doubtful(slips, @room, @hours).map(guess => guess.cause))
+  @problems.filter_map(problem => match problem {
+    :stray(charge) => charge
+    :repeated(charge) if charge.is_for_room() or voidable.has(:entered_twice(charge)) => charge
+    else => none
+  })
 }
 
 // Between unrelated numbers, the only evidence is a room charge that the other room lacks.
