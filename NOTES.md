@@ -3,19 +3,32 @@
 ## Open questions
 - SPEC.md names no hotel system, so the records are three CSV files of our own design. Can the
   hotel export them?
+- Under which day are corrections keyed in? We assume the one that was closed. If a room charge is
+  keyed in the next morning under that morning's time, the next audit offers to void it, or that
+  night's own, as entered twice. Billing would have to mark such rows for us to leave them out.
+- Should a room charge's tax be corrected with it? We assume that billing sees to that. Posting a
+  charge or changing its rate adds no tax. A duplicate's tax stays if it's over ten minutes after
+  the first, and a misposted charge's tax stays on the bill of a guest who is in that room.
+- Should two stays' equal taxes be safe even if both are over a minute from their room charges? We
+  keep to the one-minute rule, so the second is offered for voiding. A list of the items that are
+  taxes would settle that.
+- Is a room charge that billing has reversed in full a free night? We assume not unless the rate is
+  0, so it's offered again as never posted.
 - How are crews billed? We assume one charge for each 24 hours begun, counted from their arrival.
 - Can the desk extend a crew's or a daytime stay by adding a second row in the same room? We assume
   not, since two crews may share a booking. Each row then owes a room charge.
 - Does a no-show pay? We assume not, so that explanation voids the room charge and the extras that
   go with it, and says so.
 - Does billing export accounts that aren't rooms, such as the restaurant's till? We assume not. One
-  would need a booking at a rate of 0, or each of its charges is a mismatch.
+  would need a booking at a rate of 0, or each of its charges is a mismatch. Even then its equal
+  sales look like duplicates, and with a thousand charges a key takes over a second.
 - Do the earliest taxes stand even if both go with one stay, and a later stay's only tax would then
   be the duplicate? We assume not, as that breaks rule 2. The first stay's second is the duplicate.
 - Is one extra allowed for a stay even if no other stay has its like? We assume not while that guest
   is in the room, so a drink rung up at 01:55, and again beside the room charge, is a duplicate.
 - Does billing often mend a charge with several credits, or with a top-up? We assume not. The room
-  stays in the queue, even if the entries add up to its rate, and needs a check.
+  stays in the queue, even if the entries add up to its rate, and needs a check. A no-show with such
+  a credit is offered only as an early departure.
 
 ## Rules that must always hold
 1. An explanation that I'm offered removes every mismatch that it names, and creates no other.
@@ -38,7 +51,8 @@
 - The desk's times may be an hour off either way, and a crew's departure three hours.
 - Room charges are matched to stays by amount first, and then by time. A charge at one stay's rate
   goes to a cheaper stay with a credit only if more stays then come to their rates. In a room with
-  more than three stays or three credits, not every such match may be tried.
+  more than three stays or three credits, not every such match may be tried, so a stay that's been
+  rightly credited may need a check.
 - An extra needs a guest in the room at its time, unless it goes with a stay, as README.md describes.
 - An extra is a duplicate if the same item and amount was posted up to ten minutes before it, unless
   it's the one that a stay may have. No two charges are duplicates if their times could put them in
@@ -71,6 +85,8 @@
 - Explanations that clear more come first. Of equals, one inside a room comes before one between
   swapped numbers, and then the rest. A tie is pointed out.
 - A check covers the mismatches that its room has at the time. They can still be explained later.
+  A second request for a room takes the place of the first, whichever department that went to.
+- The cutoff isn't saved, so it has to be given again to carry on with a night.
 - The exports are read at the start. If they've changed, an accepted explanation that no longer fits
   is dropped, and the screen and the handover say so.
 - A reopened day is open from its first new decision or undo. Its old documents stay until it's

@@ -50,7 +50,9 @@ whether the room charge is at the right rate.
 - Any other extra is an ordinary one, even beside a room charge that's matched to no stay.
 
 The limit is that a tax posted further from its room charge is taken for an ordinary extra, so it
-may be called stray or a duplicate. So may a tax whose room charge was never posted.
+may be called stray or a duplicate. So may a tax whose room charge was never posted, or is matched to
+no stay. While that item goes with some stay in the room, though, no explanation voids it as a
+duplicate unless the room has more of them than stays that are due.
 
 ## How sure is it?
 Checked for each explanation before it's offered, by trying it on the rooms that it touches:
@@ -68,7 +70,8 @@ Proved, for any records once they've been read:
   posted within an hour of one.
 - A no-show or an early departure voids nothing, or else that stay's room charge, its credit, and
   every extra that goes with that stay alone. It voids an extra that also goes with another stay
-  only if that one keeps one of the same item, and it voids nothing else.
+  only if that one keeps one of the same item, and it voids nothing else. An early departure voids
+  nothing if the stay still owes its room charge.
 - A move takes only charges that could be voided in that way, and other extras from the guest's time
   that were posted while nobody else was booked in the room. Those never include one that goes with
   another stay alone.
@@ -90,10 +93,12 @@ A charge doesn't say whose it is, so "that stay's" means the one that it's match
 bills look alike, no proof can say that the match is what billing meant. The proofs also say nothing
 of a run that stops with a panic.
 
-Only tested: reading the files, the desk's leeway and the ten-minute window, that every real
-mismatch is found, that a night whose records agree has an empty queue, which of several equal
-charges a credit reverses or settles, that the right explanation is found and comes first, that a
-move leaves behind nothing that it should take, which stay gets which of two shared taxes, the words
-on the screen and in both documents, that the saved files' names aren't the exports', and recovery
-from a crash or a failing disk. Many of those tests use generated nights, with taxes, partial
-credits, recorded moves, and times on and a second past the edge of each window.
+Only tested: reading the files, which rows are separate stays and which a recorded move, the desk's
+leeway and the ten-minute window, that every real mismatch is found, that a night whose records
+agree has an empty queue, which of several equal charges a credit reverses or settles, that a
+correction doesn't repeat billing's own adjustment or void a tax that has lost its room charge, that
+the right explanation is found and comes first, that a move leaves behind nothing that it should
+take, which stay gets which of two shared taxes, the words on the screen and in both documents, that
+the saved files' names aren't the exports', and recovery from a crash or a failing disk. Many of
+those tests use generated nights, with taxes, partial credits, recorded moves, and times on and a
+second past the edge of each window.
