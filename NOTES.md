@@ -1,34 +1,14 @@
 # Notes
 
 ## Open questions
-- SPEC.md names no hotel system, so the records are three CSV files of our own design. Can the
-  hotel export them?
 - Under which day are corrections keyed in? We assume the one that was closed. If a room charge is
   keyed in the next morning under that morning's time, the next audit offers to void it, or that
   night's own, as entered twice. Billing would have to mark such rows for us to leave them out.
 - Should a room charge's tax be corrected with it? We assume that billing sees to that. Posting a
   charge or changing its rate adds no tax. A duplicate's tax stays if it's over ten minutes after
   the first, and a misposted charge's tax stays on the bill of a guest who is in that room.
-- Should two stays' equal taxes be safe even if both are over a minute from their room charges? We
-  keep to the one-minute rule, so the second is offered for voiding. A list of the items that are
-  taxes would settle that.
 - Is a room charge that billing has reversed in full a free night? We assume not unless the rate is
   0, so it's offered again as never posted.
-- How are crews billed? We assume one charge for each 24 hours begun, counted from their arrival.
-- Can the desk extend a crew's or a daytime stay by adding a second row in the same room? We assume
-  not, since two crews may share a booking. Each row then owes a room charge.
-- Does a no-show pay? We assume not, so that explanation voids the room charge and the extras that
-  go with it, and says so.
-- Does billing export accounts that aren't rooms, such as the restaurant's till? We assume not. One
-  would need a booking at a rate of 0, or each of its charges is a mismatch. Even then its equal
-  sales look like duplicates, and with a thousand charges a key takes over a second.
-- Do the earliest taxes stand even if both go with one stay, and a later stay's only tax would then
-  be the duplicate? We assume not, as that breaks rule 2. The first stay's second is the duplicate.
-- Is one extra allowed for a stay even if no other stay has its like? We assume not while that guest
-  is in the room, so a drink rung up at 01:55, and again beside the room charge, is a duplicate.
-- Does billing often mend a charge with several credits, or with a top-up? We assume not. The room
-  stays in the queue, even if the entries add up to its rate, and needs a check. A no-show with such
-  a credit is offered only as an early departure.
 
 ## Rules that must always hold
 1. An explanation that I'm offered removes every mismatch that it names, and creates no other.
@@ -94,3 +74,23 @@
 - One bad row, a repeated charge id or an amount beyond ten billion stops the program at the start,
   with the file and the line.
 - One audit at a time can use a folder.
+
+### Settled by the owner
+- The hotel exports its records as the three CSV files that README.md describes.
+- The one-minute rule has no exception for taxes. If two stays' equal taxes are both further than
+  that from their room charges, the second is offered for voiding.
+- A crew pays one charge for each 24 hours begun, counted from its arrival.
+- A second row in the same room doesn't extend a crew's or a daytime stay, since two crews may share
+  a booking. Each row owes a room charge.
+- A no-show doesn't pay, so that explanation voids the room charge and the extras that go with it.
+- Billing exports no accounts that aren't rooms, such as the restaurant's till. One would need a
+  booking at a rate of 0, its equal sales would look like duplicates, and with a thousand charges a
+  key may take over a second.
+- If the earliest taxes both go with one stay, its second is the duplicate, and not a later stay's
+  only one.
+- An extra whose like no other stay has isn't protected while its guest is in the room. So a drink
+  rung up at 01:55, and again beside the room charge, is a duplicate.
+- A charge that billing mends with several credits, or with a top-up, stays in the queue and needs a
+  check, even if the entries add up to its rate. A no-show with such a credit is offered only as an
+  early departure.
+- A room with more than three stays or three credits may need a needless check, despite rule 7.

@@ -38,6 +38,9 @@ writes DATE-corrections.csv, to key into the hotel's systems, and DATE-handover.
 The day runs from 03:00 on DATE to 03:00 the next morning. `--cutoff 04:00` changes that, and
 `--reopen` goes back into a closed day. NOTES.md has the rules for what counts as a mismatch.
 
+A room with more than three stays or three credits may need a needless check, since not every way of
+matching its credits to its stays is tried.
+
 ## Taxes and levies
 A charge doesn't say whose it is. So an extra **goes with** a stay if it's posted to the room at most
 one minute before or after the room charge that's matched to that stay. Its name doesn't matter, nor
