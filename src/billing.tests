@@ -1,6 +1,7 @@
 import random
 import ./audit { Audit }
 import ./corrections { Fix }
+import ./documents
 import ./explanations
 import ./fixtures { at, credit, day_of, extra, levy, room_charge, stay, tax, today }
 import ./mismatches { Problem }
@@ -443,4 +444,59 @@ test "whatever befalls a room charge, no correction voids a stay's only tax or l
     night.decide(:accept(offers[choice % offers.size].proposal))
     expect night.day.room("108").charges.count(each => each.item != "room") == 2 * visits.size
   }
+}
+
+fn parking(time: Str) -> Charge {
+  Charge { id: "P1", at: at(time), item: "parking", amount: 15 }
+}
+
+fn all_offers(day: Day) -> List<Proposal> {
+  offers = mismatches.find(day).flat_map(mismatch => explanations.offer(day, mismatch))
+  offers.map(explanation => explanation.proposal)
+}
+
+// Accepts the best explanation of the first mismatch, and expects that to empty the queue.
+fn after_one_accept(day: Day) -> Audit {
+  night = Audit(day, [:accept(explanations.offer(day, mismatches.find(day)[0])[0].proposal)])
+  expect mismatches.find(night.day) == []
+  night
+}
+
+test "a batch that ran again is voided with its tax, and nothing else" {
+  charges = batch(1) + batch(2, "02:20") + [parking("02:20")]
+  night = after_one_accept(day_of([("108", Room { stays: [night_guest()], charges })]))
+  expect night.day.room("108").charges == batch(1) + [parking("02:20")]
+  expect night.day.total() == 123.90
+  expect documents.correction_rows(night).map(row => row[2]) == ["-99.00", "-9.90"]
+}
+
+test "a duplicate leaves the tax beside it if that's the only one" {
+  charges = [room_charge("R1", 99)] + batch(2, "02:20") + [parking("02:20")]
+  expect_close([night_guest()], charges, total: 123.90, voiding: [charges[1]])
+}
+
+test "two stays' batches that ran again are voided in any order" {
+  charges = batch(1) + batch(2) + batch(3, "02:20") + batch(4, "02:20")
+  var night = Audit(day_of([("108", Room { stays: [day_guest(), night_guest()], charges })]))
+  while not night.can_close() { night.decide(:accept(each(all_offers(night.day)))) }
+  expect night.day.room("108").charges == batch(1) + batch(2) and night.day.total() == 217.80
+}
+
+test "a room charge under swapped digits takes its tax, and not the other guest's" {
+  own: List<Charge> = [room_charge("R1"), tax("T1", 12.90)]
+  misposted = batch(2, each("02:10", "02:00"))
+  night = after_one_accept(day_of([
+    ("108", Room { stays: [night_guest()] }),
+    ("180", Room { stays: [stay("Ito", :night, "16:00", "08 08:00")], charges: own + misposted }),
+  ]))
+  expect night.day.room("108").charges == misposted and night.day.room("180").charges == own
+  expect night.day.total() == 250.80
+}
+
+test "a room charge in an unrelated room takes its tax" {
+  night = after_one_accept(day_of([
+    ("108", Room { stays: [night_guest()] }),
+    ("305", Room { charges: batch(2, "02:10") }),
+  ]))
+  expect night.day.room("108").charges == batch(2, "02:10") and night.day.total() == 108.90
 }
