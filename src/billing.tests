@@ -500,3 +500,64 @@ test "a room charge in an unrelated room takes its tax" {
   ]))
   expect night.day.room("108").charges == batch(2, "02:10") and night.day.total() == 108.90
 }
+
+table Lag        | length: Duration {
+  no_time        | 0s
+  five_minutes   | 5m
+  twenty_minutes | 20m
+}
+
+fn voids_room_charge(proposal: Proposal) -> Bool {
+  proposal.cause is :entered_twice(charge) and charge.is_for_room()
+}
+
+test "whichever bills are posted again, a queue that's emptied leaves each guest billed once" (
+  visits: Visits,
+  is_posted_again: [Bool; 3],
+  lag: Lag,
+  choices: [u8; 9],
+) {
+  room_charges_first = each(true, false)
+  right = faultless_room(visits)
+  var room = right
+  for index, charge in right.charges {
+    if is_posted_again[index / 3] {
+      room.charges.push(Charge { ..charge, id: "{charge.id}b", at: charge.at + lag.length })
+    }
+  }
+
+  var night = Audit(day_of([("108", room)]))
+  for choice in choices {
+    var offers = all_offers(night.day)
+    if offers.is_empty() { break }
+    if room_charges_first and offers.any(voids_room_charge) { offers.retain(voids_room_charge) }
+    night.decide(:accept(offers[choice % offers.size]))
+  }
+
+  (billed, owed) = (prices(night.day.room("108").charges), prices(right.charges))
+  for price in owed {
+    expect billed.count(other => other == price) >= owed.count(other => other == price)
+  }
+
+  // Once a tax is voided by itself, the room charges may not have one each, and then the rest stay.
+  if room_charges_first and night.can_close() { expect billed == owed }
+}
+
+test "a bill that's posted to another guest's room moves whole, and leaves theirs whole" (
+  hosts: Visits,
+  visit: Visit,
+  seed: u64,
+) {
+  (host, guest) = (faultless_room(hosts), faultless_room([visit]))
+  var charges = host.charges + guest.charges.map(charge => Charge { ..charge, id: "{charge.id}b" })
+  var rng = random.new(seed)
+  rng.shuffle(edit charges)
+  typed = each("180", "305")
+  day = day_of([("108", Room { stays: guest.stays }), (typed, Room { ..host, charges })])
+  for offered in explanations.offer(day, mismatches.find(day)[0]) {
+    if offered.proposal.cause is not :wrong_room(_) { continue }
+    fixed = Audit(day, [:accept(offered.proposal)]).day
+    expect prices(fixed.room("108").charges) == prices(guest.charges)
+    expect prices(fixed.room(typed).charges) == prices(host.charges)
+  }
+}
