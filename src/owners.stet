@@ -111,13 +111,13 @@ pub fn Pairing.folio(self, stay: Stay, stays: [Stay], charges: [Charge]) -> Foli
     @is_whole_bill(result.for_room + result.share, stay, charges)
   }
 
-  owners = @owners(charges)
+  owners = @owners(charges, @stay_bills())
   own = @pairs.first_where(pair => pair.stay == stay)
   folio = Folio {
     for_room: own?.charges() else [],
-    share: charges.filter(charge => owners.get(charge) == stay),
+    share: charges.filter(charge => owners.get(charge) is some(owner) and owner.stay == stay),
     extras: charges.filter(charge => {
-      if owners.get(charge) is some(owner) { return owner == stay }
+      if owners.get(charge) is some(owner) { return owner.stay == stay }
       not charge.is_for_room()
         and not @is_settling(charge)
         and stay.may_cover(charge.at)
@@ -126,7 +126,7 @@ pub fn Pairing.folio(self, stay: Stay, stays: [Stay], charges: [Charge]) -> Foli
   }
 
   prove every kept: Charge {
-    if owners.get(kept) is some(owner) and owner != stay {
+    if owners.get(kept) is some(owner) and owner.stay != stay {
       charges.has(kept) and not (folio.for_room + folio.extras).has(kept)
     }
   }
@@ -138,99 +138,118 @@ pub fn Pairing.folio(self, stay: Stay, stays: [Stay], charges: [Charge]) -> Foli
   folio
 }
 
-spec fn owns_one(owners: Map<Charge, Stay>, pair: Pair, item: Str) -> Bool {
+// A room charge that may own extras, and the stay that it's matched to, if there is one.
+data Bill { charge: Charge, stay: Stay? }
+
+fn Pairing.stay_bills(self) -> List<Bill> {
+  @pairs.map(pair => Bill { charge: pair.charge, stay: pair.stay })
+}
+
+fn bills_beside(extras: [Charge], bills: [Bill]) -> List<Bill> {
+  bills.filter(bill => extras.any(extra => is_beside(extra, bill.charge)))
+}
+
+spec fn is_beside_one(extra: Charge, bills: [Bill]) -> Bool {
+  bills.count(bill => is_within_a_minute(extra, bill.charge)) == 1
+}
+
+spec fn owns_one(owners: Map<Charge, Bill>, bill: Bill, item: Str) -> Bool {
   any extra: Charge {
-    owners.get(extra) == pair.stay and extra.item == item and is_within_a_minute(extra, pair.charge)
+    owners.get(extra) == bill and extra.item == item and is_within_a_minute(extra, bill.charge)
   }
 }
 
-// Each of these extras goes with its owner, and every stay that it goes with owns one of that item.
-spec fn Pairing.is_fair_deal(self, owners: Map<Charge, Stay>) -> Bool {
+// Each of these extras is beside its owner, and every bill that it's beside owns one of that item.
+spec fn is_fair_deal(owners: Map<Charge, Bill>, bills: [Bill]) -> Bool {
   every extra: Charge {
     if owners.get(extra) is some(owner) {
-      @pairs.any(pair => pair.stay == owner and is_within_a_minute(extra, pair.charge))
-        and every pair in @pairs {
-          if is_within_a_minute(extra, pair.charge) { owns_one(owners, pair, extra.item) }
-        }
+      bills.has(owner) and is_within_a_minute(extra, owner.charge) and every bill in bills {
+        if is_within_a_minute(extra, bill.charge) { owns_one(owners, bill, extra.item) }
+      }
     }
   }
 }
 
-// Whose each extra is, so that it can be moved or voided with that stay's room charge. One that
-// goes with several stays is left out, unless they have one each.
-fn Pairing.owners(self, charges: [Charge]) -> Map<Charge, Stay> {
-  claim @is_fair_deal(result)
+// Whose each extra is, so that it can be moved or voided with that bill's room charge. One that's
+// beside several is left out, unless they have one each.
+fn Pairing.owners(self, charges: [Charge], bills: [Bill]) -> Map<Charge, Bill> {
+  claim is_fair_deal(result, bills)
   claim every extra: Charge {
     if result.has(extra) { charges.has(extra) and @is_extra(extra) }
   }
 
   claim every extra in charges {
-    if @is_extra(extra) and @goes_with_one_stay(extra) { result.has(extra) }
+    if @is_extra(extra) and is_beside_one(extra, bills) { result.has(extra) }
   }
 
-  var batch = charges.filter(charge => @goes_with_a_stay(charge) and not @is_settling(charge))
-  var owners = Map<Charge, Stay>()
+  var batch = charges.filter(charge => {
+    not charge.is_for_room()
+      and not @is_settling(charge)
+      and bills.any(bill => is_beside(charge, bill.charge))
+  })
+
+  var owners = Map<Charge, Bill>()
 
   // Each deal overrides those before it. A room charge is followed by its tax, and of those posted
   // together the higher pays more.
   batch.sort_by(extra => (extra.at, extra.amount, extra.id[..]))
   for _, extras in batch.group_by(extra => extra.item[..]) {
-    invariant @is_fair_deal(owners) and every extra: Charge {
+    invariant is_fair_deal(owners, bills) and every extra: Charge {
       if owners.has(extra) { batch.has(extra) }
     }
 
-    stays = @beside(extras).sorted_by(pair => (pair.charge.at, pair.charge.amount))
-    @deal_out(extras, stays, edit owners)
+    takers = bills_beside(extras, bills).sorted_by(bill => (bill.charge.at, bill.charge.amount))
+    deal_out(extras, takers, bills, edit owners)
   }
 
   // A higher rate pays a higher tax.
   batch.sort_by(extra => (extra.amount, extra.at, extra.id[..]))
   for _, extras in batch.group_by(extra => extra.item[..]) {
-    invariant @is_fair_deal(owners) and every extra: Charge {
+    invariant is_fair_deal(owners, bills) and every extra: Charge {
       if owners.has(extra) { batch.has(extra) }
     }
 
-    stays = @beside(extras).sorted_by(pair => (pair.charge.amount, pair.charge.at))
-    @deal_out(extras, stays, edit owners)
+    takers = bills_beside(extras, bills).sorted_by(bill => (bill.charge.amount, bill.charge.at))
+    deal_out(extras, takers, bills, edit owners)
   }
 
   // Equal extras are posted in the order of their room charges.
   for _, alike in batch.group_by(extra => (extra.item[..], extra.amount)) {
-    invariant @is_fair_deal(owners) and every extra: Charge {
+    invariant is_fair_deal(owners, bills) and every extra: Charge {
       if owners.has(extra) { batch.has(extra) }
     }
 
-    stays = @beside(alike).sorted_by(pair => (pair.charge.at, pair.charge.id[..]))
-    @deal_out(alike, stays, edit owners)
+    takers = bills_beside(alike, bills).sorted_by(bill => (bill.charge.at, bill.charge.id[..]))
+    deal_out(alike, takers, bills, edit owners)
   }
 
   for done, extra in batch {
-    invariant @is_fair_deal(owners) and every each: Charge {
+    invariant is_fair_deal(owners, bills) and every each: Charge {
       if owners.has(each) { batch.has(each) }
     }
 
     invariant every each in batch[..done] {
-      if @goes_with_one_stay(each) { owners.has(each) }
+      if is_beside_one(each, bills) { owners.has(each) }
     }
 
-    stays = @beside([extra])
-    prove stays.size == @pairs.count(pair => is_within_a_minute(extra, pair.charge))
-    @deal_out([extra], stays, edit owners)
+    takers = bills_beside([extra], bills)
+    prove takers.size == bills.count(bill => is_within_a_minute(extra, bill.charge))
+    deal_out([extra], takers, bills, edit owners)
   }
 
   owners
 }
 
-// Gives each stay the extra in the same position, or gives none unless all of them fit. Half a deal
-// could give one stay's only tax to another that has its own.
-fn Pairing.deal_out(self, extras: [Charge], stays: [Pair], edit owners: Map<Charge, Stay>) {
+// Gives each taker the extra in the same position, or gives none unless all of them fit. Half a
+// deal could give one bill's only tax to another that has its own.
+fn deal_out(extras: [Charge], takers: [Bill], bills: [Bill], edit owners: Map<Charge, Bill>) {
   proved require every extra in extras { extra.item == extras[0].item }
-  proved require every pair: Pair {
-    stays.has(pair)
-      == (@pairs.has(pair) and extras.any(extra => is_within_a_minute(extra, pair.charge)))
+  proved require every bill: Bill {
+    takers.has(bill)
+      == (bills.has(bill) and extras.any(extra => is_within_a_minute(extra, bill.charge)))
   }
 
-  claim if @is_fair_deal(old owners) { @is_fair_deal(owners) }
+  claim if is_fair_deal(old owners, bills) { is_fair_deal(owners, bills) }
   claim every extra: Charge {
     if (old owners).has(extra) { owners.has(extra) }
   }
@@ -239,37 +258,37 @@ fn Pairing.deal_out(self, extras: [Charge], stays: [Pair], edit owners: Map<Char
     if owners.has(extra) { (old owners).has(extra) or extras.has(extra) }
   }
 
-  claim if extras is [extra] and stays.size == 1 { owners.has(extra) }
+  claim if extras is [extra] and takers.size == 1 { owners.has(extra) }
 
-  if extras.size != stays.size { return }
-  prove every pair in stays { extras.any(extra => is_within_a_minute(extra, pair.charge)) }
-  for index, pair in stays {
-    invariant every i in 0..index { is_within_a_minute(extras[i], stays[i].charge) }
+  if extras.size != takers.size { return }
+  prove every bill in takers { extras.any(extra => is_within_a_minute(extra, bill.charge)) }
+  for index, bill in takers {
+    invariant every i in 0..index { is_within_a_minute(extras[i], takers[i].charge) }
     invariant every i in 0..index {
       every j in 0..i { extras[i] != extras[j] }
     }
 
-    // The map couldn't give two copies of one charge to different stays.
+    // The map couldn't give two copies of one charge to different bills.
     extra = extras[index]
-    if not is_beside(extra, pair.charge) or extras[..index].has(extra) { return }
+    if not is_beside(extra, bill.charge) or extras[..index].has(extra) { return }
   }
 
-  for index, pair in stays {
-    invariant every i in 0..index { owners.get(extras[i]) == stays[i].stay }
+  for index, bill in takers {
+    invariant every i in 0..index { owners.get(extras[i]) == takers[i] }
     invariant every other: Charge {
       extras[..index].has(other) or owners.get(other) == (old owners).get(other)
     }
 
-    owners[extras[index]] = pair.stay
+    owners[extras[index]] = bill
   }
 
-  prove every i in 0..stays.size {
-    owners.get(extras[i]) == stays[i].stay and owns_one(owners, stays[i], extras[0].item)
+  prove every i in 0..takers.size {
+    owners.get(extras[i]) == takers[i] and owns_one(owners, takers[i], extras[0].item)
   }
 
-  prove every pair in @pairs {
+  prove every bill in bills {
     every item: Text {
-      if owns_one(old owners, pair, item) { owns_one(owners, pair, item) }
+      if owns_one(old owners, bill, item) { owns_one(owners, bill, item) }
     }
   }
 }
