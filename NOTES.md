@@ -4,9 +4,13 @@
 - Under which day are corrections keyed in? We assume the one that was closed. If a room charge is
   keyed in the next morning under that morning's time, the next audit offers to void it, or that
   night's own, as entered twice. Billing would have to mark such rows for us to leave them out.
-- Should a room charge's tax be corrected with it? We assume that billing sees to that. Posting a
-  charge or changing its rate adds no tax. A duplicate's tax stays if it's over ten minutes after
-  the first, and a misposted charge's tax stays on the bill of a guest who is in that room.
+- Should a duplicate take its tax if another stay that was charged the same has none? We assume not,
+  since that stay's bare room charge may be the real duplicate, and this its only tax (rule 10). If
+  that stay is really exempt, the second tax stays, and may not be listed.
+- Should a moved room charge take its tax if the room's own guest has an equal charge with none? We
+  assume so, though the two may be matched the wrong way round.
+- Should an extra that a voided or moved room charge leaves behind be listed? We assume not, unless
+  it's stray or a duplicate by the usual rules. So a tax that can't be shared out may go unnoticed.
 - Is a room charge that billing has reversed in full a free night? We assume not unless the rate is
   0, so it's offered again as never posted.
 
@@ -14,13 +18,14 @@
 1. An explanation that I'm offered removes every mismatch that it names, and creates no other.
 2. Two separate stays in one room are never treated as duplicates, in their room charges or in what
    goes with them.
-3. Moving a charge never changes the day's total by a cent.
+3. Moving a charge, with its tax or without, never changes the day's total by a cent.
 4. The correction list accounts for every cent between the opening and the closing total.
 5. The day doesn't close while a mismatch is neither explained nor handed over for a check.
 6. A decision that the screen shows as made is saved, and the hotel's own files are never changed.
 7. A night whose records agree has an empty queue, even when each room charge is posted with its tax.
 8. A no-show, an early departure or a move never takes a charge that's another stay's alone.
 9. A correction doesn't refund or charge again what billing has already adjusted.
+10. Voiding or moving a room charge never costs another stay its own tax.
 
 ## Other rules
 - Times are on the hotel's wall clock, and a change to or from summer time is ignored.
@@ -51,8 +56,13 @@
   The last room of the day pays. But in one room they're separate stays, unless both are nights.
 - Room numbers ignore case and leading zeros. Only a room that some file names can be proposed.
 - "Swapped digits" means two neighboring digits, as in 013 for 103.
-- Charges under swapped digits move singly or all together. Duplicate extras are left out of that,
-  unless a room charge moves too. One that can't be voided without a check can't be moved either.
+- Charges under swapped digits move singly or all together. A duplicate extra that no room charge
+  takes joins them only if it's beside none, and one moves too that takes none of that item. One
+  that can't be voided without a check can't be moved by itself either.
+- If the room would be left with fewer of an item than stays that are due, a voided or moved room
+  charge leaves one that's also beside a reversed room charge. It then also leaves equal ones that
+  are beside it, if a stay is free.
+- A duplicate room charge needs a check if an extra that it would take has been partly credited.
 - A room move is proposed only if the old room was found empty, and the new one has a report or a
   charge that nobody accounts for. A mistyped booking needs more evidence than a charge.
 - An early departure voids nothing if the shortened stay still owes its room charge.
@@ -68,7 +78,8 @@
   A second request for a room takes the place of the first, whichever department that went to.
 - The cutoff isn't saved, so it has to be given again to carry on with a night.
 - The exports are read at the start. If they've changed, an accepted explanation that no longer fits
-  is dropped, and the screen and the handover say so.
+  is dropped, and the screen and the handover say so. So is an older night's that voided or moved a
+  room charge without the extras that it now takes.
 - A reopened day is open from its first new decision or undo. Its old documents stay until it's
   closed again.
 - One bad row, a repeated charge id or an amount beyond ten billion stops the program at the start,

@@ -52,6 +52,15 @@ whether the room charge is at the right rate.
   whose ids come first. But no stay loses its only one to another's second.
 - Any other extra is an ordinary one, even beside a room charge that's matched to no stay.
 
+A room charge that's matched to no stay still has the extras that are **beside** it, within a minute.
+
+- If it's moved as posted to the wrong room, swapped digits included, it takes them along.
+- If it's voided as a duplicate, it takes one only if another of that item and amount remains, and
+  goes with a stay in the room.
+- Room charges that were posted together take one each of an item, the higher charge the higher
+  amount. If there isn't one each, that item stays. So does one that may be a stay's only tax.
+- Posting a room charge or changing its amount works out no tax.
+
 The limit is that a tax posted further from its room charge is taken for an ordinary extra, so it
 may be called stray or a duplicate. So may a tax whose room charge was never posted, or is matched to
 no stay. While that item goes with some stay in the room, though, no explanation voids it as a

@@ -1,5 +1,5 @@
 // Works out what each of a room's charges is for.
-part matching, owners
+part matching, owners, spares
 
 import ./clock { Hours }
 import ./records { Charge, Room, Stay }
@@ -162,7 +162,7 @@ fn follows_closely(second: Charge, first: Charge) -> Bool {
   }
 }
 
-fn is_beside(extra: Charge, room_charge: Charge) -> Bool {
+pub fn is_beside(extra: Charge, room_charge: Charge) -> Bool {
   room_charge.at - batch_window <= extra.at <= room_charge.at + batch_window
 }
 

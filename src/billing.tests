@@ -3,7 +3,7 @@ import ./audit { Audit }
 import ./corrections { Fix }
 import ./documents
 import ./explanations
-import ./fixtures { at, credit, day_of, extra, levy, room_charge, stay, tax, today }
+import ./fixtures { at, credit, day_of, extra, levy, overnight, room_charge, stay, tax, today }
 import ./mismatches { Problem }
 import ./proposals { Cause, Proposal }
 import ./records { Amount, Booking, Day, Money, Report, StayKind }
@@ -499,6 +499,68 @@ test "a room charge in an unrelated room takes its tax" {
     ("305", Room { charges: batch(2, "02:10") }),
   ]))
   expect night.day.room("108").charges == batch(2, "02:10") and night.day.total() == 108.90
+}
+
+// Room 180 as it's left once its best explanation has moved a room charge to Roy in 108.
+fn left_in_180(stays: [Stay], charges: [Charge]) -> List<Charge> {
+  day = day_of([("108", Room { stays: [night_guest()] }), ("180", Room { stays, charges })])
+  best = all_offers(day)[0]
+  expect best.cause is :wrong_room(_)
+  Audit(day, [:accept(best)]).day.room("180").charges
+}
+
+test "an item stays if room charges that were posted together don't have one each" {
+  own: List<Charge> = [room_charge("R1"), tax("T1", 12.90)]
+  shared: List<Charge> = each([parking("02:00")], [levy("L1"), levy("L2"), levy("L3")])
+  expect left_in_180([overnight("Ito")], own + shared + batch(2)) == own + shared
+}
+
+test "a stay keeps its levy, though it's the one that looks repeated" {
+  own: List<Charge> = [room_charge("R1"), levy("L1", each("02:00", "02:02"))]
+  expect left_in_180([overnight("Ito")], own + batch(2, "01:55") + [levy("L2", "01:55")]) == own
+}
+
+test "a tax that looks repeated still goes under swapped digits, if it's beside no room charge" {
+  own: List<Charge> = [room_charge("R1"), tax("T1", time: "02:02")]
+  misposted = [room_charge("R2", 99), tax("T2", time: "02:02")]
+  expect left_in_180([overnight("Ito")], own + misposted) == own
+}
+
+test "a misposted room charge doesn't take the tax of one that was reversed and posted afresh" {
+  own: List<Charge> = [
+    room_charge("R0", 192),
+    tax("T1", 12.90),
+    credit("K0", 192),
+    room_charge("R1", time: "02:10"),
+  ]
+  expect left_in_180([overnight("Ito")], own + [room_charge("R2", 99)]) == own
+}
+
+test "a duplicate takes its tax, but not a free stay's levy" {
+  stays = [stay("Ito", :day, "08:30", "15:00", 0), night_guest()]
+  again: List<Charge> =
+    each([room_charge("R3", 99)], batch(3, "02:20") + [levy("L3", "02:20"), levy("L4", "02:20")])
+  charges = batch(2) + [levy("L1"), levy("L2")] + again
+  expect explained(Room { stays, charges }).total() == 116.90
+}
+
+test "a bill that ran again is voided with its parking, though the other stay has none" {
+  right = batch(1) + batch(2) + [parking("02:00")]
+  charges = right + batch(3, "02:20") + [Charge { ..parking("02:20"), id: "P3" }]
+  night = after_one_accept(day_of([("108", Room { stays: [day_guest(), night_guest()], charges })]))
+  expect night.day.room("108").charges == right
+}
+
+test "room charges share their taxes, though there isn't one each in another run" {
+  earlier = [room_charge("R1", 79, "08:30"), tax("T1", 7.90, "08:30"), tax("T9", 2, "08:30")]
+  stays = [stay("Ito", :day, "08:30", "15:00", 79), overnight("Lee")]
+  own = earlier[..] + [room_charge("R3"), tax("T3", 12.90)]
+  expect left_in_180(stays, own + batch(2)) == own
+}
+
+test "a duplicate whose tax billing has partly credited needs a check" {
+  charges = batch(1) + batch(2, "02:20") + [tax("K1", -5, "02:30")]
+  expect all_offers(day_of([("108", Room { stays: [night_guest()], charges })])) == []
 }
 
 table Lag        | length: Duration {

@@ -24,9 +24,8 @@ pub fn offer(day: Day, mismatch: Mismatch) -> List<Explanation> {
   claim every offered in result {
     fix = offered.proposal.fix
     if offered.proposal.cause is :entered_twice(charge) {
-      fix.corrections == [:void_charge(charge)]
-        and day.rooms.get(fix.from) is some(room)
-        and mismatches.is_spare(charge, room, day.hours)
+      day.rooms.get(fix.from) is some(room)
+        and proposals.voids_only_repeats(charge, fix.corrections, room, day.hours)
     }
   }
 

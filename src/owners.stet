@@ -10,6 +10,15 @@ spec fn Pairing.goes_with_one_stay(self, extra: Charge) -> Bool {
   @pairs.count(pair => is_within_a_minute(extra, pair.charge)) == 1
 }
 
+spec fn keeps_one(pair: Pair, item: Str, taken: [Charge], charges: [Charge]) -> Bool {
+  any kept in charges {
+    not kept.is_for_room()
+      and kept.item == item
+      and is_within_a_minute(kept, pair.charge)
+      and not taken.has(kept)
+  }
+}
+
 // Another stay that the extra goes with is left one of that item when these are taken away.
 spec fn Pairing.leaves_others_one(
   self,
@@ -20,9 +29,7 @@ spec fn Pairing.leaves_others_one(
 ) -> Bool {
   every pair in @pairs {
     if pair.stay != stay and is_within_a_minute(extra, pair.charge) {
-      any kept in charges {
-        kept.item == extra.item and is_within_a_minute(kept, pair.charge) and not taken.has(kept)
-      }
+      keeps_one(pair, extra.item, taken, charges)
     }
   }
 }
@@ -149,6 +156,16 @@ fn bills_beside(extras: [Charge], bills: [Bill]) -> List<Bill> {
   bills.filter(bill => extras.any(extra => is_beside(extra, bill.charge)))
 }
 
+// Bills that were posted together make a run, and no extra can be beside bills of two runs.
+fn run_starts(bills: [Bill]) -> List<Moment> {
+  times = Set.of(bills.map(bill => bill.charge.at)).keys()
+  times.filter(at => not times.any(earlier => earlier < at <= earlier + batch_window * 2))
+}
+
+fn run_of(extra: Charge, starts: [Moment]) -> Int {
+  starts.count(start => start - batch_window <= extra.at)
+}
+
 spec fn is_beside_one(extra: Charge, bills: [Bill]) -> Bool {
   bills.count(bill => is_within_a_minute(extra, bill.charge)) == 1
 }
@@ -189,11 +206,12 @@ fn Pairing.owners(self, charges: [Charge], bills: [Bill]) -> Map<Charge, Bill> {
   })
 
   var owners = Map<Charge, Bill>()
+  starts = run_starts(bills)
 
   // Each deal overrides those before it. A room charge is followed by its tax, and of those posted
   // together the higher pays more.
   batch.sort_by(extra => (extra.at, extra.amount, extra.id[..]))
-  for _, extras in batch.group_by(extra => extra.item[..]) {
+  for _, extras in batch.group_by(extra => (run_of(extra, starts), extra.item[..])) {
     invariant is_fair_deal(owners, bills) and every extra: Charge {
       if owners.has(extra) { batch.has(extra) }
     }
@@ -204,7 +222,7 @@ fn Pairing.owners(self, charges: [Charge], bills: [Bill]) -> Map<Charge, Bill> {
 
   // A higher rate pays a higher tax.
   batch.sort_by(extra => (extra.amount, extra.at, extra.id[..]))
-  for _, extras in batch.group_by(extra => extra.item[..]) {
+  for _, extras in batch.group_by(extra => (run_of(extra, starts), extra.item[..])) {
     invariant is_fair_deal(owners, bills) and every extra: Charge {
       if owners.has(extra) { batch.has(extra) }
     }
@@ -214,7 +232,7 @@ fn Pairing.owners(self, charges: [Charge], bills: [Bill]) -> Map<Charge, Bill> {
   }
 
   // Equal extras are posted in the order of their room charges.
-  for _, alike in batch.group_by(extra => (extra.item[..], extra.amount)) {
+  for _, alike in batch.group_by(extra => (run_of(extra, starts), extra.item[..], extra.amount)) {
     invariant is_fair_deal(owners, bills) and every extra: Charge {
       if owners.has(extra) { batch.has(extra) }
     }

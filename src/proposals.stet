@@ -38,14 +38,31 @@ pub fn Findings.new(day: Day, number: Str) -> Findings {
 
 data Guess { cause: Cause, corrections: List<Correction> }
 
-// A double entry voids one spare charge and no more, a fix that moves a charge only moves things,
-// and a stay takes only its own charges with it.
+// A double entry voids only what's spare, a fix that moves a charge only moves things, and a stay
+// takes only its own charges with it.
 pub spec fn is_fair(cause: Cause, made: [Correction], room: Room, hours: Hours) -> Bool {
   takes_no_others(cause, made, room, hours)
     and if cause is :entered_twice(charge) {
-      made == [:void_charge(charge)] and mismatches.is_spare(charge, room, hours)
+      voids_only_repeats(charge, made, room, hours)
     } else {
       corrections.only_moves(made) or every correction in made { correction is not :move_charge(_) }
+    }
+}
+
+// They void one spare charge and no more, but for a room charge's extras that were repeated with
+// it.
+pub spec fn voids_only_repeats(
+  charge: Charge,
+  made: [Correction],
+  room: Room,
+  hours: Hours,
+) -> Bool {
+  made.first() == :void_charge(charge)
+    and mismatches.is_spare(charge, room, hours)
+    and every correction in made[1..] {
+      charge.is_for_room()
+        and correction is :void_charge(extra)
+        and billing.is_repeated_with(extra, charge, taken_by(made[1..]), room, hours)
     }
 }
 
@@ -57,7 +74,7 @@ spec fn taken_by(made: [Correction]) -> [Charge] {
 }
 
 // Whatever the corrections void or move belongs to the stay that the cause names, or else is no
-// stay's room charge or credit. A stay is refunded only if it no longer owes.
+// stay's. A stay is refunded only if it no longer owes.
 pub spec fn takes_no_others(cause: Cause, made: [Correction], room: Room, hours: Hours) -> Bool {
   taken = taken_by(made)
   match cause {
@@ -69,11 +86,17 @@ pub spec fn takes_no_others(cause: Cause, made: [Correction], room: Room, hours:
     :room_move(booking) | :swapped_booking(booking) => made.first() is some(:move_stay(stay, _))
       and stay.booking == booking
       and may_move_with(taken, stay, room, hours)
-    :entered_twice(_) | :wrong_room(_) => every charge in taken {
-      mismatches.is_unmatched(charge, room, hours)
-    }
+    :entered_twice(_) | :wrong_room(_) => are_no_stays(taken, room, hours)
     :never_posted(_) | :wrong_amount(_, _) | :swapped_report(_) | :stayed_on(_) => taken.is_empty()
   }
+}
+
+// None is a stay's room charge or credit, and a room charge among them costs no stay its tax.
+spec fn are_no_stays(taken: [Charge], room: Room, hours: Hours) -> Bool {
+  (every charge in taken { mismatches.is_unmatched(charge, room, hours) })
+    and if taken.any(charge => charge.is_for_room()) {
+      billing.leaves_stays_theirs(taken, room, hours)
+    }
 }
 
 spec fn still_owes(made: Correction, hours: Hours) -> Bool {
@@ -140,7 +163,7 @@ pub fn is_digit_swap(a: Str, b: Str) -> Bool {
 fn inside(findings: Findings) -> List<Guess> {
   claim are_fair(result, findings)
 
-  guesses = findings.problems.filter_map(problem => billing_slip(problem, findings.hours))
+  guesses = findings.problems.filter_map(problem => billing_slip(findings, problem))
     + findings.room.stays.flat_map(stay => absences(findings, stay) + extensions(findings, stay))
   without_doubtful(guesses, findings.room, findings.hours)
 }
@@ -159,15 +182,12 @@ fn without_doubtful(guesses: [Guess], room: Room, hours: Hours) -> List<Guess> {
   })
 }
 
-fn billing_slip(problem: Problem, hours: Hours) -> Guess? {
+fn billing_slip(findings: Findings, problem: Problem) -> Guess? {
   match problem {
-    :repeated(charge) => Guess {
-      cause: :entered_twice(charge),
-      corrections: [:void_charge(charge)],
-    }
+    :repeated(charge) => double_entry(findings, charge)
     :unbilled(booking) => Guess {
       cause: :never_posted(booking),
-      corrections: [:post_charge(booking, max(booking.arrives, hours.start))],
+      corrections: [:post_charge(booking, max(booking.arrives, findings.hours.start))],
     }
     :wrong_rate(booking, charge) => Guess {
       cause: :wrong_amount(booking, charge),
@@ -175,6 +195,32 @@ fn billing_slip(problem: Problem, hours: Hours) -> Guess? {
     }
     :no_booking(_) | :found_empty(_, _) | :double_booked(_, _) | :stray(_) => none
   }
+}
+
+fn double_entry(findings: Findings, charge: Charge) -> Guess {
+  claim if findings.problems.has(:repeated(charge)) { are_fair([result], findings) }
+
+  extras: List<Charge> = if charge.is_for_room() {
+    billing.voided_along(charge, findings.room, findings.hours)
+  } else {
+    []
+  }
+
+  prove if charge.is_for_room() {
+    billing.leaves_stays_theirs([charge] + extras, findings.room, findings.hours)
+  } by {
+    billing.taking_more_leaves_theirs(extras, [charge] + extras, findings.room, findings.hours)
+  }
+
+  Guess { cause: :entered_twice(charge), corrections: voided_with(charge, extras) }
+}
+
+fn voided_with(charge: Charge, extras: [Charge]) -> List<Correction> {
+  claim result.first() == :void_charge(charge)
+  claim every correction in result[1..] { correction is :void_charge(extra) and extras.has(extra) }
+  claim identical(taken_by(result), [charge] + extras) and identical(taken_by(result[1..]), extras)
+
+  [Correction.void_charge(charge)] + extras.map(extra => Correction.void_charge(extra))
 }
 
 fn across(source: Findings, target: Findings) -> List<Guess> {
@@ -188,16 +234,49 @@ fn across(source: Findings, target: Findings) -> List<Guess> {
   }
 }
 
-// The charges that don't belong may have been mistyped all together, or just one of them. But
-// a repeated extra only joins the others if it could be the tax of a room charge among them.
+// The charges that don't belong may have been mistyped all together, or just one of them.
 fn swapped_charges(source: Findings) -> List<Guess> {
   claim are_fair(result, source)
 
   loose = source.movable_charges()
-  singly = loose.map(charge => wrong_room([charge]))
-  has_room_charge = loose.any(charge => charge.is_for_room())
-  together = loose.filter(charge => has_room_charge or source.problems.has(:stray(charge)))
+  singly = loose.map(charge => wrong_room(source.with_extras(charge)))
+  if loose.size < 2 { return singly }
+  together = source.mistyped_together(loose)
   if together.size > 1 { singly + [wrong_room(together)] } else { singly }
+}
+
+fn Findings.with_extras(self, charge: Charge) -> List<Charge> {
+  claim if mismatches.is_unmatched(charge, @room, @hours) { are_no_stays(result, @room, @hours) }
+
+  if not charge.is_for_room() { return [charge] }
+  extras = billing.moved_along([charge], @room, @hours)
+  moved = billing.unreversed(@room.charges).filter(other => other == charge or extras.has(other))
+  proof billing.taking_more_leaves_theirs(extras, moved, @room, @hours)
+  moved
+}
+
+// A repeated extra only joins the others if it could be the tax of a room charge among them.
+fn Findings.mistyped_together(self, loose: [Charge]) -> List<Charge> {
+  proved require every charge in loose { mismatches.is_unmatched(charge, @room, @hours) }
+  claim are_no_stays(result, @room, @hours)
+
+  spares = loose.filter(charge => charge.is_for_room())
+  extras = billing.moved_along(spares, @room, @hours)
+  charges = billing.unreversed(@room.charges)
+  moved = charges.filter(charge => {
+    if spares.has(charge) or extras.has(charge) or @problems.has(:stray(charge)) { return true }
+    not spares.is_empty()
+      and loose.has(charge)
+      and not extras.any(extra => extra.item == charge.item)
+      and not charges.any(other => other.is_for_room() and billing.is_beside(charge, other))
+  })
+
+  prove every pair in billing.pair_up(@room.due_stays(@hours), charges).pairs {
+    charges.has(pair.charge) and pair.charge.is_for_room()
+  }
+
+  proof billing.taking_more_leaves_theirs(extras, moved, @room, @hours)
+  moved
 }
 
 // A repeated extra that's too doubtful to void isn't passed to another guest either.
@@ -206,7 +285,7 @@ fn Findings.movable_charges(self) -> List<Charge> {
     @problems.has(:stray(charge)) or @problems.has(:repeated(charge))
   }
 
-  slips = @problems.filter_map(problem => billing_slip(problem, @hours))
+  slips = @problems.filter_map(problem => billing_slip(self, problem))
   voidable = Set.of(without_doubtful(slips, @room, @hours).map(guess => guess.cause))
   @problems.filter_map(problem => match problem {
     :stray(charge) => charge
@@ -223,7 +302,7 @@ fn misposted_charges(source: Findings, target: Findings) -> List<Guess> {
     :stray(charge) = problem else return none
     is_lacked =
       target.problems.any(other => other is :unbilled(booking) and booking.rate == charge.amount)
-    if charge.is_for_room() and is_lacked { wrong_room([charge]) } else { none }
+    if charge.is_for_room() and is_lacked { wrong_room(source.with_extras(charge)) } else { none }
   })
 }
 
