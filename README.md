@@ -59,7 +59,7 @@ A room charge that's matched to no stay still has the extras that are **beside**
   goes with a stay in the room.
 - Room charges that were posted together take one each of an item, the higher charge the higher
   amount. If there isn't one each, that item stays. So does one that may be a stay's only tax.
-- Posting a room charge or changing its amount works out no tax.
+- Posting a room charge or changing its amount works out no tax. The handover asks billing to.
 
 The limit is that a tax posted further from its room charge is taken for an ordinary extra, so it
 may be called stray or a duplicate. So may a tax whose room charge was never posted, or is matched to

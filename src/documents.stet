@@ -97,6 +97,11 @@ pub fn handover(night: Audit, left_out: Int) -> Text {
       + fix.corrections.map(correction => "    {wording.correction(correction, fix, hours)}")
   })))
 
+  made = night.accepted.flat_map(explanation => explanation.proposal.fix.corrections)
+  if made.any(correction => correction is :post_charge(_, _) | :change_amount(_, _)) {
+    text.add("\nBilling must work out the tax on posted and changed room charges.\n")
+  }
+
   lapsed = night.lapsed.map(proposal => "- {wording.title(proposal)}")
   text + section("Accepted, but dropped when the records changed", lapsed)
 }

@@ -2,7 +2,7 @@ import json
 import ./audit { Check }
 import ./drawn
 import ./explanations
-import ./fixtures { day_of, overnight, sample_day }
+import ./fixtures { day_of, overnight, room_charge, sample_day, tax }
 import ./folder { Progress }
 
 fn finished_sample() -> Audit {
@@ -61,6 +61,26 @@ test "a lapsed explanation is in the handover, and not in the correction list" {
   night = Audit(day_of([]), finished_sample().decisions)
   expect correction_list(night).lines().size == 1
   expect handover(night, 0).contains("records changed\n- Unrecorded room move from 214 to 305")
+}
+
+const about_tax = "Billing must work out the tax on posted and changed room charges."
+
+// A night with one guest at 99, once the best explanation of these charges is accepted.
+fn corrected(charges: [records.Charge]) -> Audit {
+  day = day_of([("108", records.Room { stays: [overnight("Roy", 99)], charges })])
+  Audit(day, [:accept(explanations.offer(day, mismatches.find(day)[0])[0].proposal)])
+}
+
+test "the handover says once that a posted or changed room charge needs its tax" {
+  changed = corrected([room_charge("R1"), tax("T1", 12.90)])
+  expect changed.day.total() == 111.90
+  expect handover(each(changed, corrected([]), finished_sample()), 0).count(about_tax) == 1
+}
+
+test "the handover says nothing of tax for a duplicate" {
+  again = [room_charge("R2", 99, "02:20"), tax("T2", time: "02:20")]
+  night = corrected([room_charge("R1", 99), tax("T1")][..] + again)
+  expect night.day.total() == 108.90 and not handover(night, 0).contains(about_tax)
 }
 
 // Adds up the `change` column, as whoever keys the list in would.
