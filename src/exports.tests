@@ -142,3 +142,30 @@ test "an empty file isn't taken for a day without charges" {
     message: "charges.csv has no column named charge",
   }
 }
+
+fn read_dated(bookings: Str, charges: Str, hours: Hours = today()) -> Imported {
+  exports = Exports {
+    bookings: "booking,guest,room,kind,arrives,leaves,rate\n{bookings}",
+    housekeeping: "room,time,state",
+    charges: "charge,room,time,item,amount,hotel_day\n{charges}",
+  }
+
+  read(exports, hours)
+}
+
+const two_nights = "B2,Roy,108,night,2027-01-07 19:45,2027-01-09 06:00,99"
+
+test "a room charge that's keyed in the next morning counts in its own hotel day" {
+  charges = "R1,108,2027-01-08 03:40,room,99,2027-01-07\nR2,108,2027-01-09 02:00,room,99,"
+  imported = read_dated(two_nights, charges, Hours { start: at(each("07 03:00", "08 03:00")) })
+  expect mismatches.find(imported.day) == []
+  expect imported.day.total() == 99 and imported.left_out == 1
+}
+
+test "a hotel day that isn't a date makes a bad row, whichever day the row's time is in" {
+  hotel_day = each("Thursday", "2027-02-30", "2027-1-7", "2027-01-07 03:00")
+  charges = "R1,108,2027-01-08 {each("02:00", "03:40")},room,99,{hotel_day}"
+  expect read_dated(two_nights, charges) fails BadExport {
+    message: "charges.csv, line 2: hotel_day must be like 2027-01-07, or blank",
+  }
+}
