@@ -169,3 +169,24 @@ test "a hotel day that isn't a date makes a bad row, whichever day the row's tim
     message: "charges.csv, line 2: hotel_day must be like 2027-01-07, or blank",
   }
 }
+
+type HalfHours = Int where 0 <= it < 24
+type DayOfMonth = Int where 6 <= it <= 8
+
+test "with one cutoff, a guest's purchase counts in just one hotel day, and is never stray" (
+  cutoff: HalfHours,
+  bought_on: DayOfMonth,
+  bought_at: HalfHours,
+  hotel_day: DayOfMonth?,
+) {
+  bought = at("0{bought_on} 00:00") + 30m * bought_at
+  guest = "B1,Ito,108,day,{clock.in_full(bought)},{clock.in_full(bought + 1h)},0"
+  cell = if hotel_day is some(day) { "2027-01-0{day}" } else { " " }
+  counted_on = hotel_day else (if bought_at < cutoff { bought_on - 1 } else { bought_on })
+  for day in 4..=9 {
+    hours = Hours { start: at("0{day} 00:00") + 30m * cutoff }
+    imported = read_dated(guest, "E1,108,{clock.in_full(bought)},bar,8,{cell}", hours)
+    expect imported.day.total() == if day == counted_on { 8 } else { 0 }
+    expect imported.left_out == Int(day != counted_on) and mismatches.find(imported.day) == []
+  }
+}
