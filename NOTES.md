@@ -1,9 +1,6 @@
 # Notes
 
 ## Open questions
-- Under which day are corrections keyed in? We assume the one that was closed. If a room charge is
-  keyed in the next morning under that morning's time, the next audit offers to void it, or that
-  night's own, as entered twice. Billing would have to mark such rows for us to leave them out.
 - Should a duplicate take its tax if another stay that was charged the same has none? We assume not,
   since that stay's bare room charge may be the real duplicate, and this its only tax (rule 10). If
   that stay is really exempt, the second tax stays, and may not be listed.
@@ -26,11 +23,13 @@
 8. A no-show, an early departure or a move never takes a charge that's another stay's alone.
 9. A correction doesn't refund or charge again what billing has already adjusted.
 10. Voiding or moving a room charge never costs another stay its own tax.
+11. With one cutoff, each charge counts in exactly one hotel day.
 
 ## Other rules
 - Times are on the hotel's wall clock, and a change to or from summer time is ignored.
-- The cutoff is before noon. Reports and charges outside the day are left out, and the screen and
-  the handover say how many.
+- The cutoff is before noon. Other days' reports and charges are left out, and the screen and the
+  handover say how many.
+- A charge whose `hotel_day` brings it in from another day is judged by the stays at its own time.
 - Every stay owes one room charge on the hotel day that it arrives, unless its rate is 0. A night
   stay owes another on each later day whose midnight it reaches, and a crew for each 24 hours begun.
 - The desk's times may be an hour off either way, and a crew's departure three hours.

@@ -30,13 +30,19 @@ The folder needs three UTF-8 CSV files with these columns, as in sample/. Times 
 |-|-|
 | bookings.csv | booking, guest, room, kind (`night`, `day` or `crew`), arrives, leaves, rate |
 | housekeeping.csv | room, time, state (`occupied`, or `empty` of both guest and luggage) |
-| charges.csv | charge (its id), room, time, item (`room`, or any extra), amount |
+| charges.csv | charge (its id), room, time, item (`room`, or any extra), amount, and optionally hotel_day |
 
 The program never changes them. Beside them it keeps your decisions in DATE-audit.json, and closing
 writes DATE-corrections.csv, to key into the hotel's systems, and DATE-handover.txt.
 
 The day runs from 03:00 on DATE to 03:00 the next morning. `--cutoff 04:00` changes that, and
 `--reopen` goes back into a closed day. NOTES.md has the rules for what counts as a mismatch.
+
+A charge's `hotel_day`, such as `2027-01-07`, alone decides which day's audit has it. Every other rule
+uses its time. Where that column is blank or absent, the time decides the day too, and that has a
+limit. A room charge that's posted after the cutoff, such as a late batch or a correction that's keyed
+in at 03:40, falls into the next day. Its own day then offers it as never posted, and the next offers
+to void a night as entered twice. So have billing fill in `hotel_day` for those.
 
 A room with more than three stays or three credits may need a needless check, since not every way of
 matching its credits to its stays is tried.

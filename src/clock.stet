@@ -10,6 +10,22 @@ pub fn Hours.has(self, at: Moment) -> Bool { @start <= at < @end() }
 
 pub fn Hours.date(self) -> time.Date { time.date(@start) }
 
+// Whether this day's audit has a charge. The hotel day that billing gave it overrides its time.
+pub fn Hours.has_charge(self, at: Moment, hotel_day: time.Date?) -> Bool {
+  if hotel_day is some(date) { date == @date() } else { @has(at) }
+}
+
+// With one cutoff, a charge counts in exactly one hotel day.
+pub proof fn a_charge_counts_once(at: Moment, hotel_day: time.Date?, cutoff: time.TimeOfDay) {
+  // This covers the years 1 to 9999.
+  require -62_135_596_800 <= at.seconds() < 253_402_300_800
+
+  spec own_day = hotel_day else time.date(at - 1ms * cutoff.ms_since_midnight())
+  claim every audited: time.Date {
+    Hours { start: audited.at(cutoff) }.has_charge(at, hotel_day) == (audited == own_day)
+  }
+}
+
 // The midnight that this day's night runs through.
 pub fn Hours.midnight(self) -> Moment {
   // This covers any date of four digits.

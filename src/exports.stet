@@ -1,6 +1,7 @@
 // Reads the three CSV files that the hotel's systems export.
 import csv
 import printf
+import time
 import ./clock { Hours }
 import ./records {
   Amount, Booking, Charge, Day, Money, Report, Room, RoomNumber, RoomState, Stay, StayKind,
@@ -15,21 +16,28 @@ pub data BadExport { message: Text }
 
 pub fn read(exports: Exports, hours: Hours) -> Imported {
   var day = Day { hours, rooms: Map() }, left_out = 0
-  for (number, stay) in read_stays(exports.bookings, hours) {
-    edit room = day.rooms.get_or_insert(number, Room {})
-    if stay.overlaps(hours) or stay.may_cover(hours.start) or stay.may_cover(hours.end()) {
-      room.stays.push(stay)
-    }
-  }
+  stays = read_stays(exports.bookings, hours)
+  for (number, _) in stays { _ = day.rooms.get_or_insert(number, Room {}) }
 
   for (number, report) in read_reports(exports.housekeeping) {
     edit room = day.rooms.get_or_insert(number, Room {})
     if hours.has(report.at) { _ = room.reports.push_unique(report) } else { left_out += 1 }
   }
 
-  for (number, charge) in read_charges(exports.charges) {
+  for (number, charge, hotel_day) in read_charges(exports.charges) {
     edit room = day.rooms.get_or_insert(number, Room {})
-    if hours.has(charge.at) { room.charges.push(charge) } else { left_out += 1 }
+    if hours.has_charge(charge.at, hotel_day) { room.charges.push(charge) } else { left_out += 1 }
+  }
+
+  // A charge that's timed in another day is judged by who had the room then.
+  for (number, stay) in stays {
+    edit room = day.rooms[number]
+    if stay.overlaps(hours)
+        or stay.may_cover(hours.start)
+        or stay.may_cover(hours.end())
+        or room.charges.any(charge => stay.may_cover(charge.at)) {
+      room.stays.push(stay)
+    }
   }
 
   Imported { day, left_out }
@@ -107,8 +115,8 @@ fn read_reports(text: Str) -> List<(RoomNumber, Report)> {
   reports.sorted_by(((_, report)) => report.at)
 }
 
-fn read_charges(text: Str) -> List<(RoomNumber, Charge)> {
-  var ids = Set<Text>(), charges = List<(RoomNumber, Charge)>()
+fn read_charges(text: Str) -> List<(RoomNumber, Charge, time.Date?)> {
+  var ids = Set<Text>(), charges = List<(RoomNumber, Charge, time.Date?)>()
   for row in rows("charges.csv", text, ["charge", "room", "time", "item", "amount"]) {
     id = row.cell("charge")
     if not ids.add(id) { fail row.error("charge {id} is listed twice") }
@@ -116,6 +124,7 @@ fn read_charges(text: Str) -> List<(RoomNumber, Charge)> {
       (
         row.room(),
         Charge { id, at: row.time("time"), item: row.word("item"), amount: row.amount("amount") },
+        row.optional_date("hotel_day"),
       )
     )
   }
@@ -171,6 +180,12 @@ fn Row.room(self) -> RoomNumber {
 
 fn Row.time(self, column: Str) -> Moment {
   clock.parse(@cell(column)) else fail @error("{column} must be like 2027-01-07 14:30")
+}
+
+fn Row.optional_date(self, column: Str) -> time.Date? {
+  cell = try @cells.get(column)
+  if cell.is_empty() { return none }
+  time.Date.parse(cell) else fail @error("{column} must be like 2027-01-07, or blank")
 }
 
 fn Row.amount(self, column: Str) -> Amount {
