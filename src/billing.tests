@@ -623,3 +623,23 @@ test "a bill that's posted to another guest's room moves whole, and leaves their
     expect prices(fixed.room(typed).charges) == prices(host.charges)
   }
 }
+
+fn refunded(amount: Amount) -> List<Charge> {
+  [room_charge("R1", amount), credit("K1", amount, "02:20")]
+}
+
+test "a night that billing has refunded is unbilled, and needs a check" {
+  var night = Audit(day_of([("108", Room { stays: [night_guest()], charges: refunded(99) })]))
+  about = mismatches.find(night.day)
+  expect about.map(mismatch => mismatch.problem) == [:unbilled(night_guest().booking)]
+  expect all_offers(night.day) == []
+
+  night.decide(:request(audit.Check { by: :billing, about }))
+  expect night.can_close() and night.day.total() == 0
+}
+
+test "a room charge is still posted after one at another rate was refunded" {
+  night =
+    after_one_accept(day_of([("108", Room { stays: [night_guest()], charges: refunded(129) })]))
+  expect night.accepted[0].proposal.cause is :never_posted(_) and night.day.total() == 99
+}
