@@ -17,6 +17,15 @@ spec fn cancels(credit: Charge, charge: Charge) -> Bool {
     and credit.at >= charge.at
 }
 
+// A room charge of this amount has been credited in full.
+pub spec fn has_refund(charges: [Charge], amount: records.Amount) -> Bool {
+  any charge in charges {
+    charge.item == "room"
+      and charge.amount == amount
+      and charges.any(credit => cancels(credit, charge))
+  }
+}
+
 // How many more times an item was charged at this price than it was credited.
 spec fn net_count(charges: [Charge], item: Str, cents: Int) -> Int {
   charges.count(charge => charge.item == item and charge.amount.units == cents)

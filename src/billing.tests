@@ -643,3 +643,14 @@ test "a room charge is still posted after one at another rate was refunded" {
     after_one_accept(day_of([("108", Room { stays: [night_guest()], charges: refunded(129) })]))
   expect night.accepted[0].proposal.cause is :never_posted(_) and night.day.total() == 99
 }
+
+test "a guest who stayed on isn't charged for a night that billing has refunded" {
+  room = Room {
+    stays: [stay("Roy", :night, "06 15:00", "11:00", 99)],
+    reports: [Report { at: at("23:00"), state: :occupied }],
+    charges: refunded(99),
+  }
+
+  day = day_of([("108", room)])
+  expect mismatches.find(day).size == 1 and all_offers(day) == []
+}

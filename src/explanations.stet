@@ -36,6 +36,13 @@ pub fn offer(day: Day, mismatch: Mismatch) -> List<Explanation> {
       and proposals.takes_no_others(cause, fix.corrections, room, day.hours)
   }
 
+  // A night that billing has refunded isn't charged again.
+  claim every offered in result {
+    fix = offered.proposal.fix
+    day.rooms.get(fix.from) is some(room)
+      and proposals.posts_no_refunded_night(fix.corrections, room)
+  }
+
   // An explanation that moves a charge doesn't change the day's total by a cent.
   claim every offered in result {
     fix = offered.proposal.fix

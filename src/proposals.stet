@@ -66,6 +66,12 @@ pub spec fn voids_only_repeats(
     }
 }
 
+pub spec fn posts_no_refunded_night(made: [Correction], room: Room) -> Bool {
+  every correction in made {
+    if correction is :post_charge(booking, _) { not billing.has_refund(room.charges, booking.rate) }
+  }
+}
+
 // The charges that are voided or moved out of the room.
 spec fn taken_by(made: [Correction]) -> [Charge] {
   made.flat_map(correction => {
