@@ -8,8 +8,8 @@
   assume so, though the two may be matched the wrong way round.
 - Should an extra that a voided or moved room charge leaves behind be listed? We assume not, unless
   it's stray or a duplicate by the usual rules. So a tax that can't be shared out may go unnoticed.
-- Is a room charge that billing has reversed in full a free night? We assume not unless the rate is
-  0, so it's offered again as never posted.
+- Should a stay whose night was refunded be offered a stray room charge from another room? We assume
+  so, since that may be the charge posted afresh, and moving it adds nothing to the total.
 
 ## Rules that must always hold
 1. An explanation that I'm offered removes every mismatch that it names, and creates no other.
@@ -49,6 +49,8 @@
 - A credit that's matched to nothing may be part of a refund of an earlier charge of that item. So
   that charge isn't lowered, and neither is voided without the other. But a duplicate credit against
   a room charge that already comes to its rate may be.
+- No room charge is posted, as never posted or for a guest who stayed on, if a credit has cancelled
+  one of that stay's rate in that room. The mismatch stays in the queue, for a check.
 - A leftover room charge may be a top-up, if it and a stay's charge are together within the rate. So
   it isn't voided, and the stay's charge isn't raised.
 - Two rows of one booking and guest, where one ends as the next begins, are a recorded room move.

@@ -2,7 +2,7 @@
 part matching, owners, spares
 
 import ./clock { Hours }
-import ./records { Charge, Room, Stay }
+import ./records { Amount, Charge, Room, Stay }
 
 // The same extra, rung up again after longer than this, is a second purchase.
 const repeat_window = 10m
@@ -18,7 +18,7 @@ spec fn cancels(credit: Charge, charge: Charge) -> Bool {
 }
 
 // A room charge of this amount has been credited in full.
-pub spec fn has_refund(charges: [Charge], amount: records.Amount) -> Bool {
+pub spec fn has_refund(charges: [Charge], amount: Amount) -> Bool {
   any charge in charges {
     charge.item == "room"
       and charge.amount == amount
@@ -101,6 +101,16 @@ pub fn credits(credit: Charge, charge: Charge) -> Bool {
 
 fn reverses(credit: Charge, charge: Charge) -> Bool {
   credit.amount + charge.amount == 0 and credits(credit, charge)
+}
+
+pub fn is_refunded(rate: Amount, charges: [Charge]) -> Bool {
+  claim result == has_refund(charges, rate)
+
+  charges.any(charge => {
+    charge.is_for_room()
+      and charge.amount == rate
+      and charges.any(credit => reverses(credit, charge))
+  })
 }
 
 pub spec fn is_within_an_hour(charge: Charge, stay: Stay) -> Bool {

@@ -6,7 +6,7 @@ import ./explanations
 import ./fixtures { at, credit, day_of, extra, levy, overnight, room_charge, stay, tax, today }
 import ./mismatches { Problem }
 import ./proposals { Cause, Proposal }
-import ./records { Amount, Booking, Day, Money, Report, StayKind }
+import ./records { Booking, Day, Money, Report, StayKind }
 
 fn day_guest() -> Stay { stay("Ito", :day, "08:30", "15:00", 99) }
 

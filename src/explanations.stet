@@ -74,6 +74,7 @@ pub fn confirm(day: Day, proposal: Proposal) -> Explanation? {
 spec fn is_fair(proposal: Proposal, day: Day) -> Bool {
   day.rooms.get(proposal.fix.from) is some(room)
     and proposals.is_fair(proposal.cause, proposal.fix.corrections, room, day.hours)
+    and proposals.posts_no_refunded_night(proposal.fix.corrections, room)
 }
 
 // Every proposal that touches this room.

@@ -133,12 +133,17 @@ spec fn are_fair(guesses: [Guess], findings: Findings) -> Bool {
   }
 }
 
+spec fn are_fair_moves(guesses: [Guess], source: Findings) -> Bool {
+  are_fair(guesses, source) and every guess in guesses { corrections.only_moves(guess.corrections) }
+}
+
 // Proposes fixes that move records from `source` to `target`, or stay inside it if they're the
 // same.
 pub fn between(source: Findings, target: Findings) -> List<Proposal> {
   claim every proposal in result {
     proposal.fix.from == source.number
       and is_fair(proposal.cause, proposal.fix.corrections, source.room, source.hours)
+      and posts_no_refunded_night(proposal.fix.corrections, source.room)
   }
 
   guesses = if source.number == target.number { inside(source) } else { across(source, target) }
@@ -168,6 +173,7 @@ pub fn is_digit_swap(a: Str, b: Str) -> Bool {
 
 fn inside(findings: Findings) -> List<Guess> {
   claim are_fair(result, findings)
+  claim every guess in result { posts_no_refunded_night(guess.corrections, findings.room) }
 
   guesses = findings.problems.filter_map(problem => billing_slip(findings, problem))
     + findings.room.stays.flat_map(stay => absences(findings, stay) + extensions(findings, stay))
@@ -176,7 +182,9 @@ fn inside(findings: Findings) -> List<Guess> {
 
 // A guess could clear its mismatch and still leave a guest's bill wrong. Those need a check.
 fn without_doubtful(guesses: [Guess], room: Room, hours: Hours) -> List<Guess> {
-  claim every kept in result { guesses.has(kept) }
+  claim every kept in result {
+    guesses.has(kept) and posts_no_refunded_night(kept.corrections, room)
+  }
 
   charges = billing.unreversed(room.charges)
   pairing = billing.pair_up(room.due_stays(hours), charges)
@@ -184,7 +192,12 @@ fn without_doubtful(guesses: [Guess], room: Room, hours: Hours) -> List<Guess> {
   guesses.filter(guess => {
     may_be_anothers =
       guess.cause is :entered_twice(extra) and pairing.is_one_per_stay(extra, charges, stays)
-    not may_be_anothers and not adjustments.interfere(guess.corrections, charges, pairing)
+    undoes_a_refund = guess.corrections.any(
+      made => made is :post_charge(booking, _) and billing.is_refunded(booking.rate, room.charges)
+    )
+    not may_be_anothers
+      and not undoes_a_refund
+      and not adjustments.interfere(guess.corrections, charges, pairing)
   })
 }
 
@@ -230,7 +243,7 @@ fn voided_with(charge: Charge, extras: [Charge]) -> List<Correction> {
 }
 
 fn across(source: Findings, target: Findings) -> List<Guess> {
-  claim are_fair(result, source)
+  claim are_fair_moves(result, source)
 
   moves = source.room.stays.flat_map(stay => room_moves(source, stay, target))
   if is_digit_swap(source.number, target.number) {
@@ -242,7 +255,7 @@ fn across(source: Findings, target: Findings) -> List<Guess> {
 
 // The charges that don't belong may have been mistyped all together, or just one of them.
 fn swapped_charges(source: Findings) -> List<Guess> {
-  claim are_fair(result, source)
+  claim are_fair_moves(result, source)
 
   loose = source.movable_charges()
   singly = loose.map(charge => wrong_room(source.with_extras(charge)))
@@ -302,7 +315,7 @@ fn Findings.movable_charges(self) -> List<Charge> {
 
 // Between unrelated numbers, the only evidence is a room charge that the other room lacks.
 fn misposted_charges(source: Findings, target: Findings) -> List<Guess> {
-  claim are_fair(result, source)
+  claim are_fair_moves(result, source)
 
   source.problems.filter_map(problem => {
     :stray(charge) = problem else return none
@@ -323,7 +336,7 @@ fn wrong_room(charges: [Charge]) -> Guess {
 }
 
 fn swapped_reports(source: Findings) -> List<Guess> {
-  claim are_fair(result, source)
+  claim are_fair_moves(result, source)
 
   doubted = source.problems.filter_map(problem => problem.report())
   doubted.map(report => Guess {
@@ -333,7 +346,7 @@ fn swapped_reports(source: Findings) -> List<Guess> {
 }
 
 fn swapped_bookings(source: Findings) -> List<Guess> {
-  claim are_fair(result, source)
+  claim are_fair_moves(result, source)
 
   source.room.stays.flat_map(
     stay => moving(source, stay, stay.from, :swapped_booking(stay.booking))
@@ -343,7 +356,7 @@ fn swapped_bookings(source: Findings) -> List<Guess> {
 // A guest who is missing from one room may be whoever turned up in the other. Nobody recorded when,
 // so each sign of the move is tried as its time, the latest first.
 fn room_moves(source: Findings, stay: Stay, target: Findings) -> List<Guess> {
-  claim are_fair(result, source)
+  claim are_fair_moves(result, source)
 
   missed = source.times_missed(stay)
   signs = target.signs_of_a_guest()
@@ -359,7 +372,7 @@ fn room_moves(source: Findings, stay: Stay, target: Findings) -> List<Guess> {
 // goes with that, may have to stay behind for another guest.
 fn moving(source: Findings, stay: Stay, at: Moment, cause: Cause) -> List<Guess> {
   require cause is :room_move(booking) | :swapped_booking(booking) and booking == stay.booking
-  claim are_fair(result, source)
+  claim are_fair_moves(result, source)
 
   folio = source.folio(stay)
   extras = folio.extras.filter(
