@@ -122,3 +122,39 @@ test "whatever fails, the exports are untouched, and a closed day has its docume
     }
   })
 }
+
+// A hotel with one guest, in 108 at 99.00, and these charges.
+fn with_one_guest(charges: Str, scene: fn()) {
+  at_the_hotel(() => {
+    write_file(
+      "hotel/bookings.csv",
+      """
+        booking,guest,room,kind,arrives,leaves,rate
+        B2,Roy,108,night,2027-01-07 19:45,2027-01-08 06:00,99.00
+        """,
+    )
+    write_file("hotel/housekeeping.csv", "room,time,state")
+    write_file("hotel/charges.csv", "charge,room,time,item,amount\n{charges}")
+    scene()
+  })
+}
+
+fn type_and_quit(keys: Str, arguments: Str = tonight) {
+  expect audit_until("{keys}q", "is still open", arguments).wait_for_exit(1s) == 0
+}
+
+fn handover_after(keys: Str, arguments: Str = tonight) -> Text {
+  expect audit_until("{keys}xy", "is closed", arguments).wait_for_exit(1s) == 0
+  read_file("hotel/2027-01-07-handover.txt") else panic("there's no handover")
+}
+
+test "two departments' checks of one room both stand, until the last is undone" with scenarios {
+  with_one_guest("", () => {
+    unbilled = "to check\n- 108: Roy isn't billed the 99.00 due\n"
+    type_and_quit("chcb")
+    expect handover_after("").ends_with("0.00\n\nHousekeeping {unbilled}\nBilling {unbilled}")
+    for keys in ["u", "ch", "u"] {
+      expect handover_after(keys, "{tonight} --reopen").ends_with("0.00\n\nHousekeeping {unbilled}")
+    }
+  })
+}

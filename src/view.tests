@@ -62,6 +62,12 @@ test "a check covers its room, and can be canceled or undone" {
   expect screen_after(each("jjc\x1b", "jjcdu")).contains("Queue: 13 open")
 }
 
+test "the screen names each department that will check" {
+  screen = screen_after("jjchkcbk")
+  expect screen.contains("Housekeeping will check this.")
+  expect screen.contains("Billing will check this.") and not screen.contains("Desk will")
+}
+
 test "the letters of a note aren't taken as commands" {
   screen = screen_after("na quick check\rx")
   expect screen.contains("- a quick check") and screen.contains("13 mismatches need")
