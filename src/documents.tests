@@ -119,3 +119,46 @@ test "a drawn night's list comes to the change in the total, and survives a rest
   resumed = Audit(drawn_night.day(), json.decode_saved<Progress>(saved).decisions)
   expect correction_list(resumed) == correction_list(night)
 }
+
+type Step = ask(Department, u8) | accept(u8) | undo
+type Steps = List<Step> where it.size <= 8
+
+test "each department's list has what it was asked and still remains, and nothing else" (
+  drawn_night: drawn.Night,
+  steps: Steps,
+) {
+  var night = Audit(drawn_night.day()), standing = List<Check?>()
+  for step in steps {
+    queue = mismatches.find(night.day)
+    match step {
+      :ask(_, _) | :accept(_) if queue.is_empty() => {}
+      :ask(by, choice) => {
+        room = queue[choice % queue.size].room
+        check = Check { by, about: queue.filter(mismatch => mismatch.room == room) }
+        night.decide(:request(check))
+        standing.push(check)
+      }
+      :accept(choice) => {
+        offers = explanations.offer(night.day, queue[choice % queue.size])
+        night.decide(:accept(offers.first()?.proposal else continue))
+        standing.push(none)
+      }
+      :undo => {
+        night.undo()
+        _ = standing.pop()
+      }
+    }
+  }
+
+  text = handover(night, 0)
+  for by in Department.all {
+    asked = mismatches.find(night.day).filter(mismatch => {
+      standing.any(made => made is some(check) and check.by == by and check.about.has(mismatch))
+    })
+
+    (_, after_heading) = text.cut_text("\n{by.title} to check\n")
+    (listed, _) = (after_heading else "").cut_text("\n\n")
+    expect listed.trim()
+      == asked.map(it => "- {it.room}: {wording.problem(it.problem, night.day.hours)}").join("\n")
+  }
+}
