@@ -24,6 +24,7 @@
 9. A correction doesn't refund or charge again what billing has already adjusted.
 10. Voiding or moving a room charge never costs another stay its own tax.
 11. With one cutoff, each charge counts in exactly one hotel day.
+12. Each check that I've requested and not undone is in the handover, as long as its mismatch remains.
 
 ## Other rules
 - Times are on the hotel's wall clock, and a change to or from summer time is ignored.
@@ -76,7 +77,8 @@
 - Explanations that clear more come first. Of equals, one inside a room comes before one between
   swapped numbers, and then the rest. A tie is pointed out.
 - A check covers the mismatches that its room has at the time. They can still be explained later.
-  A second request for a room takes the place of the first, whichever department that went to.
+  Each department's request stands. The screen names each, and the handover lists the mismatch once
+  under each. Undo takes back only the last request, even one that repeats an earlier one.
 - The cutoff isn't saved, so it has to be given again to carry on with a night.
 - The exports are read at the start. If they've changed, an accepted explanation that no longer fits
   is dropped, and the screen and the handover say so. So is an older night's that voided or moved a

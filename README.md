@@ -16,7 +16,7 @@ To finish that sample night, press `a` six times, then `c` `h`, then `x` `y`.
 | `o`, or ← → | Show another explanation |
 | Space, Backspace | Scroll through the explanation and the rooms' records |
 | `a` | Accept the explanation |
-| `c` | Ask housekeeping, the desk or billing to check the room, which is then marked ? |
+| `c` | Ask housekeeping, the desk or billing to check the room, which is then marked ?. You may ask several |
 | `n` | Write a note for the morning shift |
 | `u` | Undo the last decision |
 | `x` | Read the handover, and close the day with `y` |

@@ -44,7 +44,7 @@ pub fn App.mismatch(self) -> Mismatch? { @queue.get(@selected) }
 
 pub fn App.explanation(self) -> Explanation? { @offers.get(@shown) }
 
-pub fn App.is_open(self, mismatch: Mismatch) -> Bool { not @night.checks.has(mismatch) }
+pub fn App.is_open(self, mismatch: Mismatch) -> Bool { not @night.is_handed_over(mismatch) }
 
 pub fn App.open_count(self) -> Int { @queue.count(mismatch => @is_open(mismatch)) }
 

@@ -23,11 +23,18 @@ pub type Audit {
   pub readonly accepted: List<Explanation> = [],
   // These were accepted before the records were exported again, and no longer fit them.
   pub readonly lapsed: List<Proposal> = [],
-  pub readonly checks: Map<Mismatch, Department> = Map(),
+  pub readonly checks: Map<Department, Set<Mismatch>> = Map(),
   pub readonly notes: List<Text> = [],
 }
   // The corrections account for every cent between the opening total and the present one.
   claim @day.cents() == @opening.cents() + @accepted.sum(each => each.proposal.fix.cents())
+
+  // Each check that's been requested, and not undone, still stands.
+  claim every decision in @decisions {
+    if decision is :request(check) {
+      every mismatch in check.about { @checks.get(check.by) is some(asked) and asked.has(mismatch) }
+    }
+  }
 
 pub fn Audit.new(take opening: Day, decisions: [Decision] = []) -> Audit {
   var audit = Audit { opening, day: opening }
@@ -48,7 +55,7 @@ pub fn Audit.decide(edit self, decision: Decision) {
       @day = corrections.apply(@day, proposal.fix) else panic("a confirmed fix applies")
       @accepted.push(explanation)
     }
-    :request(check) => for mismatch in check.about { @checks[mismatch] = check.by }
+    :request(check) => @checks.get_or_insert(check.by, Set()).extend(check.about)
     :note(text) => @notes.push(text)
   }
 }
@@ -58,15 +65,25 @@ pub fn Audit.undo(edit self) {
   self = Audit(@opening, @decisions[..@decisions.size - 1])
 }
 
+pub fn Audit.has_asked(self, by: Department, mismatch: Mismatch) -> Bool {
+  @checks.get(by) is some(asked) and asked.has(mismatch)
+}
+
+pub fn Audit.is_handed_over(self, mismatch: Mismatch) -> Bool {
+  claim result == any by: Department { @has_asked(by, mismatch) }
+
+  Department.all.any(by => @has_asked(by, mismatch))
+}
+
 // Every mismatch that remains has been handed to somebody.
 pub spec fn Audit.is_settled(self) -> Bool {
   every mismatch: Mismatch {
-    if mismatches.is_in(@day, mismatch) { @checks.has(mismatch) }
+    if mismatches.is_in(@day, mismatch) { @is_handed_over(mismatch) }
   }
 }
 
 pub fn Audit.can_close(self) -> Bool {
   claim result == @is_settled()
 
-  mismatches.find(@day).all(mismatch => @checks.has(mismatch))
+  mismatches.find(@day).all(mismatch => @is_handed_over(mismatch))
 }

@@ -85,7 +85,7 @@ pub fn handover(night: Audit, left_out: Int) -> Text {
 
   remaining = mismatches.find(night.day)
   for department in Department.all {
-    theirs = remaining.filter(mismatch => night.checks.get(mismatch) == department)
+    theirs = remaining.filter(mismatch => night.has_asked(department, mismatch))
     lines = theirs.map(mismatch => "- {mismatch.room}: {wording.problem(mismatch.problem, hours)}")
     text.add(section("{department.title} to check", lines))
   }

@@ -2,6 +2,7 @@
 import extra/term_ui as ui
 import extra/tui { Style }
 import ./app { App }
+import ./audit { Department }
 import ./documents
 import ./explanations { Explanation }
 import ./mismatches { Mismatch }
@@ -106,8 +107,8 @@ fn detail(app: App) {
     app.mismatch() else return ui.text("The desk, housekeeping and billing agree.", style: good)
 
   ui.scroll(detail_name(app), takes_focus: false, () => {
-    if app.night.checks.get(mismatch) is some(by) {
-      ui.text("{by.title} will check this.", style: good)
+    for by in Department.all {
+      if app.night.has_asked(by, mismatch) { ui.text("{by.title} will check this.", style: good) }
     }
 
     if app.explanation() is some(explanation) {
