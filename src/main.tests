@@ -158,3 +158,28 @@ test "two departments' checks of one room both stand, until the last is undone" 
     }
   })
 }
+
+const late_charges = "R1,108,2027-01-08 03:30,room,99\nR2,108,2027-01-08 03:31,room,99"
+
+// The first screen of a run that decides nothing.
+fn glance(arguments: Str = tonight) -> Text {
+  program = audit_until("", "q quit", arguments)
+  shown = screen(program)
+  program.type_text("q")
+  expect program.wait_for_exit(1s) == 0
+  shown
+}
+
+test "a night carries on at its own cutoff, unless it's given another" with scenarios {
+  with_one_guest(late_charges, () => {
+    type_and_quit("a", "{tonight} --cutoff 04:00")
+    resumed = glance()
+    expect resumed.contains("Queue: 0 open") and resumed.contains("total 99.00")
+    expect not resumed.contains("Dropped") and not resumed.contains("Left out")
+
+    earlier = glance("{tonight} --cutoff 03:00")
+    expect earlier.contains("outside this day: 2 reports or charges")
+    expect earlier.contains("records have changed: 1 accepted explanation")
+    expect glance() == resumed
+  })
+}
