@@ -183,3 +183,16 @@ test "a night carries on at its own cutoff, unless it's given another" with scen
     expect glance() == resumed
   })
 }
+
+test "whatever a run does, the next has the cutoff of the last that saved anything" with scenarios {
+  (first, second) = (each("00:00", "11:59"), each("", "03:00", "05:30"))
+  keys = each("", "a", "cb", "nask Jo\r", "u", "xy")
+  with_one_guest("", () => {
+    type_and_quit("ch", "{tonight} --cutoff {first}")
+    arguments = if second.is_empty() { "{tonight}" } else { "{tonight} --cutoff {second}" }
+    expect audit_until("{keys}q", "2027-01-07 is ", arguments).wait_for_exit(1s) == 0
+
+    kept = if keys.is_empty() or second.is_empty() { first } else { second }
+    expect handover_after("ch", "{tonight} --reopen").starts_with("Night audit, 2027-01-07 {kept}")
+  })
+}
