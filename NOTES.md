@@ -79,7 +79,8 @@
 - A check covers the mismatches that its room has at the time. They can still be explained later.
   Each department's request stands. The screen names each, and the handover lists the mismatch once
   under each. Undo takes back only the last request, even one that repeats an earlier one.
-- The cutoff isn't saved, so it has to be given again to carry on with a night.
+- The cutoff is saved with a night's decisions, for that night alone. One that's given wins, and is
+  saved from the next decision, undo or closing. A night that was saved without one is at 03:00.
 - The exports are read at the start. If they've changed, an accepted explanation that no longer fits
   is dropped, and the screen and the handover say so. So is an older night's that voided or moved a
   room charge without the extras that it now takes.

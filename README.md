@@ -35,8 +35,9 @@ The folder needs three UTF-8 CSV files with these columns, as in sample/. Times 
 The program never changes them. Beside them it keeps your decisions in DATE-audit.json, and closing
 writes DATE-corrections.csv, to key into the hotel's systems, and DATE-handover.txt.
 
-The day runs from 03:00 on DATE to 03:00 the next morning. `--cutoff 04:00` changes that, and
-`--reopen` goes back into a closed day. NOTES.md has the rules for what counts as a mismatch.
+The day runs from 03:00 on DATE to 03:00 the next morning. `--cutoff 04:00` changes that. It's
+saved with the night's decisions, so you needn't give it again to carry on. `--reopen` goes back into
+a closed day. NOTES.md has the rules for what counts as a mismatch.
 
 A charge's `hotel_day`, such as `2027-01-07`, alone decides which day's audit has it. Every other rule
 uses its time. Where that column is blank or absent, the time decides the day too, and that has a

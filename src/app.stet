@@ -131,10 +131,13 @@ fn App.next_open(self, row: Size) -> Size {
 // The screen shows a decision only once it's on the disk.
 fn App.adopt(edit self, take night: Audit, done: Str) -> Bool {
   claim if result { Folder.save returned _ } else { identical(@night, old @night) }
-  claim before Folder.save(_, saved) { saved == (old night).decisions }
+  claim before Folder.save(_, saved, cutoff) {
+    saved == (old night).decisions and cutoff == (old night).day.hours.cutoff()
+  }
+
   claim if result { @night.decisions == (old night).decisions }
 
-  @folder.save(night.decisions) catch e {
+  @folder.save(night.decisions, night.day.hours.cutoff()) catch e {
     @notice = Notice { text: "Not saved, so try again: {e}", is_warning: true }
     return false
   }

@@ -1,6 +1,9 @@
 // Times on the hotel's wall clock. The records name no zone, so each is kept as if it were UTC.
 import time
 
+// When one hotel day ends and the next begins.
+pub type Cutoff = time.TimeOfDay where it.hour < 12, "must be before noon"
+
 // The hotel day that's being closed. It lasts 24 hours, from the cutoff on its date.
 pub data Hours { start: Moment }
 
@@ -9,6 +12,8 @@ pub fn Hours.end(self) -> Moment { @start + 24h }
 pub fn Hours.has(self, at: Moment) -> Bool { @start <= at < @end() }
 
 pub fn Hours.date(self) -> time.Date { time.date(@start) }
+
+pub fn Hours.cutoff(self) -> time.TimeOfDay { time.time_of_day(@start) }
 
 // Whether this day's audit has a charge. The hotel day that billing gave it overrides its time.
 pub fn Hours.has_charge(self, at: Moment, hotel_day: time.Date?) -> Bool {

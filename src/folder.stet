@@ -4,12 +4,20 @@ import io
 import json { Json }
 import time
 import ./audit { Audit, Decision }
+import ./clock { Cutoff }
 import ./documents
 import ./exports { Exports }
 
 pub data Folder { path: Path, date: time.Date }
 
-pub data Progress { decisions: List<Decision>, is_closed: Bool }
+const three_in_the_morning = time.TimeOfDay { hour: 3, minute: 0, second: 0, ms: 0 }
+
+// The cutoff chooses the day's records, so the decisions only make sense with it.
+pub data Progress {
+  decisions: List<Decision>,
+  is_closed: Bool,
+  cutoff: Cutoff = three_in_the_morning,
+}
 
 Progress is Json { is_saved = true }
 
@@ -35,16 +43,16 @@ pub fn Folder.read_progress(self) -> Progress {
   json.decode_saved<Progress>(saved)
 }
 
-pub fn Folder.save(self, decisions: [Decision]) {
+pub fn Folder.save(self, decisions: [Decision], cutoff: Cutoff) {
   claim never uses files except [io.save]
   claim before io.save(path, _, _) { path == @progress_file() }
   claim if succeeds {
     any io.save(_, saved, _) returned _ {
-      saved == json.encode(Progress { decisions, is_closed: false }).bytes
+      saved == json.encode(Progress { decisions, is_closed: false, cutoff }).bytes
     }
   }
 
-  io.save(@progress_file(), json.encode(Progress { decisions, is_closed: false }))
+  io.save(@progress_file(), json.encode(Progress { decisions, is_closed: false, cutoff }))
 }
 
 pub fn Folder.close(self, night: Audit, left_out: Int) {
@@ -66,5 +74,11 @@ pub fn Folder.close(self, night: Audit, left_out: Int) {
   io.save(@handover_file(), documents.handover(night, left_out))
 
   // This comes last, so that a closed day always has its documents.
-  io.save(@progress_file(), json.encode(Progress { decisions: night.decisions, is_closed: true }))
+  closed = Progress {
+    decisions: night.decisions,
+    is_closed: true,
+    cutoff: night.day.hours.cutoff(),
+  }
+
+  io.save(@progress_file(), json.encode(closed))
 }

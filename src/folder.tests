@@ -6,7 +6,7 @@ with Fs, Disk, FileInfo, FileControl = FakeDisk.new()
 fn here() -> Folder { Folder { path: ".", date: today().date() } }
 
 test "decisions are kept for their own day" {
-  here().save([:note("Lift 2 is out")])
+  here().save([:note("Lift 2 is out")], today().cutoff())
   expect here().read_progress()
     == Progress { decisions: [:note("Lift 2 is out")], is_closed: false }
   expect Folder { ..here(), date: time.date(today().end()) }.read_progress().decisions == []
@@ -14,6 +14,12 @@ test "decisions are kept for their own day" {
 
 test "damaged progress isn't taken for a fresh start" {
   io.save(here().progress_file(), each("", `{}`, `{"decisions":[`))
+  expect here().read_progress() fails json.Error { .. }
+}
+
+test "a saved cutoff has to be before noon too" {
+  here().save([], today().cutoff())
+  io.save(here().progress_file(), io.read_text(here().progress_file()).replace("03:00", "12:00"))
   expect here().read_progress() fails json.Error { .. }
 }
 

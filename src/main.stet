@@ -25,15 +25,13 @@ claim never uses files except [files.read, io.lock, Folder.save, Folder.close]
 data Options {
   folder: cli.File,
   date: time.Date,
-  cutoff: time.TimeOfDay = three_in_the_morning,  // when one hotel day ends and the next begins
-  reopen: Bool,                                   // go back into a day that has been closed
-} where cutoff.hour < 12, "--cutoff must be before noon"
+  cutoff: time.TimeOfDay?,  // when one hotel day ends and the next begins (as saved, or else 03:00)
+  reopen: Bool,             // go back into a day that has been closed
+} where cutoff is not some(given) or given.hour < 12, "--cutoff must be before noon"
 
 Options is cli.Cli {
   folder as "FOLDER", date as "DATE", cutoff as "--cutoff HH:MM"
 }
-
-const three_in_the_morning = time.TimeOfDay { hour: 3, minute: 0, second: 0, ms: 0 }
 
 // How long the program has to finish after a signal such as SIGTERM.
 const time_to_stop = 5s
@@ -67,7 +65,8 @@ fn run(folder: Folder, options: Options) -> ui.Ending {
     fail Failure { message: "that day is closed. To go back into it, add --reopen" }
   }
 
-  imported = exports.read(folder.read_exports(), Hours { start: options.date.at(options.cutoff) })
+  cutoff = options.cutoff else progress.cutoff
+  imported = exports.read(folder.read_exports(), Hours { start: options.date.at(cutoff) })
   var app = App(folder, Audit(imported.day, progress.decisions), imported.left_out)
   ending = run_on_screen(edit app)
   if app.is_closed {

@@ -196,3 +196,14 @@ test "whatever a run does, the next has the cutoff of the last that saved anythi
     expect handover_after("ch", "{tonight} --reopen").starts_with("Night audit, 2027-01-07 {kept}")
   })
 }
+
+test "a night that was saved without its cutoff opens at 03:00, unless it's given one"
+    with scenarios {
+  (option, cutoff) = each(("", "03:00"), (" --cutoff 04:00", "04:00"))
+  with_one_guest("", () => {
+    write_file("hotel/2027-01-07-audit.json", `{"decisions":[{"note":"ask Jo"}],"is_closed":false}`)
+    handover = handover_after("a", "{tonight}{option}")
+    expect handover.starts_with("Night audit, 2027-01-07 {cutoff}")
+      and handover.contains("- ask Jo")
+  })
+}
