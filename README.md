@@ -87,6 +87,12 @@ Proved, for any records once they've been read:
 - A stay's room charge, and the credit that settles it, are never called stray or a duplicate, or
   moved as posted to the wrong room. Nor is an extra called stray if it goes with a stay, or was
   posted within an hour of one.
+- A double entry voids just that charge and, if it's a room charge, extras beside it. Each of those
+  leaves another of the same item and amount that goes with a stay.
+- If a room charge is voided as a duplicate or moved as posted to the wrong room, and takes an extra
+  that goes with a stay, that stay is left one of that item. That it's left the right one is only
+  tested.
+- No explanation posts a room charge at a rate that has been charged and credited in full in that room.
 - A no-show or an early departure voids nothing, or else that stay's room charge, its credit, and
   every extra that goes with that stay alone. It voids an extra that also goes with another stay
   only if that one keeps one of the same item, and it voids nothing else. An early departure voids
@@ -104,9 +110,12 @@ Proved, for any records once they've been read:
 - The closing total is the opening total plus the accepted corrections. The correction list that's
   saved at closing has one CSV row for each of them, and its `change` column adds up to that
   difference.
+- With one cutoff, the rule that picks a charge's hotel day picks exactly one. That the files are read
+  by that rule is only tested.
 - The day closes only if a check has been requested for every mismatch that remains.
-- The screen takes up a decision only after saving it has succeeded, and the program saves no file
-  but its decisions and its two documents.
+- No later decision erases a department's check. Listing it in the handover is only tested.
+- The screen takes up a decision only after saving it, with the night's cutoff, has succeeded, and
+  the program saves no file but its decisions and its two documents.
 
 A charge doesn't say whose it is, so "that stay's" means the one that it's matched to. Where two
 bills look alike, no proof can say that the match is what billing meant. The proofs also say nothing
@@ -116,8 +125,9 @@ Only tested: reading the files, which rows are separate stays and which a record
 leeway and the ten-minute window, that every real mismatch is found, that a night whose records
 agree has an empty queue, which of several equal charges a credit reverses or settles, that a
 correction doesn't repeat billing's own adjustment or void a tax that has lost its room charge, that
-the right explanation is found and comes first, that a move leaves behind nothing that it should
-take, which stay gets which of two shared taxes, the words on the screen and in both documents, that
+the right explanation is found and comes first, that a move or a voided room charge leaves behind
+nothing that it should take, which room charge gets which of two shared taxes, that undo takes back
+just the last decision, which cutoff a run uses, the words on the screen and in both documents, that
 the saved files' names aren't the exports', and recovery from a crash or a failing disk. Many of
 those tests use generated nights, with taxes, partial credits, recorded moves, and times on and a
 second past the edge of each window.
