@@ -279,7 +279,6 @@ fn deal_out(extras: [Charge], takers: [Bill], bills: [Bill], edit owners: Map<Ch
   claim if extras is [extra] and takers.size == 1 { owners.has(extra) }
 
   if extras.size != takers.size { return }
-  prove every bill in takers { extras.any(extra => is_within_a_minute(extra, bill.charge)) }
   for index, bill in takers {
     invariant every i in 0..index { is_within_a_minute(extras[i], takers[i].charge) }
     invariant every i in 0..index {

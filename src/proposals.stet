@@ -227,8 +227,6 @@ fn double_entry(findings: Findings, charge: Charge) -> Guess {
 
   prove if charge.is_for_room() {
     billing.leaves_stays_theirs([charge] + extras, findings.room, findings.hours)
-  } by {
-    billing.taking_more_leaves_theirs(extras, [charge] + extras, findings.room, findings.hours)
   }
 
   Guess { cause: :entered_twice(charge), corrections: voided_with(charge, extras) }
