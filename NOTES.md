@@ -24,7 +24,7 @@
 9. A correction doesn't refund or charge again what billing has already adjusted.
 10. Voiding or moving a room charge never costs another stay its own tax.
 11. With one cutoff, each charge counts in exactly one hotel day.
-12. Each check that I've requested and not undone is in the handover, as long as its mismatch remains.
+12. Each check that I've requested and not undone is in the handover, while its mismatch remains.
 
 ## Other rules
 - Times are on the hotel's wall clock, and a change to or from summer time is ignored.
@@ -43,7 +43,8 @@
   it's the one that a stay may have. No two charges are duplicates if their times could put them in
   separate stays.
 - If an item goes with a stay, and the room has no more of it than stays that are due, free ones
-  included, a duplicate of it isn't offered for voiding. It may be another stay's, and needs a check.
+  included, a duplicate of it isn't offered for voiding by itself. It may be another stay's, and
+  needs a check.
 - A credit cancels an earlier charge of the same item and amount, or settles one earlier room charge
   that it brings down to the rate. Either way it's never stray or a duplicate. Any other credit is
   treated as an extra. Of equal charges, it cancels one that was rung up twice, or else the latest.
@@ -73,7 +74,8 @@
   in the old room.
 - Stays that were billed together each take one of an item, and the higher room charge takes the
   higher amount if their times allow it. If there isn't one each, none that could be another stay's
-  is voided, and a move goes by their time.
+  is voided, and a move goes by their time. Room charges with a gap of over two minutes between them
+  share separately.
 - Explanations that clear more come first. Of equals, one inside a room comes before one between
   swapped numbers, and then the rest. A tie is pointed out.
 - A check covers the mismatches that its room has at the time. They can still be explained later.

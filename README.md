@@ -70,8 +70,9 @@ A room charge that's matched to no stay still has the extras that are **beside**
 
 The limit is that a tax posted further from its room charge is taken for an ordinary extra, so it
 may be called stray or a duplicate. So may a tax whose room charge was never posted, or is matched to
-no stay. While that item goes with some stay in the room, though, no explanation voids it as a
-duplicate unless the room has more of them than stays that are due.
+no stay. While that item goes with some stay in the room, though, it isn't voided by itself as a
+duplicate unless the room has more of them than stays that are due. And a stay's tax that's beside a
+spare room charge, and not beside the stay's own, is taken for the spare's.
 
 ## How sure is it?
 Checked for each explanation before it's offered, by trying it on the rooms that it touches:
@@ -92,7 +93,7 @@ Proved, for any records once they've been read:
 - If a room charge is voided as a duplicate or moved as posted to the wrong room, and takes an extra
   that goes with a stay, that stay is left one of that item. That it's left the right one is only
   tested.
-- No explanation posts a room charge at a rate that has been charged and credited in full in that room.
+- No explanation posts a room charge if a credit has cancelled one of that amount in that room.
 - A no-show or an early departure voids nothing, or else that stay's room charge, its credit, and
   every extra that goes with that stay alone. It voids an extra that also goes with another stay
   only if that one keeps one of the same item, and it voids nothing else. An early departure voids
