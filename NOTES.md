@@ -1,15 +1,14 @@
 # Notes
 
 ## Open questions
-- Should a duplicate take its tax if another stay that was charged the same has none? We assume not,
-  since that stay's bare room charge may be the real duplicate, and this its only tax (rule 10). If
-  that stay is really exempt, the second tax stays, and may not be listed.
-- Should a moved room charge take its tax if the room's own guest has an equal charge with none? We
-  assume so, though the two may be matched the wrong way round.
-- Should an extra that a voided or moved room charge leaves behind be listed? We assume not, unless
-  it's stray or a duplicate by the usual rules. So a tax that can't be shared out may go unnoticed.
-- Should a stay whose night was refunded be offered a stray room charge from another room? We assume
-  so, since that may be the charge posted afresh, and moving it adds nothing to the total.
+- Should a walk-in or a longer stay be given a room charge that leaves another stay without one? We
+  assume not: that charge is the other stay's, so a new one is posted.
+- Should a departure void the bill of a stay that no longer owes, if another stay in the room is
+  unbilled at the same rate? We assume so. The other is then still offered as never posted.
+- Should a stray tax be voided on an answer, if it may be a stay's only one? We assume so. The rule
+  that holds such a tax for a check is about duplicates, and the answer is what a check found.
+- Is a confirmed stray charge still a sign that a guest moved in or stayed on? We assume not, since
+  it's been accounted for.
 
 ## Rules that must always hold
 1. An explanation that I'm offered removes every mismatch that it names, and creates no other.
@@ -17,7 +16,7 @@
    goes with them.
 3. Moving a charge, with its tax or without, never changes the day's total by a cent.
 4. The correction list accounts for every cent between the opening and the closing total.
-5. The day doesn't close while a mismatch is neither explained nor handed over for a check.
+5. The day closes only when every mismatch is explained, answered or handed over for a check.
 6. A decision that the screen shows as made is saved, and the hotel's own files are never changed.
 7. A night whose records agree has an empty queue, even when each room charge is posted with its tax.
 8. A no-show, an early departure or a move never takes a charge that's another stay's alone.
@@ -25,6 +24,11 @@
 10. Voiding or moving a room charge never costs another stay its own tax.
 11. With one cutoff, each charge counts in exactly one hotel day.
 12. Each check that I've requested and not undone is in the handover, while its mismatch remains.
+13. While a confirmation stands, nothing voids, moves or changes its charge, or bills its unbilled
+    stay.
+14. An answer clears just the mismatches that it showed me, creates none, and changes the total by
+    just what it showed me.
+15. An answer breaks no rule that protects a bill from an explanation, such as 8, 9 and 10.
 
 ## Other rules
 - Times are on the hotel's wall clock, and a change to or from summer time is ignored.
@@ -92,6 +96,21 @@
   with the file and the line.
 - One audit at a time can use a folder.
 
+### Answers
+- A departure can be given for the stays in the room's records, which leave out other days' stays.
+- A departure posts or voids only this day's room charge, however many nights it adds or takes away.
+- A departure or a walk-in is refused if it would post a refunded night. A departure or a void is
+  refused if billing may have adjusted what it would void.
+- A walk-in's id is made from its room and arrival, as in W108-20270107-2000. It gains a number if
+  any other booking has it, even one that's exported for another day.
+- A struck report is a correction of 0.00. A confirmation has no correction.
+- A confirmed mismatch isn't counted among those that an explanation or another answer clears. Its
+  charge stays protected even once a later answer accounts for it.
+- A stay that's confirmed as unbilled can't be left a charge that another stay gives up, or be moved
+  to another room. Its departure can be changed only so that it no longer owes.
+- An answer is dropped if the exports change so that its mismatch is gone, it would be refused, or
+  its corrections would differ. Any change to a record that it corrects counts as a difference.
+
 ### Settled by the owner
 - The hotel exports its records as the three CSV files that README.md describes.
 - The one-minute rule has no exception for taxes. If two stays' equal taxes are both further than
@@ -111,3 +130,12 @@
   check, even if the entries add up to its rate. A no-show with such a credit is offered only as an
   early departure.
 - A room with more than three stays or three credits may need a needless check, despite rule 7.
+- A duplicate doesn't take its tax if another stay that was charged the same has none, since that
+  stay's bare room charge may be the real duplicate (rule 10). If that stay is really exempt, the
+  second tax stays, and may not be listed.
+- A moved room charge takes its tax even if the room's own guest has an equal charge with none,
+  though the two may be matched the wrong way round.
+- An extra that a voided or moved room charge leaves behind isn't listed, unless it's stray or a
+  duplicate by the usual rules. So a tax that can't be shared out may go unnoticed.
+- A stay whose night was refunded may be offered a stray room charge from another room, since that
+  may be the charge posted afresh, and moving it adds nothing to the total.
