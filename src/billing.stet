@@ -2,7 +2,7 @@
 part matching, owners, spares
 
 import ./clock { Hours }
-import ./records { Amount, Charge, Room, Stay }
+import ./records { Amount, Booking, Charge, Room, Stay }
 
 // The same extra, rung up again after longer than this, is a second purchase.
 const repeat_window = 10m

@@ -1,4 +1,5 @@
 // Changes to the records, and what each does to the day's total.
+import ./mismatches { Problem }
 import ./records { Amount, Booking, Charge, Day, Money, Report, Room, RoomNumber, Stay }
 
 pub type Correction =
@@ -12,7 +13,13 @@ pub type Correction =
   | change_amount(Charge, Amount)
 
 // Corrections to the room `from` that are made together. Whatever they move goes to the room `to`.
-pub data Fix { from: RoomNumber, to: RoomNumber, corrections: List<Correction> }
+pub data Fix {
+  from: RoomNumber,
+  to: RoomNumber,
+  corrections: List<Correction>,
+  // A problem in the room `from` that needs no correction.
+  confirms: Problem? = none,
+}
 
 // How much this adds to the day's total.
 pub fn Correction.change(self) -> Money {
@@ -77,6 +84,7 @@ pub fn preview(day: Day, fix: Fix) -> (Room, Room)? {
     if not correct(edit source, correction, edit moved) { return none }
   }
 
+  if fix.confirms is some(problem) { source.confirmed.push(problem) }
   if fix.to == fix.from { return (joined(source, moved), joined(source, moved)) }
   (source, joined(try day.rooms.get(fix.to), moved))
 }
@@ -86,6 +94,7 @@ fn joined(room: Room, moved: Room) -> Room {
     stays: room.stays + moved.stays,
     reports: room.reports + moved.reports,
     charges: room.charges + moved.charges,
+    confirmed: room.confirmed,
   }
 }
 

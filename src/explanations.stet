@@ -1,4 +1,5 @@
 // Tries each proposal, and offers only those that do what they say.
+import ./confirmations
 import ./corrections { Fix }
 import ./mismatches { Mismatch, Problem }
 import ./proposals { Cause, Findings, Proposal }
@@ -92,7 +93,7 @@ fn proposed_for(day: Day, number: Str) -> List<Proposal> {
   proposed
 }
 
-// Returns none if the fix would clear nothing, or create a mismatch.
+// Returns none if the fix would clear nothing, create a mismatch or break a confirmation.
 fn try_out(day: Day, proposal: Proposal) -> Explanation? {
   claim if result is some(tried) { tried.proposal == proposal and tried.is_sound(day) }
 
@@ -100,7 +101,9 @@ fn try_out(day: Day, proposal: Proposal) -> Explanation? {
   (source, target) = try corrections.preview(day, fix)
   var clears = try cleared(day, fix.from, source)
   if fix.to != fix.from { clears += try cleared(day, fix.to, target) }
-  if clears.is_empty() { none } else { Explanation { proposal, clears } }
+  broken = confirmations.broken(day.room(fix.from), fix.corrections, source, day.hours)
+    + confirmations.broken(day.room(fix.to), [], target, day.hours)
+  if clears.is_empty() or not broken.is_empty() { none } else { Explanation { proposal, clears } }
 }
 
 // The mismatches that go if a room's records become `fixed`, or none if any would appear.

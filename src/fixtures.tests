@@ -20,6 +20,11 @@ pub fn overnight(guest: Str, rate: Amount = 129) -> Stay {
   stay(guest, :night, "15:00", "08 11:00", rate)
 }
 
+// Ann left this morning, and Bo came this evening.
+pub fn ann() -> Stay { stay("Ann", :night, "06 18:00", "10:00", 99) }
+
+pub fn bo() -> Stay { stay("Bo", :night, "19:45", "08 06:00", 99) }
+
 pub fn occupied(time: Str) -> Report { Report { at: at(time), state: :occupied } }
 
 pub fn empty(time: Str) -> Report { Report { at: at(time), state: :empty } }

@@ -269,3 +269,9 @@ fn Pairing.has_price(self, charge: Charge, stay: Stay, price: Price) -> Bool {
 pub fn Pairing.is_settling(self, credit: Charge) -> Bool {
   @pairs.any(pair => pair.credit == credit)
 }
+
+// How many of the room's charges are matched to this booking.
+pub fn times_billed(booking: Booking, room: Room, hours: Hours) -> Int {
+  pairs = pair_up(room.due_stays(hours), unreversed(room.charges)).pairs
+  pairs.count(pair => pair.stay.booking == booking)
+}

@@ -90,6 +90,14 @@ pub spec fn is_spare(charge: Charge, room: Room, hours: Hours) -> Bool {
 pub fn problems(room: Room, hours: Hours) -> List<Problem> {
   claim loose_charges_are_spare(result, room, hours)
 
+  found = disagreements(room, hours)
+  if room.confirmed.is_empty() { return found }
+  found.filter(problem => not room.confirmed.has(problem))
+}
+
+fn disagreements(room: Room, hours: Hours) -> List<Problem> {
+  claim loose_charges_are_spare(result, room, hours)
+
   clashes(room, hours)
     + room.reports.flat_map(report => contradictions(room, report))
     + billing_problems(room, hours)

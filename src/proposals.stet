@@ -206,7 +206,7 @@ fn billing_slip(findings: Findings, problem: Problem) -> Guess? {
     :repeated(charge) => double_entry(findings, charge)
     :unbilled(booking) => Guess {
       cause: :never_posted(booking),
-      corrections: [:post_charge(booking, max(booking.arrives, findings.hours.start))],
+      corrections: [:post_charge(booking, findings.time_to_post(booking.arrives))],
     }
     :wrong_rate(booking, charge) => Guess {
       cause: :wrong_amount(booking, charge),
@@ -214,6 +214,15 @@ fn billing_slip(findings: Findings, problem: Problem) -> Guess? {
     }
     :no_booking(_) | :found_empty(_, _) | :double_booked(_, _) | :stray(_) => none
   }
+}
+
+// A stay's room charge is posted as it begins, unless it could then be matched to a stay that's
+// confirmed as unbilled.
+fn Findings.time_to_post(self, begins: Moment) -> Moment {
+  at = max(begins, @hours.start)
+  free =
+    @room.stays.filter(stay => stay.may_cover(at) and @room.confirmed.has(:unbilled(stay.booking)))
+  free.map(stay => stay.latest_departure() + 1m).max() else at
 }
 
 fn double_entry(findings: Findings, charge: Charge) -> Guess {

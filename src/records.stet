@@ -1,5 +1,6 @@
 // What the desk, housekeeping and billing have recorded, gathered by room.
 import ./clock { Hours }
+import ./mismatches { Problem }
 
 pub type Money = Decimal(2)
 
@@ -23,7 +24,13 @@ pub data Report { at: Moment, state: RoomState }
 
 pub data Charge { id: Text, at: Moment, item: Text, amount: Amount }
 
-pub data Room { stays: List<Stay> = [], reports: List<Report> = [], charges: List<Charge> = [] }
+pub data Room {
+  stays: List<Stay> = [],
+  reports: List<Report> = [],
+  charges: List<Charge> = [],
+  // The auditor has found these to be right as they're billed, so they're no longer mismatches.
+  confirmed: List<Problem> = [],
+}
 
 pub data Day { hours: Hours, rooms: Map<RoomNumber, Room> }
 
@@ -44,9 +51,11 @@ pub fn Stay.covers(self, at: Moment) -> Bool { @from <= at <= @until }
 
 pub fn Stay.overlaps(self, hours: Hours) -> Bool { @from < hours.end() and hours.start < @until }
 
+pub fn Stay.latest_departure(self) -> Moment { @until + @leaving_leeway() }
+
 // Whether this stay accounts for a sign of life in its room.
 pub fn Stay.may_cover(self, at: Moment) -> Bool {
-  @from - usual_leeway <= at <= @until + @leaving_leeway()
+  @from - usual_leeway <= at <= @latest_departure()
 }
 
 // Whether an empty room would contradict this stay.
