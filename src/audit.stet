@@ -1,4 +1,5 @@
 // One night's audit: the records as they were exported, and what the auditor has decided since.
+import ./answers
 import ./corrections
 import ./explanations { Explanation }
 import ./mismatches { Mismatch }
@@ -13,6 +14,7 @@ pub table Department | title: Str {
 
 pub data Check { by: Department, about: List<Mismatch> }
 
+// An answer is accepted as an explanation is, and is its proposal's cause.
 pub type Decision = accept(Proposal) | request(Check) | note(Text)
 
 // Everything after `decisions` follows from them and `opening`.
@@ -51,12 +53,20 @@ pub fn Audit.decide(edit self, decision: Decision) {
   @decisions.push(decision)
   match decision {
     :accept(proposal) => {
-      explanation = explanations.confirm(@day, proposal) else return @lapsed.push(proposal)
-      @day = corrections.apply(@day, proposal.fix) else panic("a confirmed fix applies")
+      explanation = recheck(@day, proposal) else return @lapsed.push(proposal)
+      @day = corrections.apply(@day, proposal.fix) else panic("a checked fix applies")
       @accepted.push(explanation)
     }
     :request(check) => @checks.get_or_insert(check.by, Set()).extend(check.about)
     :note(text) => @notes.push(text)
+  }
+}
+
+fn recheck(day: Day, proposal: Proposal) -> Explanation? {
+  if proposal.cause is :answered(answer) {
+    answers.recheck(day, answer, proposal.fix)
+  } else {
+    explanations.recheck(day, proposal)
   }
 }
 

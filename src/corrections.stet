@@ -11,6 +11,7 @@ pub type Correction =
   | void_charge(Charge)
   | post_charge(Booking, Moment)
   | change_amount(Charge, Amount)
+  | strike_report(Report)
 
 // Corrections to the room `from` that are made together. Whatever they move goes to the room `to`.
 pub data Fix {
@@ -31,7 +32,8 @@ pub fn Correction.change(self) -> Money {
       | :move_report(_)
       | :move_stay(_, _)
       | :change_departure(_, _)
-      | :cancel_stay(_) => 0
+      | :cancel_stay(_)
+      | :strike_report(_) => 0
   }
 }
 
@@ -134,6 +136,7 @@ fn correct(edit room: Room, correction: Correction, edit moved: Room) -> Bool {
     :change_amount(charge, amount) => {
       room.charges[room.charges.find(charge) else return false].amount = amount
     }
+    :strike_report(report) => _ = room.reports.remove(room.reports.find(report) else return false)
   }
 
   true

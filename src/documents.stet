@@ -1,5 +1,6 @@
 // The correction list and the handover notes.
 import csv
+import ./answers { Answer }
 import ./audit { Audit, Department }
 import ./clock { Hours }
 import ./corrections { Correction }
@@ -93,6 +94,7 @@ pub fn handover(night: Audit, left_out: Int) -> Text {
   text.add(section("Notes", night.notes.map(note => "- {note}")))
   text.add(section("Corrections to make", night.accepted.flat_map(explanation => {
     fix = explanation.proposal.fix
+    if fix.corrections.is_empty() { return List<Text>() }
     ["- {wording.title(explanation.proposal)}"]
       + fix.corrections.map(correction => "    {wording.correction(correction, fix, hours)}")
   })))
@@ -102,8 +104,23 @@ pub fn handover(night: Audit, left_out: Int) -> Text {
     text.add("\nBilling must work out the tax on posted and changed room charges.\n")
   }
 
-  lapsed = night.lapsed.map(proposal => "- {wording.title(proposal)}")
-  text + section("Accepted, but dropped when the records changed", lapsed)
+  answered = night.accepted.filter_map(explanation => explanation.proposal.answer())
+  text.add(section("Answers", answer_lines(answered, hours)))
+
+  lapsed = night.lapsed.filter(proposal => proposal.answer() is none)
+  titles = lapsed.map(proposal => "- {wording.title(proposal)}")
+  text.add(section("Accepted, but dropped when the records changed", titles))
+
+  dropped = night.lapsed.filter_map(proposal => proposal.answer())
+  text + section("Answered, but dropped when the records changed", answer_lines(dropped, hours))
+}
+
+fn answer_lines(given: [Answer], hours: Hours) -> List<Text> {
+  given.flat_map(answer => [
+    "- {answer.mismatch.room}: {wording.problem(answer.mismatch.problem, hours)}",
+    "    {wording.answer(answer)}",
+    "    {answer.line}",
+  ])
 }
 
 fn section(heading: Str, lines: [Text]) -> Text {

@@ -57,9 +57,9 @@ pub fn offer(day: Day, mismatch: Mismatch) -> List<Explanation> {
 }
 
 // Returns none unless this day's records bear the proposal out.
-pub fn confirm(day: Day, proposal: Proposal) -> Explanation? {
-  claim if result is some(confirmed) {
-    confirmed.proposal == proposal and confirmed.is_sound(day) and is_fair(proposal, day)
+pub fn recheck(day: Day, proposal: Proposal) -> Explanation? {
+  claim if result is some(checked) {
+    checked.proposal == proposal and checked.is_sound(day) and is_fair(proposal, day)
   }
 
   fix = proposal.fix
@@ -94,7 +94,7 @@ fn proposed_for(day: Day, number: Str) -> List<Proposal> {
 }
 
 // Returns none if the fix would clear nothing, create a mismatch or break a confirmation.
-fn try_out(day: Day, proposal: Proposal) -> Explanation? {
+pub fn try_out(day: Day, proposal: Proposal) -> Explanation? {
   claim if result is some(tried) { tried.proposal == proposal and tried.is_sound(day) }
 
   fix = proposal.fix

@@ -514,7 +514,7 @@ test "on a drawn night, every offer removes just what it names, and a move costs
       fixed = corrections.apply(day, fix) else panic("it was refused")
       expect Set.of(mismatches.find(fixed)) == Set.of(before).difference(Set.of(explanation.clears))
       expect fixed.total() == day.total() + if fix.from == fix.to { fix.change() } else { 0 }
-      expect confirm(day, explanation.proposal) == explanation
+      expect recheck(day, explanation.proposal) == explanation
     }
 
     day = corrections.apply(day, offers[choice % offers.size].proposal.fix) else panic("refused")

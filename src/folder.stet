@@ -56,7 +56,7 @@ pub fn Folder.save(self, decisions: [Decision], cutoff: Cutoff) {
 }
 
 pub fn Folder.close(self, night: Audit, left_out: Int) {
-  // The day doesn't close while a mismatch is neither explained nor handed over.
+  // The day closes only when every mismatch is explained, answered or handed over.
   proved require night.is_settled()
 
   claim never uses files except [io.save]

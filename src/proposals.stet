@@ -1,6 +1,7 @@
 // Guesses at what went wrong. A guess may be bad, since explanations.stet tries each one before
 // it's offered.
 import ./adjustments
+import ./answers { Answer }
 import ./billing
 import ./clock { Hours }
 import ./corrections { Correction, Fix }
@@ -18,9 +19,14 @@ pub type Cause =
   | no_show(Booking)
   | left_early(Booking)
   | stayed_on(Booking)
+  | answered(Answer)  // The auditor gives this one, so it's never guessed.
 
 // Several proposals may have one cause, and differ in its time or in the charges that go with it.
 pub data Proposal { cause: Cause, fix: Fix }
+
+pub fn Proposal.answer(self) -> Answer? {
+  if @cause is :answered(answer) { answer } else { none }
+}
 
 // A room with its problems, which are worked out once for all the rooms that it's compared with.
 pub type Findings {
@@ -94,6 +100,7 @@ pub spec fn takes_no_others(cause: Cause, made: [Correction], room: Room, hours:
       and may_move_with(taken, stay, room, hours)
     :entered_twice(_) | :wrong_room(_) => are_no_stays(taken, room, hours)
     :never_posted(_) | :wrong_amount(_, _) | :swapped_report(_) | :stayed_on(_) => taken.is_empty()
+    :answered(_) => taken.is_empty()
   }
 }
 

@@ -1,4 +1,5 @@
 // The words for mismatches, explanations and records, shared by the screen and the documents.
+import ./answers { Answer }
 import ./clock { Hours }
 import ./corrections { Correction, Fix }
 import ./mismatches { Problem }
@@ -49,6 +50,14 @@ pub fn title(proposal: Proposal) -> Text {
     :no_show(booking) => "No-show: {booking.guest} never came to {from}"
     :left_early(booking) => "{booking.guest} left {from} without checking out"
     :stayed_on(booking) => "{booking.guest} stayed on in {from}"
+    :answered(given) => "Answer in {from}: {answer(given)}"
+  }
+}
+
+pub fn answer(given: Answer) -> Text {
+  match given.action {
+    :strike => "Report struck"
+    :confirm => "Confirmed as billed"
   }
 }
 
@@ -66,6 +75,8 @@ pub fn correction(made: Correction, fix: Fix, hours: Hours) -> Text {
     :void_charge(charge) => "Void {named(charge)} in {from}"
     :post_charge(booking, _) => "Post room charge {booking.rate} to {from} for {guest(booking)}"
     :change_amount(charge, amount) => "Change {named(charge)} in {from} to {amount}"
+    :strike_report(report) =>
+      "Strike the {hours.show(report.at)} report ({report.state.name}) in {from}"
   }
 }
 
