@@ -3,12 +3,13 @@ import printf
 import ./audit { Audit, Check, Decision, Department }
 import ./explanations { Explanation }
 import ./folder { Folder }
+import ./form { Form }
 import ./mismatches { Mismatch }
 import ./wording
 
 pub data Notice { text: Text = "", is_warning: Bool = false }
 
-pub type Dialog = check | note | closing
+pub type Dialog = check | answer(Form) | note | closing
 
 // The screen copies this at every key, so its large parts are Frozen.
 pub type App {
@@ -76,6 +77,19 @@ pub fn App.request_check(edit self, by: Department) {
   @dialog = none
   mismatch = @mismatch() else return
   _ = @decide(:request(Check { by, about: @queue.filter(other => other.room == mismatch.room) }))
+}
+
+pub fn App.begin_answer(edit self) { @dialog = :answer(Form(@mismatch() else return)) }
+
+// An answer that couldn't be saved stays on the screen, to be tried again.
+pub fn App.save_answer(edit self) {
+  some(:answer(form)) = @dialog else return
+  :reviewing(_, shown) = form.step else return
+  if @decide(:accept(shown.proposal)) {
+    @dialog = none
+  } else if edit @dialog is some(:answer(unsaved)) {
+    unsaved.complaint = @notice.text
+  }
 }
 
 // A note that couldn't be saved is still there when the dialog is opened again.

@@ -1,11 +1,16 @@
 // What the screen shows, and what each key does.
+part answer_view
+
 import extra/term_ui as ui
 import extra/tui { Style }
+import ./answers { Kind }
 import ./app { App }
 import ./audit { Department }
 import ./documents
 import ./explanations { Explanation }
+import ./form { Form, fields }
 import ./mismatches { Mismatch }
+import ./records { Day }
 import ./timeline
 import ./wording
 
@@ -35,6 +40,7 @@ pub fn show(edit app: App) {
   match app.dialog {
     none => {}
     some(:check) => check_dialog(edit app)
+    some(:answer(_)) => answer_dialog(edit app)
     some(:note) => note_dialog(edit app)
     some(:closing) => closing_dialog(edit app)
   }
@@ -50,10 +56,14 @@ fn header(app: App) {
     ui.label(documents.left_out_warning(app.left_out), style: caution)
   }
 
-  if not app.night.lapsed.is_empty() {
-    count = app.night.lapsed.size.with_noun("accepted explanation", "accepted explanations")
-    ui.label("Dropped, as the records have changed: {count}", style: caution)
-  }
+  lapsed_answers = app.night.lapsed.count(proposal => proposal.cause is :answered(_))
+  dropped(app.night.lapsed.size - lapsed_answers, "accepted explanation", "accepted explanations")
+  dropped(lapsed_answers, "answer", "answers")
+}
+
+fn dropped(count: Int, one: Str, several: Str) {
+  if count == 0 { return }
+  ui.label("Dropped, as the records have changed: {count.with_noun(one, several)}", style: caution)
 }
 
 fn shortcuts(edit app: App) {
@@ -64,6 +74,7 @@ fn shortcuts(edit app: App) {
   if ui.is_pressed(:right) { app.show_another(1) }
   if ui.is_pressed(:left) { app.show_another(-1) }
   if app.queue.size > 0 and ui.is_pressed(:char('c'), help: "check") { app.dialog = :check }
+  if app.queue.size > 0 and ui.is_pressed(:char('r'), help: "answer it") { app.begin_answer() }
   if ui.is_pressed(:char('n'), help: "note") { app.dialog = :note }
   if app.night.decisions.size > 0 and ui.is_pressed(:char('u'), help: "undo") { app.undo() }
   if ui.is_pressed(:char(' '), help: "more") { ui.scroll_by(detail_name(app), scroll_rows) }
@@ -120,13 +131,20 @@ fn detail(app: App) {
 }
 
 fn explained(app: App, explanation: Explanation) {
-  hours = app.night.day.hours
+  day = app.night.day
   fix = explanation.proposal.fix
   ui.text(wording.title(explanation.proposal), style: bold)
   if app.offers.count(other => other.clears.size >= explanation.clears.size) > 1 {
     ui.text("Another clears as much or more. Press o to compare.", style: caution)
   }
 
+  effects(explanation, day)
+  room_records(day, fix.from)
+  if fix.to != fix.from { room_records(day, fix.to) }
+}
+
+fn effects(explanation: Explanation, day: Day) {
+  (fix, hours) = (explanation.proposal.fix, day.hours)
   section("Clears {explanation.clears.size.with_noun("mismatch", "mismatches")}")
   for mismatch in explanation.clears {
     item(mismatch.room, wording.problem(mismatch.problem, hours))
@@ -141,22 +159,19 @@ fn explained(app: App, explanation: Explanation) {
     }
   )
   for correction in fix.corrections { item("-", wording.correction(correction, fix, hours)) }
-
-  room_records(app, fix.from)
-  if fix.to != fix.from { room_records(app, fix.to) }
 }
 
 fn unexplained(app: App, mismatch: Mismatch) {
   ui.text(wording.problem(mismatch.problem, app.night.day.hours), style: bold)
   if app.is_open(mismatch) {
     ui.text("No explanation fits. Press c to request a check.", style: caution)
+    ui.text("Press r if you know the answer.", style: caution)
   }
 
-  room_records(app, mismatch.room)
+  room_records(app.night.day, mismatch.room)
 }
 
-fn room_records(app: App, number: Str) {
-  day = app.night.day
+fn room_records(day: Day, number: Str) {
   section("Records of {number}")
   for event in timeline.of(day.room(number)) {
     item("{day.hours.show(event.at)} {event.source.title}".pad_end(18), event.text)

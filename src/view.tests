@@ -83,7 +83,7 @@ test "whatever is pressed, the saved decisions give the audit on the screen" (
   width: u8,
 ) {
   var app = App(here(), Audit(sample_day()), 0), session = ui.Session.new((Int(width), 24))
-  keys = "aaajjkochdbn\r\x1buxy\t"
+  keys = "aaajjkochdbn\r\x1buxy\trs"
   for choice in choices.first_items(20) {
     session.send_keys("{Char(keys[choice % keys.size])}", uses_alt: false)
   }
@@ -104,4 +104,42 @@ test "Space scrolls to the second room's records" {
 
 test "a note leaves the same explanation on the screen" {
   expect screen_after("onask Jo\r").contains("Room 214: explanation 2 of 3")
+}
+
+test "an answer is shown before it's saved, and is undone like any decision" {
+  shown = screen_after("jrca quick second dinner\r")
+  expect shown.contains("Clears 1 mismatch") and shown.contains("Corrections (total unchanged)")
+  expect here().read_progress().decisions == []
+
+  saved = screen_after("jrca quick second dinner\ry")
+  expect saved.contains("Queue: 12 open") and saved.contains("Saved: Answer in 220: Confirmed")
+  expect here().read_progress().decisions.size == 1
+  expect screen_after("jrcJo\ryu").contains("Queue: 13 open")
+}
+
+test "Escape backs out of an answer at any step" {
+  keys = each("r", "rs", "rsJo", "rsJo\r")
+  expect screen_after("{keys}\x1by") == screen_after("")
+  expect here().read_progress().decisions == []
+}
+
+test "an answer's line can't be blank, and the room's records are in sight" {
+  screen = screen_after("rs{each("", "  ", "\u{a0}")}\ry")
+  expect screen.contains("Who or why can't be blank.") and screen.contains("laundry 12.00 (C203)")
+  expect here().read_progress().decisions == []
+}
+
+test "an answer can be edited once it's been shown" {
+  expect screen_after("rsJo\re rang\ryx").contains("    Jo rang")
+}
+
+test "an answer that can't be saved is kept for another try" {
+  var app = App(here(), Audit(sample_day()), 0), session = ui.Session.new((80, 24))
+  free = replace(edit Fs.free_bytes, 0)
+  session.send_keys("rsJo\ry", uses_alt: false)
+  expect render(edit session, edit app).contains("Not saved") and app.night.decisions == []
+
+  Fs.free_bytes = free
+  session.send_keys("y", uses_alt: false)
+  expect render(edit session, edit app).contains("Queue: 12 open")
 }

@@ -1,5 +1,5 @@
 // The words for mismatches, explanations and records, shared by the screen and the documents.
-import ./answers { Answer }
+import ./answers { Answer, Objection }
 import ./clock { Hours }
 import ./corrections { Correction, Fix }
 import ./mismatches { Problem }
@@ -59,6 +59,14 @@ pub fn answer(given: Answer) -> Text {
     :strike => "Report struck"
     :confirm => "Confirmed as billed"
   }
+}
+
+pub fn refusal(objections: [Objection]) -> Text {
+  reasons: List<Text> = objections.map(objection => match objection {
+    :does_not_fit => "It doesn't fit this mismatch."
+  })
+
+  "Refused. {reasons.join("\n")}"
 }
 
 // An instruction to whoever keys the correction in.
