@@ -1,29 +1,39 @@
 // What the auditor has found out about a mismatch, and the corrections that follow from it.
 import unicode
+import ./adjustments
+import ./billing
+import ./confirmations
 import ./corrections { Correction, Fix }
 import ./explanations { Explanation }
 import ./mismatches { Mismatch, Problem }
 import ./proposals { Findings, Proposal }
-import ./records { Day }
+import ./records { Charge, Day, Room }
 
 pub table Kind | key: Char | title: Str {
+  void         | 'v'       | "Void"
   strike       | 's'       | "Strike the report"
   confirm      | 'c'       | "Confirm as billed"
 }
 
-pub type Action = strike | confirm
+pub type Action = void | strike | confirm
 
 // Who told her, or why.
 pub type Line = Text where not unicode.trim(it).is_empty()
 
 pub data Answer { mismatch: Mismatch, action: Action, line: Line }
 
-pub type Objection = does_not_fit
+pub type Objection =
+  | does_not_fit
+  | would_remain
+  | would_create(Problem)
+  | is_confirmed(Problem)
+  | may_be_adjusted
 
 pub type Verdict = allowed(Explanation) | refused(List<Objection>)
 
 pub fn Action.kind(self) -> Kind {
   match self {
+    :void => :void
     :strike => :strike
     :confirm => :confirm
   }
@@ -31,6 +41,7 @@ pub fn Action.kind(self) -> Kind {
 
 pub fn Kind.fits(self, problem: Problem) -> Bool {
   match self {
+    :void => problem is :stray(_)
     :strike => problem is :no_booking(_) | :found_empty(_, _)
     :confirm => problem is :stray(_) | :repeated(_) | :wrong_rate(_, _) | :unbilled(_)
   }
@@ -52,6 +63,11 @@ pub fn judge(day: Day, answer: Answer) -> Verdict {
     confirms: if answer.action is :confirm { problem } else { none },
   }
 
+  (fixed, _) = corrections.preview(day, fix) else return :refused([:does_not_fit])
+  objections =
+    harm_to_bills(fix.corrections, findings, fixed) + left_wrong(problem, findings, fixed)
+  if not objections.is_empty() { return :refused(objections) }
+
   explanation = explanations.try_out(day, Proposal { cause: :answered(answer), fix })
     else panic("it clears its mismatch, creates none and breaks no confirmation")
   :allowed(explanation)
@@ -66,6 +82,10 @@ pub fn recheck(day: Day, answer: Answer, fix: Fix) -> Explanation? {
 fn corrections_for(answer: Answer, findings: Findings) -> List<Correction> {
   problem = answer.mismatch.problem
   match answer.action {
+    :void => {
+      :stray(charge) = problem else panic("only a stray charge is voided")
+      voiding(findings.with_extras(charge))
+    }
     :strike => {
       // An equal report may have been moved here from another room.
       copies = findings.room.reports.filter(report => problem.report() == report)
@@ -73,4 +93,31 @@ fn corrections_for(answer: Answer, findings: Findings) -> List<Correction> {
     }
     :confirm => []
   }
+}
+
+// The room charge comes first. A new export may have its rows in another order, which mustn't make
+// the corrections differ.
+fn voiding(charges: [Charge]) -> List<Correction> {
+  in_order = charges.sorted_by(charge => (not charge.is_for_room(), charge.id[..]))
+  in_order.map(charge => Correction.void_charge(charge))
+}
+
+fn harm_to_bills(made: [Correction], findings: Findings, fixed: Room) -> List<Objection> {
+  (room, hours) = (findings.room, findings.hours)
+  broken = confirmations.broken(room, made, fixed, hours)
+  var objections = broken.map(problem => Objection.is_confirmed(problem))
+
+  charges = billing.unreversed(room.charges)
+  if adjustments.interfere(made, charges, billing.pair_up(room.due_stays(hours), charges)) {
+    objections.push(:may_be_adjusted)
+  }
+
+  objections
+}
+
+fn left_wrong(chosen: Problem, findings: Findings, fixed: Room) -> List<Objection> {
+  mismatches.problems(fixed, findings.hours).filter_map(problem => {
+    if problem == chosen { return Objection.would_remain }
+    if findings.problems.has(problem) { none } else { Objection.would_create(problem) }
+  })
 }

@@ -1,7 +1,6 @@
 import ./audit { Audit, Check }
 import ./documents
-import ./fixtures { bo, day_of, empty, extra, occupied, room_charge }
-import ./records { Room }
+import ./fixtures { ann, bo, credit, day_of, empty, extra, occupied, room_charge, tax }
 
 fn night_in(room: Room) -> Audit { Audit(day_of([("108", room)])) }
 
@@ -71,4 +70,34 @@ test "an answer is dropped if a new export lacks its mismatch or its room" {
   expect documents.handover(resumed, 0).contains(
     "80.00\n\nAnswered, but dropped when the records changed\n- 108: No stay accounts for bar 18.50"
   )
+}
+
+test "a voided room charge takes its tax, unless that's confirmed or billing has given a credit" {
+  (minibar, charge, its_tax) = (extra("E1", "12:30", 8), room_charge("R1", 99), tax("T1"))
+  room = Room { stays: [ann()], charges: [minibar, charge, its_tax] }
+  expect answered(night_in(room), :stray(charge), :void).day.room("108").charges == [minibar]
+  expect answered(night_in(room), :stray(its_tax), :void).day.total() == 107
+
+  confirmed = answered(night_in(room), :stray(its_tax), :confirm)
+  expect verdict(confirmed, :stray(charge), :void) == :refused([:is_confirmed(:stray(its_tax))])
+
+  refund = credit("K1", 30, "02:20")
+  credited = night_in(Room { ..room, charges: room.charges + [refund] })
+  expect verdict(credited, :stray(each(charge, refund)), :void) == :refused([:may_be_adjusted])
+}
+
+test "a voided room charge leaves the guest's own tax, however the export is ordered" {
+  (own, stray) = ([room_charge("R1", 99), tax("T1")], [room_charge("R2"), tax("T2", 12.90)])
+  room = Room { stays: [bo()], charges: own[..] + stray }
+  night = answered(night_in(room), :stray(stray[0]), :void)
+  expect night.day.room("108").charges == own
+
+  reordered = night_in(Room { ..room, charges: room.charges.reversed() })
+  expect Audit(reordered.day, night.decisions).day.total() == 108.90
+}
+
+test "a stray charge that may be a top-up isn't voided" {
+  charges = [room_charge("R1", 79), room_charge("R2", 20, "02:10")]
+  expect verdict(night_in(Room { stays: [bo()], charges }), :stray(charges[1]), :void)
+    == :refused([:may_be_adjusted])
 }

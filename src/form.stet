@@ -29,7 +29,7 @@ pub fn Form.new(mismatch: Mismatch) -> Form {
 
 pub fn fields(kind: Kind) -> List<Field> {
   match kind {
-    :strike | :confirm => [:line]
+    :void | :strike | :confirm => [:line]
   }
 }
 
@@ -49,7 +49,7 @@ pub fn Form.enter(edit self, kind: Kind, field: Field, day: Day) -> Field {
   if next != field { return next }
   match answers.judge(day, answer) {
     :allowed(explanation) => @step = :reviewing(kind, explanation)
-    :refused(objections) => @complaint = wording.refusal(objections)
+    :refused(objections) => @complaint = wording.refusal(objections, day.hours)
   }
 
   fields(kind)[0]
@@ -58,6 +58,7 @@ pub fn Form.enter(edit self, kind: Kind, field: Field, day: Day) -> Field {
 // Fails at the first bad field.
 fn Form.answer(self, kind: Kind) -> Answer {
   action: Action = match kind {
+    :void => :void
     :strike => :strike
     :confirm => :confirm
   }

@@ -100,7 +100,10 @@ pub spec fn takes_no_others(cause: Cause, made: [Correction], room: Room, hours:
       and may_move_with(taken, stay, room, hours)
     :entered_twice(_) | :wrong_room(_) => are_no_stays(taken, room, hours)
     :never_posted(_) | :wrong_amount(_, _) | :swapped_report(_) | :stayed_on(_) => taken.is_empty()
-    :answered(_) => taken.is_empty()
+    :answered(answer) => match answer.action {
+      :void => are_no_stays(taken, room, hours)
+      :strike | :confirm => taken.is_empty()
+    }
   }
 }
 
@@ -278,7 +281,8 @@ fn swapped_charges(source: Findings) -> List<Guess> {
   if together.size > 1 { singly + [wrong_room(together)] } else { singly }
 }
 
-fn Findings.with_extras(self, charge: Charge) -> List<Charge> {
+// The charge, and whatever it takes along if it was posted to the wrong room.
+pub fn Findings.with_extras(self, charge: Charge) -> List<Charge> {
   claim if mismatches.is_unmatched(charge, @room, @hours) { are_no_stays(result, @room, @hours) }
 
   if not charge.is_for_room() { return [charge] }

@@ -56,14 +56,19 @@ pub fn title(proposal: Proposal) -> Text {
 
 pub fn answer(given: Answer) -> Text {
   match given.action {
+    :void => "Charge voided"
     :strike => "Report struck"
     :confirm => "Confirmed as billed"
   }
 }
 
-pub fn refusal(objections: [Objection]) -> Text {
+pub fn refusal(objections: [Objection], hours: Hours) -> Text {
   reasons: List<Text> = objections.map(objection => match objection {
     :does_not_fit => "It doesn't fit this mismatch."
+    :would_remain => "This mismatch would remain."
+    :would_create(found) => "It would create \"{tag(found)}\": {problem(found, hours)}."
+    :is_confirmed(found) => "It would change what you confirmed as billed: {problem(found, hours)}."
+    :may_be_adjusted => "Billing may have adjusted this bill already, by a credit or a top-up."
   })
 
   "Refused. {reasons.join("\n")}"
