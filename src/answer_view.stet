@@ -18,7 +18,8 @@ fn answer_dialog(edit app: App) {
 fn answer_form(edit entry: Form, day: Day) {
   ui.text(wording.problem(entry.mismatch.problem, day.hours), style: bold)
   match copy entry.step {
-    :menu => answer_menu(edit entry)
+    :menu => answer_menu(edit entry, day)
+    :choosing_stay => stay_list(edit entry, day)
     :typing(kind) => answer_fields(edit entry, kind, day)
     :reviewing(kind, shown) => {
       change = shown.proposal.fix.change()
@@ -41,15 +42,29 @@ fn answer_form(edit entry: Form, day: Day) {
   })
 }
 
-fn answer_menu(edit entry: Form) {
+fn answer_menu(edit entry: Form, day: Day) {
   for kind in Kind.all {
-    if not kind.fits(entry.mismatch.problem) { continue }
+    if not kind.fits(entry.mismatch.problem, day.room(entry.mismatch.room)) { continue }
     item("{kind.key}", kind.title)
-    if ui.is_pressed(:char(kind.key)) { entry.start_typing(kind) }
+    if ui.is_pressed(:char(kind.key)) { entry.choose(kind) }
   }
 }
 
+fn stay_list(edit entry: Form, day: Day) {
+  ui.label("Whose departure? Choose with ↑ ↓", style: heading)
+  entry.chosen = ui.list("stays", entry.stays.size, entry.chosen, height: :at_most(5), index => {
+    ui.label(wording.stay(entry.stays[index], day.hours))
+  })
+
+  if entry.chosen + 1 < entry.stays.size and ui.is_pressed(:char('j')) { entry.chosen += 1 }
+  if entry.chosen > 0 and ui.is_pressed(:char('k')) { entry.chosen -= 1 }
+  if ui.is_pressed(:enter, help: "choose") { entry.start_typing(:departure) }
+}
+
 fn answer_fields(edit entry: Form, kind: Kind, day: Day) {
+  ui.text(
+    if kind is :departure { wording.stay(entry.stays[entry.chosen], day.hours) } else { kind.title }
+  )
   for field in fields(kind) {
     ui.row(gap: 1, () => {
       ui.label(field.title, style: heading, width: :fixed(10))
@@ -59,5 +74,5 @@ fn answer_fields(edit entry: Form, kind: Kind, day: Day) {
     })
   }
 
-  _ = ui.is_pressed(:enter, help: "next")  // The inputs take this key, but don't list it.
+  ui.label("Press Enter to go on.", style: muted)
 }

@@ -7,15 +7,16 @@ import ./corrections { Correction, Fix }
 import ./explanations { Explanation }
 import ./mismatches { Mismatch, Problem }
 import ./proposals { Findings, Proposal }
-import ./records { Charge, Day, Room }
+import ./records { Charge, Day, Room, Stay }
 
 pub table Kind | key: Char | title: Str {
+  departure    | 'd'       | "Departure"
   void         | 'v'       | "Void"
   strike       | 's'       | "Strike the report"
   confirm      | 'c'       | "Confirm as billed"
 }
 
-pub type Action = void | strike | confirm
+pub type Action = departure(Stay, Moment) | void | strike | confirm
 
 // Who told her, or why.
 pub type Line = Text where not unicode.trim(it).is_empty()
@@ -28,23 +29,34 @@ pub type Objection =
   | would_create(Problem)
   | is_confirmed(Problem)
   | may_be_adjusted
+  | was_refunded
 
 pub type Verdict = allowed(Explanation) | refused(List<Objection>)
 
 pub fn Action.kind(self) -> Kind {
   match self {
+    :departure(_, _) => :departure
     :void => :void
     :strike => :strike
     :confirm => :confirm
   }
 }
 
-pub fn Kind.fits(self, problem: Problem) -> Bool {
+// The stays that a departure can be given for.
+pub fn departing(room: Room) -> List<Stay> { room.stays.filter(stay => not stay.has_moved_on) }
+
+pub fn Kind.fits(self, problem: Problem, room: Room) -> Bool {
   match self {
+    :departure => not departing(room).is_empty()
     :void => problem is :stray(_)
     :strike => problem is :no_booking(_) | :found_empty(_, _)
     :confirm => problem is :stray(_) | :repeated(_) | :wrong_rate(_, _) | :unbilled(_)
   }
+}
+
+fn Answer.fits(self, findings: Findings) -> Bool {
+  if @action is :departure(stay, at) and (stay.has_moved_on or at <= stay.from) { return false }
+  findings.problems.has(@mismatch.problem) and @action.kind().fits(@mismatch.problem, findings.room)
 }
 
 // Works out what the answer would do to this day, or why it's refused.
@@ -52,9 +64,7 @@ pub fn judge(day: Day, answer: Answer) -> Verdict {
   Mismatch { room: number, problem } = answer.mismatch
   if not day.rooms.has(number) { return :refused([:does_not_fit]) }
   findings = Findings(day, number)
-  if not findings.problems.has(problem) or not answer.action.kind().fits(problem) {
-    return :refused([:does_not_fit])
-  }
+  if not answer.fits(findings) { return :refused([:does_not_fit]) }
 
   fix = Fix {
     from: number,
@@ -82,6 +92,7 @@ pub fn recheck(day: Day, answer: Answer, fix: Fix) -> Explanation? {
 fn corrections_for(answer: Answer, findings: Findings) -> List<Correction> {
   problem = answer.mismatch.problem
   match answer.action {
+    :departure(stay, at) => departure(stay, at, findings)
     :void => {
       :stray(charge) = problem else panic("only a stray charge is voided")
       voiding(findings.with_extras(charge))
@@ -93,6 +104,31 @@ fn corrections_for(answer: Answer, findings: Findings) -> List<Correction> {
     }
     :confirm => []
   }
+}
+
+fn departure(stay: Stay, at: Moment, findings: Findings) -> List<Correction> {
+  changed = Stay { ..stay, until: at }
+  billed = if changed.is_due(findings.hours) {
+    stays = findings.room.stays.map(each => if each == stay { changed } else { each })
+    posting(changed, stays, findings)
+  } else {
+    folio = findings.folio(stay)
+    voiding(folio.for_room + folio.share)
+  }
+
+  [Correction.change_departure(stay, at)] + billed
+}
+
+// Posts the room charge that this stay lacks, if it does once the room has these stays. One that it
+// could only have by leaving another stay unbilled isn't its own.
+fn posting(stay: Stay, stays: [Stay], findings: Findings) -> List<Correction> {
+  charges = billing.unreversed(findings.room.charges)
+  before = billing.pair_up(findings.room.due_stays(findings.hours), charges)
+  after = billing.pair_up(Room { stays }.due_stays(findings.hours), charges)
+  takes_anothers = not before.pairs.any(pair => pair.stay.booking == stay.booking)
+    and after.unbilled.any(other => not before.unbilled.has(other))
+  if not after.unbilled.has(stay) and not takes_anothers { return [] }
+  [:post_charge(stay.booking, findings.time_to_post(stay.from))]
 }
 
 // The room charge comes first. A new export may have its rows in another order, which mustn't make
@@ -111,6 +147,8 @@ fn harm_to_bills(made: [Correction], findings: Findings, fixed: Room) -> List<Ob
   if adjustments.interfere(made, charges, billing.pair_up(room.due_stays(hours), charges)) {
     objections.push(:may_be_adjusted)
   }
+
+  if proposals.undoes_a_refund(made, room) { objections.push(:was_refunded) }
 
   objections
 }

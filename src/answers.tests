@@ -1,6 +1,6 @@
 import ./audit { Audit, Check }
 import ./documents
-import ./fixtures { ann, bo, credit, day_of, empty, extra, occupied, room_charge, tax }
+import ./fixtures { ann, at, bo, credit, day_of, empty, extra, occupied, room_charge, stay, tax }
 
 fn night_in(room: Room) -> Audit { Audit(day_of([("108", room)])) }
 
@@ -100,4 +100,81 @@ test "a stray charge that may be a top-up isn't voided" {
   charges = [room_charge("R1", 79), room_charge("R2", 20, "02:10")]
   expect verdict(night_in(Room { stays: [bo()], charges }), :stray(charges[1]), :void)
     == :refused([:may_be_adjusted])
+}
+
+test "a late checkout has to clear its mismatch, and create none" {
+  reports = [occupied("11:15"), empty("15:00")]
+  night = night_in(Room { stays: [ann()], reports, charges: [extra("E1", "12:30", 18)] })
+  seen = Problem.no_booking(reports[0])
+  expect verdict(night, seen, :departure(ann(), at("10:10"))) == :refused([:would_remain])
+  expect verdict(night, seen, :departure(ann(), at("17:00")))
+    == :refused([:would_create(:found_empty(ann().booking, reports[1]))])
+
+  late = answered(night, seen, :departure(ann(), at("13:00")))
+  expect queue(late) == [] and late.day.total() == 18
+}
+
+test "a departure needs a stay of the room's that has begun, and didn't end in a move" {
+  moved = Stay { ..ann(), has_moved_on: true }
+  night = night_in(Room { stays: [moved, bo()] })
+  (leaving, time) = each((moved, "13:00"), (ann(), "13:00"), (bo(), "19:45"))
+  expect verdict(night, :unbilled(bo().booking), :departure(leaving, at(time)))
+    == :refused([:does_not_fit])
+}
+
+test "a guest who stays on is billed once, unless the night is free or was refunded" {
+  (seen, later) = (Problem.no_booking(occupied("21:00")), at("09 10:00"))
+  room = Room { stays: [ann()], reports: [occupied("21:00")] }
+  billed = Room { ..room, charges: [room_charge("R1", 99)] }
+  night = answered(night_in(each(room, billed)), seen, :departure(ann(), later))
+  expect queue(night) == [] and night.day.total() == 99
+
+  free = stay("Ann", :night, "06 18:00", "10:00", 0)
+  unpaid = answered(night_in(Room { ..room, stays: [free] }), seen, :departure(free, later))
+  expect unpaid.day.room("108").charges == []
+
+  refunded = night_in(Room { ..room, charges: billed.charges + [credit("K1", 99)] })
+  expect verdict(refunded, seen, :departure(ann(), later)) == :refused([:was_refunded])
+}
+
+test "a stay that no longer owes loses its own bill, and not the next guest's" {
+  booked_on = Stay { ..ann(), until: at("08 10:00") }
+  bills = [room_charge("R1"), credit("K1", 30), tax("T1"), room_charge("R2", 99), tax("T2")]
+  night = night_in(Room { stays: [booked_on, bo()], charges: bills })
+  left = answered(night, queue(night)[0], :departure(booked_on, at("09:00")))
+  expect queue(left) == [] and left.day.total() == 108.90
+}
+
+test "a departure doesn't void a bill that's confirmed, or partly credited" {
+  (booked_on, charge) = (Stay { ..ann(), until: at("08 10:00") }, room_charge("R1", 79))
+  room = Room { stays: [booked_on], reports: [empty("15:00")], charges: [charge] }
+  [missed, discount] = queue(night_in(room)) else panic("there are two mismatches")
+  early = Action.departure(booked_on, at("09:00"))
+  expect verdict(answered(night_in(room), discount, :confirm), missed, early)
+    == :refused([:is_confirmed(discount)])
+
+  refund = credit("K1", 30)
+  expect verdict(night_in(Room { ..room, charges: [charge, refund] }), missed, early)
+    == :refused([:may_be_adjusted, :would_create(:stray(refund))])
+}
+
+test "a departure doesn't bill a free night" {
+  night = night_in(Room { stays: [bo()], reports: [empty("23:30")] })
+  [missed, unbilled] = queue(night) else panic("there are two mismatches")
+  expect verdict(answered(night, unbilled, :confirm), missed, :departure(bo(), at("23:00")))
+    == :refused([:is_confirmed(unbilled)])
+}
+
+test "a departure is dropped if it would now be refused, or have other corrections" {
+  room = Room { stays: [ann()], reports: [occupied("21:00")] }
+  night = answered(night_in(room), :no_booking(room.reports[0]), :departure(ann(), at("09 10:00")))
+  changed = night_in(
+    each(
+      Room { ..room, reports: room.reports + [empty("23:00")] },
+      Room { ..room, charges: [room_charge("R1", 99)] },
+      Room { ..room, stays: [stay("Ann", :night, "06 18:00", "10:00", 89)] },
+    )
+  )
+  resumed = Audit(changed.day, night.decisions)
+  expect resumed.day == changed.day and resumed.lapsed.size == 1
 }

@@ -79,7 +79,10 @@ pub fn App.request_check(edit self, by: Department) {
   _ = @decide(:request(Check { by, about: @queue.filter(other => other.room == mismatch.room) }))
 }
 
-pub fn App.begin_answer(edit self) { @dialog = :answer(Form(@mismatch() else return)) }
+pub fn App.begin_answer(edit self) {
+  mismatch = @mismatch() else return
+  @dialog = :answer(Form(mismatch, @night.day.room(mismatch.room)))
+}
 
 // An answer that couldn't be saved stays on the screen, to be tried again.
 pub fn App.save_answer(edit self) {

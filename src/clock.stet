@@ -61,6 +61,13 @@ pub fn parse(text: Str) -> Moment? {
   (try time.Date.parse(date)).at(try time.TimeOfDay.parse(try of_day))
 }
 
+// Reads a time in full, or as the first HH:MM from `earliest` on.
+pub fn parse_from(earliest: Moment, text: Str) -> Moment? {
+  if text.size != "HH:MM".size { return parse(text) }
+  at = time.date(earliest).at(try time.TimeOfDay.parse(text))
+  if at < earliest { at + 24h } else { at }
+}
+
 expect parse("2027-01-07 14:30").map(at => in_full(at)) == "2027-01-07 14:30"
 expect parse("2027-01-07 14:30:59").map(at => in_full(at)) == "2027-01-07 14:30"
 expect parse(each("", "14:30", "2027-01-07", "2027-02-30 10:00", "2027-01-07 25:00")) is none

@@ -2,35 +2,46 @@
 import printf
 import unicode
 import ./answers { Action, Answer, Kind, Line }
+import ./clock { Hours }
 import ./explanations { Explanation }
 import ./mismatches { Mismatch }
-import ./records { Day }
+import ./records { Day, Room, Stay }
 import ./wording
 
 pub table Field | title: Str   | hint: Str {
+  departure     | "Departure"  | "HH:MM, or YYYY-MM-DD HH:MM"
   line          | "Who or why" | "Who told you, or why"
 }
 
-pub type Step = menu | typing(Kind) | reviewing(Kind, Explanation)
+pub type Step = menu | choosing_stay | typing(Kind) | reviewing(Kind, Explanation)
 
 type BadEntry { field: Field, reason: Text }
 
 pub type Form {
   pub readonly mismatch: Mismatch,
+  // The stays that a departure can be for, and which of them is chosen.
+  pub readonly stays: List<Stay>,
+  pub chosen: Size = 0,
   pub readonly step: Step = :menu,
   pub typed: Map<Field, Text>,
   // Why the last attempt got no further.
   pub complaint: Text = "",
 }
 
-pub fn Form.new(mismatch: Mismatch) -> Form {
-  Form { mismatch, typed: Map.of(Field.all, field => (field, Text())) }
+pub fn Form.new(mismatch: Mismatch, room: Room) -> Form {
+  typed = Map.of(Field.all, field => (field, Text()))
+  Form { mismatch, stays: answers.departing(room), typed }
 }
 
 pub fn fields(kind: Kind) -> List<Field> {
   match kind {
+    :departure => [:departure, :line]
     :void | :strike | :confirm => [:line]
   }
+}
+
+pub fn Form.choose(edit self, kind: Kind) {
+  @step = if kind is :departure and @stays.size > 1 { :choosing_stay } else { :typing(kind) }
 }
 
 pub fn Form.start_typing(edit self, kind: Kind) { @step = :typing(kind) }
@@ -40,7 +51,7 @@ pub fn Form.start_typing(edit self, kind: Kind) { @step = :typing(kind) }
 pub fn Form.enter(edit self, kind: Kind, field: Field, day: Day) -> Field {
   @complaint.clear()
   next = fields(kind).first_where(later => Int(later) > Int(field)) else field
-  answer = @answer(kind) catch bad {
+  answer = @answer(kind, day.hours) catch bad {
     if Int(bad.field) > Int(field) { return next }
     @complaint = "{bad.field.title} {bad.reason}."
     return bad.field
@@ -56,8 +67,9 @@ pub fn Form.enter(edit self, kind: Kind, field: Field, day: Day) -> Field {
 }
 
 // Fails at the first bad field.
-fn Form.answer(self, kind: Kind) -> Answer {
+fn Form.answer(self, kind: Kind, hours: Hours) -> Answer {
   action: Action = match kind {
+    :departure => @departure(hours)
     :void => :void
     :strike => :strike
     :confirm => :confirm
@@ -65,6 +77,23 @@ fn Form.answer(self, kind: Kind) -> Answer {
 
   line: Line = @text(:line)
   Answer { mismatch: @mismatch, action, line }
+}
+
+fn Form.departure(self, hours: Hours) -> Action {
+  (stay, at) = (@stays[@chosen], @time(:departure, hours.start))
+  check_departure(stay.from, at)
+  :departure(stay, at)
+}
+
+fn check_departure(begins: Moment, leaves: Moment) {
+  if leaves > begins { return }
+  reason = "{clock.in_full(leaves)} must be after the arrival, {clock.in_full(begins)}"
+  fail BadEntry { field: :departure, reason }
+}
+
+fn Form.time(self, field: Field, earliest: Moment) -> Moment {
+  clock.parse_from(earliest, @text(field))
+    else fail BadEntry { field, reason: "must be like 14:30 or 2027-01-07 14:30" }
 }
 
 fn Form.text(self, field: Field) -> Text {

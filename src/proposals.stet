@@ -90,21 +90,26 @@ spec fn taken_by(made: [Correction]) -> [Charge] {
 pub spec fn takes_no_others(cause: Cause, made: [Correction], room: Room, hours: Hours) -> Bool {
   taken = taken_by(made)
   match cause {
-    :no_show(booking) | :left_early(booking) => made.first()
-        is some(:cancel_stay(stay) | :change_departure(stay, _))
-      and stay.booking == booking
-      and (taken.is_empty()
-        or (is_refund(taken, stay, room, hours) and not still_owes(made[0], hours)))
+    :no_show(booking) | :left_early(booking) => refunds_only(booking, made, room, hours)
     :room_move(booking) | :swapped_booking(booking) => made.first() is some(:move_stay(stay, _))
       and stay.booking == booking
       and may_move_with(taken, stay, room, hours)
     :entered_twice(_) | :wrong_room(_) => are_no_stays(taken, room, hours)
     :never_posted(_) | :wrong_amount(_, _) | :swapped_report(_) | :stayed_on(_) => taken.is_empty()
     :answered(answer) => match answer.action {
+      :departure(stay, _) => refunds_only(stay.booking, made, room, hours)
       :void => are_no_stays(taken, room, hours)
       :strike | :confirm => taken.is_empty()
     }
   }
+}
+
+spec fn refunds_only(booking: Booking, made: [Correction], room: Room, hours: Hours) -> Bool {
+  taken = taken_by(made)
+  made.first() is some(:cancel_stay(stay) | :change_departure(stay, _))
+    and stay.booking == booking
+    and (taken.is_empty()
+      or (is_refund(taken, stay, room, hours) and not still_owes(made[0], hours)))
 }
 
 // None is a stay's room charge or credit, and a room charge among them costs no stay its tax.
@@ -202,13 +207,18 @@ fn without_doubtful(guesses: [Guess], room: Room, hours: Hours) -> List<Guess> {
   guesses.filter(guess => {
     may_be_anothers =
       guess.cause is :entered_twice(extra) and pairing.is_one_per_stay(extra, charges, stays)
-    undoes_a_refund = guess.corrections.any(
-      made => made is :post_charge(booking, _) and billing.is_refunded(booking.rate, room.charges)
-    )
     not may_be_anothers
-      and not undoes_a_refund
+      and not undoes_a_refund(guess.corrections, room)
       and not adjustments.interfere(guess.corrections, charges, pairing)
   })
+}
+
+pub fn undoes_a_refund(made: [Correction], room: Room) -> Bool {
+  claim result == not posts_no_refunded_night(made, room)
+
+  made.any(
+    each => each is :post_charge(booking, _) and billing.is_refunded(booking.rate, room.charges)
+  )
 }
 
 fn billing_slip(findings: Findings, problem: Problem) -> Guess? {
@@ -228,7 +238,7 @@ fn billing_slip(findings: Findings, problem: Problem) -> Guess? {
 
 // A stay's room charge is posted as it begins, unless it could then be matched to a stay that's
 // confirmed as unbilled.
-fn Findings.time_to_post(self, begins: Moment) -> Moment {
+pub fn Findings.time_to_post(self, begins: Moment) -> Moment {
   at = max(begins, @hours.start)
   free =
     @room.stays.filter(stay => stay.may_cover(at) and @room.confirmed.has(:unbilled(stay.booking)))
@@ -476,7 +486,7 @@ fn Findings.signs_of_a_guest(self) -> List<Moment> {
   })
 }
 
-fn Findings.folio(self, stay: Stay) -> billing.Folio {
+pub fn Findings.folio(self, stay: Stay) -> billing.Folio {
   claim every taken: List<Charge> {
     if taken.all(charge => result.for_room.has(charge) or result.extras.has(charge)) {
       may_move_with(taken, stay, @room, @hours)

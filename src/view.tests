@@ -143,3 +143,17 @@ test "an answer that can't be saved is kept for another try" {
   session.send_keys("y", uses_alt: false)
   expect render(edit session, edit app).contains("Queue: 12 open")
 }
+
+test "after a bad entry or a refusal, what was typed can be mended" {
+  expect screen_after("jjrd25:00\r").contains("Departure must be like 14:30")
+  expect screen_after("rd14:10\r").contains("must be after the arrival, 2027-01-07 14:10")
+
+  // Ctrl-A and two Deletes take out the hour, and Ctrl-E goes back to the end.
+  too_early = "jjrd25:00\x01\x1b[3~\x1b[3~12\rJo\r"
+  refused = screen_after(too_early)
+  expect refused.contains("Refused. This mismatch would remain.")
+  expect refused.contains("Departure  12:00") and refused.contains("Who or why Jo")
+
+  mended = screen_after("{too_early}\x05\x7f\x7f30\r\r")
+  expect mended.contains("Departure of Sofia Marin (B106) at 2027-01-07 12:30")
+}

@@ -4,7 +4,7 @@ import ./clock { Hours }
 import ./corrections { Correction, Fix }
 import ./mismatches { Problem }
 import ./proposals { Proposal }
-import ./records { Booking, Charge, Money, Room }
+import ./records { Booking, Charge, Money, Room, Stay }
 
 // A few words, for the queue.
 pub fn tag(problem: Problem) -> Text {
@@ -56,6 +56,7 @@ pub fn title(proposal: Proposal) -> Text {
 
 pub fn answer(given: Answer) -> Text {
   match given.action {
+    :departure(stay, at) => "Departure of {guest(stay.booking)} at {clock.in_full(at)}"
     :void => "Charge voided"
     :strike => "Report struck"
     :confirm => "Confirmed as billed"
@@ -69,6 +70,7 @@ pub fn refusal(objections: [Objection], hours: Hours) -> Text {
     :would_create(found) => "It would create \"{tag(found)}\": {problem(found, hours)}."
     :is_confirmed(found) => "It would change what you confirmed as billed: {problem(found, hours)}."
     :may_be_adjusted => "Billing may have adjusted this bill already, by a credit or a top-up."
+    :was_refunded => "It would post a room charge that billing has refunded."
   })
 
   "Refused. {reasons.join("\n")}"
@@ -98,6 +100,10 @@ pub fn signed(change: Money) -> Text {
 }
 
 fn guest(booking: Booking) -> Text { "{booking.guest} ({booking.id})" }
+
+pub fn stay(booked: Stay, hours: Hours) -> Text {
+  "{guest(booked.booking)}, from {hours.show(booked.from)} to {hours.show(booked.until)}"
+}
 
 pub fn named(charge: Charge) -> Text {
   item = if charge.is_for_room() { "room charge" } else { charge.item[..] }
