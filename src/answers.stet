@@ -7,20 +7,25 @@ import ./corrections { Correction, Fix }
 import ./explanations { Explanation }
 import ./mismatches { Mismatch, Problem }
 import ./proposals { Findings, Proposal }
-import ./records { Charge, Day, Room, Stay }
+import ./records { Amount, Booking, Charge, Day, Room, Stay, StayKind }
+import ./clock
 
 pub table Kind | key: Char | title: Str {
   departure    | 'd'       | "Departure"
+  walk_in      | 'w'       | "Walk-in"
   void         | 'v'       | "Void"
   strike       | 's'       | "Strike the report"
   confirm      | 'c'       | "Confirm as billed"
 }
 
-pub type Action = departure(Stay, Moment) | void | strike | confirm
-
-// Who told her, or why.
 pub type Line = Text where not unicode.trim(it).is_empty()
 
+pub data WalkIn { guest: Line, kind: StayKind, arrives: Moment, leaves: Moment, rate: Amount }
+  where arrives < leaves and rate >= 0
+
+pub type Action = departure(Stay, Moment) | walk_in(WalkIn) | void | strike | confirm
+
+// `line` says who told her, or why.
 pub data Answer { mismatch: Mismatch, action: Action, line: Line }
 
 pub type Objection =
@@ -36,6 +41,7 @@ pub type Verdict = allowed(Explanation) | refused(List<Objection>)
 pub fn Action.kind(self) -> Kind {
   match self {
     :departure(_, _) => :departure
+    :walk_in(_) => :walk_in
     :void => :void
     :strike => :strike
     :confirm => :confirm
@@ -48,6 +54,7 @@ pub fn departing(room: Room) -> List<Stay> { room.stays.filter(stay => not stay.
 pub fn Kind.fits(self, problem: Problem, room: Room) -> Bool {
   match self {
     :departure => not departing(room).is_empty()
+    :walk_in => problem is :no_booking(_) | :stray(_)
     :void => problem is :stray(_)
     :strike => problem is :no_booking(_) | :found_empty(_, _)
     :confirm => problem is :stray(_) | :repeated(_) | :wrong_rate(_, _) | :unbilled(_)
@@ -69,7 +76,7 @@ pub fn judge(day: Day, answer: Answer) -> Verdict {
   fix = Fix {
     from: number,
     to: number,
-    corrections: corrections_for(answer, findings),
+    corrections: corrections_for(answer, findings, day),
     confirms: if answer.action is :confirm { problem } else { none },
   }
 
@@ -89,10 +96,15 @@ pub fn recheck(day: Day, answer: Answer, fix: Fix) -> Explanation? {
   if explanation.proposal.fix == fix { explanation } else { none }
 }
 
-fn corrections_for(answer: Answer, findings: Findings) -> List<Correction> {
+fn corrections_for(answer: Answer, findings: Findings, day: Day) -> List<Correction> {
   problem = answer.mismatch.problem
   match answer.action {
     :departure(stay, at) => departure(stay, at, findings)
+    :walk_in(WalkIn { guest, kind, arrives, leaves, rate }) => {
+      booking = Booking { id: unused_id(day, findings.number, arrives), guest, kind, arrives, rate }
+      stay = Stay { booking, from: arrives, until: leaves }
+      [Correction.add_stay(stay)] + posting(stay, findings.room.stays + [stay], findings)
+    }
     :void => {
       :stray(charge) = problem else panic("only a stray charge is voided")
       voiding(findings.with_extras(charge))
@@ -117,6 +129,18 @@ fn departure(stay: Stay, at: Moment, findings: Findings) -> List<Correction> {
   }
 
   [Correction.change_departure(stay, at)] + billed
+}
+
+// The id doesn't count the night's walk-ins, or dropping one would change those after it.
+fn unused_id(day: Day, number: Str, arrives: Moment) -> Text {
+  stamp = clock.in_full(arrives).replace("-", "").replace(":", "").replace(" ", "-")
+  var id = "W{number}-{stamp}", attempt = 1
+  while day.has_booking(id) {
+    attempt += 1
+    id = "W{number}-{stamp}-{attempt}"
+  }
+
+  id
 }
 
 // Posts the room charge that this stay lacks, if it does once the room has these stays. One that it

@@ -1,6 +1,7 @@
 import ./audit { Audit, Check }
 import ./documents
 import ./fixtures { ann, at, bo, credit, day_of, empty, extra, occupied, room_charge, stay, tax }
+import ./exports
 
 fn night_in(room: Room) -> Audit { Audit(day_of([("108", room)])) }
 
@@ -177,4 +178,44 @@ test "a departure is dropped if it would now be refused, or have other correctio
   )
   resumed = Audit(changed.day, night.decisions)
   expect resumed.day == changed.day and resumed.lapsed.size == 1
+}
+
+fn cy(rate: Amount = 129, leaves: Str = "08 07:00") -> Action {
+  :walk_in(WalkIn { guest: "Cy", kind: :night, arrives: at("20:00"), leaves: at(leaves), rate })
+}
+
+test "a walk-in is billed once, unless the night is free, refunded or charged at another rate" {
+  (room, seen) = (Room { reports: [occupied("21:00")] }, Problem.no_booking(occupied("21:00")))
+  billed = Room { ..room, charges: [room_charge("R1")] }
+  night = answered(night_in(each(room, billed)), seen, cy())
+  expect queue(night) == [] and night.day.total() == 129
+  expect answered(night_in(room), seen, cy(0)).day.room("108").charges == []
+  expect verdict(night_in(billed), seen, cy(99)) is :refused([:would_create(:wrong_rate(_, _))])
+
+  refunded = Room { ..room, charges: billed.charges + [credit("K1", 129)] }
+  expect verdict(night_in(refunded), seen, cy()) == :refused([:was_refunded])
+}
+
+test "a walk-in doesn't take the charge of a daytime guest at the same rate" {
+  di = stay("Di", :day, "08:30", "15:00")
+  room = Room { stays: [di], reports: [occupied("21:00")], charges: [room_charge("R1"), tax("T1")] }
+  night = answered(night_in(room), :no_booking(room.reports[0]), cy())
+  expect queue(night) == [] and night.day.total() == 267.90
+}
+
+test "a walk-in's id isn't that of another day's booking, or of another walk-in" {
+  exported = exports.Exports {
+    bookings: """
+      booking,guest,room,kind,arrives,leaves,rate
+      W108-20270107-2000,Eve,305,night,2027-02-01 15:00,2027-02-02 11:00,99
+      """,
+    housekeeping: "room,time,state\n108,2027-01-07 20:10,occupied\n108,2027-01-07 23:00,occupied",
+    charges: "charge,room,time,item,amount",
+  }
+
+  var night = Audit(exports.read(exported, fixtures.today()).day)
+  night = answered(night, :no_booking(occupied("20:10")), cy(0, leaves: "20:30"))
+  night = answered(night, :no_booking(occupied("23:00")), cy(0))
+  expect night.day.room("108").stays.map(each => each.booking.id)
+    == ["W108-20270107-2000-2", "W108-20270107-2000-3"]
 }

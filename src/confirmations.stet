@@ -23,6 +23,10 @@ fn overrides(correction: Correction, confirmed: Problem) -> Bool {
     :post_charge(booking, _) => confirmed == :unbilled(booking)
     // The confirmation belongs to this room, and couldn't protect the stay in another.
     :move_stay(stay, _) => confirmed == :unbilled(stay.booking) and not stay.has_moved_on
-    :move_report(_) | :change_departure(_, _) | :cancel_stay(_) | :strike_report(_) => false
+    :move_report(_)
+      | :change_departure(_, _)
+      | :cancel_stay(_)
+      | :strike_report(_)
+      | :add_stay(_) => false
   }
 }

@@ -12,6 +12,7 @@ pub type Correction =
   | post_charge(Booking, Moment)
   | change_amount(Charge, Amount)
   | strike_report(Report)
+  | add_stay(Stay)
 
 // Corrections to the room `from` that are made together. Whatever they move goes to the room `to`.
 pub data Fix {
@@ -33,7 +34,8 @@ pub fn Correction.change(self) -> Money {
       | :move_stay(_, _)
       | :change_departure(_, _)
       | :cancel_stay(_)
-      | :strike_report(_) => 0
+      | :strike_report(_)
+      | :add_stay(_) => 0
   }
 }
 
@@ -62,7 +64,7 @@ pub fn apply(take day: Day, fix: Fix) -> Day? {
   var rooms = day.rooms
   rooms[fix.from] = source
   rooms[fix.to] = target
-  Day { hours: day.hours, rooms }
+  Day { hours: day.hours, rooms, exported_ids: day.exported_ids }
 }
 
 // The rooms `from` and `to` as `apply` would leave them.
@@ -137,6 +139,7 @@ fn correct(edit room: Room, correction: Correction, edit moved: Room) -> Bool {
       room.charges[room.charges.find(charge) else return false].amount = amount
     }
     :strike_report(report) => _ = room.reports.remove(room.reports.find(report) else return false)
+    :add_stay(stay) => room.stays.push(stay)
   }
 
   true

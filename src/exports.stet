@@ -15,8 +15,9 @@ pub data Imported { day: Day, left_out: Int = 0 }
 pub data BadExport { message: Text }
 
 pub fn read(exports: Exports, hours: Hours) -> Imported {
-  var day = Day { hours, rooms: Map() }, left_out = 0
   stays = read_stays(exports.bookings, hours)
+  exported_ids = Frozen.of(Set.of(stays.map(((_, stay)) => stay.booking.id)))
+  var day = Day { hours, rooms: Map(), exported_ids }, left_out = 0
   for (number, _) in stays { _ = day.rooms.get_or_insert(number, Room {}) }
 
   for (number, report) in read_reports(exports.housekeeping) {

@@ -51,7 +51,7 @@ pub fn levy(id: Str, time: Str = "02:00") -> Charge {
 }
 
 pub fn day_of(rooms: [(Str, Room)]) -> Day {
-  var day = Day { hours: today(), rooms: Map() }
+  var day = Day { hours: today(), rooms: Map(), exported_ids: Frozen.of(Set<Text>()) }
   for (number, room) in rooms { day.rooms[number] = room }
   day
 }

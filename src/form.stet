@@ -1,15 +1,19 @@
 // An answer that's being entered, from its menu to the last look before it's saved.
 import printf
 import unicode
-import ./answers { Action, Answer, Kind, Line }
+import ./answers { Action, Answer, Kind, Line, WalkIn }
 import ./clock { Hours }
 import ./explanations { Explanation }
 import ./mismatches { Mismatch }
-import ./records { Day, Room, Stay }
+import ./records { Amount, Day, Money, Room, Stay, StayKind }
 import ./wording
 
 pub table Field | title: Str   | hint: Str {
+  guest         | "Guest"      | "A name"
+  kind          | "Kind"       | "night, day or crew"
+  arrival       | "Arrival"    | "HH:MM, or YYYY-MM-DD HH:MM"
   departure     | "Departure"  | "HH:MM, or YYYY-MM-DD HH:MM"
+  rate          | "Rate"       | "An amount, such as 129.50"
   line          | "Who or why" | "Who told you, or why"
 }
 
@@ -36,6 +40,7 @@ pub fn Form.new(mismatch: Mismatch, room: Room) -> Form {
 pub fn fields(kind: Kind) -> List<Field> {
   match kind {
     :departure => [:departure, :line]
+    :walk_in => [:guest, :kind, :arrival, :departure, :rate, :line]
     :void | :strike | :confirm => [:line]
   }
 }
@@ -70,6 +75,7 @@ pub fn Form.enter(edit self, kind: Kind, field: Field, day: Day) -> Field {
 fn Form.answer(self, kind: Kind, hours: Hours) -> Answer {
   action: Action = match kind {
     :departure => @departure(hours)
+    :walk_in => @walk_in(hours)
     :void => :void
     :strike => :strike
     :confirm => :confirm
@@ -83,6 +89,22 @@ fn Form.departure(self, hours: Hours) -> Action {
   (stay, at) = (@stays[@chosen], @time(:departure, hours.start))
   check_departure(stay.from, at)
   :departure(stay, at)
+}
+
+fn Form.walk_in(self, hours: Hours) -> Action {
+  guest: Line = @text(:guest)
+  kind = StayKind.from_name(@text(:kind).lower_ascii())
+    else fail BadEntry { field: :kind, reason: "must be night, day or crew" }
+  arrives = @time(:arrival, hours.start)
+  leaves = @time(:departure, arrives + 1ms)
+  check_departure(arrives, leaves)
+  :walk_in(WalkIn { guest, kind, arrives, leaves, rate: @rate() })
+}
+
+fn Form.rate(self) -> Amount {
+  rate = Money.read(@text(:rate)) else fail BadEntry { field: :rate, reason: "must be like 129.50" }
+  if rate < 0 { fail BadEntry { field: :rate, reason: "can't be negative" } }
+  Amount.of(rate) else fail BadEntry { field: :rate, reason: "is beyond ten billion" }
 }
 
 fn check_departure(begins: Moment, leaves: Moment) {

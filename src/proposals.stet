@@ -99,7 +99,7 @@ pub spec fn takes_no_others(cause: Cause, made: [Correction], room: Room, hours:
     :answered(answer) => match answer.action {
       :departure(stay, _) => refunds_only(stay.booking, made, room, hours)
       :void => are_no_stays(taken, room, hours)
-      :strike | :confirm => taken.is_empty()
+      :walk_in(_) | :strike | :confirm => taken.is_empty()
     }
   }
 }

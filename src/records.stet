@@ -32,7 +32,12 @@ pub data Room {
   confirmed: List<Problem> = [],
 }
 
-pub data Day { hours: Hours, rooms: Map<RoomNumber, Room> }
+pub data Day {
+  hours: Hours,
+  rooms: Map<RoomNumber, Room>,
+  // The id of each exported booking, even one that's for another day.
+  exported_ids: Frozen<Set<Text>>,
+}
 
 // The item that pays for the room itself. Any other is an extra.
 pub const room_item = "room"
@@ -122,6 +127,10 @@ pub spec fn Room.cents(self) -> Int { @charges.sum(charge => charge.amount.units
 
 pub fn Day.room(self, number: Str) -> read Room {
   @rooms.get(number) else panic("a room's number comes from the day's records")
+}
+
+pub fn Day.has_booking(self, id: Str) -> Bool {
+  @exported_ids.has(id) or @rooms.any((_, room) => room.stays.any(stay => stay.booking.id == id))
 }
 
 pub spec fn Day.cents(self) -> Int { @rooms.values().sum(room => room.cents()) }

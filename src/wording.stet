@@ -1,10 +1,10 @@
 // The words for mismatches, explanations and records, shared by the screen and the documents.
-import ./answers { Answer, Objection }
+import ./answers { Answer, Objection, WalkIn }
 import ./clock { Hours }
 import ./corrections { Correction, Fix }
 import ./mismatches { Problem }
 import ./proposals { Proposal }
-import ./records { Booking, Charge, Money, Room, Stay }
+import ./records { Booking, Charge, Money, Room, Stay, StayKind }
 
 // A few words, for the queue.
 pub fn tag(problem: Problem) -> Text {
@@ -57,6 +57,8 @@ pub fn title(proposal: Proposal) -> Text {
 pub fn answer(given: Answer) -> Text {
   match given.action {
     :departure(stay, at) => "Departure of {guest(stay.booking)} at {clock.in_full(at)}"
+    :walk_in(WalkIn { guest: name, kind, arrives, leaves, rate }) =>
+      "Walk-in, {name}, {terms(kind, arrives, leaves, rate)}"
     :void => "Charge voided"
     :strike => "Report struck"
     :confirm => "Confirmed as billed"
@@ -92,7 +94,13 @@ pub fn correction(made: Correction, fix: Fix, hours: Hours) -> Text {
     :change_amount(charge, amount) => "Change {named(charge)} in {from} to {amount}"
     :strike_report(report) =>
       "Strike the {hours.show(report.at)} report ({report.state.name}) in {from}"
+    :add_stay(Stay { booking, from: arrives, until, .. }) =>
+      "Book {guest(booking)} into {from}, {terms(booking.kind, arrives, until, booking.rate)}"
   }
+}
+
+fn terms(kind: StayKind, arrives: Moment, leaves: Moment, rate: Money) -> Text {
+  "{kind.name}, from {clock.in_full(arrives)} to {clock.in_full(leaves)}, at {rate}"
 }
 
 pub fn signed(change: Money) -> Text {
