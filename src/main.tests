@@ -207,3 +207,195 @@ test "a night that was saved without its cutoff opens at 03:00, unless it's give
       and handover.contains("- ask Jo")
   })
 }
+
+const ann = "B1,Ann,108,night,2027-01-06 18:00,2027-01-07 10:00,99.00\n"
+const bo = "B2,Bo,108,night,2027-01-07 19:45,2027-01-08 06:00,99.00\n"
+
+fn export(bookings: Str, reports: Str, charges: Str) {
+  write_file("hotel/bookings.csv", "booking,guest,room,kind,arrives,leaves,rate\n{bookings}")
+  write_file("hotel/housekeeping.csv", "room,time,state\n{reports}")
+  write_file("hotel/charges.csv", "charge,room,time,item,amount\n{charges}")
+}
+
+fn report(time: Str, state: Str) -> Text { "108,{clock.in_full(fixtures.at(time))},{state}\n" }
+
+fn charge(id: Str, time: Str, item_and_amount: Str, room: Str = "108") -> Text {
+  "{id},{room},{clock.in_full(fixtures.at(time))},{item_and_amount}\n"
+}
+
+// Types the keys into a running audit, and waits for the screen to show each text.
+fn press(program: HostProcess, keys: Str, expected: [Str]) {
+  program.type_text(keys)
+  _ = becomes_true(5s, () => expected.all(text => screen(program).contains(text)))
+  for text in expected { expect screen(program).contains(text) }
+}
+
+// One run, which is ended by Ctrl-C once the screen shows each text.
+fn sitting(keys: Str, expected: [Str]) {
+  program = audit_until("", "Queue")
+  press(program, keys, expected)
+  program.type_text("\x03")
+  expect program.wait_for_exit(1s) == 130
+}
+
+fn correction_rows() -> List<Text> {
+  list = read_file("hotel/2027-01-07-corrections.csv") else panic("there's no correction list")
+  list.lines()[1..].map(line => "{line}")
+}
+
+const clear_field = "\x15"
+
+test "a late checkout is mended until it fits, and undoing it brings back its check"
+    with scenarios {
+  at_the_hotel(() => {
+    export(
+      ann,
+      report("11:15", "occupied") + report("15:00", "empty"),
+      charge("E1", "12:30", "bar,18"),
+    )
+    program = audit_until("ch", "Housekeeping will check")
+    press(program, "rd10:10\rDesk agreed a late checkout\r", ["This mismatch would remain"])
+    press(program, "{clear_field}17:00\r\r", [`create "found empty": Empty at 15:00`])
+    press(program, "{clear_field}25:00\r", ["Departure must be like", "25:00", "Desk agreed"])
+    press(program, "{clear_field}13:00\r\r", ["Clears 2 mismatches", "18.00, a change of 0.00"])
+    press(program, "y", ["All clear", "total 18.00"])
+    press(program, "u", ["? 108  not booked", "? 108  stray charge", "Housekeeping will check"])
+    press(program, "rd13:00\rDesk agreed a late checkout\ryq", ["is still open"])
+    expect program.wait_for_exit(1s) == 0
+
+    handover = handover_after("")
+    expect handover.contains("Desk agreed a late checkout") and not handover.contains("to check")
+    expect correction_rows() is [row]
+      and row.starts_with("108,Set the departure of Ann (B1) from 108 to 13:00,0.00,")
+  })
+}
+
+test "a later departure posts the night, whose tax is left to billing" with scenarios {
+  at_the_hotel(() => {
+    export(ann, report("21:00", "occupied"), "")
+    sitting("rd2027-01-09 10:00\rJo\ry", ["All clear", "corrections +99.00"])
+    expect handover_after("").contains("Billing must work out the tax")
+  })
+}
+
+test "an earlier departure voids the night and its tax" with scenarios {
+  at_the_hotel(() => {
+    bill = charge("R1", "02:00", "room,99") + charge("T1", "02:00", "tax,9.90")
+    export(ann.replace("07 10:00", "08 10:00"), report("15:00", "empty"), bill)
+    sitting("rd09:00\rJo\ry", ["All clear", "corrections -108.90, total 0.00"])
+  })
+}
+
+fn walk_in_at(rate: Str) -> Text { "rwCy\rnight\r20:00\r07:00\r{rate}\rJo\r" }
+
+test "a walk-in is booked and billed, until the exports have it" with scenarios {
+  at_the_hotel(() => {
+    (seen, drink) = (report("21:00", "occupied"), charge("E1", "22:30", "bar,18"))
+    export("", seen, drink)
+    sitting("{walk_in_at("129.00")}y", ["All clear", "total 147.00"])
+    is_keyed_in = each(false, true)
+    if is_keyed_in {
+      cy = "B3,Cy,108,night,2027-01-07 20:00,2027-01-08 07:00,129"
+      export(cy, seen, drink + charge("R1", "02:00", "room,129"))
+      sitting("", ["records have changed: 1 answer", "All clear", "0.00, total 147.00"])
+    }
+
+    expect handover_after("").contains("Answered, but dropped") == is_keyed_in
+    if is_keyed_in { return }
+    [booked, billed] = correction_rows() else panic("there should be two rows")
+    expect booked.starts_with(`108,"Book Cy (W108-20270107-2000) into 108, night, `)
+      and booked.contains(`from 2027-01-07 20:00 to 2027-01-08 07:00, at 129.00",0.00,`)
+    expect billed.starts_with(
+      "108,Post room charge 129.00 to 108 for Cy (W108-20270107-2000),129.00,"
+    )
+  })
+}
+
+test "a walk-in that billing has charged has to be at that rate" with scenarios {
+  at_the_hotel(() => {
+    bill = charge("R1", "02:00", "room,129") + charge("T1", "02:00", "tax,12.90")
+    export("", report("21:00", "occupied"), charge("E1", "22:30", "bar,18") + bill)
+    program = audit_until(walk_in_at("99"), `create "wrong rate": Cy is billed 129.00, not 99.00`)
+    press(program, "\t\t\t\t{clear_field}129\r\r", ["Clears 4 mismatches", "(total unchanged)"])
+    press(program, "y", ["All clear", "corrections 0.00, total 159.90"])
+  })
+}
+
+fn export_after_ann_left(more: Str = "") {
+  bill = charge("R1", "02:00", "room,99") + charge("T1", "02:00", "tax,9.90")
+  export(ann, report("15:00", "empty"), charge("E1", "12:30", "minibar,8") + bill + more)
+}
+
+test "a void and a confirmation close the day with no check" with scenarios {
+  at_the_hotel(() => {
+    export_after_ann_left()
+    handover = handover_after("jrvShe had left\ryrcFound at noon\ry")
+    expect handover.contains("total 8.00") and correction_rows().size == 2
+    expect handover.ends_with("""
+      Answers
+      - 108: No stay accounts for room charge 99.00 (R1)
+          Charge voided
+          She had left
+      - 108: No stay accounts for minibar 8.00 (E1)
+          Confirmed as billed
+          Found at noon
+
+      """)
+  })
+}
+
+test "a void is refused if its tax is confirmed, or billing has given a credit" with scenarios {
+  at_the_hotel(() => {
+    export_after_ann_left(charge("K1", "02:20", "room,-30"))
+    sitting("jrvJo\r", ["Refused. Billing may have adjusted"])
+    export_after_ann_left()
+    sitting("jjrcJo\ryjrvJo\r", ["Refused. It would change what you confirmed", "(T1)."])
+  })
+}
+
+test "confirmations outlast a restart, but not a change to their own charge" with scenarios {
+  at_the_hotel(() => {
+    drinks = charge("E1", "21:00", "bar,8") + charge("E2", "21:05", "bar,8")
+    export(bo, "", drinks + charge("R1", "02:00", "room,79"))
+    for keys in ["rcA second drink\ryrcA discount\ry", ""] {
+      sitting(keys, ["All clear", "corrections 0.00, total 95.00"])
+    }
+
+    export(bo, "", drinks + charge("R1", "02:00", "room,69"))
+    sitting("", ["records have changed: 1 answer", "Queue: 1 open", "wrong rate"])
+  })
+}
+
+test "a confirmed charge or stay isn't paired with another room's" with scenarios {
+  at_the_hotel(() => {
+    export(bo, "", charge("R1", "02:00", "room,99", room: "305"))
+    program = audit_until("", "explanation 1 of 2")
+    press(program, "jrcJo\ry", ["explanation 1 of 1", "never posted"])
+    press(program, "a", ["All clear", "total 198.00"])
+    press(program, "uukrcJo\ry", ["Room 305", "No explanation fits"])
+    press(program, "rvJo\ry", ["All clear", "total 0.00"])
+  })
+}
+
+// The keys that an answer's menu lists.
+fn menu(program: HostProcess) -> Text {
+  press(program, "r", ["An answer for"])
+  ["d", "w", "v", "s", "c"].filter(key => screen(program).contains("│ {key} ")).join("")
+}
+
+test "the menu has the answers that fit, and a departure is for the stay that's chosen"
+    with scenarios {
+  at_the_hotel(() => {
+    di = "B4,Di,108,day,2027-01-07 08:30,2027-01-07 23:00,79\n"
+    bills = charge("R1", "02:00", "room,79") + charge("R2", "02:00", "room,99")
+    export(di + bo, report("23:30", "empty"), bills)
+    program = audit_until("", "booked twice")
+    expect menu(program) == "d"
+    press(program, "dj\r15:00\r", ["must be after the arrival, 2027-01-07 19:45"])
+    press(program, "\x1brd\r15:00\rJo\ry", ["Queue: 1 open", "Departure of Di"])
+    expect menu(program) == "ds"
+    press(program, "s\r", ["can't be blank"])
+    press(program, "Jo\r\x1b", ["Queue: 1 open"])
+    press(program, "rsJo\ry", ["All clear", "total 178.00"])
+  })
+}
