@@ -1,7 +1,10 @@
+import json
 import ./audit { Audit, Check }
 import ./documents
+import ./drawn
 import ./fixtures { ann, at, bo, credit, day_of, empty, extra, occupied, room_charge, stay, tax }
 import ./exports
+import ./folder { Progress }
 
 fn night_in(room: Room) -> Audit { Audit(day_of([("108", room)])) }
 
@@ -218,4 +221,73 @@ test "a walk-in's id isn't that of another day's booking, or of another walk-in"
   night = answered(night, :no_booking(occupied("23:00")), cy(0))
   expect night.day.room("108").stays.map(each => each.booking.id)
     == ["W108-20270107-2000-2", "W108-20270107-2000-3"]
+}
+
+// Every kind of answer to the mismatch, whether it fits or not, with its times around this one.
+fn attempts(day: Day, mismatch: Mismatch, time: Moment) -> List<Answer> {
+  var actions: List<Action> = [:confirm, :void, :strike]
+  actions += day.room(mismatch.room).stays.map(each => Action.departure(each, time))
+  rates: [Amount; 3] = [0, 79, 99]
+  for rate in rates {
+    actions.push(:walk_in(WalkIn {
+      guest: "Cy",
+      kind: :night,
+      arrives: time - 8h,
+      leaves: time,
+      rate,
+    }))
+  }
+
+  actions.map(action => Answer { mismatch, action, line: "Jo said" })
+}
+
+// Looks at the records alone, and not at what the room says has been confirmed.
+fn expect_confirmations_stand(night: Audit) {
+  for explanation in night.accepted {
+    Answer { mismatch, action, .. } = explanation.proposal.answer() else continue
+    if action is not :confirm { continue }
+    room = night.day.room(mismatch.room)
+    pairs = billing.pair_up(room.due_stays(night.day.hours), billing.unreversed(room.charges)).pairs
+    expect match mismatch.problem {
+      :stray(charge) | :repeated(charge) | :wrong_rate(_, charge) => room.charges.has(charge)
+      :unbilled(booking) => pairs.all(pair => pair.stay.booking != booking)
+      else => false
+    }
+  }
+}
+
+data Turn { mismatch: u8, hour: u8, choice: u8 }
+
+test "on a drawn night, each answer does what it showed, and no confirmed bill changes" (
+  drawn_night: drawn.Night,
+  turns: [Turn; 6],
+) {
+  var night = Audit(drawn_night.day())
+  for turn in turns {
+    before = mismatches.find(night.day)
+    if before.is_empty() { break }
+    chosen = before[turn.mismatch % before.size]
+    var options = List<Explanation>()
+    for answer in attempts(night.day, chosen, at("03:00") + 1h * (turn.hour % 32)) {
+      if judge(night.day, answer) is :allowed(shown) { options.push(shown) }
+    }
+
+    options += explanations.offer(night.day, chosen)
+    for shown in options {
+      var next = copy night
+      next.decide(:accept(shown.proposal))
+      expect shown.clears.has(chosen) and Set.of(before).has_all(Set.of(shown.clears))
+      expect Set.of(mismatches.find(next.day)) == Set.of(before).difference(Set.of(shown.clears))
+      expect next.day.total() == night.day.total() + shown.proposal.fix.change()
+      expect_confirmations_stand(next)
+    }
+
+    if not options.is_empty() {
+      night.decide(:accept(options[turn.choice % options.size].proposal))
+    }
+  }
+
+  saved = json.encode(Progress { decisions: night.decisions, is_closed: false })
+  resumed = Audit(drawn_night.day(), json.decode_saved<Progress>(saved).decisions)
+  expect resumed.lapsed == [] and documents.handover(resumed, 0) == documents.handover(night, 0)
 }
