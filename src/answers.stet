@@ -68,6 +68,33 @@ fn Answer.fits(self, findings: Findings) -> Bool {
 
 // Works out what the answer would do to this day, or why it's refused.
 pub fn judge(day: Day, answer: Answer) -> Verdict {
+  // It clears its mismatch, creates none and breaks no confirmation.
+  claim if result is :allowed(shown) {
+    shown.proposal.cause == :answered(answer)
+      and shown.is_sound(day)
+      and shown.clears.has(answer.mismatch)
+      and shown.keeps_confirmations(day)
+  }
+
+  // It takes no other stay's charges, and doesn't charge again for a night that's been refunded.
+  claim if result is :allowed(shown) {
+    Proposal { cause, fix } = shown.proposal
+    fix.from == answer.mismatch.room
+      and day.rooms.get(fix.from) is some(room)
+      and proposals.takes_no_others(cause, fix.corrections, room, day.hours)
+      and proposals.posts_no_refunded_night(fix.corrections, room)
+  }
+
+  // Only a confirmation confirms anything. It covers one mismatch, and changes no record.
+  claim if result is :allowed(shown) {
+    fix = shown.proposal.fix
+    if answer.action is :confirm {
+      fix.confirms == answer.mismatch.problem and fix.corrections.is_empty()
+    } else {
+      fix.confirms is none
+    }
+  }
+
   Mismatch { room: number, problem } = answer.mismatch
   if not day.rooms.has(number) { return :refused([:does_not_fit]) }
   findings = Findings(day, number)
@@ -97,6 +124,10 @@ pub fn recheck(day: Day, answer: Answer, fix: Fix) -> Explanation? {
 }
 
 fn corrections_for(answer: Answer, findings: Findings, day: Day) -> List<Correction> {
+  claim if findings.problems.has(answer.mismatch.problem) {
+    proposals.takes_no_others(:answered(answer), result, findings.room, findings.hours)
+  }
+
   problem = answer.mismatch.problem
   match answer.action {
     :departure(stay, at) => departure(stay, at, findings)
@@ -119,6 +150,8 @@ fn corrections_for(answer: Answer, findings: Findings, day: Day) -> List<Correct
 }
 
 fn departure(stay: Stay, at: Moment, findings: Findings) -> List<Correction> {
+  claim proposals.refunds_only(stay.booking, result, findings.room, findings.hours)
+
   changed = Stay { ..stay, until: at }
   billed = if changed.is_due(findings.hours) {
     stays = findings.room.stays.map(each => if each == stay { changed } else { each })
@@ -133,6 +166,8 @@ fn departure(stay: Stay, at: Moment, findings: Findings) -> List<Correction> {
 
 // The id doesn't count the night's walk-ins, or dropping one would change those after it.
 fn unused_id(day: Day, number: Str, arrives: Moment) -> Text {
+  claim not day.has_booking(result)
+
   stamp = clock.in_full(arrives).replace("-", "").replace(":", "").replace(" ", "-")
   var id = "W{number}-{stamp}", attempt = 1
   while day.has_booking(id) {
@@ -158,6 +193,10 @@ fn posting(stay: Stay, stays: [Stay], findings: Findings) -> List<Correction> {
 // The room charge comes first. A new export may have its rows in another order, which mustn't make
 // the corrections differ.
 fn voiding(charges: [Charge]) -> List<Correction> {
+  claim every charge: Charge {
+    proposals.taken_by(result).has(charge) == charges.has(charge)
+  }
+
   in_order = charges.sorted_by(charge => (not charge.is_for_room(), charge.id[..]))
   in_order.map(charge => Correction.void_charge(charge))
 }

@@ -5,6 +5,7 @@ import ./explanations { Explanation }
 import ./mismatches { Mismatch }
 import ./proposals { Proposal }
 import ./records { Day }
+import ./confirmations
 
 pub table Department | title: Str {
   housekeeping       | "Housekeeping"
@@ -48,6 +49,30 @@ pub fn Audit.decide(edit self, decision: Decision) {
   // No decision creates a mismatch, even one that was saved for other records.
   claim every mismatch: Mismatch {
     if mismatches.is_in(@day, mismatch) { mismatches.is_in(old @day, mismatch) }
+  }
+
+  // While a confirmation stands, nothing voids, moves or changes its charge, or bills its stay.
+  claim confirmations.stand(old @day, @day)
+
+  // Nothing else lets a mismatch leave the queue while the records still disagree.
+  claim every mismatch: Mismatch {
+    if mismatches.is_confirmed(@day, mismatch) and not mismatches.is_confirmed(old @day, mismatch) {
+      decision is :accept(proposal)
+        and proposal.cause is :answered(answer)
+        and answer.action is :confirm
+        and answer.mismatch == mismatch
+    }
+  }
+
+  // An answer clears just the mismatches that it showed, and changes the total by what it showed.
+  claim if decision is :accept(proposal)
+      and proposal.cause is :answered(answer)
+      and answers.judge(old @day, answer) is :allowed(shown)
+      and shown.proposal == proposal {
+    @day.cents() == (old @day).cents() + shown.proposal.fix.cents() and every mismatch: Mismatch {
+      shown.clears.has(mismatch)
+        == (mismatches.is_in(old @day, mismatch) and not mismatches.is_in(@day, mismatch))
+    }
   }
 
   @decisions.push(decision)

@@ -53,6 +53,17 @@ pub spec fn only_moves(made: [Correction]) -> Bool {
   }
 }
 
+pub spec fn Correction.alters(self, charge: Charge) -> Bool {
+  self is :void_charge(named) | :move_charge(named) | :change_amount(named, _) and named == charge
+}
+
+// Each charge is still in the room as it was, unless one of the corrections names it.
+pub spec fn keeps_other_charges(before: Room, made: [Correction], after: Room) -> Bool {
+  every charge in before.charges {
+    after.charges.has(charge) or any correction in made { correction.alters(charge) }
+  }
+}
+
 // The day once the fix is made, or none if it names a room or a record that isn't there.
 pub fn apply(take day: Day, fix: Fix) -> Day? {
   claim if result is some(fixed) { fixed.cents() == day.cents() + fix.cents() }
@@ -79,11 +90,24 @@ pub fn preview(day: Day, fix: Fix) -> (Room, Room)? {
       }
   }
 
+  claim if result is some((source, target)) {
+    day.rooms.get(fix.from) is some(from)
+      and day.rooms.get(fix.to) is some(to)
+      and keeps_other_charges(from, fix.corrections, source)
+      and (every problem: Problem {
+        source.confirmed.has(problem) == (from.confirmed.has(problem) or fix.confirms == problem)
+      })
+      and (fix.from == fix.to
+        or (keeps_other_charges(to, [], target) and target.confirmed == to.confirmed))
+  }
+
   var source = try day.rooms.get(fix.from), moved = Room {}
-  spec opening = source.cents()
+  spec opening = source
   for done, correction in fix.corrections {
     invariant source.cents() + moved.cents()
-      == opening + fix.corrections[..done].sum(made => made.change().units)
+      == opening.cents() + fix.corrections[..done].sum(made => made.change().units)
+    invariant keeps_other_charges(opening, fix.corrections, source)
+    invariant source.confirmed == opening.confirmed
 
     if not correct(edit source, correction, edit moved) { return none }
   }
@@ -108,6 +132,9 @@ fn correct(edit room: Room, correction: Correction, edit moved: Room) -> Bool {
     room.cents() + moved.cents()
       == (old room).cents() + (old moved).cents() + correction.change().units
   }
+
+  claim every charge in (old room).charges { room.charges.has(charge) or correction.alters(charge) }
+  claim room.confirmed == (old room).confirmed
 
   match correction {
     :move_charge(charge) => {

@@ -17,9 +17,14 @@ pub spec fn Explanation.is_sound(self, day: Day) -> Bool {
     }
 }
 
+pub spec fn Explanation.keeps_confirmations(self, day: Day) -> Bool {
+  corrections.apply(day, @proposal.fix) is some(fixed) and confirmations.stand(day, fixed)
+}
+
 // The explanations that clear this mismatch, with the one that clears the most first.
 pub fn offer(day: Day, mismatch: Mismatch) -> List<Explanation> {
   claim every offered in result { offered.is_sound(day) and offered.clears.has(mismatch) }
+  claim every offered in result { offered.keeps_confirmations(day) }
 
   // Two separate stays in one room aren't treated as duplicates.
   claim every offered in result {
@@ -62,6 +67,10 @@ pub fn recheck(day: Day, proposal: Proposal) -> Explanation? {
     checked.proposal == proposal and checked.is_sound(day) and is_fair(proposal, day)
   }
 
+  claim if result is some(checked) {
+    checked.keeps_confirmations(day) and proposal.fix.confirms is none
+  }
+
   fix = proposal.fix
   if not day.rooms.has(fix.from) or not day.rooms.has(fix.to) { return none }
   if not proposals.between(Findings(day, fix.from), Findings(day, fix.to)).has(proposal) {
@@ -96,6 +105,7 @@ fn proposed_for(day: Day, number: Str) -> List<Proposal> {
 // Returns none if the fix would clear nothing, create a mismatch or break a confirmation.
 pub fn try_out(day: Day, proposal: Proposal) -> Explanation? {
   claim if result is some(tried) { tried.proposal == proposal and tried.is_sound(day) }
+  claim if result is some(tried) { tried.keeps_confirmations(day) }
 
   fix = proposal.fix
   (source, target) = try corrections.preview(day, fix)

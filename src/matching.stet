@@ -271,7 +271,15 @@ pub fn Pairing.is_settling(self, credit: Charge) -> Bool {
 }
 
 // How many of the room's charges are matched to this booking.
+pub spec fn bills_of(booking: Booking, room: Room, hours: Hours) -> Int {
+  opaque
+  pairing = pair_up(room.due_stays(hours), unreversed(room.charges))
+  pairing.pairs.count(pair => pair.stay.booking == booking)
+}
+
 pub fn times_billed(booking: Booking, room: Room, hours: Hours) -> Int {
+  claim result == bills_of(booking, room, hours)
+
   pairs = pair_up(room.due_stays(hours), unreversed(room.charges)).pairs
   pairs.count(pair => pair.stay.booking == booking)
 }

@@ -24,6 +24,10 @@ pub spec fn is_in(day: Day, mismatch: Mismatch) -> Bool {
   day.rooms.get(mismatch.room) is some(room) and problems(room, day.hours).has(mismatch.problem)
 }
 
+pub spec fn is_confirmed(day: Day, mismatch: Mismatch) -> Bool {
+  day.rooms.get(mismatch.room) is some(room) and room.confirmed.has(mismatch.problem)
+}
+
 // Lists the day's mismatches in the order of their rooms.
 pub fn find(day: Day) -> List<Mismatch> {
   claim every mismatch: Mismatch { result.has(mismatch) == is_in(day, mismatch) }
@@ -89,6 +93,10 @@ pub spec fn is_spare(charge: Charge, room: Room, hours: Hours) -> Bool {
 
 pub fn problems(room: Room, hours: Hours) -> List<Problem> {
   claim loose_charges_are_spare(result, room, hours)
+  claim every problem: Problem {
+    result.has(problem)
+      == (disagreements(room, hours).has(problem) and not room.confirmed.has(problem))
+  }
 
   found = disagreements(room, hours)
   if room.confirmed.is_empty() { return found }

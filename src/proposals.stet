@@ -79,7 +79,7 @@ pub spec fn posts_no_refunded_night(made: [Correction], room: Room) -> Bool {
 }
 
 // The charges that are voided or moved out of the room.
-spec fn taken_by(made: [Correction]) -> [Charge] {
+pub spec fn taken_by(made: [Correction]) -> [Charge] {
   made.flat_map(correction => {
     if correction is :void_charge(charge) | :move_charge(charge) { [charge] } else { [] }
   })
@@ -104,7 +104,7 @@ pub spec fn takes_no_others(cause: Cause, made: [Correction], room: Room, hours:
   }
 }
 
-spec fn refunds_only(booking: Booking, made: [Correction], room: Room, hours: Hours) -> Bool {
+pub spec fn refunds_only(booking: Booking, made: [Correction], room: Room, hours: Hours) -> Bool {
   taken = taken_by(made)
   made.first() is some(:cancel_stay(stay) | :change_departure(stay, _))
     and stay.booking == booking
@@ -157,6 +157,7 @@ spec fn are_fair_moves(guesses: [Guess], source: Findings) -> Bool {
 pub fn between(source: Findings, target: Findings) -> List<Proposal> {
   claim every proposal in result {
     proposal.fix.from == source.number
+      and proposal.fix.confirms is none
       and is_fair(proposal.cause, proposal.fix.corrections, source.room, source.hours)
       and posts_no_refunded_night(proposal.fix.corrections, source.room)
   }
