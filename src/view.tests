@@ -157,3 +157,18 @@ test "after a bad entry or a refusal, what was typed can be mended" {
   mended = screen_after("{too_early}\x05\x7f\x7f30\r\r")
   expect mended.contains("Departure of Sofia Marin (B106) at 2027-01-07 12:30")
 }
+
+test "a busy room's records can be paged through while an answer is typed" {
+  charges = List.filled_by(25, id => fixtures.extra("E{id}", "21:00"))
+  day = fixtures.day_of([("108", records.Room { charges })])
+  var app = App(here(), Audit(day), 0), session = ui.Session.new((80, 24))
+  (page_down, page_up) = ("\x1b[6~", "\x1b[5~")
+  session.send_keys("rwC{page_down.repeat(3)}y", uses_alt: false)
+  screen = render(edit session, edit app)
+  expect screen.contains("Guest      Cy")
+    and screen.contains("(E24)")
+    and not screen.contains("(E1)")
+
+  session.send_keys(page_up.repeat(3), uses_alt: false)
+  expect render(edit session, edit app).contains("(E1)")
+}
