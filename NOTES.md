@@ -4,7 +4,8 @@
 - Should a walk-in or a longer stay be given a room charge that leaves another stay without one? We
   assume not: that charge is the other stay's, so a new one is posted.
 - Should a departure void the bill of a stay that no longer owes, if another stay in the room is
-  unbilled at the same rate? We assume so. The other is then still offered as never posted.
+  unbilled at the same rate? We assume so, and the other is then still offered as never posted. An
+  early departure's explanation would leave it the charge instead.
 - Should a stray tax be voided on an answer, if it may be a stay's only one? We assume so. The rule
   that holds such a tax for a check is about duplicates, and the answer is what a check found.
 - Is a confirmed stray charge still a sign that a guest moved in or stayed on? We assume not, since

@@ -3,7 +3,8 @@
 A night audit queue for the terminal. It compares the desk's bookings, housekeeping's reports and
 billing's charges, and proposes explanations that clear several mismatches at once: a room move,
 swapped digits, a charge entered twice or never posted, a no-show, an early departure or an extra
-night. You accept one or request a check, and close the day with a correction list and handover notes.
+night. You accept one, request a check or enter what you've found out, and close the day with a
+correction list and handover notes.
 
     stet build
     tmp/main sample 2027-01-07
@@ -17,10 +18,33 @@ To finish that sample night, press `a` six times, then `c` `h`, then `x` `y`.
 | Space, Backspace | Scroll through the explanation and the rooms' records |
 | `a` | Accept the explanation |
 | `c` | Ask housekeeping, the desk or billing to check the room, which is then marked ?. You may ask several |
+| `r` | Record an answer to the mismatch, whether or not you've requested a check |
 | `n` | Write a note for the morning shift |
 | `u` | Undo the last decision |
 | `x` | Read the handover, and close the day with `y` |
 | `q` | Quit. The next run carries on from there |
+
+## Answers
+The menu under `r` shows those that fit.
+
+| Key | Answer | For | What it does |
+|-|-|-|-|
+| `d` | Departure | Any mismatch in a room with a stay that didn't end in a move | Sets the stay's true departure. It posts a room charge that the stay then owes and lacks, or voids its bill if it no longer owes |
+| `w` | Walk-in | Not booked, stray charge | Adds a booking with a new id, and posts a room charge that it owes and lacks |
+| `v` | Void | Stray charge | Voids it. A room charge takes the extras that it would take to another room |
+| `s` | Strike the report | Not booked, found empty | That report no longer counts |
+| `c` | Confirm as billed | Stray charge, billed twice, wrong rate, unbilled | Takes that mismatch out of the queue. Nothing can then void, move or change its charge, or bill its unbilled stay |
+
+Press Enter after each entry, or Tab to move between them. Page Down and Page Up scroll the room's
+records. A time is in full, as in the exports, or HH:MM within this hotel day, but a walk-in's HH:MM
+departure is the first such time after its arrival. The last entry says who told you, or why.
+
+You then see what the answer clears, its corrections and its change to the total. `y` saves it, `e`
+goes back to what you typed, and Escape backs out at any step. It's refused, with the reason, if it
+would leave its mismatch, create another, or break a rule that protects a bill.
+
+The handover lists your answers. If a new export no longer bears one out, it's dropped, and the
+screen and the handover say so.
 
 ## Files
 The folder needs three UTF-8 CSV files with these columns, as in sample/. Times look like
@@ -75,9 +99,14 @@ duplicate unless the room has more of them than stays that are due. And a stay's
 spare room charge, and not beside the stay's own, is taken for the spare's.
 
 ## How sure is it?
-Checked for each explanation before it's offered, by trying it on the rooms that it touches:
-- It removes just the mismatches that it names, and creates none. It's proved that no offer skips
-  this check, and that passing it makes the rule true of the whole hotel.
+Checked for each explanation before it's offered, and each answer before it's shown, by trying it on
+the rooms that it touches:
+- It removes just the mismatches that it names, the chosen one among them, and creates none.
+- It leaves each confirmed charge in its room as it was, and a stay that's confirmed as unbilled
+  gains no room charge there.
+
+It's proved that no decision skips these checks, even a saved one, and that passing them makes the
+rules true of the whole hotel.
 
 Proved, for any records once they've been read:
 - An explanation that moves a charge doesn't change the day's total by a cent.
@@ -93,7 +122,8 @@ Proved, for any records once they've been read:
 - If a room charge is voided as a duplicate or moved as posted to the wrong room, and takes an extra
   that goes with a stay, that stay is left one of that item. That it's left the right one is only
   tested.
-- No explanation posts a room charge if a credit has cancelled one of that amount in that room.
+- No explanation or answer posts a room charge if a credit has cancelled one of that amount in that
+  room.
 - A no-show or an early departure voids nothing, or else that stay's room charge, its credit, and
   every extra that goes with that stay alone. It voids an extra that also goes with another stay
   only if that one keeps one of the same item, and it voids nothing else. An early departure voids
@@ -101,6 +131,9 @@ Proved, for any records once they've been read:
 - A move takes only charges that could be voided in that way, and other extras from the guest's time
   that were posted while nobody else was booked in the room. Those never include one that goes with
   another stay alone.
+- A departure that you enter voids only what an early departure may. A void never takes a stay's room
+  charge or the credit that settles it, and if a voided room charge takes an extra that goes with a
+  stay, that stay is left one of that item. No other answer voids or moves a charge.
 - The rules above rest on these three, which are proved too:
   - The stays that owe a room charge are the ones that NOTES.md names.
   - A credit reverses just one charge, of the same item and amount, and it isn't left standing with
@@ -108,12 +141,15 @@ Proved, for any records once they've been read:
   - No room charge or credit is matched twice, and a stay goes without a room charge only if none is
     left. No stay and room charge fit each other better, by amount and then by time, than both fit
     what they were given. A charge that a credit brings to the rate counts as a perfect fit.
-- The closing total is the opening total plus the accepted corrections. The correction list that's
-  saved at closing has one CSV row for each of them, and its `change` column adds up to that
-  difference.
+- Saving an answer clears just the mismatches that were worked out for it beforehand, and changes the
+  total by just its corrections. Putting those on the screen is only tested.
+- The closing total is the opening total plus the corrections of the explanations and answers. The
+  correction list that's saved at closing has one CSV row for each of them, and its `change` column
+  adds up to that difference.
 - With one cutoff, the rule that picks a charge's hotel day picks exactly one. That the files are read
   by that rule is only tested.
-- The day closes only if a check has been requested for every mismatch that remains.
+- The day closes only if every mismatch that remains in the corrected records has a check requested,
+  or is confirmed. No decision confirms a mismatch but your answer to that one.
 - No later decision erases a department's check. Listing it in the handover is only tested.
 - The screen takes up a decision only after saving it, with the night's cutoff, has succeeded, and
   the program saves no file but its decisions and its two documents.
@@ -122,13 +158,17 @@ A charge doesn't say whose it is, so "that stay's" means the one that it's match
 bills look alike, no proof can say that the match is what billing meant. The proofs also say nothing
 of a run that stops with a panic.
 
-Only tested: reading the files, which rows are separate stays and which a recorded move, the desk's
-leeway and the ten-minute window, that every real mismatch is found, that a night whose records
-agree has an empty queue, which of several equal charges a credit reverses or settles, that a
-correction doesn't repeat billing's own adjustment or void a tax that has lost its room charge, that
-the right explanation is found and comes first, that a move or a voided room charge leaves behind
-nothing that it should take, which room charge gets which of two shared taxes, that undo takes back
-just the last decision, which cutoff a run uses, the words on the screen and in both documents, that
-the saved files' names aren't the exports', and recovery from a crash or a failing disk. Many of
-those tests use generated nights, with taxes, partial credits, recorded moves, and times on and a
-second past the edge of each window.
+Only tested of answers: the menu, reading what's typed, that a good answer isn't refused, when a room
+charge is posted or a bill voided, that a walk-in's id isn't another day's booking's, that a stay
+that's confirmed as unbilled isn't moved to another room, and which answers a new export drops.
+
+Also only tested: reading the files, which rows are separate stays and which a recorded move, the
+desk's leeway and the ten-minute window, that every real mismatch is found, that a night whose
+records agree has an empty queue, which of several equal charges a credit reverses or settles, that
+a correction doesn't repeat billing's own adjustment or void a tax that has lost its room charge,
+that the right explanation is found and comes first, that a move or a voided room charge leaves
+behind nothing that it should take, which room charge gets which of two shared taxes, that undo
+takes back just the last decision, which cutoff a run uses, the words on the screen and in both
+documents, that the saved files' names aren't the exports', and recovery from a crash or a failing
+disk. Many of those tests use generated nights, with taxes, partial credits, recorded moves, and
+times on and a second past the edge of each window.
