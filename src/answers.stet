@@ -2,13 +2,13 @@
 import unicode
 import ./adjustments
 import ./billing
+import ./clock
 import ./confirmations
 import ./corrections { Correction, Fix }
 import ./explanations { Explanation }
 import ./mismatches { Mismatch, Problem }
 import ./proposals { Findings, Proposal }
 import ./records { Amount, Booking, Charge, Day, Room, Stay, StayKind }
-import ./clock
 
 pub table Kind | key: Char | title: Str {
   departure    | 'd'       | "Departure"

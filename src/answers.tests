@@ -2,8 +2,8 @@ import json
 import ./audit { Audit, Check }
 import ./documents
 import ./drawn
-import ./fixtures { ann, at, bo, credit, day_of, empty, extra, occupied, room_charge, stay, tax }
 import ./exports
+import ./fixtures { ann, at, bo, credit, day_of, empty, extra, occupied, room_charge, stay, tax }
 import ./folder { Progress }
 
 fn night_in(room: Room) -> Audit { Audit(day_of([("108", room)])) }

@@ -1,11 +1,11 @@
 // One night's audit: the records as they were exported, and what the auditor has decided since.
 import ./answers
+import ./confirmations
 import ./corrections
 import ./explanations { Explanation }
 import ./mismatches { Mismatch }
 import ./proposals { Proposal }
 import ./records { Day }
-import ./confirmations
 
 pub table Department | title: Str {
   housekeeping       | "Housekeeping"
