@@ -1,15 +1,14 @@
 # Notes
 
 ## Open questions
-- Should a walk-in or a longer stay be given a room charge that leaves another stay without one? We
-  assume not: that charge is the other stay's, so a new one is posted.
-- Should a departure void the bill of a stay that no longer owes, if another stay in the room is
-  unbilled at the same rate? We assume so, and the other is then still offered as never posted. An
-  early departure's explanation would leave it the charge instead.
-- Should a stray tax be voided on an answer, if it may be a stay's only one? We assume so. The rule
-  that holds such a tax for a check is about duplicates, and the answer is what a check found.
-- Is a confirmed stray charge still a sign that a guest moved in or stayed on? We assume not, since
-  it's been accounted for.
+- Should "billed after checking out" void an extra within the minute that may be another stay's tax?
+  The ticket says every extra, and rule 10 says never. We keep rule 10, so where another stay was
+  billed in the same minute, it voids only the stray charge's share. That includes a stay in another
+  room whose bill may have been posted to this one.
+- Should it be offered if billing has partly credited a charge that it would void, or I've confirmed
+  one? We assume not (rules 9 and 13), as with any other explanation.
+- Should it void something that the room's next guest bought within that minute? We assume so, as
+  the ticket says, unless it goes with that guest's stay.
 
 ## Rules that must always hold
 1. An explanation that I'm offered removes every mismatch that it names, and creates no other.
@@ -30,6 +29,9 @@
 14. An answer clears just the mismatches that it showed me, creates none, and changes the total by
     just what it showed me.
 15. An answer breaks no rule that protects a bill from an explanation, such as 8, 9 and 10.
+16. "Billed after checking out" is offered only where housekeeping found the room empty between the
+    guest's departure and the charge.
+17. Accepting it changes the total by just the charges that it lists.
 
 ## Other rules
 - Times are on the hotel's wall clock, and a change to or from summer time is ignored.
@@ -97,6 +99,17 @@
   with the file and the line.
 - One audit at a time can use a folder.
 
+### Billed after checking out
+- It's offered for a stray room charge at the rate of a stay that ended in this hotel day, and not in
+  a move, if the room was found empty at or after that departure, and at or before the charge. It
+  isn't offered while the room has a "not booked" mismatch.
+- Of several such stays it names the last to leave, and of those the first by booking id, as text.
+- It voids the charge and every extra within a minute of it, and leaves the booking as it is. An
+  extra that a credit has cancelled, or one of 0.00, needs no voiding.
+- An extra that also goes with a stay, or may be a free or rebilled stay's, is voided only if the
+  charge would take it to another room. The same goes for one that's beside another leftover room
+  charge, while some stay is unbilled at that charge's amount.
+
 ### Answers
 - A departure can be given for the stays in the room's records, which leave out other days' stays.
 - A departure posts or voids only this day's room charge, however many nights it adds or takes away.
@@ -140,3 +153,12 @@
   duplicate by the usual rules. So a tax that can't be shared out may go unnoticed.
 - A stay whose night was refunded may be offered a stray room charge from another room, since that
   may be the charge posted afresh, and moving it adds nothing to the total.
+- A walk-in or a longer stay isn't given a room charge that leaves another stay without one. That
+  charge is the other stay's, so a new one is posted.
+- A departure voids the bill of a stay that no longer owes, even if another stay in the room is
+  unbilled at the same rate. The other is then still offered as never posted. An early departure's
+  explanation leaves it the charge instead.
+- A stray tax is voided on an answer, even if it may be a stay's only one. The rule that holds such a
+  tax for a check is about duplicates, and the answer is what a check found.
+- A confirmed stray charge isn't a sign that a guest moved in or stayed on, since it's been accounted
+  for.
