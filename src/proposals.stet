@@ -19,6 +19,7 @@ pub type Cause =
   | no_show(Booking)
   | left_early(Booking)
   | stayed_on(Booking)
+  | billed_after_checkout(Booking, Charge)
   | answered(Answer)  // The auditor gives this one, so it's never guessed.
 
 // Several proposals may have one cause, and differ in its time or in the charges that go with it.
@@ -94,7 +95,8 @@ pub spec fn takes_no_others(cause: Cause, made: [Correction], room: Room, hours:
     :room_move(booking) | :swapped_booking(booking) => made.first() is some(:move_stay(stay, _))
       and stay.booking == booking
       and may_move_with(taken, stay, room, hours)
-    :entered_twice(_) | :wrong_room(_) => are_no_stays(taken, room, hours)
+    :entered_twice(_) | :wrong_room(_) | :billed_after_checkout(_, _) =>
+      are_no_stays(taken, room, hours)
     :never_posted(_) | :wrong_amount(_, _) | :swapped_report(_) | :stayed_on(_) => taken.is_empty()
     :answered(answer) => match answer.action {
       :departure(stay, _) => refunds_only(stay.booking, made, room, hours)
@@ -193,6 +195,7 @@ fn inside(findings: Findings) -> List<Guess> {
 
   guesses = findings.problems.filter_map(problem => billing_slip(findings, problem))
     + findings.room.stays.flat_map(stay => absences(findings, stay) + extensions(findings, stay))
+    + bills_after_checkout(findings)
   without_doubtful(guesses, findings.room, findings.hours)
 }
 
@@ -462,6 +465,40 @@ fn extensions(findings: Findings, stay: Stay) -> List<Guess> {
   }
 
   without_and_with(guess, [:post_charge(stay.booking, stay.until)])
+}
+
+// The night's batch bills an empty room if the desk was slow to check its guest out.
+fn bills_after_checkout(findings: Findings) -> List<Guess> {
+  claim are_fair(result, findings)
+
+  if findings.problems.any(problem => problem is :no_booking(_)) { return [] }
+  findings.problems.filter_map(problem => {
+    :stray(charge) = problem else return none
+    if not charge.is_for_room() { return none }
+    stay = try findings.last_to_leave_before(charge)
+
+    // A new export may have its rows in another order, which mustn't make the corrections differ.
+    extras = billing.batched_with(charge, findings.room, findings.hours)
+      .sorted_by(extra => (extra.at, extra.id[..]))
+    Guess {
+      cause: :billed_after_checkout(stay.booking, charge),
+      corrections: voided_with(charge, extras),
+    }
+  })
+}
+
+// The last to leave of today's departures at the charge's rate, whose room was then found empty.
+fn Findings.last_to_leave_before(self, charge: Charge) -> Stay? {
+  gone = @room.stays.filter(stay => {
+    @hours.has(stay.until)
+      and not stay.has_moved_on
+      and stay.booking.rate == charge.amount
+      and @room.reports.any(
+        report => report.state is :empty and stay.until <= report.at <= charge.at
+      )
+  })
+
+  gone.min_by(stay => (charge.at - stay.until, stay.booking.id[..]))
 }
 
 fn without_and_with(guess: Guess, optional: [Correction]) -> List<Guess> {

@@ -83,6 +83,27 @@ pub fn voided_along(duplicate: Charge, room: Room, hours: Hours) -> List<Charge>
   if is_whole_bill_again { repeats } else { [] }
 }
 
+// Every extra that's beside this spare room charge, but only its share of those that may be a
+// stay's.
+pub fn batched_with(spare: Charge, room: Room, hours: Hours) -> List<Charge> {
+  claim leaves_stays_theirs(result, room, hours)
+  claim every extra in result {
+    pair_up(room.due_stays(hours), unreversed(room.charges)).is_extra(extra)
+      and is_within_a_minute(extra, spare)
+  }
+
+  var deal = Deal(room, hours)
+  unclaimed = deal.charges.filter(extra => {
+    not extra.is_for_room()
+      and is_beside(extra, spare)
+      and not deal.pairing.is_settling(extra)
+      and not deal.pairing.goes_with_a_stay(extra)
+  })
+
+  for extra in unclaimed { deal.owners[extra] = Bill { charge: spare, stay: none } }
+  deal.share_of([spare])
+}
+
 fn are_alike(a: Charge, b: Charge) -> Bool { a.item == b.item and a.amount == b.amount }
 
 // Whether these extras hold one like `extra` for each stay that was charged as much as `duplicate`,

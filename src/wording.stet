@@ -50,6 +50,7 @@ pub fn title(proposal: Proposal) -> Text {
     :no_show(booking) => "No-show: {booking.guest} never came to {from}"
     :left_early(booking) => "{booking.guest} left {from} without checking out"
     :stayed_on(booking) => "{booking.guest} stayed on in {from}"
+    :billed_after_checkout(booking, _) => "{booking.guest} was billed after checking out of {from}"
     :answered(given) => "Answer in {from}: {answer(given)}"
   }
 }

@@ -1,0 +1,127 @@
+import ./audit { Audit }
+import ./explanations { Explanation }
+import ./fixtures { ann, at, credit, day_of, empty, extra, levy, occupied, room_charge, stay, tax }
+import ./mismatches { Mismatch }
+
+// What the batch posts for Ann, who has left.
+fn night_charge() -> Charge { room_charge("R1", 99) }
+
+// Ann's room, found empty and then billed, with these records too.
+fn vacated(charges: [Charge] = [], stays: [Stay] = []) -> Room {
+  Room { stays: [ann()] + stays, reports: [empty("15:00")], charges: [night_charge()] + charges }
+}
+
+fn offered_in(day: Day, charge: Charge = night_charge()) -> Explanation? {
+  offers = explanations.offer(day, Mismatch { room: "108", problem: :stray(charge) })
+  offers.first_where(each => each.proposal.cause is :billed_after_checkout(_, _))
+}
+
+fn guest_named(room: Room) -> Text? {
+  :billed_after_checkout(booking, _) = (try offered_in(day_of([("108", room)]))).proposal.cause
+    else panic("that's the cause that was looked for")
+  booking.guest
+}
+
+// The ids of what's voided, or nothing if it isn't offered.
+fn voided(room: Room, next_door: Room = Room {}) -> Text {
+  offered = offered_in(day_of([("108", room), ("305", next_door)])) else return ""
+  ids = offered.proposal.fix.corrections.map(correction => {
+    :void_charge(charge) = correction else panic("it only voids")
+    charge.id
+  })
+
+  ids.join(" ")
+}
+
+test "a bill after checkout needs a stay that ended today, and not in a move" {
+  (leaves, is_today) =
+    each((at("07 02:59"), false), (at("03:00"), true), (at("15:00"), true), (at("15:01"), false))
+  has_moved_on = each(false, true)
+  room = Room { ..vacated(), stays: [Stay { ..ann(), until: leaves, has_moved_on }] }
+  expect (guest_named(room) == "Ann") == (is_today and not has_moved_on)
+}
+
+test "a bill after checkout is a stray room charge, and not a duplicate or an extra" {
+  drink = extra("E1", "20:00", 99)
+  expect offered_in(day_of([("108", vacated([drink]))]), drink) is none
+
+  day = day_of([
+    ("108", vacated([room_charge("R2", 99)], [stay("Di", :day, "11:30", "14:00", 99)])),
+  ])
+  [mismatch] = mismatches.find(day) else panic("there's one duplicate")
+  expect explanations.offer(day, mismatch).map(each => each.proposal.cause)
+    == [:entered_twice(room_charge("R2", 99))]
+}
+
+test "a bill after checkout needs an empty room, and nobody unbooked there at any time" {
+  reports: List<Report> = each([occupied("10:30")], [occupied("12:00"), empty("15:00")])
+  expect guest_named(Room { ..vacated(), reports }) is none
+}
+
+test "of the stays that fit, the last to leave is named, and then the first by id" {
+  (other, named) = each(
+    (stay("Zoe", :night, "06 18:00", "10:01", 99), "Zoe"),
+    (stay("Abe", :night, "06 18:00", "09:59", 99), "Ann"),
+    (stay("Abe", :night, "06 18:00", "10:00", 99), "Abe"),
+    (stay("Zoe", :night, "06 18:00", "10:00", 99), "Ann"),
+    (stay("Zoe", :night, "06 18:00", "11:00", 89), "Ann"),
+    (stay("Zoe", :night, "06 18:00", "15:01", 99), "Ann"),
+  )
+  stays: List<Stay> = each([ann(), other], [other, ann()])
+  expect guest_named(Room { ..vacated(), stays }) == named
+}
+
+test "a bill after checkout takes every extra within a minute, to the second" {
+  (side, beyond) = (each(-1, 1), each(0s, 1s))
+  drink = Charge { ..extra("E1", "02:00"), at: at("02:00") + (1m + beyond) * side }
+  expect voided(vacated([drink])) == if beyond == 0s { "R1 E1" } else { "R1" }
+}
+
+test "a bill after checkout takes extras that are no stay's, even beside another room charge" {
+  expect voided(vacated([tax("T1"), tax("T2", 2)])) == "R1 T1 T2"
+  expect voided(vacated([tax("T1"), room_charge("R2")])) == "R1 T1"
+  expect voided(vacated([tax("T1"), room_charge("R2"), tax("T2", 12.90)])) == "R1 T1 T2"
+}
+
+test "a bill after checkout leaves the tax and levy of a stay in the same batch" {
+  (rate, its_tax) = each<(records.Amount, records.Amount)>((79, 7.90), (129, 12.90))
+  di = stay("Di", :day, "11:30", "14:00", rate)
+  hers = [room_charge("R2", rate), tax("T2", its_tax), levy("L2")]
+  expect voided(vacated(hers, [di])) == "R1"
+  expect voided(vacated([tax("T1")] + hers, [di])) == "R1 T1"
+  expect voided(vacated([tax("T1"), levy("L1")] + hers, [di])) == "R1 L1 T1"
+}
+
+test "a bill after checkout leaves another stay's credit, and a free stay's levy" {
+  di = stay("Di", :day, "11:30", "14:00", 79)
+  expect voided(vacated([room_charge("R2", 89, "11:30"), credit("K2", 10, "02:00")], [di])) == "R1"
+
+  free = stay("Di", :day, "11:30", "14:00", 0)
+  batch = [tax("T1"), levy("L1"), levy("L2")]
+  expect voided(vacated(batch, [free])) == "R1 T1"
+  expect voided(vacated([room_charge("R3"), levy("L3")] + batch, [free])) == "R1 T1"
+}
+
+test "a bill after checkout isn't refunded again" {
+  expect voided(vacated([tax("T1"), tax("K1", -9.90, "02:20")])) == "R1"
+  expect voided(vacated([tax("T1"), each(credit("K1", 30), tax("K1", -3, "02:20"))])) == ""
+  expect voided(vacated([credit("K1", 30, "02:01")])) == "R1 K1"
+}
+
+test "a confirmed tax holds back a bill after checkout" {
+  expect voided(Room { ..vacated([tax("T1")]), confirmed: [:stray(tax("T1"))] }) == ""
+}
+
+test "a bill after checkout outlasts a reordered export, but not one that changes its grounds" {
+  room = vacated([tax("T1"), levy("L1")])
+  offered = offered_in(day_of([("108", room)])) else panic("it wasn't offered")
+  (exported, stands) = each(
+    (Room { ..room, charges: room.charges.reversed() }, true),
+    (Room { ..room, charges: room.charges + [extra("E1", "02:01")] }, false),
+    (Room { ..room, reports: [] }, false),
+    (Room { ..room, reports: room.reports + [occupied("21:00")] }, false),
+  )
+  night = Audit(day_of([("108", exported)]), [:accept(offered.proposal)])
+  expect night.lapsed.is_empty() == stands
+  expect night.day.room("108") == if stands { Room { ..room, charges: [] } } else { exported }
+}
