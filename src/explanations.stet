@@ -73,7 +73,7 @@ pub fn recheck(day: Day, proposal: Proposal) -> Explanation? {
 
   fix = proposal.fix
   if not day.rooms.has(fix.from) or not day.rooms.has(fix.to) { return none }
-  if not proposals.between(Findings(day, fix.from), Findings(day, fix.to)).has(proposal) {
+  if not proposals.between(Findings(day, fix.from), Findings(day, fix.to), day).has(proposal) {
     return none
   }
 
@@ -92,11 +92,11 @@ fn proposed_for(day: Day, number: Str) -> List<Proposal> {
   claim every proposal in result { is_fair(proposal, day) }
 
   here = Findings(day, number)
-  var proposed = proposals.between(here, here)
+  var proposed = proposals.between(here, here, day)
   for other, _ in day.rooms {
     if other == number { continue }
     there = Findings(day, other)
-    proposed += proposals.between(here, there) + proposals.between(there, here)
+    proposed += proposals.between(here, there, day) + proposals.between(there, here, day)
   }
 
   proposed

@@ -156,7 +156,7 @@ spec fn are_fair_moves(guesses: [Guess], source: Findings) -> Bool {
 
 // Proposes fixes that move records from `source` to `target`, or stay inside it if they're the
 // same.
-pub fn between(source: Findings, target: Findings) -> List<Proposal> {
+pub fn between(source: Findings, target: Findings, day: Day) -> List<Proposal> {
   claim every proposal in result {
     proposal.fix.from == source.number
       and proposal.fix.confirms is none
@@ -164,7 +164,12 @@ pub fn between(source: Findings, target: Findings) -> List<Proposal> {
       and posts_no_refunded_night(proposal.fix.corrections, source.room)
   }
 
-  guesses = if source.number == target.number { inside(source) } else { across(source, target) }
+  guesses = if source.number == target.number {
+    inside(source, day)
+  } else {
+    across(source, target)
+  }
+
   guesses.map(guess => Proposal {
     cause: guess.cause,
     fix: Fix { from: source.number, to: target.number, corrections: guess.corrections },
@@ -189,13 +194,13 @@ pub fn is_digit_swap(a: Str, b: Str) -> Bool {
   false
 }
 
-fn inside(findings: Findings) -> List<Guess> {
+fn inside(findings: Findings, day: Day) -> List<Guess> {
   claim are_fair(result, findings)
   claim every guess in result { posts_no_refunded_night(guess.corrections, findings.room) }
 
   guesses = findings.problems.filter_map(problem => billing_slip(findings, problem))
     + findings.room.stays.flat_map(stay => absences(findings, stay) + extensions(findings, stay))
-    + bills_after_checkout(findings)
+    + bills_after_checkout(findings, day)
   without_doubtful(guesses, findings.room, findings.hours)
 }
 
@@ -351,10 +356,13 @@ fn misposted_charges(source: Findings, target: Findings) -> List<Guess> {
 
   source.problems.filter_map(problem => {
     :stray(charge) = problem else return none
-    is_lacked =
-      target.problems.any(other => other is :unbilled(booking) and booking.rate == charge.amount)
+    is_lacked = lacks(target.problems, charge)
     if charge.is_for_room() and is_lacked { wrong_room(source.with_extras(charge)) } else { none }
   })
+}
+
+fn lacks(problems: [Problem], charge: Charge) -> Bool {
+  problems.any(problem => problem is :unbilled(booking) and booking.rate == charge.amount)
 }
 
 fn wrong_room(charges: [Charge]) -> Guess {
@@ -468,7 +476,7 @@ fn extensions(findings: Findings, stay: Stay) -> List<Guess> {
 }
 
 // The night's batch bills an empty room if the desk was slow to check its guest out.
-fn bills_after_checkout(findings: Findings) -> List<Guess> {
+fn bills_after_checkout(findings: Findings, day: Day) -> List<Guess> {
   claim are_fair(result, findings)
 
   if findings.problems.any(problem => problem is :no_booking(_)) { return [] }
@@ -476,13 +484,28 @@ fn bills_after_checkout(findings: Findings) -> List<Guess> {
     :stray(charge) = problem else return none
     if not charge.is_for_room() { return none }
     stay = try findings.last_to_leave_before(charge)
+    misposted = findings.others_lacked(charge, day)
 
     // A new export may have its rows in another order, which mustn't make the corrections differ.
-    extras = billing.batched_with(charge, findings.room, findings.hours)
+    extras = billing.batched_with(charge, misposted, findings.room, findings.hours)
       .sorted_by(extra => (extra.at, extra.id[..]))
     Guess {
       cause: :billed_after_checkout(stay.booking, charge),
       corrections: voided_with(charge, extras),
+    }
+  })
+}
+
+// The room's other leftover room charges that an unbilled stay in some room could be waiting for.
+fn Findings.others_lacked(self, charge: Charge, day: Day) -> List<Charge> {
+  @problems.filter_map(problem => {
+    if problem is :stray(other) | :repeated(other)
+        and other != charge
+        and other.is_for_room()
+        and day.rooms.any((_, room) => lacks(mismatches.problems(room, @hours), other)) {
+      other
+    } else {
+      none
     }
   })
 }

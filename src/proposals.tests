@@ -102,6 +102,17 @@ test "a bill after checkout leaves another stay's credit, and a free stay's levy
   expect voided(vacated([room_charge("R3"), levy("L3")] + batch, [free])) == "R1 T1"
 }
 
+test "a bill after checkout leaves the tax of a bill that another room's stay is missing" {
+  (rate, its_tax) = each<(records.Amount, records.Amount)>((79, 7.90), (99, 9.90), (129, 12.90))
+  misposted = [room_charge("R2", rate), tax("T2", its_tax)]
+  waiting = Room { stays: [fixtures.overnight("Bo", rate)] }
+  expect voided(vacated(misposted), waiting) == "R1"
+  expect voided(vacated([tax("T1")] + misposted), waiting) == "R1 T1"
+
+  billed = Room { ..waiting, charges: [room_charge("R3", rate)] }
+  expect voided(vacated([tax("T1")] + misposted), billed) == "R1 T1 T2"
+}
+
 test "a bill after checkout isn't refunded again" {
   expect voided(vacated([tax("T1"), tax("K1", -9.90, "02:20")])) == "R1"
   expect voided(vacated([tax("T1"), each(credit("K1", 30), tax("K1", -3, "02:20"))])) == ""

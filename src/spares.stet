@@ -84,8 +84,8 @@ pub fn voided_along(duplicate: Charge, room: Room, hours: Hours) -> List<Charge>
 }
 
 // Every extra that's beside this spare room charge, but only its share of those that may be a
-// stay's.
-pub fn batched_with(spare: Charge, room: Room, hours: Hours) -> List<Charge> {
+// stay's. The `misposted` room charges may belong to stays in other rooms.
+pub fn batched_with(spare: Charge, misposted: [Charge], room: Room, hours: Hours) -> List<Charge> {
   claim leaves_stays_theirs(result, room, hours)
   claim every extra in result {
     pair_up(room.due_stays(hours), unreversed(room.charges)).is_extra(extra)
@@ -98,6 +98,7 @@ pub fn batched_with(spare: Charge, room: Room, hours: Hours) -> List<Charge> {
       and is_beside(extra, spare)
       and not deal.pairing.is_settling(extra)
       and not deal.pairing.goes_with_a_stay(extra)
+      and not misposted.any(other => is_beside(extra, other))
   })
 
   for extra in unclaimed { deal.owners[extra] = Bill { charge: spare, stay: none } }
