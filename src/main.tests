@@ -399,3 +399,105 @@ test "the menu has the answers that fit, and a departure is for the stay that's 
     press(program, "rsJo\ry", ["All clear", "total 178.00"])
   })
 }
+
+const after_checkout = "Ann was billed after checking out of 108"
+
+// Ann's room is found empty and then billed, and the exports have these rows too.
+fn export_slow_checkout(bookings: Str = "", reports: Str = "", charges: Str = "") {
+  export(
+    ann + bookings,
+    report("15:00", "empty") + reports,
+    charge("R1", "02:00", "room,99") + charges,
+  )
+}
+
+test "a room that was billed after checkout is voided, and listed in both documents"
+    with scenarios {
+  at_the_hotel(() => {
+    export_slow_checkout()
+    sitting("", ["explanation 1 of 1", after_checkout])
+    sitting("a", ["All clear", "total 0.00"])
+    expect handover_after("").contains("- {after_checkout}\n")
+    expect correction_rows()
+      == [`"108","Void room charge 99.00 (R1) in 108","-99.00","` + after_checkout + `"`]
+  })
+}
+
+test "a bill after checkout takes its tax and levy, and is saved and undone as one" with scenarios {
+  at_the_hotel(() => {
+    extras = charge("E1", "12:30", "minibar,8")
+      + charge("T1", "02:00", "tax,9.90")
+      + charge("L1", "02:01", "levy,4")
+      + charge("E2", "02:02", "parking,15")
+    export_slow_checkout(charges: extras)
+    sitting("", ["Queue: 5 open", "total 135.90", "minibar 8.00", "No explanation fits"])
+    for keys in ["j", "jj", "jjj"] { sitting(keys, [after_checkout, "Clears 3 mismatches"]) }
+    sitting("jjjj", ["No stay accounts for parking", "No explanation fits"])
+
+    for keys in ["ja", ""] { sitting(keys, ["Queue: 2 open", "total 23.00"]) }
+    sitting("", ["No stay accounts for minibar"])
+    sitting("j", ["No stay accounts for parking"])
+    sitting("u", ["Queue: 5 open", "total 135.90"])
+  })
+}
+
+test "a bill after checkout needs an empty report from the departure to the charge" with scenarios {
+  (reports, shown) = each(
+    (report("10:00", "empty"), after_checkout),
+    (report("02:00", "empty"), after_checkout),
+    (report("09:59", "empty"), "No explanation fits"),
+    (report("02:01", "empty"), "No explanation fits"),
+    ("", "Ann stayed on in 108"),
+  )
+  at_the_hotel(() => {
+    export(ann, reports, charge("R1", "02:00", "room,99"))
+    expect glance().contains(shown) and not glance().contains("1 of 2")
+  })
+}
+
+test "a charge at another rate wasn't billed after checkout" with scenarios {
+  at_the_hotel(() => {
+    export(ann, report("15:00", "empty"), charge("R1", "02:00", "room,129"))
+    sitting("", ["Queue: 1 open", "No explanation fits"])
+  })
+}
+
+test "a bill after checkout waits until an unbooked guest's report is struck" with scenarios {
+  at_the_hotel(() => {
+    export_slow_checkout(reports: report("21:00", "occupied"))
+    sitting("", ["Occupied at 21:00", "No explanation fits"])
+    sitting("j", ["No stay accounts for room charge", "No explanation fits"])
+    sitting("rsWrong room\ry", ["Queue: 1 open", after_checkout])
+    sitting("a", ["All clear", "total 0.00"])
+  })
+}
+
+test "a wrong room that clears more comes before a bill after checkout" with scenarios {
+  at_the_hotel(() => {
+    export_slow_checkout(bookings: bo.replace("108", "305"))
+    sitting("", ["1 of 2", "Wrong room: billing typed 108 for 305", "Clears 2 mismatches"])
+    sitting("o", ["2 of 2", after_checkout])
+    sitting("oa", ["total 0.00", "Queue: 1 open", "305  unbilled"])
+  })
+}
+
+test "a bill after checkout leaves a later daytime guest's" with scenarios {
+  at_the_hotel(() => {
+    di = "B4,Di,108,day,2027-01-07 11:30,2027-01-07 14:00,79\n"
+    hers = charge("R2", "11:30", "room,79") + charge("T2", "11:30", "tax,7.90")
+    export_slow_checkout(bookings: di, charges: charge("T1", "02:00", "tax,9.90") + hers)
+    sitting("", [after_checkout, "Void room charge 99.00 (R1)", "Void tax 9.90 (T1)"])
+    sitting("a", ["All clear", "total 86.90"])
+  })
+}
+
+test "a bill after checkout is dropped once the exports lack it" with scenarios {
+  at_the_hotel(() => {
+    export_slow_checkout()
+    type_and_quit("a")
+    export(ann, report("15:00", "empty"), "")
+    sitting("", ["records have changed: 1 accepted explanation", "All clear", "total 0.00"])
+    expect handover_after("")
+      .ends_with("Accepted, but dropped when the records changed\n- {after_checkout}\n")
+  })
+}
