@@ -136,3 +136,52 @@ test "a bill after checkout outlasts a reordered export, but not one that change
   expect night.lapsed.is_empty() == stands
   expect night.day.room("108") == if stands { Room { ..room, charges: [] } } else { exported }
 }
+
+type Minute = Int where 0 <= it <= 3
+
+// A room charge that's posted this long after 02:00, with its levy and then its tax.
+data Posting { minute: Minute, is_tax_late: Bool, has_extras: Bool }
+
+fn Posting.bill(self, id: Int, rate: records.Amount) -> List<Charge> {
+  time = "02:0{@minute}"
+  charge = room_charge("R{id}", rate, time)
+  if not @has_extras { return [charge] }
+  taxed = "02:0{@minute + Int(@is_tax_late)}"
+  [charge, levy("L{id}", time), tax("T{id}", rate - 70, taxed)]
+}
+
+test "however the batch is timed, a bill after checkout costs no other stay its tax or levy" (
+  anns: Posting,
+  others: [Posting?; 2],
+  drink: Minute,
+) {
+  stays = [stay("Di", :day, "11:30", "14:00", 79), stay("Bo", :night, "19:45", "08 06:00")]
+  var room = Room { ..vacated(), charges: anns.bill(1, 99) + [extra("E1", "02:0{drink}")] }
+  var theirs = List<Charge>()
+  for index, other in others {
+    posting = other else continue
+    room.stays.push(stays[index])
+    theirs += Posting { ..posting, has_extras: true }.bill(index + 2, stays[index].booking.rate)
+  }
+
+  room.charges += theirs
+  (day, charge) = (day_of([("108", room)]), copy room.charges[0])
+  offered = offered_in(day, charge) else panic("it wasn't offered")
+  after = Audit(day, [:accept(offered.proposal)]).day
+  left = after.room("108").charges
+  expect after.total() == day.total() + offered.proposal.fix.change()
+
+  // Levies are all alike, so it's their number that counts.
+  expect theirs.all(own => own.item == "city levy" or left.has(own))
+  expect left.count(it => it.item == "city levy") >= theirs.count(it => it.item == "city levy")
+
+  for posted in room.charges {
+    if not is_near(posted, charge) {
+      expect left.has(posted)
+    } else if not theirs.any(own => own.is_for_room() and is_near(posted, own)) {
+      expect not left.has(posted)
+    }
+  }
+}
+
+fn is_near(a: Charge, b: Charge) -> Bool { (a.at - b.at).seconds().abs() <= 60 }
