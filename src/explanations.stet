@@ -35,6 +35,19 @@ pub fn offer(day: Day, mismatch: Mismatch) -> List<Explanation> {
     }
   }
 
+  // A room is said to be billed after checkout only if it was found empty in between. Accepting
+  // that takes just the listed charges off the total.
+  claim every offered in result {
+    fix = offered.proposal.fix
+    if offered.proposal.cause is :billed_after_checkout(booking, charge) {
+      day.rooms.get(fix.from) is some(room)
+        and proposals.was_vacated(booking, charge, room, day.hours)
+        and proposals.voids_only_its_batch(charge, fix.corrections)
+        and corrections.apply(day, fix) is some(fixed)
+        and fixed.cents() == day.cents() + fix.cents()
+    }
+  }
+
   // A stay that's cut short or moved takes no other stay's charges with it.
   claim every offered in result {
     Proposal { cause, fix } = offered.proposal

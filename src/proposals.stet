@@ -37,6 +37,7 @@ pub type Findings {
   pub readonly problems: List<Problem>,
 }
   claim mismatches.loose_charges_are_spare(@problems, @room, @hours)
+  claim @problems == mismatches.problems(@room, @hours)
 
 pub fn Findings.new(day: Day, number: Str) -> Findings {
   room = day.room(number)
@@ -51,6 +52,8 @@ pub spec fn is_fair(cause: Cause, made: [Correction], room: Room, hours: Hours) 
   takes_no_others(cause, made, room, hours)
     and if cause is :entered_twice(charge) {
       voids_only_repeats(charge, made, room, hours)
+    } else if cause is :billed_after_checkout(booking, charge) {
+      was_vacated(booking, charge, room, hours) and voids_only_its_batch(charge, made)
     } else {
       corrections.only_moves(made) or every correction in made { correction is not :move_charge(_) }
     }
@@ -71,6 +74,35 @@ pub spec fn voids_only_repeats(
         and correction is :void_charge(extra)
         and billing.is_repeated_with(extra, charge, taken_by(made[1..]), room, hours)
     }
+}
+
+// The room charge is at the rate of a guest who left today, housekeeping found the room empty
+// between the two, and nobody unbooked has been seen there.
+pub spec fn was_vacated(booking: Booking, charge: Charge, room: Room, hours: Hours) -> Bool {
+  opaque
+  problems = mismatches.problems(room, hours)
+  charge.is_for_room()
+    and charge.amount == booking.rate
+    and problems.has(:stray(charge))
+    and (every problem in problems { problem is not :no_booking(_) })
+    and any stay in room.stays {
+      stay.booking == booking
+        and not stay.has_moved_on
+        and hours.start <= stay.until < hours.start + 24h
+        and any report in room.reports {
+          report.state is :empty and stay.until <= report.at and report.at <= charge.at
+        }
+    }
+}
+
+// They void the room charge and extras within a minute of it, and do nothing else.
+pub spec fn voids_only_its_batch(charge: Charge, made: [Correction]) -> Bool {
+  opaque
+  made.first() == :void_charge(charge) and every correction in made[1..] {
+    correction is :void_charge(extra)
+      and not extra.is_for_room()
+      and billing.is_within_a_minute(extra, charge)
+  }
 }
 
 pub spec fn posts_no_refunded_night(made: [Correction], room: Room) -> Bool {
@@ -198,9 +230,12 @@ fn inside(findings: Findings, day: Day) -> List<Guess> {
   claim are_fair(result, findings)
   claim every guess in result { posts_no_refunded_night(guess.corrections, findings.room) }
 
-  guesses = findings.problems.filter_map(problem => billing_slip(findings, problem))
+  slips = findings.problems.filter_map(problem => billing_slip(findings, problem))
+  prove are_fair(slips, findings)
+  guesses = slips
     + findings.room.stays.flat_map(stay => absences(findings, stay) + extensions(findings, stay))
     + bills_after_checkout(findings, day)
+  prove are_fair(guesses, findings)
   without_doubtful(guesses, findings.room, findings.hours)
 }
 
@@ -484,16 +519,34 @@ fn bills_after_checkout(findings: Findings, day: Day) -> List<Guess> {
     :stray(charge) = problem else return none
     if not charge.is_for_room() { return none }
     stay = try findings.last_to_leave_before(charge)
-    misposted = findings.others_lacked(charge, day)
-
-    // A new export may have its rows in another order, which mustn't make the corrections differ.
-    extras = billing.batched_with(charge, misposted, findings.room, findings.hours)
-      .sorted_by(extra => (extra.at, extra.id[..]))
-    Guess {
-      cause: :billed_after_checkout(stay.booking, charge),
-      corrections: voided_with(charge, extras),
-    }
+    billed_after_checkout(findings, stay.booking, charge, findings.others_lacked(charge, day))
   })
+}
+
+fn billed_after_checkout(
+  findings: Findings,
+  booking: Booking,
+  charge: Charge,
+  misposted: [Charge],
+) -> Guess {
+  claim result.cause == :billed_after_checkout(booking, charge)
+  claim voids_only_its_batch(charge, result.corrections)
+  claim if findings.problems.has(:stray(charge)) and charge.is_for_room() {
+    are_no_stays(taken_by(result.corrections), findings.room, findings.hours)
+  }
+
+  var extras = billing.batched_with(charge, misposted, findings.room, findings.hours)
+  spec batch = extras
+
+  // A new export may have its rows in another order, which mustn't make the corrections differ.
+  extras.sort_by(extra => (extra.at, extra.id[..]))
+  prove if charge.is_for_room() {
+    billing.leaves_stays_theirs([charge] + extras, findings.room, findings.hours)
+  } by {
+    billing.taking_more_leaves_theirs(batch, [charge] + extras, findings.room, findings.hours)
+  }
+
+  Guess { cause: :billed_after_checkout(booking, charge), corrections: voided_with(charge, extras) }
 }
 
 // The room's other leftover room charges that an unbilled stay in some room could be waiting for.

@@ -93,15 +93,13 @@ pub fn batched_with(spare: Charge, misposted: [Charge], room: Room, hours: Hours
   }
 
   var deal = Deal(room, hours)
-  unclaimed = deal.charges.filter(extra => {
-    not extra.is_for_room()
-      and is_beside(extra, spare)
-      and not deal.pairing.is_settling(extra)
-      and not deal.pairing.goes_with_a_stay(extra)
-      and not misposted.any(other => is_beside(extra, other))
-  })
+  for extra in copy deal.charges {
+    invariant identical(deal.charges, unreversed(room.charges))
+    invariant identical(deal.pairing, pair_up(room.due_stays(hours), unreversed(room.charges)))
 
-  for extra in unclaimed { deal.owners[extra] = Bill { charge: spare, stay: none } }
+    if not misposted.any(other => is_beside(extra, other)) { deal.give(extra, spare) }
+  }
+
   deal.share_of([spare])
 }
 
@@ -155,6 +153,23 @@ fn Deal.new(room: Room, hours: Hours) -> Deal {
     stays: room.stays.count(stay => stay.is_due(hours)),
     charges,
     pairing,
+  }
+}
+
+// Gives the spare room charge an extra that's beside it, unless that's part of a stay's bill.
+fn Deal.give(edit self, extra: Charge, spare: Charge) {
+  proved require @charges.has(extra)
+  claim identical(@pairing, old @pairing) and identical(@charges, old @charges)
+
+  if extra.is_for_room() or not is_beside(extra, spare) { return }
+  if @pairing.is_settling(extra) or @pairing.goes_with_a_stay(extra) { return }
+  spec before = @owners
+  @owners[extra] = Bill { charge: spare, stay: none }
+  prove every pair in @pairing.pairs {
+    every item: Text {
+      bill = Bill { charge: pair.charge, stay: pair.stay }
+      if owns_one(before, bill, item) { owns_one(@owners, bill, item) }
+    }
   }
 }
 
