@@ -515,12 +515,15 @@ fn bills_after_checkout(findings: Findings, day: Day) -> List<Guess> {
   claim are_fair(result, findings)
 
   if findings.problems.any(problem => problem is :no_booking(_)) { return [] }
-  findings.problems.filter_map(problem => {
+  late = findings.problems.filter_map(problem => {
     :stray(charge) = problem else return none
     if not charge.is_for_room() { return none }
-    stay = try findings.last_to_leave_before(charge)
-    billed_after_checkout(findings, stay.booking, charge, findings.others_lacked(charge, day))
+    ((try findings.last_to_leave_before(charge)).booking, charge)
   })
+
+  if late.is_empty() { return [] }
+  misposted = findings.may_be_misposted(day)
+  late.map(((booking, charge)) => billed_after_checkout(findings, booking, charge, misposted))
 }
 
 fn billed_after_checkout(
@@ -549,18 +552,20 @@ fn billed_after_checkout(
   Guess { cause: :billed_after_checkout(booking, charge), corrections: voided_with(charge, extras) }
 }
 
-// The room's other leftover room charges that an unbilled stay in some room could be waiting for.
-fn Findings.others_lacked(self, charge: Charge, day: Day) -> List<Charge> {
-  @problems.filter_map(problem => {
-    if problem is :stray(other) | :repeated(other)
-        and other != charge
-        and other.is_for_room()
-        and day.rooms.any((_, room) => lacks(mismatches.problems(room, @hours), other)) {
-      other
+// Those of the room's leftover room charges that some unbilled stay lacks. Finding them takes the
+// whole hotel, and only matters if there are several to share extras between.
+fn Findings.may_be_misposted(self, day: Day) -> List<Charge> {
+  spares = @problems.filter_map(problem => {
+    if problem is :stray(charge) | :repeated(charge) and charge.is_for_room() {
+      charge
     } else {
       none
     }
   })
+
+  if spares.size < 2 { return [] }
+  everywhere = mismatches.find(day).map(mismatch => mismatch.problem)
+  spares.filter(charge => lacks(everywhere, charge))
 }
 
 // The last to leave of today's departures at the charge's rate, whose room was then found empty.

@@ -97,7 +97,9 @@ pub fn batched_with(spare: Charge, misposted: [Charge], room: Room, hours: Hours
     invariant identical(deal.charges, unreversed(room.charges))
     invariant identical(deal.pairing, pair_up(room.due_stays(hours), unreversed(room.charges)))
 
-    if not misposted.any(other => is_beside(extra, other)) { deal.give(extra, spare) }
+    if not misposted.any(other => other != spare and is_beside(extra, other)) {
+      deal.give(extra, spare)
+    }
   }
 
   deal.share_of([spare])
