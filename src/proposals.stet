@@ -539,14 +539,11 @@ fn billed_after_checkout(
   }
 
   var extras = billing.batched_with(charge, misposted, findings.room, findings.hours)
-  spec batch = extras
 
   // A new export may have its rows in another order, which mustn't make the corrections differ.
   extras.sort_by(extra => (extra.at, extra.id[..]))
   prove if charge.is_for_room() {
     billing.leaves_stays_theirs([charge] + extras, findings.room, findings.hours)
-  } by {
-    billing.taking_more_leaves_theirs(batch, [charge] + extras, findings.room, findings.hours)
   }
 
   Guess { cause: :billed_after_checkout(booking, charge), corrections: voided_with(charge, extras) }

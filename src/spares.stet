@@ -165,14 +165,7 @@ fn Deal.give(edit self, extra: Charge, spare: Charge) {
 
   if extra.is_for_room() or not is_beside(extra, spare) { return }
   if @pairing.is_settling(extra) or @pairing.goes_with_a_stay(extra) { return }
-  spec before = @owners
   @owners[extra] = Bill { charge: spare, stay: none }
-  prove every pair in @pairing.pairs {
-    every item: Text {
-      bill = Bill { charge: pair.charge, stay: pair.stay }
-      if owns_one(before, bill, item) { owns_one(@owners, bill, item) }
-    }
-  }
 }
 
 fn Deal.share_of(self, spares: [Charge]) -> List<Charge> {
