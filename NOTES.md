@@ -106,9 +106,10 @@
 - Of several such stays it names the last to leave, and of those the first by booking id, as text.
 - It voids the charge and every extra within a minute of it, and leaves the booking as it is. An
   extra that a credit has cancelled, or one of 0.00, needs no voiding.
-- An extra that also goes with a stay, or may be a free or rebilled stay's, is voided only if the
-  charge would take it to another room. The same goes for one that's beside another leftover room
-  charge, while some stay is unbilled at that charge's amount.
+- An extra that also goes with a stay is voided only if it's the charge's share, which it would take
+  to another room. The same goes for one that's beside another leftover room charge, while some stay
+  is unbilled at that charge's amount. One that may be a free or a rebilled stay's is left, as it is
+  by any voided room charge.
 
 ### Answers
 - A departure can be given for the stays in the room's records, which leave out other days' stays.

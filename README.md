@@ -2,9 +2,9 @@
 
 A night audit queue for the terminal. It compares the desk's bookings, housekeeping's reports and
 billing's charges, and proposes explanations that clear several mismatches at once: a room move,
-swapped digits, a charge entered twice or never posted, a no-show, an early departure or an extra
-night. You accept one, request a check or enter what you've found out, and close the day with a
-correction list and handover notes.
+swapped digits, a charge entered twice or never posted, a no-show, an early departure, an extra
+night or a room that was billed after checkout. You accept one, request a check or enter what you've
+found out, and close the day with a correction list and handover notes.
 
     stet build
     tmp/main sample 2027-01-07
@@ -90,6 +90,8 @@ A room charge that's matched to no stay still has the extras that are **beside**
   goes with a stay in the room.
 - Room charges that were posted together take one each of an item, the higher charge the higher
   amount. If there isn't one each, that item stays. So does one that may be a stay's only tax.
+- If it's voided as billed after checkout, it takes every one. But of those that may be another
+  stay's, because that stay was billed in the same minute, it takes only its share, as just above.
 - Posting a room charge or changing its amount works out no tax. The handover asks billing to.
 
 The limit is that a tax posted further from its room charge is taken for an ordinary extra, so it
@@ -122,6 +124,12 @@ Proved, for any records once they've been read:
 - If a room charge is voided as a duplicate or moved as posted to the wrong room, and takes an extra
   that goes with a stay, that stay is left one of that item. That it's left the right one is only
   tested.
+- "Billed after checking out" is offered only for a stray room charge at the named stay's rate, where
+  that stay ended in this day and not in a move, housekeeping found the room empty between the
+  departure and the charge, and the room has no "not booked" mismatch.
+- It voids that charge and extras within a minute of it, does nothing else, and changes the total by
+  just those. It never takes a stay's room charge or the credit that settles it, and if it takes an
+  extra that goes with a stay, that stay is left one of that item.
 - No explanation or answer posts a room charge if a credit has cancelled one of that amount in that
   room.
 - A no-show or an early departure voids nothing, or else that stay's room charge, its credit, and
@@ -161,6 +169,10 @@ of a run that stops with a panic.
 Only tested of answers: the menu, reading what's typed, that a good answer isn't refused, when a room
 charge is posted or a bill voided, that a walk-in's id isn't another day's booking's, that a stay
 that's confirmed as unbilled isn't moved to another room, and which answers a new export drops.
+
+Only tested of a bill after checkout: that it's offered whenever it should be, which of several stays
+it names, that it takes every extra that it should, and that it leaves each stay the right tax, a free
+stay its levy and a misposted bill its extras.
 
 Also only tested: reading the files, which rows are separate stays and which a recorded move, the
 desk's leeway and the ten-minute window, that every real mismatch is found, that a night whose
