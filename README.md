@@ -107,80 +107,97 @@ the rooms that it touches:
 - It leaves each confirmed charge in its room as it was, and a stay that's confirmed as unbilled
   gains no room charge there.
 
-It's proved that no decision skips these checks, even a saved one, and that passing them makes the
-rules true of the whole hotel.
+It's proved that whatever passes these checks keeps both rules for the whole hotel, and that no
+decision, even a saved one, creates a mismatch or breaks a confirmation.
 
-Proved, for any records once they've been read:
-- An explanation that moves a charge doesn't change the day's total by a cent.
-- A charge is called a duplicate only if it has a twin, and the two weren't posted during, or within
-  an hour of, two separate stays. If it's a room charge, the room has enough without it for every
-  stay that owes one. If it goes with a stay, and extras like it go with several, there are enough
-  without it for them all, and each stay that it goes with has another beside its room charge.
+### Proved of guests' bills
+These hold for any records, once they've been read.
+
+Duplicates and stray charges:
+- A charge is called a duplicate only if the room has another of the same item and amount, and the two
+  weren't posted during, or within an hour of, two separate stays.
+- A room charge is called a duplicate only if, without it, the room has one for every stay that owes.
+- Where equal extras go with several stays, one of them is called a duplicate only if there are enough
+  for them all without it, and each stay that it goes with keeps another.
 - A stay's room charge, and the credit that settles it, are never called stray or a duplicate, or
-  moved as posted to the wrong room. Nor is an extra called stray if it goes with a stay, or was
-  posted within an hour of one.
-- A double entry voids just that charge and, if it's a room charge, extras beside it. Each of those
-  leaves another of the same item and amount that goes with a stay.
-- If a room charge is voided as a duplicate or moved as posted to the wrong room, and takes an extra
-  that goes with a stay, that stay is left one of that item. That it's left the right one is only
-  tested.
+  moved as posted to the wrong room.
+- An extra isn't called stray if it goes with a stay, or was posted during or within an hour of one.
+
+Explanations and answers:
+- An explanation that moves a charge doesn't change the day's total by a cent.
+- No explanation or answer posts a room charge if a credit has cancelled one of that amount in that
+  room.
+- A double entry voids just that charge and, if it's a room charge, extras beside it. It takes an
+  extra only if an equal one remains and goes with a stay.
 - "Billed after checking out" is offered only for a stray room charge at the named stay's rate, where
   that stay ended in this day and not in a move, housekeeping found the room empty between the
   departure and the charge, and the room has no "not booked" mismatch.
 - It voids that charge and extras within a minute of it, does nothing else, and changes the total by
-  just those. It never takes a stay's room charge or the credit that settles it, and if it takes an
-  extra that goes with a stay, that stay is left one of that item.
-- No explanation or answer posts a room charge if a credit has cancelled one of that amount in that
-  room.
-- A no-show or an early departure voids nothing, or else that stay's room charge, its credit, and
-  every extra that goes with that stay alone. It voids an extra that also goes with another stay
-  only if that one keeps one of the same item, and it voids nothing else. An early departure voids
-  nothing if the stay still owes its room charge.
-- A move takes only charges that could be voided in that way, and other extras from the guest's time
-  that were posted while nobody else was booked in the room. Those never include one that goes with
+  just those.
+- Neither it nor a void that you enter takes a stay's room charge, or the credit that settles it.
+- If a room charge that's matched to no stay is voided or moved, and takes an extra that goes with a
+  stay, that stay is left one of that item.
+- A no-show, an early departure or a departure that you enter voids either nothing or that stay's
+  bill: its room charge, its credit, and every extra that goes with that stay alone. It voids an extra
+  that also goes with another stay only if that stay keeps one of the item. It voids nothing if the
+  stay still owes its room charge.
+- A guest who is moved to another room takes only charges from that bill, and other extras from their
+  time in the room. Such an extra was posted while nobody else was booked there, and doesn't go with
   another stay alone.
-- A departure that you enter voids only what an early departure may. A void never takes a stay's room
-  charge or the credit that settles it, and if a voided room charge takes an extra that goes with a
-  stay, that stay is left one of that item. No other answer voids or moves a charge.
-- The rules above rest on these three, which are proved too:
-  - The stays that owe a room charge are the ones that NOTES.md names.
-  - A credit reverses just one charge, of the same item and amount, and it isn't left standing with
-    an earlier charge that it would reverse.
-  - No room charge or credit is matched twice, and a stay goes without a room charge only if none is
-    left. No stay and room charge fit each other better, by amount and then by time, than both fit
-    what they were given. A charge that a credit brings to the rate counts as a perfect fit.
+- No answer but a departure or a void takes away a charge.
+
+The rules above rest on these, which are proved too:
+- The stays that owe a room charge are the ones that NOTES.md names.
+- A credit reverses just one charge, of the same item and amount. If there's an earlier one left for
+  it to reverse, it does.
+- No room charge or credit is matched twice, and a stay goes without a room charge only if none is
+  left.
+- No stay and room charge would both fit better with each other than with their matches, by amount
+  and then by time. A charge that a credit brings to the rate counts as a perfect fit.
+
+**These rules don't prove that each guest ends with the right bill.** A charge doesn't say whose it
+is, so they go by how charges are matched, which may not be what billing meant. REVIEWS.md has a wrong
+bill for each of these gaps:
+- They protect a stay's extras only if it has a room charge in that room. A free stay's levy isn't
+  covered. Nor is the tax of a bill that was posted to the wrong room: if it's within a minute of
+  another guest's room charge, it counts as that guest's alone.
+- A stay that keeps "one of that item" may keep the wrong one, such as another guest's discount.
+- A room charge that's posted may name a different guest from the one whose mismatch it clears.
+
+### Proved of the night's work
 - Saving an answer clears just the mismatches that were worked out for it beforehand, and changes the
-  total by just its corrections. Putting those on the screen is only tested.
+  total by just its corrections.
 - The closing total is the opening total plus the corrections of the explanations and answers. The
-  correction list that's saved at closing has one CSV row for each of them, and its `change` column
+  correction list that's saved at closing has one CSV row for each correction, and its `change` column
   adds up to that difference.
-- With one cutoff, the rule that picks a charge's hotel day picks exactly one. That the files are read
-  by that rule is only tested.
+- With one cutoff, the rule that picks a charge's hotel day picks exactly one.
 - The day closes only if every mismatch that remains in the corrected records has a check requested,
   or is confirmed. No decision confirms a mismatch but your answer to that one.
-- No later decision erases a department's check. Listing it in the handover is only tested.
+- No later decision erases a department's check.
 - The screen takes up a decision only after saving it, with the night's cutoff, has succeeded, and
   the program saves no file but its decisions and its two documents.
 
-A charge doesn't say whose it is, so "that stay's" means the one that it's matched to. Where two
-bills look alike, no proof can say that the match is what billing meant. The proofs also say nothing
-of a run that stops with a panic.
+The proofs say nothing of a run that stops with a panic.
 
-Only tested of answers: the menu, reading what's typed, that a good answer isn't refused, when a room
-charge is posted or a bill voided, that a walk-in's id isn't another day's booking's, that a stay
-that's confirmed as unbilled isn't moved to another room, and which answers a new export drops.
+### Only tested
+- **Reading:** the files, that their charges are put in hotel days by the rule above, which rows are
+  separate stays and which a recorded move, and which cutoff a run uses.
+- **Mismatches:** the desk's leeway and the ten-minute window, that every real mismatch is found, that
+  a night whose records agree has an empty queue, and which of several equal charges a credit reverses
+  or settles.
+- **Explanations:** that the right one is found and comes first, that accepting applies the one on the
+  screen, that a correction doesn't repeat billing's own adjustment or void a tax that has lost its
+  room charge, that a move or a voided room charge leaves behind nothing that it should take, and
+  which room charge gets which of two shared taxes.
+- **A bill after checkout:** that it's offered whenever it should be, which of several stays it names,
+  that it takes every extra that it should, and that it leaves each stay the right tax, a misposted
+  bill its extras and a free stay a levy of the same amount.
+- **Answers:** the menu, reading what's typed, that a good answer isn't refused, when a room charge is
+  posted or a bill voided, that a walk-in's id isn't another day's booking's, and that a stay that's
+  confirmed as unbilled isn't moved to another room.
+- **Saving and showing:** what's on the screen, the words in both documents, that the handover lists
+  each check, that undo takes back just the last decision, which decisions a new export drops, that
+  the saved files' names aren't the exports', and recovery from a crash or a failing disk.
 
-Only tested of a bill after checkout: that it's offered whenever it should be, which of several stays
-it names, that it takes every extra that it should, and that it leaves each stay the right tax, a free
-stay its levy and a misposted bill its extras.
-
-Also only tested: reading the files, which rows are separate stays and which a recorded move, the
-desk's leeway and the ten-minute window, that every real mismatch is found, that a night whose
-records agree has an empty queue, which of several equal charges a credit reverses or settles, that
-a correction doesn't repeat billing's own adjustment or void a tax that has lost its room charge,
-that the right explanation is found and comes first, that a move or a voided room charge leaves
-behind nothing that it should take, which room charge gets which of two shared taxes, that undo
-takes back just the last decision, which cutoff a run uses, the words on the screen and in both
-documents, that the saved files' names aren't the exports', and recovery from a crash or a failing
-disk. Many of those tests use generated nights, with taxes, partial credits, recorded moves, and
-times on and a second past the edge of each window.
+Many of those tests use generated nights, with taxes, partial credits, recorded moves, and times on
+and a second past the edge of each window.
