@@ -501,3 +501,30 @@ test "a bill after checkout is dropped once the exports lack it" with scenarios 
       .ends_with("Accepted, but dropped when the records changed\n- {after_checkout}\n")
   })
 }
+
+const bo_at_129 = "B2,Bo,108,night,2027-01-07 19:45,2027-01-08 11:00,129\n"
+const cy_in_305 = "B3,Cy,305,night,2027-01-07 16:00,2027-01-08 11:00,99\n"
+
+fn refunded_night() -> Text {
+  charge("R1", "02:00", "room,129") + charge("K1", "02:20", "room,-129")
+}
+
+test "a night that's refunded and billed lower isn't raised to its rate again" with scenarios {
+  at_the_hotel(() => {
+    lower = charge("R2", "02:21", "room,99")
+    export(bo_at_129, "", lower)
+    sitting("", ["Wrong rate posted in 108"])
+    export(bo_at_129, "", refunded_night() + lower)
+    sitting("", ["Bo is billed 99.00, not 129.00", "No explanation fits"])
+    sitting("rcJo\ry", ["All clear", "total 99.00"])
+  })
+}
+
+test "another guest's charge isn't raised in place of a refunded night" with scenarios {
+  (other, reports, keys, total) =
+    each((cy_in_305, "", "aja", "198.00"), (ann, report("15:00", "empty"), "a", "99.00"))
+  at_the_hotel(() => {
+    export(bo_at_129 + other, reports, refunded_night() + charge("R2", "02:00", "room,99"))
+    sitting(keys, ["Queue: 1 open", "108  wrong rate", "No explanation fits", "total {total}"])
+  })
+}
