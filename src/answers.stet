@@ -82,7 +82,7 @@ pub fn judge(day: Day, answer: Answer) -> Verdict {
     fix.from == answer.mismatch.room
       and day.rooms.get(fix.from) is some(room)
       and proposals.takes_no_others(cause, fix.corrections, room, day.hours)
-      and proposals.posts_no_refunded_night(fix.corrections, room)
+      and proposals.bills_no_refunded_night(fix.corrections, room)
   }
 
   // Only a confirmation confirms anything. It covers one mismatch, and changes no record.

@@ -59,7 +59,7 @@ pub fn offer(day: Day, mismatch: Mismatch) -> List<Explanation> {
   claim every offered in result {
     fix = offered.proposal.fix
     day.rooms.get(fix.from) is some(room)
-      and proposals.posts_no_refunded_night(fix.corrections, room)
+      and proposals.bills_no_refunded_night(fix.corrections, room)
   }
 
   // An explanation that moves a charge doesn't change the day's total by a cent.
@@ -97,7 +97,7 @@ pub fn recheck(day: Day, proposal: Proposal) -> Explanation? {
 spec fn is_fair(proposal: Proposal, day: Day) -> Bool {
   day.rooms.get(proposal.fix.from) is some(room)
     and proposals.is_fair(proposal.cause, proposal.fix.corrections, room, day.hours)
-    and proposals.posts_no_refunded_night(proposal.fix.corrections, room)
+    and proposals.bills_no_refunded_night(proposal.fix.corrections, room)
 }
 
 // Every proposal that touches this room.

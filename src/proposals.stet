@@ -105,9 +105,21 @@ pub spec fn voids_only_its_batch(charge: Charge, made: [Correction]) -> Bool {
   }
 }
 
-pub spec fn posts_no_refunded_night(made: [Correction], room: Room) -> Bool {
+// None of them makes a charge of an amount that billing has refunded for this room.
+pub spec fn bills_no_refunded_night(made: [Correction], room: Room) -> Bool {
   every correction in made {
-    if correction is :post_charge(booking, _) { not billing.has_refund(room.charges, booking.rate) }
+    match correction {
+      :post_charge(booking, _) => not billing.has_refund(room.charges, booking.rate)
+      :change_amount(_, amount) => not billing.has_refund(room.charges, amount)
+      :move_charge(_)
+        | :move_report(_)
+        | :move_stay(_, _)
+        | :change_departure(_, _)
+        | :cancel_stay(_)
+        | :void_charge(_)
+        | :strike_report(_)
+        | :add_stay(_) => true
+    }
   }
 }
 
@@ -193,7 +205,7 @@ pub fn between(source: Findings, target: Findings, day: Day) -> List<Proposal> {
     proposal.fix.from == source.number
       and proposal.fix.confirms is none
       and is_fair(proposal.cause, proposal.fix.corrections, source.room, source.hours)
-      and posts_no_refunded_night(proposal.fix.corrections, source.room)
+      and bills_no_refunded_night(proposal.fix.corrections, source.room)
   }
 
   guesses = if source.number == target.number {
@@ -228,7 +240,7 @@ pub fn is_digit_swap(a: Str, b: Str) -> Bool {
 
 fn inside(findings: Findings, day: Day) -> List<Guess> {
   claim are_fair(result, findings)
-  claim every guess in result { posts_no_refunded_night(guess.corrections, findings.room) }
+  claim every guess in result { bills_no_refunded_night(guess.corrections, findings.room) }
 
   slips = findings.problems.filter_map(problem => billing_slip(findings, problem))
   prove are_fair(slips, findings)
@@ -242,7 +254,7 @@ fn inside(findings: Findings, day: Day) -> List<Guess> {
 // A guess could clear its mismatch and still leave a guest's bill wrong. Those need a check.
 fn without_doubtful(guesses: [Guess], room: Room, hours: Hours) -> List<Guess> {
   claim every kept in result {
-    guesses.has(kept) and posts_no_refunded_night(kept.corrections, room)
+    guesses.has(kept) and bills_no_refunded_night(kept.corrections, room)
   }
 
   charges = billing.unreversed(room.charges)
@@ -258,7 +270,7 @@ fn without_doubtful(guesses: [Guess], room: Room, hours: Hours) -> List<Guess> {
 }
 
 pub fn undoes_a_refund(made: [Correction], room: Room) -> Bool {
-  claim result == not posts_no_refunded_night(made, room)
+  claim result == not bills_no_refunded_night(made, room)
 
   made.any(
     each => each is :post_charge(booking, _) and billing.is_refunded(booking.rate, room.charges)
