@@ -59,7 +59,8 @@
   that charge isn't lowered, and neither is voided without the other. But a duplicate credit against
   a room charge that already comes to its rate may be.
 - No room charge is posted, as never posted or for a guest who stayed on, if a credit has cancelled
-  one of that stay's rate in that room. The mismatch stays in the queue, for a check.
+  one of that stay's rate in that room. Nor is another charge there changed to that rate, up or down.
+  The mismatch stays in the queue, for a check or an answer.
 - A leftover room charge may be a top-up, if it and a stay's charge are together within the rate. So
   it isn't voided, and the stay's charge isn't raised.
 - Two rows of one booking and guest, where one ends as the next begins, are a recorded room move.

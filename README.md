@@ -125,8 +125,8 @@ Duplicates and stray charges:
 
 Explanations and answers:
 - An explanation that moves a charge doesn't change the day's total by a cent.
-- No explanation or answer posts a room charge if a credit has cancelled one of that amount in that
-  room.
+- If a credit has cancelled a room charge, no explanation or answer posts one of that amount in that
+  room, or changes another charge there to it.
 - A double entry voids just that charge and, if it's a room charge, extras beside it. It takes an
   extra only if an equal one remains and goes with a stay.
 - "Billed after checking out" is offered only for a stray room charge at the named stay's rate, where

@@ -272,9 +272,11 @@ fn without_doubtful(guesses: [Guess], room: Room, hours: Hours) -> List<Guess> {
 pub fn undoes_a_refund(made: [Correction], room: Room) -> Bool {
   claim result == not bills_no_refunded_night(made, room)
 
-  made.any(
-    each => each is :post_charge(booking, _) and billing.is_refunded(booking.rate, room.charges)
-  )
+  made.any(correction => match correction {
+    :post_charge(booking, _) => billing.is_refunded(booking.rate, room.charges)
+    :change_amount(_, amount) => billing.is_refunded(amount, room.charges)
+    else => false
+  })
 }
 
 fn billing_slip(findings: Findings, problem: Problem) -> Guess? {
