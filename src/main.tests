@@ -528,3 +528,30 @@ test "another guest's charge isn't raised in place of a refunded night" with sce
     sitting(keys, ["Queue: 1 open", "108  wrong rate", "No explanation fits", "total {total}"])
   })
 }
+
+test "a refund after checkout doesn't show that the guest stayed on" with scenarios {
+  (refund, total) = each(("minibar,-8", "total -8.00"), ("room,-30", "total -30.00"))
+  at_the_hotel(() => {
+    export(ann, "", charge("K1", "14:00", refund))
+    sitting("", ["Queue: 1 open", "No explanation fits"])
+    sitting("rcJo\ry", ["All clear", total])
+  })
+}
+
+test "a guest who was seen to stay on accounts for a refund too" with scenarios {
+  at_the_hotel(() => {
+    export(ann, report("21:00", "occupied"), charge("K1", "14:00", "minibar,-8"))
+    sitting("", ["Ann stayed on in 108", "Clears 2 mismatches"])
+    sitting("a", ["All clear", "total 91.00"])
+  })
+}
+
+test "a refund in a vacant room doesn't show that a missing guest is there" with scenarios {
+  // An empty room is reason enough to suspect swapped digits, but only after a no-show.
+  (vacant, offered) = each(("410", "explanation 1 of 2"), ("180", "explanation 1 of 3"))
+  at_the_hotel(() => {
+    refund = charge("K1", "21:00", "minibar,-8", room: vacant)
+    export(bo_at_129, report("22:00", "empty"), charge("R1", "02:00", "room,129") + refund)
+    sitting("", ["No-show: Bo never came to 108", offered])
+  })
+}
