@@ -21,10 +21,21 @@ pub spec fn Explanation.keeps_confirmations(self, day: Day) -> Bool {
   corrections.apply(day, @proposal.fix) is some(fixed) and confirmations.stand(day, fixed)
 }
 
+// If it puts a guest in a room, it accounts for something other than money that was paid back.
+spec fn Explanation.rests_on_no_refund(self) -> Bool {
+  grounds = @clears.filter(each => not (each.problem is :stray(charge) and charge.amount < 0))
+  match @proposal.cause {
+    :room_move(_) => grounds.any(each => each.room == @proposal.fix.to)
+    :stayed_on(_) | :swapped_booking(_) => not grounds.is_empty()
+    else => true
+  }
+}
+
 // The explanations that clear this mismatch, with the one that clears the most first.
 pub fn offer(day: Day, mismatch: Mismatch) -> List<Explanation> {
   claim every offered in result { offered.is_sound(day) and offered.clears.has(mismatch) }
   claim every offered in result { offered.keeps_confirmations(day) }
+  claim every offered in result { offered.rests_on_no_refund() }
 
   // Two separate stays in one room aren't treated as duplicates.
   claim every offered in result {
@@ -81,7 +92,9 @@ pub fn recheck(day: Day, proposal: Proposal) -> Explanation? {
   }
 
   claim if result is some(checked) {
-    checked.keeps_confirmations(day) and proposal.fix.confirms is none
+    checked.keeps_confirmations(day)
+      and checked.rests_on_no_refund()
+      and proposal.fix.confirms is none
   }
 
   fix = proposal.fix
@@ -149,6 +162,8 @@ fn cleared(day: Day, number: Str, fixed: records.Room) -> List<Mismatch>? {
 // Any guest could have moved to any free room, so a move has to account for something in both. And
 // a mistyped charge alone is no reason to think that the guest is in another room.
 fn Explanation.has_evidence(self) -> Bool {
+  claim if result and not @clears.is_empty() { @rests_on_no_refund() }
+
   fix = @proposal.fix
   match @proposal.cause {
     :room_move(_) =>
