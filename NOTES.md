@@ -32,6 +32,7 @@
 16. "Billed after checking out" is offered only where housekeeping found the room empty between the
     guest's departure and the charge.
 17. Accepting it changes the total by just the charges that it lists.
+18. No explanation takes a refund as proof that somebody was in a room.
 
 ## Other rules
 - Times are on the hotel's wall clock, and a change to or from summer time is ignored.
@@ -76,6 +77,8 @@
 - A duplicate room charge needs a check if an extra that it would take has been partly credited.
 - A room move is proposed only if the old room was found empty, and the new one has a report or a
   charge that nobody accounts for. A mistyped booking needs more evidence than a charge.
+- A negative amount is no evidence that a guest stayed on, moved in or was booked under the wrong
+  number, and doesn't give a move its time. Such an explanation may still clear it.
 - An early departure voids nothing if the shortened stay still owes its room charge.
 - When a stay's room charge is voided or moves with it, so do the credit that settles it and the
   extras that go with that stay. But a move leaves the extras that were posted while the guest was
@@ -84,8 +87,9 @@
   higher amount if their times allow it. If there isn't one each, none that could be another stay's
   is voided, and a move goes by their time. Room charges with a gap of over two minutes between them
   share separately.
-- Explanations that clear more come first. Of equals, one inside a room comes before one between
-  swapped numbers, and then the rest. A tie is pointed out.
+- Explanations that clear more come first, not counting a refund that's no evidence for them. Of
+  equals, one inside a room comes before one between swapped numbers, and then the rest. A tie is
+  pointed out.
 - A check covers the mismatches that its room has at the time. They can still be explained later.
   Each department's request stands. The screen names each, and the handover lists the mismatch once
   under each. Undo takes back only the last request, even one that repeats an earlier one.

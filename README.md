@@ -127,6 +127,8 @@ Explanations and answers:
 - An explanation that moves a charge doesn't change the day's total by a cent.
 - If a credit has cancelled a room charge, no explanation or answer posts one of that amount in that
   room, or changes another charge there to it.
+- A guest is said to have stayed on, moved or been booked under the wrong number only if that clears
+  something other than a stray refund. For a move, that's in the new room.
 - A double entry voids just that charge and, if it's a room charge, extras beside it. It takes an
   extra only if an equal one remains and goes with a stay.
 - "Billed after checking out" is offered only for a stray room charge at the named stay's rate, where

@@ -31,7 +31,7 @@ spec fn Explanation.rests_on_no_refund(self) -> Bool {
   }
 }
 
-// The explanations that clear this mismatch, with the one that clears the most first.
+// The explanations that clear this mismatch, with the one that has the most evidence first.
 pub fn offer(day: Day, mismatch: Mismatch) -> List<Explanation> {
   claim every offered in result { offered.is_sound(day) and offered.clears.has(mismatch) }
   claim every offered in result { offered.keeps_confirmations(day) }
@@ -159,27 +159,36 @@ fn cleared(day: Day, number: Str, fixed: records.Room) -> List<Mismatch>? {
   before.filter(mismatch => not after.has(mismatch))
 }
 
+// The mismatches that speak for it. Money that's paid back doesn't show that anyone is in a room.
+fn Explanation.evidence(self) -> List<Mismatch> {
+  if @proposal.cause is not :stayed_on(_) | :room_move(_) | :swapped_booking(_) { return @clears }
+  @clears.filter(each => not each.problem.is_refund())
+}
+
 // Any guest could have moved to any free room, so a move has to account for something in both. And
 // a mistyped charge alone is no reason to think that the guest is in another room.
 fn Explanation.has_evidence(self) -> Bool {
-  claim if result and not @clears.is_empty() { @rests_on_no_refund() }
+  claim if result { @rests_on_no_refund() }
 
-  fix = @proposal.fix
+  (fix, evidence) = (@proposal.fix, @evidence())
   match @proposal.cause {
     :room_move(_) =>
-      @clears.any(each => each.room == fix.from) and @clears.any(each => each.room == fix.to)
-    :swapped_booking(_) => @clears.any(
+      evidence.any(each => each.room == fix.from) and evidence.any(each => each.room == fix.to)
+    :swapped_booking(_) => evidence.any(
       each => each.problem is :no_booking(_) | :found_empty(_, _) | :double_booked(_, _)
     )
-    else => true
+    else => not evidence.is_empty()
   }
 }
 
-// Keeps one explanation for each cause: the first that was proposed of those that clear the most.
+// Keeps one explanation for each cause: the first that was proposed of those with the most
+// evidence, and then of those that clear the most.
 fn best_first(found: [Explanation]) -> List<Explanation> {
   claim every kept in result { found.has(kept) }
 
-  ranked = found.sorted_by(each => (-each.clears.size, remoteness(each.proposal.fix)))
+  ranked = found.sorted_by(
+    each => (-each.evidence().size, remoteness(each.proposal.fix), -each.clears.size)
+  )
   var best = List<Explanation>(), seen = Set<(Cause, Text, Text)>()
   for explanation in ranked {
     fix = explanation.proposal.fix

@@ -548,7 +548,7 @@ test "a guest who was seen to stay on accounts for a refund too" with scenarios 
 
 test "a refund in a vacant room doesn't show that a missing guest is there" with scenarios {
   // An empty room is reason enough to suspect swapped digits, but only after a no-show.
-  (vacant, offered) = each(("410", "explanation 1 of 2"), ("180", "explanation 1 of 3"))
+  (vacant, offered) = each(("410", "explanation 1 of 2"), ("180", "explanation 1 of 4"))
   at_the_hotel(() => {
     refund = charge("K1", "21:00", "minibar,-8", room: vacant)
     export(bo_at_129, report("22:00", "empty"), charge("R1", "02:00", "room,129") + refund)

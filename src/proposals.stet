@@ -611,7 +611,7 @@ fn Findings.times_missed(self, stay: Stay) -> List<Moment> {
 fn Findings.signs_of_a_guest(self) -> List<Moment> {
   @problems.filter_map(problem => match problem {
     :no_booking(report) => report.at
-    :stray(charge) => charge.at
+    :stray(charge) if not problem.is_refund() => charge.at
     else => none
   })
 }
