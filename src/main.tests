@@ -555,3 +555,21 @@ test "a refund in a vacant room doesn't show that a missing guest is there" with
     sitting("", ["No-show: Bo never came to 108", offered])
   })
 }
+
+const di_by_day = "B4,Di,108,day,2027-01-07 09:00,2027-01-07 14:00,99\n"
+
+test "a walk-in's bill isn't a second entry of the daytime guest's" with scenarios {
+  bills = charge("R1", "09:00", "room,99")
+    + charge("T1", "09:00", "tax,9.90")
+    + charge("R2", "21:00", "room,99")
+    + charge("T2", "21:00", "tax,9.90")
+  at_the_hotel(() => {
+    export(di_by_day, report("15:00", "empty") + report("22:00", "occupied"), bills)
+    sitting("", ["Queue: 3 open", "Occupied at 22:00", "No explanation fits"])
+    sitting("j", ["A second entry of room charge 99.00 (R2)", "No explanation fits"])
+    sitting("jj", ["No stay accounts for tax 9.90 (T2)", "No explanation fits"])
+    sitting("rwEd\rnight\r21:00\r07:00\r99\rJo\ry", ["All clear", "total 217.80"])
+    sitting("ursJo\ry", ["Charge entered twice in 108"])
+    sitting("a", ["All clear", "total 108.90"])
+  })
+}
