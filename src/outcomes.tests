@@ -2,14 +2,21 @@
 import ./corrections
 import ./drawn
 import ./explanations { Explanation }
-import ./fixtures { ann, credit, day_of, empty, room_charge, stay }
+import ./fixtures { ann, at, credit, day_of, empty, occupied, room_charge, stay, tax }
 import ./mismatches
 import ./proposals { Cause }
-import ./records { Amount, Charge, Day, Room, Stay }
+import ./records { Amount, Charge, Day, Money, Room, Stay }
 
 fn bo() -> Stay { stay("Bo", :night, "19:45", "08 11:00", 129) }
 
 fn cy() -> Stay { stay("Cy", :night, "16:00", "08 11:00", 99) }
+
+fn di() -> Stay { stay("Di", :day, "09:00", "14:00", 99) }
+
+// A room charge, and its tax of a tenth.
+fn bill(id: Str, rate: Amount, time: Str = "02:00") -> List<Charge> {
+  [room_charge("R{id}", rate, time), tax("T{id}", Money.units(rate.units / 10), time)]
+}
 
 // What's offered for any of the day's mismatches.
 fn offers(day: Day) -> List<Explanation> {
@@ -54,9 +61,57 @@ test "on a drawn night, no refund anywhere puts a guest in a room" (night: drawn
   for number, _ in day.rooms {
     for hours in 0..24 by 3 {
       var refunded = copy day
-      at = day.hours.start + 1h * hours
-      refunded.rooms[number].charges.push(Charge { id: "K1", at, item: "minibar", amount: -8 })
+      given = day.hours.start + 1h * hours
+      refunded.rooms[number].charges.push(Charge {
+        id: "K1",
+        at: given,
+        item: "minibar",
+        amount: -8,
+      })
+
       expect placed.has_all(guests_placed(refunded))
     }
   }
+}
+
+test "whatever is entered twice, guests on each side of an empty room keep a night and its tax" {
+  (first, vacant, second) = each(
+    ("09:00", "15:00", "21:00"),
+    ("09:00", "15:00", "15:00"),
+    ("09:00", "15:00", "16:30"),
+    ("13:58", "14:01", "14:05"),
+  )
+  (hers, walk_ins) = (bill("1", 99, first), bill("2", 99, second))
+  again: List<Charge> =
+    each([], bill("3", 99, first), bill("3", 99, second), bill("3", 99, "17:30"))
+  var room = Room { stays: [di()], reports: [empty(vacant), occupied("18:00")] }
+  room.charges = hers + walk_ins.first_items(if again.is_empty() { 2 } else { each(1, 2) }) + again
+  if each(false, true) {
+    room.stays.push(stay("Eve", :night, "23:00", "08 11:00", 99))
+    room.charges += bill("4", 99)
+  }
+
+  if each(false, true) { room.charges.reverse() }
+  for ending in endings(day_of([("108", room)])) {
+    for posted in room.charges {
+      expect ending.room("108").charges
+        .any(kept => kept.item == posted.item and side(kept, vacant) == side(posted, vacant))
+    }
+  }
+}
+
+// Whether it was posted before the room was found empty, for the walk-in, or in the night's batch.
+fn side(charge: Charge, vacant: Str) -> Int {
+  Int(charge.at >= at(vacant)) + Int(charge.at >= at("02:00"))
+}
+
+test "a double entry is still offered unless an empty room, and then a walk-in, come between" {
+  (again, reports) = each(
+    ("09:05", [empty("15:00"), occupied("22:00")]),
+    ("21:00", [occupied("16:00"), empty("17:00")]),
+    ("21:00", [empty("21:01"), occupied("22:00")]),
+    ("21:00", [empty("08:00"), occupied("22:00")]),
+  )
+  room = Room { stays: [di()], reports, charges: bill("1", 99, "09:00") + bill("2", 99, again) }
+  expect endings(day_of([("108", room)])).all(ending => ending.total() == 108.90)
 }
