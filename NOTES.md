@@ -75,6 +75,9 @@
   charge leaves one that's also beside a reversed room charge. It then also leaves equal ones that
   are beside it, if a stay is free.
 - A duplicate room charge needs a check if an extra that it would take has been partly credited.
+- A room charge or its extras aren't voided as entered twice if the room was found empty between it
+  and the charge that it repeats, and is "not booked" after that report. A charge repeats the last
+  like it so far, or else the next. A report at the very time of just one of the two is between them.
 - A room move is proposed only if the old room was found empty, and the new one has a report or a
   charge that nobody accounts for. A mistyped booking needs more evidence than a charge.
 - A negative amount is no evidence that a guest stayed on, moved in or was booked under the wrong

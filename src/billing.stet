@@ -181,6 +181,29 @@ fn follows_closely(second: Charge, first: Charge) -> Bool {
   }
 }
 
+// Whether the room fell vacant between this room charge, or extra of one, and what it repeats.
+pub fn Pairing.repeats_across(
+  self,
+  charge: Charge,
+  vacancies: [Moment],
+  charges: [Charge],
+  stays: [Stay],
+) -> Bool {
+  if not charges.any(other => other.is_for_room() and is_beside(charge, other)) { return false }
+  spares = @surplus.filter(spare => not charge.is_for_room() and is_beside(charge, spare))
+  (spares + [charge]).any(entry => {
+    first = original_of(entry, charges, stays) else return false
+    (from, until) = (min(first.at, entry.at), max(first.at, entry.at))
+    from < until and vacancies.any(at => from <= at <= until)
+  })
+}
+
+// The charge that this one repeats is the last like it so far, or else the next.
+fn original_of(charge: Charge, charges: [Charge], stays: [Stay]) -> Charge? {
+  twins = charges.filter(other => are_twins(stays, other, charge))
+  twins.min_by(twin => (twin.at > charge.at, (twin.at - charge.at).micros().abs()))
+}
+
 pub fn is_beside(extra: Charge, room_charge: Charge) -> Bool {
   room_charge.at - batch_window <= extra.at <= room_charge.at + batch_window
 }

@@ -248,25 +248,44 @@ fn inside(findings: Findings, day: Day) -> List<Guess> {
     + findings.room.stays.flat_map(stay => absences(findings, stay) + extensions(findings, stay))
     + bills_after_checkout(findings, day)
   prove are_fair(guesses, findings)
-  without_doubtful(guesses, findings.room, findings.hours)
+  without_doubtful(guesses, findings)
 }
 
 // A guess could clear its mismatch and still leave a guest's bill wrong. Those need a check.
-fn without_doubtful(guesses: [Guess], room: Room, hours: Hours) -> List<Guess> {
+fn without_doubtful(guesses: [Guess], findings: Findings) -> List<Guess> {
   claim every kept in result {
-    guesses.has(kept) and bills_no_refunded_night(kept.corrections, room)
+    guesses.has(kept) and bills_no_refunded_night(kept.corrections, findings.room)
   }
 
+  (room, hours) = (findings.room, findings.hours)
   charges = billing.unreversed(room.charges)
   pairing = billing.pair_up(room.due_stays(hours), charges)
   stays = room.stays.count(stay => stay.is_due(hours))
+  vacancies = findings.vacancies_before_a_walk_in()
   guesses.filter(guess => {
     may_be_anothers =
       guess.cause is :entered_twice(extra) and pairing.is_one_per_stay(extra, charges, stays)
+    may_be_a_walk_ins = guess.cause is :entered_twice(_)
+      and not vacancies.is_empty()
+      and guess.corrections.any(
+        each => each is :void_charge(charge)
+          and pairing.repeats_across(charge, vacancies, charges, room.stays)
+      )
     not may_be_anothers
+      and not may_be_a_walk_ins
       and not undoes_a_refund(guess.corrections, room)
       and not adjustments.interfere(guess.corrections, charges, pairing)
   })
+}
+
+// When the room was found empty, with somebody who isn't booked seen there afterwards.
+fn Findings.vacancies_before_a_walk_in(self) -> List<Moment> {
+  vacant = @room.reports.filter(report => {
+    report.state is :empty
+      and @problems.any(problem => problem is :no_booking(seen) and seen.at > report.at)
+  })
+
+  vacant.map(report => report.at)
 }
 
 pub fn undoes_a_refund(made: [Correction], room: Room) -> Bool {
@@ -391,7 +410,7 @@ fn Findings.movable_charges(self) -> List<Charge> {
   }
 
   slips = @problems.filter_map(problem => billing_slip(self, problem))
-  voidable = Set.of(without_doubtful(slips, @room, @hours).map(guess => guess.cause))
+  voidable = Set.of(without_doubtful(slips, self).map(guess => guess.cause))
   @problems.filter_map(problem => match problem {
     :stray(charge) => charge
     :repeated(charge) if charge.is_for_room() or voidable.has(:entered_twice(charge)) => charge
