@@ -573,3 +573,41 @@ test "a walk-in's bill isn't a second entry of the daytime guest's" with scenari
     sitting("a", ["All clear", "total 108.90"])
   })
 }
+
+const two_crews = """
+  A,Crew A,502,crew,2027-01-07 06:15,2027-01-07 17:00,89
+  B,Crew B,502,crew,2027-01-07 19:00,2027-01-08 14:00,89
+  """
+
+test "a charge at one crew's check-in isn't the last crew's" with scenarios {
+  at_the_hotel(() => {
+    export(two_crews, "", charge("R1", "19:00", "room,89", room: "502"))
+    sitting("", ["Queue: 1 open", "Crew A isn't billed", "to 502 for Crew A"])
+    expect handover_after("a").contains("total 178.00")
+  })
+}
+
+test "each unbilled crew has one explanation, which bills that crew" with scenarios {
+  (keys, first, second) = each(("", "A", "B"), ("j", "B", "A"))
+  at_the_hotel(() => {
+    export(two_crews, "", "")
+    sitting(keys, ["1 of 1", "Crew {first} isn't billed", "to 502 for Crew {first}"])
+    sitting("{keys}a", ["Queue: 1 open", "Crew {second} isn't billed", "for Crew {second}"])
+    sitting("a", ["All clear", "total 178.00"])
+  })
+}
+
+test "two crews that are billed in one batch have an empty queue" with scenarios {
+  at_the_hotel(() => {
+    batch = ["R1", "R2"].map(id => charge(id, "02:00", "room,89", room: "502"))
+    export(two_crews, "", batch.join(""))
+    sitting("", ["All clear", "total 178.00"])
+  })
+}
+
+test "one crew's departure doesn't post a charge that clears the other's mismatch" with scenarios {
+  at_the_hotel(() => {
+    export(two_crews, "", "")
+    sitting("rdj\r2027-01-08 13:00\rJo\r", ["Refused. This mismatch would remain"])
+  })
+}
