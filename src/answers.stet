@@ -85,6 +85,8 @@ pub fn judge(day: Day, answer: Answer) -> Verdict {
       and proposals.bills_no_refunded_night(fix.corrections, room)
   }
 
+  claim if result is :allowed(shown) { shown.posts_for_no_other() }
+
   // Only a confirmation confirms anything. It covers one mismatch, and changes no record.
   claim if result is :allowed(shown) {
     fix = shown.proposal.fix

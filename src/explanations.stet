@@ -21,6 +21,18 @@ pub spec fn Explanation.keeps_confirmations(self, day: Day) -> Bool {
   corrections.apply(day, @proposal.fix) is some(fixed) and confirmations.stand(day, fixed)
 }
 
+// A room charge that it posts is for each guest whose bill it says it puts right.
+pub spec fn Explanation.posts_for_no_other(self) -> Bool {
+  every correction in @proposal.fix.corrections {
+    every mismatch in @clears {
+      if correction is :post_charge(payer, _)
+          and mismatch.problem is :unbilled(named) | :wrong_rate(named, _) {
+        payer == named
+      }
+    }
+  }
+}
+
 // If it puts a guest in a room, it accounts for something other than money that was paid back.
 spec fn Explanation.rests_on_no_refund(self) -> Bool {
   grounds = @clears.filter(each => not (each.problem is :stray(charge) and charge.amount < 0))
@@ -35,7 +47,9 @@ spec fn Explanation.rests_on_no_refund(self) -> Bool {
 pub fn offer(day: Day, mismatch: Mismatch) -> List<Explanation> {
   claim every offered in result { offered.is_sound(day) and offered.clears.has(mismatch) }
   claim every offered in result { offered.keeps_confirmations(day) }
-  claim every offered in result { offered.rests_on_no_refund() }
+  claim every offered in result {
+    offered.rests_on_no_refund() and offered.posts_for_no_other()
+  }
 
   // Two separate stays in one room aren't treated as duplicates.
   claim every offered in result {
@@ -94,6 +108,7 @@ pub fn recheck(day: Day, proposal: Proposal) -> Explanation? {
   claim if result is some(checked) {
     checked.keeps_confirmations(day)
       and checked.rests_on_no_refund()
+      and checked.posts_for_no_other()
       and proposal.fix.confirms is none
   }
 

@@ -86,11 +86,32 @@ spec fn Pairing.is_stable(self) -> Bool {
   }
 }
 
+// A stay gets a room charge from outside its own times only if each stay at the same rate that it
+// was posted during has one from its own times, or at a better price.
+spec fn Pairing.follows_the_desk(self) -> Bool {
+  every pair in @pairs {
+    if pair.credit is none and not pair.stay.covers(pair.charge.at) {
+      (every stay in @unbilled { not has_first_call(stay, pair) }) and every other in @pairs {
+        if has_first_call(other.stay, pair) {
+          other.stay.covers(other.charge.at)
+            or other.credit is not none
+            or (other.comes_to_rate() and not pair.comes_to_rate())
+        }
+      }
+    }
+  }
+}
+
+spec fn has_first_call(stay: Stay, pair: Pair) -> Bool {
+  stay.booking.rate == pair.stay.booking.rate and stay.from <= pair.charge.at <= stay.until
+}
+
 // Gives each due stay one room charge. Those are often posted in one batch at night, long after a
 // daytime guest has gone, so the amount counts for more than the time.
 pub fn pair_up(due: [Stay], charges: [Charge]) -> Pairing {
   claim result.accounts_for(due, charges)
   claim result.credits_settle() and result.is_stable()
+  claim result.follows_the_desk()
   claim result.unbilled.is_empty() or result.surplus.is_empty()
 
   var pairing = Pairing {

@@ -1,8 +1,9 @@
 // How guests' bills come out, whichever explanations are accepted and in whatever order.
+import ./billing
 import ./corrections
 import ./drawn
 import ./explanations { Explanation }
-import ./fixtures { ann, at, credit, day_of, empty, occupied, room_charge, stay, tax }
+import ./fixtures { ann, at, credit, day_of, empty, occupied, room_charge, stay, tax, today }
 import ./mismatches
 import ./proposals { Cause }
 import ./records { Amount, Charge, Day, Money, Room, Stay }
@@ -114,4 +115,56 @@ test "a double entry is still offered unless an empty room, and then a walk-in, 
   )
   room = Room { stays: [di()], reports, charges: bill("1", 99, "09:00") + bill("2", 99, again) }
   expect endings(day_of([("108", room)])).all(ending => ending.total() == 108.90)
+}
+
+fn crew_a() -> Stay { stay("Crew A", :crew, "06:15", "17:00", 89) }
+
+fn crew_b(arrives: Str = "19:00") -> Stay { stay("Crew B", :crew, arrives, "01:00", 89) }
+
+fn expect_each_is_billed_for_itself(day: Day) {
+  for mismatch in mismatches.find(day) {
+    :unbilled(booking) = mismatch.problem else continue
+    [offered] = explanations.offer(day, mismatch) else panic("there should be just one")
+    expect offered.clears == [mismatch]
+    expect offered.proposal.fix.corrections is [:post_charge(payer, _)] and payer == booking
+    expect_each_is_billed_for_itself(after(day, offered))
+  }
+}
+
+test "however stays at one rate follow each other, each is offered its own missing charge" {
+  var second = crew_b(each("16:00", "17:00", "17:01", "19:00", "20:01"))
+  if each(false, true) { second.booking.arrives = at("07:00") }  // It began in another room.
+  var stays: List<Stay> = [crew_a(), second]
+  if each(false, true) { stays.push(stay("Crew C", :crew, "01:00", "08 09:00", 89)) }
+  if each(false, true) { stays.reverse() }
+  expect_each_is_billed_for_itself(day_of([("502", Room { stays })]))
+}
+
+test "of stays at one rate, a room charge at any price is for the one that it was posted during" {
+  (guest, time) = each((crew_a(), "06:15"), (crew_a(), "17:00"), (crew_b(), "19:00"))
+  (amount, is_credited) = each<(Amount, Bool)>((89, false), (70, false), (109, true))
+  var stays: List<Stay> = [crew_a(), crew_b()]
+  var charges: List<Charge> = [room_charge("R1", amount, time)]
+  if is_credited { charges.push(credit("K1", 20, "20:00")) }
+
+  // The other crew may be billed too, outside both their times.
+  if each(false, true) {
+    charges.push(room_charge("R2", 89, each("18:30", "02:00", "04:00")))
+  }
+
+  // A dearer stay's rate is what the credited crew was charged.
+  if is_credited and each(false, true) {
+    stays.push(stay("Eve", :day, "03:00", "04:00", 109))
+    charges.push(room_charge("R3", 109))
+  }
+
+  if each(false, true) { stays.reverse() }
+  if each(false, true) { charges.reverse() }
+  pairs = billing.pair_up(stays, charges).pairs
+  own = pairs.first_where(pair => pair.charge.id == "R1") else panic("it's left over")
+
+  // The amount comes first, so a crew keeps a charge at its rate that's near it alone.
+  is_outbid = amount != 89
+    and charges.any(it => it.id == "R2" and stays.filter(each => each.may_cover(it.at)) == [guest])
+  expect own.stay == guest or is_outbid
 }
