@@ -33,6 +33,7 @@
     guest's departure and the charge.
 17. Accepting it changes the total by just the charges that it lists.
 18. No explanation takes a refund as proof that somebody was in a room.
+19. A room charge that's posted is for the guest whose mismatch it clears.
 
 ## Other rules
 - Times are on the hotel's wall clock, and a change to or from summer time is ignored.
@@ -46,6 +47,11 @@
   goes to a cheaper stay with a credit only if more stays then come to their rates. In a room with
   more than three stays or three credits, not every such match may be tried, so a stay that's been
   rightly credited may need a check.
+- Of stays at the same rate, a room charge belongs first to one that it was posted during, by the
+  desk's times as written, both ends included. But the amount still comes first, so a stay keeps a
+  charge at its rate that's near it alone, and leaves one at a wrong price to the other.
+- If one unbilled stay lies wholly within another at the same rate, it may have no explanation until
+  the other is billed, since its charge would be matched to that one.
 - An extra needs a guest in the room at its time, unless it goes with a stay, as README.md describes.
 - An extra is a duplicate if the same item and amount was posted up to ten minutes before it, unless
   it's the one that a stay may have. No two charges are duplicates if their times could put them in
@@ -124,6 +130,7 @@
 - A departure posts or voids only this day's room charge, however many nights it adds or takes away.
 - A departure or a walk-in is refused if it would post a refunded night. A departure or a void is
   refused if billing may have adjusted what it would void.
+- An answer is refused if it would post for one guest, and clear another's "unbilled" or "wrong rate".
 - A walk-in's id is made from its room and arrival, as in W108-20270107-2000. It gains a number if
   any other booking has it, even one that's exported for another day.
 - A struck report is a correction of 0.00. A confirmation has no correction.

@@ -127,6 +127,8 @@ Explanations and answers:
 - An explanation that moves a charge doesn't change the day's total by a cent.
 - If a credit has cancelled a room charge, no explanation or answer posts one of that amount in that
   room, or changes another charge there to it.
+- An explanation or an answer that posts a room charge for one guest clears no other guest's
+  "unbilled" or "wrong rate".
 - A guest is said to have stayed on, moved or been booked under the wrong number only if that clears
   something other than a stray refund. For a move, that's in the new room.
 - A double entry voids just that charge and, if it's a room charge, extras beside it. It takes an
@@ -156,6 +158,9 @@ The rules above rest on these, which are proved too:
   left.
 - No stay and room charge would both fit better with each other than with their matches, by amount
   and then by time. A charge that a credit brings to the rate counts as a perfect fit.
+- A room charge that no credit settles goes to a stay that it wasn't posted during only if each stay
+  at that rate that it was posted during has a charge from its own time, a settled one, or one at a
+  better price.
 
 **These rules don't prove that each guest ends with the right bill.** A charge doesn't say whose it
 is, so they go by how charges are matched, which may not be what billing meant. REVIEWS.md has a wrong
@@ -164,7 +169,6 @@ bill for each of these gaps:
   covered. Nor is the tax of a bill that was posted to the wrong room: if it's within a minute of
   another guest's room charge, it counts as that guest's alone.
 - A stay that keeps "one of that item" may keep the wrong one, such as another guest's discount.
-- A room charge that's posted may name a different guest from the one whose mismatch it clears.
 
 ### Proved of the night's work
 - Saving an answer clears just the mismatches that were worked out for it beforehand, and changes the

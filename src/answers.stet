@@ -35,6 +35,7 @@ pub type Objection =
   | is_confirmed(Problem)
   | may_be_adjusted
   | was_refunded
+  | would_bill_another
 
 pub type Verdict = allowed(Explanation) | refused(List<Objection>)
 
@@ -116,6 +117,7 @@ pub fn judge(day: Day, answer: Answer) -> Verdict {
 
   explanation = explanations.try_out(day, Proposal { cause: :answered(answer), fix })
     else panic("it clears its mismatch, creates none and breaks no confirmation")
+  if explanation.bills_another() { return :refused([:would_bill_another]) }
   :allowed(explanation)
 }
 
@@ -160,7 +162,11 @@ fn departure(stay: Stay, at: Moment, findings: Findings) -> List<Correction> {
     posting(changed, stays, findings)
   } else {
     folio = findings.folio(stay)
-    voiding(folio.for_room + folio.share)
+    bill = folio.for_room + folio.share
+    refund = voiding(bill)
+    spec taken = proposals.taken_by([Correction.change_departure(stay, at)] + refund)
+    proof proposals.a_refund_has_no_order(bill, taken, stay, findings.room, findings.hours)
+    refund
   }
 
   [Correction.change_departure(stay, at)] + billed
@@ -183,13 +189,15 @@ fn unused_id(day: Day, number: Str, arrives: Moment) -> Text {
 // Posts the room charge that this stay lacks, if it does once the room has these stays. One that it
 // could only have by leaving another stay unbilled isn't its own.
 fn posting(stay: Stay, stays: [Stay], findings: Findings) -> List<Correction> {
+  claim result is [] | [:post_charge(_, _)]
+
   charges = billing.unreversed(findings.room.charges)
   before = billing.pair_up(findings.room.due_stays(findings.hours), charges)
   after = billing.pair_up(Room { stays }.due_stays(findings.hours), charges)
   takes_anothers = not before.pairs.any(pair => pair.stay.booking == stay.booking)
     and after.unbilled.any(other => not before.unbilled.has(other))
   if not after.unbilled.has(stay) and not takes_anothers { return [] }
-  [:post_charge(stay.booking, findings.time_to_post(stay.from))]
+  [:post_charge(stay.booking, findings.time_to_post(stay.booking, stay.from, stays))]
 }
 
 // The room charge comes first. A new export may have its rows in another order, which mustn't make

@@ -169,6 +169,13 @@ test "a departure doesn't bill a free night" {
     == :refused([:is_confirmed(unbilled)])
 }
 
+test "a departure doesn't post for one guest to clear another's mismatch" {
+  (di, eve) = (stay("Di", :day, "09:00", "17:00"), stay("Eve", :day, "15:30", "22:00"))
+  night = night_in(Room { stays: [di, eve], charges: [room_charge("R1", time: "16:00")] })
+  expect verdict(night, :unbilled(eve.booking), :departure(di, at("14:00")))
+    == :refused([:would_bill_another])
+}
+
 test "a departure is dropped if it would now be refused, or have other corrections" {
   room = Room { stays: [ann()], reports: [occupied("21:00")] }
   night = answered(night_in(room), :no_booking(room.reports[0]), :departure(ann(), at("09 10:00")))

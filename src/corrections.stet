@@ -117,6 +117,10 @@ pub fn preview(day: Day, fix: Fix) -> (Room, Room)? {
   (source, joined(try day.rooms.get(fix.to), moved))
 }
 
+pub fn posted_for(booking: Booking, at: Moment) -> Charge {
+  Charge { id: "audit-{booking.id}", at, item: records.room_item, amount: booking.rate }
+}
+
 fn joined(room: Room, moved: Room) -> Room {
   Room {
     stays: room.stays + moved.stays,
@@ -154,14 +158,7 @@ fn correct(edit room: Room, correction: Correction, edit moved: Room) -> Bool {
     :change_departure(stay, at) => room.stays[room.stays.find(stay) else return false].until = at
     :cancel_stay(stay) => _ = room.stays.remove(room.stays.find(stay) else return false)
     :void_charge(charge) => _ = room.charges.remove(room.charges.find(charge) else return false)
-    :post_charge(booking, at) => {
-      room.charges.push(Charge {
-        id: "audit-{booking.id}",
-        at,
-        item: records.room_item,
-        amount: booking.rate,
-      })
-    }
+    :post_charge(booking, at) => room.charges.push(posted_for(booking, at))
     :change_amount(charge, amount) => {
       room.charges[room.charges.find(charge) else return false].amount = amount
     }

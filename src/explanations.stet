@@ -93,10 +93,12 @@ pub fn offer(day: Day, mismatch: Mismatch) -> List<Explanation> {
     if fix.corrections.any(correction => correction is :move_charge(_)) {
       corrections.apply(day, fix) is some(fixed) and fixed.cents() == day.cents()
     }
+  } by {
+    a_fair_move_costs_nothing(offered, day)
   }
 
   sound = proposed_for(day, mismatch.room).filter_map(proposal => try_out(day, proposal))
-  best_first(sound.filter(each => each.clears.has(mismatch) and each.has_evidence()))
+  best_first(sound.filter(each => each.clears.has(mismatch) and each.is_plausible()))
 }
 
 // Returns none unless this day's records bear the proposal out.
@@ -119,13 +121,22 @@ pub fn recheck(day: Day, proposal: Proposal) -> Explanation? {
   }
 
   explanation = try try_out(day, proposal)
-  if explanation.has_evidence() { explanation } else { none }
+  if explanation.is_plausible() { explanation } else { none }
 }
 
 spec fn is_fair(proposal: Proposal, day: Day) -> Bool {
   day.rooms.get(proposal.fix.from) is some(room)
     and proposals.is_fair(proposal.cause, proposal.fix.corrections, room, day.hours)
     and proposals.bills_no_refunded_night(proposal.fix.corrections, room)
+}
+
+proof fn a_fair_move_costs_nothing(offered: Explanation, day: Day) {
+  require is_fair(offered.proposal, day) and offered.is_sound(day)
+
+  spec fix = offered.proposal.fix
+  claim if fix.corrections.any(correction => correction is :move_charge(_)) {
+    corrections.apply(day, fix) is some(fixed) and fixed.cents() == day.cents()
+  }
 }
 
 // Every proposal that touches this room.
@@ -172,6 +183,18 @@ fn cleared(day: Day, number: Str, fixed: records.Room) -> List<Mismatch>? {
   after = Set.of(mismatches.in_room(number, fixed, day.hours))
   if not Set.of(before).has_all(after) { return none }
   before.filter(mismatch => not after.has(mismatch))
+}
+
+fn Explanation.is_plausible(self) -> Bool { @has_evidence() and not @bills_another() }
+
+// A charge doesn't say whose it is, so one that's posted for one guest may be matched to another.
+pub fn Explanation.bills_another(self) -> Bool {
+  claim result or @posts_for_no_other()
+
+  @proposal.fix.corrections.any(correction => {
+    :post_charge(payer, _) = correction else return false
+    @clears.any(each => each.problem is :unbilled(named) | :wrong_rate(named, _) and named != payer)
+  })
 }
 
 // The mismatches that speak for it. Money that's paid back doesn't show that anyone is in a room.

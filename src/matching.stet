@@ -66,23 +66,26 @@ spec fn Pairing.credits_settle(self) -> Bool {
   }
 }
 
-// How badly a room charge fits a stay. The amount counts for more than the time.
-spec fn misfit(stay: Stay, charge: Charge) -> Int {
-  2 * Int(charge.amount != stay.booking.rate) + Int(not stay.may_cover(charge.at))
+// How badly a room charge fits one of the due stays. The amount counts for more than the time, and
+// the desk's own times only tell apart stays at the same rate.
+spec fn misfit(stay: Stay, charge: Charge, due: [Stay]) -> Int {
+  has_equal = any other in due { other != stay and other.booking.rate == stay.booking.rate }
+  3 * Int(charge.amount != stay.booking.rate)
+    + if not stay.may_cover(charge.at) { 2 } else { Int(has_equal and not stay.covers(charge.at)) }
 }
 
-spec fn Pair.misfit(self) -> Int {
-  if @credit is none { misfit(@stay, @charge) } else { 0 }
+spec fn Pair.misfit(self, due: [Stay]) -> Int {
+  if @credit is none { misfit(@stay, @charge, due) } else { 0 }
 }
 
 // No stay and room charge fit each other better than both of them fit what they were given.
-spec fn Pairing.is_stable(self) -> Bool {
+spec fn Pairing.is_stable(self, due: [Stay]) -> Bool {
   every pair in @pairs {
     (every other in @pairs {
-      misfit(pair.stay, other.charge) >= min(pair.misfit(), other.misfit())
+      misfit(pair.stay, other.charge, due) >= min(pair.misfit(due), other.misfit(due))
     })
-      and (every charge in @surplus { misfit(pair.stay, charge) >= pair.misfit() })
-      and (every stay in @unbilled { misfit(stay, pair.charge) >= pair.misfit() })
+      and (every charge in @surplus { misfit(pair.stay, charge, due) >= pair.misfit(due) })
+      and (every stay in @unbilled { misfit(stay, pair.charge, due) >= pair.misfit(due) })
   }
 }
 
@@ -106,12 +109,21 @@ spec fn has_first_call(stay: Stay, pair: Pair) -> Bool {
   stay.booking.rate == pair.stay.booking.rate and stay.from <= pair.charge.at <= stay.until
 }
 
+proof fn a_stable_pairing_follows_the_desk(pairing: Pairing, due: [Stay]) {
+  require pairing.is_stable(due)
+  require every stay: Stay { pairing.times_listed(stay) == due.count_of(stay) }
+  claim pairing.follows_the_desk()
+
+  prove every stay in pairing.unbilled { due.has(stay) }
+  prove every pair in pairing.pairs { pairing.times_listed(pair.stay) > 0 and due.has(pair.stay) }
+}
+
 // Gives each due stay one room charge. Those are often posted in one batch at night, long after a
 // daytime guest has gone, so the amount counts for more than the time.
 pub fn pair_up(due: [Stay], charges: [Charge]) -> Pairing {
   claim result.accounts_for(due, charges)
-  claim result.credits_settle() and result.is_stable()
-  claim result.follows_the_desk()
+  claim result.credits_settle() and result.is_stable(due)
+  claim result.follows_the_desk() by { a_stable_pairing_follows_the_desk(result, due) }
   claim result.unbilled.is_empty() or result.surplus.is_empty()
 
   var pairing = Pairing {
@@ -121,20 +133,20 @@ pub fn pair_up(due: [Stay], charges: [Charge]) -> Pairing {
     unused_credits: charges.filter(charge => charge.amount < 0),
   }
 
-  if pairing.unused_credits.is_empty() { return completed(pairing) }
+  if pairing.unused_credits.is_empty() { return completed(pairing, due) }
 
   // Of two equal credits, the one that's left over has to be the one that `is_repeat` would name.
   pairing.unused_credits.sort_by(credit => (credit.at, credit.id[..]))
 
   // A charge at one stay's rate may be a cheaper stay's that has been credited. So if a stay is
   // left off its rate that some charge would pay, the credits are tried first.
-  var best = completed(pairing)
+  var best = completed(pairing, due)
   if not best.off_rate().any(stay => pairing.could_pay(stay)) { return best }
   for way in take ways_to_settle(pairing) {
-    invariant best.rearranges(pairing) and best.credits_settle() and best.is_stable()
+    invariant best.rearranges(pairing) and best.credits_settle() and best.is_stable(due)
     invariant best.unbilled.is_empty() or best.surplus.is_empty()
 
-    other = completed(way)
+    other = completed(way, due)
     if other.off_rate().size < best.off_rate().size { best = other }
   }
 
@@ -188,7 +200,9 @@ fn Pairing.settled(self, stay: Stay, credit: Charge) -> Pairing? {
     next.rearranges(self) and (next.is_all_credited() or not @is_all_credited())
   }
 
-  index = try @surplus.find_where(charge => settles(credit, charge, stay))
+  index = try @surplus.find_where(
+    charge => settles(credit, charge, stay) and not @is_anothers_first(charge, stay)
+  )
   var way = self
   way.pairs.push(Pair {
     stay: way.unbilled.remove(try @unbilled.find(stay)),
@@ -199,17 +213,32 @@ fn Pairing.settled(self, stay: Stay, credit: Charge) -> Pairing? {
   way
 }
 
-fn completed(take way: Pairing) -> Pairing {
+// It was posted during another waiting stay at this one's rate, and not during this one.
+fn Pairing.is_anothers_first(self, charge: Charge, stay: Stay) -> Bool {
+  not stay.covers(charge.at)
+    and @unbilled.any(other => other.booking.rate == stay.booking.rate and other.covers(charge.at))
+}
+
+fn completed(take way: Pairing, due: [Stay]) -> Pairing {
   claim result.rearranges(old way)
-  claim if (old way).is_all_credited() { result.credits_settle() and result.is_stable() }
+  claim if (old way).is_all_credited() { result.credits_settle() and result.is_stable(due) }
   claim result.unbilled.is_empty() or result.surplus.is_empty()
 
-  way.pair(:exact, in_time: true)
-  way.pair(:exact, in_time: false)
-  way.pair(:credited, in_time: true)
-  way.pair(:credited, in_time: false)
-  way.pair(:any_price, in_time: true)
-  way.pair(:any_price, in_time: false)
+  way.pair(:exact, :during, due)
+
+  // Of stays at one rate, one that may yet get a charge from its own time chooses last.
+  way.unbilled.sort_by(
+    stay => shares_its_rate(stay, due) and way.surplus.any(charge => stay.covers(charge.at))
+  )
+
+  way.pair(:exact, :near, due)
+  way.pair(:exact, :any_time, due)
+  way.pair(:credited, :during, due)
+  way.pair(:credited, :near, due)
+  way.pair(:credited, :any_time, due)
+  way.pair(:any_price, :during, due)
+  way.pair(:any_price, :near, due)
+  way.pair(:any_price, :any_time, due)
 
   way
 }
@@ -217,31 +246,46 @@ fn completed(take way: Pairing) -> Pairing {
 // How a room charge has to compare with a stay's rate.
 type Price = exact | credited | any_price
 
+// When it has to be posted. The desk's leeway counts as `near` for a stay that shares its rate, and
+// as `during` for any other.
+type Timing = during | near | any_time
+
+fn shares_its_rate(stay: Stay, due: [Stay]) -> Bool {
+  due.any(other => other != stay and other.booking.rate == stay.booking.rate)
+}
+
+fn Timing.allows(self, charge: Charge, stay: Stay, due: [Stay]) -> Bool {
+  match self {
+    :during if shares_its_rate(stay, due) => stay.covers(charge.at)
+    :during | :near => stay.may_cover(charge.at)
+    :any_time => true
+  }
+}
+
 // The worst misfit of the pairs that a pass makes.
-spec fn worst_misfit(price: Price, in_time: Bool) -> Int {
+spec fn worst_misfit(price: Price, timing: Timing) -> Int {
   match price {
-    :exact => Int(not in_time)
+    :exact => Int(timing)
     :credited => 0
-    :any_price => 2 + Int(not in_time)
+    :any_price => 3 + Int(timing)
   }
 }
 
-spec fn misfits_by(stays: [Stay], charges: [Charge], least: Int) -> Bool {
+spec fn misfits_by(stays: [Stay], charges: [Charge], least: Int, due: [Stay]) -> Bool {
   every stay in stays {
-    every charge in charges { misfit(stay, charge) >= least }
+    every charge in charges { misfit(stay, charge, due) >= least }
   }
 }
 
-// With `in_time`, the charge also has to be posted while the guest may be in the room.
-fn Pairing.pair(edit self, price: Price, in_time: Bool) {
-  spec worst = worst_misfit(price, in_time)
-  proved require misfits_by(@unbilled, @surplus, worst)
+fn Pairing.pair(edit self, price: Price, timing: Timing, due: [Stay]) {
+  spec worst = worst_misfit(price, timing)
+  proved require misfits_by(@unbilled, @surplus, worst, due)
   claim @rearranges(old self)
   claim if (old self).credits_settle() { @credits_settle() }
-  claim if (old self).is_stable() { @is_stable() }
+  claim if (old self).is_stable(due) { @is_stable(due) }
   claim every stay in @unbilled { (old @unbilled).has(stay) }
   claim every charge in @surplus { (old @surplus).has(charge) }
-  claim price is :credited or misfits_by(@unbilled, @surplus, worst + 1)
+  claim price is :credited or misfits_by(@unbilled, @surplus, worst + 1, due)
 
   spec waiting = @unbilled
   for done, stay in replace(edit @unbilled, []) {
@@ -250,13 +294,13 @@ fn Pairing.pair(edit self, price: Price, in_time: Bool) {
     }
 
     invariant @has_charges_of(old self)
-    invariant if (old self).is_stable() {
+    invariant if (old self).is_stable(due) {
       every pair in @pairs {
         (every other in @pairs {
-          misfit(pair.stay, other.charge) >= min(pair.misfit(), other.misfit())
+          misfit(pair.stay, other.charge, due) >= min(pair.misfit(due), other.misfit(due))
         })
-          and (every charge in @surplus { misfit(pair.stay, charge) >= pair.misfit() })
-          and (every each in waiting { misfit(each, pair.charge) >= pair.misfit() })
+          and (every charge in @surplus { misfit(pair.stay, charge, due) >= pair.misfit(due) })
+          and (every each in waiting { misfit(each, pair.charge, due) >= pair.misfit(due) })
       }
     }
 
@@ -264,7 +308,7 @@ fn Pairing.pair(edit self, price: Price, in_time: Bool) {
     invariant every charge in @surplus { (old @surplus).has(charge) }
 
     found = @surplus.find_where(
-      charge => (not in_time or stay.may_cover(charge.at)) and @has_price(charge, stay, price)
+      charge => timing.allows(charge, stay, due) and @has_price(charge, stay, price)
     )
 
     if found is some(index) {

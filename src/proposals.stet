@@ -179,6 +179,21 @@ spec fn is_refund(taken: [Charge], stay: Stay, room: Room, hours: Hours) -> Bool
     and every charge in taken { pairing.is_own(charge, stay, taken, charges) }
 }
 
+pub proof fn a_refund_has_no_order(
+  bill: [Charge],
+  taken: [Charge],
+  stay: Stay,
+  room: Room,
+  hours: Hours,
+) {
+  require every charge: Charge { taken.has(charge) == bill.has(charge) }
+  claim if is_refund(bill, stay, room, hours) { is_refund(taken, stay, room, hours) }
+
+  charges = billing.unreversed(room.charges)
+  pairing = billing.pair_up(room.due_stays(hours), charges)
+  billing.taking_fewer_is_fair(pairing, stay, taken, bill, charges)
+}
+
 spec fn may_move_with(taken: [Charge], stay: Stay, room: Room, hours: Hours) -> Bool {
   opaque
   charges = billing.unreversed(room.charges)
@@ -303,7 +318,9 @@ fn billing_slip(findings: Findings, problem: Problem) -> Guess? {
     :repeated(charge) => double_entry(findings, charge)
     :unbilled(booking) => Guess {
       cause: :never_posted(booking),
-      corrections: [:post_charge(booking, findings.time_to_post(booking.arrives))],
+      corrections: [
+        :post_charge(booking, findings.time_to_post(booking, booking.arrives, findings.room.stays)),
+      ],
     }
     :wrong_rate(booking, charge) => Guess {
       cause: :wrong_amount(booking, charge),
@@ -313,13 +330,19 @@ fn billing_slip(findings: Findings, problem: Problem) -> Guess? {
   }
 }
 
-// A stay's room charge is posted as it begins, unless it could then be matched to a stay that's
-// confirmed as unbilled.
-pub fn Findings.time_to_post(self, begins: Moment) -> Moment {
+// A stay's room charge is posted as it begins, or once any stay that's confirmed as unbilled has
+// left. If it would then be matched to another of these `stays`, it waits until it wouldn't.
+pub fn Findings.time_to_post(self, booking: Booking, begins: Moment, stays: [Stay]) -> Moment {
   at = max(begins, @hours.start)
   free =
     @room.stays.filter(stay => stay.may_cover(at) and @room.confirmed.has(:unbilled(stay.booking)))
-  free.map(stay => stay.latest_departure() + 1m).max() else at
+  usual = free.map(stay => stay.latest_departure() + 1m).max() else at
+  changes = Set.of(stays.flat_map(stay => [stay.from, stay.until + 1m])).keys()
+  due = Room { stays }.due_stays(@hours)
+  ([usual] + changes.filter(time => time > at).sorted()).first_where(time => {
+    charges = billing.unreversed(copy @room.charges + [corrections.posted_for(booking, time)])
+    billing.pair_up(due, charges).pairs.any(pair => pair.stay.booking == booking)
+  }) else usual
 }
 
 fn double_entry(findings: Findings, charge: Charge) -> Guess {

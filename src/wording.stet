@@ -74,6 +74,7 @@ pub fn refusal(objections: [Objection], hours: Hours) -> Text {
     :is_confirmed(found) => "It would change what you confirmed as billed: {problem(found, hours)}."
     :may_be_adjusted => "Billing may have adjusted this bill already, by a credit or a top-up."
     :was_refunded => "It would post a room charge that billing has refunded."
+    :would_bill_another => "It would charge one guest, and clear another's mismatch."
   })
 
   "Refused. {reasons.join("\n")}"
