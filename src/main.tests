@@ -611,3 +611,50 @@ test "one crew's departure doesn't post a charge that clears the other's mismatc
     sitting("rdj\r2027-01-08 13:00\rJo\r", ["Refused. This mismatch would remain"])
   })
 }
+
+fn two_bills() -> Text {
+  charge("R1", "02:00", "room,129")
+    + charge("T1", "02:00", "tax,12.90")
+    + charge("R2", "02:00", "room,99")
+    + charge("T2", "02:00", "tax,9.90")
+}
+
+// The correction list's instructions, whichever was accepted first.
+fn instructions() -> List<Text> {
+  correction_rows().map(row => "{row.split(',').get(1) else ""}".replace(`"`, "")).sorted()
+}
+
+test "a no-show or a departure leaves a misposted bill its tax, in either order" with scenarios {
+  (arrives, keys, stay_change) = each(
+    ("07 19:45", "a", "Mark Bo (B2) in 108 as a no-show"),
+    ("06 19:45", "rd11:00\rJo\ry", "Set the departure of Bo (B2) from 108 to 11:00"),
+  )
+  at_the_hotel(() => {
+    guests = bo_at_129.replace("07 19:45", arrives) + cy_in_305
+    export(guests, report("22:00", "empty"), two_bills())
+    expect handover_after(each("{keys}a", "ja{keys}")).contains("total 108.90")
+    expected: List<Text> = [
+      stay_change,
+      "Void room charge 129.00 (R1) in 108",
+      "Void tax 12.90 (T1) in 108",
+      "Move room charge 99.00 (R2) from 108 to 305",
+      "Move tax 9.90 (T2) from 108 to 305",
+    ]
+    expect instructions() == expected.sorted()
+  })
+}
+
+test "a room move leaves a bill after checkout its tax, in either order" with scenarios {
+  at_the_hotel(() => {
+    seen = report("22:05", "occupied").replace("108", "210")
+    export(ann + bo_at_129, report("15:00", "empty") + report("22:00", "empty") + seen, two_bills())
+    expect handover_after(each("aa", "jaa")).contains("total 141.90")
+    expect instructions() == [
+      "Move Bo (B2) from 108 to 210 as of 22:00",
+      "Move room charge 129.00 (R1) from 108 to 210",
+      "Move tax 12.90 (T1) from 108 to 210",
+      "Void room charge 99.00 (R2) in 108",
+      "Void tax 9.90 (T2) in 108",
+    ]
+  })
+}
