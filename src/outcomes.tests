@@ -3,7 +3,7 @@ import ./billing
 import ./corrections
 import ./drawn
 import ./explanations { Explanation }
-import ./fixtures { ann, at, credit, day_of, empty, occupied, room_charge, stay, tax, today }
+import ./fixtures { ann, at, credit, day_of, empty, levy, occupied, room_charge, stay, tax, today }
 import ./mismatches
 import ./proposals { Cause }
 import ./records { Amount, Charge, Day, Money, Room, Stay }
@@ -167,4 +167,70 @@ test "of stays at one rate, a room charge at any price is for the one that it wa
   is_outbid = amount != 89
     and charges.any(it => it.id == "R2" and stays.filter(each => each.may_cover(it.at)) == [guest])
   expect own.stay == guest or is_outbid
+}
+
+// The endings in which Bo moved or never came, and a spare bill is moved or voided as one.
+fn true_endings(day: Day, has_moved: Bool) -> List<Day> {
+  offered = offers(day).filter(each => match each.proposal.cause {
+    :no_show(_) => not has_moved
+    :room_move(_) | :wrong_room(_) | :billed_after_checkout(_, _) => true
+    else => false
+  })
+
+  if offered.is_empty() { return [day] }
+  offered.flat_map(each => true_endings(after(day, each), has_moved))
+}
+
+fn prices(charges: [Charge]) -> List<(Text, Amount)> {
+  charges.map(charge => (charge.item, charge.amount)).sorted()
+}
+
+// Bo's room is found empty, and he's seen in 210 if he has moved.
+fn without_bo(has_moved: Bool, room: Room, next_door: Room = Room {}) -> Day {
+  day_of([
+    ("108", Room { ..room, stays: room.stays + [bo()], reports: room.reports + [empty("22:00")] }),
+    ("210", Room { reports: if has_moved { [occupied("22:05")] } else { [] } }),
+    ("305", next_door),
+  ])
+}
+
+type Other = misposted | after_checkout | by_day
+
+test "whoever else is billed with a guest who has gone, each bill ends whole in any order" {
+  (has_moved, other) = (each(false, true), each(Other.all))
+  rate = each<Amount>(99, 159)
+  (his_time, their_time) = each(
+    ("02:00", "02:00"),
+    ("02:00", "02:01"),
+    ("02:00", "01:59"),
+    ("02:00", "02:10"),
+    ("20:00", "20:00"),
+  )
+  his = bill("1", 129, his_time) + [levy("L1", his_time)]
+  theirs = bill("2", rate, their_time) + [levy("L2", their_time)]
+  var room = Room { reports: [empty("15:00")], charges: each(his + theirs, theirs + his) }
+  var next_door = Room {}
+  match other {
+    :misposted => next_door.stays.push(stay("Cy", :night, "16:00", "08 11:00", rate))
+    :after_checkout => room.stays.push(stay("Ann", :night, "06 18:00", "10:00", rate))
+    :by_day => room.stays.push(stay("Di", :day, "09:00", "14:00", rate))
+  }
+
+  for ending in true_endings(without_bo(has_moved, room, next_door), has_moved) {
+    expect mismatches.find(ending) == []
+    kept: List<Charge> = if has_moved { his } else { [] }
+    expect prices(ending.room("210").charges) == prices(kept)
+    left: List<Charge> = if other is :after_checkout { [] } else { theirs }
+    expect prices(ending.room("108").charges + ending.room("305").charges) == prices(left)
+  }
+}
+
+test "a guest who has gone leaves the taxes if two bills don't have one each" {
+  taxes: List<Charge> =
+    each([tax("T1", 12.90)], [tax("T2")], [tax("T1", 12.90), tax("T2"), tax("T3", 2)])
+  charges = taxes + [room_charge("R1"), room_charge("R2", 99)]
+  day = without_bo(each(false, true), Room { stays: each([], [di()]), charges })
+  best = offers(day)[0]
+  expect best.proposal.cause is :no_show(_) | :room_move(_)
+  expect after(day, best).room("108").charges == taxes + [room_charge("R2", 99)]
 }

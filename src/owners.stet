@@ -6,20 +6,23 @@ pub spec fn Pairing.is_extra(self, charge: Charge) -> Bool {
   not charge.is_for_room() and every pair in @pairs { pair.credit != charge }
 }
 
-spec fn Pairing.goes_with_one_stay(self, extra: Charge) -> Bool {
-  @pairs.count(pair => is_within_a_minute(extra, pair.charge)) == 1
+// How many room charges are within a minute of it, whether they're matched to a stay or not.
+spec fn Pairing.bills_near(self, extra: Charge) -> Int {
+  @pairs.count(pair => is_within_a_minute(extra, pair.charge))
+    + @surplus.count(spare => is_within_a_minute(extra, spare))
 }
 
-spec fn keeps_one(pair: Pair, item: Str, taken: [Charge], charges: [Charge]) -> Bool {
+spec fn keeps_one(room_charge: Charge, item: Str, taken: [Charge], charges: [Charge]) -> Bool {
   any kept in charges {
     not kept.is_for_room()
       and kept.item == item
-      and is_within_a_minute(kept, pair.charge)
+      and is_within_a_minute(kept, room_charge)
       and not taken.has(kept)
   }
 }
 
-// Another stay that the extra goes with is left one of that item when these are taken away.
+// Each other bill that the extra is beside is left one of that item when these are taken away. A
+// room charge that's matched to no stay may be the bill of a guest in another room.
 spec fn Pairing.leaves_others_one(
   self,
   extra: Charge,
@@ -27,11 +30,14 @@ spec fn Pairing.leaves_others_one(
   taken: [Charge],
   charges: [Charge],
 ) -> Bool {
-  every pair in @pairs {
+  (every pair in @pairs {
     if pair.stay != stay and is_within_a_minute(extra, pair.charge) {
-      keeps_one(pair, extra.item, taken, charges)
+      keeps_one(pair.charge, extra.item, taken, charges)
     }
-  }
+  })
+    and every spare in @surplus {
+      if is_within_a_minute(extra, spare) { keeps_one(spare, extra.item, taken, charges) }
+    }
 }
 
 // It's the stay's room charge, the credit that settles that, or an extra that goes with the stay.
@@ -65,26 +71,24 @@ pub proof fn taking_fewer_is_fair(
   }
 }
 
-// An extra from a time when nobody else had the room, which doesn't go with just one stay.
+// An extra from a time when nobody else had the room, which is beside no room charge.
 pub spec fn Pairing.is_purchase(self, charge: Charge, stay: Stay, stays: [Stay]) -> Bool {
   @is_extra(charge)
-    and not @goes_with_one_stay(charge)
+    and @bills_near(charge) == 0
     and stay.may_cover(charge.at)
     and every other in stays {
       other == stay or charge.at < other.from or charge.at > other.until
     }
 }
 
-// These are one stay's room charge, its credit, and every extra that goes with that stay alone.
+// These are one stay's room charge, its credit, and every extra that's beside that charge alone.
 pub spec fn Pairing.is_whole_bill(self, taken: [Charge], stay: Stay, charges: [Charge]) -> Bool {
   any pair in @pairs {
     pair.stay == stay
       and taken.has(pair.charge)
       and (if pair.credit is some(credit) { taken.has(credit) })
       and every extra in charges {
-        if @is_extra(extra)
-            and @goes_with_one_stay(extra)
-            and is_within_a_minute(extra, pair.charge) {
+        if @is_extra(extra) and @bills_near(extra) == 1 and is_within_a_minute(extra, pair.charge) {
           taken.has(extra)
         }
       }

@@ -13,7 +13,7 @@ spec fn Pairing.can_spare(self, taken: [Charge], charges: [Charge]) -> Bool {
   every pair in @pairs {
     every extra in taken {
       if not extra.is_for_room() and is_within_a_minute(extra, pair.charge) {
-        keeps_one(pair, extra.item, taken, charges)
+        keeps_one(pair.charge, extra.item, taken, charges)
       }
     }
   }
