@@ -34,6 +34,7 @@
 17. Accepting it changes the total by just the charges that it lists.
 18. No explanation takes a refund as proof that somebody was in a room.
 19. A room charge that's posted is for the guest whose mismatch it clears.
+20. A no-show, a departure or a room move leaves another guest's bill its tax.
 
 ## Other rules
 - Times are on the hotel's wall clock, and a change to or from summer time is ignored.
@@ -91,11 +92,13 @@
 - An early departure voids nothing if the shortened stay still owes its room charge.
 - When a stay's room charge is voided or moves with it, so do the credit that settles it and the
   extras that go with that stay. But a move leaves the extras that were posted while the guest was
-  in the old room.
-- Stays that were billed together each take one of an item, and the higher room charge takes the
-  higher amount if their times allow it. If there isn't one each, none that could be another stay's
-  is voided, and a move goes by their time. Room charges with a gap of over two minutes between them
-  share separately.
+  in the old room, unless another bill would then be taken to own them.
+- Room charges that were posted together each take one of an item, whether they're matched to a stay
+  or not, and the higher takes the higher amount if their times allow it. If there isn't one each,
+  none that could be another bill's is voided or moved. Room charges with a gap of over two minutes
+  between them share separately.
+- An extra that a no-show, a departure or a move leaves beside a leftover room charge doesn't become
+  a stray charge of its own (rule 1). It's moved, voided or left to stand with that room charge.
 - Explanations that clear more come first, not counting a refund that's no evidence for them. Of
   equals, one inside a room comes before one between swapped numbers, and then the rest. A tie is
   pointed out.

@@ -90,6 +90,8 @@ A room charge that's matched to no stay still has the extras that are **beside**
   goes with a stay in the room.
 - Room charges that were posted together take one each of an item, the higher charge the higher
   amount. If there isn't one each, that item stays. So does one that may be a stay's only tax.
+- A no-show, a departure or a room move leaves it its share, and any item that there isn't one each
+  of. Those aren't listed as stray while it's there.
 - If it's voided as billed after checkout, it takes every one. But of those that may be another
   stay's, because that stay was billed in the same minute, it takes only its share, as just above.
 - Posting a room charge or changing its amount works out no tax. The handover asks billing to.
@@ -142,12 +144,12 @@ Explanations and answers:
 - If a room charge that's matched to no stay is voided or moved, and takes an extra that goes with a
   stay, that stay is left one of that item.
 - A no-show, an early departure or a departure that you enter voids either nothing or that stay's
-  bill: its room charge, its credit, and every extra that goes with that stay alone. It voids an extra
-  that also goes with another stay only if that stay keeps one of the item. It voids nothing if the
-  stay still owes its room charge.
+  bill: its room charge, its credit, and every extra that's beside that room charge alone. It voids an
+  extra that's also beside another room charge, a stay's or not, only if that one keeps one of the
+  item. It voids nothing if the stay still owes its room charge.
 - A guest who is moved to another room takes only charges from that bill, and other extras from their
-  time in the room. Such an extra was posted while nobody else was booked there, and doesn't go with
-  another stay alone.
+  time in the room. Such an extra was posted while nobody else was booked there, and is beside no room
+  charge.
 - No answer but a departure or a void takes away a charge.
 
 The rules above rest on these, which are proved too:
@@ -165,9 +167,8 @@ The rules above rest on these, which are proved too:
 **These rules don't prove that each guest ends with the right bill.** A charge doesn't say whose it
 is, so they go by how charges are matched, which may not be what billing meant. REVIEWS.md has a wrong
 bill for each of these gaps:
-- They protect a stay's extras only if it has a room charge in that room. A free stay's levy isn't
-  covered. Nor is the tax of a bill that was posted to the wrong room: if it's within a minute of
-  another guest's room charge, it counts as that guest's alone.
+- They protect a guest's extras only beside a room charge in that room, so a free stay's levy isn't
+  covered.
 - A stay that keeps "one of that item" may keep the wrong one, such as another guest's discount.
 
 ### Proved of the night's work

@@ -212,6 +212,10 @@ pub fn Pairing.goes_with_a_stay(self, charge: Charge) -> Bool {
   not charge.is_for_room() and @pairs.any(pair => is_beside(charge, pair.charge))
 }
 
+pub fn Pairing.is_beside_a_spare(self, charge: Charge) -> Bool {
+  not charge.is_for_room() and @surplus.any(spare => is_beside(charge, spare))
+}
+
 // Whether the extra is of an item that goes with a stay, and the room has no more of those than it
 // has stays. Then it may be the tax of a stay whose room charge is missing or isn't beside it.
 pub fn Pairing.is_one_per_stay(self, extra: Charge, charges: [Charge], stays: Int) -> Bool {

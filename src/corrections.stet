@@ -112,6 +112,10 @@ pub fn preview(day: Day, fix: Fix) -> (Room, Room)? {
     if not correct(edit source, correction, edit moved) { return none }
   }
 
+  if fix.corrections.first() is some(:cancel_stay(_) | :change_departure(_, _) | :move_stay(_, _)) {
+    source.left_behind = mismatches.unlisted_with_spares(day.room(fix.from), day.hours)
+  }
+
   if fix.confirms is some(problem) { source.confirmed.push(problem) }
   if fix.to == fix.from { return (joined(source, moved), joined(source, moved)) }
   (source, joined(try day.rooms.get(fix.to), moved))
@@ -127,6 +131,7 @@ fn joined(room: Room, moved: Room) -> Room {
     reports: room.reports + moved.reports,
     charges: room.charges + moved.charges,
     confirmed: room.confirmed,
+    left_behind: room.left_behind,
   }
 }
 

@@ -1,6 +1,6 @@
 // Finds where the desk, housekeeping and billing disagree. A room's problems depend on its own
 // records alone, so a correction only has to be tried on the rooms that it touches.
-import ./billing
+import ./billing { Pairing }
 import ./clock { Hours }
 import ./records { Booking, Charge, Day, Report, Room, RoomNumber }
 
@@ -156,7 +156,7 @@ fn billing_problems(room: Room, hours: Hours) -> List<Problem> {
       if not pairing.surplus.has(charge) { continue }
       is_repeat = billing.is_repeat(charge, charges, room, hours)
       found.push(if is_repeat { :repeated(charge) } else { :stray(charge) })
-    } else if not room.may_be_occupied(charge.at) and not pairing.goes_with_a_stay(charge) {
+    } else if not is_accounted_for(charge, room, pairing) {
       found.push(:stray(charge))
     } else if not allowed.has(charge) and billing.is_repeat(charge, charges, room, hours) {
       found.push(:repeated(charge))
@@ -164,4 +164,19 @@ fn billing_problems(room: Room, hours: Hours) -> List<Problem> {
   }
 
   found
+}
+
+fn is_accounted_for(extra: Charge, room: Room, pairing: Pairing) -> Bool {
+  room.may_be_occupied(extra.at)
+    or pairing.goes_with_a_stay(extra)
+    or (room.left_behind.has(extra) and pairing.is_beside_a_spare(extra))
+}
+
+// The extras that are beside a leftover room charge, and aren't stray as things stand.
+pub fn unlisted_with_spares(room: Room, hours: Hours) -> List<Charge> {
+  charges = billing.unreversed(room.charges)
+  pairing = billing.pair_up(room.due_stays(hours), charges)
+  charges.filter(
+    charge => pairing.is_beside_a_spare(charge) and is_accounted_for(charge, room, pairing)
+  )
 }

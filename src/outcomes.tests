@@ -1,4 +1,5 @@
 // How guests' bills come out, whichever explanations are accepted and in whatever order.
+import ./answers
 import ./billing
 import ./corrections
 import ./drawn
@@ -218,10 +219,15 @@ test "whoever else is billed with a guest who has gone, each bill ends whole in 
 
   for ending in true_endings(without_bo(has_moved, room, next_door), has_moved) {
     expect mismatches.find(ending) == []
+    (old_room, new_room) = (ending.room("108").charges, ending.room("210").charges)
+
+    // Once he has 108 to himself, a move leaves the tax from his time there on his bill for 108.
+    stays_his = his_time == "20:00" and other is not :by_day
     kept: List<Charge> = if has_moved { his } else { [] }
-    expect prices(ending.room("210").charges) == prices(kept)
+    expect prices(if stays_his { new_room + old_room } else { new_room }) == prices(kept)
     left: List<Charge> = if other is :after_checkout { [] } else { theirs }
-    expect prices(ending.room("108").charges + ending.room("305").charges) == prices(left)
+    elsewhere = ending.room("305").charges
+    expect prices(if stays_his { elsewhere } else { elsewhere + old_room }) == prices(left)
   }
 }
 
@@ -233,4 +239,14 @@ test "a guest who has gone leaves the taxes if two bills don't have one each" {
   best = offers(day)[0]
   expect best.proposal.cause is :no_show(_) | :room_move(_)
   expect after(day, best).room("108").charges == taxes + [room_charge("R2", 99)]
+}
+
+test "a tax that a no-show leaves behind is settled with its room charge" {
+  day = without_bo(false, Room { charges: bill("1", 129) + bill("2", 99) })
+  left = after(day, offers(day)[0])
+  [mismatch] = mismatches.find(left) else panic("only the room charge is stray")
+  (action, total) = each<(answers.Action, Money)>((:void, 0), (:confirm, 108.90))
+  :allowed(shown) = answers.judge(left, answers.Answer { mismatch, action, line: "Jo said" })
+    else panic("it was refused")
+  expect mismatches.find(after(left, shown)) == [] and after(left, shown).total() == total
 }

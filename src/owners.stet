@@ -101,7 +101,9 @@ pub data Folio {
   for_room: List<Charge>,
   // Its share of the extras that go with it.
   share: List<Charge>,
-  // That share, and the other extras and credits from its time in the room.
+  // The part of that share that would be taken for another bill's without the room charge.
+  tied: List<Charge>,
+  // Its share, and the other extras and credits from its time in the room.
   extras: List<Charge>,
 }
 
@@ -122,15 +124,19 @@ pub fn Pairing.folio(self, stay: Stay, stays: [Stay], charges: [Charge]) -> Foli
     @is_whole_bill(result.for_room + result.share, stay, charges)
   }
 
-  owners = @owners(charges, @stay_bills())
+  bills = @bills()
+  owners = @owners(charges, bills)
   own = @pairs.first_where(pair => pair.stay == stay)
+  share = charges.filter(charge => owners.get(charge) is some(owner) and owner.stay == stay)
   folio = Folio {
     for_room: own?.charges() else [],
-    share: charges.filter(charge => owners.get(charge) is some(owner) and owner.stay == stay),
+    share,
+    tied: share.filter(extra => bills_beside([extra], bills).size > 1),
     extras: charges.filter(charge => {
       if owners.get(charge) is some(owner) { return owner.stay == stay }
       not charge.is_for_room()
         and not @is_settling(charge)
+        and not bills.any(bill => is_beside(charge, bill.charge))
         and stay.may_cover(charge.at)
         and not stays.any(other => other != stay and other.covers(charge.at))
     }),
@@ -152,8 +158,9 @@ pub fn Pairing.folio(self, stay: Stay, stays: [Stay], charges: [Charge]) -> Foli
 // A room charge that may own extras, and the stay that it's matched to, if there is one.
 data Bill { charge: Charge, stay: Stay? }
 
-fn Pairing.stay_bills(self) -> List<Bill> {
+fn Pairing.bills(self) -> List<Bill> {
   @pairs.map(pair => Bill { charge: pair.charge, stay: pair.stay })
+    + @surplus.map(charge => Bill { charge, stay: none })
 }
 
 fn bills_beside(extras: [Charge], bills: [Bill]) -> List<Bill> {

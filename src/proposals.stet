@@ -507,7 +507,10 @@ fn moving(source: Findings, stay: Stay, at: Moment, cause: Cause) -> List<Guess>
 
   folio = source.folio(stay)
   extras = folio.extras.filter(
-    charge => at == stay.from or at <= charge.at or not stay.may_cover(charge.at)
+    charge => at == stay.from
+      or at <= charge.at
+      or not stay.may_cover(charge.at)
+      or folio.tied.has(charge)
   )
   var choices: List<List<Charge>> = [extras.filter(charge => not folio.share.has(charge))]
   if not folio.for_room.is_empty() { choices.push(extras + folio.for_room) }

@@ -30,6 +30,9 @@ pub data Room {
   charges: List<Charge> = [],
   // The auditor has found these to be right as they're billed, so they're no longer mismatches.
   confirmed: List<Problem> = [],
+  // A stay accounted for these extras until it was corrected, and left them to a leftover room
+  // charge. They're settled with that charge, so they aren't mismatches of their own.
+  left_behind: List<Charge> = [],
 }
 
 pub data Day {

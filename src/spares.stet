@@ -148,9 +148,8 @@ spec fn Pairing.can_spare_all(self, owners: Map<Charge, Bill>, charges: [Charge]
 fn Deal.new(room: Room, hours: Hours) -> Deal {
   charges = unreversed(room.charges)
   pairing = pair_up(room.due_stays(hours), charges)
-  bills = pairing.stay_bills() + pairing.surplus.map(charge => Bill { charge, stay: none })
   Deal {
-    owners: pairing.owners(charges, bills),
+    owners: pairing.owners(charges, pairing.bills()),
     reversed: room.charges.filter(charge => charge.is_for_room() and not charges.has(charge)),
     stays: room.stays.count(stay => stay.is_due(hours)),
     charges,
