@@ -658,3 +658,28 @@ test "a room move leaves a bill after checkout its tax, in either order" with sc
     ]
   })
 }
+
+// Billing brings 129.00 down to a rate of 99.00, and credits the tax on the difference.
+fn credited_bill(tax_credited: Str = "02:20") -> Text {
+  charge("R1", "02:00", "room,129")
+    + charge("T1", "02:00", "tax,12.90")
+    + charge("K1", "02:20", "room,-30")
+    + charge("K2", tax_credited, "tax,-3")
+}
+
+test "a tax that's credited with its room charge isn't stray" with scenarios {
+  (time, shown) = each(("02:20", "All clear"), ("02:22", "No stay accounts for tax -3.00"))
+  at_the_hotel(() => {
+    export(di_by_day, "", credited_bill(time))
+    sitting("", [shown, "total 108.90"])
+  })
+}
+
+test "a no-show is refunded a bill whose room charge and tax were both credited" with scenarios {
+  at_the_hotel(() => {
+    export(cy_in_305.replace("305", "108"), report("22:00", "empty"), credited_bill())
+    sitting("", ["No-show: Cy never came to 108"])
+    expect handover_after("a").contains("total 0.00")
+    expect instructions().count(each => each.starts_with("Void")) == 4
+  })
+}
