@@ -232,6 +232,24 @@ pub spec fn is_within_a_minute(a: Charge, b: Charge) -> Bool {
   a.at <= b.at + 1m and b.at <= a.at + 1m
 }
 
+// It's a credit within a minute of the one that settles the stay's room charge, and an extra of
+// that item, at least as large, is beside that charge.
+pub spec fn is_tax_credit(credit: Charge, pair: Pair, charges: [Charge]) -> Bool {
+  credit.amount < 0
+    and pair.credit is some(settling)
+    and is_within_a_minute(credit, settling)
+    and any extra in charges {
+      not extra.is_for_room()
+        and extra.item == credit.item
+        and extra.amount.units >= -credit.amount.units
+        and is_within_a_minute(extra, pair.charge)
+    }
+}
+
+pub spec fn goes_with(extra: Charge, pair: Pair, charges: [Charge]) -> Bool {
+  is_within_a_minute(extra, pair.charge) or is_tax_credit(extra, pair, charges)
+}
+
 // Where extras like this one go with several stays, there are enough for them all without it, and
 // each stay that it goes with has another.
 pub spec fn leaves_one_each(extra: Charge, charges: [Charge], pairs: [Pair]) -> Bool {

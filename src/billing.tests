@@ -138,6 +138,21 @@ test "a credit settles only an earlier room charge, and only if it comes to the 
     == [:wrong_rate(night_guest().booking, charge)]
 }
 
+test "a credit goes with a stay only beside its settling credit, and if a tax of its covers it" {
+  bill = [room_charge("R1", 129), tax("T1", 12.90), credit("K1", 30, "02:20")]
+  (given, goes_with_it) = each(
+    (tax("K2", -3, "02:19"), true),
+    (tax("K2", -12.89, "02:21"), true),
+    (tax("K2", -3, "08 02:21:01"), false),
+    (tax("K2", -12.91, "02:20"), false),
+    (tax("K2", 3, "02:20"), false),
+    (extra("K2", "02:20", -3), false),
+    (credit("K2", 3, "02:20"), false),
+  )
+  expected: List<Problem> = if goes_with_it { [] } else { [:stray(given)] }
+  expect problems_of([day_guest()], bill[..] + [given]) == expected
+}
+
 fn both_overcharged() -> List<Charge> { [room_charge("R1", 129), room_charge("R2", 129)] }
 
 test "two stays' credits aren't duplicates" {
@@ -286,12 +301,17 @@ type Slips = [(Overcharge, Delay)?; 3]
 // Each charge's id ends with the number of its visit, and each tax is a tenth of its room charge.
 fn credited_room(visits: Visits, slips: Slips, seed: u64) -> Room {
   var room = faultless_room(visits), rng = random.new(seed)
+  credits_taxes = each(false, true)
   for id in 0..visits.size {
     (overcharge, delay) = slips[id] else continue
     room.charges[3 * id].amount += overcharge.amount
-    room.charges[3 * id + 1].amount += Money.units(overcharge.amount.units / 10)
+    overtaxed = Money.units(overcharge.amount.units / 10)
+    room.charges[3 * id + 1].amount += overtaxed
     given = room.charges[3 * id].at + delay.length
     room.charges.push(Charge { ..credit("K{id}", overcharge.amount), at: given })
+    if credits_taxes {
+      room.charges.push(Charge { ..tax("J{id}", -overtaxed), at: given + 1m * visits[id].tax_skew })
+    }
   }
 
   rng.shuffle(edit room.stays)

@@ -45,7 +45,7 @@ pub type Slip =
   | entered_again(u8, Gap)
   | never_posted(u8)
   | mistyped(u8, room: Slot)
-  | overcharged(u8, credited: Gap?)
+  | overcharged(u8, credited: Gap?, tax_credited: Gap?)
   | reversed(u8, Gap)
   | bought(room: Slot, item: Slot, Near)
   | seen(room: Slot, RoomState, Near)
@@ -128,13 +128,15 @@ fn Hotel.make(edit self, id: Str, slip: Slip) {
     }
     :never_posted(choice) => _ = @charges.remove(@charge_at(choice) else return)
     :mistyped(choice, room) => @charges[@charge_at(choice) else return].0 = room
-    :overcharged(choice, credited) => {
+    :overcharged(choice, credited, tax_credited) => {
       // Where no charge has been dropped, every third is a room charge.
       index = (@charge_at(choice) else return) / 3 * 3
       @charges[index].1.amount += 20
       (room, charge) = copy @charges[index]
       gap = credited else return
       @post(room, Charge { ..charge, id, at: charge.at + gap.length, amount: -20 })
+      given = charge.at + gap.length + (tax_credited else return).length
+      @post(room, Charge { id: "{id}t", at: given, item: "tax", amount: -2 })
     }
     :reversed(choice, gap) => {
       (room, charge) = copy @charges[@charge_at(choice) else return]

@@ -79,10 +79,11 @@ pub spec fn is_unmatched(charge: Charge, room: Room, hours: Hours) -> Bool {
 // If it's an extra, no guest can have been in the room, and it goes with no stay.
 spec fn is_nobodys(charge: Charge, room: Room, hours: Hours) -> Bool {
   opaque
-  pairs = billing.pair_up(room.due_stays(hours), billing.unreversed(room.charges)).pairs
+  charges = billing.unreversed(room.charges)
+  pairs = billing.pair_up(room.due_stays(hours), charges).pairs
   charge.is_for_room()
     or (not room.stays.any(stay => billing.is_within_an_hour(charge, stay))
-      and not pairs.any(pair => billing.is_within_a_minute(charge, pair.charge)))
+      and not pairs.any(pair => billing.goes_with(charge, pair, charges)))
 }
 
 pub spec fn is_spare(charge: Charge, room: Room, hours: Hours) -> Bool {

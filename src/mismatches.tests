@@ -128,6 +128,17 @@ fn looks_entered_again(room: Room, first: Charge, second: Charge) -> Bool {
     and not could_be_separate
 }
 
+fn is_batched(a: Charge, b: Charge) -> Bool { seconds_from(a.at, b.at).abs() <= 60 }
+
+fn goes_with(charge: Charge, pair: billing.Pair, standing: [Charge]) -> Bool {
+  if is_batched(charge, pair.charge) { return true }
+  settling = pair.credit else return false
+  taxes = standing.filter(other => other.item != "room" and is_batched(other, pair.charge))
+  charge.amount < 0
+    and is_batched(charge, settling)
+    and taxes.any(tax => tax.item == charge.item and tax.amount + charge.amount >= 0)
+}
+
 test "on a drawn night, each extra is judged by the windows, to the second" (night: drawn.Night) {
   for _, room in night.day().rooms {
     found = problems(room, today())
@@ -139,7 +150,7 @@ test "on a drawn night, each extra is judged by the windows, to the second" (nig
       is_again = standing.any(first => looks_entered_again(room, first, charge))
       if pairs.any(pair => pair.credit == charge) {
         expect not is_stray and not is_repeated
-      } else if pairs.any(pair => seconds_from(pair.charge.at, charge.at).abs() <= 60) {
+      } else if pairs.any(pair => goes_with(charge, pair, standing)) {
         expect not is_stray and (is_again or not is_repeated)
       } else if room.stays.any(guest => may_be_in(guest, charge.at)) {
         expect not is_stray and is_repeated == is_again

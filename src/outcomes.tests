@@ -250,3 +250,48 @@ test "a tax that a no-show leaves behind is settled with its room charge" {
     else panic("it was refused")
   expect mismatches.find(after(left, shown)) == [] and after(left, shown).total() == total
 }
+
+// A bill that's too high by this much, and credited at 02:20 with the tax on the difference.
+fn credited_bill(id: Str, rate: Amount, excess: Amount, time: Str = "02:00") -> List<Charge> {
+  if excess == 0 { return bill(id, rate, time) }
+  bill(id, rate + excess, time)
+    + [credit("K{id}", excess, "02:20"), tax("J{id}", Money.units(-excess.units / 10), "02:20")]
+}
+
+test "a guest who has gone takes his own tax credit, and leaves another's" {
+  his = credited_bill("1", 129, each<Amount>(0, 20, 30))
+  hers = credited_bill("2", 79, each<Amount>(0, 20, 30), each("02:00", "09:00"))
+  room = Room {
+    stays: [stay("Di", :day, "09:00", "14:00", 79)],
+    charges: each(his + hers, hers + his),
+  }
+
+  has_moved = each(false, true)
+  [ending] = true_endings(without_bo(has_moved, room), has_moved) else panic("there's one way")
+  expect mismatches.find(ending) == [] and prices(ending.room("108").charges) == prices(hers)
+  expect prices(ending.room("210").charges) == prices(if has_moved { his } else { [] })
+}
+
+test "a daytime guest who moves takes a tax from check-in, if it's credited after she has left" {
+  hers = credited_bill("1", 99, 30, "09:00")
+  day = day_of([
+    ("108", Room { stays: [di()], reports: [occupied("10:00"), empty("12:00")], charges: hers }),
+    ("210", Room { reports: [occupied("12:05")] }),
+  ])
+  expect prices(after(day, offers(day)[0]).room("210").charges) == prices(hers)
+}
+
+test "a misposted bill doesn't take a stay's tax credit that's beside it" {
+  (hers, misposted) = (credited_bill("1", 99, 30), bill("2", 159, "02:20"))
+  day = day_of([
+    ("108", Room { stays: [di()], charges: hers + misposted }),
+    ("305", Room { stays: [stay("Cy", :night, "16:00", "08 11:00", 159)] }),
+  ])
+  expect after(day, offers(day)[0]).room("108").charges == hers
+}
+
+test "a no-show needs a check if one tax credit may be either guest's" {
+  charges = credited_bill("1", 129, 30) + credited_bill("2", 99, 30).first_items(3)
+  expect not offers(without_bo(false, Room { stays: [di()], charges }))
+    .any(each => each.proposal.cause is :no_show(_))
+}
