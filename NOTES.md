@@ -66,6 +66,9 @@
 - A credit that's matched to nothing may be part of a refund of an earlier charge of that item. So
   that charge isn't lowered, and neither is voided without the other. But a duplicate credit against
   a room charge that already comes to its rate may be.
+- A tax credit that goes with a stay is voided or moved with that stay's tax, and holds up no
+  correction of another bill. Stays that were credited together each take one, the larger for the
+  larger difference. If there isn't one each, it's treated as matched to nothing.
 - No room charge is posted, as never posted or for a guest who stayed on, if a credit has cancelled
   one of that stay's rate in that room. Nor is another charge there changed to that rate, up or down.
   The mismatch stays in the queue, for a check or an answer.
@@ -92,7 +95,8 @@
 - An early departure voids nothing if the shortened stay still owes its room charge.
 - When a stay's room charge is voided or moves with it, so do the credit that settles it and the
   extras that go with that stay. But a move leaves the extras that were posted while the guest was
-  in the old room, unless another bill would then be taken to own them.
+  in the old room, unless another bill would then be taken to own them, or their tax credit is timed
+  outside the stay.
 - Room charges that were posted together each take one of an item, whether they're matched to a stay
   or not, and the higher takes the higher amount if their times allow it. If there isn't one each,
   none that could be another bill's is voided or moved. Room charges with a gap of over two minutes

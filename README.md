@@ -75,7 +75,9 @@ matching its credits to its stays is tried.
 ## Taxes and levies
 A charge doesn't say whose it is. So an extra **goes with** a stay if it's posted to the room at most
 one minute before or after the room charge that's matched to that stay. Its name doesn't matter, nor
-whether the room charge is at the right rate.
+whether the room charge is at the right rate. A **tax credit** goes with the stay too: that's any
+credit within a minute of the one that brings its room charge down to the rate, if an extra of that
+item, at least as large, goes with the stay.
 
 - An extra that goes with a stay is never stray, even if the guest has left or hasn't yet come.
 - Where extras of the same item and amount go with several stays, each stay may have one, and only
@@ -146,7 +148,8 @@ Explanations and answers:
 - A no-show, an early departure or a departure that you enter voids either nothing or that stay's
   bill: its room charge, its credit, and every extra that's beside that room charge alone. It voids an
   extra that's also beside another room charge, a stay's or not, only if that one keeps one of the
-  item. It voids nothing if the stay still owes its room charge.
+  item. Of tax credits, it's proved only that it voids none but those that go with that stay. It voids
+  nothing if the stay still owes its room charge.
 - A guest who is moved to another room takes only charges from that bill, and other extras from their
   time in the room. Such an extra was posted while nobody else was booked there, and is beside no room
   charge.

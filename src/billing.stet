@@ -1,5 +1,5 @@
 // Works out what each of a room's charges is for.
-part matching, owners, spares
+part matching, owners, spares, tax_credits
 
 import ./clock { Hours }
 import ./records { Amount, Booking, Charge, Room, Stay }
@@ -208,8 +208,16 @@ pub fn is_beside(extra: Charge, room_charge: Charge) -> Bool {
   room_charge.at - batch_window <= extra.at <= room_charge.at + batch_window
 }
 
-pub fn Pairing.goes_with_a_stay(self, charge: Charge) -> Bool {
-  not charge.is_for_room() and @pairs.any(pair => is_beside(charge, pair.charge))
+fn Pair.has_extra(self, extra: Charge, charges: [Charge]) -> Bool {
+  claim result == goes_with(extra, self, charges)
+
+  is_beside(extra, @charge) or @has_tax_credit(extra, charges)
+}
+
+pub fn Pairing.goes_with_a_stay(self, charge: Charge, charges: [Charge]) -> Bool {
+  claim result == (not charge.is_for_room() and goes_with_any(charge, @pairs, charges))
+
+  not charge.is_for_room() and @pairs.any(pair => pair.has_extra(charge, charges))
 }
 
 pub fn Pairing.is_beside_a_spare(self, charge: Charge) -> Bool {
@@ -220,57 +228,49 @@ pub fn Pairing.is_beside_a_spare(self, charge: Charge) -> Bool {
 // has stays. Then it may be the tax of a stay whose room charge is missing or isn't beside it.
 pub fn Pairing.is_one_per_stay(self, extra: Charge, charges: [Charge], stays: Int) -> Bool {
   alike = charges.filter(charge => charge.item == extra.item and charge.amount > 0)
-  alike.has(extra) and alike.size <= stays and alike.any(charge => @goes_with_a_stay(charge))
+  alike.has(extra)
+    and alike.size <= stays
+    and alike.any(charge => @goes_with_a_stay(charge, charges))
 }
 
 // The stays that any of these extras go with, each with its room charge.
-fn Pairing.beside(self, extras: [Charge]) -> List<Pair> {
-  @pairs.filter(pair => extras.any(extra => is_beside(extra, pair.charge)))
+fn Pairing.stays_with(self, extras: [Charge], charges: [Charge]) -> List<Pair> {
+  @pairs.filter(pair => extras.any(extra => pair.has_extra(extra, charges)))
 }
 
 pub spec fn is_within_a_minute(a: Charge, b: Charge) -> Bool {
   a.at <= b.at + 1m and b.at <= a.at + 1m
 }
 
-// It's a credit within a minute of the one that settles the stay's room charge, and an extra of
-// that item, at least as large, is beside that charge.
-pub spec fn is_tax_credit(credit: Charge, pair: Pair, charges: [Charge]) -> Bool {
-  credit.amount < 0
-    and pair.credit is some(settling)
-    and is_within_a_minute(credit, settling)
-    and any extra in charges {
-      not extra.is_for_room()
-        and extra.item == credit.item
-        and extra.amount.units >= -credit.amount.units
-        and is_within_a_minute(extra, pair.charge)
-    }
+pub spec fn goes_with(extra: Charge, pair: Pair, charges: [Charge]) -> Bool {
+  opaque
+  is_within_a_minute(extra, pair.charge) or is_tax_credit(extra, pair, charges)
 }
 
-pub spec fn goes_with(extra: Charge, pair: Pair, charges: [Charge]) -> Bool {
-  is_within_a_minute(extra, pair.charge) or is_tax_credit(extra, pair, charges)
+spec fn goes_with_any(extra: Charge, pairs: [Pair], charges: [Charge]) -> Bool {
+  opaque
+  pairs.any(pair => goes_with(extra, pair, charges))
 }
 
 // Where extras like this one go with several stays, there are enough for them all without it, and
 // each stay that it goes with has another.
 pub spec fn leaves_one_each(extra: Charge, charges: [Charge], pairs: [Pair]) -> Bool {
   opaque
-  suffice_without(extra, alike_in_batches(extra, charges, pairs), pairs)
+  suffice_without(extra, alike_in_batches(extra, charges, pairs), charges, pairs)
 }
 
 spec fn alike_in_batches(extra: Charge, charges: [Charge], pairs: [Pair]) -> [Charge] {
-  charges.filter(other => {
-    other.item == extra.item
-      and other.amount == extra.amount
-      and pairs.any(pair => is_within_a_minute(other, pair.charge))
-  })
+  charges
+    .filter(other => not other.is_for_room() and goes_with_any(other, pairs, charges))
+    .filter(other => (other.item[..], other.amount) == (extra.item[..], extra.amount))
 }
 
-spec fn suffice_without(extra: Charge, alike: [Charge], pairs: [Pair]) -> Bool {
-  stays = pairs.count(pair => alike.any(other => is_within_a_minute(other, pair.charge)))
+spec fn suffice_without(extra: Charge, alike: [Charge], charges: [Charge], pairs: [Pair]) -> Bool {
+  stays = pairs.count(pair => alike.any(other => goes_with(other, pair, charges)))
   every pair in pairs {
-    if stays > 1 and is_within_a_minute(extra, pair.charge) {
+    if stays > 1 and goes_with(extra, pair, charges) {
       alike.size - 1 >= stays
-        and alike.any(other => other != extra and is_within_a_minute(other, pair.charge))
+        and alike.any(other => other != extra and goes_with(other, pair, charges))
     }
   }
 }
@@ -281,13 +281,17 @@ pub fn Pairing.allowed_extras(self, charges: [Charge]) -> List<Charge> {
     extra.is_for_room() or result.has(extra) or leaves_one_each(extra, charges, @pairs)
   }
 
-  batch = charges.filter(charge => @goes_with_a_stay(charge))
+  batch = charges.filter(charge => @goes_with_a_stay(charge, charges))
+  proof filter_same(
+    charges,
+    charge => @goes_with_a_stay(charge, charges),
+    charge => not charge.is_for_room() and goes_with_any(charge, @pairs, charges),
+  )
+
   groups = batch.group_by(extra => (extra.item[..], extra.amount))
   prove every extra in batch {
     groups.get((extra.item[..], extra.amount)) is some(alike)
       and identical(alike, alike_in_batches(extra, charges, @pairs))
-  } by {
-    group_is_alike(self, extra, charges)
   }
 
   prove every extra in batch {
@@ -296,32 +300,29 @@ pub fn Pairing.allowed_extras(self, charges: [Charge]) -> List<Charge> {
     }
   }
 
-  allowed = groups.values().flat_map(alike => @one_each(alike))
+  allowed = groups.values().flat_map(alike => @one_each(alike, charges))
   prove every extra in batch {
     allowed.has(extra) or leaves_one_each(extra, charges, @pairs)
+  }
+
+  prove every extra in charges {
+    if not extra.is_for_room() and not batch.has(extra) {
+      every pair in @pairs { not goes_with(extra, pair, charges) }
+    }
   }
 
   allowed
 }
 
-proof fn group_is_alike(pairing: Pairing, extra: Charge, charges: [Charge]) {
-  require not extra.is_for_room()
-  claim identical(
-    charges
-      .filter(charge => pairing.goes_with_a_stay(charge))
-      .filter(other => (other.item[..], other.amount) == (extra.item[..], extra.amount)),
-    alike_in_batches(extra, charges, pairing.pairs),
-  )
-}
-
 // The earliest of these equal extras stand, but not so that a stay loses its own to another's
 // second.
-fn Pairing.one_each(self, alike: [Charge]) -> List<Charge> {
-  claim every extra in alike { result.has(extra) or suffice_without(extra, alike, @pairs) }
+fn Pairing.one_each(self, alike: [Charge], charges: [Charge]) -> List<Charge> {
+  claim every extra in alike {
+    result.has(extra) or suffice_without(extra, alike, charges, @pairs)
+  }
 
-  stays = @beside(alike).sorted_by(pair => pair.charge.at)
-  prove stays.size
-    == @pairs.count(pair => alike.any(other => is_within_a_minute(other, pair.charge)))
+  stays = @stays_with(alike, charges).sorted_by(pair => pair.charge.at)
+  prove stays.size == @pairs.count(pair => alike.any(other => goes_with(other, pair, charges)))
 
   // A lone guest's purchase may still be rung up again just as the room is charged.
   if stays is [only] and alike.all(extra => only.stay.may_cover(extra.at)) { return [] }
@@ -332,23 +333,23 @@ fn Pairing.one_each(self, alike: [Charge]) -> List<Charge> {
     invariant every extra in alike { own.has(extra) or rest.has(extra) }
     invariant every extra in own { alike.has(extra) }
     invariant every extra in rest { alike.has(extra) }
-    invariant every pair in stays[..done] {
-      own.any(extra => is_within_a_minute(extra, pair.charge))
-    }
+    invariant every pair in stays[..done] { own.any(extra => goes_with(extra, pair, charges)) }
 
-    if rest.find_where(extra => is_beside(extra, next.charge)) is some(index) {
+    if rest.find_where(extra => next.has_extra(extra, charges)) is some(index) {
       own.push(rest.remove(index))
     }
   }
 
   prove every pair in @pairs {
-    if alike.any(extra => is_within_a_minute(extra, pair.charge)) { stays.has(pair) }
+    if alike.any(extra => goes_with(extra, pair, charges)) { stays.has(pair) }
   }
 
   prove every pair in @pairs {
-    if alike.any(extra => is_within_a_minute(extra, pair.charge)) {
-      alike.any(extra => own.has(extra) and is_within_a_minute(extra, pair.charge))
+    if alike.any(extra => goes_with(extra, pair, charges)) {
+      alike.any(extra => own.has(extra) and goes_with(extra, pair, charges))
     }
+  } by {
+    prove if stays.has(pair) { own.any(extra => goes_with(extra, pair, charges)) }
   }
 
   own + rest.first_items(stays.size - own.size)

@@ -153,6 +153,18 @@ test "a credit goes with a stay only beside its settling credit, and if a tax of
   expect problems_of([day_guest()], bill[..] + [given]) == expected
 }
 
+test "three stays that are credited a minute apart each have their own tax credit" {
+  stays = [day_guest(), stay("Air A", :crew, "15:30", "19:00", 99), night_guest()]
+  var charges = List<Charge>()
+  for id in 0..3 {
+    charges += [room_charge("R{id}", 119, "02:0{id}"), tax("T{id}", 11.90, "02:0{id}")]
+    charges += [credit("K{id}", 20, "02:1{id}"), tax("J{id}", -2, "02:1{id}")]
+  }
+
+  share = pair_up(stays, charges).folio(stays[each(0..3)], stays, charges).share
+  expect prices(share) == [("tax", -2), ("tax", 11.90)]
+}
+
 fn both_overcharged() -> List<Charge> { [room_charge("R1", 129), room_charge("R2", 129)] }
 
 test "two stays' credits aren't duplicates" {

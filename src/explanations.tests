@@ -403,7 +403,7 @@ test "a purchase that's refunded in two equal parts keeps both" {
 
 test "a no-show isn't refunded a tax that billing has partly credited" {
   var room = credited_room("22:00", found_empty: "10:00")
-  room.charges += [tax("T1", 15.90, "06:00"), tax("K2", -3, "22:00")]
+  room.charges += [tax("T1", 15.90, "06:00"), tax("K2", -3, "22:02")]
   expect all_causes(day_of([("214", room)])) == [:left_early(room.stays[0].booking)]
 }
 

@@ -157,7 +157,7 @@ fn billing_problems(room: Room, hours: Hours) -> List<Problem> {
       if not pairing.surplus.has(charge) { continue }
       is_repeat = billing.is_repeat(charge, charges, room, hours)
       found.push(if is_repeat { :repeated(charge) } else { :stray(charge) })
-    } else if not is_accounted_for(charge, room, pairing) {
+    } else if not is_accounted_for(charge, room, charges, pairing) {
       found.push(:stray(charge))
     } else if not allowed.has(charge) and billing.is_repeat(charge, charges, room, hours) {
       found.push(:repeated(charge))
@@ -167,9 +167,9 @@ fn billing_problems(room: Room, hours: Hours) -> List<Problem> {
   found
 }
 
-fn is_accounted_for(extra: Charge, room: Room, pairing: Pairing) -> Bool {
+fn is_accounted_for(extra: Charge, room: Room, charges: [Charge], pairing: Pairing) -> Bool {
   room.may_be_occupied(extra.at)
-    or pairing.goes_with_a_stay(extra)
+    or pairing.goes_with_a_stay(extra, charges)
     or (room.left_behind.has(extra) and pairing.is_beside_a_spare(extra))
 }
 
@@ -178,6 +178,6 @@ pub fn unlisted_with_spares(room: Room, hours: Hours) -> List<Charge> {
   charges = billing.unreversed(room.charges)
   pairing = billing.pair_up(room.due_stays(hours), charges)
   charges.filter(
-    charge => pairing.is_beside_a_spare(charge) and is_accounted_for(charge, room, pairing)
+    charge => pairing.is_beside_a_spare(charge) and is_accounted_for(charge, room, charges, pairing)
   )
 }

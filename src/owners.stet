@@ -12,6 +12,10 @@ spec fn Pairing.bills_near(self, extra: Charge) -> Int {
     + @surplus.count(spare => is_within_a_minute(extra, spare))
 }
 
+spec fn Pairing.credits_a_tax(self, charge: Charge, charges: [Charge]) -> Bool {
+  any pair in @pairs { is_tax_credit(charge, pair, charges) }
+}
+
 spec fn keeps_one(room_charge: Charge, item: Str, taken: [Charge], charges: [Charge]) -> Bool {
   any kept in charges {
     not kept.is_for_room()
@@ -30,6 +34,7 @@ spec fn Pairing.leaves_others_one(
   taken: [Charge],
   charges: [Charge],
 ) -> Bool {
+  opaque
   (every pair in @pairs {
     if pair.stay != stay and is_within_a_minute(extra, pair.charge) {
       keeps_one(pair.charge, extra.item, taken, charges)
@@ -52,6 +57,7 @@ pub spec fn Pairing.is_own(
     pair.stay == stay
       and (pair.charge == charge
         or pair.credit == charge
+        or is_tax_credit(charge, pair, charges)
         or (@is_extra(charge)
           and is_within_a_minute(charge, pair.charge)
           and @leaves_others_one(charge, stay, taken, charges)))
@@ -88,11 +94,18 @@ pub spec fn Pairing.is_whole_bill(self, taken: [Charge], stay: Stay, charges: [C
       and taken.has(pair.charge)
       and (if pair.credit is some(credit) { taken.has(credit) })
       and every extra in charges {
-        if @is_extra(extra) and @bills_near(extra) == 1 and is_within_a_minute(extra, pair.charge) {
-          taken.has(extra)
-        }
+        if @is_beside_only(extra, pair, charges) { taken.has(extra) }
       }
   }
+}
+
+// It's an extra that's beside this stay's room charge and no other. A tax credit doesn't count, as
+// it may be another stay's.
+spec fn Pairing.is_beside_only(self, extra: Charge, pair: Pair, charges: [Charge]) -> Bool {
+  @is_extra(extra)
+    and not @credits_a_tax(extra, charges)
+    and @bills_near(extra) == 1
+    and is_within_a_minute(extra, pair.charge)
 }
 
 // A stay's own charges, and which others it takes along if it moves.
@@ -101,7 +114,8 @@ pub data Folio {
   for_room: List<Charge>,
   // Its share of the extras that go with it.
   share: List<Charge>,
-  // The part of that share that would be taken for another bill's without the room charge.
+  // The part of that share that would be stray, or taken for another bill's, if it were parted from
+  // the rest.
   tied: List<Charge>,
   // Its share, and the other extras and credits from its time in the room.
   extras: List<Charge>,
@@ -124,41 +138,134 @@ pub fn Pairing.folio(self, stay: Stay, stays: [Stay], charges: [Charge]) -> Foli
     @is_whole_bill(result.for_room + result.share, stay, charges)
   }
 
-  bills = @bills()
-  owners = @owners(charges, bills)
   own = @pairs.first_where(pair => pair.stay == stay)
-  share = charges.filter(charge => owners.get(charge) is some(owner) and owner.stay == stay)
+  dealt = @dealt_to(stay, charges)
+  credited = @tax_credits_on(dealt, stay, charges)
+  bought = @purchases(stay, stays, charges)
+  share = charges.filter(charge => dealt.has(charge) or credited.has(charge))
   folio = Folio {
     for_room: own?.charges() else [],
+    tied: tied_together(share, credited, stay, @bills()),
+    extras: charges.filter(charge => share.has(charge) or bought.has(charge)),
     share,
-    tied: share.filter(extra => bills_beside([extra], bills).size > 1),
-    extras: charges.filter(charge => {
-      if owners.get(charge) is some(owner) { return owner.stay == stay }
-      not charge.is_for_room()
-        and not @is_settling(charge)
-        and not bills.any(bill => is_beside(charge, bill.charge))
-        and stay.may_cover(charge.at)
-        and not stays.any(other => other != stay and other.covers(charge.at))
-    }),
+  }
+
+  spec taken = folio.for_room + folio.extras
+  proof a_share_leaves_others_one(self, stay, taken, charges)
+  prove every extra in dealt { @is_own(extra, stay, taken, charges) }
+  prove every credit in credited { @is_own(credit, stay, taken, charges) }
+  prove every charge in folio.for_room { @is_own(charge, stay, taken, charges) }
+  prove every charge in folio.share {
+    charges.has(charge) and (dealt.has(charge) or credited.has(charge))
+  }
+
+  prove if own is none { dealt.is_empty() }
+  prove if not credited.is_empty() { credited.has(credited[0]) and own is not none }
+  prove if not folio.share.is_empty() { folio.share.has(folio.share[0]) and own is not none }
+  folio
+}
+
+// The stay's share of the extras that are beside its room charge.
+fn Pairing.dealt_to(self, stay: Stay, charges: [Charge]) -> List<Charge> {
+  claim every extra in result {
+    @is_extra(extra)
+      and any pair in @pairs { pair.stay == stay and is_within_a_minute(extra, pair.charge) }
+  }
+
+  claim result.is_empty() or @pairs.any(pair => pair.stay == stay)
+  claim every pair in @pairs {
+    every extra in charges {
+      if pair.stay == stay and @is_beside_only(extra, pair, charges) { result.has(extra) }
+    }
+  }
+
+  bills = @bills()
+  owners = @owners(charges, bills)
+  dealt = charges.filter(charge => owners.get(charge) is some(owner) and owner.stay == stay)
+  prove every extra in dealt {
+    owners.get(extra) is some(owner)
+      and owner.stay == stay
+      and bills.has(owner)
+      and is_within_a_minute(extra, owner.charge)
+  }
+
+  dealt
+}
+
+// A stay can take its share, along with whatever isn't dealt among the room's bills.
+proof fn a_share_leaves_others_one(
+  pairing: Pairing,
+  stay: Stay,
+  taken: [Charge],
+  charges: [Charge],
+) {
+  require every charge in taken {
+    pairing.dealt_to(stay, charges).has(charge)
+      or not pairing.is_extra(charge)
+      or pairing.credits_a_tax(charge, charges)
+      or pairing.bills_near(charge) == 0
+  }
+
+  claim every extra in pairing.dealt_to(stay, charges) {
+    pairing.leaves_others_one(extra, stay, taken, charges)
+  }
+
+  owners = pairing.owners(charges, pairing.bills())
+  prove every kept: Charge {
+    if owners.has(kept) { pairing.bills_near(kept) > 0 }
   }
 
   prove every kept: Charge {
     if owners.get(kept) is some(owner) and owner.stay != stay {
-      charges.has(kept) and not (folio.for_room + folio.extras).has(kept)
+      charges.has(kept) and not kept.is_for_room() and not taken.has(kept)
     }
   }
 
-  prove every extra in folio.share {
-    @leaves_others_one(extra, stay, folio.for_room + folio.extras, charges)
+  prove every bill in pairing.bills() {
+    every item: Text {
+      if bill.stay != stay and owns_one(owners, bill, item) {
+        keeps_one(bill.charge, item, taken, charges)
+      }
+    }
   }
+}
 
-  folio
+// The extras from a stay's time in the room that are on no bill.
+fn Pairing.purchases(self, stay: Stay, stays: [Stay], charges: [Charge]) -> List<Charge> {
+  claim every charge in result { @is_purchase(charge, stay, stays) }
+
+  charges.filter(charge => {
+    not charge.is_for_room()
+      and not @is_settling(charge)
+      and not @goes_with_a_stay(charge, charges)
+      and not @is_beside_a_spare(charge)
+      and stay.may_cover(charge.at)
+      and not stays.any(other => other != stay and other.covers(charge.at))
+  })
+}
+
+// An item is tied if it's beside another room charge too, or is credited outside the stay's time.
+fn tied_together(share: [Charge], credited: [Charge], stay: Stay, bills: [Bill]) -> List<Charge> {
+  at_risk = share.filter(extra => bills_beside([extra], bills).size > 1)
+    + credited.filter(credit => not stay.may_cover(credit.at))
+  share.filter(extra => at_risk.any(other => other.item == extra.item))
 }
 
 // A room charge that may own extras, and the stay that it's matched to, if there is one.
 data Bill { charge: Charge, stay: Stay? }
 
 fn Pairing.bills(self) -> List<Bill> {
+  claim every pair in @pairs { result.has(Bill { charge: pair.charge, stay: pair.stay }) }
+  claim every charge in @surplus { result.has(Bill { charge, stay: none }) }
+  claim every bill in result {
+    bill.stay is none
+      or any pair in @pairs { bill.stay == pair.stay and bill.charge == pair.charge }
+  }
+
+  claim every extra: Charge {
+    result.count(bill => is_within_a_minute(extra, bill.charge)) == @bills_near(extra)
+  }
+
   @pairs.map(pair => Bill { charge: pair.charge, stay: pair.stay })
     + @surplus.map(charge => Bill { charge, stay: none })
 }
@@ -199,22 +306,40 @@ spec fn is_fair_deal(owners: Map<Charge, Bill>, bills: [Bill]) -> Bool {
 }
 
 // Whose each extra is, so that it can be moved or voided with that bill's room charge. One that's
-// beside several is left out, unless they have one each.
+// beside several is left out, unless they have one each, and so is a tax credit.
 fn Pairing.owners(self, charges: [Charge], bills: [Bill]) -> Map<Charge, Bill> {
   claim is_fair_deal(result, bills)
   claim every extra: Charge {
-    if result.has(extra) { charges.has(extra) and @is_extra(extra) }
+    if result.has(extra) {
+      charges.has(extra) and @is_extra(extra) and not @credits_a_tax(extra, charges)
+    }
   }
 
   claim every extra in charges {
-    if @is_extra(extra) and is_beside_one(extra, bills) { result.has(extra) }
+    if @is_extra(extra) and not @credits_a_tax(extra, charges) and is_beside_one(extra, bills) {
+      result.has(extra)
+    }
   }
 
-  var batch = charges.filter(charge => {
+  batch = charges.filter(charge => {
     not charge.is_for_room()
       and not @is_settling(charge)
+      and not @has_tax_credit(charge, charges)
       and bills.any(bill => is_beside(charge, bill.charge))
   })
+
+  dealt_among(batch, bills)
+}
+
+fn dealt_among(take batch: List<Charge>, bills: [Bill]) -> Map<Charge, Bill> {
+  claim is_fair_deal(result, bills)
+  claim every extra: Charge {
+    if result.has(extra) { (old batch).has(extra) }
+  }
+
+  claim every extra in old batch {
+    if is_beside_one(extra, bills) { result.has(extra) }
+  }
 
   var owners = Map<Charge, Bill>()
   starts = run_starts(bills)

@@ -49,7 +49,7 @@ pub spec fn is_repeated_with(
     other.item == extra.item
       and other.amount == extra.amount
       and not voided.has(other)
-      and pairs.any(pair => is_within_a_minute(other, pair.charge))
+      and pairs.any(pair => goes_with(other, pair, charges))
   }
 }
 
@@ -73,8 +73,9 @@ pub fn voided_along(duplicate: Charge, room: Room, hours: Hours) -> List<Charge>
 
   deal = Deal(room, hours)
   share = deal.share_of([duplicate])
-  remaining =
-    deal.charges.filter(charge => deal.pairing.goes_with_a_stay(charge) and not share.has(charge))
+  remaining = deal.charges.filter(
+    charge => deal.pairing.goes_with_a_stay(charge, deal.charges) and not share.has(charge)
+  )
   repeats = share.filter(extra => remaining.any(other => are_alike(other, extra)))
 
   // Any of the equal room charges may be the real duplicate. If one of the others was posted with
@@ -115,7 +116,7 @@ fn Pairing.each_has(self, extra: Charge, duplicate: Charge, extras: [Charge]) ->
   equals = @pairs.filter(pair => pair.charge.amount == duplicate.amount)
   equals.all(pair => alike.any(other => is_beside(other, pair.charge)))
     and alike.size >= equals.size
-    and same_item.size >= @beside(same_item).size
+    and same_item.size >= @stays_with(same_item, extras).size
 }
 
 // A room's extras, dealt out among all its room charges.
@@ -163,7 +164,7 @@ fn Deal.give(edit self, extra: Charge, spare: Charge) {
   claim identical(@pairing, old @pairing) and identical(@charges, old @charges)
 
   if extra.is_for_room() or not is_beside(extra, spare) { return }
-  if @pairing.is_settling(extra) or @pairing.goes_with_a_stay(extra) { return }
+  if @pairing.is_settling(extra) or @pairing.goes_with_a_stay(extra, @charges) { return }
   @owners[extra] = Bill { charge: spare, stay: none }
 }
 
