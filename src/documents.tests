@@ -38,7 +38,7 @@ test "the handover begins with the totals, the checks and the notes" {
   expect handover(finished_sample(), 2).starts_with("""
     Night audit, 2027-01-07 03:00 to 2027-01-08 03:00
     Posted 1664.10, corrections -110.80, total 1553.30
-    Left out, as timed outside this day: 2 reports or charges
+    Left out, as outside this day: 2 reports or charges
 
     Housekeeping to check
     - 440: Occupied at 09:40, but nobody is booked

@@ -683,3 +683,15 @@ test "a no-show is refunded a bill whose room charge and tax were both credited"
     expect instructions().count(each => each.starts_with("Void")) == 4
   })
 }
+
+test "a charge that's left out by its hotel day isn't said to be timed elsewhere" with scenarios {
+  at_the_hotel(() => {
+    export("", "", "")
+    write_file(
+      "hotel/charges.csv",
+      "charge,room,time,item,amount,hotel_day\nR1,108,2027-01-07 03:40,room,99,2027-01-06",
+    )
+    warning = "Left out, as outside this day: 1 report or charge"
+    expect glance().contains(warning) and handover_after("").contains(warning)
+  })
+}

@@ -52,7 +52,8 @@ test "a decision that can't be saved isn't made" {
 }
 
 test "the day doesn't close while a mismatch is open" {
-  expect screen_after("aaaaaaxy").contains("Not yet: 1 mismatch needs an explanation or a check.")
+  expect screen_after("aaaaaaxy")
+    .contains("Not yet: 1 mismatch needs an explanation, an answer or a check.")
   expect not here().read_progress().is_closed
 }
 
