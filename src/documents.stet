@@ -74,7 +74,7 @@ pub fn totals(night: Audit) -> Text {
 }
 
 pub fn left_out_warning(left_out: Int) -> Text {
-  "Left out, as timed outside this day: {left_out.with_noun("report or charge", "reports or charges")}"
+  "Left out, as outside this day: {left_out.with_noun("report or charge", "reports or charges")}"
 }
 
 // What the morning shift has to do comes first.

@@ -203,7 +203,7 @@ fn closing_dialog(edit app: App) {
     open = app.open_count()
     if open > 0 {
       ui.text(
-        "Not yet: {open.with_noun("mismatch needs", "mismatches need")} an explanation or a check.",
+        "Not yet: {open.with_noun("mismatch needs", "mismatches need")} an explanation, an answer or a check.",
         style: alarm,
       )
     } else if ui.is_pressed(:char('y'), help: "close the day") {
