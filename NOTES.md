@@ -102,7 +102,8 @@
   none that could be another bill's is voided or moved. Room charges with a gap of over two minutes
   between them share separately.
 - An extra that a no-show, a departure or a move leaves beside a leftover room charge doesn't become
-  a stray charge of its own (rule 1). It's moved, voided or left to stand with that room charge.
+  a stray charge or a duplicate by that (rule 1). It's moved, voided or left to stand with that room
+  charge.
 - Explanations that clear more come first, not counting a refund that's no evidence for them. Of
   equals, one inside a room comes before one between swapped numbers, and then the rest. A tie is
   pointed out.

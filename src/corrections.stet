@@ -113,7 +113,7 @@ pub fn preview(day: Day, fix: Fix) -> (Room, Room)? {
   }
 
   if fix.corrections.first() is some(:cancel_stay(_) | :change_departure(_, _) | :move_stay(_, _)) {
-    source.left_behind = mismatches.unlisted_with_spares(day.room(fix.from), day.hours)
+    source.excused = mismatches.covered_by_spares(day.room(fix.from), day.hours)
   }
 
   if fix.confirms is some(problem) { source.confirmed.push(problem) }
@@ -131,7 +131,7 @@ fn joined(room: Room, moved: Room) -> Room {
     reports: room.reports + moved.reports,
     charges: room.charges + moved.charges,
     confirmed: room.confirmed,
-    left_behind: room.left_behind,
+    excused: room.excused,
   }
 }
 

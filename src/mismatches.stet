@@ -1,6 +1,6 @@
 // Finds where the desk, housekeeping and billing disagree. A room's problems depend on its own
 // records alone, so a correction only has to be tried on the rooms that it touches.
-import ./billing { Pairing }
+import ./billing
 import ./clock { Hours }
 import ./records { Booking, Charge, Day, Report, Room, RoomNumber }
 
@@ -157,27 +157,31 @@ fn billing_problems(room: Room, hours: Hours) -> List<Problem> {
       if not pairing.surplus.has(charge) { continue }
       is_repeat = billing.is_repeat(charge, charges, room, hours)
       found.push(if is_repeat { :repeated(charge) } else { :stray(charge) })
-    } else if not is_accounted_for(charge, room, charges, pairing) {
+    } else if not room.may_be_occupied(charge.at)
+        and not pairing.goes_with_a_stay(charge, charges) {
       found.push(:stray(charge))
     } else if not allowed.has(charge) and billing.is_repeat(charge, charges, room, hours) {
       found.push(:repeated(charge))
     }
   }
 
-  found
+  if room.excused.is_empty() { return found }
+  found.filter(problem => {
+    :stray(extra) | :repeated(extra) = problem else return true
+    not (room.excused.has(problem) and pairing.is_beside_a_spare(extra))
+  })
 }
 
-fn is_accounted_for(extra: Charge, room: Room, charges: [Charge], pairing: Pairing) -> Bool {
-  room.may_be_occupied(extra.at)
-    or pairing.goes_with_a_stay(extra, charges)
-    or (room.left_behind.has(extra) and pairing.is_beside_a_spare(extra))
-}
-
-// The extras that are beside a leftover room charge, and aren't stray as things stand.
-pub fn unlisted_with_spares(room: Room, hours: Hours) -> List<Charge> {
+// The problems that the extras beside a leftover room charge don't have yet, and might once a stay
+// has gone. That charge's own mismatch covers them.
+pub fn covered_by_spares(room: Room, hours: Hours) -> List<Problem> {
   charges = billing.unreversed(room.charges)
   pairing = billing.pair_up(room.due_stays(hours), charges)
-  charges.filter(
-    charge => pairing.is_beside_a_spare(charge) and is_accounted_for(charge, room, charges, pairing)
-  )
+  extras = charges.filter(charge => pairing.is_beside_a_spare(charge))
+  if extras.is_empty() { return [] }
+  found = billing_problems(room, hours)
+  extras
+    .filter(extra => not found.has(:stray(extra)))
+    .flat_map(extra => [Problem.stray(extra), :repeated(extra)])
+    .filter(problem => not found.has(problem))
 }

@@ -295,3 +295,13 @@ test "a no-show needs a check if one tax credit may be either guest's" {
   expect not offers(without_bo(false, Room { stays: [di()], charges }))
     .any(each => each.proposal.cause is :no_show(_))
 }
+
+test "a no-show is offered though the two bills that it leaves have equal extras" {
+  others = bill("2", 99) + [levy("L2")] + bill("3", each<Amount>(99, 79)) + [levy("L3")]
+  id = each("1", "4")
+  his = bill(id, 129) + [levy("L{id}")]
+  day = without_bo(false, Room { stays: [di()], charges: his + others })
+  best = offers(day)[0]
+  expect best.proposal.cause is :no_show(_)
+  expect prices(after(day, best).room("108").charges) == prices(others)
+}

@@ -30,9 +30,9 @@ pub data Room {
   charges: List<Charge> = [],
   // The auditor has found these to be right as they're billed, so they're no longer mismatches.
   confirmed: List<Problem> = [],
-  // A stay accounted for these extras until it was corrected, and left them to a leftover room
-  // charge. They're settled with that charge, so they aren't mismatches of their own.
-  left_behind: List<Charge> = [],
+  // Correcting a stay may leave extras to a leftover room charge. They're settled with that charge,
+  // so these problems of theirs aren't mismatches while it's there.
+  excused: List<Problem> = [],
 }
 
 pub data Day {
