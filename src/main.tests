@@ -695,3 +695,16 @@ test "a charge that's left out by its hotel day isn't said to be timed elsewhere
     expect glance().contains(warning) and handover_after("").contains(warning)
   })
 }
+
+// An older program raised Cy's misposted 99.00 to Bo's refunded rate, and then posted Cy's night.
+const older_night: Str = embed "../test/older-audit.json"
+
+test "an older night opens, and drops just the explanation that's no longer offered"
+    with scenarios {
+  at_the_hotel(() => {
+    export(bo_at_129 + cy_in_305, "", refunded_night() + charge("R2", "02:00", "room,99"))
+    write_file("hotel/2027-01-07-audit.json", older_night)
+    sitting("", ["Dropped", "1 accepted explanation", "108  wrong rate", "total 198.00"])
+    expect handover_after("cb").ends_with("records changed\n- Wrong rate posted in 108\n")
+  })
+}
