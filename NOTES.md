@@ -1,14 +1,14 @@
 # Notes
 
 ## Open questions
-- Should "billed after checking out" void an extra within the minute that may be another stay's tax?
-  The ticket says every extra, and rule 10 says never. We keep rule 10, so where another stay was
-  billed in the same minute, it voids only the stray charge's share. That includes a stay in another
-  room whose bill may have been posted to this one.
-- Should it be offered if billing has partly credited a charge that it would void, or I've confirmed
-  one? We assume not (rules 9 and 13), as with any other explanation.
-- Should it void something that the room's next guest bought within that minute? We assume so, as
-  the ticket says, unless it goes with that guest's stay.
+- Should the tax that a no-show, a departure or a move leaves with another guest's room charge be
+  listed as stray? Rule 1 would then forbid that explanation until the other bill had gone. So we
+  assume not, and the room charge's own mismatch covers it.
+- Is an empty room "other evidence" of a mistyped booking, if the room with swapped digits has only a
+  refund? We assume so, as it is without the refund. It's offered, but after the no-show.
+- Does the stay that a room charge was posted during come before its amount? We assume not. So a stay
+  keeps a charge at its rate that's near it alone, and one at a wrong price from its own time goes to
+  the other stay at that rate.
 
 ## Rules that must always hold
 1. An explanation that I'm offered removes every mismatch that it names, and creates no other.
@@ -49,8 +49,7 @@
   more than three stays or three credits, not every such match may be tried, so a stay that's been
   rightly credited may need a check.
 - Of stays at the same rate, a room charge belongs first to one that it was posted during, by the
-  desk's times as written, both ends included. But the amount still comes first, so a stay keeps a
-  charge at its rate that's near it alone, and leaves one at a wrong price to the other.
+  desk's times as written, both ends included.
 - If one unbilled stay lies wholly within another at the same rate, it may have no explanation until
   the other is billed, since its charge would be matched to that one.
 - An extra needs a guest in the room at its time, unless it goes with a stay, as README.md describes.
@@ -113,8 +112,8 @@
 - The cutoff is saved with a night's decisions, for that night alone. One that's given wins, and is
   saved from the next decision, undo or closing. A night that was saved without one is at 03:00.
 - The exports are read at the start. If they've changed, an accepted explanation that no longer fits
-  is dropped, and the screen and the handover say so. So is an older night's that voided or moved a
-  room charge without the extras that it now takes.
+  is dropped, and the screen and the handover say so. So is an older night's that's no longer offered
+  with the same corrections.
 - A reopened day is open from its first new decision or undo. Its old documents stay until it's
   closed again.
 - One bad row, a repeated charge id or an amount beyond ten billion stops the program at the start,
@@ -186,3 +185,10 @@
   tax for a check is about duplicates, and the answer is what a check found.
 - A confirmed stray charge isn't a sign that a guest moved in or stayed on, since it's been accounted
   for.
+- "Billed after checking out" keeps rule 10. Where another stay was billed in the same minute, it voids
+  only the stray charge's share. That includes a stay in another room whose bill may have been posted
+  to this one.
+- It isn't offered if billing has partly credited a charge that it would void, or I've confirmed one
+  (rules 9 and 13).
+- It voids something that the room's next guest bought within that minute, unless that goes with that
+  guest's stay.

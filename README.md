@@ -69,6 +69,9 @@ limit. A room charge that's posted after the cutoff, such as a late batch or a c
 in at 03:40, falls into the next day. Its own day then offers it as never posted, and the next offers
 to void a night as entered twice. So have billing fill in `hotel_day` for those.
 
+A walk-in's bill is told from a duplicate only if the room was found empty between the two charges,
+and is "not booked" after that. So if both are in one night's batch, enter the walk-in first.
+
 A room with more than three stays or three credits may need a needless check, since not every way of
 matching its credits to its stays is tried.
 
@@ -93,7 +96,7 @@ A room charge that's matched to no stay still has the extras that are **beside**
 - Room charges that were posted together take one each of an item, the higher charge the higher
   amount. If there isn't one each, that item stays. So does one that may be a stay's only tax.
 - A no-show, a departure or a room move leaves it its share, and any item that there isn't one each
-  of. Those aren't listed as stray while it's there.
+  of. Those don't become mismatches of their own while it's there.
 - If it's voided as billed after checkout, it takes every one. But of those that may be another
   stay's, because that stay was billed in the same minute, it takes only its share, as just above.
 - Posting a room charge or changing its amount works out no tax. The handover asks billing to.
@@ -104,22 +107,53 @@ no stay. While that item goes with some stay in the room, though, it isn't voide
 duplicate unless the room has more of them than stays that are due. And a stay's tax that's beside a
 spare room charge, and not beside the stay's own, is taken for the spare's.
 
+## Limits
+These can close the day on a wrong bill, or lose a decision. REVIEWS.md has an example of each.
+
+Bills:
+- Two bills in one batch get each other's discounts, if those differ.
+- A bill after checkout voids a free stay's levy, if the two levies differ.
+- A departed guest's tax can stay on the next guest's bill, unlisted, if there isn't one each.
+- A purchase in the batch's minute isn't a sign of a guest, and a no-show voids it.
+- Two stays' equal taxes are offered as entered twice if they're over a minute from their room charges.
+- A room charge that's posted after the cutoff with no `hotel_day` is offered as never posted.
+- A refunded night is offered again in the new room after a recorded move.
+- A duplicate that billing has credited under another item's name is refunded again.
+
+Bookings:
+- If a booking has several rows in one room, an early departure may be set before its row began, and
+  void a night that's owed.
+- A move whose two rows overlap, even by a minute, is billed in both rooms.
+- An explanation may double-book a room on another day.
+- If two missing guests fit one move equally well, neither one's mismatch says so.
+- A booking that's moved as mistyped may take the last guest's late minibar charge along.
+
+New exports:
+- The same records in another order may drop decisions that still fit, though the screen says so.
+- A new order of rows, or a corrected name, may drop a requested check without saying so, and its
+  mismatch is then open again.
+- The day can close on exports that were replaced while the program was open.
+
 ## How sure is it?
 Checked for each explanation before it's offered, and each answer before it's shown, by trying it on
 the rooms that it touches:
 - It removes just the mismatches that it names, the chosen one among them, and creates none.
 - It leaves each confirmed charge in its room as it was, and a stay that's confirmed as unbilled
   gains no room charge there.
+- If it posts a room charge for one guest, it clears no other guest's "unbilled" or "wrong rate".
+- If it says that a guest stayed on, moved or was booked under the wrong number, it clears something
+  other than a stray refund. For a move, that's in the new room.
 
-It's proved that whatever passes these checks keeps both rules for the whole hotel, and that no
-decision, even a saved one, creates a mismatch or breaks a confirmation.
+It's proved that whatever passes these checks keeps those rules for the whole hotel, and that no
+decision, even a saved one, creates a mismatch in this day's queue or breaks a confirmation. An extra
+that's left with a leftover room charge, as above, doesn't count as a new mismatch.
 
 ### Proved of guests' bills
 These hold for any records, once they've been read.
 
 Duplicates and stray charges:
 - A charge is called a duplicate only if the room has another of the same item and amount, and the two
-  weren't posted during, or within an hour of, two separate stays.
+  weren't posted during, or within an hour of, two separate booked stays.
 - A room charge is called a duplicate only if, without it, the room has one for every stay that owes.
 - Where equal extras go with several stays, one of them is called a duplicate only if there are enough
   for them all without it, and each stay that it goes with keeps another.
@@ -131,10 +165,6 @@ Explanations and answers:
 - An explanation that moves a charge doesn't change the day's total by a cent.
 - If a credit has cancelled a room charge, no explanation or answer posts one of that amount in that
   room, or changes another charge there to it.
-- An explanation or an answer that posts a room charge for one guest clears no other guest's
-  "unbilled" or "wrong rate".
-- A guest is said to have stayed on, moved or been booked under the wrong number only if that clears
-  something other than a stray refund. For a move, that's in the new room.
 - A double entry voids just that charge and, if it's a room charge, extras beside it. It takes an
   extra only if an equal one remains and goes with a stay.
 - "Billed after checking out" is offered only for a stray room charge at the named stay's rate, where
@@ -168,8 +198,8 @@ The rules above rest on these, which are proved too:
   better price.
 
 **These rules don't prove that each guest ends with the right bill.** A charge doesn't say whose it
-is, so they go by how charges are matched, which may not be what billing meant. REVIEWS.md has a wrong
-bill for each of these gaps:
+is, so they go by how charges are matched, which may not be what billing meant. Two of the limits
+above come from these gaps:
 - They protect a guest's extras only beside a room charge in that room, so a free stay's levy isn't
   covered.
 - A stay that keeps "one of that item" may keep the wrong one, such as another guest's discount.
@@ -193,12 +223,13 @@ The proofs say nothing of a run that stops with a panic.
 - **Reading:** the files, that their charges are put in hotel days by the rule above, which rows are
   separate stays and which a recorded move, and which cutoff a run uses.
 - **Mismatches:** the desk's leeway and the ten-minute window, that every real mismatch is found, that
-  a night whose records agree has an empty queue, and which of several equal charges a credit reverses
-  or settles.
+  a night whose records agree has an empty queue, which of several equal charges a credit reverses or
+  settles, and which of two stays at one rate gets a credited room charge.
 - **Explanations:** that the right one is found and comes first, that accepting applies the one on the
   screen, that a correction doesn't repeat billing's own adjustment or void a tax that has lost its
-  room charge, that a move or a voided room charge leaves behind nothing that it should take, and
-  which room charge gets which of two shared taxes.
+  room charge, that a move or a voided room charge leaves behind nothing that it should take, which
+  room charge gets which of two shared taxes, that a stay takes its own tax credit, that two bills come
+  out the same in either order, and that a walk-in's bill isn't voided as entered twice.
 - **A bill after checkout:** that it's offered whenever it should be, which of several stays it names,
   that it takes every extra that it should, and that it leaves each stay the right tax, a misposted
   bill its extras and a free stay a levy of the same amount.
