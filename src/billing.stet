@@ -244,6 +244,9 @@ pub spec fn is_within_a_minute(a: Charge, b: Charge) -> Bool {
 
 pub spec fn goes_with(extra: Charge, pair: Pair, charges: [Charge]) -> Bool {
   opaque
+
+  claim result or not is_within_a_minute(extra, pair.charge)
+
   is_within_a_minute(extra, pair.charge) or is_tax_credit(extra, pair, charges)
 }
 
@@ -256,6 +259,9 @@ spec fn goes_with_any(extra: Charge, pairs: [Pair], charges: [Charge]) -> Bool {
 // each stay that it goes with has another.
 pub spec fn leaves_one_each(extra: Charge, charges: [Charge], pairs: [Pair]) -> Bool {
   opaque
+
+  claim result or goes_with_any(extra, pairs, charges)
+
   suffice_without(extra, alike_in_batches(extra, charges, pairs), charges, pairs)
 }
 
@@ -307,7 +313,7 @@ pub fn Pairing.allowed_extras(self, charges: [Charge]) -> List<Charge> {
 
   prove every extra in charges {
     if not extra.is_for_room() and not batch.has(extra) {
-      every pair in @pairs { not goes_with(extra, pair, charges) }
+      not goes_with_any(extra, @pairs, charges)
     }
   }
 
