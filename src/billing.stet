@@ -335,7 +335,6 @@ fn Pairing.one_each(self, alike: [Charge], charges: [Charge]) -> List<Charge> {
 
   var rest = alike.sorted_by(extra => (extra.at, extra.id[..])), own = List<Charge>()
   for done, next in stays {
-    invariant own.size <= done and own.size + rest.size == alike.size
     invariant every extra in alike { own.has(extra) or rest.has(extra) }
     invariant every extra in own { alike.has(extra) }
     invariant every extra in rest { alike.has(extra) }

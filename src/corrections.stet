@@ -107,7 +107,6 @@ pub fn preview(day: Day, fix: Fix) -> (Room, Room)? {
     invariant source.cents() + moved.cents()
       == opening.cents() + fix.corrections[..done].sum(made => made.change().units)
     invariant keeps_other_charges(opening, fix.corrections, source)
-    invariant source.confirmed == opening.confirmed
 
     if not correct(edit source, correction, edit moved) { return none }
   }

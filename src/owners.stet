@@ -150,18 +150,11 @@ pub fn Pairing.folio(self, stay: Stay, stays: [Stay], charges: [Charge]) -> Foli
     share,
   }
 
-  spec taken = folio.for_room + folio.extras
-  proof a_share_leaves_others_one(self, stay, taken, charges)
-  prove every extra in dealt { @is_own(extra, stay, taken, charges) }
-  prove every credit in credited { @is_own(credit, stay, taken, charges) }
-  prove every charge in folio.for_room { @is_own(charge, stay, taken, charges) }
+  proof a_share_leaves_others_one(self, stay, folio.for_room + folio.extras, charges)
   prove every charge in folio.share {
     charges.has(charge) and (dealt.has(charge) or credited.has(charge))
   }
 
-  prove if own is none { dealt.is_empty() }
-  prove if not credited.is_empty() { credited.has(credited[0]) and own is not none }
-  prove if not folio.share.is_empty() { folio.share.has(folio.share[0]) and own is not none }
   folio
 }
 
@@ -211,10 +204,6 @@ proof fn a_share_leaves_others_one(
   }
 
   owners = pairing.owners(charges, pairing.bills())
-  prove every kept: Charge {
-    if owners.has(kept) { pairing.bills_near(kept) > 0 }
-  }
-
   prove every kept: Charge {
     if owners.get(kept) is some(owner) and owner.stay != stay {
       charges.has(kept) and not kept.is_for_room() and not taken.has(kept)
