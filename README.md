@@ -105,7 +105,8 @@ The limit is that a tax posted further from its room charge is taken for an ordi
 may be called stray or a duplicate. So may a tax whose room charge was never posted, or is matched to
 no stay. While that item goes with some stay in the room, though, it isn't voided by itself as a
 duplicate unless the room has more of them than stays that are due. And a stay's tax that's beside a
-spare room charge, and not beside the stay's own, is taken for the spare's.
+spare room charge, and not beside the stay's own, is taken for the spare's. If two bills in one batch
+don't have one each of an item, it ends up with whichever you correct last.
 
 ## Limits
 These can close the day on a wrong bill, or lose a decision. REVIEWS.md has an example of each.
@@ -173,8 +174,8 @@ Explanations and answers:
 - It voids that charge and extras within a minute of it, does nothing else, and changes the total by
   just those.
 - Neither it nor a void that you enter takes a stay's room charge, or the credit that settles it.
-- If a room charge that's matched to no stay is voided or moved, and takes an extra that goes with a
-  stay, that stay is left one of that item.
+- If a room charge that's matched to no stay is voided or moved, and takes an extra that's beside a
+  stay's room charge, that stay is left one of that item.
 - A no-show, an early departure or a departure that you enter voids either nothing or that stay's
   bill: its room charge, its credit, and every extra that's beside that room charge alone. It voids an
   extra that's also beside another room charge, a stay's or not, only if that one keeps one of the
@@ -228,8 +229,9 @@ The proofs say nothing of a run that stops with a panic.
 - **Explanations:** that the right one is found and comes first, that accepting applies the one on the
   screen, that a correction doesn't repeat billing's own adjustment or void a tax that has lost its
   room charge, that a move or a voided room charge leaves behind nothing that it should take, which
-  room charge gets which of two shared taxes, that a stay takes its own tax credit, that two bills come
-  out the same in either order, and that a walk-in's bill isn't voided as entered twice.
+  room charge gets which of two shared taxes, that a tax credit leaves with its own stay and no other
+  bill, that two bills come out the same in either order, and that a walk-in's bill isn't voided as
+  entered twice.
 - **A bill after checkout:** that it's offered whenever it should be, which of several stays it names,
   that it takes every extra that it should, and that it leaves each stay the right tax, a misposted
   bill its extras and a free stay a levy of the same amount.
