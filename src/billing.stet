@@ -272,6 +272,7 @@ spec fn alike_in_batches(extra: Charge, charges: [Charge], pairs: [Pair]) -> [Ch
 }
 
 spec fn suffice_without(extra: Charge, alike: [Charge], charges: [Charge], pairs: [Pair]) -> Bool {
+  opaque
   stays = pairs.count(pair => alike.any(other => goes_with(other, pair, charges)))
   every pair in pairs {
     if stays > 1 and goes_with(extra, pair, charges) {
@@ -294,6 +295,11 @@ pub fn Pairing.allowed_extras(self, charges: [Charge]) -> List<Charge> {
     charge => not charge.is_for_room() and goes_with_any(charge, @pairs, charges),
   )
 
+  // An extra that goes with no stay is owed to none.
+  prove every extra in charges {
+    extra.is_for_room() or batch.has(extra) or leaves_one_each(extra, charges, @pairs)
+  }
+
   groups = batch.group_by(extra => (extra.item[..], extra.amount))
   prove every extra in batch {
     groups.get((extra.item[..], extra.amount)) is some(alike)
@@ -307,14 +313,14 @@ pub fn Pairing.allowed_extras(self, charges: [Charge]) -> List<Charge> {
   }
 
   allowed = groups.values().flat_map(alike => @one_each(alike, charges))
-  prove every extra in batch {
-    allowed.has(extra) or leaves_one_each(extra, charges, @pairs)
+  prove every alike in groups.values() {
+    every extra in alike {
+      allowed.has(extra) or suffice_without(extra, alike, charges, @pairs)
+    }
   }
 
-  prove every extra in charges {
-    if not extra.is_for_room() and not batch.has(extra) {
-      not goes_with_any(extra, @pairs, charges)
-    }
+  prove every extra in batch {
+    allowed.has(extra) or leaves_one_each(extra, charges, @pairs)
   }
 
   allowed
