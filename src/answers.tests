@@ -1,10 +1,13 @@
 import json
 import ./audit { Audit, Check }
 import ./documents
-import ./drawn
 import ./exports
-import ./fixtures { ann, at, bo, credit, day_of, empty, extra, occupied, room_charge, stay, tax }
 import ./folder { Progress }
+import ./records { Report }
+import ./testing/drawn
+import ./testing/fixtures {
+  ann, at, credit, day_of, empty, extra, occupied, room_charge, roy, stay, tax,
+}
 
 fn night_in(room: Room) -> Audit { Audit(day_of([("108", room)])) }
 
@@ -31,20 +34,20 @@ test "a struck report no longer counts, however many copies of it the room has" 
 }
 
 test "an answer has to fit a mismatch that's in the queue" {
-  night = night_in(Room { stays: [bo()], reports: [empty("23:30")] })
+  night = night_in(Room { stays: [roy()], reports: [empty("23:30")] })
   (problem, action) = each(
-    (Problem.unbilled(bo().booking), Action.strike),
-    (:found_empty(bo().booking, empty("23:30")), :confirm),
+    (Problem.unbilled(roy().booking), Action.strike),
+    (:found_empty(roy().booking, empty("23:30")), :confirm),
     (:stray(room_charge("R1")), :confirm),
   )
   expect verdict(night, problem, action) == :refused([:does_not_fit])
 }
 
 test "the handover lists the answers in order, and no check or correction for a confirmation" {
-  var night = night_in(Room { stays: [bo()], reports: [empty("23:30")] })
+  var night = night_in(Room { stays: [roy()], reports: [empty("23:30")] })
   night.decide(:request(Check { by: :desk, about: mismatches.find(night.day) }))
-  night = answered(night, :unbilled(bo().booking), :confirm)
-  night = answered(night, :found_empty(bo().booking, empty("23:30")), :strike)
+  night = answered(night, :unbilled(roy().booking), :confirm)
+  night = answered(night, :found_empty(roy().booking, empty("23:30")), :strike)
   expect documents.handover(night, 0).ends_with("""
     total 0.00
 
@@ -53,10 +56,10 @@ test "the handover lists the answers in order, and no check or correction for a 
         Strike the 23:30 report (empty) in 108
 
     Answers
-    - 108: Bo isn't billed the 99.00 due
+    - 108: Roy isn't billed the 99.00 due
         Confirmed as billed
         Jo said
-    - 108: Empty at 23:30, but booked to Bo
+    - 108: Empty at 23:30, but booked to Roy
         Report struck
         Jo said
 
@@ -92,7 +95,7 @@ test "a voided room charge takes its tax, unless that's confirmed or billing has
 
 test "a voided room charge leaves the guest's own tax, however the export is ordered" {
   (own, stray) = ([room_charge("R1", 99), tax("T1")], [room_charge("R2"), tax("T2", 12.90)])
-  room = Room { stays: [bo()], charges: own[..] + stray }
+  room = Room { stays: [roy()], charges: own[..] + stray }
   night = answered(night_in(room), :stray(stray[0]), :void)
   expect night.day.room("108").charges == own
 
@@ -102,7 +105,7 @@ test "a voided room charge leaves the guest's own tax, however the export is ord
 
 test "a stray charge that may be a top-up isn't voided" {
   charges = [room_charge("R1", 79), room_charge("R2", 20, "02:10")]
-  expect verdict(night_in(Room { stays: [bo()], charges }), :stray(charges[1]), :void)
+  expect verdict(night_in(Room { stays: [roy()], charges }), :stray(charges[1]), :void)
     == :refused([:may_be_adjusted])
 }
 
@@ -120,9 +123,9 @@ test "a late checkout has to clear its mismatch, and create none" {
 
 test "a departure needs a stay of the room's that has begun, and didn't end in a move" {
   moved = Stay { ..ann(), has_moved_on: true }
-  night = night_in(Room { stays: [moved, bo()] })
-  (leaving, time) = each((moved, "13:00"), (ann(), "13:00"), (bo(), "19:45"))
-  expect verdict(night, :unbilled(bo().booking), :departure(leaving, at(time)))
+  night = night_in(Room { stays: [moved, roy()] })
+  (leaving, time) = each((moved, "13:00"), (ann(), "13:00"), (roy(), "19:45"))
+  expect verdict(night, :unbilled(roy().booking), :departure(leaving, at(time)))
     == :refused([:does_not_fit])
 }
 
@@ -133,7 +136,7 @@ test "a guest who stays on is billed once, unless the night is free or was refun
   night = answered(night_in(each(room, billed)), seen, :departure(ann(), later))
   expect queue(night) == [] and night.day.total() == 99
 
-  free = stay("Ann", :night, "06 18:00", "10:00", 0)
+  free = ann(0)
   unpaid = answered(night_in(Room { ..room, stays: [free] }), seen, :departure(free, later))
   expect unpaid.day.room("108").charges == []
 
@@ -144,7 +147,7 @@ test "a guest who stays on is billed once, unless the night is free or was refun
 test "a stay that no longer owes loses its own bill, and not the next guest's" {
   booked_on = Stay { ..ann(), until: at("08 10:00") }
   bills = [room_charge("R1"), credit("K1", 30), tax("T1"), room_charge("R2", 99), tax("T2")]
-  night = night_in(Room { stays: [booked_on, bo()], charges: bills })
+  night = night_in(Room { stays: [booked_on, roy()], charges: bills })
   left = answered(night, queue(night)[0], :departure(booked_on, at("09:00")))
   expect queue(left) == [] and left.day.total() == 108.90
 }
@@ -163,9 +166,9 @@ test "a departure doesn't void a bill that's confirmed, or partly credited" {
 }
 
 test "a departure doesn't bill a free night" {
-  night = night_in(Room { stays: [bo()], reports: [empty("23:30")] })
+  night = night_in(Room { stays: [roy()], reports: [empty("23:30")] })
   [missed, unbilled] = queue(night) else panic("there are two mismatches")
-  expect verdict(answered(night, unbilled, :confirm), missed, :departure(bo(), at("23:00")))
+  expect verdict(answered(night, unbilled, :confirm), missed, :departure(roy(), at("23:00")))
     == :refused([:is_confirmed(unbilled)])
 }
 
@@ -183,33 +186,34 @@ test "a departure is dropped if it would now be refused, or have other correctio
     each(
       Room { ..room, reports: room.reports + [empty("23:00")] },
       Room { ..room, charges: [room_charge("R1", 99)] },
-      Room { ..room, stays: [stay("Ann", :night, "06 18:00", "10:00", 89)] },
+      Room { ..room, stays: [ann(89)] },
     )
   )
   resumed = Audit(changed.day, night.decisions)
   expect resumed.day == changed.day and resumed.lapsed.size == 1
 }
 
-fn cy(rate: Amount = 129, leaves: Str = "08 07:00") -> Action {
+fn cy_walks_in(rate: Amount = 129, leaves: Str = "08 07:00") -> Action {
   :walk_in(WalkIn { guest: "Cy", kind: :night, arrives: at("20:00"), leaves: at(leaves), rate })
 }
 
 test "a walk-in is billed once, unless the night is free, refunded or charged at another rate" {
   (room, seen) = (Room { reports: [occupied("21:00")] }, Problem.no_booking(occupied("21:00")))
   billed = Room { ..room, charges: [room_charge("R1")] }
-  night = answered(night_in(each(room, billed)), seen, cy())
+  night = answered(night_in(each(room, billed)), seen, cy_walks_in())
   expect queue(night) == [] and night.day.total() == 129
-  expect answered(night_in(room), seen, cy(0)).day.room("108").charges == []
-  expect verdict(night_in(billed), seen, cy(99)) is :refused([:would_create(:wrong_rate(_, _))])
+  expect answered(night_in(room), seen, cy_walks_in(0)).day.room("108").charges == []
+  expect verdict(night_in(billed), seen, cy_walks_in(99))
+    is :refused([:would_create(:wrong_rate(_, _))])
 
   refunded = Room { ..room, charges: billed.charges + [credit("K1", 129)] }
-  expect verdict(night_in(refunded), seen, cy()) == :refused([:was_refunded])
+  expect verdict(night_in(refunded), seen, cy_walks_in()) == :refused([:was_refunded])
 }
 
 test "a walk-in doesn't take the charge of a daytime guest at the same rate" {
   di = stay("Di", :day, "08:30", "15:00")
   room = Room { stays: [di], reports: [occupied("21:00")], charges: [room_charge("R1"), tax("T1")] }
-  night = answered(night_in(room), :no_booking(room.reports[0]), cy())
+  night = answered(night_in(room), :no_booking(room.reports[0]), cy_walks_in())
   expect queue(night) == [] and night.day.total() == 267.90
 }
 
@@ -224,8 +228,8 @@ test "a walk-in's id isn't that of another day's booking, or of another walk-in"
   }
 
   var night = Audit(exports.read(exported, fixtures.today()).day)
-  night = answered(night, :no_booking(occupied("20:10")), cy(0, leaves: "20:30"))
-  night = answered(night, :no_booking(occupied("23:00")), cy(0))
+  night = answered(night, :no_booking(occupied("20:10")), cy_walks_in(0, leaves: "20:30"))
+  night = answered(night, :no_booking(occupied("23:00")), cy_walks_in(0))
   expect night.day.room("108").stays.map(each => each.booking.id)
     == ["W108-20270107-2000-2", "W108-20270107-2000-3"]
 }

@@ -1,5 +1,5 @@
-import ./fixtures { day_of, occupied, overnight, room_charge, sample_day, stay }
 import ./records { Room }
+import ./testing/fixtures { day_of, occupied, overnight, room_charge, sample_day, stay }
 
 fn best_for_first(day: Day) -> Decision {
   :accept(explanations.offer(day, mismatches.find(day)[0])[0].proposal)

@@ -3,21 +3,12 @@ import ./audit { Audit }
 import ./corrections { Fix }
 import ./documents
 import ./explanations
-import ./fixtures { at, credit, day_of, extra, levy, overnight, room_charge, stay, tax, today }
 import ./mismatches { Problem }
 import ./proposals { Cause, Proposal }
-import ./records { Booking, Day, Money, Report, StayKind }
-
-fn day_guest() -> Stay { stay("Ito", :day, "08:30", "15:00", 99) }
-
-fn night_guest() -> Stay { stay("Roy", :night, "19:45", "08 06:00", 99) }
-
-fn batch(number: Int, time: Str = "02:00") -> List<Charge> {
-  [room_charge("R{number}", 99, time), tax("T{number}", time: time)]
-}
-
-fn problems_of(stays: [Stay], charges: [Charge]) -> List<Problem> {
-  mismatches.problems(Room { stays, charges }, today())
+import ./records { Day, Money, Report, StayKind }
+import ./testing/fixtures {
+  at, bill, credit, day_of, extra, ito, levy, overnight, prices, problems_of, room_charge, roy,
+  stay, tax,
 }
 
 // Expects the queue to hold just these duplicates, and the day to close once they're voided.
@@ -35,17 +26,17 @@ fn expect_close(stays: [Stay], charges: [Charge], total: Money, voiding: [Charge
 }
 
 test "each of two stays in a room has its own tax" {
-  expect_close([day_guest(), night_guest()], batch(1) + batch(2), total: 217.80)
+  expect_close([ito(), roy()], bill(1) + bill(2), total: 217.80)
 }
 
 test "a tax within a minute of its room charge isn't stray, though the guest has left" {
   charges = [room_charge("R1", 99), tax("T1", time: each("02:00", "01:59", "02:01"))]
-  expect_close([day_guest()], charges, total: 108.90)
+  expect_close([ito()], charges, total: 108.90)
 }
 
 test "a tax that's further from its room charge is an ordinary extra" {
   far = tax("T1", time: each("02:02", "01:58", "08 02:01:01"))
-  expect problems_of([day_guest()], [room_charge("R1", 99), far]) == [:stray(far)]
+  expect problems_of([ito()], [room_charge("R1", 99), far]) == [:stray(far)]
 }
 
 test "two crews each pay a flat levy, minutes apart" {
@@ -58,88 +49,84 @@ test "two crews each pay a flat levy, minutes apart" {
 }
 
 test "a third tax for two stays is a duplicate, wherever it's listed" {
-  var charges = batch(1) + batch(2)
+  var charges = bill(1) + bill(2)
   charges.insert(each(0..5), tax("T3"))
-  expect_close([day_guest(), night_guest()], charges, total: 217.80, voiding: [tax("T3")])
+  expect_close([ito(), roy()], charges, total: 217.80, voiding: [tax("T3")])
 }
 
 test "a second tax for one stay is a duplicate" {
-  guest = each(night_guest(), day_guest())
-  expect_close([guest], batch(2) + [tax("T3")], total: 108.90, voiding: [tax("T3")])
+  guest = each(roy(), ito())
+  expect_close([guest], bill(2) + [tax("T3")], total: 108.90, voiding: [tax("T3")])
 }
 
 test "an ordinary extra is still a duplicate in a room with two stays" {
   (first, again) = (extra("E1", "21:00", 12), extra("E2", "21:01", 12))
-  charges = batch(1) + batch(2) + [first, again]
-  expect_close([day_guest(), night_guest()], charges, total: 229.80, voiding: [again])
+  charges = bill(1) + bill(2) + [first, again]
+  expect_close([ito(), roy()], charges, total: 229.80, voiding: [again])
 }
 
 test "a tax beside a room charge that has no stay is stray" {
-  expect problems_of([], batch(1)) == [:stray(room_charge("R1", 99)), :stray(tax("T1"))]
+  expect problems_of([], bill(1)) == [:stray(room_charge("R1", 99)), :stray(tax("T1"))]
 }
 
 test "a tax goes with a room charge at the wrong rate, but not with a spare or a reversed one" {
   wrong = room_charge("R1", 89)
-  expect problems_of([day_guest()], [wrong, tax("T1")]) == [:wrong_rate(day_guest().booking, wrong)]
+  expect problems_of([ito()], [wrong, tax("T1")]) == [:wrong_rate(ito().booking, wrong)]
 
   (spare, its_tax) = (room_charge("R2", 99, "02:05"), tax("T2", time: "02:05"))
-  charges = batch(1) + [spare, its_tax]
-  expect problems_of([day_guest()], charges) == [:repeated(spare), :stray(its_tax)]
-  expect problems_of([night_guest()], charges) == [:repeated(spare), :repeated(its_tax)]
-  expect problems_of([day_guest()], charges + [room_charge("R3", -99, "02:30")])
-    == [:stray(its_tax)]
+  charges = bill(1) + [spare, its_tax]
+  expect problems_of([ito()], charges) == [:repeated(spare), :stray(its_tax)]
+  expect problems_of([roy()], charges) == [:repeated(spare), :repeated(its_tax)]
+  expect problems_of([ito()], charges + [room_charge("R3", -99, "02:30")]) == [:stray(its_tax)]
 }
 
 test "the earliest taxes stand, whatever their ids" {
-  charges = batch(1) + batch(2) + [tax("T3", time: "01:59")]
-  expect_close([day_guest(), night_guest()], charges, total: 217.80, voiding: [tax("T2")])
+  charges = bill(1) + bill(2) + [tax("T3", time: "01:59")]
+  expect_close([ito(), roy()], charges, total: 217.80, voiding: [tax("T2")])
 }
 
 test "one stay's second tax doesn't make a later stay's only tax the duplicate" {
-  charges = batch(1) + [tax("T3")] + batch(2, each("02:05", "02:30"))
-  expect_close([day_guest(), night_guest()], charges, total: 217.80, voiding: [tax("T3")])
+  charges = bill(1) + [tax("T3")] + bill(2, 99, each("02:05", "02:30"))
+  expect_close([ito(), roy()], charges, total: 217.80, voiding: [tax("T3")])
 }
 
 test "three taxes that go with three stays all stand, however they're spread" {
-  stays = [day_guest(), stay("Air A", :crew, "15:30", "19:00", 99), night_guest()]
-  charges = batch(1) + [room_charge("R2", 99), tax("T2", time: "02:05")] + batch(3, "02:05")
+  stays = [ito(), stay("Air A", :crew, "15:30", "19:00", 99), roy()]
+  charges = bill(1) + [room_charge("R2", 99), tax("T2", time: "02:05")] + bill(3, 99, "02:05")
   expect_close(stays, charges, total: 326.70)
 }
 
 test "a lone guest's purchase is a duplicate even if one entry falls beside the room charge" {
   (first, second) = each(("01:55", "02:00"), ("02:00", "02:05"))
   again = extra("E2", second, 12)
-  charges = batch(2) + [extra("E1", first, 12), again]
-  expect_close([night_guest()], charges, total: 120.90, voiding: [again])
+  charges = bill(2) + [extra("E1", first, 12), again]
+  expect_close([roy()], charges, total: 120.90, voiding: [again])
 }
 
 test "a departed guest's tax isn't a duplicate of a stray one" {
   early = tax("T0", time: "01:55")
-  expect problems_of([day_guest()], batch(1) + [early]) == [:stray(early)]
+  expect problems_of([ito()], bill(1) + [early]) == [:stray(early)]
 }
 
 test "a saved decision to void the second stay's tax lapses" {
-  day = day_of([
-    ("108", Room { stays: [day_guest(), night_guest()], charges: batch(1) + batch(2) }),
-  ])
+  day = day_of([("108", Room { stays: [ito(), roy()], charges: bill(1) + bill(2) })])
   fix = Fix { from: "108", to: "108", corrections: [:void_charge(tax("T2"))] }
   night = Audit(day, [:accept(Proposal { cause: :entered_twice(tax("T2")), fix })])
   expect night.day == day and night.lapsed.size == 1
 }
 
 test "a credit that settles a room charge isn't stray, though the guest has left" {
-  expect_close([day_guest()], [room_charge("R1", 129), credit("K1", 30)], total: 99)
+  expect_close([ito()], [room_charge("R1", 129), credit("K1", 30)], total: 99)
 }
 
 test "a credit settles only an earlier room charge, and only if it comes to the cent" {
   charge = room_charge("R1", 129)
   other = each(credit("K1", 29.99), credit("K1", 30.01), credit("K1", 30, "08 01:59:59"))
-  expect problems_of([night_guest()], [charge, other])
-    == [:wrong_rate(night_guest().booking, charge)]
+  expect problems_of([roy()], [charge, other]) == [:wrong_rate(roy().booking, charge)]
 }
 
 test "a credit goes with a stay only beside its settling credit, and if a tax of its covers it" {
-  bill = [room_charge("R1", 129), tax("T1", 12.90), credit("K1", 30, "02:20")]
+  settled = bill(1, 129) + [credit("K1", 30, "02:20")]
   (given, goes_with_it) = each(
     (tax("K2", -3, "02:19"), true),
     (tax("K2", -12.89, "02:21"), true),
@@ -150,11 +137,11 @@ test "a credit goes with a stay only beside its settling credit, and if a tax of
     (credit("K2", 3, "02:20"), false),
   )
   expected: List<Problem> = if goes_with_it { [] } else { [:stray(given)] }
-  expect problems_of([day_guest()], bill[..] + [given]) == expected
+  expect problems_of([ito()], settled + [given]) == expected
 }
 
 test "three stays that are credited a minute apart each have their own tax credit" {
-  stays = [day_guest(), stay("Air A", :crew, "15:30", "19:00", 99), night_guest()]
+  stays = [ito(), stay("Air A", :crew, "15:30", "19:00", 99), roy()]
   var charges = List<Charge>()
   for id in 0..3 {
     charges += [room_charge("R{id}", 119, "02:0{id}"), tax("T{id}", 11.90, "02:0{id}")]
@@ -169,28 +156,28 @@ fn both_overcharged() -> List<Charge> { [room_charge("R1", 129), room_charge("R2
 
 test "two stays' credits aren't duplicates" {
   charges = both_overcharged() + [credit("K1", 30), credit("K2", 30, "02:11")]
-  expect_close([day_guest(), night_guest()], charges, total: 198)
+  expect_close([ito(), roy()], charges, total: 198)
 }
 
 test "one credit doesn't settle two stays' overcharges" {
-  expect problems_of([day_guest(), night_guest()], both_overcharged() + [credit("K1", 30)])
-    == [:wrong_rate(day_guest().booking, room_charge("R2", 129))]
+  expect problems_of([ito(), roy()], both_overcharged() + [credit("K1", 30)])
+    == [:wrong_rate(ito().booking, room_charge("R2", 129))]
 }
 
 test "a credit that's entered twice is a duplicate, wherever it's listed" {
   var charges: List<Charge> = [room_charge("R1", 129), credit("K1", 30)]
   charges.insert(each(0..3), credit("K2", 30))
-  expect_close([night_guest()], charges, total: 99, voiding: [credit("K2", 30)])
+  expect_close([roy()], charges, total: 99, voiding: [credit("K2", 30)])
 }
 
 test "a credited room charge is matched by what it comes to, before its time" {
-  stays = [stay("Ito", :day, "08:30", "15:00", 79), night_guest()]
+  stays = [ito(79), roy()]
   charges = [room_charge("R1", 89), credit("K1", 10), room_charge("R2", 129), credit("K2", 30)]
   expect_close(stays, charges, total: 178)
 }
 
 test "a charge at another stay's rate is matched to the stay that its credit is for" {
-  stays = [stay("Air A", :crew, "06:00", "08:00", 79), day_guest()]
+  stays = [stay("Air A", :crew, "06:00", "08:00", 79), ito()]
   charges = [room_charge("R1", 99, "08:00"), credit("K1", 20, "08:10"), room_charge("R2", 99)]
   expect_close(stays, charges, total: 178)
 }
@@ -198,19 +185,19 @@ test "a charge at another stay's rate is matched to the stay that its credit is 
 test "a goodwill credit doesn't take a stay's charge to a cheaper stay" {
   cheap = stay("Air A", :crew, "06:00", "08:00", 79)
   charges = [room_charge("R2", 99), credit("K1", 20)]
-  expect problems_of([cheap, night_guest()], charges) == [:unbilled(cheap.booking)]
-  expect_close([cheap, night_guest()], charges + [room_charge("R1", 79)], total: 158)
+  expect problems_of([cheap, roy()], charges) == [:unbilled(cheap.booking)]
+  expect_close([cheap, roy()], charges + [room_charge("R1", 79)], total: 158)
 }
 
 test "a credit is for the drink that was rung up twice, and not for a later one" {
   drinks = [extra("E1", "20:00", 8), extra("E2", "20:01", 8), extra("E3", "21:30", 8)]
-  expect_close([night_guest()], batch(1) + drinks + [extra("K1", "22:00", -8)], total: 124.90)
+  expect_close([roy()], bill(1) + drinks + [extra("K1", "22:00", -8)], total: 124.90)
 }
 
 test "a batch that's run again and reversed leaves two stays their taxes" {
-  stays = [day_guest(), stay("Air A", :crew, "15:30", "19:00", 99)]
-  again = batch(3, "02:20") + [credit("K1", 99, "02:30"), tax("K2", -9.90, "02:30")]
-  expect_close(stays, batch(1) + batch(2, each("02:00", "02:05")) + again, total: 217.80)
+  stays = [ito(), stay("Air A", :crew, "15:30", "19:00", 99)]
+  again = bill(3, 99, "02:20") + [credit("K1", 99, "02:30"), tax("K2", -9.90, "02:30")]
+  expect_close(stays, bill(1) + bill(2, 99, each("02:00", "02:05")) + again, total: 217.80)
 }
 
 // Accepts the best explanation of any mismatch until there's none, and returns the day that's left.
@@ -226,17 +213,17 @@ fn explained(room: Room) -> Day {
 
 test "a stay keeps its tax when its room charge is missing, entered twice or posted afresh" {
   charges: List<Charge> = each(
-    [tax("T1")] + batch(2),
-    [room_charge("R0", 99, "08:30")] + batch(1) + batch(2),
-    [room_charge("R0", 99)] + batch(1) + batch(2, "02:05"),
+    [tax("T1")] + bill(2),
+    [room_charge("R0", 99, "08:30")] + bill(1) + bill(2),
+    [room_charge("R0", 99)] + bill(1) + bill(2, 99, "02:05"),
     [room_charge("R0", 129), tax("T1"), credit("K0", 129), room_charge("R1", 99, "02:10")]
-      + batch(2),
+      + bill(2),
   )
-  expect explained(Room { stays: [day_guest(), night_guest()], charges }).total() == 217.80
+  expect explained(Room { stays: [ito(), roy()], charges }).total() == 217.80
 }
 
 test "a free stay keeps its levy" {
-  stays = [stay("Ito", :day, "08:30", "15:00", 0), night_guest()]
+  stays = [ito(0), roy()]
   charges = [levy("L1"), room_charge("R2", 99), levy("L2")]
   expect explained(Room { stays, charges }).total() == 107
 }
@@ -338,10 +325,6 @@ test "records that agree have an empty queue, with any stays' overcharges credit
 ) {
   room = credited_room(visits, slips, seed)
   expect problems_of(room.stays, room.charges) == []
-}
-
-fn prices(charges: [Charge]) -> List<(Text, Amount)> {
-  charges.map(charge => (charge.item, charge.amount)).sorted()
 }
 
 test "a no-show is refunded one whole bill, and a mistyped booking takes one along" (
@@ -495,30 +478,30 @@ fn after_one_accept(day: Day) -> Audit {
 }
 
 test "a batch that ran again is voided with its tax, and nothing else" {
-  charges = batch(1) + batch(2, "02:20") + [parking("02:20")]
-  night = after_one_accept(day_of([("108", Room { stays: [night_guest()], charges })]))
-  expect night.day.room("108").charges == batch(1) + [parking("02:20")]
+  charges = bill(1) + bill(2, 99, "02:20") + [parking("02:20")]
+  night = after_one_accept(day_of([("108", Room { stays: [roy()], charges })]))
+  expect night.day.room("108").charges == bill(1) + [parking("02:20")]
   expect night.day.total() == 123.90
   expect documents.correction_rows(night).map(row => row[2]) == ["-99.00", "-9.90"]
 }
 
 test "a duplicate leaves the tax beside it if that's the only one" {
-  charges = [room_charge("R1", 99)] + batch(2, "02:20") + [parking("02:20")]
-  expect_close([night_guest()], charges, total: 123.90, voiding: [charges[1]])
+  charges = [room_charge("R1", 99)] + bill(2, 99, "02:20") + [parking("02:20")]
+  expect_close([roy()], charges, total: 123.90, voiding: [charges[1]])
 }
 
 test "two stays' batches that ran again are voided in any order" {
-  charges = batch(1) + batch(2) + batch(3, "02:20") + batch(4, "02:20")
-  var night = Audit(day_of([("108", Room { stays: [day_guest(), night_guest()], charges })]))
+  charges = bill(1) + bill(2) + bill(3, 99, "02:20") + bill(4, 99, "02:20")
+  var night = Audit(day_of([("108", Room { stays: [ito(), roy()], charges })]))
   while not night.can_close() { night.decide(:accept(each(all_offers(night.day)))) }
-  expect night.day.room("108").charges == batch(1) + batch(2) and night.day.total() == 217.80
+  expect night.day.room("108").charges == bill(1) + bill(2) and night.day.total() == 217.80
 }
 
 test "a room charge under swapped digits takes its tax, and not the other guest's" {
   own: List<Charge> = [room_charge("R1"), tax("T1", 12.90)]
-  misposted = batch(2, each("02:10", "02:00"))
+  misposted = bill(2, 99, each("02:10", "02:00"))
   night = after_one_accept(day_of([
-    ("108", Room { stays: [night_guest()] }),
+    ("108", Room { stays: [roy()] }),
     ("180", Room { stays: [stay("Ito", :night, "16:00", "08 08:00")], charges: own + misposted }),
   ]))
   expect night.day.room("108").charges == misposted and night.day.room("180").charges == own
@@ -527,15 +510,15 @@ test "a room charge under swapped digits takes its tax, and not the other guest'
 
 test "a room charge in an unrelated room takes its tax" {
   night = after_one_accept(day_of([
-    ("108", Room { stays: [night_guest()] }),
-    ("305", Room { charges: batch(2, "02:10") }),
+    ("108", Room { stays: [roy()] }),
+    ("305", Room { charges: bill(2, 99, "02:10") }),
   ]))
-  expect night.day.room("108").charges == batch(2, "02:10") and night.day.total() == 108.90
+  expect night.day.room("108").charges == bill(2, 99, "02:10") and night.day.total() == 108.90
 }
 
 // Room 180 as it's left once its best explanation has moved a room charge to Roy in 108.
 fn left_in_180(stays: [Stay], charges: [Charge]) -> List<Charge> {
-  day = day_of([("108", Room { stays: [night_guest()] }), ("180", Room { stays, charges })])
+  day = day_of([("108", Room { stays: [roy()] }), ("180", Room { stays, charges })])
   best = all_offers(day)[0]
   expect best.cause is :wrong_room(_)
   Audit(day, [:accept(best)]).day.room("180").charges
@@ -544,12 +527,12 @@ fn left_in_180(stays: [Stay], charges: [Charge]) -> List<Charge> {
 test "an item stays if room charges that were posted together don't have one each" {
   own: List<Charge> = [room_charge("R1"), tax("T1", 12.90)]
   shared: List<Charge> = each([parking("02:00")], [levy("L1"), levy("L2"), levy("L3")])
-  expect left_in_180([overnight("Ito")], own + shared + batch(2)) == own + shared
+  expect left_in_180([overnight("Ito")], own + shared + bill(2)) == own + shared
 }
 
 test "a stay keeps its levy, though it's the one that looks repeated" {
   own: List<Charge> = [room_charge("R1"), levy("L1", each("02:00", "02:02"))]
-  expect left_in_180([overnight("Ito")], own + batch(2, "01:55") + [levy("L2", "01:55")]) == own
+  expect left_in_180([overnight("Ito")], own + bill(2, 99, "01:55") + [levy("L2", "01:55")]) == own
 }
 
 test "a tax that looks repeated still goes under swapped digits, if it's beside no room charge" {
@@ -569,30 +552,30 @@ test "a misposted room charge doesn't take the tax of one that was reversed and 
 }
 
 test "a duplicate takes its tax, but not a free stay's levy" {
-  stays = [stay("Ito", :day, "08:30", "15:00", 0), night_guest()]
+  stays = [ito(0), roy()]
   again: List<Charge> =
-    each([room_charge("R3", 99)], batch(3, "02:20") + [levy("L3", "02:20"), levy("L4", "02:20")])
-  charges = batch(2) + [levy("L1"), levy("L2")] + again
+    each([room_charge("R3", 99)], bill(3, 99, "02:20") + [levy("L3", "02:20"), levy("L4", "02:20")])
+  charges = bill(2) + [levy("L1"), levy("L2")] + again
   expect explained(Room { stays, charges }).total() == 116.90
 }
 
 test "a bill that ran again is voided with its parking, though the other stay has none" {
-  right = batch(1) + batch(2) + [parking("02:00")]
-  charges = right + batch(3, "02:20") + [Charge { ..parking("02:20"), id: "P3" }]
-  night = after_one_accept(day_of([("108", Room { stays: [day_guest(), night_guest()], charges })]))
+  right = bill(1) + bill(2) + [parking("02:00")]
+  charges = right + bill(3, 99, "02:20") + [Charge { ..parking("02:20"), id: "P3" }]
+  night = after_one_accept(day_of([("108", Room { stays: [ito(), roy()], charges })]))
   expect night.day.room("108").charges == right
 }
 
 test "room charges share their taxes, though there isn't one each in another run" {
   earlier = [room_charge("R1", 79, "08:30"), tax("T1", 7.90, "08:30"), tax("T9", 2, "08:30")]
-  stays = [stay("Ito", :day, "08:30", "15:00", 79), overnight("Lee")]
+  stays = [ito(79), overnight("Lee")]
   own = earlier[..] + [room_charge("R3"), tax("T3", 12.90)]
-  expect left_in_180(stays, own + batch(2)) == own
+  expect left_in_180(stays, own + bill(2)) == own
 }
 
 test "a duplicate whose tax billing has partly credited needs a check" {
-  charges = batch(1) + batch(2, "02:20") + [tax("K1", -5, "02:30")]
-  expect all_offers(day_of([("108", Room { stays: [night_guest()], charges })])) == []
+  charges = bill(1) + bill(2, 99, "02:20") + [tax("K1", -5, "02:30")]
+  expect all_offers(day_of([("108", Room { stays: [roy()], charges })])) == []
 }
 
 table Lag        | length: Duration {
@@ -661,9 +644,9 @@ fn refunded(amount: Amount) -> List<Charge> {
 }
 
 test "a night that billing has refunded is unbilled, and needs a check" {
-  var night = Audit(day_of([("108", Room { stays: [night_guest()], charges: refunded(99) })]))
+  var night = Audit(day_of([("108", Room { stays: [roy()], charges: refunded(99) })]))
   about = mismatches.find(night.day)
-  expect about.map(mismatch => mismatch.problem) == [:unbilled(night_guest().booking)]
+  expect about.map(mismatch => mismatch.problem) == [:unbilled(roy().booking)]
   expect all_offers(night.day) == []
 
   night.decide(:request(audit.Check { by: :billing, about }))
@@ -671,8 +654,7 @@ test "a night that billing has refunded is unbilled, and needs a check" {
 }
 
 test "a room charge is still posted after one at another rate was refunded" {
-  night =
-    after_one_accept(day_of([("108", Room { stays: [night_guest()], charges: refunded(129) })]))
+  night = after_one_accept(day_of([("108", Room { stays: [roy()], charges: refunded(129) })]))
   expect night.accepted[0].proposal.cause is :never_posted(_) and night.day.total() == 99
 }
 

@@ -1,4 +1,4 @@
-import ./fixtures { today }
+import ./testing/fixtures { today }
 
 fn typed(text: Str) -> Text? { parse_from(today().start, text).map(at => in_full(at)) }
 

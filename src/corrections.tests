@@ -1,4 +1,4 @@
-import ./fixtures { at, day_of, extra, overnight, room_charge, today }
+import ./testing/fixtures { at, day_of, extra, overnight, room_charge, today }
 
 fn two_rooms() -> Day {
   charges = [room_charge("C1"), extra("C2", "20:00")]

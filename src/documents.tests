@@ -1,9 +1,9 @@
 import json
 import ./audit { Check }
-import ./drawn
 import ./explanations
-import ./fixtures { day_of, overnight, room_charge, sample_day, tax }
 import ./folder { Progress }
+import ./testing/drawn
+import ./testing/fixtures { day_of, overnight, room_charge, sample_day, tax }
 
 fn finished_sample() -> Audit {
   var night = Audit(sample_day())

@@ -1,9 +1,8 @@
-import ./drawn
-import ./fixtures {
+import ./records { Amount, Money, Room }
+import ./testing/drawn
+import ./testing/fixtures {
   at, credit, day_of, empty, extra, levy, occupied, overnight, room_charge, stay, tax,
 }
-import ./proposals { Cause }
-import ./records { Amount, Money, Room }
 
 // What's offered for the day's first mismatch.
 fn offered(day: Day) -> List<Explanation> { offer(day, mismatches.find(day)[0]) }

@@ -1,6 +1,6 @@
 import ./explanations
-import ./fixtures { at, sample, today }
 import ./mismatches
+import ./testing/fixtures { at, sample, today }
 
 fn read_rows(bookings: Str = "", reports: Str = "", charges: Str = "") -> Imported {
   exports = Exports {

@@ -1,5 +1,5 @@
 import system { FakeDisk }
-import ./fixtures { day_of, today }
+import ./testing/fixtures { day_of, today }
 
 with Fs, Disk, FileInfo, FileControl = FakeDisk.new()
 

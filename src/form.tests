@@ -1,9 +1,9 @@
 import json
 import ./audit { Audit }
 import ./exports { Exports }
-import ./fixtures { at, day_of, occupied, today }
 import ./folder { Progress }
 import ./proposals { Proposal }
+import ./testing/fixtures { at, day_of, occupied, today }
 
 fn unbooked() -> Day { day_of([("108", Room { reports: [occupied("21:00")] })]) }
 

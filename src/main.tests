@@ -3,7 +3,7 @@ import extra/tui
 import server/scenarios {
   HostProcess, becomes_true, read_file, run_command, start_command, write_file,
 }
-import ./fixtures { sample }
+import ./testing/fixtures { sample }
 
 const tonight = "hotel 2027-01-07"
 

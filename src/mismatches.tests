@@ -1,9 +1,7 @@
-import ./drawn
-import ./fixtures { day_of, empty, extra, occupied, overnight, room_charge, stay, today }
 import ./records { Stay }
-
-fn problems_of(stays: [Stay], charges: [Charge], reports: [Report] = []) -> List<Problem> {
-  problems(Room { stays, reports, charges }, today())
+import ./testing/drawn
+import ./testing/fixtures {
+  day_of, empty, extra, occupied, overnight, problems_of, room_charge, stay, today,
 }
 
 test "records that agree have no problems" {

@@ -2,22 +2,14 @@
 import ./answers
 import ./billing
 import ./corrections
-import ./drawn
 import ./explanations { Explanation }
-import ./fixtures { ann, at, credit, day_of, empty, levy, occupied, room_charge, stay, tax, today }
 import ./mismatches
 import ./proposals { Cause }
 import ./records { Amount, Charge, Day, Money, Room, Stay }
-
-fn bo() -> Stay { stay("Bo", :night, "19:45", "08 11:00", 129) }
-
-fn cy() -> Stay { stay("Cy", :night, "16:00", "08 11:00", 99) }
-
-fn di() -> Stay { stay("Di", :day, "09:00", "14:00", 99) }
-
-// A room charge, and its tax of a tenth.
-fn bill(id: Str, rate: Amount, time: Str = "02:00") -> List<Charge> {
-  [room_charge("R{id}", rate, time), tax("T{id}", Money.units(rate.units / 10), time)]
+import ./testing/drawn
+import ./testing/fixtures {
+  ann, at, bill, bo, credit, credited_bill, cy, day_of, di, empty, levy, occupied, prices,
+  room_charge, stay, tax,
 }
 
 // What's offered for any of the day's mismatches.
@@ -83,14 +75,13 @@ test "whatever is entered twice, guests on each side of an empty room keep a nig
     ("09:00", "15:00", "16:30"),
     ("13:58", "14:01", "14:05"),
   )
-  (hers, walk_ins) = (bill("1", 99, first), bill("2", 99, second))
-  again: List<Charge> =
-    each([], bill("3", 99, first), bill("3", 99, second), bill("3", 99, "17:30"))
+  (hers, walk_ins) = (bill(1, 99, first), bill(2, 99, second))
+  again: List<Charge> = each([], bill(3, 99, first), bill(3, 99, second), bill(3, 99, "17:30"))
   var room = Room { stays: [di()], reports: [empty(vacant), occupied("18:00")] }
   room.charges = hers + walk_ins.first_items(if again.is_empty() { 2 } else { each(1, 2) }) + again
   if each(false, true) {
     room.stays.push(stay("Eve", :night, "23:00", "08 11:00", 99))
-    room.charges += bill("4", 99)
+    room.charges += bill(4, 99)
   }
 
   if each(false, true) { room.charges.reverse() }
@@ -114,7 +105,7 @@ test "a double entry is still offered unless an empty room, and then a walk-in, 
     ("21:00", [empty("21:01"), occupied("22:00")]),
     ("21:00", [empty("08:00"), occupied("22:00")]),
   )
-  room = Room { stays: [di()], reports, charges: bill("1", 99, "09:00") + bill("2", 99, again) }
+  room = Room { stays: [di()], reports, charges: bill(1, 99, "09:00") + bill(2, 99, again) }
   expect endings(day_of([("108", room)])).all(ending => ending.total() == 108.90)
 }
 
@@ -182,10 +173,6 @@ fn true_endings(day: Day, has_moved: Bool) -> List<Day> {
   offered.flat_map(each => true_endings(after(day, each), has_moved))
 }
 
-fn prices(charges: [Charge]) -> List<(Text, Amount)> {
-  charges.map(charge => (charge.item, charge.amount)).sorted()
-}
-
 // Bo's room is found empty, and he's seen in 210 if he has moved.
 fn without_bo(has_moved: Bool, room: Room, next_door: Room = Room {}) -> Day {
   day_of([
@@ -207,14 +194,14 @@ test "whoever else is billed with a guest who has gone, each bill ends whole in 
     ("02:00", "02:10"),
     ("20:00", "20:00"),
   )
-  his = bill("1", 129, his_time) + [levy("L1", his_time)]
-  theirs = bill("2", rate, their_time) + [levy("L2", their_time)]
+  his = bill(1, 129, his_time) + [levy("L1", his_time)]
+  theirs = bill(2, rate, their_time) + [levy("L2", their_time)]
   var room = Room { reports: [empty("15:00")], charges: each(his + theirs, theirs + his) }
   var next_door = Room {}
   match other {
-    :misposted => next_door.stays.push(stay("Cy", :night, "16:00", "08 11:00", rate))
-    :after_checkout => room.stays.push(stay("Ann", :night, "06 18:00", "10:00", rate))
-    :by_day => room.stays.push(stay("Di", :day, "09:00", "14:00", rate))
+    :misposted => next_door.stays.push(cy(rate))
+    :after_checkout => room.stays.push(ann(rate))
+    :by_day => room.stays.push(di(rate))
   }
 
   for ending in true_endings(without_bo(has_moved, room, next_door), has_moved) {
@@ -242,7 +229,7 @@ test "a guest who has gone leaves the taxes if two bills don't have one each" {
 }
 
 test "a tax that a no-show leaves behind is settled with its room charge" {
-  day = without_bo(false, Room { charges: bill("1", 129) + bill("2", 99) })
+  day = without_bo(false, Room { charges: bill(1, 129) + bill(2, 99) })
   left = after(day, offers(day)[0])
   [mismatch] = mismatches.find(left) else panic("only the room charge is stray")
   (action, total) = each<(answers.Action, Money)>((:void, 0), (:confirm, 108.90))
@@ -251,20 +238,10 @@ test "a tax that a no-show leaves behind is settled with its room charge" {
   expect mismatches.find(after(left, shown)) == [] and after(left, shown).total() == total
 }
 
-// A bill that's too high by this much, and credited at 02:20 with the tax on the difference.
-fn credited_bill(id: Str, rate: Amount, excess: Amount, time: Str = "02:00") -> List<Charge> {
-  if excess == 0 { return bill(id, rate, time) }
-  bill(id, rate + excess, time)
-    + [credit("K{id}", excess, "02:20"), tax("J{id}", Money.units(-excess.units / 10), "02:20")]
-}
-
 test "a guest who has gone takes his own tax credit, and leaves another's" {
-  his = credited_bill("1", 129, each<Amount>(0, 20, 30))
-  hers = credited_bill("2", 79, each<Amount>(0, 20, 30), each("02:00", "09:00"))
-  room = Room {
-    stays: [stay("Di", :day, "09:00", "14:00", 79)],
-    charges: each(his + hers, hers + his),
-  }
+  his = credited_bill(1, 129, each<Amount>(0, 20, 30))
+  hers = credited_bill(2, 79, each<Amount>(0, 20, 30), each("02:00", "09:00"))
+  room = Room { stays: [di(79)], charges: each(his + hers, hers + his) }
 
   has_moved = each(false, true)
   [ending] = true_endings(without_bo(has_moved, room), has_moved) else panic("there's one way")
@@ -273,7 +250,7 @@ test "a guest who has gone takes his own tax credit, and leaves another's" {
 }
 
 test "a daytime guest who moves takes a tax from check-in, if it's credited after she has left" {
-  hers = credited_bill("1", 99, 30, "09:00")
+  hers = credited_bill(1, 99, 30, "09:00")
   day = day_of([
     ("108", Room { stays: [di()], reports: [occupied("10:00"), empty("12:00")], charges: hers }),
     ("210", Room { reports: [occupied("12:05")] }),
@@ -282,23 +259,23 @@ test "a daytime guest who moves takes a tax from check-in, if it's credited afte
 }
 
 test "a misposted bill doesn't take a stay's tax credit that's beside it" {
-  (hers, misposted) = (credited_bill("1", 99, 30), bill("2", 159, "02:20"))
+  (hers, misposted) = (credited_bill(1, 99, 30), bill(2, 159, "02:20"))
   day = day_of([
     ("108", Room { stays: [di()], charges: hers + misposted }),
-    ("305", Room { stays: [stay("Cy", :night, "16:00", "08 11:00", 159)] }),
+    ("305", Room { stays: [cy(159)] }),
   ])
   expect after(day, offers(day)[0]).room("108").charges == hers
 }
 
 test "a no-show needs a check if one tax credit may be either guest's" {
-  charges = credited_bill("1", 129, 30) + credited_bill("2", 99, 30).first_items(3)
+  charges = credited_bill(1, 129, 30) + credited_bill(2, 99, 30).first_items(3)
   expect not offers(without_bo(false, Room { stays: [di()], charges }))
     .any(each => each.proposal.cause is :no_show(_))
 }
 
 test "a no-show is offered though the two bills that it leaves have equal extras" {
-  others = bill("2", 99) + [levy("L2")] + bill("3", each<Amount>(99, 79)) + [levy("L3")]
-  id = each("1", "4")
+  others = bill(2, 99) + [levy("L2")] + bill(3, each<Amount>(99, 79)) + [levy("L3")]
+  id = each(1, 4)
   his = bill(id, 129) + [levy("L{id}")]
   day = without_bo(false, Room { stays: [di()], charges: his + others })
   best = offers(day)[0]

@@ -1,7 +1,9 @@
 import ./audit { Audit }
 import ./explanations { Explanation }
-import ./fixtures { ann, at, credit, day_of, empty, extra, levy, occupied, room_charge, stay, tax }
 import ./mismatches { Mismatch }
+import ./testing/fixtures {
+  ann, at, credit, day_of, empty, extra, levy, occupied, overnight, room_charge, stay, tax,
+}
 
 // What the batch posts for Ann, who has left.
 fn night_charge() -> Charge { room_charge("R1", 99) }
@@ -105,7 +107,7 @@ test "a bill after checkout leaves another stay's credit, and a free stay's levy
 test "a bill after checkout leaves the tax of a bill that another room's stay is missing" {
   (rate, its_tax) = each<(records.Amount, records.Amount)>((79, 7.90), (99, 9.90), (129, 12.90))
   misposted = [room_charge("R2", rate), tax("T2", its_tax)]
-  waiting = Room { stays: [fixtures.overnight("Bo", rate)] }
+  waiting = Room { stays: [overnight("Bo", rate)] }
   expect voided(vacated(misposted), waiting) == "R1"
   expect voided(vacated([tax("T1")] + misposted), waiting) == "R1 T1"
 
@@ -155,7 +157,7 @@ test "however the batch is timed, a bill after checkout costs no other stay its 
   others: [Posting?; 2],
   drink: Minute,
 ) {
-  stays = [stay("Di", :day, "11:30", "14:00", 79), stay("Bo", :night, "19:45", "08 06:00")]
+  stays = [stay("Di", :day, "11:30", "14:00", 79), stay("Roy", :night, "19:45", "08 06:00")]
   var room = Room { ..vacated(), charges: anns.bill(1, 99) + [extra("E1", "02:0{drink}")] }
   var theirs = List<Charge>()
   for index, other in others {

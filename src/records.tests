@@ -1,4 +1,4 @@
-import ./fixtures { at, stay, today }
+import ./testing/fixtures { at, stay, today }
 
 fn is_due(kind: StayKind, from: Str, until: Str) -> Bool {
   stay("Ito", kind, from, until).is_due(today())

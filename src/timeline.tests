@@ -1,4 +1,4 @@
-import ./fixtures { sample_day, today }
+import ./testing/fixtures { sample_day, today }
 
 test "a room's records are interleaved by time" {
   expect of(sample_day().room("214")).map(event => "{today().show(event.at)} {event.text}") == [

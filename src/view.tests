@@ -1,8 +1,8 @@
 // A Session runs the view with no terminal.
 import system { FakeDisk }
 import ./audit { Audit }
-import ./fixtures { sample_day, today }
 import ./folder { Folder }
+import ./testing/fixtures { sample_day, today }
 
 with Fs, Disk, FileInfo, FileControl = FakeDisk.new()
 

@@ -1,10 +1,10 @@
 // Generated hotel days. Each is a few rightly billed visits, and then slips that are timed on or
 // just past the edge of a window around some other record. They're read from CSV, as real ones are.
 import time
-import ./clock
-import ./exports { Exports }
+import ../clock
+import ../exports { Exports }
+import ../records { Amount, Charge, Day, Report, RoomState, StayKind }
 import ./fixtures { at, today }
-import ./records { Amount, Charge, Day, Report, RoomState, StayKind }
 
 type Slot = Int where 0 <= it < 3
 type Length = Int where 1 <= it <= 12
