@@ -1,13 +1,10 @@
 import ./records { Room }
 import ./testing/fixtures { day_of, occupied, overnight, room_charge, sample_day, stay }
-
-fn best_for_first(day: Day) -> Decision {
-  :accept(explanations.offer(day, mismatches.find(day)[0])[0].proposal)
-}
+import ./testing/offering { accept_best }
 
 test "the day can close once each mismatch is explained or handed over" {
   var audit = Audit(sample_day())
-  for _ in 0..6 { audit.decide(best_for_first(audit.day)) }
+  for _ in 0..6 { audit.decide(accept_best(audit.day)) }
   left = mismatches.find(audit.day)
   expect left.map(mismatch => mismatch.room) == ["440"] and not audit.can_close()
 
@@ -18,7 +15,7 @@ test "the day can close once each mismatch is explained or handed over" {
 
 test "undo takes back the last decision alone" {
   var audit = Audit(sample_day(), [:note("Lift 2 is out")])
-  audit.decide(best_for_first(audit.day))
+  audit.decide(accept_best(audit.day))
   audit.undo()
   expect audit.day == sample_day() and audit.notes == ["Lift 2 is out"]
   audit.undo()
@@ -28,7 +25,7 @@ test "undo takes back the last decision alone" {
 
 test "accepting twice doesn't bill twice" {
   day = day_of([("214", Room { stays: [overnight("Ito")] })])
-  audit = Audit(day, [best_for_first(day), best_for_first(day)])
+  audit = Audit(day, [accept_best(day), accept_best(day)])
   expect audit.day.total() == 129 and audit.lapsed.size == 1
 }
 
@@ -36,7 +33,7 @@ test "a double entry lapses if a new export shows a second stay, or lacks the ro
   room = Room { stays: [overnight("Ito")], charges: [room_charge("C1"), room_charge("C2")] }
   two_stays = Room { ..room, stays: room.stays + [stay("Roy", :day, "06:00", "14:00")] }
   exported_again = day_of([each(("214", two_stays), ("305", room))])
-  audit = Audit(exported_again, [best_for_first(day_of([("214", room)]))])
+  audit = Audit(exported_again, [accept_best(day_of([("214", room)]))])
   expect audit.day == exported_again and audit.lapsed.size == 1 and audit.accepted == []
 }
 

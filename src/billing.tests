@@ -2,28 +2,15 @@ import random
 import ./audit { Audit }
 import ./corrections { Fix }
 import ./documents
-import ./explanations
+import ./explanations { Explanation }
 import ./mismatches { Problem }
 import ./proposals { Cause, Proposal }
-import ./records { Day, Money, Report, StayKind }
+import ./records { Money, Report, StayKind }
 import ./testing/fixtures {
   at, bill, credit, day_of, extra, ito, levy, overnight, prices, problems_of, room_charge, roy,
   stay, tax,
 }
-
-// Expects the queue to hold just these duplicates, and the day to close once they're voided.
-fn expect_close(stays: [Stay], charges: [Charge], total: Money, voiding: [Charge] = []) {
-  expect problems_of(stays, charges) == voiding.map(charge => Problem.repeated(charge))
-  var night = Audit(day_of([("108", Room { stays, charges })]))
-  for charge in voiding {
-    best = explanations.offer(night.day, mismatches.find(night.day)[0])[0].proposal
-    expect best.cause == :entered_twice(charge) and best.fix.corrections == [:void_charge(charge)]
-    night.decide(:accept(best))
-  }
-
-  expect night.can_close()
-  expect night.day.total() == total
-}
+import ./testing/offering { after_one_accept, expect_close, explained, first_offers, offers }
 
 test "each of two stays in a room has its own tax" {
   expect_close([ito(), roy()], bill(1) + bill(2), total: 217.80)
@@ -200,17 +187,6 @@ test "a batch that's run again and reversed leaves two stays their taxes" {
   expect_close(stays, bill(1) + bill(2, 99, each("02:00", "02:05")) + again, total: 217.80)
 }
 
-// Accepts the best explanation of any mismatch until there's none, and returns the day that's left.
-fn explained(room: Room) -> Day {
-  var night = Audit(day_of([("108", room)]))
-  while mismatches.find(night.day).flat_map(each => explanations.offer(night.day, each)).first()
-      is some(best) {
-    night.decide(:accept(best.proposal))
-  }
-
-  night.day
-}
-
 test "a stay keeps its tax when its room charge is missing, entered twice or posted afresh" {
   charges: List<Charge> = each(
     [tax("T1")] + bill(2),
@@ -343,7 +319,7 @@ test "a no-show is refunded one whole bill, and a mistyped booking takes one alo
       ("108", Room { ..room, reports: [Report { at: guest.from + 1h, state: :empty }] }),
       ("180", Room { reports: [Report { at: guest.from, state: :occupied }] }),
     ])
-    offered = explanations.offer(day, mismatches.find(day)[0]).map(each => each.proposal)
+    offered = first_offers(day).map(each => each.proposal)
     cause = each(Cause.no_show(guest.booking), :swapped_booking(guest.booking))
     proposal = offered.first_where(each => each.cause == cause) else panic("no {cause}")
     taken = proposal.fix.corrections.filter_map(made => {
@@ -428,10 +404,10 @@ test "whatever billing has adjusted, no correction takes the total past what the
 
   var night = Audit(day_of([("108", room)]))
   for choice in choices[1..] {
-    offers = mismatches.find(night.day).flat_map(each => explanations.offer(night.day, each))
-    if offers.is_empty() { return }
+    offered = offers(night.day)
+    if offered.is_empty() { return }
     before = night.day.total()
-    night.decide(:accept(offers[choice % offers.size].proposal))
+    night.decide(:accept(offered[choice % offered.size].proposal))
     expect min(before, owed) <= night.day.total() <= max(before, owed)
   }
 }
@@ -454,27 +430,15 @@ test "whatever befalls a room charge, no correction voids a stay's only tax or l
 
   var night = Audit(day_of([("108", room)]))
   for choice in choices[1..] {
-    offers = mismatches.find(night.day).flat_map(each => explanations.offer(night.day, each))
-    if offers.is_empty() { return }
-    night.decide(:accept(offers[choice % offers.size].proposal))
+    offered = offers(night.day)
+    if offered.is_empty() { return }
+    night.decide(:accept(offered[choice % offered.size].proposal))
     expect night.day.room("108").charges.count(each => each.item != "room") == 2 * visits.size
   }
 }
 
 fn parking(time: Str) -> Charge {
   Charge { id: "P1", at: at(time), item: "parking", amount: 15 }
-}
-
-fn all_offers(day: Day) -> List<Proposal> {
-  offers = mismatches.find(day).flat_map(mismatch => explanations.offer(day, mismatch))
-  offers.map(explanation => explanation.proposal)
-}
-
-// Accepts the best explanation of the first mismatch, and expects that to empty the queue.
-fn after_one_accept(day: Day) -> Audit {
-  night = Audit(day, [:accept(explanations.offer(day, mismatches.find(day)[0])[0].proposal)])
-  expect mismatches.find(night.day) == []
-  night
 }
 
 test "a batch that ran again is voided with its tax, and nothing else" {
@@ -493,7 +457,7 @@ test "a duplicate leaves the tax beside it if that's the only one" {
 test "two stays' batches that ran again are voided in any order" {
   charges = bill(1) + bill(2) + bill(3, 99, "02:20") + bill(4, 99, "02:20")
   var night = Audit(day_of([("108", Room { stays: [ito(), roy()], charges })]))
-  while not night.can_close() { night.decide(:accept(each(all_offers(night.day)))) }
+  while not night.can_close() { night.decide(:accept(each(offers(night.day)).proposal)) }
   expect night.day.room("108").charges == bill(1) + bill(2) and night.day.total() == 217.80
 }
 
@@ -519,7 +483,7 @@ test "a room charge in an unrelated room takes its tax" {
 // Room 180 as it's left once its best explanation has moved a room charge to Roy in 108.
 fn left_in_180(stays: [Stay], charges: [Charge]) -> List<Charge> {
   day = day_of([("108", Room { stays: [roy()] }), ("180", Room { stays, charges })])
-  best = all_offers(day)[0]
+  best = offers(day)[0].proposal
   expect best.cause is :wrong_room(_)
   Audit(day, [:accept(best)]).day.room("180").charges
 }
@@ -575,7 +539,7 @@ test "room charges share their taxes, though there isn't one each in another run
 
 test "a duplicate whose tax billing has partly credited needs a check" {
   charges = bill(1) + bill(2, 99, "02:20") + [tax("K1", -5, "02:30")]
-  expect all_offers(day_of([("108", Room { stays: [roy()], charges })])) == []
+  expect offers(day_of([("108", Room { stays: [roy()], charges })])) == []
 }
 
 table Lag        | length: Duration {
@@ -584,8 +548,8 @@ table Lag        | length: Duration {
   twenty_minutes | 20m
 }
 
-fn voids_room_charge(proposal: Proposal) -> Bool {
-  proposal.cause is :entered_twice(charge) and charge.is_for_room()
+fn voids_room_charge(offered: Explanation) -> Bool {
+  offered.proposal.cause is :entered_twice(charge) and charge.is_for_room()
 }
 
 test "whichever bills are posted again, a queue that's emptied leaves each guest billed once" (
@@ -605,10 +569,10 @@ test "whichever bills are posted again, a queue that's emptied leaves each guest
 
   var night = Audit(day_of([("108", room)]))
   for choice in choices {
-    var offers = all_offers(night.day)
-    if offers.is_empty() { break }
-    if room_charges_first and offers.any(voids_room_charge) { offers.retain(voids_room_charge) }
-    night.decide(:accept(offers[choice % offers.size]))
+    var offered = offers(night.day)
+    if offered.is_empty() { break }
+    if room_charges_first and offered.any(voids_room_charge) { offered.retain(voids_room_charge) }
+    night.decide(:accept(offered[choice % offered.size].proposal))
   }
 
   (billed, owed) = (prices(night.day.room("108").charges), prices(right.charges))
@@ -631,7 +595,7 @@ test "a bill that's posted to another guest's room moves whole, and leaves their
   rng.shuffle(edit charges)
   typed = each("180", "305")
   day = day_of([("108", Room { stays: guest.stays }), (typed, Room { ..host, charges })])
-  for offered in explanations.offer(day, mismatches.find(day)[0]) {
+  for offered in first_offers(day) {
     if offered.proposal.cause is not :wrong_room(_) { continue }
     fixed = Audit(day, [:accept(offered.proposal)]).day
     expect prices(fixed.room("108").charges) == prices(guest.charges)
@@ -647,7 +611,7 @@ test "a night that billing has refunded is unbilled, and needs a check" {
   var night = Audit(day_of([("108", Room { stays: [roy()], charges: refunded(99) })]))
   about = mismatches.find(night.day)
   expect about.map(mismatch => mismatch.problem) == [:unbilled(roy().booking)]
-  expect all_offers(night.day) == []
+  expect offers(night.day) == []
 
   night.decide(:request(audit.Check { by: :billing, about }))
   expect night.can_close() and night.day.total() == 0
@@ -666,5 +630,5 @@ test "a guest who stayed on isn't charged for a night that billing has refunded"
   }
 
   day = day_of([("108", room)])
-  expect mismatches.find(day).size == 1 and all_offers(day) == []
+  expect mismatches.find(day).size == 1 and offers(day) == []
 }

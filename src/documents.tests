@@ -4,12 +4,11 @@ import ./explanations
 import ./folder { Progress }
 import ./testing/drawn
 import ./testing/fixtures { day_of, overnight, room_charge, sample_day, tax }
+import ./testing/offering { accept_best, first_offers, offers }
 
 fn finished_sample() -> Audit {
   var night = Audit(sample_day())
-  while explanations.offer(night.day, mismatches.find(night.day)[0]).first() is some(best) {
-    night.decide(:accept(best.proposal))
-  }
+  while first_offers(night.day).first() is some(best) { night.decide(:accept(best.proposal)) }
 
   night.decide(:request(Check { by: :housekeeping, about: mismatches.find(night.day) }))
   night.decide(:note("Lift 2 is out"))
@@ -68,7 +67,7 @@ const about_tax = "Billing must work out the tax on posted and changed room char
 // A night with one guest at 99, once the best explanation of these charges is accepted.
 fn corrected(charges: [records.Charge]) -> Audit {
   day = day_of([("108", records.Room { stays: [overnight("Roy", 99)], charges })])
-  Audit(day, [:accept(explanations.offer(day, mismatches.find(day)[0])[0].proposal)])
+  Audit(day, [accept_best(day)])
 }
 
 test "the handover says once that a posted or changed room charge needs its tax" {
@@ -96,7 +95,7 @@ fn listed_change(night: Audit) -> Money {
 test "a guest's name can't add a row to the list, or shift its columns" {
   guest = each("Ito, Ken", "Ito\",\"-5.00", "=1+1", "Ito\n214,Void,-129.00,")
   day = day_of([("214", records.Room { stays: [overnight(guest)] })])
-  night = Audit(day, [:accept(explanations.offer(day, mismatches.find(day)[0])[0].proposal)])
+  night = Audit(day, [accept_best(day)])
   expect csv.rows(correction_list(night), ',').size == 2 and listed_change(night) == 129
 }
 
@@ -106,9 +105,9 @@ test "a drawn night's list comes to the change in the total, and survives a rest
 ) {
   var night = Audit(drawn_night.day())
   for choice in choices {
-    offers = mismatches.find(night.day).flat_map(each => explanations.offer(night.day, each))
-    if offers.is_empty() { break }
-    night.decide(:accept(offers[choice % offers.size].proposal))
+    offered = offers(night.day)
+    if offered.is_empty() { break }
+    night.decide(:accept(offered[choice % offered.size].proposal))
     if choice % 7 == 6 { night.undo() }
   }
 
@@ -139,8 +138,8 @@ test "each department's list has what it was asked and still remains, and nothin
         standing.push(check)
       }
       :accept(choice) => {
-        offers = explanations.offer(night.day, queue[choice % queue.size])
-        night.decide(:accept(offers.first()?.proposal else continue))
+        offered = explanations.offer(night.day, queue[choice % queue.size])
+        night.decide(:accept(offered.first()?.proposal else continue))
         standing.push(none)
       }
       :undo => {

@@ -3,25 +3,7 @@ import ./testing/drawn
 import ./testing/fixtures {
   at, credit, day_of, empty, extra, levy, occupied, overnight, room_charge, stay, tax,
 }
-
-// What's offered for the day's first mismatch.
-fn offered(day: Day) -> List<Explanation> { offer(day, mismatches.find(day)[0]) }
-
-fn causes(day: Day) -> List<Cause> { offered(day).map(explanation => explanation.proposal.cause) }
-
-// Expects the best explanation of every mismatch to be this one, which clears the whole day.
-fn expect_best(day: Day, cause: Cause, clears: Int, change: Money = 0) {
-  found = mismatches.find(day)
-  expect found.size == clears
-  for mismatch in found {
-    best = offer(day, mismatch)[0]
-    expect best.proposal.cause == cause
-    expect best.clears.size == clears
-    fixed = corrections.apply(day, best.proposal.fix) else panic("it was refused")
-    expect mismatches.find(fixed) == []
-    expect fixed.total() == day.total() + change
-  }
-}
+import ./testing/offering { after, best_offer, causes, expect_best, first_offers, offers }
 
 test "a charge that was entered twice is voided" {
   charges = [room_charge("C1"), room_charge("C2")]
@@ -38,7 +20,7 @@ test "of two equal charges for two stays, one is corrected and neither is voided
   ito = stay("Ito", :day, "06:00", "14:00", 79)
   charges = [room_charge("C1"), room_charge("C2")]
   day = day_of([("214", Room { stays: [ito, overnight("Roy")], charges })])
-  expect causes(day).size == 1
+  expect causes(first_offers(day)).size == 1
   expect_best(day, :wrong_amount(ito.booking, room_charge("C2")), clears: 1, change: -50)
 }
 
@@ -54,7 +36,8 @@ test "swapped digits come before a double entry that would leave a room unbilled
     ("412", Room { stays: [overnight("Roy")], charges }),
     ("421", Room { stays: [overnight("Ito")] }),
   ])
-  expect causes(day) == [:wrong_room([room_charge("C2")]), :entered_twice(room_charge("C2"))]
+  expect causes(first_offers(day))
+    == [:wrong_room([room_charge("C2")]), :entered_twice(room_charge("C2"))]
 }
 
 // Rooms 412 and 421 are both let and billed, and 412 has these extras too.
@@ -68,16 +51,16 @@ fn neighbors(extras: [records.Charge]) -> Day {
 test "a bill of two lines that's rung up twice isn't passed to the room with swapped digits" {
   dinner = [extra("E1", "20:00", 40), extra("E2", "20:00", 4)]
   again = [extra("E3", "20:01", 40), extra("E4", "20:01", 4)]
-  expect causes(neighbors(dinner[..] + again))[0] == :entered_twice(again[0])
+  expect causes(first_offers(neighbors(dinner[..] + again)))[0] == :entered_twice(again[0])
 }
 
 test "a duplicate that needs a check isn't passed to the room with swapped digits instead" {
   partly_refunded = [extra("E1", "20:00", 40), extra("E2", "20:01", 40), extra("K1", "21:00", -30)]
-  expect causes(neighbors(partly_refunded)) == []
+  expect causes(first_offers(neighbors(partly_refunded))) == []
 
   var day = neighbors([tax("T1"), tax("T2")])
   day.rooms["412"].stays.push(stay("Air A", :crew, "06:00", "10:00", 0))
-  expect causes(day) == []
+  expect causes(first_offers(day)) == []
 }
 
 type Purchase = once | twice | before_arrival
@@ -118,13 +101,16 @@ test "swapped digits come before a room that merely has the same rate" {
     ("413", Room { stays: [overnight("Roy")] }),
     ("421", Room { stays: [overnight("Ito")] }),
   ])
-  expect offered(day).map(explanation => explanation.proposal.fix.to) == ["421", "413"]
+  expect first_offers(day).map(explanation => explanation.proposal.fix.to) == ["421", "413"]
 }
 
 test "a charge isn't moved to a room where it would be wrong too" {
   billed = Room { stays: [overnight("Ito")], charges: [room_charge("C2")] }
   target = each(billed, Room { stays: [overnight("Ito", 149)] }, Room {})
-  expect causes(day_of([("412", Room { charges: [room_charge("C1")] }), ("421", target)])) == []
+  expect causes(first_offers(day_of([
+    ("412", Room { charges: [room_charge("C1")] }),
+    ("421", target),
+  ]))) == []
 }
 
 test "housekeeping swapped a room's digits" {
@@ -150,7 +136,7 @@ test "an unrecorded move clears both rooms, and takes the later charges along" {
   entered = Room { reports: [empty("17:05"), occupied("21:10")], charges: [extra("C4", "19:00")] }
   day = day_of([("214", left), ("305", entered)])
   expect_best(day, :room_move(ito.booking), clears: 3)
-  expect offered(day)[0].proposal.fix.corrections
+  expect best_offer(day).proposal.fix.corrections
     == [:move_stay(ito, at("19:00")), :move_charge(late), :move_charge(room_charge("C3"))]
 }
 
@@ -161,7 +147,8 @@ test "a move isn't offered if it would create a mismatch, or nobody was seen the
     Room { stays: [stay("Roy", :night, "22:00", "08 11:00", 0)], reports: [occupied("18:10")] },
     Room { reports: [occupied("09:00")] },
   )
-  expect not causes(day_of([("214", left), ("305", entered)])).any(cause => cause is :room_move(_))
+  expect not causes(first_offers(day_of([("214", left), ("305", entered)])))
+    .any(cause => cause is :room_move(_))
 }
 
 test "the desk swapped a room's digits" {
@@ -192,7 +179,7 @@ test "a guest who bought something isn't a no-show, and still pays" {
     charges: [extra("C1", "16:00"), room_charge("C2")],
   }
 
-  expect causes(day_of([("214", room)])).size == 1
+  expect causes(first_offers(day_of([("214", room)]))).size == 1
   expect_best(day_of([("214", room)]), :left_early(ito.booking), clears: 1)
 }
 
@@ -240,8 +227,7 @@ const day_prices: [(Amount, Amount); 3] = [(79, 7.90), (129, 12.90), (149, 14.90
 
 // What the room has been billed once the best explanation is accepted.
 fn billed_after(day: Day, number: Str) -> List<Amount> {
-  fixed = corrections.apply(day, offered(day)[0].proposal.fix) else panic("it was refused")
-  fixed.room(number).charges.map(charge => charge.amount)
+  after(day, best_offer(day)).room(number).charges.map(charge => charge.amount)
 }
 
 test "a guest who moves takes their own tax and levy, and not the other guest's" {
@@ -312,7 +298,8 @@ test "a guest who left early but owes the night keeps the tax, though billed twi
     charges: if each(false, true) { bill + [tax("T2", 12.90)] } else { bill },
   }
 
-  expect offered(day_of([("214", room)])).map(explanation => explanation.proposal.fix.corrections)
+  expect first_offers(day_of([("214", room)]))
+      .map(explanation => explanation.proposal.fix.corrections)
     == [[:change_departure(overnight("Ito"), at("01:00"))]]
 }
 
@@ -360,12 +347,6 @@ test "a credit moves with its room charge, whenever it was given" {
   expect billed_after(day, "305") == if guest == 0 { [159, -30] } else { [129] }
 }
 
-// What's offered for any of the day's mismatches.
-fn all_causes(day: Day) -> List<Cause> {
-  offers = mismatches.find(day).flat_map(mismatch => offer(day, mismatch))
-  offers.map(explanation => explanation.proposal.cause)
-}
-
 test "a charge that billing has adjusted in parts is left for a check" {
   charges: List<records.Charge> = each(
     [room_charge("R1", 192), credit("K1", 30), credit("K2", 33, "02:20")],
@@ -375,7 +356,7 @@ test "a charge that billing has adjusted in parts is left for a check" {
     [room_charge("R1", 100), room_charge("R2", 29, "02:10")],
   )
   day = day_of([("214", Room { stays: [overnight("Ito")], charges })])
-  expect mismatches.find(day) != [] and all_causes(day) == []
+  expect mismatches.find(day) != [] and offers(day) == []
 }
 
 test "a credit holds up the correction of an equal charge that came after it" {
@@ -384,26 +365,26 @@ test "a credit holds up the correction of an equal charge that came after it" {
   day = day_of([("214", Room { stays, charges })])
   expect mismatches.find(day)
     == [Mismatch { room: "214", problem: :wrong_rate(stays[1].booking, charges[2]) }]
-  expect all_causes(day) == []
+  expect offers(day) == []
 }
 
 test "an undercharge that's been topped up isn't voided as the other stay's duplicate" {
   stays = [stay("Air A", :crew, "07:00", "08:00", 79), stay("Ito", :day, "09:00", "10:00", 99)]
   charges = [room_charge("R1", 79), room_charge("R2", 79, "09:00"), room_charge("R3", 20, "09:00")]
   day = day_of([("214", Room { stays, charges })])
-  expect mismatches.find(day) != [] and all_causes(day) == []
+  expect mismatches.find(day) != [] and offers(day) == []
 }
 
 test "a purchase that's refunded in two equal parts keeps both" {
   refund = [extra("E1", "20:00", 8), extra("K1", "21:00", -2), extra("K2", "21:00", -2)]
   day = day_of([("214", Room { stays: [overnight("Ito", 0)], charges: refund })])
-  expect mismatches.find(day) != [] and all_causes(day) == []
+  expect mismatches.find(day) != [] and offers(day) == []
 }
 
 test "a no-show isn't refunded a tax that billing has partly credited" {
   var room = credited_room("22:00", found_empty: "10:00")
   room.charges += [tax("T1", 15.90, "06:00"), tax("K2", -3, "22:02")]
-  expect all_causes(day_of([("214", room)])) == [:left_early(room.stays[0].booking)]
+  expect causes(offers(day_of([("214", room)]))) == [:left_early(room.stays[0].booking)]
 }
 
 test "a credit for something else doesn't hold up a correction" {
@@ -480,7 +461,7 @@ test "on any day, each explanation in a series removes just what it names" (
     found = offer(day, before[choice % before.size])
     if found.is_empty() { continue }
     chosen = found[choice % found.size]
-    day = corrections.apply(day, chosen.proposal.fix) else panic("it was refused")
+    day = after(day, chosen)
     expect Set.of(mismatches.find(day)) == Set.of(before).difference(Set.of(chosen.clears))
   }
 }
@@ -506,16 +487,16 @@ test "on a drawn night, every offer removes just what it names, and a move costs
   var day = night.day()
   for choice in choices {
     before = mismatches.find(day)
-    offers = before.flat_map(mismatch => offer(day, mismatch))
-    if offers.is_empty() { return }
-    for explanation in offers {
+    offered = offers(day)
+    if offered.is_empty() { return }
+    for explanation in offered {
       fix = explanation.proposal.fix
-      fixed = corrections.apply(day, fix) else panic("it was refused")
+      fixed = after(day, explanation)
       expect Set.of(mismatches.find(fixed)) == Set.of(before).difference(Set.of(explanation.clears))
       expect fixed.total() == day.total() + if fix.from == fix.to { fix.change() } else { 0 }
       expect recheck(day, explanation.proposal) == explanation
     }
 
-    day = corrections.apply(day, offers[choice % offers.size].proposal.fix) else panic("refused")
+    day = after(day, offered[choice % offered.size])
   }
 }

@@ -1,6 +1,6 @@
-import ./explanations
 import ./mismatches
 import ./testing/fixtures { at, sample, today }
+import ./testing/offering { first_offers }
 
 fn read_rows(bookings: Str = "", reports: Str = "", charges: Str = "") -> Imported {
   exports = Exports {
@@ -35,7 +35,7 @@ fn finds_room(typed: Str, meant: Str) -> Bool {
     "B1,Ito,{meant},night,2027-01-07 15:00,2027-01-08 11:00,0",
     charges: "C1,{typed},2027-01-07 21:00,bar,8",
   ).day
-  explanations.offer(day, mismatches.find(day)[0]).any(each => each.proposal.fix.to == meant)
+  first_offers(day).any(each => each.proposal.fix.to == meant)
 }
 
 test "swapped digits are found when a zero comes to the front" {

@@ -1,8 +1,7 @@
 // How guests' bills come out, whichever explanations are accepted and in whatever order.
 import ./answers
 import ./billing
-import ./corrections
-import ./explanations { Explanation }
+import ./explanations
 import ./mismatches
 import ./proposals { Cause }
 import ./records { Amount, Charge, Day, Money, Room, Stay }
@@ -11,21 +10,7 @@ import ./testing/fixtures {
   ann, at, bill, bo, credit, credited_bill, cy, day_of, di, empty, levy, occupied, prices,
   room_charge, stay, tax,
 }
-
-// What's offered for any of the day's mismatches.
-fn offers(day: Day) -> List<Explanation> {
-  Set.of(mismatches.find(day).flat_map(mismatch => explanations.offer(day, mismatch))).keys()
-}
-
-fn after(day: Day, accepted: Explanation) -> Day {
-  corrections.apply(day, accepted.proposal.fix) else panic("it was refused")
-}
-
-// Each day that's left once nothing more is offered.
-fn endings(day: Day) -> List<Day> {
-  offered = offers(day)
-  if offered.is_empty() { [day] } else { offered.flat_map(each => endings(after(day, each))) }
-}
+import ./testing/offering { after, endings, offers }
 
 test "a refunded night never comes back, whatever else the room was charged" {
   other = room_charge("R2", each<Amount>(99, 159), each("19:45", "02:00", "02:21"))

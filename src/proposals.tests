@@ -4,6 +4,7 @@ import ./mismatches { Mismatch }
 import ./testing/fixtures {
   ann, at, credit, day_of, empty, extra, levy, occupied, overnight, room_charge, stay, tax,
 }
+import ./testing/offering { causes }
 
 // What the batch posts for Ann, who has left.
 fn night_charge() -> Charge { room_charge("R1", 99) }
@@ -14,8 +15,8 @@ fn vacated(charges: [Charge] = [], stays: [Stay] = []) -> Room {
 }
 
 fn offered_in(day: Day, charge: Charge = night_charge()) -> Explanation? {
-  offers = explanations.offer(day, Mismatch { room: "108", problem: :stray(charge) })
-  offers.first_where(each => each.proposal.cause is :billed_after_checkout(_, _))
+  offered = explanations.offer(day, Mismatch { room: "108", problem: :stray(charge) })
+  offered.first_where(each => each.proposal.cause is :billed_after_checkout(_, _))
 }
 
 fn guest_named(room: Room) -> Text? {
@@ -51,8 +52,7 @@ test "a bill after checkout is a stray room charge, and not a duplicate or an ex
     ("108", vacated([room_charge("R2", 99)], [stay("Di", :day, "11:30", "14:00", 99)])),
   ])
   [mismatch] = mismatches.find(day) else panic("there's one duplicate")
-  expect explanations.offer(day, mismatch).map(each => each.proposal.cause)
-    == [:entered_twice(room_charge("R2", 99))]
+  expect causes(explanations.offer(day, mismatch)) == [:entered_twice(room_charge("R2", 99))]
 }
 
 test "a bill after checkout needs an empty room, and nobody unbooked there at any time" {
