@@ -7,8 +7,8 @@ import ./mismatches { Problem }
 import ./proposals { Cause, Proposal }
 import ./records { Money, Report, StayKind }
 import ./testing/fixtures {
-  at, bill, credit, day_of, extra, ito, levy, overnight, prices, problems_of, room_charge, roy,
-  stay, tax,
+  at, bill, credit, day_of, extra, ito, levy, overnight, parking, prices, problems_of,
+  refunded_night, room_charge, roy, stay, tax,
 }
 import ./testing/offering { after_one_accept, expect_close, explained, first_offers, offers }
 
@@ -437,10 +437,6 @@ test "whatever befalls a room charge, no correction voids a stay's only tax or l
   }
 }
 
-fn parking(time: Str) -> Charge {
-  Charge { id: "P1", at: at(time), item: "parking", amount: 15 }
-}
-
 test "a batch that ran again is voided with its tax, and nothing else" {
   charges = bill(1) + bill(2, 99, "02:20") + [parking("02:20")]
   night = after_one_accept(day_of([("108", Room { stays: [roy()], charges })]))
@@ -603,12 +599,8 @@ test "a bill that's posted to another guest's room moves whole, and leaves their
   }
 }
 
-fn refunded(amount: Amount) -> List<Charge> {
-  [room_charge("R1", amount), credit("K1", amount, "02:20")]
-}
-
 test "a night that billing has refunded is unbilled, and needs a check" {
-  var night = Audit(day_of([("108", Room { stays: [roy()], charges: refunded(99) })]))
+  var night = Audit(day_of([("108", Room { stays: [roy()], charges: refunded_night(99) })]))
   about = mismatches.find(night.day)
   expect about.map(mismatch => mismatch.problem) == [:unbilled(roy().booking)]
   expect offers(night.day) == []
@@ -618,7 +610,7 @@ test "a night that billing has refunded is unbilled, and needs a check" {
 }
 
 test "a room charge is still posted after one at another rate was refunded" {
-  night = after_one_accept(day_of([("108", Room { stays: [roy()], charges: refunded(129) })]))
+  night = after_one_accept(day_of([("108", Room { stays: [roy()], charges: refunded_night(129) })]))
   expect night.accepted[0].proposal.cause is :never_posted(_) and night.day.total() == 99
 }
 
@@ -626,7 +618,7 @@ test "a guest who stayed on isn't charged for a night that billing has refunded"
   room = Room {
     stays: [stay("Roy", :night, "06 15:00", "11:00", 99)],
     reports: [Report { at: at("23:00"), state: :occupied }],
-    charges: refunded(99),
+    charges: refunded_night(99),
   }
 
   day = day_of([("108", room)])

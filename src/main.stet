@@ -80,7 +80,7 @@ fn run(folder: Folder, options: Options) -> ui.Ending {
   ending
 }
 
-fn main() -> u8 {
+pub fn main() -> u8 {
   options = cli.read<Options>("night-audit") catch e { return cli.report(e) }
   folder = Folder { path: options.folder.path(), date: options.date }
   ending = run(folder, options) catch e {

@@ -7,8 +7,8 @@ import ./proposals { Cause }
 import ./records { Amount, Charge, Day, Money, Room, Stay }
 import ./testing/drawn
 import ./testing/fixtures {
-  ann, at, bill, bo, credit, credited_bill, cy, day_of, di, empty, levy, occupied, prices,
-  room_charge, stay, tax,
+  ann, at, bill, bo, credit, credited_bill, crew_a, crew_b, cy, day_of, di, empty, levy, occupied,
+  prices, room_charge, stay, tax,
 }
 import ./testing/offering { after, endings, offers }
 
@@ -93,10 +93,6 @@ test "a double entry is still offered unless an empty room, and then a walk-in, 
   room = Room { stays: [di()], reports, charges: bill(1, 99, "09:00") + bill(2, 99, again) }
   expect endings(day_of([("108", room)])).all(ending => ending.total() == 108.90)
 }
-
-fn crew_a() -> Stay { stay("Crew A", :crew, "06:15", "17:00", 89) }
-
-fn crew_b(arrives: Str = "19:00") -> Stay { stay("Crew B", :crew, arrives, "01:00", 89) }
 
 fn expect_each_is_billed_for_itself(day: Day) {
   for mismatch in mismatches.find(day) {

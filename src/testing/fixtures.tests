@@ -35,6 +35,12 @@ pub fn ito(rate: Amount = 99) -> Stay { stay("Ito", :day, "08:30", "15:00", rate
 
 pub fn roy() -> Stay { stay("Roy", :night, "19:45", "08 06:00", 99) }
 
+pub fn crew_a() -> Stay { stay("Crew A", :crew, "06:15", "17:00", 89) }
+
+pub fn crew_b(arrives: Str = "19:00", leaves: Str = "01:00") -> Stay {
+  stay("Crew B", :crew, arrives, leaves, 89)
+}
+
 pub fn occupied(time: Str) -> Report { Report { at: at(time), state: :occupied } }
 
 pub fn empty(time: Str) -> Report { Report { at: at(time), state: :empty } }
@@ -50,6 +56,14 @@ pub fn credit(id: Str, amount: Amount, time: Str = "02:10") -> Charge {
 
 pub fn extra(id: Str, time: Str, amount: Amount = 18.50) -> Charge {
   Charge { id, at: at(time), item: "bar", amount }
+}
+
+pub fn minibar(id: Str, time: Str, amount: Amount) -> Charge {
+  Charge { id, at: at(time), item: "minibar", amount }
+}
+
+pub fn parking(time: Str) -> Charge {
+  Charge { id: "P1", at: at(time), item: "parking", amount: 15 }
 }
 
 pub fn tax(id: Str, amount: Amount = 9.90, time: Str = "02:00") -> Charge {
@@ -70,6 +84,11 @@ pub fn credited_bill(id: Int, rate: Amount, excess: Amount, time: Str = "02:00")
   if excess == 0 { return bill(id, rate, time) }
   bill(id, rate + excess, time)
     + [credit("K{id}", excess, "02:20"), tax("J{id}", Money.units(-excess.units / 10), "02:20")]
+}
+
+// A room charge that billing has credited in full.
+pub fn refunded_night(rate: Amount) -> List<Charge> {
+  [room_charge("R1", rate), credit("K1", rate, "02:20")]
 }
 
 // What a guest would see on these charges, whatever their ids, times and order.
