@@ -5,7 +5,10 @@ import ./documents
 import ./explanations { Explanation }
 import ./mismatches { Problem }
 import ./proposals { Cause, Proposal }
-import ./records { Money, Report, StayKind }
+import ./records { Money, Report }
+import ./testing/drawn_rooms {
+  BillingTime, Delay, Guest, Guests, Overcharges, credited_room, faultless_room,
+}
 import ./testing/fixtures {
   at, bill, credit, day_of, extra, ito, levy, overnight, parking, prices, problems_of,
   refunded_night, room_charge, roy, stay, tax,
@@ -204,111 +207,28 @@ test "a free stay keeps its levy" {
   expect explained(Room { stays, charges }).total() == 107
 }
 
-// Generated stays have few rates and posting times, so that their charges often look alike.
-type Minute = Int where 0 <= it <= 4
-type Skew = Int where -1 <= it <= 1
-type Length = Int where 1 <= it <= 4
-type Posting = in_batch(Minute) | on_arrival | in_the_morning
-
-fn Posting.time(self, arrives: Moment) -> Moment {
-  match self {
-    :in_batch(minute) => at("02:00") + 1m * minute
-    :on_arrival => arrives
-    :in_the_morning => at("04:00")
-  }
-}
-
-data Visit {
-  kind: StayKind,
-  hours_before: Length,
-  hours: Length,
-  is_cheap: Bool,
-  posting: Posting,
-  tax_skew: Skew,
-  levy_skew: Skew,
-}
-
-type Visits = List<Visit> where 1 <= it.size <= 3
-
-// One stay after another, each rightly charged for its room, a tax and a flat levy.
-fn faultless_room(visits: Visits) -> Room {
-  var room = Room {}, vacated = at("06:00")
-  for id, visit in visits {
-    from = vacated + 1h * visit.hours_before
-    vacated = from + 1h * visit.hours
-    rate: Amount = if visit.is_cheap { 79 } else { 99 }
-    its_tax: Amount = if visit.is_cheap { 7.90 } else { 9.90 }
-    posted = visit.posting.time(from)
-    booking = Booking { id: "B{id}", guest: "Ito", kind: visit.kind, arrives: from, rate }
-    room.stays.push(Stay { booking, from, until: vacated })
-    room.charges += [
-      Charge { ..room_charge("R{id}", rate), at: posted },
-      Charge { ..tax("T{id}", its_tax), at: posted + 1m * visit.tax_skew },
-      Charge { ..levy("L{id}"), at: posted + 1m * visit.levy_skew },
-    ]
-  }
-
-  room
-}
-
-test "records that agree have an empty queue, with any stays' taxes" (visits: Visits, seed: u64) {
-  var room = faultless_room(visits), rng = random.new(seed)
+test "records that agree have an empty queue, with any stays' taxes" (guests: Guests, seed: u64) {
+  var room = faultless_room(guests), rng = random.new(seed)
   rng.shuffle(edit room.stays)
   rng.shuffle(edit room.charges)
   expect problems_of(room.stays, room.charges) == []
 }
 
-// Twenty too much makes the cheap rate look like the other one.
-table Overcharge | amount: Amount {
-  by_twenty      | 20
-  by_forty       | 40
-}
-
-table Delay    | length: Duration {
-  at_once      | 0s
-  a_minute     | 1m
-  ten_minutes  | 10m
-  half_an_hour | 30m
-}
-
-type Slips = [(Overcharge, Delay)?; 3]
-
-// Each charge's id ends with the number of its visit, and each tax is a tenth of its room charge.
-fn credited_room(visits: Visits, slips: Slips, seed: u64) -> Room {
-  var room = faultless_room(visits), rng = random.new(seed)
-  credits_taxes = each(false, true)
-  for id in 0..visits.size {
-    (overcharge, delay) = slips[id] else continue
-    room.charges[3 * id].amount += overcharge.amount
-    overtaxed = Money.units(overcharge.amount.units / 10)
-    room.charges[3 * id + 1].amount += overtaxed
-    given = room.charges[3 * id].at + delay.length
-    room.charges.push(Charge { ..credit("K{id}", overcharge.amount), at: given })
-    if credits_taxes {
-      room.charges.push(Charge { ..tax("J{id}", -overtaxed), at: given + 1m * visits[id].tax_skew })
-    }
-  }
-
-  rng.shuffle(edit room.stays)
-  rng.shuffle(edit room.charges)
-  room
-}
-
 test "records that agree have an empty queue, with any stays' overcharges credited" (
-  visits: Visits,
-  slips: Slips,
+  guests: Guests,
+  overcharges: Overcharges,
   seed: u64,
 ) {
-  room = credited_room(visits, slips, seed)
+  room = credited_room(guests, overcharges, seed)
   expect problems_of(room.stays, room.charges) == []
 }
 
 test "a no-show is refunded one whole bill, and a mistyped booking takes one along" (
-  visits: Visits,
-  slips: Slips,
+  guests: Guests,
+  overcharges: Overcharges,
   seed: u64,
 ) {
-  room = credited_room(visits, slips, seed)
+  room = credited_room(guests, overcharges, seed)
   for guest in room.stays.filter(each => each.surely_covers(each.from + 1h)) {
     // Nothing tells apart the bills of two stays at one rate.
     bills = room.stays
@@ -331,11 +251,11 @@ test "a no-show is refunded one whole bill, and a mistyped booking takes one alo
 }
 
 test "a levy that's entered twice is found, and every stay keeps one of its own" (
-  visits: Visits,
+  guests: Guests,
   choice: u8,
 ) {
-  var room = faultless_room(visits)
-  again = Charge { ..room.charges[3 * (choice % visits.size) + 2], id: each("A", "Z") }
+  var room = faultless_room(guests)
+  again = Charge { ..room.charges[3 * (choice % guests.size) + 2], id: each("A", "Z") }
   room.charges.push(again)
   found = problems_of(room.stays, room.charges)
 
@@ -359,9 +279,9 @@ type Quarters = Int where 1 <= it <= 4
 type Adjustments = List<(Quarters, Delay)> where it.size <= 4
 
 // Returns the entry that's wrong, and by how much.
-fn make_mistake(edit room: Room, visit: Size, mistake: Mistake) -> (Charge, Amount) {
+fn make_mistake(edit room: Room, guest: Size, mistake: Mistake) -> (Charge, Amount) {
   if mistake is :rung_up_twice(buys_again) {
-    drink = Charge { id: "E1", at: room.stays[visit].from + 20m, item: "bar", amount: 8 }
+    drink = Charge { id: "E1", at: room.stays[guest].from + 20m, item: "bar", amount: 8 }
     room.charges += [drink, Charge { ..drink, id: "E2", at: drink.at + 1m }]
     if buys_again {
       room.charges.push(Charge { ..drink, id: "E3", at: drink.at + 20m })
@@ -370,30 +290,30 @@ fn make_mistake(edit room: Room, visit: Size, mistake: Mistake) -> (Charge, Amou
     return (Charge { ..drink, at: drink.at + 20m }, 8)
   }
 
-  charge = copy room.charges[3 * visit]
+  charge = copy room.charges[3 * guest]
   if mistake is :billed_twice {
     room.charges.push(Charge { ..charge, id: "R9" })
     return (charge, charge.amount)
   }
 
   error: Amount = if mistake is :overcharged { 20 } else { -20 }
-  room.charges[3 * visit].amount += error
+  room.charges[3 * guest].amount += error
   (charge, error)
 }
 
 test "whatever billing has adjusted, no correction takes the total past what the guests owe" (
-  visits: Visits,
+  guests: Guests,
   mistake: Mistake,
   adjustments: Adjustments,
   choices: [u8; 4],
 ) {
-  var room = faultless_room(visits)
+  var room = faultless_room(guests)
   var owed = day_of([("108", room)]).total()
   if mistake is :rung_up_twice(buys_again) {
     owed += if buys_again { 16 } else { 8 }
   }
 
-  (wrong, error) = make_mistake(edit room, choices[0] % visits.size, mistake)
+  (wrong, error) = make_mistake(edit room, choices[0] % guests.size, mistake)
   var mended = 0
   for id, (quarters, delay) in adjustments {
     mended += quarters
@@ -412,28 +332,28 @@ test "whatever billing has adjusted, no correction takes the total past what the
   }
 }
 
-type RoomSlip = never_posted | entered_again(Posting) | posted_afresh(Posting)
+type RoomSlip = never_posted | entered_again(BillingTime) | posted_afresh(BillingTime)
 
 test "whatever befalls a room charge, no correction voids a stay's only tax or levy" (
-  visits: Visits,
+  guests: Guests,
   slip: RoomSlip,
   choices: [u8; 5],
 ) {
-  var room = faultless_room(visits)
-  visit = choices[0] % visits.size
-  charge = copy room.charges[3 * visit]
+  var room = faultless_room(guests)
+  guest = choices[0] % guests.size
+  charge = copy room.charges[3 * guest]
   if slip is :entered_again(posting) | :posted_afresh(posting) {
-    room.charges.push(Charge { ..charge, id: "R9", at: posting.time(room.stays[visit].from) })
+    room.charges.push(Charge { ..charge, id: "R9", at: posting.time(room.stays[guest].from) })
   }
 
-  if slip is not :entered_again(_) { _ = room.charges.remove(3 * visit) }
+  if slip is not :entered_again(_) { _ = room.charges.remove(3 * guest) }
 
   var night = Audit(day_of([("108", room)]))
   for choice in choices[1..] {
     offered = offers(night.day)
     if offered.is_empty() { return }
     night.decide(:accept(offered[choice % offered.size].proposal))
-    expect night.day.room("108").charges.count(each => each.item != "room") == 2 * visits.size
+    expect night.day.room("108").charges.count(each => each.item != "room") == 2 * guests.size
   }
 }
 
@@ -549,13 +469,13 @@ fn voids_room_charge(offered: Explanation) -> Bool {
 }
 
 test "whichever bills are posted again, a queue that's emptied leaves each guest billed once" (
-  visits: Visits,
+  guests: Guests,
   is_posted_again: [Bool; 3],
   lag: Lag,
   choices: [u8; 9],
 ) {
   room_charges_first = each(true, false)
-  right = faultless_room(visits)
+  right = faultless_room(guests)
   var room = right
   for index, charge in right.charges {
     if is_posted_again[index / 3] {
@@ -581,11 +501,11 @@ test "whichever bills are posted again, a queue that's emptied leaves each guest
 }
 
 test "a bill that's posted to another guest's room moves whole, and leaves theirs whole" (
-  hosts: Visits,
-  visit: Visit,
+  hosts: Guests,
+  visitor: Guest,
   seed: u64,
 ) {
-  (host, guest) = (faultless_room(hosts), faultless_room([visit]))
+  (host, guest) = (faultless_room(hosts), faultless_room([visitor]))
   var charges = host.charges + guest.charges.map(charge => Charge { ..charge, id: "{charge.id}b" })
   var rng = random.new(seed)
   rng.shuffle(edit charges)

@@ -3,6 +3,7 @@ import ./testing/drawn
 import ./testing/fixtures {
   at, credit, day_of, empty, extra, levy, occupied, overnight, room_charge, stay, tax,
 }
+import ./testing/jumbled { Hour, Record, Slot, jumbled_day }
 import ./testing/offering { after, best_offer, causes, expect_best, first_offers, offers }
 
 test "a charge that was entered twice is voided" {
@@ -394,67 +395,11 @@ test "a credit for something else doesn't hold up a correction" {
   expect_best(day, :wrong_amount(overnight("Ito").booking, wrong), clears: 1, change: -63)
 }
 
-type Slot = Int where 0 <= it < 3
-
-// A generated hotel has few rooms, times and rates, so that its records often collide.
-type Hour = Int where 0 <= it < 24
-
-type Record =
-  | booked(Slot, records.StayKind, from: Hour, length: Hour, rate: Slot)
-  | seen(Slot, Hour, records.RoomState)
-  | charged(Slot, Hour, is_for_room: Bool, amount: Slot)
-
-const numbers: [Str; 3] = ["412", "421", "305"]
-const rates: [records.Amount; 3] = [129, 79, 0]
-const amounts: [records.Amount; 3] = [129, 79, -129]
-
-fn generated_day(entries: [Record]) -> Day {
-  var day = day_of(numbers.map(number => (number, Room {})))
-  start = day.hours.start
-  for id, entry in entries.first_items(14) {
-    match entry {
-      :booked(slot, kind, hour, length, rate) => {
-        from = start + 2h * (hour - 12)
-        booking = records.Booking {
-          id: "B{id}",
-          guest: "Ito",
-          kind,
-          arrives: from,
-          rate: rates[rate],
-        }
-
-        day.rooms[numbers[slot]].stays.push(records.Stay {
-          booking,
-          from,
-          until: from + 2h * (length + 1),
-        })
-      }
-      :seen(slot, hour, state) => {
-        _ = day.rooms[numbers[slot]].reports.push_unique(records.Report {
-          at: start + 1h * hour,
-          state,
-        })
-      }
-      :charged(slot, hour, is_for_room, amount) => {
-        item = if is_for_room { "room" } else { "bar" }
-        day.rooms[numbers[slot]].charges.push(records.Charge {
-          id: "C{id}",
-          at: start + 1h * hour,
-          item,
-          amount: amounts[amount],
-        })
-      }
-    }
-  }
-
-  day
-}
-
 test "on any day, each explanation in a series removes just what it names" (
   entries: List<Record>,
   choices: [u8; 6],
 ) {
-  var day = generated_day(entries)
+  var day = jumbled_day(entries)
   for choice in choices {
     before = mismatches.find(day)
     if before.is_empty() { return }
@@ -474,7 +419,7 @@ test "stays that each have one charge are never offered a double entry" (
     entries += [:booked(0, :day, 12 + 3 * index, 1, rate % 2), :charged(0, hour, true, amount % 2)]
   }
 
-  day = generated_day(entries)
+  day = jumbled_day(entries)
   for mismatch in mismatches.find(day) {
     expect offer(day, mismatch).all(each => each.proposal.cause is :wrong_amount(_, _))
   }

@@ -142,9 +142,9 @@ test "a bill after checkout outlasts a reordered export, but not one that change
 type Minute = Int where 0 <= it <= 3
 
 // A room charge that's posted this long after 02:00, with its levy and then its tax.
-data Posting { minute: Minute, is_tax_late: Bool, has_extras: Bool }
+data BatchedBill { minute: Minute, is_tax_late: Bool, has_extras: Bool }
 
-fn Posting.bill(self, id: Int, rate: records.Amount) -> List<Charge> {
+fn BatchedBill.bill(self, id: Int, rate: records.Amount) -> List<Charge> {
   time = "02:0{@minute}"
   charge = room_charge("R{id}", rate, time)
   if not @has_extras { return [charge] }
@@ -153,8 +153,8 @@ fn Posting.bill(self, id: Int, rate: records.Amount) -> List<Charge> {
 }
 
 test "however the batch is timed, a bill after checkout costs no other stay its tax or levy" (
-  anns: Posting,
-  others: [Posting?; 2],
+  anns: BatchedBill,
+  others: [BatchedBill?; 2],
   drink: Minute,
 ) {
   stays = [stay("Di", :day, "11:30", "14:00", 79), stay("Roy", :night, "19:45", "08 06:00")]
@@ -163,7 +163,7 @@ test "however the batch is timed, a bill after checkout costs no other stay its 
   for index, other in others {
     posting = other else continue
     room.stays.push(stays[index])
-    theirs += Posting { ..posting, has_extras: true }.bill(index + 2, stays[index].booking.rate)
+    theirs += BatchedBill { ..posting, has_extras: true }.bill(index + 2, stays[index].booking.rate)
   }
 
   room.charges += theirs
