@@ -12,11 +12,6 @@ test "a charge that was entered twice is voided" {
   expect_best(day, :entered_twice(room_charge("C2")), clears: 1, change: -129)
 }
 
-test "a charge that was never posted is posted" {
-  day = day_of([("214", Room { stays: [overnight("Ito")] })])
-  expect_best(day, :never_posted(overnight("Ito").booking), clears: 1, change: 129)
-}
-
 test "of two equal charges for two stays, one is corrected and neither is voided" {
   ito = stay("Ito", :day, "06:00", "14:00", 79)
   charges = [room_charge("C1"), room_charge("C2")]
@@ -200,12 +195,6 @@ test "a guest who left a day early isn't billed for the night" {
   }
 
   expect_best(day_of([("214", room)]), :left_early(ito.booking), clears: 2, change: -129)
-}
-
-test "a guest who stayed on is billed for the night" {
-  ito = stay("Ito", :night, "05 15:00", "11:00")
-  room = Room { stays: [ito], reports: [occupied("21:00")], charges: [extra("C1", "20:00")] }
-  expect_best(day_of([("214", room)]), :stayed_on(ito.booking), clears: 2, change: 129)
 }
 
 // A daytime guest's room, which goes to a night guest at 129. Both are billed in one batch.

@@ -1,10 +1,10 @@
 // Starting, stopping and closing a night, with the real main on a simulated machine.
 import server/scenarios { becomes_true, read_file, run_command, start_command, write_file }
 import ./exports { Exports }
-import ./records { Charge, Report, Room, Stay }
+import ./records { Charge, Room, Stay }
 import ./testing/fixtures {
-  ann, at, bill, bo, credit, credited_bill, crew_a, crew_b, cy, di, empty, extra, levy, minibar,
-  occupied, parking, refunded_night, room_charge, roy, sample, stay, tax,
+  ann, at, bill, bo, credit, credited_bill, cy, di, empty, extra, minibar, occupied, refunded_night,
+  room_charge, roy, sample, stay, tax,
 }
 import ./testing/sittings {
   Sitting, at_the_hotel, export, exports_of, handover_notes, in_108, instructions, listed_rows, sit,
@@ -341,102 +341,6 @@ test "a confirmed charge or stay isn't paired with another room's" with scenario
   })
 }
 
-const after_checkout = "Ann was billed after checking out of 108"
-
-// Ann's room, found empty and then billed, with these records too.
-fn vacated(charges: [Charge] = [], stays: [Stay] = []) -> Room {
-  Room {
-    stays: [ann()] + stays,
-    reports: [empty("15:00")],
-    charges: [room_charge("R1", 99)] + charges,
-  }
-}
-
-test "a room that was billed after checkout is voided, and listed in both documents"
-    with scenarios {
-  at_the_hotel(in_108(vacated()), () => {
-    sit("", ["explanation 1 of 1", after_checkout]).interrupt()
-    sit("a", ["All clear", "total 0.00"]).interrupt()
-    sit().close()
-    expect handover_notes().contains("- {after_checkout}\n")
-    expect listed_rows()
-      == [`"108","Void room charge 99.00 (R1) in 108","-99.00","` + after_checkout + `"`]
-  })
-}
-
-test "a bill after checkout takes its tax and levy, and is saved and undone as one" with scenarios {
-  extras = [minibar("E1", "12:30", 8), tax("T1"), levy("L1", "02:01"), parking("02:02")]
-  at_the_hotel(in_108(vacated(extras)), () => {
-    sit("", ["Queue: 5 open", "total 135.90", "minibar 8.00", "No explanation fits"]).interrupt()
-    for keys in ["j", "jj", "jjj"] {
-      sit(keys, [after_checkout, "Clears 3 mismatches"]).interrupt()
-    }
-
-    sit("jjjj", ["No stay accounts for parking", "No explanation fits"]).interrupt()
-
-    for keys in ["ja", ""] { sit(keys, ["Queue: 2 open", "total 23.00"]).interrupt() }
-    sit("", ["No stay accounts for minibar"]).interrupt()
-    sit("j", ["No stay accounts for parking"]).interrupt()
-    sit("u", ["Queue: 5 open", "total 135.90"]).interrupt()
-  })
-}
-
-test "a bill after checkout needs an empty report from the departure to the charge" with scenarios {
-  (reports, shown) = each<(List<Report>, Str)>(
-    ([empty("10:00")], after_checkout),
-    ([empty("02:00")], after_checkout),
-    ([empty("09:59")], "No explanation fits"),
-    ([empty("02:01")], "No explanation fits"),
-    ([], "Ann stayed on in 108"),
-  )
-  at_the_hotel(in_108(Room { ..vacated(), reports }), () => {
-    sitting = sit("", [shown])
-    expect not sitting.screen().contains("1 of 2")
-    sitting.quit()
-  })
-}
-
-test "a charge at another rate wasn't billed after checkout" with scenarios {
-  at_the_hotel(in_108(Room { ..vacated(), charges: [room_charge("R1", 129)] }), () => {
-    sit("", ["Queue: 1 open", "No explanation fits"]).interrupt()
-  })
-}
-
-test "a bill after checkout waits until an unbooked guest's report is struck" with scenarios {
-  at_the_hotel(in_108(Room { ..vacated(), reports: [empty("15:00"), occupied("21:00")] }), () => {
-    sit("", ["Occupied at 21:00", "No explanation fits"]).interrupt()
-    sit("j", ["No stay accounts for room charge", "No explanation fits"]).interrupt()
-    sit("rsWrong room\ry", ["Queue: 1 open", after_checkout]).interrupt()
-    sit("a", ["All clear", "total 0.00"]).interrupt()
-  })
-}
-
-test "a wrong room that clears more comes before a bill after checkout" with scenarios {
-  at_the_hotel(exports_of([("108", vacated()), ("305", Room { stays: [roy()] })]), () => {
-    sit("", ["1 of 2", "Wrong room: billing typed 108 for 305", "Clears 2 mismatches"]).interrupt()
-    sit("o", ["2 of 2", after_checkout]).interrupt()
-    sit("oa", ["total 0.00", "Queue: 1 open", "305  unbilled"]).interrupt()
-  })
-}
-
-test "a bill after checkout leaves a later daytime guest's" with scenarios {
-  room = vacated([tax("T1")] + bill(2, 79, "11:30"), [stay("Di", :day, "11:30", "14:00", 79)])
-  at_the_hotel(in_108(room), () => {
-    sit("", [after_checkout, "Void room charge 99.00 (R1)", "Void tax 9.90 (T1)"]).interrupt()
-    sit("a", ["All clear", "total 86.90"]).interrupt()
-  })
-}
-
-test "a bill after checkout is dropped once the exports lack it" with scenarios {
-  at_the_hotel(in_108(vacated()), () => {
-    sit("a").quit()
-    export(in_108(Room { ..vacated(), charges: [] }))
-    sit("", ["records have changed: 1 accepted explanation", "All clear", "total 0.00"]).close()
-    expect handover_notes()
-      .ends_with("Accepted, but dropped when the records changed\n- {after_checkout}\n")
-  })
-}
-
 test "a night that's refunded and billed lower isn't raised to its rate again" with scenarios {
   lower = room_charge("R2", 99, "02:21")
   at_the_hotel(in_108(Room { stays: [bo()], charges: [lower] }), () => {
@@ -472,28 +376,6 @@ test "a walk-in's bill isn't a second entry of the daytime guest's" with scenari
   })
 }
 
-test "a credit after checkout doesn't show that the guest stayed on" with scenarios {
-  (given, total) =
-    each((minibar("K1", "14:00", -8), "total -8.00"), (credit("K1", 30, "14:00"), "total -30.00"))
-  at_the_hotel(in_108(Room { stays: [ann()], charges: [given] }), () => {
-    sit("", ["Queue: 1 open", "No explanation fits"]).interrupt()
-    sit("rcJo\ry", ["All clear", total]).interrupt()
-  })
-}
-
-test "a guest who was seen to stay on accounts for a credit too" with scenarios {
-  room = Room {
-    stays: [ann()],
-    reports: [occupied("21:00")],
-    charges: [minibar("K1", "14:00", -8)],
-  }
-
-  at_the_hotel(in_108(room), () => {
-    sit("", ["Ann stayed on in 108", "Clears 2 mismatches"]).interrupt()
-    sit("a", ["All clear", "total 91.00"]).interrupt()
-  })
-}
-
 test "a credit in a vacant room doesn't show that a missing guest is there" with scenarios {
   // An empty room is reason enough to suspect swapped digits, but only after a no-show.
   (vacant, offered) = each(("410", "explanation 1 of 2"), ("180", "explanation 1 of 4"))
@@ -502,40 +384,6 @@ test "a credit in a vacant room doesn't show that a missing guest is there" with
     (vacant, Room { charges: [minibar("K1", "21:00", -8)] }),
   ])
   at_the_hotel(exports, () => sit("", ["No-show: Bo never came to 108", offered]).interrupt())
-}
-
-// Crew B follows Crew A in 502, and stays into the next day.
-fn two_crews(charges: [Charge] = []) -> Exports {
-  exports_of([("502", Room { stays: [crew_a(), crew_b(leaves: "08 14:00")], charges })])
-}
-
-test "a charge at one crew's check-in isn't the last crew's" with scenarios {
-  at_the_hotel(two_crews([room_charge("R1", 89, "19:00")]), () => {
-    sit("", ["Queue: 1 open", "Crew A isn't billed", "to 502 for Crew A"]).interrupt()
-    sit("a").close()
-    expect handover_notes().contains("total 178.00")
-  })
-}
-
-test "two crews that are billed in one batch have an empty queue" with scenarios {
-  at_the_hotel(two_crews([room_charge("R1", 89), room_charge("R2", 89)]), () => {
-    sit("", ["All clear", "total 178.00"]).interrupt()
-  })
-}
-
-test "each unbilled crew has one explanation, which bills that crew" with scenarios {
-  (keys, first, second) = each(("", "A", "B"), ("j", "B", "A"))
-  at_the_hotel(two_crews(), () => {
-    sit(keys, ["1 of 1", "Crew {first} isn't billed", "to 502 for Crew {first}"]).interrupt()
-    sit("{keys}a", ["Queue: 1 open", "Crew {second} isn't billed", "for Crew {second}"]).interrupt()
-    sit("a", ["All clear", "total 178.00"]).interrupt()
-  })
-}
-
-test "one crew's departure doesn't post a charge that clears the other's mismatch" with scenarios {
-  at_the_hotel(two_crews(), () => {
-    sit("rdj\r2027-01-08 13:00\rJo\r", ["Refused. This mismatch would remain"]).interrupt()
-  })
 }
 
 test "a no-show or a departure leaves a misposted bill its tax, in either order" with scenarios {

@@ -1,7 +1,6 @@
 // How guests' bills come out, whichever explanations are accepted and in whatever order.
 import ./answers
 import ./billing
-import ./explanations
 import ./mismatches
 import ./proposals { Cause }
 import ./records { Amount, Charge, Day, Money, Room, Stay }
@@ -92,25 +91,6 @@ test "a double entry is still offered unless an empty room, and then a walk-in, 
   )
   room = Room { stays: [di()], reports, charges: bill(1, 99, "09:00") + bill(2, 99, again) }
   expect endings(day_of([("108", room)])).all(ending => ending.total() == 108.90)
-}
-
-fn expect_each_is_billed_for_itself(day: Day) {
-  for mismatch in mismatches.find(day) {
-    :unbilled(booking) = mismatch.problem else continue
-    [offered] = explanations.offer(day, mismatch) else panic("there should be just one")
-    expect offered.clears == [mismatch]
-    expect offered.proposal.fix.corrections is [:post_charge(payer, _)] and payer == booking
-    expect_each_is_billed_for_itself(after(day, offered))
-  }
-}
-
-test "however stays at one rate follow each other, each is offered its own missing charge" {
-  var second = crew_b(each("16:00", "17:00", "17:01", "19:00", "20:01"))
-  if each(false, true) { second.booking.arrives = at("07:00") }  // It began in another room.
-  var stays: List<Stay> = [crew_a(), second]
-  if each(false, true) { stays.push(stay("Crew C", :crew, "01:00", "08 09:00", 89)) }
-  if each(false, true) { stays.reverse() }
-  expect_each_is_billed_for_itself(day_of([("502", Room { stays })]))
 }
 
 test "of stays at one rate, a room charge at any price is for the one that it was posted during" {

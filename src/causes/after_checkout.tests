@@ -1,10 +1,17 @@
-import ./audit { Audit }
-import ./explanations { Explanation }
-import ./mismatches { Mismatch }
-import ./testing/fixtures {
-  ann, at, credit, day_of, empty, extra, levy, occupied, overnight, room_charge, stay, tax,
+// A room that's billed after its guest has checked out.
+import server/scenarios
+import ../audit { Audit }
+import ../explanations { Explanation }
+import ../mismatches { Mismatch }
+import ../records { Charge, Day, Report, Room, Stay }
+import ../testing/fixtures {
+  ann, at, bill, credit, day_of, empty, extra, levy, minibar, occupied, overnight, parking,
+  room_charge, roy, stay, tax,
 }
-import ./testing/offering { causes }
+import ../testing/offering { causes }
+import ../testing/sittings {
+  at_the_hotel, export, exports_of, handover_notes, in_108, listed_rows, sit,
+}
 
 // What the batch posts for Ann, who has left.
 fn night_charge() -> Charge { room_charge("R1", 99) }
@@ -187,3 +194,90 @@ test "however the batch is timed, a bill after checkout costs no other stay its 
 }
 
 fn is_near(a: Charge, b: Charge) -> Bool { (a.at - b.at).seconds().abs() <= 60 }
+
+const after_checkout = "Ann was billed after checking out of 108"
+
+test "a room that was billed after checkout is voided, and listed in both documents"
+    with scenarios {
+  at_the_hotel(in_108(vacated()), () => {
+    sit("", ["explanation 1 of 1", after_checkout]).interrupt()
+    sit("a", ["All clear", "total 0.00"]).interrupt()
+    sit().close()
+    expect handover_notes().contains("- {after_checkout}\n")
+    expect listed_rows()
+      == [`"108","Void room charge 99.00 (R1) in 108","-99.00","` + after_checkout + `"`]
+  })
+}
+
+test "a bill after checkout takes its tax and levy, and is saved and undone as one" with scenarios {
+  extras = [minibar("E1", "12:30", 8), tax("T1"), levy("L1", "02:01"), parking("02:02")]
+  at_the_hotel(in_108(vacated(extras)), () => {
+    sit("", ["Queue: 5 open", "total 135.90", "minibar 8.00", "No explanation fits"]).interrupt()
+    for keys in ["j", "jj", "jjj"] {
+      sit(keys, [after_checkout, "Clears 3 mismatches"]).interrupt()
+    }
+
+    sit("jjjj", ["No stay accounts for parking", "No explanation fits"]).interrupt()
+
+    for keys in ["ja", ""] { sit(keys, ["Queue: 2 open", "total 23.00"]).interrupt() }
+    sit("", ["No stay accounts for minibar"]).interrupt()
+    sit("j", ["No stay accounts for parking"]).interrupt()
+    sit("u", ["Queue: 5 open", "total 135.90"]).interrupt()
+  })
+}
+
+test "a bill after checkout needs an empty report from the departure to the charge" with scenarios {
+  (reports, shown) = each<(List<Report>, Str)>(
+    ([empty("10:00")], after_checkout),
+    ([empty("02:00")], after_checkout),
+    ([empty("09:59")], "No explanation fits"),
+    ([empty("02:01")], "No explanation fits"),
+    ([], "Ann stayed on in 108"),
+  )
+  at_the_hotel(in_108(Room { ..vacated(), reports }), () => {
+    sitting = sit("", [shown])
+    expect not sitting.screen().contains("1 of 2")
+    sitting.quit()
+  })
+}
+
+test "a charge at another rate wasn't billed after checkout" with scenarios {
+  at_the_hotel(in_108(Room { ..vacated(), charges: [room_charge("R1", 129)] }), () => {
+    sit("", ["Queue: 1 open", "No explanation fits"]).interrupt()
+  })
+}
+
+test "a bill after checkout waits until an unbooked guest's report is struck" with scenarios {
+  at_the_hotel(in_108(Room { ..vacated(), reports: [empty("15:00"), occupied("21:00")] }), () => {
+    sit("", ["Occupied at 21:00", "No explanation fits"]).interrupt()
+    sit("j", ["No stay accounts for room charge", "No explanation fits"]).interrupt()
+    sit("rsWrong room\ry", ["Queue: 1 open", after_checkout]).interrupt()
+    sit("a", ["All clear", "total 0.00"]).interrupt()
+  })
+}
+
+test "a wrong room that clears more comes before a bill after checkout" with scenarios {
+  at_the_hotel(exports_of([("108", vacated()), ("305", Room { stays: [roy()] })]), () => {
+    sit("", ["1 of 2", "Wrong room: billing typed 108 for 305", "Clears 2 mismatches"]).interrupt()
+    sit("o", ["2 of 2", after_checkout]).interrupt()
+    sit("oa", ["total 0.00", "Queue: 1 open", "305  unbilled"]).interrupt()
+  })
+}
+
+test "a bill after checkout leaves a later daytime guest's" with scenarios {
+  room = vacated([tax("T1")] + bill(2, 79, "11:30"), [stay("Di", :day, "11:30", "14:00", 79)])
+  at_the_hotel(in_108(room), () => {
+    sit("", [after_checkout, "Void room charge 99.00 (R1)", "Void tax 9.90 (T1)"]).interrupt()
+    sit("a", ["All clear", "total 86.90"]).interrupt()
+  })
+}
+
+test "a bill after checkout is dropped once the exports lack it" with scenarios {
+  at_the_hotel(in_108(vacated()), () => {
+    sit("a").quit()
+    export(in_108(Room { ..vacated(), charges: [] }))
+    sit("", ["records have changed: 1 accepted explanation", "All clear", "total 0.00"]).close()
+    expect handover_notes()
+      .ends_with("Accepted, but dropped when the records changed\n- {after_checkout}\n")
+  })
+}
