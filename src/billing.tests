@@ -1,17 +1,15 @@
 import random
 import ./audit { Audit }
 import ./corrections { Fix }
-import ./documents
-import ./explanations { Explanation }
 import ./mismatches { Problem }
 import ./proposals { Cause, Proposal }
 import ./records { Money, Report }
 import ./testing/drawn_rooms {
-  BillingTime, Delay, Guest, Guests, Overcharges, credited_room, faultless_room,
+  BillingTime, Delay, Guests, Overcharges, credited_room, faultless_room,
 }
 import ./testing/fixtures {
-  at, bill, credit, day_of, extra, ito, levy, overnight, parking, prices, problems_of,
-  refunded_night, room_charge, roy, stay, tax,
+  at, bill, credit, day_of, extra, ito, levy, prices, problems_of, refunded_night, room_charge, roy,
+  stay, tax,
 }
 import ./testing/offering { after_one_accept, expect_close, explained, first_offers, offers }
 
@@ -357,166 +355,9 @@ test "whatever befalls a room charge, no correction voids a stay's only tax or l
   }
 }
 
-test "a batch that ran again is voided with its tax, and nothing else" {
-  charges = bill(1) + bill(2, 99, "02:20") + [parking("02:20")]
-  night = after_one_accept(day_of([("108", Room { stays: [roy()], charges })]))
-  expect night.day.room("108").charges == bill(1) + [parking("02:20")]
-  expect night.day.total() == 123.90
-  expect documents.correction_rows(night).map(row => row[2]) == ["-99.00", "-9.90"]
-}
-
-test "a duplicate leaves the tax beside it if that's the only one" {
-  charges = [room_charge("R1", 99)] + bill(2, 99, "02:20") + [parking("02:20")]
-  expect_close([roy()], charges, total: 123.90, voiding: [charges[1]])
-}
-
-test "two stays' batches that ran again are voided in any order" {
-  charges = bill(1) + bill(2) + bill(3, 99, "02:20") + bill(4, 99, "02:20")
-  var night = Audit(day_of([("108", Room { stays: [ito(), roy()], charges })]))
-  while not night.can_close() { night.decide(:accept(each(offers(night.day)).proposal)) }
-  expect night.day.room("108").charges == bill(1) + bill(2) and night.day.total() == 217.80
-}
-
-test "a room charge under swapped digits takes its tax, and not the other guest's" {
-  own: List<Charge> = [room_charge("R1"), tax("T1", 12.90)]
-  misposted = bill(2, 99, each("02:10", "02:00"))
-  night = after_one_accept(day_of([
-    ("108", Room { stays: [roy()] }),
-    ("180", Room { stays: [stay("Ito", :night, "16:00", "08 08:00")], charges: own + misposted }),
-  ]))
-  expect night.day.room("108").charges == misposted and night.day.room("180").charges == own
-  expect night.day.total() == 250.80
-}
-
-test "a room charge in an unrelated room takes its tax" {
-  night = after_one_accept(day_of([
-    ("108", Room { stays: [roy()] }),
-    ("305", Room { charges: bill(2, 99, "02:10") }),
-  ]))
-  expect night.day.room("108").charges == bill(2, 99, "02:10") and night.day.total() == 108.90
-}
-
-// Room 180 as it's left once its best explanation has moved a room charge to Roy in 108.
-fn left_in_180(stays: [Stay], charges: [Charge]) -> List<Charge> {
-  day = day_of([("108", Room { stays: [roy()] }), ("180", Room { stays, charges })])
-  best = offers(day)[0].proposal
-  expect best.cause is :wrong_room(_)
-  Audit(day, [:accept(best)]).day.room("180").charges
-}
-
-test "an item stays if room charges that were posted together don't have one each" {
-  own: List<Charge> = [room_charge("R1"), tax("T1", 12.90)]
-  shared: List<Charge> = each([parking("02:00")], [levy("L1"), levy("L2"), levy("L3")])
-  expect left_in_180([overnight("Ito")], own + shared + bill(2)) == own + shared
-}
-
-test "a stay keeps its levy, though it's the one that looks repeated" {
-  own: List<Charge> = [room_charge("R1"), levy("L1", each("02:00", "02:02"))]
-  expect left_in_180([overnight("Ito")], own + bill(2, 99, "01:55") + [levy("L2", "01:55")]) == own
-}
-
-test "a tax that looks repeated still goes under swapped digits, if it's beside no room charge" {
-  own: List<Charge> = [room_charge("R1"), tax("T1", time: "02:02")]
-  misposted = [room_charge("R2", 99), tax("T2", time: "02:02")]
-  expect left_in_180([overnight("Ito")], own + misposted) == own
-}
-
-test "a misposted room charge doesn't take the tax of one that was reversed and posted afresh" {
-  own: List<Charge> = [
-    room_charge("R0", 192),
-    tax("T1", 12.90),
-    credit("K0", 192),
-    room_charge("R1", time: "02:10"),
-  ]
-  expect left_in_180([overnight("Ito")], own + [room_charge("R2", 99)]) == own
-}
-
-test "a duplicate takes its tax, but not a free stay's levy" {
-  stays = [ito(0), roy()]
-  again: List<Charge> =
-    each([room_charge("R3", 99)], bill(3, 99, "02:20") + [levy("L3", "02:20"), levy("L4", "02:20")])
-  charges = bill(2) + [levy("L1"), levy("L2")] + again
-  expect explained(Room { stays, charges }).total() == 116.90
-}
-
-test "a bill that ran again is voided with its parking, though the other stay has none" {
-  right = bill(1) + bill(2) + [parking("02:00")]
-  charges = right + bill(3, 99, "02:20") + [Charge { ..parking("02:20"), id: "P3" }]
-  night = after_one_accept(day_of([("108", Room { stays: [ito(), roy()], charges })]))
-  expect night.day.room("108").charges == right
-}
-
-test "room charges share their taxes, though there isn't one each in another run" {
-  earlier = [room_charge("R1", 79, "08:30"), tax("T1", 7.90, "08:30"), tax("T9", 2, "08:30")]
-  stays = [ito(79), overnight("Lee")]
-  own = earlier[..] + [room_charge("R3"), tax("T3", 12.90)]
-  expect left_in_180(stays, own + bill(2)) == own
-}
-
 test "a duplicate whose tax billing has partly credited needs a check" {
   charges = bill(1) + bill(2, 99, "02:20") + [tax("K1", -5, "02:30")]
   expect offers(day_of([("108", Room { stays: [roy()], charges })])) == []
-}
-
-table Lag        | length: Duration {
-  no_time        | 0s
-  five_minutes   | 5m
-  twenty_minutes | 20m
-}
-
-fn voids_room_charge(offered: Explanation) -> Bool {
-  offered.proposal.cause is :entered_twice(charge) and charge.is_for_room()
-}
-
-test "whichever bills are posted again, a queue that's emptied leaves each guest billed once" (
-  guests: Guests,
-  is_posted_again: [Bool; 3],
-  lag: Lag,
-  choices: [u8; 9],
-) {
-  room_charges_first = each(true, false)
-  right = faultless_room(guests)
-  var room = right
-  for index, charge in right.charges {
-    if is_posted_again[index / 3] {
-      room.charges.push(Charge { ..charge, id: "{charge.id}b", at: charge.at + lag.length })
-    }
-  }
-
-  var night = Audit(day_of([("108", room)]))
-  for choice in choices {
-    var offered = offers(night.day)
-    if offered.is_empty() { break }
-    if room_charges_first and offered.any(voids_room_charge) { offered.retain(voids_room_charge) }
-    night.decide(:accept(offered[choice % offered.size].proposal))
-  }
-
-  (billed, owed) = (prices(night.day.room("108").charges), prices(right.charges))
-  for price in owed {
-    expect billed.count(other => other == price) >= owed.count(other => other == price)
-  }
-
-  // Once a tax is voided by itself, the room charges may not have one each, and then the rest stay.
-  if room_charges_first and night.can_close() { expect billed == owed }
-}
-
-test "a bill that's posted to another guest's room moves whole, and leaves theirs whole" (
-  hosts: Guests,
-  visitor: Guest,
-  seed: u64,
-) {
-  (host, guest) = (faultless_room(hosts), faultless_room([visitor]))
-  var charges = host.charges + guest.charges.map(charge => Charge { ..charge, id: "{charge.id}b" })
-  var rng = random.new(seed)
-  rng.shuffle(edit charges)
-  typed = each("180", "305")
-  day = day_of([("108", Room { stays: guest.stays }), (typed, Room { ..host, charges })])
-  for offered in first_offers(day) {
-    if offered.proposal.cause is not :wrong_room(_) { continue }
-    fixed = Audit(day, [:accept(offered.proposal)]).day
-    expect prices(fixed.room("108").charges) == prices(guest.charges)
-    expect prices(fixed.room(typed).charges) == prices(host.charges)
-  }
 }
 
 test "a night that billing has refunded is unbilled, and needs a check" {

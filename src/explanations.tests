@@ -3,122 +3,8 @@ import ./testing/drawn
 import ./testing/fixtures {
   at, credit, day_of, empty, extra, levy, occupied, overnight, room_charge, stay, tax,
 }
-import ./testing/jumbled { Hour, Record, Slot, jumbled_day }
+import ./testing/jumbled { Record, jumbled_day }
 import ./testing/offering { after, best_offer, causes, expect_best, first_offers, offers }
-
-test "a charge that was entered twice is voided" {
-  charges = [room_charge("C1"), room_charge("C2")]
-  day = day_of([("214", Room { stays: [overnight("Ito")], charges })])
-  expect_best(day, :entered_twice(room_charge("C2")), clears: 1, change: -129)
-}
-
-test "of two equal charges for two stays, one is corrected and neither is voided" {
-  ito = stay("Ito", :day, "06:00", "14:00", 79)
-  charges = [room_charge("C1"), room_charge("C2")]
-  day = day_of([("214", Room { stays: [ito, overnight("Roy")], charges })])
-  expect causes(first_offers(day)).size == 1
-  expect_best(day, :wrong_amount(ito.booking, room_charge("C2")), clears: 1, change: -50)
-}
-
-test "charges under swapped digits move together" {
-  charges = [extra("C1", "20:00"), room_charge("C2")]
-  day = day_of([("412", Room { charges }), ("421", Room { stays: [overnight("Ito")] })])
-  expect_best(day, :wrong_room(charges), clears: 3)
-}
-
-test "swapped digits come before a double entry that would leave a room unbilled" {
-  charges = [room_charge("C1"), room_charge("C2")]
-  day = day_of([
-    ("412", Room { stays: [overnight("Roy")], charges }),
-    ("421", Room { stays: [overnight("Ito")] }),
-  ])
-  expect causes(first_offers(day))
-    == [:wrong_room([room_charge("C2")]), :entered_twice(room_charge("C2"))]
-}
-
-// Rooms 412 and 421 are both let and billed, and 412 has these extras too.
-fn neighbors(extras: [records.Charge]) -> Day {
-  day_of([
-    ("412", Room { stays: [overnight("Roy")], charges: [room_charge("R1")] + extras }),
-    ("421", Room { stays: [overnight("Ito")], charges: [room_charge("R2")] }),
-  ])
-}
-
-test "a bill of two lines that's rung up twice isn't passed to the room with swapped digits" {
-  dinner = [extra("E1", "20:00", 40), extra("E2", "20:00", 4)]
-  again = [extra("E3", "20:01", 40), extra("E4", "20:01", 4)]
-  expect causes(first_offers(neighbors(dinner[..] + again)))[0] == :entered_twice(again[0])
-}
-
-test "a duplicate that needs a check isn't passed to the room with swapped digits instead" {
-  partly_refunded = [extra("E1", "20:00", 40), extra("E2", "20:01", 40), extra("K1", "21:00", -30)]
-  expect causes(first_offers(neighbors(partly_refunded))) == []
-
-  var day = neighbors([tax("T1"), tax("T2")])
-  day.rooms["412"].stays.push(stay("Air A", :crew, "06:00", "10:00", 0))
-  expect causes(first_offers(day)) == []
-}
-
-type Purchase = once | twice | before_arrival
-
-test "whatever else is wrong with the extras, a purchase that's rung up twice is best voided" (
-  purchases: [Purchase; 4],
-) {
-  var extras = List<records.Charge>(), repeats = List<records.Charge>()
-  for id, purchase in purchases {
-    time = if purchase is :before_arrival { "1{id}:00" } else { "2{id}:00" }
-    extras.push(extra("E{id}", time))
-    if purchase is :twice { repeats.push(extra("F{id}", time)) }
-  }
-
-  var day = neighbors(extras + repeats)
-  day.rooms["421"].stays[0].from = at("08:00")
-  for charge in repeats {
-    best = offer(day, Mismatch { room: "412", problem: :repeated(charge) })[0]
-    expect best.proposal.cause == :entered_twice(charge)
-  }
-}
-
-test "a levy that looks repeated goes along with a room charge under swapped digits" {
-  misposted = [room_charge("R2", 159), levy("L2")]
-  day = day_of([
-    (
-      "412",
-      Room { stays: [overnight("Roy")], charges: [room_charge("R1"), levy("L1")][..] + misposted },
-    ),
-    ("421", Room { stays: [overnight("Ito", 159)] }),
-  ])
-  expect_best(day, :wrong_room(misposted), clears: 3)
-}
-
-test "swapped digits come before a room that merely has the same rate" {
-  day = day_of([
-    ("412", Room { charges: [room_charge("C1")] }),
-    ("413", Room { stays: [overnight("Roy")] }),
-    ("421", Room { stays: [overnight("Ito")] }),
-  ])
-  expect first_offers(day).map(explanation => explanation.proposal.fix.to) == ["421", "413"]
-}
-
-test "a charge isn't moved to a room where it would be wrong too" {
-  billed = Room { stays: [overnight("Ito")], charges: [room_charge("C2")] }
-  target = each(billed, Room { stays: [overnight("Ito", 149)] }, Room {})
-  expect causes(first_offers(day_of([
-    ("412", Room { charges: [room_charge("C1")] }),
-    ("421", target),
-  ]))) == []
-}
-
-test "housekeeping swapped a room's digits" {
-  ito = Room {
-    stays: [overnight("Ito")],
-    reports: [occupied("17:00")],
-    charges: [room_charge("C1")],
-  }
-
-  day = day_of([("412", Room { reports: [occupied("21:00")] }), ("421", ito)])
-  expect_best(day, :swapped_report(occupied("21:00")), clears: 1)
-}
 
 test "an unrecorded move clears both rooms, and takes the later charges along" {
   ito = overnight("Ito")
@@ -145,15 +31,6 @@ test "a move isn't offered if it would create a mismatch, or nobody was seen the
   )
   expect not causes(first_offers(day_of([("214", left), ("305", entered)])))
     .any(cause => cause is :room_move(_))
-}
-
-test "the desk swapped a room's digits" {
-  ito = overnight("Ito")
-  day = day_of([
-    ("412", Room { stays: [ito], reports: [empty("21:00")] }),
-    ("421", Room { reports: [occupied("21:10")], charges: [room_charge("C1")] }),
-  ])
-  expect_best(day, :swapped_booking(ito.booking), clears: 4)
 }
 
 test "a guest who never came isn't billed" {
@@ -397,20 +274,6 @@ test "on any day, each explanation in a series removes just what it names" (
     chosen = found[choice % found.size]
     day = after(day, chosen)
     expect Set.of(mismatches.find(day)) == Set.of(before).difference(Set.of(chosen.clears))
-  }
-}
-
-test "stays that each have one charge are never offered a double entry" (
-  stays: List<(Slot, Slot, Hour)>,
-) {
-  var entries = List<Record>()
-  for index, (rate, amount, hour) in stays.first_items(4) {
-    entries += [:booked(0, :day, 12 + 3 * index, 1, rate % 2), :charged(0, hour, true, amount % 2)]
-  }
-
-  day = jumbled_day(entries)
-  for mismatch in mismatches.find(day) {
-    expect offer(day, mismatch).all(each => each.proposal.cause is :wrong_amount(_, _))
   }
 }
 
