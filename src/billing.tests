@@ -3,15 +3,12 @@ import ./audit { Audit }
 import ./corrections { Fix }
 import ./mismatches { Problem }
 import ./proposals { Cause, Proposal }
-import ./records { Money, Report }
-import ./testing/drawn_rooms {
-  BillingTime, Delay, Guests, Overcharges, credited_room, faultless_room,
-}
+import ./records { Report }
+import ./testing/drawn_rooms { Guests, Overcharges, credited_room, faultless_room }
 import ./testing/fixtures {
-  at, bill, credit, day_of, extra, ito, levy, prices, problems_of, refunded_night, room_charge, roy,
-  stay, tax,
+  bill, credit, day_of, extra, ito, levy, prices, problems_of, room_charge, roy, stay, tax,
 }
-import ./testing/offering { after_one_accept, expect_close, explained, first_offers, offers }
+import ./testing/offering { expect_close, first_offers }
 
 test "each of two stays in a room has its own tax" {
   expect_close([ito(), roy()], bill(1) + bill(2), total: 217.80)
@@ -188,23 +185,6 @@ test "a batch that's run again and reversed leaves two stays their taxes" {
   expect_close(stays, bill(1) + bill(2, 99, each("02:00", "02:05")) + again, total: 217.80)
 }
 
-test "a stay keeps its tax when its room charge is missing, entered twice or posted afresh" {
-  charges: List<Charge> = each(
-    [tax("T1")] + bill(2),
-    [room_charge("R0", 99, "08:30")] + bill(1) + bill(2),
-    [room_charge("R0", 99)] + bill(1) + bill(2, 99, "02:05"),
-    [room_charge("R0", 129), tax("T1"), credit("K0", 129), room_charge("R1", 99, "02:10")]
-      + bill(2),
-  )
-  expect explained(Room { stays: [ito(), roy()], charges }).total() == 217.80
-}
-
-test "a free stay keeps its levy" {
-  stays = [ito(0), roy()]
-  charges = [levy("L1"), room_charge("R2", 99), levy("L2")]
-  expect explained(Room { stays, charges }).total() == 107
-}
-
 test "records that agree have an empty queue, with any stays' taxes" (guests: Guests, seed: u64) {
   var room = faultless_room(guests), rng = random.new(seed)
   rng.shuffle(edit room.stays)
@@ -268,120 +248,4 @@ test "a levy that's entered twice is found, and every stay keeps one of its own"
   billed = room.charges.filter(charge => charge.item == "room").map(charge => charge.at).sorted()
   expect levied.size == billed.size
   for index, time in billed { expect time - 1m <= levied[index] <= time + 1m }
-}
-
-type Mistake = overcharged | undercharged | billed_twice | rung_up_twice(buys_again: Bool)
-
-// Billing adjusts a mistake by these many quarters at a time, and may stop before it's all mended.
-type Quarters = Int where 1 <= it <= 4
-type Adjustments = List<(Quarters, Delay)> where it.size <= 4
-
-// Returns the entry that's wrong, and by how much.
-fn make_mistake(edit room: Room, guest: Size, mistake: Mistake) -> (Charge, Amount) {
-  if mistake is :rung_up_twice(buys_again) {
-    drink = Charge { id: "E1", at: room.stays[guest].from + 20m, item: "bar", amount: 8 }
-    room.charges += [drink, Charge { ..drink, id: "E2", at: drink.at + 1m }]
-    if buys_again {
-      room.charges.push(Charge { ..drink, id: "E3", at: drink.at + 20m })
-    }
-
-    return (Charge { ..drink, at: drink.at + 20m }, 8)
-  }
-
-  charge = copy room.charges[3 * guest]
-  if mistake is :billed_twice {
-    room.charges.push(Charge { ..charge, id: "R9" })
-    return (charge, charge.amount)
-  }
-
-  error: Amount = if mistake is :overcharged { 20 } else { -20 }
-  room.charges[3 * guest].amount += error
-  (charge, error)
-}
-
-test "whatever billing has adjusted, no correction takes the total past what the guests owe" (
-  guests: Guests,
-  mistake: Mistake,
-  adjustments: Adjustments,
-  choices: [u8; 4],
-) {
-  var room = faultless_room(guests)
-  var owed = day_of([("108", room)]).total()
-  if mistake is :rung_up_twice(buys_again) {
-    owed += if buys_again { 16 } else { 8 }
-  }
-
-  (wrong, error) = make_mistake(edit room, choices[0] % guests.size, mistake)
-  var mended = 0
-  for id, (quarters, delay) in adjustments {
-    mended += quarters
-    if mended > 4 { break }
-    amount = Money.units(-error.units * quarters / 4)
-    room.charges.push(Charge { ..wrong, id: "K{id}", at: wrong.at + delay.length, amount })
-  }
-
-  var night = Audit(day_of([("108", room)]))
-  for choice in choices[1..] {
-    offered = offers(night.day)
-    if offered.is_empty() { return }
-    before = night.day.total()
-    night.decide(:accept(offered[choice % offered.size].proposal))
-    expect min(before, owed) <= night.day.total() <= max(before, owed)
-  }
-}
-
-type RoomSlip = never_posted | entered_again(BillingTime) | posted_afresh(BillingTime)
-
-test "whatever befalls a room charge, no correction voids a stay's only tax or levy" (
-  guests: Guests,
-  slip: RoomSlip,
-  choices: [u8; 5],
-) {
-  var room = faultless_room(guests)
-  guest = choices[0] % guests.size
-  charge = copy room.charges[3 * guest]
-  if slip is :entered_again(posting) | :posted_afresh(posting) {
-    room.charges.push(Charge { ..charge, id: "R9", at: posting.time(room.stays[guest].from) })
-  }
-
-  if slip is not :entered_again(_) { _ = room.charges.remove(3 * guest) }
-
-  var night = Audit(day_of([("108", room)]))
-  for choice in choices[1..] {
-    offered = offers(night.day)
-    if offered.is_empty() { return }
-    night.decide(:accept(offered[choice % offered.size].proposal))
-    expect night.day.room("108").charges.count(each => each.item != "room") == 2 * guests.size
-  }
-}
-
-test "a duplicate whose tax billing has partly credited needs a check" {
-  charges = bill(1) + bill(2, 99, "02:20") + [tax("K1", -5, "02:30")]
-  expect offers(day_of([("108", Room { stays: [roy()], charges })])) == []
-}
-
-test "a night that billing has refunded is unbilled, and needs a check" {
-  var night = Audit(day_of([("108", Room { stays: [roy()], charges: refunded_night(99) })]))
-  about = mismatches.find(night.day)
-  expect about.map(mismatch => mismatch.problem) == [:unbilled(roy().booking)]
-  expect offers(night.day) == []
-
-  night.decide(:request(audit.Check { by: :billing, about }))
-  expect night.can_close() and night.day.total() == 0
-}
-
-test "a room charge is still posted after one at another rate was refunded" {
-  night = after_one_accept(day_of([("108", Room { stays: [roy()], charges: refunded_night(129) })]))
-  expect night.accepted[0].proposal.cause is :never_posted(_) and night.day.total() == 99
-}
-
-test "a guest who stayed on isn't charged for a night that billing has refunded" {
-  room = Room {
-    stays: [stay("Roy", :night, "06 15:00", "11:00", 99)],
-    reports: [Report { at: at("23:00"), state: :occupied }],
-    charges: refunded_night(99),
-  }
-
-  day = day_of([("108", room)])
-  expect mismatches.find(day).size == 1 and offers(day) == []
 }

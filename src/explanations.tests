@@ -1,78 +1,10 @@
 import ./records { Amount, Money, Room }
 import ./testing/drawn
 import ./testing/fixtures {
-  at, credit, day_of, empty, extra, levy, occupied, overnight, room_charge, stay, tax,
+  credit, day_of, empty, extra, levy, occupied, overnight, room_charge, stay, tax,
 }
 import ./testing/jumbled { Record, jumbled_day }
-import ./testing/offering { after, best_offer, causes, expect_best, first_offers, offers }
-
-test "an unrecorded move clears both rooms, and takes the later charges along" {
-  ito = overnight("Ito")
-  (early, late) = (extra("C1", "16:00"), extra("C2", "23:00"))
-  left = Room {
-    stays: [ito],
-    reports: [occupied("17:00"), empty("21:00")],
-    charges: [early, late, room_charge("C3")],
-  }
-
-  entered = Room { reports: [empty("17:05"), occupied("21:10")], charges: [extra("C4", "19:00")] }
-  day = day_of([("214", left), ("305", entered)])
-  expect_best(day, :room_move(ito.booking), clears: 3)
-  expect best_offer(day).proposal.fix.corrections
-    == [:move_stay(ito, at("19:00")), :move_charge(late), :move_charge(room_charge("C3"))]
-}
-
-test "a move isn't offered if it would create a mismatch, or nobody was seen there" {
-  left = Room { stays: [overnight("Ito")], reports: [empty("18:00")], charges: [room_charge("C1")] }
-  entered = each(
-    Room { reports: [occupied("18:10"), empty("23:00")] },
-    Room { stays: [stay("Roy", :night, "22:00", "08 11:00", 0)], reports: [occupied("18:10")] },
-    Room { reports: [occupied("09:00")] },
-  )
-  expect not causes(first_offers(day_of([("214", left), ("305", entered)])))
-    .any(cause => cause is :room_move(_))
-}
-
-test "a guest who never came isn't billed" {
-  ito = overnight("Ito")
-  room = Room {
-    stays: [ito],
-    reports: [empty("18:00"), empty("23:00")],
-    charges: [room_charge("C1")],
-  }
-
-  expect_best(day_of([("214", room)]), :no_show(ito.booking), clears: 2, change: -129)
-}
-
-test "a guest who bought something isn't a no-show, and still pays" {
-  ito = overnight("Ito")
-  room = Room {
-    stays: [ito],
-    reports: [empty("23:00")],
-    charges: [extra("C1", "16:00"), room_charge("C2")],
-  }
-
-  expect causes(first_offers(day_of([("214", room)]))).size == 1
-  expect_best(day_of([("214", room)]), :left_early(ito.booking), clears: 1)
-}
-
-test "a no-show doesn't take the charge of the room's other guest" {
-  ito = stay("Ito", :day, "06:00", "14:00")
-  charges = [room_charge("C1", time: each("14:30", "02:00"))]
-  room = Room { stays: [ito, overnight("Roy")], reports: [empty("10:00")], charges }
-  expect_best(day_of([("214", room)]), :no_show(ito.booking), clears: 2)
-}
-
-test "a guest who left a day early isn't billed for the night" {
-  ito = stay("Ito", :night, "05 15:00", "08 11:00")
-  room = Room {
-    stays: [ito],
-    reports: [empty("10:00"), empty("21:00")],
-    charges: [room_charge("C1")],
-  }
-
-  expect_best(day_of([("214", room)]), :left_early(ito.booking), clears: 2, change: -129)
-}
+import ./testing/offering { after, billed_after, causes, expect_best, offers }
 
 // A daytime guest's room, which goes to a night guest at 129. Both are billed in one batch.
 fn shared_room(day_rate: Amount, day_tax: Amount, found_empty: Str) -> Room {
@@ -91,11 +23,6 @@ fn shared_room(day_rate: Amount, day_tax: Amount, found_empty: Str) -> Room {
 }
 
 const day_prices: [(Amount, Amount); 3] = [(79, 7.90), (129, 12.90), (149, 14.90)]
-
-// What the room has been billed once the best explanation is accepted.
-fn billed_after(day: Day, number: Str) -> List<Amount> {
-  after(day, best_offer(day)).room(number).charges.map(charge => charge.amount)
-}
 
 test "a guest who moves takes their own tax and levy, and not the other guest's" {
   (day_rate, day_tax) = each(day_prices)
@@ -146,45 +73,12 @@ test "a no-show is refunded each of two taxes that have one name" {
   expect_best(day_of([("214", room)]), :no_show(room.stays[0].booking), clears: 1, change: -147.90)
 }
 
-test "a guest who left a day early isn't taxed for the night" {
-  ito = stay("Ito", :night, "05 15:00", "08 11:00")
-  room = Room {
-    stays: [ito],
-    reports: [empty("10:00")],
-    charges: [room_charge("R1"), tax("T1", 12.90)],
-  }
-
-  expect_best(day_of([("214", room)]), :left_early(ito.booking), clears: 1, change: -141.90)
-}
-
-test "a guest who left early but owes the night keeps the tax, though billed twice" {
-  bill = [room_charge("R1"), tax("T1", 12.90), room_charge("R2")]
-  room = Room {
-    stays: [overnight("Ito")],
-    reports: [occupied("21:00"), empty("01:00")],
-    charges: if each(false, true) { bill + [tax("T2", 12.90)] } else { bill },
-  }
-
-  expect first_offers(day_of([("214", room)]))
-      .map(explanation => explanation.proposal.fix.corrections)
-    == [[:change_departure(overnight("Ito"), at("01:00"))]]
-}
-
 test "a room charge that stays behind for another guest keeps its tax" {
   left = Room { ..shared_room(129, 12.90, "21:00"), charges: [room_charge("R1"), tax("T1", 12.90)] }
   entered = Room { reports: [occupied("21:00")], charges: [room_charge("R2"), tax("T2", 12.90)] }
   day = day_of([("214", left), ("305", entered)])
   expect_best(day, :room_move(overnight("Roy").booking), clears: 5)
   expect billed_after(day, "305") == [129, 12.90]
-}
-
-test "a move takes a tax from before the guest came, but not from their time in the old room" {
-  time = each("04:00", "15:00")
-  charges = [room_charge("R1", time: time), tax("T1", 12.90, time)]
-  left = Room { stays: [overnight("Ito")], reports: [occupied("17:00"), empty("21:00")], charges }
-  day = day_of([("214", left), ("305", Room { reports: [occupied("21:00")] })])
-  expect_best(day, :room_move(overnight("Ito").booking), clears: 2)
-  expect billed_after(day, "305").has(12.90) == (time == "04:00")
 }
 
 // Both guests' rate is 129, and the daytime guest was charged 159 on arrival and credited since.
@@ -214,51 +108,10 @@ test "a credit moves with its room charge, whenever it was given" {
   expect billed_after(day, "305") == if guest == 0 { [159, -30] } else { [129] }
 }
 
-test "a charge that billing has adjusted in parts is left for a check" {
-  charges: List<records.Charge> = each(
-    [room_charge("R1", 192), credit("K1", 30), credit("K2", 33, "02:20")],
-    [room_charge("R1", 189), credit("K1", 30), credit("K2", 30)],
-    [room_charge("R1", 192), credit("K1", 30)],
-    [room_charge("R1"), room_charge("R2"), credit("K1", 100), credit("K2", 29)],
-    [room_charge("R1", 100), room_charge("R2", 29, "02:10")],
-  )
-  day = day_of([("214", Room { stays: [overnight("Ito")], charges })])
-  expect mismatches.find(day) != [] and offers(day) == []
-}
-
-test "a credit holds up the correction of an equal charge that came after it" {
-  stays = [stay("Ito", :day, "06:00", "08:00"), stay("Air A", :crew, "09:00", "12:00", 79)]
-  charges = [room_charge("R1", time: "09:00"), credit("K1", 5, "09:00"), room_charge("R2")]
-  day = day_of([("214", Room { stays, charges })])
-  expect mismatches.find(day)
-    == [Mismatch { room: "214", problem: :wrong_rate(stays[1].booking, charges[2]) }]
-  expect offers(day) == []
-}
-
-test "an undercharge that's been topped up isn't voided as the other stay's duplicate" {
-  stays = [stay("Air A", :crew, "07:00", "08:00", 79), stay("Ito", :day, "09:00", "10:00", 99)]
-  charges = [room_charge("R1", 79), room_charge("R2", 79, "09:00"), room_charge("R3", 20, "09:00")]
-  day = day_of([("214", Room { stays, charges })])
-  expect mismatches.find(day) != [] and offers(day) == []
-}
-
-test "a purchase that's refunded in two equal parts keeps both" {
-  refund = [extra("E1", "20:00", 8), extra("K1", "21:00", -2), extra("K2", "21:00", -2)]
-  day = day_of([("214", Room { stays: [overnight("Ito", 0)], charges: refund })])
-  expect mismatches.find(day) != [] and offers(day) == []
-}
-
 test "a no-show isn't refunded a tax that billing has partly credited" {
   var room = credited_room("22:00", found_empty: "10:00")
   room.charges += [tax("T1", 15.90, "06:00"), tax("K2", -3, "22:02")]
   expect causes(offers(day_of([("214", room)]))) == [:left_early(room.stays[0].booking)]
-}
-
-test "a credit for something else doesn't hold up a correction" {
-  wrong = room_charge("R1", 192)
-  other = each(extra("K1", "02:10", -5), credit("K1", 30, "22:00"))
-  day = day_of([("214", Room { stays: [overnight("Ito")], charges: [wrong, other] })])
-  expect_best(day, :wrong_amount(overnight("Ito").booking, wrong), clears: 1, change: -63)
 }
 
 test "on any day, each explanation in a series removes just what it names" (

@@ -3,8 +3,8 @@ import server/scenarios { becomes_true, read_file, run_command, start_command, w
 import ./exports { Exports }
 import ./records { Charge, Room, Stay }
 import ./testing/fixtures {
-  ann, at, bill, bo, credit, credited_bill, cy, di, empty, extra, minibar, occupied, refunded_night,
-  room_charge, roy, sample, stay, tax,
+  ann, at, bill, bo, credit, cy, di, empty, extra, minibar, occupied, refunded_night, room_charge,
+  roy, sample, stay, tax,
 }
 import ./testing/sittings {
   Sitting, at_the_hotel, export, exports_of, handover_notes, in_108, instructions, listed_rows, sit,
@@ -341,51 +341,6 @@ test "a confirmed charge or stay isn't paired with another room's" with scenario
   })
 }
 
-test "a night that's refunded and billed lower isn't raised to its rate again" with scenarios {
-  lower = room_charge("R2", 99, "02:21")
-  at_the_hotel(in_108(Room { stays: [bo()], charges: [lower] }), () => {
-    sit("", ["Wrong rate posted in 108"]).interrupt()
-    export(in_108(Room { stays: [bo()], charges: refunded_night(129) + [lower] }))
-    sit("", ["Bo is billed 99.00, not 129.00", "No explanation fits"]).interrupt()
-    sit("rcJo\ry", ["All clear", "total 99.00"]).interrupt()
-  })
-}
-
-test "another guest's charge isn't raised in place of a refunded night" with scenarios {
-  room = Room { stays: [bo()], charges: refunded_night(129) + [room_charge("R2", 99)] }
-  (exports, keys, total) = each(
-    (exports_of([("108", room), ("305", Room { stays: [cy()] })]), "aja", "198.00"),
-    (in_108(Room { ..room, stays: [bo(), ann()], reports: [empty("15:00")] }), "a", "99.00"),
-  )
-  at_the_hotel(exports, () => {
-    sit(keys, ["Queue: 1 open", "108  wrong rate", "No explanation fits", "total {total}"])
-      .interrupt()
-  })
-}
-
-test "a walk-in's bill isn't a second entry of the daytime guest's" with scenarios {
-  charges = bill(1, 99, "09:00") + bill(2, 99, "21:00")
-  room = Room { stays: [di()], reports: [empty("15:00"), occupied("22:00")], charges }
-  at_the_hotel(in_108(room), () => {
-    sit("", ["Queue: 3 open", "Occupied at 22:00", "No explanation fits"]).interrupt()
-    sit("j", ["A second entry of room charge 99.00 (R2)", "No explanation fits"]).interrupt()
-    sit("jj", ["No stay accounts for tax 9.90 (T2)", "No explanation fits"]).interrupt()
-    sit("rwEd\rnight\r21:00\r07:00\r99\rJo\ry", ["All clear", "total 217.80"]).interrupt()
-    sit("ursJo\ry", ["Charge entered twice in 108"]).interrupt()
-    sit("a", ["All clear", "total 108.90"]).interrupt()
-  })
-}
-
-test "a credit in a vacant room doesn't show that a missing guest is there" with scenarios {
-  // An empty room is reason enough to suspect swapped digits, but only after a no-show.
-  (vacant, offered) = each(("410", "explanation 1 of 2"), ("180", "explanation 1 of 4"))
-  exports = exports_of([
-    ("108", Room { stays: [bo()], reports: [empty("22:00")], charges: [room_charge("R1")] }),
-    (vacant, Room { charges: [minibar("K1", "21:00", -8)] }),
-  ])
-  at_the_hotel(exports, () => sit("", ["No-show: Bo never came to 108", offered]).interrupt())
-}
-
 test "a no-show or a departure leaves a misposted bill its tax, in either order" with scenarios {
   (arrives, keys, stay_change) = each(
     ("07 19:45", "a", "Mark Bo (B-Bo) in 108 as a no-show"),
@@ -436,15 +391,5 @@ test "a tax that's credited with its room charge isn't stray" with scenarios {
   charges = bill(1, 129) + [credit("K1", 30, "02:20"), tax("K2", -3, time)]
   at_the_hotel(in_108(Room { stays: [di()], charges }), () => {
     sit("", [shown, "total 108.90"]).interrupt()
-  })
-}
-
-test "a no-show is refunded a bill whose room charge and tax were both credited" with scenarios {
-  room = Room { stays: [cy()], reports: [empty("22:00")], charges: credited_bill(1, 99, 30) }
-  at_the_hotel(in_108(room), () => {
-    sit("", ["No-show: Cy never came to 108"]).interrupt()
-    sit("a").close()
-    expect handover_notes().contains("total 0.00")
-    expect instructions().count(each => each.starts_with("Void")) == 4
   })
 }

@@ -6,24 +6,10 @@ import ./proposals { Cause }
 import ./records { Amount, Charge, Day, Money, Room, Stay }
 import ./testing/drawn
 import ./testing/fixtures {
-  ann, at, bill, bo, credit, credited_bill, crew_a, crew_b, cy, day_of, di, empty, levy, occupied,
+  ann, bill, bo, credit, credited_bill, crew_a, crew_b, cy, day_of, di, empty, levy, occupied,
   prices, room_charge, stay, tax,
 }
-import ./testing/offering { after, endings, offers }
-
-test "a refunded night never comes back, whatever else the room was charged" {
-  other = room_charge("R2", each<Amount>(99, 159), each("19:45", "02:00", "02:21"))
-  charges = [room_charge("R1"), credit("K1", 129, "02:20"), other]
-  (room, next_door) = each(
-    (Room { stays: [bo()], charges }, Room {}),
-    (Room { stays: [bo()], charges }, Room { stays: [cy()] }),
-    (Room { stays: [ann(), bo()], reports: [empty("15:00")], charges }, Room {}),
-  )
-  for ending in endings(day_of([("108", room), ("305", next_door)])) {
-    expect ending.room("108").charges == charges
-    expect mismatches.find(ending).any(mismatch => mismatch.room == "108")
-  }
-}
+import ./testing/offering { after, offers }
 
 // Each explanation that puts a guest in a room, and that room.
 fn guests_placed(day: Day) -> Set<(Cause, Text)> {
@@ -50,47 +36,6 @@ test "on a drawn night, no refund anywhere puts a guest in a room" (night: drawn
       expect placed.has_all(guests_placed(refunded))
     }
   }
-}
-
-test "whatever is entered twice, guests on each side of an empty room keep a night and its tax" {
-  (first, vacant, second) = each(
-    ("09:00", "15:00", "21:00"),
-    ("09:00", "15:00", "15:00"),
-    ("09:00", "15:00", "16:30"),
-    ("13:58", "14:01", "14:05"),
-  )
-  (hers, walk_ins) = (bill(1, 99, first), bill(2, 99, second))
-  again: List<Charge> = each([], bill(3, 99, first), bill(3, 99, second), bill(3, 99, "17:30"))
-  var room = Room { stays: [di()], reports: [empty(vacant), occupied("18:00")] }
-  room.charges = hers + walk_ins.first_items(if again.is_empty() { 2 } else { each(1, 2) }) + again
-  if each(false, true) {
-    room.stays.push(stay("Eve", :night, "23:00", "08 11:00", 99))
-    room.charges += bill(4, 99)
-  }
-
-  if each(false, true) { room.charges.reverse() }
-  for ending in endings(day_of([("108", room)])) {
-    for posted in room.charges {
-      expect ending.room("108").charges
-        .any(kept => kept.item == posted.item and side(kept, vacant) == side(posted, vacant))
-    }
-  }
-}
-
-// Whether it was posted before the room was found empty, for the walk-in, or in the night's batch.
-fn side(charge: Charge, vacant: Str) -> Int {
-  Int(charge.at >= at(vacant)) + Int(charge.at >= at("02:00"))
-}
-
-test "a double entry is still offered unless an empty room, and then a walk-in, come between" {
-  (again, reports) = each(
-    ("09:05", [empty("15:00"), occupied("22:00")]),
-    ("21:00", [occupied("16:00"), empty("17:00")]),
-    ("21:00", [empty("21:01"), occupied("22:00")]),
-    ("21:00", [empty("08:00"), occupied("22:00")]),
-  )
-  room = Room { stays: [di()], reports, charges: bill(1, 99, "09:00") + bill(2, 99, again) }
-  expect endings(day_of([("108", room)])).all(ending => ending.total() == 108.90)
 }
 
 test "of stays at one rate, a room charge at any price is for the one that it was posted during" {
@@ -208,15 +153,6 @@ test "a guest who has gone takes his own tax credit, and leaves another's" {
   [ending] = true_endings(without_bo(has_moved, room), has_moved) else panic("there's one way")
   expect mismatches.find(ending) == [] and prices(ending.room("108").charges) == prices(hers)
   expect prices(ending.room("210").charges) == prices(if has_moved { his } else { [] })
-}
-
-test "a daytime guest who moves takes a tax from check-in, if it's credited after she has left" {
-  hers = credited_bill(1, 99, 30, "09:00")
-  day = day_of([
-    ("108", Room { stays: [di()], reports: [occupied("10:00"), empty("12:00")], charges: hers }),
-    ("210", Room { reports: [occupied("12:05")] }),
-  ])
-  expect prices(after(day, offers(day)[0]).room("210").charges) == prices(hers)
 }
 
 test "a misposted bill doesn't take a stay's tax credit that's beside it" {

@@ -4,7 +4,7 @@ import ../corrections
 import ../explanations { Explanation }
 import ../mismatches { Problem }
 import ../proposals { Cause }
-import ../records { Charge, Day, Money, Room, Stay }
+import ../records { Amount, Charge, Day, Money, Room, Stay }
 import ./fixtures { day_of, problems_of }
 
 // What's offered for any of the day's mismatches, each once, in the order of the queue.
@@ -74,4 +74,9 @@ pub fn after_one_accept(day: Day) -> Audit {
   night = Audit(day, [accept_best(day)])
   expect mismatches.find(night.day) == []
   night
+}
+
+// What the room has been billed once the best explanation is accepted.
+pub fn billed_after(day: Day, number: Str) -> List<Amount> {
+  after(day, best_offer(day)).room(number).charges.map(charge => charge.amount)
 }
