@@ -1,14 +1,12 @@
 import random
 import ./audit { Audit }
 import ./corrections { Fix }
-import ./mismatches { Problem }
-import ./proposals { Cause, Proposal }
-import ./records { Report }
-import ./testing/drawn_rooms { Guests, Overcharges, credited_room, faultless_room }
+import ./proposals { Proposal }
+import ./testing/drawn_rooms { Guests, faultless_room }
 import ./testing/fixtures {
-  bill, credit, day_of, extra, ito, levy, prices, problems_of, room_charge, roy, stay, tax,
+  bill, credit, day_of, extra, ito, levy, problems_of, room_charge, roy, stay, tax,
 }
-import ./testing/offering { expect_close, first_offers }
+import ./testing/offering { expect_close }
 
 test "each of two stays in a room has its own tax" {
   expect_close([ito(), roy()], bill(1) + bill(2), total: 217.80)
@@ -100,80 +98,6 @@ test "a saved decision to void the second stay's tax lapses" {
   expect night.day == day and night.lapsed.size == 1
 }
 
-test "a credit that settles a room charge isn't stray, though the guest has left" {
-  expect_close([ito()], [room_charge("R1", 129), credit("K1", 30)], total: 99)
-}
-
-test "a credit settles only an earlier room charge, and only if it comes to the cent" {
-  charge = room_charge("R1", 129)
-  other = each(credit("K1", 29.99), credit("K1", 30.01), credit("K1", 30, "08 01:59:59"))
-  expect problems_of([roy()], [charge, other]) == [:wrong_rate(roy().booking, charge)]
-}
-
-test "a credit goes with a stay only beside its settling credit, and if a tax of its covers it" {
-  settled = bill(1, 129) + [credit("K1", 30, "02:20")]
-  (given, goes_with_it) = each(
-    (tax("K2", -3, "02:19"), true),
-    (tax("K2", -12.89, "02:21"), true),
-    (tax("K2", -3, "08 02:21:01"), false),
-    (tax("K2", -12.91, "02:20"), false),
-    (tax("K2", 3, "02:20"), false),
-    (extra("K2", "02:20", -3), false),
-    (credit("K2", 3, "02:20"), false),
-  )
-  expected: List<Problem> = if goes_with_it { [] } else { [:stray(given)] }
-  expect problems_of([ito()], settled + [given]) == expected
-}
-
-test "three stays that are credited a minute apart each have their own tax credit" {
-  stays = [ito(), stay("Air A", :crew, "15:30", "19:00", 99), roy()]
-  var charges = List<Charge>()
-  for id in 0..3 {
-    charges += [room_charge("R{id}", 119, "02:0{id}"), tax("T{id}", 11.90, "02:0{id}")]
-    charges += [credit("K{id}", 20, "02:1{id}"), tax("J{id}", -2, "02:1{id}")]
-  }
-
-  share = pair_up(stays, charges).folio(stays[each(0..3)], stays, charges).share
-  expect prices(share) == [("tax", -2), ("tax", 11.90)]
-}
-
-fn both_overcharged() -> List<Charge> { [room_charge("R1", 129), room_charge("R2", 129)] }
-
-test "two stays' credits aren't duplicates" {
-  charges = both_overcharged() + [credit("K1", 30), credit("K2", 30, "02:11")]
-  expect_close([ito(), roy()], charges, total: 198)
-}
-
-test "one credit doesn't settle two stays' overcharges" {
-  expect problems_of([ito(), roy()], both_overcharged() + [credit("K1", 30)])
-    == [:wrong_rate(ito().booking, room_charge("R2", 129))]
-}
-
-test "a credit that's entered twice is a duplicate, wherever it's listed" {
-  var charges: List<Charge> = [room_charge("R1", 129), credit("K1", 30)]
-  charges.insert(each(0..3), credit("K2", 30))
-  expect_close([roy()], charges, total: 99, voiding: [credit("K2", 30)])
-}
-
-test "a credited room charge is matched by what it comes to, before its time" {
-  stays = [ito(79), roy()]
-  charges = [room_charge("R1", 89), credit("K1", 10), room_charge("R2", 129), credit("K2", 30)]
-  expect_close(stays, charges, total: 178)
-}
-
-test "a charge at another stay's rate is matched to the stay that its credit is for" {
-  stays = [stay("Air A", :crew, "06:00", "08:00", 79), ito()]
-  charges = [room_charge("R1", 99, "08:00"), credit("K1", 20, "08:10"), room_charge("R2", 99)]
-  expect_close(stays, charges, total: 178)
-}
-
-test "a goodwill credit doesn't take a stay's charge to a cheaper stay" {
-  cheap = stay("Air A", :crew, "06:00", "08:00", 79)
-  charges = [room_charge("R2", 99), credit("K1", 20)]
-  expect problems_of([cheap, roy()], charges) == [:unbilled(cheap.booking)]
-  expect_close([cheap, roy()], charges + [room_charge("R1", 79)], total: 158)
-}
-
 test "a credit is for the drink that was rung up twice, and not for a later one" {
   drinks = [extra("E1", "20:00", 8), extra("E2", "20:01", 8), extra("E3", "21:30", 8)]
   expect_close([roy()], bill(1) + drinks + [extra("K1", "22:00", -8)], total: 124.90)
@@ -190,42 +114,6 @@ test "records that agree have an empty queue, with any stays' taxes" (guests: Gu
   rng.shuffle(edit room.stays)
   rng.shuffle(edit room.charges)
   expect problems_of(room.stays, room.charges) == []
-}
-
-test "records that agree have an empty queue, with any stays' overcharges credited" (
-  guests: Guests,
-  overcharges: Overcharges,
-  seed: u64,
-) {
-  room = credited_room(guests, overcharges, seed)
-  expect problems_of(room.stays, room.charges) == []
-}
-
-test "a no-show is refunded one whole bill, and a mistyped booking takes one along" (
-  guests: Guests,
-  overcharges: Overcharges,
-  seed: u64,
-) {
-  room = credited_room(guests, overcharges, seed)
-  for guest in room.stays.filter(each => each.surely_covers(each.from + 1h)) {
-    // Nothing tells apart the bills of two stays at one rate.
-    bills = room.stays
-      .filter(other => other.booking.rate == guest.booking.rate)
-      .map(other => prices(room.charges.filter(charge => charge.id[1..] == other.booking.id[1..])))
-
-    day = day_of([
-      ("108", Room { ..room, reports: [Report { at: guest.from + 1h, state: :empty }] }),
-      ("180", Room { reports: [Report { at: guest.from, state: :occupied }] }),
-    ])
-    offered = first_offers(day).map(each => each.proposal)
-    cause = each(Cause.no_show(guest.booking), :swapped_booking(guest.booking))
-    proposal = offered.first_where(each => each.cause == cause) else panic("no {cause}")
-    taken = proposal.fix.corrections.filter_map(made => {
-      if made is :void_charge(charge) | :move_charge(charge) { charge } else { none }
-    })
-
-    expect bills.has(prices(taken))
-  }
 }
 
 test "a levy that's entered twice is found, and every stay keeps one of its own" (

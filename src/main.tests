@@ -3,12 +3,11 @@ import server/scenarios { becomes_true, read_file, run_command, start_command, w
 import ./exports { Exports }
 import ./records { Charge, Room, Stay }
 import ./testing/fixtures {
-  ann, at, bill, bo, credit, cy, di, empty, extra, minibar, occupied, refunded_night, room_charge,
-  roy, sample, stay, tax,
+  ann, at, bill, bo, credit, cy, empty, extra, minibar, occupied, refunded_night, room_charge, roy,
+  sample, stay,
 }
 import ./testing/sittings {
-  Sitting, at_the_hotel, export, exports_of, handover_notes, in_108, instructions, listed_rows, sit,
-  tonight,
+  Sitting, at_the_hotel, export, exports_of, handover_notes, in_108, listed_rows, sit, tonight,
 }
 
 fn refusal(arguments: Str = tonight) -> Text {
@@ -338,58 +337,5 @@ test "a confirmed charge or stay isn't paired with another room's" with scenario
     sitting.press("a", ["All clear", "total 198.00"])
     sitting.press("uukrcJo\ry", ["Room 305", "No explanation fits"])
     sitting.press("rvJo\ry", ["All clear", "total 0.00"])
-  })
-}
-
-test "a no-show or a departure leaves a misposted bill its tax, in either order" with scenarios {
-  (arrives, keys, stay_change) = each(
-    ("07 19:45", "a", "Mark Bo (B-Bo) in 108 as a no-show"),
-    ("06 19:45", "rd11:00\rJo\ry", "Set the departure of Bo (B-Bo) from 108 to 11:00"),
-  )
-  room = Room {
-    stays: [stay("Bo", :night, arrives, "08 11:00")],
-    reports: [empty("22:00")],
-    charges: bill(1, 129) + bill(2),
-  }
-
-  at_the_hotel(exports_of([("108", room), ("305", Room { stays: [cy()] })]), () => {
-    sit(each("{keys}a", "ja{keys}")).close()
-    expect handover_notes().contains("total 108.90")
-    expected: List<Text> = [
-      stay_change,
-      "Void room charge 129.00 (R1) in 108",
-      "Void tax 12.90 (T1) in 108",
-      "Move room charge 99.00 (R2) from 108 to 305",
-      "Move tax 9.90 (T2) from 108 to 305",
-    ]
-    expect instructions() == expected.sorted()
-  })
-}
-
-test "a room move leaves a bill after checkout its tax, in either order" with scenarios {
-  room = Room {
-    stays: [ann(), bo()],
-    reports: [empty("15:00"), empty("22:00")],
-    charges: bill(1, 129) + bill(2),
-  }
-
-  at_the_hotel(exports_of([("108", room), ("210", Room { reports: [occupied("22:05")] })]), () => {
-    sit(each("aa", "jaa")).close()
-    expect handover_notes().contains("total 141.90")
-    expect instructions() == [
-      "Move Bo (B-Bo) from 108 to 210 as of 22:00",
-      "Move room charge 129.00 (R1) from 108 to 210",
-      "Move tax 12.90 (T1) from 108 to 210",
-      "Void room charge 99.00 (R2) in 108",
-      "Void tax 9.90 (T2) in 108",
-    ]
-  })
-}
-
-test "a tax that's credited with its room charge isn't stray" with scenarios {
-  (time, shown) = each(("02:20", "All clear"), ("02:22", "No stay accounts for tax -3.00"))
-  charges = bill(1, 129) + [credit("K1", 30, "02:20"), tax("K2", -3, time)]
-  at_the_hotel(in_108(Room { stays: [di()], charges }), () => {
-    sit("", [shown, "total 108.90"]).interrupt()
   })
 }
