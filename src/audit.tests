@@ -1,6 +1,13 @@
+import server/scenarios { write_file }
+import ./corrections { Fix }
+import ./exports { Exports }
 import ./records { Room }
-import ./testing/fixtures { day_of, occupied, overnight, room_charge, sample_day, stay }
+import ./testing/fixtures {
+  bill, bo, cy, day_of, ito, occupied, overnight, refunded_night, room_charge, roy, sample,
+  sample_day, stay, tax,
+}
 import ./testing/offering { accept_best }
+import ./testing/sittings { at_the_hotel, export, exports_of, handover_notes, sit }
 
 test "the day can close once each mismatch is explained or handed over" {
   var audit = Audit(sample_day())
@@ -41,4 +48,38 @@ test "a check doesn't cover a mismatch that turns up later" {
   about = mismatches.find(day_of([("440", Room { reports: [occupied("21:00")] })]))
   later = day_of([("440", Room { reports: [occupied("21:00")], charges: [room_charge("C1")] })])
   expect not Audit(later, [:request(Check { by: :desk, about })]).can_close()
+}
+
+test "a saved decision to void the second stay's tax lapses" {
+  day = day_of([("108", Room { stays: [ito(), roy()], charges: bill(1) + bill(2) })])
+  fix = Fix { from: "108", to: "108", corrections: [:void_charge(tax("T2"))] }
+  night = Audit(day, [:accept(Proposal { cause: :entered_twice(tax("T2")), fix })])
+  expect night.day == day and night.lapsed.size == 1
+}
+
+test "a correction that billing has since made isn't made again" with scenarios {
+  at_the_hotel(sample(), () => {
+    sit("aa", ["total 1617.30"]).quit()
+    credited = sample().charges + "C221,220,2027-01-08 02:50,restaurant,-46.80\n"
+    export(Exports { ..sample(), charges: credited })
+    sit("", ["records have changed: 1 accepted explanation", "corrections 0.00, total 1617.30"])
+      .quit()
+  })
+}
+
+// An older program raised Cy's misposted 99.00 to Bo's refunded rate, and then posted Cy's night.
+const older_night: Str = embed "../test/older-audit.json"
+
+test "an older night opens, and drops just the explanation that's no longer offered"
+    with scenarios {
+  var host = Room { stays: [bo()], charges: refunded_night(129) + [room_charge("R2", 99)] }
+  var guest = Room { stays: [cy()] }
+  host.stays[0].booking.id = "B2"
+  guest.stays[0].booking.id = "B3"
+  at_the_hotel(exports_of([("108", host), ("305", guest)]), () => {
+    write_file("hotel/2027-01-07-audit.json", older_night)
+    sit("", ["Dropped", "1 accepted explanation", "108  wrong rate", "total 198.00"]).interrupt()
+    sit("cb").close()
+    expect handover_notes().ends_with("records changed\n- Wrong rate posted in 108\n")
+  })
 }

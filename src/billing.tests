@@ -1,10 +1,8 @@
+// Which extras are stray or entered twice, and which charge a credit cancels.
 import random
-import ./audit { Audit }
-import ./corrections { Fix }
-import ./proposals { Proposal }
 import ./testing/drawn_rooms { Guests, faultless_room }
 import ./testing/fixtures {
-  bill, credit, day_of, extra, ito, levy, problems_of, room_charge, roy, stay, tax,
+  bill, credit, extra, ito, levy, problems_of, room_charge, roy, stay, tax,
 }
 import ./testing/offering { expect_close }
 
@@ -89,13 +87,6 @@ test "a lone guest's purchase is a duplicate even if one entry falls beside the 
 test "a departed guest's tax isn't a duplicate of a stray one" {
   early = tax("T0", time: "01:55")
   expect problems_of([ito()], bill(1) + [early]) == [:stray(early)]
-}
-
-test "a saved decision to void the second stay's tax lapses" {
-  day = day_of([("108", Room { stays: [ito(), roy()], charges: bill(1) + bill(2) })])
-  fix = Fix { from: "108", to: "108", corrections: [:void_charge(tax("T2"))] }
-  night = Audit(day, [:accept(Proposal { cause: :entered_twice(tax("T2")), fix })])
-  expect night.day == day and night.lapsed.size == 1
 }
 
 test "a credit is for the drink that was rung up twice, and not for a later one" {

@@ -1,6 +1,9 @@
+import server/scenarios
 import ./corrections { Fix }
+import ./records { Charge }
 import ./testing/fixtures { ann, day_of, empty, extra, occupied, room_charge, roy, stay, tax }
 import ./testing/offering { after, best_offer, causes, offers }
+import ./testing/sittings { at_the_hotel, export, exports_of, in_108, sit }
 
 fn confirming(day: Day, number: Str, problem: Problem) -> Day {
   expect mismatches.problems(day.room(number), day.hours).has(problem)
@@ -81,4 +84,27 @@ test "an explanation doesn't name a confirmed mismatch among those that it clear
   room = Room { stays: [ann()], reports: [occupied("21:00")], charges: [extra("E1", "12:30")] }
   day = confirming(day_of([("108", room)]), "108", :stray(room.charges[0]))
   expect offers(day).map(explanation => explanation.clears.size) == [1]
+}
+
+test "confirmations outlast a restart, but not a change to their own charge" with scenarios {
+  drinks: List<Charge> = [extra("E1", "21:00", 8), extra("E2", "21:05", 8)]
+  at_the_hotel(in_108(Room { stays: [roy()], charges: drinks + [room_charge("R1", 79)] }), () => {
+    for keys in ["rcA second drink\ryrcA discount\ry", ""] {
+      sit(keys, ["All clear", "corrections 0.00, total 95.00"]).interrupt()
+    }
+
+    export(in_108(Room { stays: [roy()], charges: drinks + [room_charge("R1", 69)] }))
+    sit("", ["records have changed: 1 answer", "Queue: 1 open", "wrong rate"]).interrupt()
+  })
+}
+
+test "a confirmed charge or stay isn't paired with another room's" with scenarios {
+  misposted = Room { charges: [room_charge("R1", 99)] }
+  at_the_hotel(exports_of([("108", Room { stays: [roy()] }), ("305", misposted)]), () => {
+    sitting = sit("", ["explanation 1 of 2"])
+    sitting.press("jrcJo\ry", ["explanation 1 of 1", "never posted"])
+    sitting.press("a", ["All clear", "total 198.00"])
+    sitting.press("uukrcJo\ry", ["Room 305", "No explanation fits"])
+    sitting.press("rvJo\ry", ["All clear", "total 0.00"])
+  })
 }

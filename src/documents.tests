@@ -1,10 +1,13 @@
 import json
+import server/scenarios
 import ./audit { Check }
 import ./explanations
 import ./folder { Progress }
+import ./records { Room }
 import ./testing/drawn
-import ./testing/fixtures { day_of, overnight, room_charge, sample_day, tax }
+import ./testing/fixtures { day_of, overnight, room_charge, roy, sample_day, tax }
 import ./testing/offering { accept_best, first_offers, offers }
+import ./testing/sittings { at_the_hotel, handover_notes, in_108, sit }
 
 fn finished_sample() -> Audit {
   var night = Audit(sample_day())
@@ -160,4 +163,17 @@ test "each department's list has what it was asked and still remains, and nothin
     expect listed.trim()
       == asked.map(it => "- {it.room}: {wording.problem(it.problem, night.day.hours)}").join("\n")
   }
+}
+
+test "two departments' checks of one room both stand, until the last is undone" with scenarios {
+  at_the_hotel(in_108(Room { stays: [roy()] }), () => {
+    unbilled = "to check\n- 108: Roy isn't billed the 99.00 due\n"
+    sit("chcb").quit()
+    sit().close()
+    expect handover_notes().ends_with("0.00\n\nHousekeeping {unbilled}\nBilling {unbilled}")
+    for keys in ["u", "ch", "u"] {
+      sit(keys, options: "--reopen").close()
+      expect handover_notes().ends_with("0.00\n\nHousekeeping {unbilled}")
+    }
+  })
 }

@@ -1,3 +1,4 @@
+// What's true of every explanation, whatever its cause. causes/ has the tests of each.
 import ./records { Charge }
 import ./testing/drawn
 import ./testing/jumbled { Record, jumbled_day }
