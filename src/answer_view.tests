@@ -105,6 +105,15 @@ test "a walk-in is booked and billed, until the exports have it" with scenarios 
   })
 }
 
+test "a walk-in's kind and rate are asked for again until they're valid" with scenarios {
+  at_the_hotel(in_108(Room { reports: [occupied("21:00")] }), () => {
+    sitting = sit("rwCy\rweek\r", ["Kind must be night, day or crew."])
+    sitting.press("{clear_field}night\r20:00\r07:00\r-1\r", ["Rate can't be negative."])
+    sitting.press("{clear_field}1.005\r", ["Rate must be like 129.50."])
+    sitting.press("{clear_field}99\rJo\ry", ["Saved: Answer in 108", "All clear", "total 99.00"])
+  })
+}
+
 test "a walk-in that billing has charged has to be at that rate" with scenarios {
   charges = [extra("E1", "22:30", 18)] + bill(1, 129)
   at_the_hotel(in_108(Room { reports: [occupied("21:00")], charges }), () => {

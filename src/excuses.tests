@@ -1,10 +1,12 @@
 // The exception to rule 1: extras that a corrected stay leaves beside a leftover room charge.
+import server/scenarios
 import ./answers
 import ./mismatches
 import ./records { Amount, Money, Room }
-import ./testing/fixtures { bill, di, levy, prices }
+import ./testing/fixtures { bill, bo, di, empty, levy, prices }
 import ./testing/missing_guest { without_bo }
 import ./testing/offering { after, offers }
+import ./testing/sittings { at_the_hotel, handover_notes, in_108, sit }
 
 test "a tax that a no-show leaves behind is settled with its room charge" {
   day = without_bo(false, Room { charges: bill(1, 129) + bill(2, 99) })
@@ -24,4 +26,19 @@ test "a no-show is offered though the two bills that it leaves have equal extras
   best = offers(day)[0]
   expect best.proposal.cause is :no_show(_)
   expect prices(after(day, best).room("108").charges) == prices(others)
+}
+
+test "a tax that a no-show leaves behind stays unlisted after a restart, and in the handover"
+    with scenarios {
+  room = Room { stays: [bo()], reports: [empty("22:00")], charges: bill(1, 129) + bill(2) }
+  at_the_hotel(in_108(room), () => {
+    sit("a", ["Saved: No-show: Bo never came to 108"]).quit()
+    stray = "No stay accounts for room charge 99.00 (R2)"
+    resumed = sit("", ["Queue: 1 open", "total 108.90", stray])
+    expect not resumed.screen().contains("Dropped")
+    resumed.press("cb", ["Saved: Billing to check 1 mismatch"])
+    resumed.close()
+    expect handover_notes().contains("\nBilling to check\n- 108: {stray}\n\n")
+    expect not handover_notes().contains("9.90")
+  })
 }

@@ -2,9 +2,9 @@
 import server/scenarios { becomes_true, read_file, run_command, start_command, write_file }
 import ./exports { Exports }
 import ./records { Room }
-import ./testing/fixtures { room_charge, roy, sample }
+import ./testing/fixtures { bo, room_charge, roy, sample }
 import ./testing/sittings {
-  Sitting, at_the_hotel, exports_of, handover_notes, in_108, sit, tonight,
+  Sitting, at_the_hotel, exports_of, handover_notes, in_108, listed_rows, sit, tonight,
 }
 
 fn refusal(arguments: Str = tonight) -> Text {
@@ -103,6 +103,34 @@ test "a night that was saved without its cutoff opens at 03:00, unless it's give
     sit("a", [], options).close()
     expect handover_notes().starts_with("Night audit, 2027-01-07 {cutoff}")
     expect handover_notes().contains("- ask Jo")
+  })
+}
+
+test "a night that agrees closes with just its totals, and says where both documents are"
+    with scenarios {
+  at_the_hotel(in_108(Room { stays: [bo()], charges: [room_charge("R1")] }), () => {
+    sitting = sit("", ["The desk, housekeeping and billing agree."])
+    sitting.close()
+    totals = "Posted 129.00, corrections 0.00, total 129.00"
+    sitting.press("", [
+      "2027-01-07 is closed. {totals}",
+      "Correction list: hotel/2027-01-07-corrections.csv",
+      "Handover notes: hotel/2027-01-07-handover.txt",
+    ])
+    expect read_file("hotel/2027-01-07-corrections.csv") == "room,correction,change,explanation\n"
+    expect handover_notes() == "Night audit, 2027-01-07 03:00 to 2027-01-08 03:00\n{totals}\n"
+  })
+}
+
+test "a day whose handover can't be written stays open, and closes once it can" with scenarios {
+  at_the_hotel(in_108(Room { stays: [bo()] }), () => {
+    in_the_way = "hotel/2027-01-07-handover.txt"
+    scenarios.main_host().edit_disk(disk => disk.folders[in_the_way] = true)
+    sit("axy", ["Not closed, so try again"]).quit()
+
+    scenarios.main_host().edit_disk(disk => _ = disk.folders.swap_remove(in_the_way))
+    sit("", ["All clear"]).close()
+    expect handover_notes().contains("total 129.00") and listed_rows().size == 1
   })
 }
 

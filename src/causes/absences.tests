@@ -2,7 +2,7 @@
 import server/scenarios
 import ../records { Room }
 import ../testing/fixtures {
-  at, credited_bill, cy, day_of, empty, extra, occupied, overnight, room_charge, stay, tax,
+  at, bo, credited_bill, cy, day_of, empty, extra, occupied, overnight, room_charge, stay, tax,
 }
 import ../testing/offering { causes, expect_best, first_offers }
 import ../testing/sittings { at_the_hotel, handover_notes, in_108, instructions, sit }
@@ -79,5 +79,20 @@ test "a no-show is refunded a bill whose room charge and tax were both credited"
     sit("a").close()
     expect handover_notes().contains("total 0.00")
     expect instructions().count(each => each.starts_with("Void")) == 4
+  })
+}
+
+test "a no-show and an early departure that tie are pointed out, and the arrows go round them"
+    with scenarios {
+  (no_show, left) = ("No-show: Bo never came to 108", "Bo left 108 without checking out")
+  tie = "Another clears as much or more. Press o to compare."
+  (right_arrow, left_arrow) = ("\x1b[C", "\x1b[D")
+  room = Room { stays: [bo()], reports: [empty("22:00")], charges: [room_charge("R1")] }
+  at_the_hotel(in_108(room), () => {
+    sitting = sit("", ["explanation 1 of 2", no_show, tie])
+    sitting.press(right_arrow, ["explanation 2 of 2", left, tie])
+    sitting.press(right_arrow, ["explanation 1 of 2", no_show])
+    sitting.press(left_arrow, ["explanation 2 of 2", left])
+    sitting.press("a", ["All clear", "total 129.00"])
   })
 }

@@ -4,9 +4,9 @@ import ../explanations
 import ../exports { Exports }
 import ../mismatches
 import ../records { Charge, Day, Room, Stay }
-import ../testing/fixtures { at, crew_a, crew_b, day_of, overnight, room_charge, stay }
+import ../testing/fixtures { at, bo, crew_a, crew_b, day_of, overnight, room_charge, stay }
 import ../testing/offering { after, expect_best }
-import ../testing/sittings { at_the_hotel, exports_of, handover_notes, sit }
+import ../testing/sittings { at_the_hotel, exports_of, handover_notes, in_108, sit }
 
 test "a charge that was never posted is posted" {
   day = day_of([("214", Room { stays: [overnight("Ito")] })])
@@ -63,5 +63,22 @@ test "each unbilled crew has one explanation, which bills that crew" with scenar
 test "one crew's departure doesn't post a charge that clears the other's mismatch" with scenarios {
   at_the_hotel(two_crews(), () => {
     sit("rdj\r2027-01-08 13:00\rJo\r", ["Refused. This mismatch would remain"]).interrupt()
+  })
+}
+
+test "an unbilled stay within another at its rate is offered its charge once that one is billed"
+    with scenarios {
+  at_the_hotel(in_108(Room { stays: [bo(), stay("Eve", :day, "21:00", "01:00")] }), () => {
+    sitting = sit("", ["Queue: 3 open", "Booked to both Bo and Eve"])
+    sitting.press("jj", ["Eve isn't billed the 129.00 due", "No explanation fits"])
+    sitting.press("k", ["Room charge never posted in 108", "to 108 for Bo"])
+    sitting.press("a", ["Queue: 2 open", "Eve isn't billed", "to 108 for Eve"])
+    sitting.press("a", ["Queue: 1 open", "108  booked twice", "total 258.00"])
+  })
+}
+
+test "a lone explanation isn't said to tie with another" with scenarios {
+  at_the_hotel(in_108(Room { stays: [bo()] }), () => {
+    expect not sit("", ["explanation 1 of 1"]).screen().contains("Another clears")
   })
 }

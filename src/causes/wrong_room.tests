@@ -1,15 +1,17 @@
 // A record that was made under the wrong room's number, by swapped digits or otherwise.
 import random
+import server/scenarios
 import ../audit { Audit }
 import ../explanations
 import ../mismatches { Mismatch }
 import ../records { Charge, Day, Room, Stay }
 import ../testing/drawn_rooms { Guest, Guests, faultless_room }
 import ../testing/fixtures {
-  at, bill, credit, day_of, empty, extra, ito, levy, occupied, overnight, parking, prices,
+  at, bill, bo, credit, day_of, empty, extra, ito, levy, occupied, overnight, parking, prices,
   room_charge, roy, stay, tax,
 }
 import ../testing/offering { after_one_accept, causes, expect_best, first_offers, offers }
+import ../testing/sittings { at_the_hotel, exports_of, instructions, listed_rows, sit }
 
 test "charges under swapped digits move together" {
   charges = [extra("C1", "20:00"), room_charge("C2")]
@@ -198,4 +200,31 @@ test "a bill that's posted to another guest's room moves whole, and leaves their
     expect prices(fixed.room("108").charges) == prices(guest.charges)
     expect prices(fixed.room(typed).charges) == prices(host.charges)
   }
+}
+
+test "a report under swapped digits is listed with the room that was written" with scenarios {
+  billed = Room { stays: [bo()], charges: [room_charge("R1")] }
+  at_the_hotel(
+    exports_of([("108", billed), ("180", Room { reports: [occupied("22:00")] })]),
+    () => {
+      title = "Swapped digits: housekeeping wrote 180 for 108"
+      sit("", [title]).quit()
+      sit("a").close()
+      expect listed_rows() == ["180,Move the 22:00 report (occupied) from 180 to 108,0.00,{title}"]
+    },
+  )
+}
+
+test "a booking under swapped digits comes first, and moves as of its arrival" with scenarios {
+  exports = exports_of([
+    ("108", Room { stays: [bo()], reports: [empty("22:00")] }),
+    ("180", Room { reports: [occupied("22:05")], charges: [room_charge("R1")] }),
+  ])
+  at_the_hotel(exports, () => {
+    title = "Swapped digits: the desk typed 108 for 180"
+    sitting = sit("", ["explanation 1 of", title, "Clears 4 mismatches"])
+    sitting.press("a", ["All clear", "corrections 0.00, total 129.00"])
+    sitting.close()
+    expect instructions() == ["Move Bo (B-Bo) from 108 to 180 as of 19:45"]
+  })
 }
