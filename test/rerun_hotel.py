@@ -1,35 +1,21 @@
 #!/usr/bin/env python3
 """Closes a day of 3,000 rooms whose batch ran after the cutoff, with 150 bills rerun or misposted."""
-import time
-from pathlib import Path
+from hotel import ROOMS, Hotel
 
-from drive import audit
-
-bookings = ["booking,guest,room,kind,arrives,leaves,rate"]
-reports = ["room,time,state"]
-charges = ["charge,room,time,item,amount,hotel_day"]
-total = 0
-for room in range(1000, 4000):
+hotel, total = Hotel(has_hotel_days=True), 0
+for room in ROOMS:
     rate, tax = room, room // 10
     total += rate + tax
-    bookings.append(f"B{room},Guest {room},{room},night,2027-01-07 15:00,2027-01-09 11:00,{rate}")
+    hotel.book(f"Guest {room}", room, "night", "07 15:00", "09 11:00", rate)
     postings = {
-        0: [(room, "03:05"), (room, "03:25")],
-        20: [(room + 1, "03:05")],
-        40: [(room + 1, "03:25")],
-    }.get(room % 60, [(room, "03:05")])
-    for run, (typed, posted) in enumerate(postings):
-        charges.append(f"R{room}-{run},{typed},2027-01-08 {posted},room,{rate},2027-01-07")
-        charges.append(f"T{room}-{run},{typed},2027-01-08 {posted},tax,{tax},2027-01-07")
-    charges.append(f"N{room},{room},2027-01-09 02:00,room,{rate},")
+        0: [(room, "08 03:05"), (room, "08 03:25")],
+        20: [(room + 1, "08 03:05")],
+        40: [(room + 1, "08 03:25")],
+    }.get(room % 60, [(room, "08 03:05")])
+    for typed, posted in postings:
+        hotel.charge(typed, "room", rate, posted, hotel_day="2027-01-07")
+        hotel.charge(typed, "tax", tax, posted, hotel_day="2027-01-07")
+    hotel.charge(room, "room", rate, "09 02:00")
 
-Path("hotel").mkdir()
-for name, rows in [("bookings", bookings), ("housekeeping", reports), ("charges", charges)]:
-    Path(f"hotel/{name}.csv").write_text("\n".join(rows))
-
-start = time.monotonic()
-output = audit("hotel", "a" * 150 + "xy")
-assert "is closed" in output and f"total {total}.00" in output, (total, output[-500:])
-handover = Path("hotel/2027-01-07-handover.txt").read_text()
+handover = hotel.close(total, "a" * 150)
 assert handover.count("Void tax") == 50 and handover.count("Move tax") == 100
-print(f"closed in {time.monotonic() - start:.1f} s")
