@@ -9,7 +9,7 @@ pub fn interfere(made: [Correction], charges: [Charge], pairing: Pairing) -> Boo
   standing = pairing.unused_credits.filter(credit => not made.has(:void_charge(credit)))
   made.any(correction => match correction {
     :change_amount(charge, rate) if rate > charge.amount =>
-      pairing.surplus.any(other => may_top_up(other, charge, rate))
+      pairing.leftovers.any(other => may_top_up(other, charge, rate))
     :change_amount(charge, _) =>
       standing.any(credit => may_refund(credit, charge, charges, pairing))
     // Two equal credits may be two parts of one refund, unless the charge is known to be right.
@@ -19,7 +19,7 @@ pub fn interfere(made: [Correction], charges: [Charge], pairing: Pairing) -> Boo
         and not pairing.pairs.any(pair => pair.charge == charge and pair.comes_to_rate())
     })
     :void_charge(charge) => standing.any(credit => may_refund(credit, charge, charges, pairing))
-      or (pairing.surplus.has(charge)
+      or (pairing.leftovers.has(charge)
         and pairing.pairs.any(pair => may_top_up(charge, pair.charge, pair.stay.booking.rate)))
     else => false
   })

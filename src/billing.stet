@@ -1,5 +1,5 @@
 // Works out what each of a room's charges is for.
-part matching, owners, spares, tax_credits
+part matching, owners, leftovers, tax_credits
 
 import ./clock { Hours }
 import ./records { Amount, Booking, Charge, Room, Stay }
@@ -138,7 +138,7 @@ fn are_twins(stays: [Stay], a: Charge, b: Charge) -> Bool {
 
 // What has to be true before one of a room's `charges` is called a duplicate. There's another like
 // it that wasn't posted during a separate stay, and without it every stay can still have its own.
-pub spec fn is_spare(charge: Charge, charges: [Charge], room: Room, hours: Hours) -> Bool {
+pub spec fn is_duplicate(charge: Charge, charges: [Charge], room: Room, hours: Hours) -> Bool {
   opaque
   has_twin = any other in charges {
     other.id != charge.id
@@ -156,7 +156,7 @@ pub spec fn is_spare(charge: Charge, charges: [Charge], room: Room, hours: Hours
 
 // Whether `charge` is a second entry of another of the room's unreversed `charges`.
 pub fn is_repeat(charge: Charge, charges: [Charge], room: Room, hours: Hours) -> Bool {
-  claim if result { is_spare(charge, charges, room, hours) }
+  claim if result { is_duplicate(charge, charges, room, hours) }
 
   if not charge.is_for_room() {
     return charges.any(
@@ -190,8 +190,9 @@ pub fn Pairing.repeats_across(
   stays: [Stay],
 ) -> Bool {
   if not charges.any(other => other.is_for_room() and is_beside(charge, other)) { return false }
-  spares = @surplus.filter(spare => not charge.is_for_room() and is_beside(charge, spare))
-  (spares + [charge]).any(entry => {
+  leftovers =
+    @leftovers.filter(leftover => not charge.is_for_room() and is_beside(charge, leftover))
+  (leftovers + [charge]).any(entry => {
     first = original_of(entry, charges, stays) else return false
     (from, until) = (min(first.at, entry.at), max(first.at, entry.at))
     from < until and vacancies.any(at => from <= at <= until)
@@ -220,8 +221,8 @@ pub fn Pairing.goes_with_a_stay(self, charge: Charge, charges: [Charge]) -> Bool
   not charge.is_for_room() and @pairs.any(pair => pair.has_extra(charge, charges))
 }
 
-pub fn Pairing.is_beside_a_spare(self, charge: Charge) -> Bool {
-  not charge.is_for_room() and @surplus.any(spare => is_beside(charge, spare))
+pub fn Pairing.is_beside_a_leftover(self, charge: Charge) -> Bool {
+  not charge.is_for_room() and @leftovers.any(leftover => is_beside(charge, leftover))
 }
 
 // Whether the extra is of an item that goes with a stay, and the room has no more of those than it

@@ -112,7 +112,7 @@ pub fn preview(day: Day, fix: Fix) -> (Room, Room)? {
   }
 
   if fix.corrections.first() is some(:cancel_stay(_) | :change_departure(_, _) | :move_stay(_, _)) {
-    source.excused = mismatches.covered_by_spares(day.room(fix.from), day.hours)
+    source.excused = mismatches.covered_by_leftovers(day.room(fix.from), day.hours)
   }
 
   if fix.confirms is some(problem) { source.confirmed.push(problem) }

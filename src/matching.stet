@@ -23,7 +23,8 @@ fn Pair.charges(self) -> List<Charge> {
 pub data Pairing {
   pairs: List<Pair>,
   unbilled: List<Stay>,
-  surplus: List<Charge>,
+  // The room charges that are matched to no stay.
+  leftovers: List<Charge>,
   unused_credits: List<Charge>,
 }
 
@@ -39,7 +40,7 @@ spec fn Pairing.times_listed(self, stay: Stay) -> Int {
 
 spec fn Pairing.accounts_for_charges(self, charges: [Charge]) -> Bool {
   (every charge: Charge {
-    @pairs.count(pair => pair.charge == charge) + @surplus.count_of(charge)
+    @pairs.count(pair => pair.charge == charge) + @leftovers.count_of(charge)
       == if charge.is_for_room() { charges.count_of(charge) } else { 0 }
   })
     and (every credit: Charge {
@@ -84,7 +85,7 @@ spec fn Pairing.is_stable(self, due: [Stay]) -> Bool {
     (every other in @pairs {
       misfit(pair.stay, other.charge, due) >= min(pair.misfit(due), other.misfit(due))
     })
-      and (every charge in @surplus { misfit(pair.stay, charge, due) >= pair.misfit(due) })
+      and (every charge in @leftovers { misfit(pair.stay, charge, due) >= pair.misfit(due) })
       and (every stay in @unbilled { misfit(stay, pair.charge, due) >= pair.misfit(due) })
   }
 }
@@ -121,12 +122,12 @@ pub fn pair_up(due: [Stay], charges: [Charge]) -> Pairing {
   claim result.accounts_for(due, charges)
   claim result.credits_settle() and result.is_stable(due)
   claim result.follows_the_desk() by { a_stable_pairing_follows_the_desk(result, due) }
-  claim result.unbilled.is_empty() or result.surplus.is_empty()
+  claim result.unbilled.is_empty() or result.leftovers.is_empty()
 
   var pairing = Pairing {
     pairs: [],
     unbilled: due,
-    surplus: charges.filter(charge => charge.is_for_room()),
+    leftovers: charges.filter(charge => charge.is_for_room()),
     unused_credits: charges.filter(charge => charge.amount < 0),
   }
 
@@ -155,7 +156,7 @@ fn Pairing.off_rate(self) -> List<Stay> {
 }
 
 fn Pairing.could_pay(self, stay: Stay) -> Bool {
-  @surplus.any(charge => @has_price(charge, stay, :exact) or @has_price(charge, stay, :credited))
+  @leftovers.any(charge => @has_price(charge, stay, :exact) or @has_price(charge, stay, :credited))
 }
 
 // Both hold the same stays, room charges and credits, however those are matched.
@@ -165,8 +166,8 @@ spec fn Pairing.rearranges(self, other: Pairing) -> Bool {
 
 spec fn Pairing.has_charges_of(self, other: Pairing) -> Bool {
   every charge: Charge {
-    @pairs.count(pair => pair.charge == charge) + @surplus.count_of(charge)
-        == other.pairs.count(pair => pair.charge == charge) + other.surplus.count_of(charge)
+    @pairs.count(pair => pair.charge == charge) + @leftovers.count_of(charge)
+        == other.pairs.count(pair => pair.charge == charge) + other.leftovers.count_of(charge)
       and @pairs.count(pair => pair.credit == charge) + @unused_credits.count_of(charge)
         == other.pairs.count(pair => pair.credit == charge) + other.unused_credits.count_of(charge)
   }
@@ -197,13 +198,13 @@ fn Pairing.settled(self, stay: Stay, credit: Charge) -> Pairing? {
     next.rearranges(self) and (next.is_all_credited() or not @is_all_credited())
   }
 
-  index = try @surplus.find_where(
+  index = try @leftovers.find_where(
     charge => settles(credit, charge, stay) and not @is_anothers_first(charge, stay)
   )
   var way = self
   way.pairs.push(Pair {
     stay: way.unbilled.remove(try @unbilled.find(stay)),
-    charge: way.surplus.remove(index),
+    charge: way.leftovers.remove(index),
     credit: way.unused_credits.remove(try @unused_credits.find(credit)),
   })
 
@@ -219,13 +220,13 @@ fn Pairing.is_anothers_first(self, charge: Charge, stay: Stay) -> Bool {
 fn completed(take way: Pairing, due: [Stay]) -> Pairing {
   claim result.rearranges(old way)
   claim if (old way).is_all_credited() { result.credits_settle() and result.is_stable(due) }
-  claim result.unbilled.is_empty() or result.surplus.is_empty()
+  claim result.unbilled.is_empty() or result.leftovers.is_empty()
 
   way.pair(:exact, :during, due)
 
   // Of stays at one rate, one that may yet get a charge from its own time chooses last.
   way.unbilled.sort_by(
-    stay => shares_its_rate(stay, due) and way.surplus.any(charge => stay.covers(charge.at))
+    stay => shares_its_rate(stay, due) and way.leftovers.any(charge => stay.covers(charge.at))
   )
 
   way.pair(:exact, :near, due)
@@ -276,13 +277,13 @@ spec fn misfits_by(stays: [Stay], charges: [Charge], least: Int, due: [Stay]) ->
 
 fn Pairing.pair(edit self, price: Price, timing: Timing, due: [Stay]) {
   spec worst = worst_misfit(price, timing)
-  proved require misfits_by(@unbilled, @surplus, worst, due)
+  proved require misfits_by(@unbilled, @leftovers, worst, due)
   claim @rearranges(old self)
   claim if (old self).credits_settle() { @credits_settle() }
   claim if (old self).is_stable(due) { @is_stable(due) }
   claim every stay in @unbilled { (old @unbilled).has(stay) }
-  claim every charge in @surplus { (old @surplus).has(charge) }
-  claim price is :credited or misfits_by(@unbilled, @surplus, worst + 1, due)
+  claim every charge in @leftovers { (old @leftovers).has(charge) }
+  claim price is :credited or misfits_by(@unbilled, @leftovers, worst + 1, due)
 
   spec waiting = @unbilled
   for done, stay in replace(edit @unbilled, []) {
@@ -296,20 +297,20 @@ fn Pairing.pair(edit self, price: Price, timing: Timing, due: [Stay]) {
         (every other in @pairs {
           misfit(pair.stay, other.charge, due) >= min(pair.misfit(due), other.misfit(due))
         })
-          and (every charge in @surplus { misfit(pair.stay, charge, due) >= pair.misfit(due) })
+          and (every charge in @leftovers { misfit(pair.stay, charge, due) >= pair.misfit(due) })
           and (every each in waiting { misfit(each, pair.charge, due) >= pair.misfit(due) })
       }
     }
 
     invariant every each in @unbilled { waiting.has(each) }
-    invariant every charge in @surplus { (old @surplus).has(charge) }
+    invariant every charge in @leftovers { (old @leftovers).has(charge) }
 
-    found = @surplus.find_where(
+    found = @leftovers.find_where(
       charge => timing.allows(charge, stay, due) and @has_price(charge, stay, price)
     )
 
     if found is some(index) {
-      charge = @surplus.remove(index)
+      charge = @leftovers.remove(index)
       settling = @unused_credits.find_where(credit => settles(credit, charge, stay))
       credit: Charge? = if settling is some(at) { @unused_credits.remove(at) } else { none }
       @pairs.push(Pair { stay, charge, credit })

@@ -59,10 +59,10 @@ pub fn in_room(number: Str, room: Room, hours: Hours) -> List<Mismatch> {
 
 // Two separate stays in one room aren't treated as duplicates, and no stay's charge is called
 // stray.
-pub spec fn loose_charges_are_spare(found: [Problem], room: Room, hours: Hours) -> Bool {
+pub spec fn loose_charges_are_unowned(found: [Problem], room: Room, hours: Hours) -> Bool {
   every problem in found {
     match problem {
-      :repeated(charge) => is_spare(charge, room, hours)
+      :repeated(charge) => is_duplicate(charge, room, hours)
       :stray(charge) => is_unmatched(charge, room, hours) and is_nobodys(charge, room, hours)
       else => true
     }
@@ -73,7 +73,7 @@ pub spec fn loose_charges_are_spare(found: [Problem], room: Room, hours: Hours) 
 pub spec fn is_unmatched(charge: Charge, room: Room, hours: Hours) -> Bool {
   opaque
   pairing = billing.pair_up(room.due_stays(hours), billing.unreversed(room.charges))
-  pairing.surplus.has(charge) or pairing.is_extra(charge)
+  pairing.leftovers.has(charge) or pairing.is_extra(charge)
 }
 
 // If it's an extra, no guest can have been in the room, and it goes with no stay.
@@ -86,16 +86,16 @@ spec fn is_nobodys(charge: Charge, room: Room, hours: Hours) -> Bool {
       and not pairs.any(pair => billing.goes_with(charge, pair, charges)))
 }
 
-pub spec fn is_spare(charge: Charge, room: Room, hours: Hours) -> Bool {
+pub spec fn is_duplicate(charge: Charge, room: Room, hours: Hours) -> Bool {
   charges = billing.unreversed(room.charges)
   pairs = billing.pair_up(room.due_stays(hours), charges).pairs
-  billing.is_spare(charge, charges, room, hours)
+  billing.is_duplicate(charge, charges, room, hours)
     and is_unmatched(charge, room, hours)
     and (charge.is_for_room() or billing.leaves_one_each(charge, charges, pairs))
 }
 
 pub fn problems(room: Room, hours: Hours) -> List<Problem> {
-  claim loose_charges_are_spare(result, room, hours)
+  claim loose_charges_are_unowned(result, room, hours)
   claim every problem: Problem {
     result.has(problem)
       == (disagreements(room, hours).has(problem) and not room.confirmed.has(problem))
@@ -107,7 +107,7 @@ pub fn problems(room: Room, hours: Hours) -> List<Problem> {
 }
 
 fn disagreements(room: Room, hours: Hours) -> List<Problem> {
-  claim loose_charges_are_spare(result, room, hours)
+  claim loose_charges_are_unowned(result, room, hours)
 
   clashes(room, hours)
     + room.reports.flat_map(report => contradictions(room, report))
@@ -141,7 +141,7 @@ fn contradictions(room: Room, report: Report) -> List<Problem> {
 }
 
 fn billing_problems(room: Room, hours: Hours) -> List<Problem> {
-  claim loose_charges_are_spare(result, room, hours)
+  claim loose_charges_are_unowned(result, room, hours)
 
   charges = billing.unreversed(room.charges)
   pairing = billing.pair_up(room.due_stays(hours), charges)
@@ -154,7 +154,7 @@ fn billing_problems(room: Room, hours: Hours) -> List<Problem> {
   for charge in charges {
     if pairing.is_settling(charge) { continue }
     if charge.is_for_room() {
-      if not pairing.surplus.has(charge) { continue }
+      if not pairing.leftovers.has(charge) { continue }
       is_repeat = billing.is_repeat(charge, charges, room, hours)
       found.push(if is_repeat { :repeated(charge) } else { :stray(charge) })
     } else if not room.may_be_occupied(charge.at)
@@ -168,16 +168,16 @@ fn billing_problems(room: Room, hours: Hours) -> List<Problem> {
   if room.excused.is_empty() { return found }
   found.filter(problem => {
     :stray(extra) | :repeated(extra) = problem else return true
-    not (room.excused.has(problem) and pairing.is_beside_a_spare(extra))
+    not (room.excused.has(problem) and pairing.is_beside_a_leftover(extra))
   })
 }
 
 // The problems that the extras beside a leftover room charge don't have yet, and might once a stay
 // has gone. That charge's own mismatch covers them.
-pub fn covered_by_spares(room: Room, hours: Hours) -> List<Problem> {
+pub fn covered_by_leftovers(room: Room, hours: Hours) -> List<Problem> {
   charges = billing.unreversed(room.charges)
   pairing = billing.pair_up(room.due_stays(hours), charges)
-  extras = charges.filter(charge => pairing.is_beside_a_spare(charge))
+  extras = charges.filter(charge => pairing.is_beside_a_leftover(charge))
   if extras.is_empty() { return [] }
   found = billing_problems(room, hours)
   extras

@@ -9,7 +9,7 @@ pub spec fn Pairing.is_extra(self, charge: Charge) -> Bool {
 // How many room charges are within a minute of it, whether they're matched to a stay or not.
 spec fn Pairing.bills_near(self, extra: Charge) -> Int {
   @pairs.count(pair => is_within_a_minute(extra, pair.charge))
-    + @surplus.count(spare => is_within_a_minute(extra, spare))
+    + @leftovers.count(leftover => is_within_a_minute(extra, leftover))
 }
 
 spec fn Pairing.credits_a_tax(self, charge: Charge, charges: [Charge]) -> Bool {
@@ -26,7 +26,7 @@ spec fn keeps_one(room_charge: Charge, item: Str, taken: [Charge], charges: [Cha
 }
 
 // Each other bill that the extra is beside is left one of that item when these are taken away. A
-// room charge that's matched to no stay may be the bill of a guest in another room.
+// leftover room charge may be the bill of a guest in another room.
 spec fn Pairing.leaves_others_one(
   self,
   extra: Charge,
@@ -40,8 +40,8 @@ spec fn Pairing.leaves_others_one(
       keeps_one(pair.charge, extra.item, taken, charges)
     }
   })
-    and every spare in @surplus {
-      if is_within_a_minute(extra, spare) { keeps_one(spare, extra.item, taken, charges) }
+    and every leftover in @leftovers {
+      if is_within_a_minute(extra, leftover) { keeps_one(leftover, extra.item, taken, charges) }
     }
 }
 
@@ -174,10 +174,10 @@ fn Pairing.dealt_to(self, stay: Stay, charges: [Charge]) -> List<Charge> {
 
   bills = @bills()
   owners = @owners(charges, bills)
-  dealt = charges.filter(charge => owners.get(charge) is some(owner) and owner.stay == stay)
+  dealt = charges.filter(charge => owners.get(charge) is some(owner) and owner.payer == :stay(stay))
   prove every extra in dealt {
     owners.get(extra) is some(owner)
-      and owner.stay == stay
+      and owner.payer == :stay(stay)
       and bills.has(owner)
       and is_within_a_minute(extra, owner.charge)
   }
@@ -205,14 +205,14 @@ proof fn a_share_leaves_others_one(
 
   owners = pairing.owners(charges, pairing.bills())
   prove every kept: Charge {
-    if owners.get(kept) is some(owner) and owner.stay != stay {
+    if owners.get(kept) is some(owner) and owner.payer != :stay(stay) {
       charges.has(kept) and not kept.is_for_room() and not taken.has(kept)
     }
   }
 
   prove every bill in pairing.bills() {
     every item: Text {
-      if bill.stay != stay and owns_one(owners, bill, item) {
+      if bill.payer != :stay(stay) and owns_one(owners, bill, item) {
         keeps_one(bill.charge, item, taken, charges)
       }
     }
@@ -227,7 +227,7 @@ fn Pairing.purchases(self, stay: Stay, stays: [Stay], charges: [Charge]) -> List
     not charge.is_for_room()
       and not @is_settling(charge)
       and not @goes_with_a_stay(charge, charges)
-      and not @is_beside_a_spare(charge)
+      and not @is_beside_a_leftover(charge)
       and stay.may_cover(charge.at)
       and not stays.any(other => other != stay and other.covers(charge.at))
   })
@@ -240,23 +240,25 @@ fn tied_together(share: [Charge], credited: [Charge], stay: Stay, bills: [Bill])
   share.filter(extra => at_risk.any(other => other.item == extra.item))
 }
 
-// A room charge that may own extras, and the stay that it's matched to, if there is one.
-data Bill { charge: Charge, stay: Stay? }
+// A room charge that may own extras.
+data Bill { charge: Charge, payer: Payer }
+
+type Payer = stay(Stay) | leftover
+
+fn Pair.bill(self) -> Bill { Bill { charge: @charge, payer: :stay(@stay) } }
 
 fn Pairing.bills(self) -> List<Bill> {
-  claim every pair in @pairs { result.has(Bill { charge: pair.charge, stay: pair.stay }) }
-  claim every charge in @surplus { result.has(Bill { charge, stay: none }) }
+  claim every pair in @pairs { result.has(pair.bill()) }
+  claim every charge in @leftovers { result.has(Bill { charge, payer: :leftover }) }
   claim every bill in result {
-    bill.stay is none
-      or any pair in @pairs { bill.stay == pair.stay and bill.charge == pair.charge }
+    bill.payer is :leftover or any pair in @pairs { bill == pair.bill() }
   }
 
   claim every extra: Charge {
     result.count(bill => is_within_a_minute(extra, bill.charge)) == @bills_near(extra)
   }
 
-  @pairs.map(pair => Bill { charge: pair.charge, stay: pair.stay })
-    + @surplus.map(charge => Bill { charge, stay: none })
+  @pairs.map(pair => pair.bill()) + @leftovers.map(charge => Bill { charge, payer: :leftover })
 }
 
 fn bills_beside(extras: [Charge], bills: [Bill]) -> List<Bill> {

@@ -36,7 +36,7 @@ pub type Findings {
   pub readonly hours: Hours,
   pub readonly problems: List<Problem>,
 }
-  claim mismatches.loose_charges_are_spare(@problems, @room, @hours)
+  claim mismatches.loose_charges_are_unowned(@problems, @room, @hours)
   claim @problems == mismatches.problems(@room, @hours)
 
 pub fn Findings.new(day: Day, number: Str) -> Findings {
@@ -46,7 +46,7 @@ pub fn Findings.new(day: Day, number: Str) -> Findings {
 
 data Guess { cause: Cause, corrections: List<Correction> }
 
-// A double entry voids only what's spare, a fix that moves a charge only moves things, and a stay
+// A double entry voids only a duplicate, a fix that moves a charge only moves things, and a stay
 // takes only its own charges with it.
 pub spec fn is_fair(cause: Cause, made: [Correction], room: Room, hours: Hours) -> Bool {
   takes_no_others(cause, made, room, hours)
@@ -59,7 +59,7 @@ pub spec fn is_fair(cause: Cause, made: [Correction], room: Room, hours: Hours) 
     }
 }
 
-// They void one spare charge and no more, but for a room charge's extras that were repeated with
+// They void one duplicate and no more, but for a room charge's extras that were repeated with
 // it.
 pub spec fn voids_only_repeats(
   charge: Charge,
@@ -68,7 +68,7 @@ pub spec fn voids_only_repeats(
   hours: Hours,
 ) -> Bool {
   made.first() == :void_charge(charge)
-    and mismatches.is_spare(charge, room, hours)
+    and mismatches.is_duplicate(charge, room, hours)
     and every correction in made[1..] {
       charge.is_for_room()
         and correction is :void_charge(extra)
@@ -407,12 +407,12 @@ fn Findings.mistyped_together(self, loose: [Charge]) -> List<Charge> {
   proved require every charge in loose { mismatches.is_unmatched(charge, @room, @hours) }
   claim are_no_stays(result, @room, @hours)
 
-  spares = loose.filter(charge => charge.is_for_room())
-  extras = billing.moved_along(spares, @room, @hours)
+  leftovers = loose.filter(charge => charge.is_for_room())
+  extras = billing.moved_along(leftovers, @room, @hours)
   charges = billing.unreversed(@room.charges)
   moved = charges.filter(charge => {
-    if spares.has(charge) or extras.has(charge) or @problems.has(:stray(charge)) { return true }
-    not spares.is_empty()
+    if leftovers.has(charge) or extras.has(charge) or @problems.has(:stray(charge)) { return true }
+    not leftovers.is_empty()
       and loose.has(charge)
       and not extras.any(extra => extra.item == charge.item)
       and not charges.any(other => other.is_for_room() and billing.is_beside(charge, other))
@@ -611,7 +611,7 @@ fn billed_after_checkout(
 // Those of the room's leftover room charges that some unbilled stay lacks. Finding them takes the
 // whole hotel, and only matters if there are several to share extras between.
 fn Findings.may_be_misposted(self, day: Day) -> List<Charge> {
-  spares = @problems.filter_map(problem => {
+  leftovers = @problems.filter_map(problem => {
     if problem is :stray(charge) | :repeated(charge) and charge.is_for_room() {
       charge
     } else {
@@ -619,9 +619,9 @@ fn Findings.may_be_misposted(self, day: Day) -> List<Charge> {
     }
   })
 
-  if spares.size < 2 { return [] }
+  if leftovers.size < 2 { return [] }
   everywhere = mismatches.find(day).map(mismatch => mismatch.problem)
-  spares.filter(charge => lacks(everywhere, charge))
+  leftovers.filter(charge => lacks(everywhere, charge))
 }
 
 // The last to leave of today's departures at the charge's rate, whose room was then found empty.

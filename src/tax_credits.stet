@@ -58,7 +58,7 @@ fn Pairing.credited_with(self, credit: Charge, charges: [Charge]) -> Pair? {
   given = charges.filter(other => other.item == credit.item and @has_tax_credit(other, charges))
   settling = @pairs.filter_map(pair => {
     if not given.any(other => pair.has_tax_credit(other, charges)) { return none }
-    Bill { charge: try pair.credit, stay: pair.stay }
+    Bill { charge: try pair.credit, payer: :stay(pair.stay) }
   })
 
   owners = dealt_among(given, settling)

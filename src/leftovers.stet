@@ -1,15 +1,14 @@
-// Works out which extras a room charge that's matched to no stay takes along, if it's moved or
-// voided.
+// Works out which extras a leftover room charge takes along, if it's moved or voided.
 part of billing
 
 // Each stay that one of these extras goes with is left one of that item when they're taken away.
 pub spec fn leaves_stays_theirs(taken: [Charge], room: Room, hours: Hours) -> Bool {
   opaque
   charges = unreversed(room.charges)
-  pair_up(room.due_stays(hours), charges).can_spare(taken, charges)
+  pair_up(room.due_stays(hours), charges).leaves_stays_theirs(taken, charges)
 }
 
-spec fn Pairing.can_spare(self, taken: [Charge], charges: [Charge]) -> Bool {
+spec fn Pairing.leaves_stays_theirs(self, taken: [Charge], charges: [Charge]) -> Bool {
   every pair in @pairs {
     every extra in taken {
       if not extra.is_for_room() and is_within_a_minute(extra, pair.charge) {
@@ -53,14 +52,14 @@ pub spec fn is_repeated_with(
   }
 }
 
-// The extras that these spare room charges take to another room.
-pub fn moved_along(spares: [Charge], room: Room, hours: Hours) -> List<Charge> {
+// The extras that these leftover room charges take to another room.
+pub fn moved_along(leftovers: [Charge], room: Room, hours: Hours) -> List<Charge> {
   claim leaves_stays_theirs(result, room, hours)
   claim every extra in result {
     pair_up(room.due_stays(hours), unreversed(room.charges)).is_extra(extra)
   }
 
-  Deal(room, hours).share_of(spares)
+  Deal(room, hours).share_of(leftovers)
 }
 
 // Those of a duplicate room charge's extras that are duplicates too.
@@ -84,13 +83,18 @@ pub fn voided_along(duplicate: Charge, room: Room, hours: Hours) -> List<Charge>
   if is_whole_bill_again { repeats } else { [] }
 }
 
-// Every extra that's beside this spare room charge, but only its share of those that may be a
+// Every extra that's beside this leftover room charge, but only its share of those that may be a
 // stay's. The `misposted` room charges may belong to stays in other rooms.
-pub fn batched_with(spare: Charge, misposted: [Charge], room: Room, hours: Hours) -> List<Charge> {
+pub fn batched_with(
+  leftover: Charge,
+  misposted: [Charge],
+  room: Room,
+  hours: Hours,
+) -> List<Charge> {
   claim leaves_stays_theirs(result, room, hours)
   claim every extra in result {
     pair_up(room.due_stays(hours), unreversed(room.charges)).is_extra(extra)
-      and is_within_a_minute(extra, spare)
+      and is_within_a_minute(extra, leftover)
   }
 
   var deal = Deal(room, hours)
@@ -98,12 +102,12 @@ pub fn batched_with(spare: Charge, misposted: [Charge], room: Room, hours: Hours
     invariant identical(deal.charges, unreversed(room.charges))
     invariant identical(deal.pairing, pair_up(room.due_stays(hours), unreversed(room.charges)))
 
-    if not misposted.any(other => other != spare and is_beside(extra, other)) {
-      deal.give(extra, spare)
+    if not misposted.any(other => other != leftover and is_beside(extra, other)) {
+      deal.give(extra, leftover)
     }
   }
 
-  deal.share_of([spare])
+  deal.share_of([leftover])
 }
 
 fn are_alike(a: Charge, b: Charge) -> Bool { a.item == b.item and a.amount == b.amount }
@@ -128,19 +132,18 @@ type Deal {
   // How many stays are due, free ones included.
   stays: Int,
 }
-  claim @pairing.can_spare_all(@owners, @charges)
+  claim @pairing.deals_stays_theirs(@owners, @charges)
 
-// Whatever is dealt to a spare room charge, each stay that it goes with is dealt one of that item.
-spec fn Pairing.can_spare_all(self, owners: Map<Charge, Bill>, charges: [Charge]) -> Bool {
+// Whatever is dealt to a leftover room charge, each stay that it goes with is dealt one of that
+// item.
+spec fn Pairing.deals_stays_theirs(self, owners: Map<Charge, Bill>, charges: [Charge]) -> Bool {
   every extra: Charge {
     if owners.get(extra) is some(owner) {
       charges.has(extra)
         and @is_extra(extra)
         and is_within_a_minute(extra, owner.charge)
         and every pair in @pairs {
-          if is_within_a_minute(extra, pair.charge) {
-            owns_one(owners, Bill { charge: pair.charge, stay: pair.stay }, extra.item)
-          }
+          if is_within_a_minute(extra, pair.charge) { owns_one(owners, pair.bill(), extra.item) }
         }
     }
   }
@@ -158,37 +161,38 @@ fn Deal.new(room: Room, hours: Hours) -> Deal {
   }
 }
 
-// Gives the spare room charge an extra that's beside it, unless that's part of a stay's bill.
-fn Deal.give(edit self, extra: Charge, spare: Charge) {
+// Gives the leftover room charge an extra that's beside it, unless that's part of a stay's bill.
+fn Deal.give(edit self, extra: Charge, leftover: Charge) {
   proved require @charges.has(extra)
   claim identical(@pairing, old @pairing) and identical(@charges, old @charges)
 
-  if extra.is_for_room() or not is_beside(extra, spare) { return }
+  if extra.is_for_room() or not is_beside(extra, leftover) { return }
   if @pairing.is_settling(extra) or @pairing.goes_with_a_stay(extra, @charges) { return }
-  @owners[extra] = Bill { charge: spare, stay: none }
+  @owners[extra] = Bill { charge: leftover, payer: :leftover }
 }
 
-fn Deal.share_of(self, spares: [Charge]) -> List<Charge> {
-  claim @pairing.can_spare(result, @charges)
+fn Deal.share_of(self, leftovers: [Charge]) -> List<Charge> {
+  claim @pairing.leaves_stays_theirs(result, @charges)
   claim every extra in result {
-    @pairing.is_extra(extra) and spares.any(spare => is_within_a_minute(extra, spare))
+    @pairing.is_extra(extra) and leftovers.any(leftover => is_within_a_minute(extra, leftover))
   }
 
   @charges.filter(extra => {
     @owners.get(extra) is some(owner)
-      and owner.stay is none
-      and spares.has(owner.charge)
+      and owner.payer is :leftover
+      and leftovers.has(owner.charge)
       and not @may_be_a_stays(extra, owner)
   })
 }
 
 // A free stay's levy has no room charge, and a tax outlasts one that's reversed and posted afresh.
-// So if a stay may go short, a spare leaves an item that seems to have been posted for both.
-fn Deal.may_be_a_stays(self, extra: Charge, spare: Bill) -> Bool {
+// So if a stay may go short, a leftover leaves an item that seems to have been posted for both.
+fn Deal.may_be_a_stays(self, extra: Charge, leftover: Bill) -> Bool {
   same_item = @charges.filter(other => other.item == extra.item and other.amount > 0)
-  if same_item.count(other => @owners.get(other) != spare) >= @stays { return false }
+  if same_item.count(other => @owners.get(other) != leftover) >= @stays { return false }
 
   has_free_stay = @stays > @pairing.pairs.size
-  posted = same_item.count(other => other.amount == extra.amount and is_beside(other, spare.charge))
+  posted =
+    same_item.count(other => other.amount == extra.amount and is_beside(other, leftover.charge))
   (has_free_stay and posted > 1) or @reversed.any(charge => is_beside(extra, charge))
 }
