@@ -154,7 +154,7 @@ fn corrections_for(answer: Answer, findings: Findings, day: Day) -> List<Correct
 }
 
 fn departure(stay: Stay, at: Moment, findings: Findings) -> List<Correction> {
-  claim proposals.refunds_only(stay.booking, result, findings.room, findings.hours)
+  claim proposals.voids_only_its_bill(stay.booking, result, findings.room, findings.hours)
 
   changed = Stay { ..stay, until: at }
   billed = if changed.is_due(findings.hours) {
@@ -163,10 +163,10 @@ fn departure(stay: Stay, at: Moment, findings: Findings) -> List<Correction> {
   } else {
     folio = findings.folio(stay)
     bill = folio.for_room + folio.share
-    refund = voiding(bill)
-    spec taken = proposals.taken_by([Correction.change_departure(stay, at)] + refund)
-    proof proposals.a_refund_has_no_order(bill, taken, stay, findings.room, findings.hours)
-    refund
+    voids = voiding(bill)
+    spec taken = proposals.taken_by([Correction.change_departure(stay, at)] + voids)
+    proof proposals.a_bill_has_no_order(bill, taken, stay, findings.room, findings.hours)
+    voids
   }
 
   [Correction.change_departure(stay, at)] + billed
@@ -221,7 +221,7 @@ fn harm_to_bills(made: [Correction], findings: Findings, fixed: Room) -> List<Ob
     objections.push(:may_be_adjusted)
   }
 
-  if proposals.undoes_a_refund(made, room) { objections.push(:was_refunded) }
+  if proposals.bills_a_refunded_night(made, room) { objections.push(:was_refunded) }
 
   objections
 }

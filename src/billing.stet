@@ -17,8 +17,8 @@ spec fn cancels(credit: Charge, charge: Charge) -> Bool {
     and credit.at >= charge.at
 }
 
-// A room charge of this amount has been credited in full.
-pub spec fn has_refund(charges: [Charge], amount: Amount) -> Bool {
+// A night is refunded if a room charge of this amount has been credited in full.
+pub spec fn has_refunded_night(charges: [Charge], amount: Amount) -> Bool {
   any charge in charges {
     charge.item == "room"
       and charge.amount == amount
@@ -103,8 +103,8 @@ fn reverses(credit: Charge, charge: Charge) -> Bool {
   credit.amount + charge.amount == 0 and credits(credit, charge)
 }
 
-pub fn is_refunded(rate: Amount, charges: [Charge]) -> Bool {
-  claim result == has_refund(charges, rate)
+pub fn is_night_refunded(rate: Amount, charges: [Charge]) -> Bool {
+  claim result == has_refunded_night(charges, rate)
 
   charges.any(charge => {
     charge.is_for_room()

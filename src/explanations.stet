@@ -34,7 +34,7 @@ pub spec fn Explanation.posts_for_no_other(self) -> Bool {
 }
 
 // If it puts a guest in a room, it accounts for something other than money that was paid back.
-spec fn Explanation.rests_on_no_refund(self) -> Bool {
+spec fn Explanation.rests_on_no_credit(self) -> Bool {
   grounds = @clears.filter(each => not (each.problem is :stray(charge) and charge.amount < 0))
   match @proposal.cause {
     :room_move(_) => grounds.any(each => each.room == @proposal.fix.to)
@@ -48,7 +48,7 @@ pub fn offer(day: Day, mismatch: Mismatch) -> List<Explanation> {
   claim every offered in result { offered.is_sound(day) and offered.clears.has(mismatch) }
   claim every offered in result { offered.keeps_confirmations(day) }
   claim every offered in result {
-    offered.rests_on_no_refund() and offered.posts_for_no_other()
+    offered.rests_on_no_credit() and offered.posts_for_no_other()
   }
 
   // Two separate stays in one room aren't treated as duplicates.
@@ -109,7 +109,7 @@ pub fn recheck(day: Day, proposal: Proposal) -> Explanation? {
 
   claim if result is some(checked) {
     checked.keeps_confirmations(day)
-      and checked.rests_on_no_refund()
+      and checked.rests_on_no_credit()
       and checked.posts_for_no_other()
       and proposal.fix.confirms is none
   }
@@ -200,13 +200,13 @@ pub fn Explanation.bills_another(self) -> Bool {
 // The mismatches that speak for it. Money that's paid back doesn't show that anyone is in a room.
 fn Explanation.evidence(self) -> List<Mismatch> {
   if @proposal.cause is not :stayed_on(_) | :room_move(_) | :swapped_booking(_) { return @clears }
-  @clears.filter(each => not each.problem.is_refund())
+  @clears.filter(each => not each.problem.is_stray_credit())
 }
 
 // Any guest could have moved to any free room, so a move has to account for something in both. And
 // a mistyped charge alone is no reason to think that the guest is in another room.
 fn Explanation.has_evidence(self) -> Bool {
-  claim if result { @rests_on_no_refund() }
+  claim if result { @rests_on_no_credit() }
 
   (fix, evidence) = (@proposal.fix, @evidence())
   match @proposal.cause {

@@ -49,21 +49,21 @@ fn guests_placed(day: Day) -> Set<(Cause, Text)> {
   Set.of(placing.map(proposal => (proposal.cause, proposal.fix.to)))
 }
 
-test "on a drawn night, no refund anywhere puts a guest in a room" (night: drawn.Night) {
+test "on a drawn night, no credit anywhere puts a guest in a room" (night: drawn.Night) {
   day = night.day()
   placed = guests_placed(day)
   for number, _ in day.rooms {
     for hours in 0..24 by 3 {
-      var refunded = copy day
+      var credited = copy day
       given = day.hours.start + 1h * hours
-      refunded.rooms[number].charges.push(Charge {
+      credited.rooms[number].charges.push(Charge {
         id: "K1",
         at: given,
         item: "minibar",
         amount: -8,
       })
 
-      expect placed.has_all(guests_placed(refunded))
+      expect placed.has_all(guests_placed(credited))
     }
   }
 }

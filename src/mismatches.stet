@@ -20,7 +20,7 @@ pub fn Problem.report(self) -> Report? {
   if self is :no_booking(report) | :found_empty(_, report) { report } else { none }
 }
 
-pub fn Problem.is_refund(self) -> Bool { self is :stray(charge) and charge.amount < 0 }
+pub fn Problem.is_stray_credit(self) -> Bool { self is :stray(charge) and charge.amount < 0 }
 
 pub spec fn is_in(day: Day, mismatch: Mismatch) -> Bool {
   day.rooms.get(mismatch.room) is some(room) and problems(room, day.hours).has(mismatch.problem)

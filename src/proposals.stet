@@ -109,8 +109,8 @@ pub spec fn voids_only_its_batch(charge: Charge, made: [Correction]) -> Bool {
 pub spec fn bills_no_refunded_night(made: [Correction], room: Room) -> Bool {
   every correction in made {
     match correction {
-      :post_charge(booking, _) => not billing.has_refund(room.charges, booking.rate)
-      :change_amount(_, amount) => not billing.has_refund(room.charges, amount)
+      :post_charge(booking, _) => not billing.has_refunded_night(room.charges, booking.rate)
+      :change_amount(_, amount) => not billing.has_refunded_night(room.charges, amount)
       :move_charge(_)
         | :move_report(_)
         | :move_stay(_, _)
@@ -131,11 +131,11 @@ pub spec fn taken_by(made: [Correction]) -> [Charge] {
 }
 
 // Whatever the corrections void or move belongs to the stay that the cause names, or else is no
-// stay's. A stay is refunded only if it no longer owes.
+// stay's. A stay's bill is voided only if it no longer owes.
 pub spec fn takes_no_others(cause: Cause, made: [Correction], room: Room, hours: Hours) -> Bool {
   taken = taken_by(made)
   match cause {
-    :no_show(booking) | :left_early(booking) => refunds_only(booking, made, room, hours)
+    :no_show(booking) | :left_early(booking) => voids_only_its_bill(booking, made, room, hours)
     :room_move(booking) | :swapped_booking(booking) => made.first() is some(:move_stay(stay, _))
       and stay.booking == booking
       and may_move_with(taken, stay, room, hours)
@@ -143,19 +143,24 @@ pub spec fn takes_no_others(cause: Cause, made: [Correction], room: Room, hours:
       are_no_stays(taken, room, hours)
     :never_posted(_) | :wrong_amount(_, _) | :swapped_report(_) | :stayed_on(_) => taken.is_empty()
     :answered(answer) => match answer.action {
-      :departure(stay, _) => refunds_only(stay.booking, made, room, hours)
+      :departure(stay, _) => voids_only_its_bill(stay.booking, made, room, hours)
       :void => are_no_stays(taken, room, hours)
       :walk_in(_) | :strike | :confirm => taken.is_empty()
     }
   }
 }
 
-pub spec fn refunds_only(booking: Booking, made: [Correction], room: Room, hours: Hours) -> Bool {
+pub spec fn voids_only_its_bill(
+  booking: Booking,
+  made: [Correction],
+  room: Room,
+  hours: Hours,
+) -> Bool {
   taken = taken_by(made)
   made.first() is some(:cancel_stay(stay) | :change_departure(stay, _))
     and stay.booking == booking
     and (taken.is_empty()
-      or (is_refund(taken, stay, room, hours) and not still_owes(made[0], hours)))
+      or (is_just_its_bill(taken, stay, room, hours) and not still_owes(made[0], hours)))
 }
 
 // None is a stay's room charge or credit, and a room charge among them costs no stay its tax.
@@ -171,7 +176,7 @@ spec fn still_owes(made: Correction, hours: Hours) -> Bool {
 }
 
 // These are the stay's whole bill, and nothing else.
-spec fn is_refund(taken: [Charge], stay: Stay, room: Room, hours: Hours) -> Bool {
+spec fn is_just_its_bill(taken: [Charge], stay: Stay, room: Room, hours: Hours) -> Bool {
   opaque
   charges = billing.unreversed(room.charges)
   pairing = billing.pair_up(room.due_stays(hours), charges)
@@ -179,7 +184,7 @@ spec fn is_refund(taken: [Charge], stay: Stay, room: Room, hours: Hours) -> Bool
     and every charge in taken { pairing.is_own(charge, stay, taken, charges) }
 }
 
-pub proof fn a_refund_has_no_order(
+pub proof fn a_bill_has_no_order(
   bill: [Charge],
   taken: [Charge],
   stay: Stay,
@@ -187,7 +192,7 @@ pub proof fn a_refund_has_no_order(
   hours: Hours,
 ) {
   require every charge: Charge { taken.has(charge) == bill.has(charge) }
-  claim if is_refund(bill, stay, room, hours) { is_refund(taken, stay, room, hours) }
+  claim if is_just_its_bill(bill, stay, room, hours) { is_just_its_bill(taken, stay, room, hours) }
 
   charges = billing.unreversed(room.charges)
   pairing = billing.pair_up(room.due_stays(hours), charges)
@@ -288,7 +293,7 @@ fn without_doubtful(guesses: [Guess], findings: Findings) -> List<Guess> {
       )
     not may_be_anothers
       and not may_be_a_walk_ins
-      and not undoes_a_refund(guess.corrections, room)
+      and not bills_a_refunded_night(guess.corrections, room)
       and not adjustments.interfere(guess.corrections, charges, pairing)
   })
 }
@@ -303,12 +308,12 @@ fn Findings.vacancies_before_a_walk_in(self) -> List<Moment> {
   vacant.map(report => report.at)
 }
 
-pub fn undoes_a_refund(made: [Correction], room: Room) -> Bool {
+pub fn bills_a_refunded_night(made: [Correction], room: Room) -> Bool {
   claim result == not bills_no_refunded_night(made, room)
 
   made.any(correction => match correction {
-    :post_charge(booking, _) => billing.is_refunded(booking.rate, room.charges)
-    :change_amount(_, amount) => billing.is_refunded(amount, room.charges)
+    :post_charge(booking, _) => billing.is_night_refunded(booking.rate, room.charges)
+    :change_amount(_, amount) => billing.is_night_refunded(amount, room.charges)
     else => false
   })
 }
@@ -542,13 +547,13 @@ fn absences(findings: Findings, stay: Stay) -> List<Guess> {
 
   folio = findings.folio(stay)
   bill = folio.for_room + folio.share
-  refund = bill.map(charge => Correction.void_charge(charge))
-  prove identical(taken_by(refund), bill)
-  prove every guess in guesses { identical(taken_by(guess.corrections + refund), bill) }
+  voids = bill.map(charge => Correction.void_charge(charge))
+  prove identical(taken_by(voids), bill)
+  prove every guess in guesses { identical(taken_by(guess.corrections + voids), bill) }
   guesses.flat_map(guess => {
     is_due = guess.corrections[0] is :change_departure(_, at)
       and Stay { ..stay, until: at }.is_due(findings.hours)
-    if is_due { [guess] } else { without_and_with(guess, refund) }
+    if is_due { [guess] } else { without_and_with(guess, voids) }
   })
 }
 
@@ -656,7 +661,7 @@ fn Findings.times_missed(self, stay: Stay) -> List<Moment> {
 fn Findings.signs_of_a_guest(self) -> List<Moment> {
   @problems.filter_map(problem => match problem {
     :no_booking(report) => report.at
-    :stray(charge) if not problem.is_refund() => charge.at
+    :stray(charge) if not problem.is_stray_credit() => charge.at
     else => none
   })
 }
@@ -669,7 +674,7 @@ pub fn Findings.folio(self, stay: Stay) -> billing.Folio {
   }
 
   claim (result.for_room + result.share).is_empty()
-    or is_refund(result.for_room + result.share, stay, @room, @hours)
+    or is_just_its_bill(result.for_room + result.share, stay, @room, @hours)
 
   charges = billing.unreversed(@room.charges)
   pairing = billing.pair_up(@room.due_stays(@hours), charges)
