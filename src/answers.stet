@@ -1,7 +1,7 @@
 // What the auditor has found out about a mismatch, and the corrections that follow from it.
 import unicode
 import ./adjustments
-import ./billing
+import ./billing { Matching }
 import ./clock
 import ./confirmations
 import ./corrections { Correction, Fix }
@@ -82,7 +82,7 @@ pub fn judge(day: Day, answer: Answer) -> Verdict {
     Proposal { cause, fix } = shown.proposal
     fix.from == answer.mismatch.room
       and day.rooms.get(fix.from) is some(room)
-      and proposals.takes_no_others(cause, fix.corrections, room, day.hours)
+      and proposals.takes_no_others(cause, fix.corrections, Matching(room, day.hours))
       and proposals.bills_no_refunded_night(fix.corrections, room)
   }
 
@@ -129,7 +129,7 @@ pub fn recheck(day: Day, answer: Answer, fix: Fix) -> Explanation? {
 
 fn corrections_for(answer: Answer, findings: Findings, day: Day) -> List<Correction> {
   claim if findings.problems.has(answer.mismatch.problem) {
-    proposals.takes_no_others(:answered(answer), result, findings.room, findings.hours)
+    proposals.takes_no_others(:answered(answer), result, findings.matching)
   }
 
   problem = answer.mismatch.problem
@@ -154,7 +154,7 @@ fn corrections_for(answer: Answer, findings: Findings, day: Day) -> List<Correct
 }
 
 fn departure(stay: Stay, at: Moment, findings: Findings) -> List<Correction> {
-  claim proposals.voids_only_its_bill(stay.booking, result, findings.room, findings.hours)
+  claim proposals.voids_only_its_bill(stay.booking, result, findings.matching)
 
   changed = Stay { ..stay, until: at }
   billed = if changed.is_due(findings.hours) {
@@ -165,7 +165,7 @@ fn departure(stay: Stay, at: Moment, findings: Findings) -> List<Correction> {
     bill = folio.for_room + folio.share
     voids = voiding(bill)
     spec taken = proposals.taken_by([Correction.change_departure(stay, at)] + voids)
-    proof proposals.a_bill_has_no_order(bill, taken, stay, findings.room, findings.hours)
+    proof proposals.a_bill_has_no_order(bill, taken, stay, findings.matching)
     voids
   }
 
@@ -191,9 +191,8 @@ fn unused_id(day: Day, number: Str, arrives: Moment) -> Text {
 fn posting(stay: Stay, stays: [Stay], findings: Findings) -> List<Correction> {
   claim result is [] | [:post_charge(_, _)]
 
-  charges = billing.unreversed(findings.room.charges)
-  before = billing.pair_up(findings.room.due_stays(findings.hours), charges)
-  after = billing.pair_up(Room { stays }.due_stays(findings.hours), charges)
+  changed = Room { stays, charges: findings.room.charges }
+  (before, after) = (findings.matching, Matching(changed, findings.hours))
   takes_anothers = not before.pairs.any(pair => pair.stay.booking == stay.booking)
     and after.unbilled.any(other => not before.unbilled.has(other))
   if not after.unbilled.has(stay) and not takes_anothers { return [] }
@@ -216,10 +215,7 @@ fn harm_to_bills(made: [Correction], findings: Findings, fixed: Room) -> List<Ob
   broken = confirmations.broken(room, made, fixed, hours)
   var objections = broken.map(problem => Objection.is_confirmed(problem))
 
-  charges = billing.unreversed(room.charges)
-  if adjustments.interfere(made, charges, billing.pair_up(room.due_stays(hours), charges)) {
-    objections.push(:may_be_adjusted)
-  }
+  if adjustments.interfere(made, findings.matching) { objections.push(:may_be_adjusted) }
 
   if proposals.bills_a_refunded_night(made, room) { objections.push(:was_refunded) }
 

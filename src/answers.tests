@@ -258,7 +258,7 @@ fn expect_confirmations_stand(night: Audit) {
     Answer { mismatch, action, .. } = explanation.proposal.answer() else continue
     if action is not :confirm { continue }
     room = night.day.room(mismatch.room)
-    pairs = billing.pair_up(room.due_stays(night.day.hours), billing.unreversed(room.charges)).pairs
+    pairs = Matching(room, night.day.hours).pairs
     expect match mismatch.problem {
       :stray(charge) | :repeated(charge) | :wrong_rate(_, charge) => room.charges.has(charge)
       :unbilled(booking) => pairs.all(pair => pair.stay.booking != booking)

@@ -33,7 +33,7 @@ spec fn net_count(charges: [Charge], item: Str, cents: Int) -> Int {
 }
 
 // Leaves out each credit that exactly reverses an earlier charge, along with that charge.
-pub fn unreversed(charges: [Charge]) -> List<Charge> {
+fn unreversed(charges: [Charge]) -> List<Charge> {
   // Nothing is invented, and a credit takes just one charge with it.
   claim every charge: Charge { result.count_of(charge) <= charges.count_of(charge) }
   claim every like: Charge {
@@ -136,41 +136,39 @@ fn are_twins(stays: [Stay], a: Charge, b: Charge) -> Bool {
   )
 }
 
-// What has to be true before one of a room's `charges` is called a duplicate. There's another like
+// What has to be true before one of a room's charges is called a duplicate. There's another like
 // it that wasn't posted during a separate stay, and without it every stay can still have its own.
-pub spec fn is_duplicate(charge: Charge, charges: [Charge], room: Room, hours: Hours) -> Bool {
+pub spec fn Matching.may_be_repeat(self, charge: Charge) -> Bool {
   opaque
-  has_twin = any other in charges {
+  has_twin = any other in @charges {
     other.id != charge.id
       and other.item == charge.item
       and other.amount == charge.amount
-      and not in_separate_stays(room.stays, other, charge)
+      and not in_separate_stays(@stays, other, charge)
   }
 
-  due = room.due_stays(hours)
-  alike = charges.count(other => other.item == charge.item and other.amount == charge.amount)
-  leaves_enough = charges.count(other => other.is_for_room()) - 1 >= due.size
-    and alike - 1 >= due.count(stay => stay.booking.rate == charge.amount)
+  alike = @charges.count(other => other.item == charge.item and other.amount == charge.amount)
+  leaves_enough = @charges.count(other => other.is_for_room()) - 1 >= @due.size
+    and alike - 1 >= @due.count(stay => stay.booking.rate == charge.amount)
   has_twin and (leaves_enough or not charge.is_for_room())
 }
 
-// Whether `charge` is a second entry of another of the room's unreversed `charges`.
-pub fn is_repeat(charge: Charge, charges: [Charge], room: Room, hours: Hours) -> Bool {
-  claim if result { is_duplicate(charge, charges, room, hours) }
+// Whether it's a second entry of another of the room's charges.
+pub fn Matching.is_repeat(self, charge: Charge) -> Bool {
+  claim if result { @may_be_repeat(charge) }
 
   if not charge.is_for_room() {
-    return charges.any(
-      first => follows_closely(charge, first) and are_twins(room.stays, first, charge)
+    return @charges.any(
+      first => follows_closely(charge, first) and are_twins(@stays, first, charge)
     )
   }
 
   // One night's batch may hold equal charges for several stays, so only an excess can be a repeat.
-  due = room.due_stays(hours)
-  owed = due.count(stay => stay.booking.rate == charge.amount)
-  billed = charges.count(other => other.item == charge.item and other.amount == charge.amount)
+  owed = @due.count(stay => stay.booking.rate == charge.amount)
+  billed = @charges.count(other => other.item == charge.item and other.amount == charge.amount)
   0 < owed < billed
-    and due.size < charges.count(other => other.is_for_room())
-    and charges.any(other => are_twins(room.stays, other, charge))
+    and @due.size < @charges.count(other => other.is_for_room())
+    and @charges.any(other => are_twins(@stays, other, charge))
 }
 
 fn follows_closely(second: Charge, first: Charge) -> Bool {
@@ -182,26 +180,20 @@ fn follows_closely(second: Charge, first: Charge) -> Bool {
 }
 
 // Whether the room fell vacant between this room charge, or extra of one, and what it repeats.
-pub fn Pairing.repeats_across(
-  self,
-  charge: Charge,
-  vacancies: [Moment],
-  charges: [Charge],
-  stays: [Stay],
-) -> Bool {
-  if not charges.any(other => other.is_for_room() and is_beside(charge, other)) { return false }
+pub fn Matching.repeats_across(self, charge: Charge, vacancies: [Moment]) -> Bool {
+  if not @charges.any(other => other.is_for_room() and is_beside(charge, other)) { return false }
   leftovers =
     @leftovers.filter(leftover => not charge.is_for_room() and is_beside(charge, leftover))
   (leftovers + [charge]).any(entry => {
-    first = original_of(entry, charges, stays) else return false
+    first = @original_of(entry) else return false
     (from, until) = (min(first.at, entry.at), max(first.at, entry.at))
     from < until and vacancies.any(at => from <= at <= until)
   })
 }
 
 // The charge that this one repeats is the last like it so far, or else the next.
-fn original_of(charge: Charge, charges: [Charge], stays: [Stay]) -> Charge? {
-  twins = charges.filter(other => are_twins(stays, other, charge))
+fn Matching.original_of(self, charge: Charge) -> Charge? {
+  twins = @charges.filter(other => are_twins(@stays, other, charge))
   twins.min_by(twin => (twin.at > charge.at, (twin.at - charge.at).micros().abs()))
 }
 
@@ -209,34 +201,32 @@ pub fn is_beside(extra: Charge, room_charge: Charge) -> Bool {
   room_charge.at - batch_window <= extra.at <= room_charge.at + batch_window
 }
 
-fn Pair.has_extra(self, extra: Charge, charges: [Charge]) -> Bool {
-  claim result == goes_with(extra, self, charges)
+fn Matching.has_extra(self, pair: Pair, extra: Charge) -> Bool {
+  claim result == goes_with(extra, pair, @charges)
 
-  is_beside(extra, @charge) or @has_tax_credit(extra, charges)
+  is_beside(extra, pair.charge) or @has_tax_credit(pair, extra)
 }
 
-pub fn Pairing.goes_with_a_stay(self, charge: Charge, charges: [Charge]) -> Bool {
-  claim result == (not charge.is_for_room() and goes_with_any(charge, @pairs, charges))
+pub fn Matching.goes_with_a_stay(self, charge: Charge) -> Bool {
+  claim result == (not charge.is_for_room() and goes_with_any(charge, @pairs, @charges))
 
-  not charge.is_for_room() and @pairs.any(pair => pair.has_extra(charge, charges))
+  not charge.is_for_room() and @pairs.any(pair => @has_extra(pair, charge))
 }
 
-pub fn Pairing.is_beside_a_leftover(self, charge: Charge) -> Bool {
+pub fn Matching.is_beside_a_leftover(self, charge: Charge) -> Bool {
   not charge.is_for_room() and @leftovers.any(leftover => is_beside(charge, leftover))
 }
 
 // Whether the extra is of an item that goes with a stay, and the room has no more of those than it
 // has stays. Then it may be the tax of a stay whose room charge is missing or isn't beside it.
-pub fn Pairing.is_one_per_stay(self, extra: Charge, charges: [Charge], stays: Int) -> Bool {
-  alike = charges.filter(charge => charge.item == extra.item and charge.amount > 0)
-  alike.has(extra)
-    and alike.size <= stays
-    and alike.any(charge => @goes_with_a_stay(charge, charges))
+pub fn Matching.is_one_per_stay(self, extra: Charge) -> Bool {
+  alike = @charges.filter(charge => charge.item == extra.item and charge.amount > 0)
+  alike.has(extra) and alike.size <= @owing() and alike.any(charge => @goes_with_a_stay(charge))
 }
 
 // The stays that any of these extras go with, each with its room charge.
-fn Pairing.stays_with(self, extras: [Charge], charges: [Charge]) -> List<Pair> {
-  @pairs.filter(pair => extras.any(extra => pair.has_extra(extra, charges)))
+fn Matching.stays_with(self, extras: [Charge]) -> List<Pair> {
+  @pairs.filter(pair => extras.any(extra => @has_extra(pair, extra)))
 }
 
 pub spec fn is_within_a_minute(a: Charge, b: Charge) -> Bool {
@@ -284,44 +274,44 @@ spec fn suffice_without(extra: Charge, alike: [Charge], charges: [Charge], pairs
 }
 
 // The extras that can't be duplicates, because each stay may have one of any item and amount.
-pub fn Pairing.allowed_extras(self, charges: [Charge]) -> List<Charge> {
-  claim every extra in charges {
-    extra.is_for_room() or result.has(extra) or leaves_one_each(extra, charges, @pairs)
+pub fn Matching.allowed_extras(self) -> List<Charge> {
+  claim every extra in @charges {
+    extra.is_for_room() or result.has(extra) or leaves_one_each(extra, @charges, @pairs)
   }
 
-  batch = charges.filter(charge => @goes_with_a_stay(charge, charges))
+  batch = @charges.filter(charge => @goes_with_a_stay(charge))
   proof filter_same(
-    charges,
-    charge => @goes_with_a_stay(charge, charges),
-    charge => not charge.is_for_room() and goes_with_any(charge, @pairs, charges),
+    @charges,
+    charge => @goes_with_a_stay(charge),
+    charge => not charge.is_for_room() and goes_with_any(charge, @pairs, @charges),
   )
 
   // An extra that goes with no stay is owed to none.
-  prove every extra in charges {
-    extra.is_for_room() or batch.has(extra) or leaves_one_each(extra, charges, @pairs)
+  prove every extra in @charges {
+    extra.is_for_room() or batch.has(extra) or leaves_one_each(extra, @charges, @pairs)
   }
 
   groups = batch.group_by(extra => (extra.item[..], extra.amount))
   prove every extra in batch {
     groups.get((extra.item[..], extra.amount)) is some(alike)
-      and identical(alike, alike_in_batches(extra, charges, @pairs))
+      and identical(alike, alike_in_batches(extra, @charges, @pairs))
   }
 
   prove every extra in batch {
     any alike in groups.values() {
-      alike.has(extra) and identical(alike, alike_in_batches(extra, charges, @pairs))
+      alike.has(extra) and identical(alike, alike_in_batches(extra, @charges, @pairs))
     }
   }
 
-  allowed = groups.values().flat_map(alike => @one_each(alike, charges))
+  allowed = groups.values().flat_map(alike => @one_each(alike))
   prove every alike in groups.values() {
     every extra in alike {
-      allowed.has(extra) or suffice_without(extra, alike, charges, @pairs)
+      allowed.has(extra) or suffice_without(extra, alike, @charges, @pairs)
     }
   }
 
   prove every extra in batch {
-    allowed.has(extra) or leaves_one_each(extra, charges, @pairs)
+    allowed.has(extra) or leaves_one_each(extra, @charges, @pairs)
   }
 
   allowed
@@ -329,13 +319,13 @@ pub fn Pairing.allowed_extras(self, charges: [Charge]) -> List<Charge> {
 
 // The earliest of these equal extras stand, but not so that a stay loses its own to another's
 // second.
-fn Pairing.one_each(self, alike: [Charge], charges: [Charge]) -> List<Charge> {
+fn Matching.one_each(self, alike: [Charge]) -> List<Charge> {
   claim every extra in alike {
-    result.has(extra) or suffice_without(extra, alike, charges, @pairs)
+    result.has(extra) or suffice_without(extra, alike, @charges, @pairs)
   }
 
-  stays = @stays_with(alike, charges).sorted_by(pair => pair.charge.at)
-  prove stays.size == @pairs.count(pair => alike.any(other => goes_with(other, pair, charges)))
+  stays = @stays_with(alike).sorted_by(pair => pair.charge.at)
+  prove stays.size == @pairs.count(pair => alike.any(other => goes_with(other, pair, @charges)))
 
   // A lone guest's purchase may still be rung up again just as the room is charged.
   if stays is [only] and alike.all(extra => only.stay.may_cover(extra.at)) { return [] }
@@ -345,23 +335,23 @@ fn Pairing.one_each(self, alike: [Charge], charges: [Charge]) -> List<Charge> {
     invariant every extra in alike { own.has(extra) or rest.has(extra) }
     invariant every extra in own { alike.has(extra) }
     invariant every extra in rest { alike.has(extra) }
-    invariant every pair in stays[..done] { own.any(extra => goes_with(extra, pair, charges)) }
+    invariant every pair in stays[..done] { own.any(extra => goes_with(extra, pair, @charges)) }
 
-    if rest.find_where(extra => next.has_extra(extra, charges)) is some(index) {
+    if rest.find_where(extra => @has_extra(next, extra)) is some(index) {
       own.push(rest.remove(index))
     }
   }
 
   prove every pair in @pairs {
-    if alike.any(extra => goes_with(extra, pair, charges)) { stays.has(pair) }
+    if alike.any(extra => goes_with(extra, pair, @charges)) { stays.has(pair) }
   }
 
   prove every pair in @pairs {
-    if alike.any(extra => goes_with(extra, pair, charges)) {
-      alike.any(extra => own.has(extra) and goes_with(extra, pair, charges))
+    if alike.any(extra => goes_with(extra, pair, @charges)) {
+      alike.any(extra => own.has(extra) and goes_with(extra, pair, @charges))
     }
   } by {
-    prove if stays.has(pair) { own.any(extra => goes_with(extra, pair, charges)) }
+    prove if stays.has(pair) { own.any(extra => goes_with(extra, pair, @charges)) }
   }
 
   own + rest.first_items(stays.size - own.size)

@@ -1,4 +1,5 @@
 // Tries each proposal, and offers only those that do what they say.
+import ./billing { Matching }
 import ./confirmations
 import ./corrections { Fix }
 import ./mismatches { Mismatch, Problem }
@@ -56,7 +57,7 @@ pub fn offer(day: Day, mismatch: Mismatch) -> List<Explanation> {
     fix = offered.proposal.fix
     if offered.proposal.cause is :entered_twice(charge) {
       day.rooms.get(fix.from) is some(room)
-        and proposals.voids_only_repeats(charge, fix.corrections, room, day.hours)
+        and proposals.voids_only_repeats(charge, fix.corrections, Matching(room, day.hours))
     }
   }
 
@@ -77,7 +78,7 @@ pub fn offer(day: Day, mismatch: Mismatch) -> List<Explanation> {
   claim every offered in result {
     Proposal { cause, fix } = offered.proposal
     day.rooms.get(fix.from) is some(room)
-      and proposals.takes_no_others(cause, fix.corrections, room, day.hours)
+      and proposals.takes_no_others(cause, fix.corrections, Matching(room, day.hours))
   }
 
   // A night that billing has refunded isn't charged again.

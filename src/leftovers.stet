@@ -2,105 +2,81 @@
 part of billing
 
 // Each stay that one of these extras goes with is left one of that item when they're taken away.
-pub spec fn leaves_stays_theirs(taken: [Charge], room: Room, hours: Hours) -> Bool {
+pub spec fn Matching.leaves_stays_theirs(self, taken: [Charge]) -> Bool {
   opaque
-  charges = unreversed(room.charges)
-  pair_up(room.due_stays(hours), charges).leaves_stays_theirs(taken, charges)
-}
-
-spec fn Pairing.leaves_stays_theirs(self, taken: [Charge], charges: [Charge]) -> Bool {
   every pair in @pairs {
     every extra in taken {
       if not extra.is_for_room() and is_within_a_minute(extra, pair.charge) {
-        keeps_one(pair.charge, extra.item, taken, charges)
+        keeps_one(pair.charge, extra.item, taken, @charges)
       }
     }
   }
 }
 
-pub spec fn goes_with_no_stay(charge: Charge, room: Room, hours: Hours) -> Bool {
+pub spec fn Matching.goes_with_no_stay(self, charge: Charge) -> Bool {
   opaque
-  pairs = pair_up(room.due_stays(hours), unreversed(room.charges)).pairs
-  charge.is_for_room() or not pairs.any(pair => is_within_a_minute(charge, pair.charge))
+  charge.is_for_room() or not @pairs.any(pair => is_within_a_minute(charge, pair.charge))
 }
 
-pub proof fn taking_more_leaves_theirs(fewer: [Charge], more: [Charge], room: Room, hours: Hours) {
-  require leaves_stays_theirs(fewer, room, hours)
+pub proof fn taking_more_leaves_theirs(matching: Matching, fewer: [Charge], more: [Charge]) {
+  require matching.leaves_stays_theirs(fewer)
   require every charge in more {
-    fewer.has(charge) or charge.is_for_room() or goes_with_no_stay(charge, room, hours)
+    fewer.has(charge) or charge.is_for_room() or matching.goes_with_no_stay(charge)
   }
 
-  claim leaves_stays_theirs(more, room, hours)
+  claim matching.leaves_stays_theirs(more)
 }
 
 // It's beside the duplicate room charge, and another like it remains and goes with a stay.
-pub spec fn is_repeated_with(
+pub spec fn Matching.is_repeated_with(
+  self,
   extra: Charge,
   duplicate: Charge,
   voided: [Charge],
-  room: Room,
-  hours: Hours,
 ) -> Bool {
   opaque
-  charges = unreversed(room.charges)
-  pairs = pair_up(room.due_stays(hours), charges).pairs
-  not extra.is_for_room() and is_within_a_minute(extra, duplicate) and any other in charges {
+  not extra.is_for_room() and is_within_a_minute(extra, duplicate) and any other in @charges {
     other.item == extra.item
       and other.amount == extra.amount
       and not voided.has(other)
-      and pairs.any(pair => goes_with(other, pair, charges))
+      and @pairs.any(pair => goes_with(other, pair, @charges))
   }
 }
 
 // The extras that these leftover room charges take to another room.
-pub fn moved_along(leftovers: [Charge], room: Room, hours: Hours) -> List<Charge> {
-  claim leaves_stays_theirs(result, room, hours)
-  claim every extra in result {
-    pair_up(room.due_stays(hours), unreversed(room.charges)).is_extra(extra)
-  }
+pub fn Matching.moved_along(self, leftovers: [Charge]) -> List<Charge> {
+  claim @leaves_stays_theirs(result)
+  claim every extra in result { @is_extra(extra) }
 
-  Deal(room, hours).share_of(leftovers)
+  Deal(self).share_of(leftovers)
 }
 
 // Those of a duplicate room charge's extras that are duplicates too.
-pub fn voided_along(duplicate: Charge, room: Room, hours: Hours) -> List<Charge> {
-  claim leaves_stays_theirs(result, room, hours)
+pub fn Matching.voided_along(self, duplicate: Charge) -> List<Charge> {
+  claim @leaves_stays_theirs(result)
   claim every extra in result {
-    pair_up(room.due_stays(hours), unreversed(room.charges)).is_extra(extra)
-      and is_repeated_with(extra, duplicate, result, room, hours)
+    @is_extra(extra) and @is_repeated_with(extra, duplicate, result)
   }
 
-  deal = Deal(room, hours)
-  share = deal.share_of([duplicate])
-  remaining = deal.charges.filter(
-    charge => deal.pairing.goes_with_a_stay(charge, deal.charges) and not share.has(charge)
-  )
+  share = Deal(self).share_of([duplicate])
+  remaining = @charges.filter(charge => @goes_with_a_stay(charge) and not share.has(charge))
   repeats = share.filter(extra => remaining.any(other => are_alike(other, extra)))
 
   // Any of the equal room charges may be the real duplicate. If one of the others was posted with
   // no extras, these are a stay's own.
-  is_whole_bill_again = repeats.any(extra => deal.pairing.each_has(extra, duplicate, remaining))
+  is_whole_bill_again = repeats.any(extra => @each_has(extra, duplicate, remaining))
   if is_whole_bill_again { repeats } else { [] }
 }
 
 // Every extra that's beside this leftover room charge, but only its share of those that may be a
 // stay's. The `misposted` room charges may belong to stays in other rooms.
-pub fn batched_with(
-  leftover: Charge,
-  misposted: [Charge],
-  room: Room,
-  hours: Hours,
-) -> List<Charge> {
-  claim leaves_stays_theirs(result, room, hours)
-  claim every extra in result {
-    pair_up(room.due_stays(hours), unreversed(room.charges)).is_extra(extra)
-      and is_within_a_minute(extra, leftover)
-  }
+pub fn Matching.batched_with(self, leftover: Charge, misposted: [Charge]) -> List<Charge> {
+  claim @leaves_stays_theirs(result)
+  claim every extra in result { @is_extra(extra) and is_within_a_minute(extra, leftover) }
 
-  var deal = Deal(room, hours)
-  for extra in copy deal.charges {
-    invariant identical(deal.charges, unreversed(room.charges))
-    invariant identical(deal.pairing, pair_up(room.due_stays(hours), unreversed(room.charges)))
+  var deal = Deal(self)
+  for extra in @charges {
+    invariant identical(deal.matching, self)
 
     if not misposted.any(other => other != leftover and is_beside(extra, other)) {
       deal.give(extra, leftover)
@@ -114,32 +90,25 @@ fn are_alike(a: Charge, b: Charge) -> Bool { a.item == b.item and a.amount == b.
 
 // Whether these extras hold one like `extra` for each stay that was charged as much as `duplicate`,
 // without counting on any that another stay needs.
-fn Pairing.each_has(self, extra: Charge, duplicate: Charge, extras: [Charge]) -> Bool {
+fn Matching.each_has(self, extra: Charge, duplicate: Charge, extras: [Charge]) -> Bool {
   same_item = extras.filter(other => other.item == extra.item)
   alike = same_item.filter(other => other.amount == extra.amount)
   equals = @pairs.filter(pair => pair.charge.amount == duplicate.amount)
   equals.all(pair => alike.any(other => is_beside(other, pair.charge)))
     and alike.size >= equals.size
-    and same_item.size >= @stays_with(same_item, extras).size
+    and same_item.size >= @stays_with(same_item).size
 }
 
 // A room's extras, dealt out among all its room charges.
-type Deal {
-  charges: List<Charge>,
-  pairing: Pairing,
-  owners: Map<Charge, Bill>,
-  reversed: List<Charge>,
-  // How many stays are due, free ones included.
-  stays: Int,
-}
-  claim @pairing.deals_stays_theirs(@owners, @charges)
+type Deal { matching: read Matching, owners: Map<Charge, Bill>, reversed: List<Charge> }
+  claim @matching.deals_stays_theirs(@owners)
 
 // Whatever is dealt to a leftover room charge, each stay that it goes with is dealt one of that
 // item.
-spec fn Pairing.deals_stays_theirs(self, owners: Map<Charge, Bill>, charges: [Charge]) -> Bool {
+spec fn Matching.deals_stays_theirs(self, owners: Map<Charge, Bill>) -> Bool {
   every extra: Charge {
     if owners.get(extra) is some(owner) {
-      charges.has(extra)
+      @charges.has(extra)
         and @is_extra(extra)
         and is_within_a_minute(extra, owner.charge)
         and every pair in @pairs {
@@ -149,35 +118,33 @@ spec fn Pairing.deals_stays_theirs(self, owners: Map<Charge, Bill>, charges: [Ch
   }
 }
 
-fn Deal.new(room: Room, hours: Hours) -> Deal {
-  charges = unreversed(room.charges)
-  pairing = pair_up(room.due_stays(hours), charges)
+fn Deal.new(matching: Matching) -> Deal {
   Deal {
-    owners: pairing.owners(charges, pairing.bills()),
-    reversed: room.charges.filter(charge => charge.is_for_room() and not charges.has(charge)),
-    stays: room.stays.count(stay => stay.is_due(hours)),
-    charges,
-    pairing,
+    matching,
+    owners: matching.owners(matching.bills()),
+    reversed: matching.posted.filter(
+      charge => charge.is_for_room() and not matching.charges.has(charge)
+    ),
   }
 }
 
 // Gives the leftover room charge an extra that's beside it, unless that's part of a stay's bill.
 fn Deal.give(edit self, extra: Charge, leftover: Charge) {
-  proved require @charges.has(extra)
-  claim identical(@pairing, old @pairing) and identical(@charges, old @charges)
+  proved require @matching.charges.has(extra)
+  claim identical(@matching, old @matching)
 
   if extra.is_for_room() or not is_beside(extra, leftover) { return }
-  if @pairing.is_settling(extra) or @pairing.goes_with_a_stay(extra, @charges) { return }
+  if @matching.is_settling(extra) or @matching.goes_with_a_stay(extra) { return }
   @owners[extra] = Bill { charge: leftover, payer: :leftover }
 }
 
 fn Deal.share_of(self, leftovers: [Charge]) -> List<Charge> {
-  claim @pairing.leaves_stays_theirs(result, @charges)
+  claim @matching.leaves_stays_theirs(result)
   claim every extra in result {
-    @pairing.is_extra(extra) and leftovers.any(leftover => is_within_a_minute(extra, leftover))
+    @matching.is_extra(extra) and leftovers.any(leftover => is_within_a_minute(extra, leftover))
   }
 
-  @charges.filter(extra => {
+  @matching.charges.filter(extra => {
     @owners.get(extra) is some(owner)
       and owner.payer is :leftover
       and leftovers.has(owner.charge)
@@ -188,10 +155,11 @@ fn Deal.share_of(self, leftovers: [Charge]) -> List<Charge> {
 // A free stay's levy has no room charge, and a tax outlasts one that's reversed and posted afresh.
 // So if a stay may go short, a leftover leaves an item that seems to have been posted for both.
 fn Deal.may_be_a_stays(self, extra: Charge, leftover: Bill) -> Bool {
-  same_item = @charges.filter(other => other.item == extra.item and other.amount > 0)
-  if same_item.count(other => @owners.get(other) != leftover) >= @stays { return false }
+  same_item = @matching.charges.filter(other => other.item == extra.item and other.amount > 0)
+  stays = @matching.owing()
+  if same_item.count(other => @owners.get(other) != leftover) >= stays { return false }
 
-  has_free_stay = @stays > @pairing.pairs.size
+  has_free_stay = stays > @matching.pairs.size
   posted =
     same_item.count(other => other.amount == extra.amount and is_beside(other, leftover.charge))
   (has_free_stay and posted > 1) or @reversed.any(charge => is_beside(extra, charge))

@@ -20,16 +20,73 @@ fn Pair.charges(self) -> List<Charge> {
   if @credit is some(credit) { [@charge, credit] } else { [@charge] }
 }
 
-pub data Pairing {
+// What a room's charges are for. It can only be made from a room, so its parts belong together.
+pub type Matching {
+  pub readonly hours: Hours,
+  pub readonly stays: [Stay],
+  // The stays that should each have one room charge.
+  due: List<Stay>,
+  // All that billing has posted, and what stands of that once each reversal is left out.
+  pub readonly posted: [Charge],
+  pub readonly charges: List<Charge>,
+  pub readonly pairs: List<Pair>,
+  pub readonly unbilled: List<Stay>,
+  // The room charges that are matched to no stay.
+  pub readonly leftovers: List<Charge>,
+  pub readonly unused_credits: List<Charge>,
+}
+  claim every pair in @pairs { pair.charge.is_for_room() and @charges.has(pair.charge) }
+
+pub fn Matching.new(room: Room, hours: Hours) -> Matching {
+  from room
+
+  (due, charges) = (room.due_stays(hours), unreversed(room.charges))
+  Pairing { pairs, unbilled, leftovers, unused_credits } = pair_up(due, charges)
+  Matching {
+    hours,
+    stays: room.stays,
+    due,
+    posted: room.charges,
+    charges,
+    pairs,
+    unbilled,
+    leftovers,
+    unused_credits,
+  }
+}
+
+// Such a credit is part of its stay's room charge, and not an extra.
+pub fn Matching.is_settling(self, credit: Charge) -> Bool {
+  @pairs.any(pair => pair.credit == credit)
+}
+
+pub fn Matching.may_be_occupied(self, at: Moment) -> Bool { @stays.any(stay => stay.may_cover(at)) }
+
+// How many stays owe for this day, free ones included.
+pub fn Matching.owing(self) -> Int { @stays.count(stay => stay.is_due(@hours)) }
+
+// How many of the room's charges are matched to this booking.
+pub spec fn bills_of(booking: Booking, room: Room, hours: Hours) -> Int {
+  opaque
+  Matching(room, hours).pairs.count(pair => pair.stay.booking == booking)
+}
+
+pub fn times_billed(booking: Booking, room: Room, hours: Hours) -> Int {
+  claim result == bills_of(booking, room, hours)
+
+  Matching(room, hours).pairs.count(pair => pair.stay.booking == booking)
+}
+
+// A matching that's being worked out.
+data Pairing {
   pairs: List<Pair>,
   unbilled: List<Stay>,
-  // The room charges that are matched to no stay.
   leftovers: List<Charge>,
   unused_credits: List<Charge>,
 }
 
 // Each due stay and each room charge is matched once or left over, and no credit is used twice.
-pub spec fn Pairing.accounts_for(self, due: [Stay], charges: [Charge]) -> Bool {
+spec fn Pairing.accounts_for(self, due: [Stay], charges: [Charge]) -> Bool {
   (every stay: Stay { @times_listed(stay) == due.count_of(stay) })
     and @accounts_for_charges(charges)
 }
@@ -118,7 +175,7 @@ proof fn a_stable_pairing_follows_the_desk(pairing: Pairing, due: [Stay]) {
 
 // Gives each due stay one room charge. Those are often posted in one batch at night, long after a
 // daytime guest has gone, so the amount counts for more than the time.
-pub fn pair_up(due: [Stay], charges: [Charge]) -> Pairing {
+fn pair_up(due: [Stay], charges: [Charge]) -> Pairing {
   claim result.accounts_for(due, charges)
   claim result.credits_settle() and result.is_stable(due)
   claim result.follows_the_desk() by { a_stable_pairing_follows_the_desk(result, due) }
@@ -326,23 +383,4 @@ fn Pairing.has_price(self, charge: Charge, stay: Stay, price: Price) -> Bool {
     :credited => @unused_credits.any(credit => settles(credit, charge, stay))
     :any_price => true
   }
-}
-
-// Such a credit is part of its stay's room charge, and not an extra.
-pub fn Pairing.is_settling(self, credit: Charge) -> Bool {
-  @pairs.any(pair => pair.credit == credit)
-}
-
-// How many of the room's charges are matched to this booking.
-pub spec fn bills_of(booking: Booking, room: Room, hours: Hours) -> Int {
-  opaque
-  pairing = pair_up(room.due_stays(hours), unreversed(room.charges))
-  pairing.pairs.count(pair => pair.stay.booking == booking)
-}
-
-pub fn times_billed(booking: Booking, room: Room, hours: Hours) -> Int {
-  claim result == bills_of(booking, room, hours)
-
-  pairs = pair_up(room.due_stays(hours), unreversed(room.charges)).pairs
-  pairs.count(pair => pair.stay.booking == booking)
 }

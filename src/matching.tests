@@ -1,8 +1,9 @@
 // Which stay a room charge is for, and which credit settles it.
-import ./billing
-import ./records { Amount, Charge, Stay }
+import ./records { Amount, Charge, Room, Stay }
 import ./testing/drawn_rooms { Guests, Overcharges, credited_room }
-import ./testing/fixtures { credit, crew_a, crew_b, ito, problems_of, room_charge, roy, stay }
+import ./testing/fixtures {
+  credit, crew_a, crew_b, ito, problems_of, room_charge, roy, stay, today,
+}
 import ./testing/offering { expect_close }
 
 test "of stays at one rate, a room charge at any price is for the one that it was posted during" {
@@ -25,7 +26,8 @@ test "of stays at one rate, a room charge at any price is for the one that it wa
 
   if each(false, true) { stays.reverse() }
   if each(false, true) { charges.reverse() }
-  pairs = billing.pair_up(stays, charges).pairs
+  room = Room { stays, charges }
+  pairs = Matching(room, today()).pairs
   own = pairs.first_where(pair => pair.charge.id == "R1") else panic("it's left over")
 
   // The amount comes first, so a crew keeps a charge at its rate that's near it alone.

@@ -1,8 +1,8 @@
 // Finds where the desk, housekeeping and billing disagree. A room's problems depend on its own
 // records alone, so a correction only has to be tried on the rooms that it touches.
-import ./billing
+import ./billing { Matching }
 import ./clock { Hours }
-import ./records { Booking, Charge, Day, Report, Room, RoomNumber }
+import ./records { Booking, Charge, Day, Report, Room, RoomNumber, Stay }
 
 pub type Problem =
   | no_booking(Report)  // It was occupied, and the desk has nobody there.
@@ -59,67 +59,70 @@ pub fn in_room(number: Str, room: Room, hours: Hours) -> List<Mismatch> {
 
 // Two separate stays in one room aren't treated as duplicates, and no stay's charge is called
 // stray.
-pub spec fn loose_charges_are_unowned(found: [Problem], room: Room, hours: Hours) -> Bool {
+pub spec fn loose_charges_are_unowned(found: [Problem], matching: Matching) -> Bool {
   every problem in found {
     match problem {
-      :repeated(charge) => is_duplicate(charge, room, hours)
-      :stray(charge) => is_unmatched(charge, room, hours) and is_nobodys(charge, room, hours)
+      :repeated(charge) => is_duplicate(charge, matching)
+      :stray(charge) => is_unmatched(charge, matching) and is_nobodys(charge, matching)
       else => true
     }
   }
 }
 
 // It's a room charge that's left over once every stay has one, or an extra that settles none.
-pub spec fn is_unmatched(charge: Charge, room: Room, hours: Hours) -> Bool {
+pub spec fn is_unmatched(charge: Charge, matching: Matching) -> Bool {
   opaque
-  pairing = billing.pair_up(room.due_stays(hours), billing.unreversed(room.charges))
-  pairing.leftovers.has(charge) or pairing.is_extra(charge)
+  matching.leftovers.has(charge) or matching.is_extra(charge)
 }
 
 // If it's an extra, no guest can have been in the room, and it goes with no stay.
-spec fn is_nobodys(charge: Charge, room: Room, hours: Hours) -> Bool {
+spec fn is_nobodys(charge: Charge, matching: Matching) -> Bool {
   opaque
-  charges = billing.unreversed(room.charges)
-  pairs = billing.pair_up(room.due_stays(hours), charges).pairs
   charge.is_for_room()
-    or (not room.stays.any(stay => billing.is_within_an_hour(charge, stay))
-      and not pairs.any(pair => billing.goes_with(charge, pair, charges)))
+    or (not matching.stays.any(stay => billing.is_within_an_hour(charge, stay))
+      and not matching.pairs.any(pair => billing.goes_with(charge, pair, matching.charges)))
 }
 
-pub spec fn is_duplicate(charge: Charge, room: Room, hours: Hours) -> Bool {
-  charges = billing.unreversed(room.charges)
-  pairs = billing.pair_up(room.due_stays(hours), charges).pairs
-  billing.is_duplicate(charge, charges, room, hours)
-    and is_unmatched(charge, room, hours)
-    and (charge.is_for_room() or billing.leaves_one_each(charge, charges, pairs))
+pub spec fn is_duplicate(charge: Charge, matching: Matching) -> Bool {
+  matching.may_be_repeat(charge)
+    and is_unmatched(charge, matching)
+    and (charge.is_for_room() or billing.leaves_one_each(charge, matching.charges, matching.pairs))
 }
 
 pub fn problems(room: Room, hours: Hours) -> List<Problem> {
-  claim loose_charges_are_unowned(result, room, hours)
+  claim loose_charges_are_unowned(result, Matching(room, hours))
+
+  problems_given(room, Matching(room, hours))
+}
+
+// The same, for a caller that keeps the room's matching.
+pub fn problems_given(room: Room, matching: Matching) -> List<Problem> {
+  proved require identical(matching, Matching(room, matching.hours))
+  claim loose_charges_are_unowned(result, matching)
   claim every problem: Problem {
     result.has(problem)
-      == (disagreements(room, hours).has(problem) and not room.confirmed.has(problem))
+      == (disagreements(room, matching).has(problem) and not room.confirmed.has(problem))
   }
 
-  found = disagreements(room, hours)
+  found = disagreements(room, matching)
   if room.confirmed.is_empty() { return found }
   found.filter(problem => not room.confirmed.has(problem))
 }
 
-fn disagreements(room: Room, hours: Hours) -> List<Problem> {
-  claim loose_charges_are_unowned(result, room, hours)
+fn disagreements(room: Room, matching: Matching) -> List<Problem> {
+  claim loose_charges_are_unowned(result, matching)
 
-  clashes(room, hours)
-    + room.reports.flat_map(report => contradictions(room, report))
-    + billing_problems(room, hours)
+  clashes(matching.stays, matching.hours)
+    + room.reports.flat_map(report => contradictions(report, matching))
+    + billing_problems(room, matching)
 }
 
-fn clashes(room: Room, hours: Hours) -> List<Problem> {
+fn clashes(stays: [Stay], hours: Hours) -> List<Problem> {
   claim every problem in result { problem is :double_booked(_, _) }
 
   var found = List<Problem>()
-  for index, stay in room.stays {
-    for other in room.stays[..index] {
+  for index, stay in stays {
+    for other in stays[..index] {
       if stay.clashes_with(other) and stay.overlaps(hours) and other.overlaps(hours) {
         found.push(:double_booked(other.booking, stay.booking))
       }
@@ -129,38 +132,34 @@ fn clashes(room: Room, hours: Hours) -> List<Problem> {
   found
 }
 
-fn contradictions(room: Room, report: Report) -> List<Problem> {
+fn contradictions(report: Report, matching: Matching) -> List<Problem> {
   match report.state {
-    :occupied if room.may_be_occupied(report.at) => []
+    :occupied if matching.may_be_occupied(report.at) => []
     :occupied => [:no_booking(report)]
     :empty => {
-      missing = room.stays.filter(stay => stay.surely_covers(report.at))
+      missing = matching.stays.filter(stay => stay.surely_covers(report.at))
       missing.map(stay => Problem.found_empty(stay.booking, report))
     }
   }
 }
 
-fn billing_problems(room: Room, hours: Hours) -> List<Problem> {
-  claim loose_charges_are_unowned(result, room, hours)
+fn billing_problems(room: Room, matching: Matching) -> List<Problem> {
+  claim loose_charges_are_unowned(result, matching)
 
-  charges = billing.unreversed(room.charges)
-  pairing = billing.pair_up(room.due_stays(hours), charges)
-  var found = pairing.unbilled.map(stay => Problem.unbilled(stay.booking))
-  for pair in pairing.pairs {
+  var found = matching.unbilled.map(stay => Problem.unbilled(stay.booking))
+  for pair in matching.pairs {
     if not pair.comes_to_rate() { found.push(:wrong_rate(pair.stay.booking, pair.charge)) }
   }
 
-  allowed = pairing.allowed_extras(charges)
-  for charge in charges {
-    if pairing.is_settling(charge) { continue }
+  allowed = matching.allowed_extras()
+  for charge in matching.charges {
+    if matching.is_settling(charge) { continue }
     if charge.is_for_room() {
-      if not pairing.leftovers.has(charge) { continue }
-      is_repeat = billing.is_repeat(charge, charges, room, hours)
-      found.push(if is_repeat { :repeated(charge) } else { :stray(charge) })
-    } else if not room.may_be_occupied(charge.at)
-        and not pairing.goes_with_a_stay(charge, charges) {
+      if not matching.leftovers.has(charge) { continue }
+      found.push(if matching.is_repeat(charge) { :repeated(charge) } else { :stray(charge) })
+    } else if not matching.may_be_occupied(charge.at) and not matching.goes_with_a_stay(charge) {
       found.push(:stray(charge))
-    } else if not allowed.has(charge) and billing.is_repeat(charge, charges, room, hours) {
+    } else if not allowed.has(charge) and matching.is_repeat(charge) {
       found.push(:repeated(charge))
     }
   }
@@ -168,18 +167,17 @@ fn billing_problems(room: Room, hours: Hours) -> List<Problem> {
   if room.excused.is_empty() { return found }
   found.filter(problem => {
     :stray(extra) | :repeated(extra) = problem else return true
-    not (room.excused.has(problem) and pairing.is_beside_a_leftover(extra))
+    not (room.excused.has(problem) and matching.is_beside_a_leftover(extra))
   })
 }
 
 // The problems that the extras beside a leftover room charge don't have yet, and might once a stay
 // has gone. That charge's own mismatch covers them.
 pub fn covered_by_leftovers(room: Room, hours: Hours) -> List<Problem> {
-  charges = billing.unreversed(room.charges)
-  pairing = billing.pair_up(room.due_stays(hours), charges)
-  extras = charges.filter(charge => pairing.is_beside_a_leftover(charge))
+  matching = Matching(room, hours)
+  extras = matching.charges.filter(charge => matching.is_beside_a_leftover(charge))
   if extras.is_empty() { return [] }
-  found = billing_problems(room, hours)
+  found = billing_problems(room, matching)
   extras
     .filter(extra => not found.has(:stray(extra)))
     .flat_map(extra => [Problem.stray(extra), :repeated(extra)])

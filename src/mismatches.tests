@@ -140,8 +140,8 @@ fn goes_with(charge: Charge, pair: billing.Pair, standing: [Charge]) -> Bool {
 test "on a drawn night, each extra is judged by the windows, to the second" (night: drawn.Night) {
   for _, room in night.day().rooms {
     found = problems(room, today())
-    standing = billing.unreversed(room.charges)
-    pairs = billing.pair_up(room.due_stays(today()), standing).pairs
+    matching = Matching(room, today())
+    (standing, pairs) = (matching.charges, matching.pairs)
     for charge in standing.filter(charge => charge.item != "room" or charge.amount < 0) {
       is_stray = found.has(:stray(charge))
       is_repeated = found.has(:repeated(charge))

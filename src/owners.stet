@@ -2,18 +2,18 @@
 part of billing
 
 // It isn't a room charge, or a credit that settles one.
-pub spec fn Pairing.is_extra(self, charge: Charge) -> Bool {
+pub spec fn Matching.is_extra(self, charge: Charge) -> Bool {
   not charge.is_for_room() and every pair in @pairs { pair.credit != charge }
 }
 
 // How many room charges are within a minute of it, whether they're matched to a stay or not.
-spec fn Pairing.bills_near(self, extra: Charge) -> Int {
+spec fn Matching.bills_near(self, extra: Charge) -> Int {
   @pairs.count(pair => is_within_a_minute(extra, pair.charge))
     + @leftovers.count(leftover => is_within_a_minute(extra, leftover))
 }
 
-spec fn Pairing.credits_a_tax(self, charge: Charge, charges: [Charge]) -> Bool {
-  any pair in @pairs { is_tax_credit(charge, pair, charges) }
+spec fn Matching.credits_a_tax(self, charge: Charge) -> Bool {
+  any pair in @pairs { is_tax_credit(charge, pair, @charges) }
 }
 
 spec fn keeps_one(room_charge: Charge, item: Str, taken: [Charge], charges: [Charge]) -> Bool {
@@ -27,83 +27,65 @@ spec fn keeps_one(room_charge: Charge, item: Str, taken: [Charge], charges: [Cha
 
 // Each other bill that the extra is beside is left one of that item when these are taken away. A
 // leftover room charge may be the bill of a guest in another room.
-spec fn Pairing.leaves_others_one(
-  self,
-  extra: Charge,
-  stay: Stay,
-  taken: [Charge],
-  charges: [Charge],
-) -> Bool {
+spec fn Matching.leaves_others_one(self, extra: Charge, stay: Stay, taken: [Charge]) -> Bool {
   opaque
   (every pair in @pairs {
     if pair.stay != stay and is_within_a_minute(extra, pair.charge) {
-      keeps_one(pair.charge, extra.item, taken, charges)
+      keeps_one(pair.charge, extra.item, taken, @charges)
     }
   })
     and every leftover in @leftovers {
-      if is_within_a_minute(extra, leftover) { keeps_one(leftover, extra.item, taken, charges) }
+      if is_within_a_minute(extra, leftover) { keeps_one(leftover, extra.item, taken, @charges) }
     }
 }
 
 // It's the stay's room charge, the credit that settles that, or an extra that goes with the stay.
-pub spec fn Pairing.is_own(
-  self,
-  charge: Charge,
-  stay: Stay,
-  taken: [Charge],
-  charges: [Charge],
-) -> Bool {
+pub spec fn Matching.is_own(self, charge: Charge, stay: Stay, taken: [Charge]) -> Bool {
   any pair in @pairs {
     pair.stay == stay
       and (pair.charge == charge
         or pair.credit == charge
-        or is_tax_credit(charge, pair, charges)
+        or is_tax_credit(charge, pair, @charges)
         or (@is_extra(charge)
           and is_within_a_minute(charge, pair.charge)
-          and @leaves_others_one(charge, stay, taken, charges)))
+          and @leaves_others_one(charge, stay, taken)))
   }
 }
 
-pub proof fn taking_fewer_is_fair(
-  pairing: Pairing,
-  stay: Stay,
-  fewer: [Charge],
-  more: [Charge],
-  charges: [Charge],
-) {
+pub proof fn taking_fewer_is_fair(matching: Matching, stay: Stay, fewer: [Charge], more: [Charge]) {
   require every charge in fewer { more.has(charge) }
   claim every charge in fewer {
-    if pairing.is_own(charge, stay, more, charges) { pairing.is_own(charge, stay, fewer, charges) }
+    if matching.is_own(charge, stay, more) { matching.is_own(charge, stay, fewer) }
   }
 }
 
 // An extra from a time when nobody else had the room, which is beside no room charge.
-pub spec fn Pairing.is_purchase(self, charge: Charge, stay: Stay, stays: [Stay]) -> Bool {
+pub spec fn Matching.is_purchase(self, charge: Charge, stay: Stay) -> Bool {
   @is_extra(charge)
     and @bills_near(charge) == 0
     and stay.may_cover(charge.at)
-    and every other in stays {
+    and every other in @stays {
       other == stay or charge.at < other.from or charge.at > other.until
     }
 }
 
 // These are one stay's room charge, its credit, and every extra that's beside that charge alone.
-pub spec fn Pairing.is_whole_bill(self, taken: [Charge], stay: Stay, charges: [Charge]) -> Bool {
+pub spec fn Matching.is_whole_bill(self, taken: [Charge], stay: Stay) -> Bool {
   any pair in @pairs {
     pair.stay == stay
       and taken.has(pair.charge)
       and (if pair.credit is some(credit) { taken.has(credit) })
-      and every extra in charges {
-        if @is_beside_only(extra, pair, charges) { taken.has(extra) }
+      and every extra in @charges {
+        if @is_beside_only(extra, pair) { taken.has(extra) }
       }
   }
 }
 
 // It's an extra that's beside this stay's room charge and no other. A tax credit doesn't count, as
 // it may be another stay's.
-spec fn Pairing.is_beside_only(self, extra: Charge, pair: Pair, charges: [Charge]) -> Bool {
+spec fn Matching.is_beside_only(self, extra: Charge, pair: Pair) -> Bool {
   @is_extra(extra)
-    and not @credits_a_tax(extra, charges)
+    and not @credits_a_tax(extra)
     and @bills_near(extra) == 1
     and is_within_a_minute(extra, pair.charge)
 }
@@ -121,45 +103,42 @@ pub data Folio {
   extras: List<Charge>,
 }
 
-pub fn Pairing.folio(self, stay: Stay, stays: [Stay], charges: [Charge]) -> Folio {
-  proved require every pair in @pairs { pair.charge.is_for_room() }
+pub fn Matching.folio(self, stay: Stay) -> Folio {
   claim every charge in result.for_room + result.share {
-    @is_own(charge, stay, result.for_room + result.extras, charges)
+    @is_own(charge, stay, result.for_room + result.extras)
   }
 
   claim every charge in result.share { result.extras.has(charge) }
-  claim every charge in result.extras {
-    result.share.has(charge) or @is_purchase(charge, stay, stays)
-  }
+  claim every charge in result.extras { result.share.has(charge) or @is_purchase(charge, stay) }
 
   claim if result.for_room.is_empty() {
     result.share.is_empty()
   } else {
-    @is_whole_bill(result.for_room + result.share, stay, charges)
+    @is_whole_bill(result.for_room + result.share, stay)
   }
 
   own = @pairs.first_where(pair => pair.stay == stay)
-  dealt = @dealt_to(stay, charges)
-  credited = @tax_credits_on(dealt, stay, charges)
-  bought = @purchases(stay, stays, charges)
-  share = charges.filter(charge => dealt.has(charge) or credited.has(charge))
+  dealt = @dealt_to(stay)
+  credited = @tax_credits_on(dealt, stay)
+  bought = @purchases(stay)
+  share = @charges.filter(charge => dealt.has(charge) or credited.has(charge))
   folio = Folio {
     for_room: own?.charges() else [],
     tied: tied_together(share, credited, stay, @bills()),
-    extras: charges.filter(charge => share.has(charge) or bought.has(charge)),
+    extras: @charges.filter(charge => share.has(charge) or bought.has(charge)),
     share,
   }
 
-  proof a_share_leaves_others_one(self, stay, folio.for_room + folio.extras, charges)
+  proof a_share_leaves_others_one(self, stay, folio.for_room + folio.extras)
   prove every charge in folio.share {
-    charges.has(charge) and (dealt.has(charge) or credited.has(charge))
+    @charges.has(charge) and (dealt.has(charge) or credited.has(charge))
   }
 
   folio
 }
 
 // The stay's share of the extras that are beside its room charge.
-fn Pairing.dealt_to(self, stay: Stay, charges: [Charge]) -> List<Charge> {
+fn Matching.dealt_to(self, stay: Stay) -> List<Charge> {
   claim every extra in result {
     @is_extra(extra)
       and any pair in @pairs { pair.stay == stay and is_within_a_minute(extra, pair.charge) }
@@ -167,14 +146,15 @@ fn Pairing.dealt_to(self, stay: Stay, charges: [Charge]) -> List<Charge> {
 
   claim result.is_empty() or @pairs.any(pair => pair.stay == stay)
   claim every pair in @pairs {
-    every extra in charges {
-      if pair.stay == stay and @is_beside_only(extra, pair, charges) { result.has(extra) }
+    every extra in @charges {
+      if pair.stay == stay and @is_beside_only(extra, pair) { result.has(extra) }
     }
   }
 
   bills = @bills()
-  owners = @owners(charges, bills)
-  dealt = charges.filter(charge => owners.get(charge) is some(owner) and owner.payer == :stay(stay))
+  owners = @owners(bills)
+  dealt =
+    @charges.filter(charge => owners.get(charge) is some(owner) and owner.payer == :stay(stay))
   prove every extra in dealt {
     owners.get(extra) is some(owner)
       and owner.payer == :stay(stay)
@@ -186,50 +166,43 @@ fn Pairing.dealt_to(self, stay: Stay, charges: [Charge]) -> List<Charge> {
 }
 
 // A stay can take its share, along with whatever isn't dealt among the room's bills.
-proof fn a_share_leaves_others_one(
-  pairing: Pairing,
-  stay: Stay,
-  taken: [Charge],
-  charges: [Charge],
-) {
+proof fn a_share_leaves_others_one(matching: Matching, stay: Stay, taken: [Charge]) {
   require every charge in taken {
-    pairing.dealt_to(stay, charges).has(charge)
-      or not pairing.is_extra(charge)
-      or pairing.credits_a_tax(charge, charges)
-      or pairing.bills_near(charge) == 0
+    matching.dealt_to(stay).has(charge)
+      or not matching.is_extra(charge)
+      or matching.credits_a_tax(charge)
+      or matching.bills_near(charge) == 0
   }
 
-  claim every extra in pairing.dealt_to(stay, charges) {
-    pairing.leaves_others_one(extra, stay, taken, charges)
-  }
+  claim every extra in matching.dealt_to(stay) { matching.leaves_others_one(extra, stay, taken) }
 
-  owners = pairing.owners(charges, pairing.bills())
+  owners = matching.owners(matching.bills())
   prove every kept: Charge {
     if owners.get(kept) is some(owner) and owner.payer != :stay(stay) {
-      charges.has(kept) and not kept.is_for_room() and not taken.has(kept)
+      matching.charges.has(kept) and not kept.is_for_room() and not taken.has(kept)
     }
   }
 
-  prove every bill in pairing.bills() {
+  prove every bill in matching.bills() {
     every item: Text {
       if bill.payer != :stay(stay) and owns_one(owners, bill, item) {
-        keeps_one(bill.charge, item, taken, charges)
+        keeps_one(bill.charge, item, taken, matching.charges)
       }
     }
   }
 }
 
 // The extras from a stay's time in the room that are on no bill.
-fn Pairing.purchases(self, stay: Stay, stays: [Stay], charges: [Charge]) -> List<Charge> {
-  claim every charge in result { @is_purchase(charge, stay, stays) }
+fn Matching.purchases(self, stay: Stay) -> List<Charge> {
+  claim every charge in result { @is_purchase(charge, stay) }
 
-  charges.filter(charge => {
+  @charges.filter(charge => {
     not charge.is_for_room()
       and not @is_settling(charge)
-      and not @goes_with_a_stay(charge, charges)
+      and not @goes_with_a_stay(charge)
       and not @is_beside_a_leftover(charge)
       and stay.may_cover(charge.at)
-      and not stays.any(other => other != stay and other.covers(charge.at))
+      and not @stays.any(other => other != stay and other.covers(charge.at))
   })
 }
 
@@ -247,7 +220,7 @@ type Payer = stay(Stay) | leftover
 
 fn Pair.bill(self) -> Bill { Bill { charge: @charge, payer: :stay(@stay) } }
 
-fn Pairing.bills(self) -> List<Bill> {
+fn Matching.bills(self) -> List<Bill> {
   claim every pair in @pairs { result.has(pair.bill()) }
   claim every charge in @leftovers { result.has(Bill { charge, payer: :leftover }) }
   claim every bill in result {
@@ -298,24 +271,24 @@ spec fn is_fair_deal(owners: Map<Charge, Bill>, bills: [Bill]) -> Bool {
 
 // Whose each extra is, so that it can be moved or voided with that bill's room charge. One that's
 // beside several is left out, unless they have one each, and so is a tax credit.
-fn Pairing.owners(self, charges: [Charge], bills: [Bill]) -> Map<Charge, Bill> {
+fn Matching.owners(self, bills: [Bill]) -> Map<Charge, Bill> {
   claim is_fair_deal(result, bills)
   claim every extra: Charge {
     if result.has(extra) {
-      charges.has(extra) and @is_extra(extra) and not @credits_a_tax(extra, charges)
+      @charges.has(extra) and @is_extra(extra) and not @credits_a_tax(extra)
     }
   }
 
-  claim every extra in charges {
-    if @is_extra(extra) and not @credits_a_tax(extra, charges) and is_beside_one(extra, bills) {
+  claim every extra in @charges {
+    if @is_extra(extra) and not @credits_a_tax(extra) and is_beside_one(extra, bills) {
       result.has(extra)
     }
   }
 
-  batch = charges.filter(charge => {
+  batch = @charges.filter(charge => {
     not charge.is_for_room()
       and not @is_settling(charge)
-      and not @has_tax_credit(charge, charges)
+      and not @is_a_tax_credit(charge)
       and bills.any(bill => is_beside(charge, bill.charge))
   })
 

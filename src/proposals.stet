@@ -2,7 +2,7 @@
 // it's offered.
 import ./adjustments
 import ./answers { Answer }
-import ./billing
+import ./billing { Matching }
 import ./clock { Hours }
 import ./corrections { Correction, Fix }
 import ./mismatches { Problem }
@@ -32,16 +32,22 @@ pub fn Proposal.answer(self) -> Answer? {
 // A room with its problems, which are worked out once for all the rooms that it's compared with.
 pub type Findings {
   pub readonly number: RoomNumber,
-  pub readonly room: Room,
+  pub readonly room: read Room,
   pub readonly hours: Hours,
+  pub readonly matching: Matching,
   pub readonly problems: List<Problem>,
 }
-  claim mismatches.loose_charges_are_unowned(@problems, @room, @hours)
+  claim identical(@matching, Matching(@room, @hours))
+  claim mismatches.loose_charges_are_unowned(@problems, @matching)
   claim @problems == mismatches.problems(@room, @hours)
 
 pub fn Findings.new(day: Day, number: Str) -> Findings {
+  from day
+
   room = day.room(number)
-  Findings { number, room, hours: day.hours, problems: mismatches.problems(room, day.hours) }
+  matching = Matching(room, day.hours)
+  problems = mismatches.problems_given(room, matching)
+  Findings { number, room, hours: day.hours, matching, problems }
 }
 
 data Guess { cause: Cause, corrections: List<Correction> }
@@ -49,9 +55,10 @@ data Guess { cause: Cause, corrections: List<Correction> }
 // A double entry voids only a duplicate, a fix that moves a charge only moves things, and a stay
 // takes only its own charges with it.
 pub spec fn is_fair(cause: Cause, made: [Correction], room: Room, hours: Hours) -> Bool {
-  takes_no_others(cause, made, room, hours)
+  matching = Matching(room, hours)
+  takes_no_others(cause, made, matching)
     and if cause is :entered_twice(charge) {
-      voids_only_repeats(charge, made, room, hours)
+      voids_only_repeats(charge, made, matching)
     } else if cause is :billed_after_checkout(booking, charge) {
       was_vacated(booking, charge, room, hours) and voids_only_its_batch(charge, made)
     } else {
@@ -61,18 +68,13 @@ pub spec fn is_fair(cause: Cause, made: [Correction], room: Room, hours: Hours) 
 
 // They void one duplicate and no more, but for a room charge's extras that were repeated with
 // it.
-pub spec fn voids_only_repeats(
-  charge: Charge,
-  made: [Correction],
-  room: Room,
-  hours: Hours,
-) -> Bool {
+pub spec fn voids_only_repeats(charge: Charge, made: [Correction], matching: Matching) -> Bool {
   made.first() == :void_charge(charge)
-    and mismatches.is_duplicate(charge, room, hours)
+    and mismatches.is_duplicate(charge, matching)
     and every correction in made[1..] {
       charge.is_for_room()
         and correction is :void_charge(extra)
-        and billing.is_repeated_with(extra, charge, taken_by(made[1..]), room, hours)
+        and matching.is_repeated_with(extra, charge, taken_by(made[1..]))
     }
 }
 
@@ -132,43 +134,36 @@ pub spec fn taken_by(made: [Correction]) -> [Charge] {
 
 // Whatever the corrections void or move belongs to the stay that the cause names, or else is no
 // stay's. A stay's bill is voided only if it no longer owes.
-pub spec fn takes_no_others(cause: Cause, made: [Correction], room: Room, hours: Hours) -> Bool {
+pub spec fn takes_no_others(cause: Cause, made: [Correction], matching: Matching) -> Bool {
   taken = taken_by(made)
   match cause {
-    :no_show(booking) | :left_early(booking) => voids_only_its_bill(booking, made, room, hours)
+    :no_show(booking) | :left_early(booking) => voids_only_its_bill(booking, made, matching)
     :room_move(booking) | :swapped_booking(booking) => made.first() is some(:move_stay(stay, _))
       and stay.booking == booking
-      and may_move_with(taken, stay, room, hours)
+      and may_move_with(taken, stay, matching)
     :entered_twice(_) | :wrong_room(_) | :billed_after_checkout(_, _) =>
-      are_no_stays(taken, room, hours)
+      are_no_stays(taken, matching)
     :never_posted(_) | :wrong_amount(_, _) | :swapped_report(_) | :stayed_on(_) => taken.is_empty()
     :answered(answer) => match answer.action {
-      :departure(stay, _) => voids_only_its_bill(stay.booking, made, room, hours)
-      :void => are_no_stays(taken, room, hours)
+      :departure(stay, _) => voids_only_its_bill(stay.booking, made, matching)
+      :void => are_no_stays(taken, matching)
       :walk_in(_) | :strike | :confirm => taken.is_empty()
     }
   }
 }
 
-pub spec fn voids_only_its_bill(
-  booking: Booking,
-  made: [Correction],
-  room: Room,
-  hours: Hours,
-) -> Bool {
+pub spec fn voids_only_its_bill(booking: Booking, made: [Correction], matching: Matching) -> Bool {
   taken = taken_by(made)
   made.first() is some(:cancel_stay(stay) | :change_departure(stay, _))
     and stay.booking == booking
     and (taken.is_empty()
-      or (is_just_its_bill(taken, stay, room, hours) and not still_owes(made[0], hours)))
+      or (is_just_its_bill(taken, stay, matching) and not still_owes(made[0], matching.hours)))
 }
 
 // None is a stay's room charge or credit, and a room charge among them costs no stay its tax.
-spec fn are_no_stays(taken: [Charge], room: Room, hours: Hours) -> Bool {
-  (every charge in taken { mismatches.is_unmatched(charge, room, hours) })
-    and if taken.any(charge => charge.is_for_room()) {
-      billing.leaves_stays_theirs(taken, room, hours)
-    }
+spec fn are_no_stays(taken: [Charge], matching: Matching) -> Bool {
+  (every charge in taken { mismatches.is_unmatched(charge, matching) })
+    and if taken.any(charge => charge.is_for_room()) { matching.leaves_stays_theirs(taken) }
 }
 
 spec fn still_owes(made: Correction, hours: Hours) -> Bool {
@@ -176,35 +171,23 @@ spec fn still_owes(made: Correction, hours: Hours) -> Bool {
 }
 
 // These are the stay's whole bill, and nothing else.
-spec fn is_just_its_bill(taken: [Charge], stay: Stay, room: Room, hours: Hours) -> Bool {
+spec fn is_just_its_bill(taken: [Charge], stay: Stay, matching: Matching) -> Bool {
   opaque
-  charges = billing.unreversed(room.charges)
-  pairing = billing.pair_up(room.due_stays(hours), charges)
-  pairing.is_whole_bill(taken, stay, charges)
-    and every charge in taken { pairing.is_own(charge, stay, taken, charges) }
+  matching.is_whole_bill(taken, stay)
+    and every charge in taken { matching.is_own(charge, stay, taken) }
 }
 
-pub proof fn a_bill_has_no_order(
-  bill: [Charge],
-  taken: [Charge],
-  stay: Stay,
-  room: Room,
-  hours: Hours,
-) {
+pub proof fn a_bill_has_no_order(bill: [Charge], taken: [Charge], stay: Stay, matching: Matching) {
   require every charge: Charge { taken.has(charge) == bill.has(charge) }
-  claim if is_just_its_bill(bill, stay, room, hours) { is_just_its_bill(taken, stay, room, hours) }
+  claim if is_just_its_bill(bill, stay, matching) { is_just_its_bill(taken, stay, matching) }
 
-  charges = billing.unreversed(room.charges)
-  pairing = billing.pair_up(room.due_stays(hours), charges)
-  billing.taking_fewer_is_fair(pairing, stay, taken, bill, charges)
+  billing.taking_fewer_is_fair(matching, stay, taken, bill)
 }
 
-spec fn may_move_with(taken: [Charge], stay: Stay, room: Room, hours: Hours) -> Bool {
+spec fn may_move_with(taken: [Charge], stay: Stay, matching: Matching) -> Bool {
   opaque
-  charges = billing.unreversed(room.charges)
-  pairing = billing.pair_up(room.due_stays(hours), charges)
   every charge in taken {
-    pairing.is_own(charge, stay, taken, charges) or pairing.is_purchase(charge, stay, room.stays)
+    matching.is_own(charge, stay, taken) or matching.is_purchase(charge, stay)
   }
 }
 
@@ -277,24 +260,19 @@ fn without_doubtful(guesses: [Guess], findings: Findings) -> List<Guess> {
     guesses.has(kept) and bills_no_refunded_night(kept.corrections, findings.room)
   }
 
-  (room, hours) = (findings.room, findings.hours)
-  charges = billing.unreversed(room.charges)
-  pairing = billing.pair_up(room.due_stays(hours), charges)
-  stays = room.stays.count(stay => stay.is_due(hours))
+  matching = findings.matching
   vacancies = findings.vacancies_before_a_walk_in()
   guesses.filter(guess => {
-    may_be_anothers =
-      guess.cause is :entered_twice(extra) and pairing.is_one_per_stay(extra, charges, stays)
+    may_be_anothers = guess.cause is :entered_twice(extra) and matching.is_one_per_stay(extra)
     may_be_a_walk_ins = guess.cause is :entered_twice(_)
       and not vacancies.is_empty()
       and guess.corrections.any(
-        each => each is :void_charge(charge)
-          and pairing.repeats_across(charge, vacancies, charges, room.stays)
+        each => each is :void_charge(charge) and matching.repeats_across(charge, vacancies)
       )
     not may_be_anothers
       and not may_be_a_walk_ins
-      and not bills_a_refunded_night(guess.corrections, room)
-      and not adjustments.interfere(guess.corrections, charges, pairing)
+      and not bills_a_refunded_night(guess.corrections, findings.room)
+      and not adjustments.interfere(guess.corrections, matching)
   })
 }
 
@@ -343,10 +321,13 @@ pub fn Findings.time_to_post(self, booking: Booking, begins: Moment, stays: [Sta
     @room.stays.filter(stay => stay.may_cover(at) and @room.confirmed.has(:unbilled(stay.booking)))
   usual = free.map(stay => stay.latest_departure() + 1m).max() else at
   changes = Set.of(stays.flat_map(stay => [stay.from, stay.until + 1m])).keys()
-  due = Room { stays }.due_stays(@hours)
   ([usual] + changes.filter(time => time > at).sorted()).first_where(time => {
-    charges = billing.unreversed(copy @room.charges + [corrections.posted_for(booking, time)])
-    billing.pair_up(due, charges).pairs.any(pair => pair.stay.booking == booking)
+    billed = Room {
+      stays: copy stays,
+      charges: copy @room.charges + [corrections.posted_for(booking, time)],
+    }
+
+    billing.times_billed(booking, billed, @hours) > 0
   }) else usual
 }
 
@@ -354,14 +335,12 @@ fn double_entry(findings: Findings, charge: Charge) -> Guess {
   claim if findings.problems.has(:repeated(charge)) { are_fair([result], findings) }
 
   extras: List<Charge> = if charge.is_for_room() {
-    billing.voided_along(charge, findings.room, findings.hours)
+    findings.matching.voided_along(charge)
   } else {
     []
   }
 
-  prove if charge.is_for_room() {
-    billing.leaves_stays_theirs([charge] + extras, findings.room, findings.hours)
-  }
+  prove if charge.is_for_room() { findings.matching.leaves_stays_theirs([charge] + extras) }
 
   Guess { cause: :entered_twice(charge), corrections: voided_with(charge, extras) }
 }
@@ -398,23 +377,23 @@ fn swapped_charges(source: Findings) -> List<Guess> {
 
 // The charge, and whatever it takes along if it was posted to the wrong room.
 pub fn Findings.with_extras(self, charge: Charge) -> List<Charge> {
-  claim if mismatches.is_unmatched(charge, @room, @hours) { are_no_stays(result, @room, @hours) }
+  claim if mismatches.is_unmatched(charge, @matching) { are_no_stays(result, @matching) }
 
   if not charge.is_for_room() { return [charge] }
-  extras = billing.moved_along([charge], @room, @hours)
-  moved = billing.unreversed(@room.charges).filter(other => other == charge or extras.has(other))
-  proof billing.taking_more_leaves_theirs(extras, moved, @room, @hours)
+  extras = @matching.moved_along([charge])
+  moved = @matching.charges.filter(other => other == charge or extras.has(other))
+  proof billing.taking_more_leaves_theirs(@matching, extras, moved)
   moved
 }
 
 // A repeated extra only joins the others if it could be the tax of a room charge among them.
 fn Findings.mistyped_together(self, loose: [Charge]) -> List<Charge> {
-  proved require every charge in loose { mismatches.is_unmatched(charge, @room, @hours) }
-  claim are_no_stays(result, @room, @hours)
+  proved require every charge in loose { mismatches.is_unmatched(charge, @matching) }
+  claim are_no_stays(result, @matching)
 
   leftovers = loose.filter(charge => charge.is_for_room())
-  extras = billing.moved_along(leftovers, @room, @hours)
-  charges = billing.unreversed(@room.charges)
+  extras = @matching.moved_along(leftovers)
+  charges = @matching.charges
   moved = charges.filter(charge => {
     if leftovers.has(charge) or extras.has(charge) or @problems.has(:stray(charge)) { return true }
     not leftovers.is_empty()
@@ -423,11 +402,7 @@ fn Findings.mistyped_together(self, loose: [Charge]) -> List<Charge> {
       and not charges.any(other => other.is_for_room() and billing.is_beside(charge, other))
   })
 
-  prove every pair in billing.pair_up(@room.due_stays(@hours), charges).pairs {
-    charges.has(pair.charge) and pair.charge.is_for_room()
-  }
-
-  proof billing.taking_more_leaves_theirs(extras, moved, @room, @hours)
+  proof billing.taking_more_leaves_theirs(@matching, extras, moved)
   moved
 }
 
@@ -599,16 +574,14 @@ fn billed_after_checkout(
   claim result.cause == :billed_after_checkout(booking, charge)
   claim voids_only_its_batch(charge, result.corrections)
   claim if findings.problems.has(:stray(charge)) and charge.is_for_room() {
-    are_no_stays(taken_by(result.corrections), findings.room, findings.hours)
+    are_no_stays(taken_by(result.corrections), findings.matching)
   }
 
-  var extras = billing.batched_with(charge, misposted, findings.room, findings.hours)
+  var extras = findings.matching.batched_with(charge, misposted)
 
   // A new export may have its rows in another order, which mustn't make the corrections differ.
   extras.sort_by(extra => (extra.at, extra.id[..]))
-  prove if charge.is_for_room() {
-    billing.leaves_stays_theirs([charge] + extras, findings.room, findings.hours)
-  }
+  prove if charge.is_for_room() { findings.matching.leaves_stays_theirs([charge] + extras) }
 
   Guess { cause: :billed_after_checkout(booking, charge), corrections: voided_with(charge, extras) }
 }
@@ -669,24 +642,22 @@ fn Findings.signs_of_a_guest(self) -> List<Moment> {
 pub fn Findings.folio(self, stay: Stay) -> billing.Folio {
   claim every taken: List<Charge> {
     if taken.all(charge => result.for_room.has(charge) or result.extras.has(charge)) {
-      may_move_with(taken, stay, @room, @hours)
+      may_move_with(taken, stay, @matching)
     }
   }
 
   claim (result.for_room + result.share).is_empty()
-    or is_just_its_bill(result.for_room + result.share, stay, @room, @hours)
+    or is_just_its_bill(result.for_room + result.share, stay, @matching)
 
-  charges = billing.unreversed(@room.charges)
-  pairing = billing.pair_up(@room.due_stays(@hours), charges)
-  folio = pairing.folio(stay, @room.stays, charges)
+  folio = @matching.folio(stay)
   spec (bill, everything) = (folio.for_room + folio.share, folio.for_room + folio.extras)
   prove every taken: List<Charge> {
-    if taken.all(charge => everything.has(charge)) { may_move_with(taken, stay, @room, @hours) }
+    if taken.all(charge => everything.has(charge)) { may_move_with(taken, stay, @matching) }
   } by {
-    billing.taking_fewer_is_fair(pairing, stay, taken, everything, charges)
+    billing.taking_fewer_is_fair(@matching, stay, taken, everything)
   }
 
-  proof billing.taking_fewer_is_fair(pairing, stay, bill, everything, charges)
+  proof billing.taking_fewer_is_fair(@matching, stay, bill, everything)
   folio
 }
 

@@ -124,8 +124,6 @@ pub fn Room.due_stays(self, hours: Hours) -> List<Stay> {
   @stays.filter(stay => stay.is_due(hours) and stay.booking.rate > 0)
 }
 
-pub fn Room.may_be_occupied(self, at: Moment) -> Bool { @stays.any(stay => stay.may_cover(at)) }
-
 pub spec fn Room.cents(self) -> Int { @charges.sum(charge => charge.amount.units) }
 
 pub fn Day.room(self, number: Str) -> read Room {

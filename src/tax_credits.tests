@@ -1,11 +1,11 @@
 // Whose a credited tax is.
 import server/scenarios
-import ./billing
+import ./billing { Matching }
 import ./mismatches { Problem }
 import ./records { Amount, Charge, Room }
 import ./testing/fixtures {
   bill, credit, credited_bill, cy, day_of, di, extra, ito, prices, problems_of, room_charge, roy,
-  stay, tax,
+  stay, tax, today,
 }
 import ./testing/missing_guest { true_endings, without_bo }
 import ./testing/offering { after, offers }
@@ -34,7 +34,8 @@ test "three stays that are credited a minute apart each have their own tax credi
     charges += [credit("K{id}", 20, "02:1{id}"), tax("J{id}", -2, "02:1{id}")]
   }
 
-  share = billing.pair_up(stays, charges).folio(stays[each(0..3)], stays, charges).share
+  room = Room { stays, charges }
+  share = Matching(room, today()).folio(stays[each(0..3)]).share
   expect prices(share) == [("tax", -2), ("tax", 11.90)]
 }
 
