@@ -6,8 +6,10 @@ import ./clock
 import ./confirmations
 import ./corrections { Correction, Fix }
 import ./explanations { Explanation }
+import ./fairness
+import ./findings { Findings }
 import ./mismatches { Mismatch, Problem }
-import ./proposals { Findings, Proposal }
+import ./proposals { Proposal }
 import ./records { Amount, Booking, Charge, Day, Room, Stay, StayKind }
 
 pub table Kind | key: Char | title: Str {
@@ -82,8 +84,8 @@ pub fn judge(day: Day, answer: Answer) -> Verdict {
     Proposal { cause, fix } = shown.proposal
     fix.from == answer.mismatch.room
       and day.rooms.get(fix.from) is some(room)
-      and proposals.takes_no_others(cause, fix.corrections, Matching(room, day.hours))
-      and proposals.bills_no_refunded_night(fix.corrections, room)
+      and fairness.takes_no_others(cause, fix.corrections, Matching(room, day.hours))
+      and fairness.bills_no_refunded_night(fix.corrections, room)
   }
 
   claim if result is :allowed(shown) { shown.posts_for_no_other() }
@@ -129,7 +131,7 @@ pub fn recheck(day: Day, answer: Answer, fix: Fix) -> Explanation? {
 
 fn corrections_for(answer: Answer, findings: Findings, day: Day) -> List<Correction> {
   claim if findings.problems.has(answer.mismatch.problem) {
-    proposals.takes_no_others(:answered(answer), result, findings.matching)
+    fairness.takes_no_others(:answered(answer), result, findings.matching)
   }
 
   problem = answer.mismatch.problem
@@ -154,7 +156,7 @@ fn corrections_for(answer: Answer, findings: Findings, day: Day) -> List<Correct
 }
 
 fn departure(stay: Stay, at: Moment, findings: Findings) -> List<Correction> {
-  claim proposals.voids_only_its_bill(stay.booking, result, findings.matching)
+  claim fairness.voids_only_its_bill(stay.booking, result, findings.matching)
 
   changed = Stay { ..stay, until: at }
   billed = if changed.is_due(findings.hours) {
@@ -164,8 +166,8 @@ fn departure(stay: Stay, at: Moment, findings: Findings) -> List<Correction> {
     folio = findings.folio(stay)
     bill = folio.for_room + folio.share
     voids = voiding(bill)
-    spec taken = proposals.taken_by([Correction.change_departure(stay, at)] + voids)
-    proof proposals.a_bill_has_no_order(bill, taken, stay, findings.matching)
+    spec taken = fairness.taken_by([Correction.change_departure(stay, at)] + voids)
+    proof fairness.a_bill_has_no_order(bill, taken, stay, findings.matching)
     voids
   }
 
@@ -202,9 +204,7 @@ fn posting(stay: Stay, stays: [Stay], findings: Findings) -> List<Correction> {
 // The room charge comes first. A new export may have its rows in another order, which mustn't make
 // the corrections differ.
 fn voiding(charges: [Charge]) -> List<Correction> {
-  claim every charge: Charge {
-    proposals.taken_by(result).has(charge) == charges.has(charge)
-  }
+  claim every charge: Charge { fairness.taken_by(result).has(charge) == charges.has(charge) }
 
   in_order = charges.sorted_by(charge => (not charge.is_for_room(), charge.id[..]))
   in_order.map(charge => Correction.void_charge(charge))

@@ -2,8 +2,10 @@
 import ./billing { Matching }
 import ./confirmations
 import ./corrections { Fix }
+import ./fairness
+import ./findings { Findings }
 import ./mismatches { Mismatch, Problem }
-import ./proposals { Cause, Findings, Proposal }
+import ./proposals { Cause, Proposal }
 import ./records { Day }
 
 pub data Explanation { proposal: Proposal, clears: List<Mismatch> }
@@ -57,7 +59,7 @@ pub fn offer(day: Day, mismatch: Mismatch) -> List<Explanation> {
     fix = offered.proposal.fix
     if offered.proposal.cause is :entered_twice(charge) {
       day.rooms.get(fix.from) is some(room)
-        and proposals.voids_only_repeats(charge, fix.corrections, Matching(room, day.hours))
+        and fairness.voids_only_repeats(charge, fix.corrections, Matching(room, day.hours))
     }
   }
 
@@ -67,8 +69,8 @@ pub fn offer(day: Day, mismatch: Mismatch) -> List<Explanation> {
     fix = offered.proposal.fix
     if offered.proposal.cause is :billed_after_checkout(booking, charge) {
       day.rooms.get(fix.from) is some(room)
-        and proposals.was_vacated(booking, charge, room, day.hours)
-        and proposals.voids_only_its_batch(charge, fix.corrections)
+        and fairness.was_vacated(booking, charge, room, day.hours)
+        and fairness.voids_only_its_batch(charge, fix.corrections)
         and corrections.apply(day, fix) is some(fixed)
         and fixed.cents() == day.cents() + fix.cents()
     }
@@ -78,14 +80,14 @@ pub fn offer(day: Day, mismatch: Mismatch) -> List<Explanation> {
   claim every offered in result {
     Proposal { cause, fix } = offered.proposal
     day.rooms.get(fix.from) is some(room)
-      and proposals.takes_no_others(cause, fix.corrections, Matching(room, day.hours))
+      and fairness.takes_no_others(cause, fix.corrections, Matching(room, day.hours))
   }
 
   // A night that billing has refunded isn't charged again.
   claim every offered in result {
     fix = offered.proposal.fix
     day.rooms.get(fix.from) is some(room)
-      and proposals.bills_no_refunded_night(fix.corrections, room)
+      and fairness.bills_no_refunded_night(fix.corrections, room)
   }
 
   // An explanation that moves a charge doesn't change the day's total by a cent.
@@ -127,8 +129,8 @@ pub fn recheck(day: Day, proposal: Proposal) -> Explanation? {
 
 spec fn is_fair(proposal: Proposal, day: Day) -> Bool {
   day.rooms.get(proposal.fix.from) is some(room)
-    and proposals.is_fair(proposal.cause, proposal.fix.corrections, room, day.hours)
-    and proposals.bills_no_refunded_night(proposal.fix.corrections, room)
+    and fairness.is_fair(proposal.cause, proposal.fix.corrections, room, day.hours)
+    and fairness.bills_no_refunded_night(proposal.fix.corrections, room)
 }
 
 proof fn a_fair_move_costs_nothing(offered: Explanation, day: Day) {

@@ -5,6 +5,8 @@ import ./answers { Answer }
 import ./billing { Matching }
 import ./clock { Hours }
 import ./corrections { Correction, Fix }
+import ./fairness
+import ./findings { Findings }
 import ./mismatches { Problem }
 import ./records { Booking, Charge, Day, Report, Room, RoomNumber, Stay }
 
@@ -29,171 +31,11 @@ pub fn Proposal.answer(self) -> Answer? {
   if @cause is :answered(answer) { answer } else { none }
 }
 
-// A room with its problems, which are worked out once for all the rooms that it's compared with.
-pub type Findings {
-  pub readonly number: RoomNumber,
-  pub readonly room: read Room,
-  pub readonly hours: Hours,
-  pub readonly matching: Matching,
-  pub readonly problems: List<Problem>,
-}
-  claim identical(@matching, Matching(@room, @hours))
-  claim mismatches.loose_charges_are_unowned(@problems, @matching)
-  claim @problems == mismatches.problems(@room, @hours)
-
-pub fn Findings.new(day: Day, number: Str) -> Findings {
-  from day
-
-  room = day.room(number)
-  matching = Matching(room, day.hours)
-  problems = mismatches.problems_given(room, matching)
-  Findings { number, room, hours: day.hours, matching, problems }
-}
-
 data Guess { cause: Cause, corrections: List<Correction> }
-
-// A double entry voids only a duplicate, a fix that moves a charge only moves things, and a stay
-// takes only its own charges with it.
-pub spec fn is_fair(cause: Cause, made: [Correction], room: Room, hours: Hours) -> Bool {
-  matching = Matching(room, hours)
-  takes_no_others(cause, made, matching)
-    and if cause is :entered_twice(charge) {
-      voids_only_repeats(charge, made, matching)
-    } else if cause is :billed_after_checkout(booking, charge) {
-      was_vacated(booking, charge, room, hours) and voids_only_its_batch(charge, made)
-    } else {
-      corrections.only_moves(made) or every correction in made { correction is not :move_charge(_) }
-    }
-}
-
-// They void one duplicate and no more, but for a room charge's extras that were repeated with
-// it.
-pub spec fn voids_only_repeats(charge: Charge, made: [Correction], matching: Matching) -> Bool {
-  made.first() == :void_charge(charge)
-    and mismatches.is_duplicate(charge, matching)
-    and every correction in made[1..] {
-      charge.is_for_room()
-        and correction is :void_charge(extra)
-        and matching.is_repeated_with(extra, charge, taken_by(made[1..]))
-    }
-}
-
-// The room charge is at the rate of a guest who left today, housekeeping found the room empty
-// between the two, and nobody unbooked has been seen there.
-pub spec fn was_vacated(booking: Booking, charge: Charge, room: Room, hours: Hours) -> Bool {
-  opaque
-  problems = mismatches.problems(room, hours)
-  charge.is_for_room()
-    and charge.amount == booking.rate
-    and problems.has(:stray(charge))
-    and (every problem in problems { problem is not :no_booking(_) })
-    and any stay in room.stays {
-      stay.booking == booking
-        and not stay.has_moved_on
-        and hours.start <= stay.until < hours.start + 24h
-        and any report in room.reports {
-          report.state is :empty and stay.until <= report.at and report.at <= charge.at
-        }
-    }
-}
-
-// They void the room charge and extras within a minute of it, and do nothing else.
-pub spec fn voids_only_its_batch(charge: Charge, made: [Correction]) -> Bool {
-  opaque
-  made.first() == :void_charge(charge) and every correction in made[1..] {
-    correction is :void_charge(extra)
-      and not extra.is_for_room()
-      and billing.is_within_a_minute(extra, charge)
-  }
-}
-
-// None of them makes a charge of an amount that billing has refunded for this room.
-pub spec fn bills_no_refunded_night(made: [Correction], room: Room) -> Bool {
-  every correction in made {
-    match correction {
-      :post_charge(booking, _) => not billing.has_refunded_night(room.charges, booking.rate)
-      :change_amount(_, amount) => not billing.has_refunded_night(room.charges, amount)
-      :move_charge(_)
-        | :move_report(_)
-        | :move_stay(_, _)
-        | :change_departure(_, _)
-        | :cancel_stay(_)
-        | :void_charge(_)
-        | :strike_report(_)
-        | :add_stay(_) => true
-    }
-  }
-}
-
-// The charges that are voided or moved out of the room.
-pub spec fn taken_by(made: [Correction]) -> [Charge] {
-  made.flat_map(correction => {
-    if correction is :void_charge(charge) | :move_charge(charge) { [charge] } else { [] }
-  })
-}
-
-// Whatever the corrections void or move belongs to the stay that the cause names, or else is no
-// stay's. A stay's bill is voided only if it no longer owes.
-pub spec fn takes_no_others(cause: Cause, made: [Correction], matching: Matching) -> Bool {
-  taken = taken_by(made)
-  match cause {
-    :no_show(booking) | :left_early(booking) => voids_only_its_bill(booking, made, matching)
-    :room_move(booking) | :swapped_booking(booking) => made.first() is some(:move_stay(stay, _))
-      and stay.booking == booking
-      and may_move_with(taken, stay, matching)
-    :entered_twice(_) | :wrong_room(_) | :billed_after_checkout(_, _) =>
-      are_no_stays(taken, matching)
-    :never_posted(_) | :wrong_amount(_, _) | :swapped_report(_) | :stayed_on(_) => taken.is_empty()
-    :answered(answer) => match answer.action {
-      :departure(stay, _) => voids_only_its_bill(stay.booking, made, matching)
-      :void => are_no_stays(taken, matching)
-      :walk_in(_) | :strike | :confirm => taken.is_empty()
-    }
-  }
-}
-
-pub spec fn voids_only_its_bill(booking: Booking, made: [Correction], matching: Matching) -> Bool {
-  taken = taken_by(made)
-  made.first() is some(:cancel_stay(stay) | :change_departure(stay, _))
-    and stay.booking == booking
-    and (taken.is_empty()
-      or (is_just_its_bill(taken, stay, matching) and not still_owes(made[0], matching.hours)))
-}
-
-// None is a stay's room charge or credit, and a room charge among them costs no stay its tax.
-spec fn are_no_stays(taken: [Charge], matching: Matching) -> Bool {
-  (every charge in taken { mismatches.is_unmatched(charge, matching) })
-    and if taken.any(charge => charge.is_for_room()) { matching.leaves_stays_theirs(taken) }
-}
-
-spec fn still_owes(made: Correction, hours: Hours) -> Bool {
-  made is :change_departure(stay, at) and Stay { ..stay, until: at }.owes(hours)
-}
-
-// These are the stay's whole bill, and nothing else.
-spec fn is_just_its_bill(taken: [Charge], stay: Stay, matching: Matching) -> Bool {
-  opaque
-  matching.is_whole_bill(taken, stay)
-    and every charge in taken { matching.is_own(charge, stay, taken) }
-}
-
-pub proof fn a_bill_has_no_order(bill: [Charge], taken: [Charge], stay: Stay, matching: Matching) {
-  require every charge: Charge { taken.has(charge) == bill.has(charge) }
-  claim if is_just_its_bill(bill, stay, matching) { is_just_its_bill(taken, stay, matching) }
-
-  billing.taking_fewer_is_fair(matching, stay, taken, bill)
-}
-
-spec fn may_move_with(taken: [Charge], stay: Stay, matching: Matching) -> Bool {
-  opaque
-  every charge in taken {
-    matching.is_own(charge, stay, taken) or matching.is_purchase(charge, stay)
-  }
-}
 
 spec fn are_fair(guesses: [Guess], findings: Findings) -> Bool {
   every guess in guesses {
-    is_fair(guess.cause, guess.corrections, findings.room, findings.hours)
+    fairness.is_fair(guess.cause, guess.corrections, findings.room, findings.hours)
   }
 }
 
@@ -207,8 +49,8 @@ pub fn between(source: Findings, target: Findings, day: Day) -> List<Proposal> {
   claim every proposal in result {
     proposal.fix.from == source.number
       and proposal.fix.confirms is none
-      and is_fair(proposal.cause, proposal.fix.corrections, source.room, source.hours)
-      and bills_no_refunded_night(proposal.fix.corrections, source.room)
+      and fairness.is_fair(proposal.cause, proposal.fix.corrections, source.room, source.hours)
+      and fairness.bills_no_refunded_night(proposal.fix.corrections, source.room)
   }
 
   guesses = if source.number == target.number {
@@ -243,7 +85,9 @@ pub fn is_digit_swap(a: Str, b: Str) -> Bool {
 
 fn inside(findings: Findings, day: Day) -> List<Guess> {
   claim are_fair(result, findings)
-  claim every guess in result { bills_no_refunded_night(guess.corrections, findings.room) }
+  claim every guess in result {
+    fairness.bills_no_refunded_night(guess.corrections, findings.room)
+  }
 
   slips = findings.problems.filter_map(problem => billing_slip(findings, problem))
   prove are_fair(slips, findings)
@@ -257,11 +101,11 @@ fn inside(findings: Findings, day: Day) -> List<Guess> {
 // A guess could clear its mismatch and still leave a guest's bill wrong. Those need a check.
 fn without_doubtful(guesses: [Guess], findings: Findings) -> List<Guess> {
   claim every kept in result {
-    guesses.has(kept) and bills_no_refunded_night(kept.corrections, findings.room)
+    guesses.has(kept) and fairness.bills_no_refunded_night(kept.corrections, findings.room)
   }
 
   matching = findings.matching
-  vacancies = findings.vacancies_before_a_walk_in()
+  vacancies = vacancies_before_a_walk_in(findings)
   guesses.filter(guess => {
     may_be_anothers = guess.cause is :entered_twice(extra) and matching.is_one_per_stay(extra)
     may_be_a_walk_ins = guess.cause is :entered_twice(_)
@@ -277,17 +121,17 @@ fn without_doubtful(guesses: [Guess], findings: Findings) -> List<Guess> {
 }
 
 // When the room was found empty, with somebody who isn't booked seen there afterwards.
-fn Findings.vacancies_before_a_walk_in(self) -> List<Moment> {
-  vacant = @room.reports.filter(report => {
+fn vacancies_before_a_walk_in(findings: Findings) -> List<Moment> {
+  vacant = findings.room.reports.filter(report => {
     report.state is :empty
-      and @problems.any(problem => problem is :no_booking(seen) and seen.at > report.at)
+      and findings.problems.any(problem => problem is :no_booking(seen) and seen.at > report.at)
   })
 
   vacant.map(report => report.at)
 }
 
 pub fn bills_a_refunded_night(made: [Correction], room: Room) -> Bool {
-  claim result == not bills_no_refunded_night(made, room)
+  claim result == not fairness.bills_no_refunded_night(made, room)
 
   made.any(correction => match correction {
     :post_charge(booking, _) => billing.is_night_refunded(booking.rate, room.charges)
@@ -313,24 +157,6 @@ fn billing_slip(findings: Findings, problem: Problem) -> Guess? {
   }
 }
 
-// A stay's room charge is posted as it begins, or once any stay that's confirmed as unbilled has
-// left. If it would then be matched to another of these `stays`, it waits until it wouldn't.
-pub fn Findings.time_to_post(self, booking: Booking, begins: Moment, stays: [Stay]) -> Moment {
-  at = max(begins, @hours.start)
-  free =
-    @room.stays.filter(stay => stay.may_cover(at) and @room.confirmed.has(:unbilled(stay.booking)))
-  usual = free.map(stay => stay.latest_departure() + 1m).max() else at
-  changes = Set.of(stays.flat_map(stay => [stay.from, stay.until + 1m])).keys()
-  ([usual] + changes.filter(time => time > at).sorted()).first_where(time => {
-    billed = Room {
-      stays: copy stays,
-      charges: copy @room.charges + [corrections.posted_for(booking, time)],
-    }
-
-    billing.times_billed(booking, billed, @hours) > 0
-  }) else usual
-}
-
 fn double_entry(findings: Findings, charge: Charge) -> Guess {
   claim if findings.problems.has(:repeated(charge)) { are_fair([result], findings) }
 
@@ -348,7 +174,8 @@ fn double_entry(findings: Findings, charge: Charge) -> Guess {
 fn voided_with(charge: Charge, extras: [Charge]) -> List<Correction> {
   claim result.first() == :void_charge(charge)
   claim every correction in result[1..] { correction is :void_charge(extra) and extras.has(extra) }
-  claim identical(taken_by(result), [charge] + extras) and identical(taken_by(result[1..]), extras)
+  claim identical(fairness.taken_by(result), [charge] + extras)
+    and identical(fairness.taken_by(result[1..]), extras)
 
   [Correction.void_charge(charge)] + extras.map(extra => Correction.void_charge(extra))
 }
@@ -368,53 +195,45 @@ fn across(source: Findings, target: Findings) -> List<Guess> {
 fn swapped_charges(source: Findings) -> List<Guess> {
   claim are_fair_moves(result, source)
 
-  loose = source.movable_charges()
+  loose = movable_charges(source)
   singly = loose.map(charge => wrong_room(source.with_extras(charge)))
   if loose.size < 2 { return singly }
-  together = source.mistyped_together(loose)
+  together = mistyped_together(source, loose)
   if together.size > 1 { singly + [wrong_room(together)] } else { singly }
 }
 
-// The charge, and whatever it takes along if it was posted to the wrong room.
-pub fn Findings.with_extras(self, charge: Charge) -> List<Charge> {
-  claim if mismatches.is_unmatched(charge, @matching) { are_no_stays(result, @matching) }
-
-  if not charge.is_for_room() { return [charge] }
-  extras = @matching.moved_along([charge])
-  moved = @matching.charges.filter(other => other == charge or extras.has(other))
-  proof billing.taking_more_leaves_theirs(@matching, extras, moved)
-  moved
-}
-
 // A repeated extra only joins the others if it could be the tax of a room charge among them.
-fn Findings.mistyped_together(self, loose: [Charge]) -> List<Charge> {
-  proved require every charge in loose { mismatches.is_unmatched(charge, @matching) }
-  claim are_no_stays(result, @matching)
+fn mistyped_together(findings: Findings, loose: [Charge]) -> List<Charge> {
+  proved require every charge in loose { mismatches.is_unmatched(charge, findings.matching) }
+  claim fairness.are_no_stays(result, findings.matching)
 
   leftovers = loose.filter(charge => charge.is_for_room())
-  extras = @matching.moved_along(leftovers)
-  charges = @matching.charges
+  extras = findings.matching.moved_along(leftovers)
+  charges = findings.matching.charges
   moved = charges.filter(charge => {
-    if leftovers.has(charge) or extras.has(charge) or @problems.has(:stray(charge)) { return true }
+    if leftovers.has(charge) or extras.has(charge) or findings.problems.has(:stray(charge)) {
+      return true
+    }
+
     not leftovers.is_empty()
       and loose.has(charge)
       and not extras.any(extra => extra.item == charge.item)
       and not charges.any(other => other.is_for_room() and billing.is_beside(charge, other))
   })
 
-  proof billing.taking_more_leaves_theirs(@matching, extras, moved)
+  proof billing.taking_more_leaves_theirs(findings.matching, extras, moved)
   moved
 }
 
 // A repeated extra that's too doubtful to void isn't passed to another guest either.
-fn Findings.movable_charges(self) -> List<Charge> {
+fn movable_charges(findings: Findings) -> List<Charge> {
   claim every charge in result {
-    @problems.has(:stray(charge)) or @problems.has(:repeated(charge))
+    findings.problems.has(:stray(charge)) or findings.problems.has(:repeated(charge))
   }
 
-  slips = @problems.filter_map(problem => billing_slip(self, problem))
-  voidable = Set.of(without_doubtful(slips, self).map(guess => guess.cause))
-  @problems.filter_map(problem => match problem {
+  slips = findings.problems.filter_map(problem => billing_slip(findings, problem))
+  voidable = Set.of(without_doubtful(slips, findings).map(guess => guess.cause))
+  findings.problems.filter_map(problem => match problem {
     :stray(charge) => charge
     :repeated(charge) if charge.is_for_room() or voidable.has(:entered_twice(charge)) => charge
     else => none
@@ -438,7 +257,7 @@ fn lacks(problems: [Problem], charge: Charge) -> Bool {
 
 fn wrong_room(charges: [Charge]) -> Guess {
   claim result.cause is :wrong_room(_) and corrections.only_moves(result.corrections)
-  claim identical(taken_by(result.corrections), charges)
+  claim identical(fairness.taken_by(result.corrections), charges)
 
   Guess {
     cause: :wrong_room(charges),
@@ -499,7 +318,7 @@ fn moving(source: Findings, stay: Stay, at: Moment, cause: Cause) -> List<Guess>
 
 fn moved_with(stay: Stay, at: Moment, charges: [Charge]) -> List<Correction> {
   claim result.first() == :move_stay(stay, at) and corrections.only_moves(result)
-  claim identical(taken_by(result), charges)
+  claim identical(fairness.taken_by(result), charges)
 
   [Correction.move_stay(stay, at)] + charges.map(charge => Correction.move_charge(charge))
 }
@@ -523,8 +342,11 @@ fn absences(findings: Findings, stay: Stay) -> List<Guess> {
   folio = findings.folio(stay)
   bill = folio.for_room + folio.share
   voids = bill.map(charge => Correction.void_charge(charge))
-  prove identical(taken_by(voids), bill)
-  prove every guess in guesses { identical(taken_by(guess.corrections + voids), bill) }
+  prove identical(fairness.taken_by(voids), bill)
+  prove every guess in guesses {
+    identical(fairness.taken_by(guess.corrections + voids), bill)
+  }
+
   guesses.flat_map(guess => {
     is_due = guess.corrections[0] is :change_departure(_, at)
       and Stay { ..stay, until: at }.is_due(findings.hours)
@@ -557,11 +379,11 @@ fn bills_after_checkout(findings: Findings, day: Day) -> List<Guess> {
   late = findings.problems.filter_map(problem => {
     :stray(charge) = problem else return none
     if not charge.is_for_room() { return none }
-    ((try findings.last_to_leave_before(charge)).booking, charge)
+    ((try last_to_leave_before(findings, charge)).booking, charge)
   })
 
   if late.is_empty() { return [] }
-  misposted = findings.may_be_misposted(day)
+  misposted = may_be_misposted(findings, day)
   late.map(((booking, charge)) => billed_after_checkout(findings, booking, charge, misposted))
 }
 
@@ -572,9 +394,9 @@ fn billed_after_checkout(
   misposted: [Charge],
 ) -> Guess {
   claim result.cause == :billed_after_checkout(booking, charge)
-  claim voids_only_its_batch(charge, result.corrections)
+  claim fairness.voids_only_its_batch(charge, result.corrections)
   claim if findings.problems.has(:stray(charge)) and charge.is_for_room() {
-    are_no_stays(taken_by(result.corrections), findings.matching)
+    fairness.are_no_stays(fairness.taken_by(result.corrections), findings.matching)
   }
 
   var extras = findings.matching.batched_with(charge, misposted)
@@ -588,8 +410,8 @@ fn billed_after_checkout(
 
 // Those of the room's leftover room charges that some unbilled stay lacks. Finding them takes the
 // whole hotel, and only matters if there are several to share extras between.
-fn Findings.may_be_misposted(self, day: Day) -> List<Charge> {
-  leftovers = @problems.filter_map(problem => {
+fn may_be_misposted(findings: Findings, day: Day) -> List<Charge> {
+  leftovers = findings.problems.filter_map(problem => {
     if problem is :stray(charge) | :repeated(charge) and charge.is_for_room() {
       charge
     } else {
@@ -603,12 +425,12 @@ fn Findings.may_be_misposted(self, day: Day) -> List<Charge> {
 }
 
 // The last to leave of today's departures at the charge's rate, whose room was then found empty.
-fn Findings.last_to_leave_before(self, charge: Charge) -> Stay? {
-  gone = @room.stays.filter(stay => {
-    @hours.has(stay.until)
+fn last_to_leave_before(findings: Findings, charge: Charge) -> Stay? {
+  gone = findings.room.stays.filter(stay => {
+    findings.hours.has(stay.until)
       and not stay.has_moved_on
       and stay.booking.rate == charge.amount
-      and @room.reports.any(
+      and findings.room.reports.any(
         report => report.state is :empty and stay.until <= report.at <= charge.at
       )
   })
@@ -619,46 +441,6 @@ fn Findings.last_to_leave_before(self, charge: Charge) -> Stay? {
 fn without_and_with(guess: Guess, optional: [Correction]) -> List<Guess> {
   if optional.is_empty() { return [guess] }
   [guess, Guess { ..guess, corrections: guess.corrections + optional }]
-}
-
-fn Findings.times_missed(self, stay: Stay) -> List<Moment> {
-  @problems.filter_map(problem => {
-    if problem is :found_empty(booking, report) and booking == stay.booking {
-      report.at
-    } else {
-      none
-    }
-  })
-}
-
-fn Findings.signs_of_a_guest(self) -> List<Moment> {
-  @problems.filter_map(problem => match problem {
-    :no_booking(report) => report.at
-    :stray(charge) if not problem.is_stray_credit() => charge.at
-    else => none
-  })
-}
-
-pub fn Findings.folio(self, stay: Stay) -> billing.Folio {
-  claim every taken: List<Charge> {
-    if taken.all(charge => result.for_room.has(charge) or result.extras.has(charge)) {
-      may_move_with(taken, stay, @matching)
-    }
-  }
-
-  claim (result.for_room + result.share).is_empty()
-    or is_just_its_bill(result.for_room + result.share, stay, @matching)
-
-  folio = @matching.folio(stay)
-  spec (bill, everything) = (folio.for_room + folio.share, folio.for_room + folio.extras)
-  prove every taken: List<Charge> {
-    if taken.all(charge => everything.has(charge)) { may_move_with(taken, stay, @matching) }
-  } by {
-    billing.taking_fewer_is_fair(@matching, stay, taken, everything)
-  }
-
-  proof billing.taking_fewer_is_fair(@matching, stay, bill, everything)
-  folio
 }
 
 expect is_digit_swap("412", each("421", "142"))
