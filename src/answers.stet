@@ -1,10 +1,10 @@
 // What the auditor has found out about a mismatch, and the corrections that follow from it.
 import unicode
-import ./adjustments
 import ./billing { Matching }
 import ./clock
 import ./confirmations
 import ./corrections { Correction, Fix }
+import ./doubts { Doubt }
 import ./explanations { Explanation }
 import ./fairness
 import ./findings { Findings }
@@ -35,8 +35,7 @@ pub type Objection =
   | would_remain
   | would_create(Problem)
   | is_confirmed(Problem)
-  | may_be_adjusted
-  | was_refunded
+  | doubted(Doubt)
   | would_bill_another
 
 pub type Verdict = allowed(Explanation) | refused(List<Objection>)
@@ -113,8 +112,10 @@ pub fn judge(day: Day, answer: Answer) -> Verdict {
   }
 
   (fixed, _) = corrections.preview(day, fix) else return :refused([:does_not_fit])
-  objections =
-    harm_to_bills(fix.corrections, findings, fixed) + left_wrong(problem, findings, fixed)
+  broken = confirmations.broken(findings.room, fix.corrections, fixed, day.hours)
+  objections = broken.map(confirmed => Objection.is_confirmed(confirmed))
+    + doubts.about(fix.corrections, findings).map(doubt => Objection.doubted(doubt))
+    + left_wrong(problem, findings, fixed)
   if not objections.is_empty() { return :refused(objections) }
 
   explanation = explanations.try_out(day, Proposal { cause: :answered(answer), fix })
@@ -208,18 +209,6 @@ fn voiding(charges: [Charge]) -> List<Correction> {
 
   in_order = charges.sorted_by(charge => (not charge.is_for_room(), charge.id[..]))
   in_order.map(charge => Correction.void_charge(charge))
-}
-
-fn harm_to_bills(made: [Correction], findings: Findings, fixed: Room) -> List<Objection> {
-  (room, hours) = (findings.room, findings.hours)
-  broken = confirmations.broken(room, made, fixed, hours)
-  var objections = broken.map(problem => Objection.is_confirmed(problem))
-
-  if adjustments.interfere(made, findings.matching) { objections.push(:may_be_adjusted) }
-
-  if proposals.bills_a_refunded_night(made, room) { objections.push(:was_refunded) }
-
-  objections
 }
 
 fn left_wrong(chosen: Problem, findings: Findings, fixed: Room) -> List<Objection> {

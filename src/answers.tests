@@ -90,7 +90,8 @@ test "a voided room charge takes its tax, unless that's confirmed or billing has
 
   refund = credit("K1", 30, "02:20")
   credited = night_in(Room { ..room, charges: room.charges + [refund] })
-  expect verdict(credited, :stray(each(charge, refund)), :void) == :refused([:may_be_adjusted])
+  expect verdict(credited, :stray(each(charge, refund)), :void)
+    == :refused([:doubted(:may_be_adjusted)])
 }
 
 test "a voided room charge leaves the guest's own tax, however the export is ordered" {
@@ -106,7 +107,7 @@ test "a voided room charge leaves the guest's own tax, however the export is ord
 test "a stray charge that may be a top-up isn't voided" {
   charges = [room_charge("R1", 79), room_charge("R2", 20, "02:10")]
   expect verdict(night_in(Room { stays: [roy()], charges }), :stray(charges[1]), :void)
-    == :refused([:may_be_adjusted])
+    == :refused([:doubted(:may_be_adjusted)])
 }
 
 test "a late checkout has to clear its mismatch, and create none" {
@@ -141,7 +142,7 @@ test "a guest who stays on is billed once, unless the night is free or was refun
   expect unpaid.day.room("108").charges == []
 
   refunded = night_in(Room { ..room, charges: billed.charges + [credit("K1", 99)] })
-  expect verdict(refunded, seen, :departure(ann(), later)) == :refused([:was_refunded])
+  expect verdict(refunded, seen, :departure(ann(), later)) == :refused([:doubted(:was_refunded)])
 }
 
 test "a stay that no longer owes loses its own bill, and not the next guest's" {
@@ -162,7 +163,7 @@ test "a departure doesn't void a bill that's confirmed, or partly credited" {
 
   refund = credit("K1", 30)
   expect verdict(night_in(Room { ..room, charges: [charge, refund] }), missed, early)
-    == :refused([:may_be_adjusted, :would_create(:stray(refund))])
+    == :refused([:doubted(:may_be_adjusted), :would_create(:stray(refund))])
 }
 
 test "a departure doesn't bill a free night" {
@@ -207,7 +208,7 @@ test "a walk-in is billed once, unless the night is free, refunded or charged at
     is :refused([:would_create(:wrong_rate(_, _))])
 
   refunded = Room { ..room, charges: billed.charges + [credit("K1", 129)] }
-  expect verdict(night_in(refunded), seen, cy_walks_in()) == :refused([:was_refunded])
+  expect verdict(night_in(refunded), seen, cy_walks_in()) == :refused([:doubted(:was_refunded)])
 }
 
 test "a walk-in doesn't take the charge of a daytime guest at the same rate" {

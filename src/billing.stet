@@ -179,20 +179,8 @@ fn follows_closely(second: Charge, first: Charge) -> Bool {
   }
 }
 
-// Whether the room fell vacant between this room charge, or extra of one, and what it repeats.
-pub fn Matching.repeats_across(self, charge: Charge, vacancies: [Moment]) -> Bool {
-  if not @charges.any(other => other.is_for_room() and is_beside(charge, other)) { return false }
-  leftovers =
-    @leftovers.filter(leftover => not charge.is_for_room() and is_beside(charge, leftover))
-  (leftovers + [charge]).any(entry => {
-    first = @original_of(entry) else return false
-    (from, until) = (min(first.at, entry.at), max(first.at, entry.at))
-    from < until and vacancies.any(at => from <= at <= until)
-  })
-}
-
 // The charge that this one repeats is the last like it so far, or else the next.
-fn Matching.original_of(self, charge: Charge) -> Charge? {
+pub fn Matching.original_of(self, charge: Charge) -> Charge? {
   twins = @charges.filter(other => are_twins(@stays, other, charge))
   twins.min_by(twin => (twin.at > charge.at, (twin.at - charge.at).micros().abs()))
 }
@@ -215,13 +203,6 @@ pub fn Matching.goes_with_a_stay(self, charge: Charge) -> Bool {
 
 pub fn Matching.is_beside_a_leftover(self, charge: Charge) -> Bool {
   not charge.is_for_room() and @leftovers.any(leftover => is_beside(charge, leftover))
-}
-
-// Whether the extra is of an item that goes with a stay, and the room has no more of those than it
-// has stays. Then it may be the tax of a stay whose room charge is missing or isn't beside it.
-pub fn Matching.is_one_per_stay(self, extra: Charge) -> Bool {
-  alike = @charges.filter(charge => charge.item == extra.item and charge.amount > 0)
-  alike.has(extra) and alike.size <= @owing() and alike.any(charge => @goes_with_a_stay(charge))
 }
 
 // The stays that any of these extras go with, each with its room charge.

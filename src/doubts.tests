@@ -2,7 +2,7 @@
 import server/scenarios
 import ./audit { Audit }
 import ./mismatches { Mismatch }
-import ./records { Amount, Charge, Money, Report, Room }
+import ./records { Money, Report }
 import ./testing/drawn_rooms { BillingTime, Delay, Guests, faultless_room }
 import ./testing/fixtures {
   ann, at, bill, bo, credit, cy, day_of, di, empty, extra, ito, levy, occupied, overnight,

@@ -1,10 +1,10 @@
 // Guesses at what went wrong. A guess may be bad, since explanations.stet tries each one before
 // it's offered.
-import ./adjustments
 import ./answers { Answer }
 import ./billing { Matching }
 import ./clock { Hours }
 import ./corrections { Correction, Fix }
+import ./doubts
 import ./fairness
 import ./findings { Findings }
 import ./mismatches { Problem }
@@ -31,7 +31,8 @@ pub fn Proposal.answer(self) -> Answer? {
   if @cause is :answered(answer) { answer } else { none }
 }
 
-data Guess { cause: Cause, corrections: List<Correction> }
+// A proposal that doesn't yet name its rooms.
+pub data Guess { cause: Cause, corrections: List<Correction> }
 
 spec fn are_fair(guesses: [Guess], findings: Findings) -> Bool {
   every guess in guesses {
@@ -95,49 +96,7 @@ fn inside(findings: Findings, day: Day) -> List<Guess> {
     + findings.room.stays.flat_map(stay => absences(findings, stay) + extensions(findings, stay))
     + bills_after_checkout(findings, day)
   prove are_fair(guesses, findings)
-  without_doubtful(guesses, findings)
-}
-
-// A guess could clear its mismatch and still leave a guest's bill wrong. Those need a check.
-fn without_doubtful(guesses: [Guess], findings: Findings) -> List<Guess> {
-  claim every kept in result {
-    guesses.has(kept) and fairness.bills_no_refunded_night(kept.corrections, findings.room)
-  }
-
-  matching = findings.matching
-  vacancies = vacancies_before_a_walk_in(findings)
-  guesses.filter(guess => {
-    may_be_anothers = guess.cause is :entered_twice(extra) and matching.is_one_per_stay(extra)
-    may_be_a_walk_ins = guess.cause is :entered_twice(_)
-      and not vacancies.is_empty()
-      and guess.corrections.any(
-        each => each is :void_charge(charge) and matching.repeats_across(charge, vacancies)
-      )
-    not may_be_anothers
-      and not may_be_a_walk_ins
-      and not bills_a_refunded_night(guess.corrections, findings.room)
-      and not adjustments.interfere(guess.corrections, matching)
-  })
-}
-
-// When the room was found empty, with somebody who isn't booked seen there afterwards.
-fn vacancies_before_a_walk_in(findings: Findings) -> List<Moment> {
-  vacant = findings.room.reports.filter(report => {
-    report.state is :empty
-      and findings.problems.any(problem => problem is :no_booking(seen) and seen.at > report.at)
-  })
-
-  vacant.map(report => report.at)
-}
-
-pub fn bills_a_refunded_night(made: [Correction], room: Room) -> Bool {
-  claim result == not fairness.bills_no_refunded_night(made, room)
-
-  made.any(correction => match correction {
-    :post_charge(booking, _) => billing.is_night_refunded(booking.rate, room.charges)
-    :change_amount(_, amount) => billing.is_night_refunded(amount, room.charges)
-    else => false
-  })
+  doubts.without_doubtful(guesses, findings)
 }
 
 fn billing_slip(findings: Findings, problem: Problem) -> Guess? {
@@ -232,7 +191,7 @@ fn movable_charges(findings: Findings) -> List<Charge> {
   }
 
   slips = findings.problems.filter_map(problem => billing_slip(findings, problem))
-  voidable = Set.of(without_doubtful(slips, findings).map(guess => guess.cause))
+  voidable = Set.of(doubts.without_doubtful(slips, findings).map(guess => guess.cause))
   findings.problems.filter_map(problem => match problem {
     :stray(charge) => charge
     :repeated(charge) if charge.is_for_room() or voidable.has(:entered_twice(charge)) => charge

@@ -72,8 +72,9 @@ pub fn refusal(objections: [Objection], hours: Hours) -> Text {
     :would_remain => "This mismatch would remain."
     :would_create(found) => "It would create \"{tag(found)}\": {problem(found, hours)}."
     :is_confirmed(found) => "It would change what you confirmed as billed: {problem(found, hours)}."
-    :may_be_adjusted => "Billing may have adjusted this bill already, by a credit or a top-up."
-    :was_refunded => "It would post a room charge that billing has refunded."
+    :doubted(:may_be_adjusted) =>
+      "Billing may have adjusted this bill already, by a credit or a top-up."
+    :doubted(:was_refunded) => "It would post a room charge that billing has refunded."
     :would_bill_another => "It would charge one guest, and clear another's mismatch."
   })
 
