@@ -9,6 +9,7 @@ import ./explanations { Explanation }
 import ./fairness
 import ./findings { Findings }
 import ./mismatches { Mismatch, Problem }
+import ./posting
 import ./proposals { Proposal }
 import ./records { Amount, Booking, Charge, Day, Room, Stay, StayKind }
 
@@ -141,7 +142,7 @@ fn corrections_for(answer: Answer, findings: Findings, day: Day) -> List<Correct
     :walk_in(WalkIn { guest, kind, arrives, leaves, rate }) => {
       booking = Booking { id: unused_id(day, findings.number, arrives), guest, kind, arrives, rate }
       stay = Stay { booking, from: arrives, until: leaves }
-      [Correction.add_stay(stay)] + posting(stay, findings.room.stays + [stay], findings)
+      [Correction.add_stay(stay)] + missing_charge(stay, findings.room.stays + [stay], findings)
     }
     :void => {
       :stray(charge) = problem else panic("only a stray charge is voided")
@@ -162,7 +163,7 @@ fn departure(stay: Stay, at: Moment, findings: Findings) -> List<Correction> {
   changed = Stay { ..stay, until: at }
   billed = if changed.is_due(findings.hours) {
     stays = findings.room.stays.map(each => if each == stay { changed } else { each })
-    posting(changed, stays, findings)
+    missing_charge(changed, stays, findings)
   } else {
     folio = findings.folio(stay)
     bill = folio.for_room + folio.share
@@ -191,7 +192,7 @@ fn unused_id(day: Day, number: Str, arrives: Moment) -> Text {
 
 // Posts the room charge that this stay lacks, if it does once the room has these stays. One that it
 // could only have by leaving another stay unbilled isn't its own.
-fn posting(stay: Stay, stays: [Stay], findings: Findings) -> List<Correction> {
+fn missing_charge(stay: Stay, stays: [Stay], findings: Findings) -> List<Correction> {
   claim result is [] | [:post_charge(_, _)]
 
   changed = Room { stays, charges: findings.room.charges }
@@ -199,7 +200,7 @@ fn posting(stay: Stay, stays: [Stay], findings: Findings) -> List<Correction> {
   takes_anothers = not before.pairs.any(pair => pair.stay.booking == stay.booking)
     and after.unbilled.any(other => not before.unbilled.has(other))
   if not after.unbilled.has(stay) and not takes_anothers { return [] }
-  [:post_charge(stay.booking, findings.time_to_post(stay.booking, stay.from, stays))]
+  [:post_charge(stay.booking, posting.time_for(stay.booking, stay.from, stays, findings))]
 }
 
 // The room charge comes first. A new export may have its rows in another order, which mustn't make

@@ -2,6 +2,7 @@
 import ./answers
 import ./confirmations
 import ./corrections
+import ./excuses
 import ./explanations { Explanation }
 import ./mismatches { Mismatch }
 import ./proposals { Proposal }
@@ -49,6 +50,15 @@ pub fn Audit.decide(edit self, decision: Decision) {
   // No decision creates a mismatch, even one that was saved for other records.
   claim every mismatch: Mismatch {
     if mismatches.is_in(@day, mismatch) { mismatches.is_in(old @day, mismatch) }
+  }
+
+  // Nor does it leave one out of sight, but for an extra that's beside a leftover room charge.
+  claim every mismatch: Mismatch {
+    if mismatches.is_in_records(@day, mismatch) {
+      mismatches.is_in(old @day, mismatch)
+        or mismatches.is_confirmed(@day, mismatch)
+        or excuses.may_hide(@day, mismatch)
+    }
   }
 
   // While a confirmation stands, nothing voids, moves or changes its charge, or bills its stay.

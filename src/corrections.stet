@@ -1,4 +1,5 @@
 // Changes to the records, and what each does to the day's total.
+import ./excuses
 import ./mismatches { Problem }
 import ./records { Amount, Booking, Charge, Day, Money, Report, Room, RoomNumber, Stay }
 
@@ -37,6 +38,10 @@ pub fn Correction.change(self) -> Money {
       | :strike_report(_)
       | :add_stay(_) => 0
   }
+}
+
+pub fn Correction.alters_a_stay(self) -> Bool {
+  self is :cancel_stay(_) | :change_departure(_, _) | :move_stay(_, _)
 }
 
 pub spec fn Fix.cents(self) -> Int { @corrections.sum(correction => correction.change().units) }
@@ -111,10 +116,7 @@ pub fn preview(day: Day, fix: Fix) -> (Room, Room)? {
     if not correct(edit source, correction, edit moved) { return none }
   }
 
-  if fix.corrections.first() is some(:cancel_stay(_) | :change_departure(_, _) | :move_stay(_, _)) {
-    source.excused = mismatches.covered_by_leftovers(day.room(fix.from), day.hours)
-  }
-
+  source.excuses = excuses.once_made(fix.corrections, day.room(fix.from), day.hours)
   if fix.confirms is some(problem) { source.confirmed.push(problem) }
   if fix.to == fix.from { return (joined(source, moved), joined(source, moved)) }
   (source, joined(try day.rooms.get(fix.to), moved))
@@ -130,7 +132,7 @@ fn joined(room: Room, moved: Room) -> Room {
     reports: room.reports + moved.reports,
     charges: room.charges + moved.charges,
     confirmed: room.confirmed,
-    excused: room.excused,
+    excuses: room.excuses,
   }
 }
 

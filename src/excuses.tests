@@ -1,11 +1,9 @@
-// The exception to rule 1: extras that a corrected stay leaves beside a leftover room charge.
 import server/scenarios
 import ./answers
-import ./mismatches
-import ./records { Amount, Money, Room }
-import ./testing/fixtures { bill, bo, di, empty, levy, prices }
+import ./records { Amount, Money }
+import ./testing/fixtures { at, bill, bo, di, empty, levy, prices, room_charge, tax, today }
 import ./testing/missing_guest { without_bo }
-import ./testing/offering { after, offers }
+import ./testing/offering { after, best_offer, offers }
 import ./testing/sittings { at_the_hotel, handover_notes, in_108, sit }
 
 test "a tax that a no-show leaves behind is settled with its room charge" {
@@ -26,6 +24,25 @@ test "a no-show is offered though the two bills that it leaves have equal extras
   best = offers(day)[0]
   expect best.proposal.cause is :no_show(_)
   expect prices(after(day, best).room("108").charges) == prices(others)
+}
+
+test "an excused extra is listed again once its leftover room charge has gone" {
+  day = without_bo(false, Room { charges: bill(1, 129) + bill(2) })
+  var room = copy after(day, best_offer(day)).room("108")
+  expect mismatches.problems(room, day.hours) == [:stray(room_charge("R2", 99))]
+  room.charges.retain(charge => charge.id != "R2")
+  expect mismatches.problems(room, day.hours) == [:stray(tax("T2"))]
+}
+
+test "an extra that was already stray or a duplicate isn't excused from that" {
+  (time, listed) =
+    each(("09:00", Problem.stray(levy("L3", "09:00"))), ("23:30", :repeated(levy("L3", "23:30"))))
+  charges = [room_charge("R2", 99, time), levy("L2", time), levy("L3", time), room_charge("R1")]
+  room = Room { stays: [bo()], charges }
+  expect mismatches.problems(room, today()).has(listed)
+
+  given = once_made([:change_departure(bo(), at("08 10:00"))], room, today())
+  expect mismatches.problems(Room { ..room, excuses: given }, today()).has(listed)
 }
 
 test "a tax that a no-show leaves behind stays unlisted after a restart, and in the handover"

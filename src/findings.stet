@@ -2,10 +2,9 @@
 // answers that are about it.
 import ./billing { Matching }
 import ./clock { Hours }
-import ./corrections
 import ./fairness
 import ./mismatches { Problem }
-import ./records { Booking, Charge, Day, Room, RoomNumber, Stay }
+import ./records { Charge, Day, Room, RoomNumber, Stay }
 
 pub type Findings {
   pub readonly number: RoomNumber,
@@ -60,24 +59,6 @@ pub fn Findings.folio(self, stay: Stay) -> billing.Folio {
 
   proof billing.taking_fewer_is_fair(@matching, stay, bill, everything)
   folio
-}
-
-// A stay's room charge is posted as it begins, or once any stay that's confirmed as unbilled has
-// left. If it would then be matched to another of these `stays`, it waits until it wouldn't.
-pub fn Findings.time_to_post(self, booking: Booking, begins: Moment, stays: [Stay]) -> Moment {
-  at = max(begins, @hours.start)
-  free =
-    @room.stays.filter(stay => stay.may_cover(at) and @room.confirmed.has(:unbilled(stay.booking)))
-  usual = free.map(stay => stay.latest_departure() + 1m).max() else at
-  changes = Set.of(stays.flat_map(stay => [stay.from, stay.until + 1m])).keys()
-  ([usual] + changes.filter(time => time > at).sorted()).first_where(time => {
-    billed = Room {
-      stays: copy stays,
-      charges: copy @room.charges + [corrections.posted_for(booking, time)],
-    }
-
-    billing.times_billed(booking, billed, @hours) > 0
-  }) else usual
 }
 
 pub fn Findings.times_missed(self, stay: Stay) -> List<Moment> {

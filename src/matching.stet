@@ -124,16 +124,39 @@ spec fn Pairing.credits_settle(self) -> Bool {
   }
 }
 
-// How badly a room charge fits one of the due stays. The amount counts for more than the time, and
-// the desk's own times only tell apart stays at the same rate.
-spec fn misfit(stay: Stay, charge: Charge, due: [Stay]) -> Int {
-  has_equal = any other in due { other != stay and other.booking.rate == stay.booking.rate }
-  3 * Int(charge.amount != stay.booking.rate)
-    + if not stay.may_cover(charge.at) { 2 } else { Int(has_equal and not stay.covers(charge.at)) }
+// How badly a room charge fits a stay, from best to worst. The price counts for more than the time.
+spec fn rank(price: Price, timing: Timing) -> Int {
+  match (price, timing) {
+    (:exact, :during) => 0
+    (:exact, :near) => 1
+    (:exact, :any_time) => 2
+    (:credited, :during) => 3
+    (:credited, :near) => 4
+    (:credited, :any_time) => 5
+    (:any_price, :during) => 6
+    (:any_price, :near) => 7
+    (:any_price, :any_time) => 8
+  }
 }
 
+// The rank of a room charge, without any credit, for one of the due stays. The desk's own times
+// only tell apart stays at the same rate.
+spec fn misfit(stay: Stay, charge: Charge, due: [Stay]) -> Int {
+  has_equal = any other in due { other != stay and other.booking.rate == stay.booking.rate }
+  timing: Timing = if not stay.may_cover(charge.at) {
+    :any_time
+  } else if has_equal and not stay.covers(charge.at) {
+    :near
+  } else {
+    :during
+  }
+
+  rank(if charge.amount == stay.booking.rate { :exact } else { :any_price }, timing)
+}
+
+// Once a credit has settled a pair, it counts as a perfect fit.
 spec fn Pair.misfit(self, due: [Stay]) -> Int {
-  if @credit is none { misfit(@stay, @charge, due) } else { 0 }
+  if @credit is none { misfit(@stay, @charge, due) } else { rank(:exact, :during) }
 }
 
 // No stay and room charge fit each other better than both of them fit what they were given.
@@ -279,31 +302,48 @@ fn completed(take way: Pairing, due: [Stay]) -> Pairing {
   claim if (old way).is_all_credited() { result.credits_settle() and result.is_stable(due) }
   claim result.unbilled.is_empty() or result.leftovers.is_empty()
 
+  // A charge at a stay's rate, from its own time, is beyond doubt. That's usually all there is.
   way.pair(:exact, :during, due)
+  if way.unbilled.is_empty() or way.leftovers.is_empty() { return way }
 
-  // Of stays at one rate, one that may yet get a charge from its own time chooses last.
-  way.unbilled.sort_by(
-    stay => shares_its_rate(stay, due) and way.leftovers.any(charge => stay.covers(charge.at))
-  )
+  // The other stays take turns at what's left, with a looser fit each time round.
+  way.unbilled.sort_by(stay => can_wait(stay, way.leftovers, due))
+  for tried, price in best_price_first {
+    invariant way.rearranges(old way)
+    invariant if (old way).is_all_credited() { way.credits_settle() and way.is_stable(due) }
+    invariant every earlier in best_price_first[..tried] { way.has_no_fit(earlier, :any_time, due) }
 
-  way.pair(:exact, :near, due)
-  way.pair(:exact, :any_time, due)
-  way.pair(:credited, :during, due)
-  way.pair(:credited, :near, due)
-  way.pair(:credited, :any_time, due)
-  way.pair(:any_price, :during, due)
-  way.pair(:any_price, :near, due)
-  way.pair(:any_price, :any_time, due)
+    for done, timing in best_timing_first {
+      invariant way.rearranges(old way)
+      invariant if (old way).is_all_credited() { way.credits_settle() and way.is_stable(due) }
+      invariant every earlier in best_price_first[..tried] {
+        way.has_no_fit(earlier, :any_time, due)
+      }
+
+      invariant every earlier in best_timing_first[..done] { way.has_no_fit(price, earlier, due) }
+
+      way.pair(price, timing, due)
+    }
+  }
 
   way
+}
+
+// Of stays at one rate, one that may yet get a charge from its own time takes its turn last.
+fn can_wait(stay: Stay, leftovers: [Charge], due: [Stay]) -> Bool {
+  shares_its_rate(stay, due) and leftovers.any(charge => stay.covers(charge.at))
 }
 
 // How a room charge has to compare with a stay's rate.
 type Price = exact | credited | any_price
 
+const best_price_first: [Price; 3] = [:exact, :credited, :any_price]
+
 // When it has to be posted. The desk's leeway counts as `near` for a stay that shares its rate, and
 // as `during` for any other.
 type Timing = during | near | any_time
+
+const best_timing_first: [Timing; 3] = [:during, :near, :any_time]
 
 fn shares_its_rate(stay: Stay, due: [Stay]) -> Bool {
   due.any(other => other != stay and other.booking.rate == stay.booking.rate)
@@ -317,30 +357,27 @@ fn Timing.allows(self, charge: Charge, stay: Stay, due: [Stay]) -> Bool {
   }
 }
 
-// The worst misfit of the pairs that a pass makes.
-spec fn worst_misfit(price: Price, timing: Timing) -> Int {
-  match price {
-    :exact => Int(timing)
-    :credited => 0
-    :any_price => 3 + Int(timing)
-  }
-}
-
 spec fn misfits_by(stays: [Stay], charges: [Charge], least: Int, due: [Stay]) -> Bool {
   every stay in stays {
     every charge in charges { misfit(stay, charge, due) >= least }
   }
 }
 
+// No waiting stay has a leftover room charge that fits it this well.
+spec fn Pairing.has_no_fit(self, price: Price, timing: Timing, due: [Stay]) -> Bool {
+  misfits_by(@unbilled, @leftovers, rank(price, timing) + 1, due)
+}
+
+// Gives each waiting stay in turn the first leftover room charge that fits it this well. Every
+// better fit has to have been tried already.
 fn Pairing.pair(edit self, price: Price, timing: Timing, due: [Stay]) {
-  spec worst = worst_misfit(price, timing)
-  proved require misfits_by(@unbilled, @leftovers, worst, due)
+  proved require misfits_by(@unbilled, @leftovers, rank(price, timing), due)
   claim @rearranges(old self)
   claim if (old self).credits_settle() { @credits_settle() }
   claim if (old self).is_stable(due) { @is_stable(due) }
   claim every stay in @unbilled { (old @unbilled).has(stay) }
   claim every charge in @leftovers { (old @leftovers).has(charge) }
-  claim price is :credited or misfits_by(@unbilled, @leftovers, worst + 1, due)
+  claim @has_no_fit(price, timing, due)
 
   spec waiting = @unbilled
   for done, stay in replace(edit @unbilled, []) {

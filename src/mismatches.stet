@@ -2,6 +2,7 @@
 // records alone, so a correction only has to be tried on the rooms that it touches.
 import ./billing { Matching }
 import ./clock { Hours }
+import ./excuses
 import ./records { Booking, Charge, Day, Report, Room, RoomNumber, Stay }
 
 pub type Problem =
@@ -26,6 +27,12 @@ pub spec fn is_in(day: Day, mismatch: Mismatch) -> Bool {
   day.rooms.get(mismatch.room) is some(room) and problems(room, day.hours).has(mismatch.problem)
 }
 
+// The records disagree in this way, whether or not it's in the queue.
+pub spec fn is_in_records(day: Day, mismatch: Mismatch) -> Bool {
+  day.rooms.get(mismatch.room) is some(room)
+    and disagreements(room.reports, Matching(room, day.hours)).has(mismatch.problem)
+}
+
 pub spec fn is_confirmed(day: Day, mismatch: Mismatch) -> Bool {
   day.rooms.get(mismatch.room) is some(room) and room.confirmed.has(mismatch.problem)
 }
@@ -33,6 +40,13 @@ pub spec fn is_confirmed(day: Day, mismatch: Mismatch) -> Bool {
 // Lists the day's mismatches in the order of their rooms.
 pub fn find(day: Day) -> List<Mismatch> {
   claim every mismatch: Mismatch { result.has(mismatch) == is_in(day, mismatch) }
+
+  // The queue leaves out nothing but what's confirmed, and extras beside a leftover room charge.
+  claim every mismatch: Mismatch {
+    if is_in_records(day, mismatch) {
+      result.has(mismatch) or is_confirmed(day, mismatch) or excuses.may_hide(day, mismatch)
+    }
+  }
 
   numbers = day.rooms.keys().sorted_by(number => (number.size, number[..]))
   found = numbers.flat_map(number => in_room(number, day.room(number), day.hours))
@@ -101,20 +115,25 @@ pub fn problems_given(room: Room, matching: Matching) -> List<Problem> {
   claim loose_charges_are_unowned(result, matching)
   claim every problem: Problem {
     result.has(problem)
-      == (disagreements(room, matching).has(problem) and not room.confirmed.has(problem))
+      == (disagreements(room.reports, matching).has(problem)
+        and not room.confirmed.has(problem)
+        and not excuses.hide(room.excuses, problem, matching))
   }
 
-  found = disagreements(room, matching)
-  if room.confirmed.is_empty() { return found }
-  found.filter(problem => not room.confirmed.has(problem))
+  found = disagreements(room.reports, matching)
+  if room.confirmed.is_empty() and room.excuses.is_empty() { return found }
+  found.filter(
+    problem => not room.confirmed.has(problem) and not excuses.hide(room.excuses, problem, matching)
+  )
 }
 
-fn disagreements(room: Room, matching: Matching) -> List<Problem> {
+// What the records alone say. It isn't given the room, so it can't see what's confirmed or excused.
+pub fn disagreements(reports: [Report], matching: Matching) -> List<Problem> {
   claim loose_charges_are_unowned(result, matching)
 
   clashes(matching.stays, matching.hours)
-    + room.reports.flat_map(report => contradictions(report, matching))
-    + billing_problems(room, matching)
+    + reports.flat_map(report => contradictions(report, matching))
+    + billing_problems(matching)
 }
 
 fn clashes(stays: [Stay], hours: Hours) -> List<Problem> {
@@ -143,7 +162,7 @@ fn contradictions(report: Report, matching: Matching) -> List<Problem> {
   }
 }
 
-fn billing_problems(room: Room, matching: Matching) -> List<Problem> {
+fn billing_problems(matching: Matching) -> List<Problem> {
   claim loose_charges_are_unowned(result, matching)
 
   var found = matching.unbilled.map(stay => Problem.unbilled(stay.booking))
@@ -164,22 +183,5 @@ fn billing_problems(room: Room, matching: Matching) -> List<Problem> {
     }
   }
 
-  if room.excused.is_empty() { return found }
-  found.filter(problem => {
-    :stray(extra) | :repeated(extra) = problem else return true
-    not (room.excused.has(problem) and matching.is_beside_a_leftover(extra))
-  })
-}
-
-// The problems that the extras beside a leftover room charge don't have yet, and might once a stay
-// has gone. That charge's own mismatch covers them.
-pub fn covered_by_leftovers(room: Room, hours: Hours) -> List<Problem> {
-  matching = Matching(room, hours)
-  extras = matching.charges.filter(charge => matching.is_beside_a_leftover(charge))
-  if extras.is_empty() { return [] }
-  found = billing_problems(room, matching)
-  extras
-    .filter(extra => not found.has(:stray(extra)))
-    .flat_map(extra => [Problem.stray(extra), :repeated(extra)])
-    .filter(problem => not found.has(problem))
+  found
 }

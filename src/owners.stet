@@ -153,8 +153,7 @@ fn Matching.dealt_to(self, stay: Stay) -> List<Charge> {
 
   bills = @bills()
   owners = @owners(bills)
-  dealt =
-    @charges.filter(charge => owners.get(charge) is some(owner) and owner.payer == :stay(stay))
+  dealt = @charges.filter(charge => owners.get(charge) is some(owner) and owner.is_for(stay))
   prove every extra in dealt {
     owners.get(extra) is some(owner)
       and owner.payer == :stay(stay)
@@ -217,6 +216,8 @@ fn tied_together(share: [Charge], credited: [Charge], stay: Stay, bills: [Bill])
 data Bill { charge: Charge, payer: Payer }
 
 type Payer = stay(Stay) | leftover
+
+fn Bill.is_for(self, stay: Stay) -> Bool { @payer is :stay(paying) and paying == stay }
 
 fn Pair.bill(self) -> Bill { Bill { charge: @charge, payer: :stay(@stay) } }
 
@@ -295,67 +296,101 @@ fn Matching.owners(self, bills: [Bill]) -> Map<Charge, Bill> {
   dealt_among(batch, bills)
 }
 
-fn dealt_among(take batch: List<Charge>, bills: [Bill]) -> Map<Charge, Bill> {
+fn dealt_among(batch: [Charge], bills: [Bill]) -> Map<Charge, Bill> {
   claim is_fair_deal(result, bills)
   claim every extra: Charge {
-    if result.has(extra) { (old batch).has(extra) }
+    if result.has(extra) { batch.has(extra) }
   }
 
-  claim every extra in old batch {
+  claim every extra in batch {
     if is_beside_one(extra, bills) { result.has(extra) }
   }
 
   var owners = Map<Charge, Bill>()
   starts = run_starts(bills)
-
-  // Each deal overrides those before it. A room charge is followed by its tax, and of those posted
-  // together the higher pays more.
-  batch.sort_by(extra => (extra.at, extra.amount, extra.id[..]))
-  for _, extras in batch.group_by(extra => (run_of(extra, starts), extra.item[..])) {
+  for done, clue in weakest_first {
     invariant is_fair_deal(owners, bills) and every extra: Charge {
       if owners.has(extra) { batch.has(extra) }
     }
 
-    takers = bills_beside(extras, bills).sorted_by(bill => (bill.charge.at, bill.charge.amount))
-    deal_out(extras, takers, bills, edit owners)
-  }
-
-  // A higher rate pays a higher tax.
-  batch.sort_by(extra => (extra.amount, extra.at, extra.id[..]))
-  for _, extras in batch.group_by(extra => (run_of(extra, starts), extra.item[..])) {
-    invariant is_fair_deal(owners, bills) and every extra: Charge {
-      if owners.has(extra) { batch.has(extra) }
+    invariant if weakest_first[..done].has(:only_bill) {
+      every extra in batch {
+        if is_beside_one(extra, bills) { owners.has(extra) }
+      }
     }
 
-    takers = bills_beside(extras, bills).sorted_by(bill => (bill.charge.amount, bill.charge.at))
-    deal_out(extras, takers, bills, edit owners)
-  }
+    lots = clue.lots(batch, starts)
+    for dealt, extras in lots {
+      invariant is_fair_deal(owners, bills) and every extra: Charge {
+        if owners.has(extra) { batch.has(extra) }
+      }
 
-  // Equal extras are posted in the order of their room charges.
-  for _, alike in batch.group_by(extra => (run_of(extra, starts), extra.item[..], extra.amount)) {
-    invariant is_fair_deal(owners, bills) and every extra: Charge {
-      if owners.has(extra) { batch.has(extra) }
+      invariant every lot in lots[..dealt] {
+        if lot is [extra] and is_beside_one(extra, bills) { owners.has(extra) }
+      }
+
+      deal_out(extras, clue.takers(extras, bills), bills, edit owners)
     }
-
-    takers = bills_beside(alike, bills).sorted_by(bill => (bill.charge.at, bill.charge.id[..]))
-    deal_out(alike, takers, bills, edit owners)
-  }
-
-  for done, extra in batch {
-    invariant is_fair_deal(owners, bills) and every each: Charge {
-      if owners.has(each) { batch.has(each) }
-    }
-
-    invariant every each in batch[..done] {
-      if is_beside_one(each, bills) { owners.has(each) }
-    }
-
-    takers = bills_beside([extra], bills)
-    prove takers.size == bills.count(bill => is_within_a_minute(extra, bill.charge))
-    deal_out([extra], takers, bills, edit owners)
   }
 
   owners
+}
+
+// What may tell whose an extra is. Each takes a lot of extras, and lines it up with the bills that
+// they're beside.
+type Clue =
+  | posting_order  // A room charge is followed by its tax.
+  | size           // A higher rate pays a higher tax.
+  | equal_extras   // Equal extras are posted in the order of their room charges.
+  | only_bill      // An extra that's beside just one room charge belongs to that.
+
+// Where two clues both fit an extra, the stronger has the last word.
+const weakest_first: [Clue; 4] = [:posting_order, :size, :equal_extras, :only_bill]
+
+// Sorts the extras into lots that are each dealt out together, in the order of their takers.
+fn Clue.lots(self, batch: [Charge], starts: [Moment]) -> List<List<Charge>> {
+  claim every lot in result {
+    every extra in lot { batch.has(extra) and extra.item == lot[0].item }
+  }
+
+  claim if self is :only_bill {
+    every extra in batch {
+      any lot in result { lot is [only] and only == extra }
+    }
+  }
+
+  if self is :only_bill { return batch.map(extra => [extra]) }
+  in_order = if self is :posting_order {
+    batch.sorted_by(extra => (extra.at, extra.amount, extra.id[..]))
+  } else {
+    batch.sorted_by(extra => (extra.amount, extra.at, extra.id[..]))
+  }
+
+  lots = in_order.group_by(extra => {
+    amount: Amount? = if self is :equal_extras { extra.amount } else { none }
+    (run_of(extra, starts), extra.item[..], amount)
+  })
+
+  lots.values()
+}
+
+fn Clue.takers(self, extras: [Charge], bills: [Bill]) -> List<Bill> {
+  claim every bill: Bill {
+    result.has(bill)
+      == (bills.has(bill) and extras.any(extra => is_within_a_minute(extra, bill.charge)))
+  }
+
+  claim if extras is [extra] and is_beside_one(extra, bills) { result.size == 1 }
+
+  var takers = bills_beside(extras, bills)
+  match self {
+    :posting_order => takers.sort_by(bill => (bill.charge.at, bill.charge.amount))
+    :size => takers.sort_by(bill => (bill.charge.amount, bill.charge.at))
+    :equal_extras => takers.sort_by(bill => (bill.charge.at, bill.charge.id[..]))
+    :only_bill => {}
+  }
+
+  takers
 }
 
 // Gives each taker the extra in the same position, or gives none unless all of them fit. Half a

@@ -8,6 +8,7 @@ import ./doubts
 import ./fairness
 import ./findings { Findings }
 import ./mismatches { Problem }
+import ./posting
 import ./records { Booking, Charge, Day, Report, Room, RoomNumber, Stay }
 
 pub type Cause =
@@ -105,7 +106,10 @@ fn billing_slip(findings: Findings, problem: Problem) -> Guess? {
     :unbilled(booking) => Guess {
       cause: :never_posted(booking),
       corrections: [
-        :post_charge(booking, findings.time_to_post(booking, booking.arrives, findings.room.stays)),
+        :post_charge(
+          booking,
+          posting.time_for(booking, booking.arrives, findings.room.stays, findings),
+        ),
       ],
     }
     :wrong_rate(booking, charge) => Guess {

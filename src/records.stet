@@ -1,5 +1,6 @@
 // What the desk, housekeeping and billing have recorded, gathered by room.
 import ./clock { Hours }
+import ./excuses { Excuse }
 import ./mismatches { Problem }
 
 pub type Money = Decimal(2)
@@ -30,9 +31,8 @@ pub data Room {
   charges: List<Charge> = [],
   // The auditor has found these to be right as they're billed, so they're no longer mismatches.
   confirmed: List<Problem> = [],
-  // Correcting a stay may leave extras to a leftover room charge. They're settled with that charge,
-  // so these problems of theirs aren't mismatches while it's there.
-  excused: List<Problem> = [],
+  // The extras that a corrected stay has left to a leftover room charge.
+  excuses: List<Excuse> = [],
 }
 
 pub data Day {
