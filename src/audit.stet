@@ -2,7 +2,6 @@
 import ./answers
 import ./confirmations
 import ./corrections
-import ./excuses
 import ./explanations { Explanation }
 import ./mismatches { Mismatch }
 import ./proposals { Proposal }
@@ -47,18 +46,10 @@ pub fn Audit.new(take opening: Day, decisions: [Decision] = []) -> Audit {
 }
 
 pub fn Audit.decide(edit self, decision: Decision) {
-  // No decision creates a mismatch, even one that was saved for other records.
+  // No decision creates a mismatch, even one that was saved for other records. This is about the
+  // queue, and `excuses.nothing_else_is_hidden` bounds what that leaves out.
   claim every mismatch: Mismatch {
     if mismatches.is_in(@day, mismatch) { mismatches.is_in(old @day, mismatch) }
-  }
-
-  // Nor does it leave one out of sight, but for an extra that's beside a leftover room charge.
-  claim every mismatch: Mismatch {
-    if mismatches.is_in_records(@day, mismatch) {
-      mismatches.is_in(old @day, mismatch)
-        or mismatches.is_confirmed(@day, mismatch)
-        or excuses.may_hide(@day, mismatch)
-    }
   }
 
   // While a confirmation stands, nothing voids, moves or changes its charge, or bills its stay.

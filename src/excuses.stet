@@ -26,6 +26,15 @@ pub spec fn may_hide(day: Day, mismatch: Mismatch) -> Bool {
     and is_excusable(mismatch.problem, Matching(room, day.hours))
 }
 
+// The queue leaves out nothing but what's confirmed, and what an excuse may hide.
+pub proof fn nothing_else_is_hidden(day: Day, mismatch: Mismatch) {
+  claim if mismatches.is_in_records(day, mismatch) {
+    mismatches.is_in(day, mismatch)
+      or mismatches.is_confirmed(day, mismatch)
+      or may_hide(day, mismatch)
+  }
+}
+
 pub fn hide(given: [Excuse], problem: Problem, matching: Matching) -> Bool {
   claim if result { is_excusable(problem, matching) }
 

@@ -59,7 +59,7 @@ pub fn offer(day: Day, mismatch: Mismatch) -> List<Explanation> {
     fix = offered.proposal.fix
     if offered.proposal.cause is :entered_twice(charge) {
       day.rooms.get(fix.from) is some(room)
-        and fairness.voids_only_repeats(charge, fix.corrections, Matching(room, day.hours))
+        and fairness.voids_only_repeats(charge, fix.corrections, matching_of(room, day))
     }
   }
 
@@ -80,7 +80,7 @@ pub fn offer(day: Day, mismatch: Mismatch) -> List<Explanation> {
   claim every offered in result {
     Proposal { cause, fix } = offered.proposal
     day.rooms.get(fix.from) is some(room)
-      and fairness.takes_no_others(cause, fix.corrections, Matching(room, day.hours))
+      and fairness.takes_no_others(cause, fix.corrections, matching_of(room, day))
   }
 
   // A night that billing has refunded isn't charged again.
@@ -127,9 +127,17 @@ pub fn recheck(day: Day, proposal: Proposal) -> Explanation? {
   if explanation.is_plausible() { explanation } else { none }
 }
 
+// The claims name the matching through this, so that their proofs needn't look into how it's made.
+spec fn matching_of(room: records.Room, day: Day) -> Matching {
+  opaque
+
+  Matching(room, day.hours)
+}
+
 spec fn is_fair(proposal: Proposal, day: Day) -> Bool {
   day.rooms.get(proposal.fix.from) is some(room)
-    and fairness.is_fair(proposal.cause, proposal.fix.corrections, room, day.hours)
+    and matching_of(room, day).hours == day.hours
+    and fairness.is_fair(proposal.cause, proposal.fix.corrections, room, matching_of(room, day))
     and fairness.bills_no_refunded_night(proposal.fix.corrections, room)
 }
 

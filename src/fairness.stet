@@ -9,13 +9,12 @@ import ./records { Booking, Charge, Room, Stay }
 
 // A double entry voids only a duplicate, a fix that moves a charge only moves things, and a stay
 // takes only its own charges with it.
-pub spec fn is_fair(cause: Cause, made: [Correction], room: Room, hours: Hours) -> Bool {
-  matching = Matching(room, hours)
+pub spec fn is_fair(cause: Cause, made: [Correction], room: Room, matching: Matching) -> Bool {
   takes_no_others(cause, made, matching)
     and if cause is :entered_twice(charge) {
       voids_only_repeats(charge, made, matching)
     } else if cause is :billed_after_checkout(booking, charge) {
-      was_vacated(booking, charge, room, hours) and voids_only_its_batch(charge, made)
+      was_vacated(booking, charge, room, matching.hours) and voids_only_its_batch(charge, made)
     } else {
       corrections.only_moves(made) or every correction in made { correction is not :move_charge(_) }
     }

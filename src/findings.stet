@@ -13,7 +13,8 @@ pub type Findings {
   pub readonly matching: Matching,
   pub readonly problems: List<Problem>,
 }
-  claim identical(@matching, Matching(@room, @hours))
+  claim identical(@matching, Matching(@room, @hours)) and @matching.hours == @hours
+  claim @matching.pairs_its_charges()
   claim mismatches.loose_charges_are_unowned(@problems, @matching)
   claim @problems == mismatches.problems(@room, @hours)
 

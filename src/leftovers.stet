@@ -144,12 +144,23 @@ fn Deal.share_of(self, leftovers: [Charge]) -> List<Charge> {
     @matching.is_extra(extra) and leftovers.any(leftover => is_within_a_minute(extra, leftover))
   }
 
-  @matching.charges.filter(extra => {
+  share = @matching.charges.filter(extra => {
     @owners.get(extra) is some(owner)
       and owner.payer is :leftover
       and leftovers.has(owner.charge)
       and not @may_be_a_stays(extra, owner)
   })
+
+  // What's dealt to a stay isn't in the share.
+  prove every pair in @matching.pairs {
+    every item: Text {
+      if owns_one(@owners, pair.bill(), item) {
+        keeps_one(pair.charge, item, share, @matching.charges)
+      }
+    }
+  }
+
+  share
 }
 
 // A free stay's levy has no room charge, and a tax outlasts one that's reversed and posted afresh.

@@ -35,10 +35,16 @@ pub type Matching {
   pub readonly leftovers: List<Charge>,
   pub readonly unused_credits: List<Charge>,
 }
-  claim every pair in @pairs { pair.charge.is_for_room() and @charges.has(pair.charge) }
+
+// Each stay's room charge is one of those that stand.
+pub spec fn Matching.pairs_its_charges(self) -> Bool {
+  every pair in @pairs { pair.charge.is_for_room() and @charges.has(pair.charge) }
+}
 
 pub fn Matching.new(room: Room, hours: Hours) -> Matching {
   from room
+  claim result.hours == hours and identical(result.stays, room.stays)
+  claim result.pairs_its_charges()
 
   (due, charges) = (room.due_stays(hours), unreversed(room.charges))
   Pairing { pairs, unbilled, leftovers, unused_credits } = pair_up(due, charges)
@@ -53,6 +59,18 @@ pub fn Matching.new(room: Room, hours: Hours) -> Matching {
     leftovers,
     unused_credits,
   }
+}
+
+// The claims that name a Matching rely on this, and on the claims of the three functions here.
+proof fn a_matching_is_made_from_its_room(room: Room, hours: Hours) {
+  spec made = Matching(room, hours)
+  claim identical(made.posted, room.charges) and identical(made.due, room.due_stays(hours))
+  claim identical(made.charges, unreversed(room.charges))
+
+  spec paired = pair_up(room.due_stays(hours), unreversed(room.charges))
+  claim identical(made.pairs, paired.pairs) and identical(made.unbilled, paired.unbilled)
+  claim identical(made.leftovers, paired.leftovers)
+  claim identical(made.unused_credits, paired.unused_credits)
 }
 
 // Such a credit is part of its stay's room charge, and not an extra.

@@ -41,13 +41,6 @@ pub spec fn is_confirmed(day: Day, mismatch: Mismatch) -> Bool {
 pub fn find(day: Day) -> List<Mismatch> {
   claim every mismatch: Mismatch { result.has(mismatch) == is_in(day, mismatch) }
 
-  // The queue leaves out nothing but what's confirmed, and extras beside a leftover room charge.
-  claim every mismatch: Mismatch {
-    if is_in_records(day, mismatch) {
-      result.has(mismatch) or is_confirmed(day, mismatch) or excuses.may_hide(day, mismatch)
-    }
-  }
-
   numbers = day.rooms.keys().sorted_by(number => (number.size, number[..]))
   found = numbers.flat_map(number => in_room(number, day.room(number), day.hours))
 

@@ -104,6 +104,7 @@ pub data Folio {
 }
 
 pub fn Matching.folio(self, stay: Stay) -> Folio {
+  proved require @pairs_its_charges()
   claim every charge in result.for_room + result.share {
     @is_own(charge, stay, result.for_room + result.extras)
   }
@@ -370,6 +371,11 @@ fn Clue.lots(self, batch: [Charge], starts: [Moment]) -> List<List<Charge>> {
     amount: Amount? = if self is :equal_extras { extra.amount } else { none }
     (run_of(extra, starts), extra.item[..], amount)
   })
+
+  prove every extra in in_order { batch.has(extra) }
+  prove every lot in lots.values() {
+    every extra in lot { in_order.has(extra) }
+  }
 
   lots.values()
 }

@@ -37,7 +37,7 @@ pub data Guess { cause: Cause, corrections: List<Correction> }
 
 spec fn are_fair(guesses: [Guess], findings: Findings) -> Bool {
   every guess in guesses {
-    fairness.is_fair(guess.cause, guess.corrections, findings.room, findings.hours)
+    fairness.is_fair(guess.cause, guess.corrections, findings.room, findings.matching)
   }
 }
 
@@ -51,7 +51,7 @@ pub fn between(source: Findings, target: Findings, day: Day) -> List<Proposal> {
   claim every proposal in result {
     proposal.fix.from == source.number
       and proposal.fix.confirms is none
-      and fairness.is_fair(proposal.cause, proposal.fix.corrections, source.room, source.hours)
+      and fairness.is_fair(proposal.cause, proposal.fix.corrections, source.room, source.matching)
       and fairness.bills_no_refunded_night(proposal.fix.corrections, source.room)
   }
 
