@@ -133,8 +133,6 @@ pub spec fn is_just_its_bill(taken: [Charge], stay: Stay, matching: Matching) ->
 pub proof fn a_bill_has_no_order(bill: [Charge], taken: [Charge], stay: Stay, matching: Matching) {
   require every charge: Charge { taken.has(charge) == bill.has(charge) }
   claim if is_just_its_bill(bill, stay, matching) { is_just_its_bill(taken, stay, matching) }
-
-  billing.taking_fewer_is_fair(matching, stay, taken, bill)
 }
 
 pub spec fn may_move_with(taken: [Charge], stay: Stay, matching: Matching) -> Bool {

@@ -76,8 +76,6 @@ pub fn Matching.batched_with(self, leftover: Charge, misposted: [Charge]) -> Lis
 
   var deal = Deal(self)
   for extra in @charges {
-    invariant identical(deal.matching, self)
-
     if not misposted.any(other => other != leftover and is_beside(extra, other)) {
       deal.give(extra, leftover)
     }

@@ -62,7 +62,7 @@ pub fn Matching.new(room: Room, hours: Hours) -> Matching {
 }
 
 // The claims that name a Matching rely on this, and on the claims of the three functions here.
-proof fn a_matching_is_made_from_its_room(room: Room, hours: Hours) {
+pub proof fn a_matching_is_made_from_its_room(room: Room, hours: Hours) {
   spec made = Matching(room, hours)
   claim identical(made.posted, room.charges) and identical(made.due, room.due_stays(hours))
   claim identical(made.charges, unreversed(room.charges))

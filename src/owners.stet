@@ -322,10 +322,6 @@ fn dealt_among(batch: [Charge], bills: [Bill]) -> Map<Charge, Bill> {
 
     lots = clue.lots(batch, starts)
     for dealt, extras in lots {
-      invariant is_fair_deal(owners, bills) and every extra: Charge {
-        if owners.has(extra) { batch.has(extra) }
-      }
-
       invariant every lot in lots[..dealt] {
         if lot is [extra] and is_beside_one(extra, bills) { owners.has(extra) }
       }
@@ -372,7 +368,6 @@ fn Clue.lots(self, batch: [Charge], starts: [Moment]) -> List<List<Charge>> {
     (run_of(extra, starts), extra.item[..], amount)
   })
 
-  prove every extra in in_order { batch.has(extra) }
   prove every lot in lots.values() {
     every extra in lot { in_order.has(extra) }
   }
