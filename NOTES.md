@@ -35,7 +35,8 @@ No question about the spec is open. README.md explains the terms that are used h
 - Times are on the hotel's wall clock, and a change to or from summer time is ignored.
 - The cutoff is before noon. Other days' reports and charges are left out, and the screen and the
   handover say how many.
-- A charge whose `hotel_day` brings it in from another day is judged by the stays at its own time.
+- `hotel_day` decides only which day has a charge. Every other rule uses its time, so one that's
+  brought in from another day is judged by the stays at that time.
 - Room numbers ignore case and leading zeros. Only a room that some file names can be proposed.
 - One bad row, a repeated charge id or an amount beyond ten billion stops the program at the start,
   with the file and the line.
@@ -86,9 +87,9 @@ No question about the spec is open. README.md explains the terms that are used h
   of the extras, and their tax credits. But a move leaves the extras that were posted while the guest
   was in the old room, unless another bill would then be taken to own them, or their tax credit is
   timed outside the stay.
-- A leftover room charge that's moved as posted to the wrong room takes its share. It does so even if
-  the room's own guest has an equal charge with no tax, though the two may be matched the wrong way
-  round.
+- A leftover room charge takes its share if it's moved as posted to the wrong room, or voided on an
+  answer. It does so even if the room's own guest has an equal charge with no tax, though the two may
+  be matched the wrong way round.
 - One that's voided as a duplicate takes an extra only if another of that item and amount remains,
   and goes with a stay. It doesn't take its tax if another stay that was charged the same has none,
   since that stay's bare room charge may be the real duplicate (rule 8). If that stay is really
@@ -160,6 +161,8 @@ The mismatch then stays in the queue, for a check or an answer.
   charge is the other stay's, so a new one is posted.
 - A departure or a walk-in is refused if it would post a refunded night. A departure or a void is
   refused if billing may have adjusted what it would void.
+- A walk-in's HH:MM departure is the first such time after its arrival. Every answer ends with who
+  told me, or why, which can't be blank.
 - A walk-in's id is made from its room and arrival, as in W108-20270107-2000. It gains a number if
   any other booking has it, even one that's exported for another day.
 - A struck report is a correction of 0.00. A confirmation has no correction.

@@ -1,6 +1,6 @@
 // The one exception to rule 1, that no decision creates a mismatch.
 //
-// A stay accounts for the extras that go with it. Once it's canceled, cut short or moved, those
+// A stay accounts for the extras that go with it. Once it's cancelled, cut short or moved, those
 // that it leaves to a leftover room charge would turn stray, or look like duplicates. Rule 1 would
 // then forbid a true no-show until that other bill had gone. So they're excused while they're
 // beside a leftover room charge, whose own mismatch stands for the whole bill.
