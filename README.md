@@ -191,8 +191,8 @@ These rules are proved for any records once they've been read, unless the run st
   extra isn't called stray if it goes with a stay, or is posted during or within an hour of one.
 - A refunded night isn't posted again in that room, and no other charge there is changed to it.
 - A no-show, a departure or a move takes only that stay's bill, and a move also the guest's purchases.
-  Another room charge that's beside the same extras keeps one of each item. So does a stay's, when a
-  leftover is voided or moved.
+  Tax credits aside, another room charge that's beside the same extras keeps one of each item. So does
+  a stay's, when a leftover is voided or moved.
 - A double entry voids only that charge, and repeated extras beside it. A bill after checkout voids
   only a stray room charge and extras beside it, and only if the room was found empty between the
   departure and the charge.
