@@ -146,10 +146,10 @@ test "a bill after checkout outlasts a reordered export, but not one that change
   expect night.day.room("108") == if stands { Room { ..room, charges: [] } } else { exported }
 }
 
-type Minute = Int where 0 <= it <= 3
+type BatchMinute = Int where 0 <= it <= 3
 
 // A room charge that's posted this long after 02:00, with its levy and then its tax.
-data BatchedBill { minute: Minute, is_tax_late: Bool, has_extras: Bool }
+data BatchedBill { minute: BatchMinute, is_tax_late: Bool, has_extras: Bool }
 
 fn BatchedBill.bill(self, id: Int, rate: records.Amount) -> List<Charge> {
   time = "02:0{@minute}"
@@ -162,7 +162,7 @@ fn BatchedBill.bill(self, id: Int, rate: records.Amount) -> List<Charge> {
 test "however the batch is timed, a bill after checkout costs no other stay its tax or levy" (
   anns: BatchedBill,
   others: [BatchedBill?; 2],
-  drink: Minute,
+  drink: BatchMinute,
 ) {
   stays = [stay("Di", :day, "11:30", "14:00", 79), stay("Roy", :night, "19:45", "08 06:00")]
   var room = Room { ..vacated(), charges: anns.bill(1, 99) + [extra("E1", "02:0{drink}")] }

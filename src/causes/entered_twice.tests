@@ -4,11 +4,12 @@ import ../documents
 import ../explanations { Explanation }
 import ../mismatches
 import ../records { Charge, Room }
+import ../testing/drawn { Slot }
 import ../testing/drawn_rooms { Guests, faultless_room }
 import ../testing/fixtures {
   bill, day_of, ito, levy, overnight, parking, prices, room_charge, roy, stay,
 }
-import ../testing/jumbled { Hour, Record, Slot, jumbled_day }
+import ../testing/jumbled { Hour, Record, jumbled_day }
 import ../testing/offering {
   after_one_accept, causes, expect_best, expect_close, explained, first_offers, offers,
 }

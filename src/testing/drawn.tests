@@ -6,7 +6,7 @@ import ../exports { Exports }
 import ../records { Amount, Charge, Day, Report, RoomState, StayKind }
 import ./fixtures { at, today }
 
-type Slot = Int where 0 <= it < 3
+pub type Slot = Int where 0 <= it < 3
 type Length = Int where 1 <= it <= 12
 
 const numbers: [Str; 3] = ["412", "421", "305"]

@@ -6,7 +6,7 @@ import ./fixtures { at, credit, levy, room_charge, tax }
 // Generated stays have few rates and posting times, so that their charges often look alike.
 pub type Minute = Int where 0 <= it <= 4
 pub type Skew = Int where -1 <= it <= 1
-pub type Length = Int where 1 <= it <= 4
+pub type FewHours = Int where 1 <= it <= 4
 pub type BillingTime = in_batch(Minute) | on_arrival | in_the_morning
 
 pub fn BillingTime.time(self, arrives: Moment) -> Moment {
@@ -19,8 +19,8 @@ pub fn BillingTime.time(self, arrives: Moment) -> Moment {
 
 pub data Guest {
   kind: StayKind,
-  hours_before: Length,
-  hours: Length,
+  hours_before: FewHours,
+  hours: FewHours,
   is_cheap: Bool,
   posting: BillingTime,
   tax_skew: Skew,

@@ -1,9 +1,9 @@
 // Generated days whose records are unrelated. There are few rooms, times and rates, so that they
 // often collide.
 import ../records { Amount, Booking, Charge, Day, Report, Room, RoomState, Stay, StayKind }
+import ./drawn { Slot }
 import ./fixtures { day_of }
 
-pub type Slot = Int where 0 <= it < 3
 pub type Hour = Int where 0 <= it < 24
 
 pub type Record =
